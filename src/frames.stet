@@ -1,0 +1,19 @@
+// Says where each frame is. A position is worked out from the frame's number alone, and never by
+// adding up steps, so that a step of 220.5 samples (at 22,050 Hz) builds up no error.
+
+pub const per_second = 100
+
+// Samples per second, from one for each frame up to the most that a WAV header can hold.
+pub type SampleRate = Int where per_second <= it < 1 << 32
+
+// Returns the position of every frame in a recording of `size` samples.
+pub fn positions(size: Size, rate: SampleRate) -> List<Size> {
+  // Frame n is at the last sample that isn't after n hundredths of a second.
+  claim every n, position in result { position * 100 <= n * rate < (position + 1) * 100 }
+
+  // The frames stay inside the recording, and there's no room for another.
+  claim every position in result { position < size }
+  claim result.size * rate >= size * 100
+
+  List.filled_by((size * per_second).ceil_div(rate), n => n * rate / per_second)
+}
