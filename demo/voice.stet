@@ -1,0 +1,111 @@
+// Makes speech-like sound whose pitch is known, for the demo, the benchmark and the tests. A vowel
+// is a train of pulses from the glottis, passed through the resonances of the mouth.
+import math { pi, tau }
+import random
+
+pub table Vowel | first_formant: F64 | second_formant: F64 {
+  a             | 730.0              | 1200.0
+  i             | 280.0              | 2250.0
+  u             | 310.0              | 870.0
+  schwa         | 500.0              | 1500.0
+}
+
+pub type Tape {
+  pub readonly rate: Int,
+  pub readonly samples: List<i16>,
+  // The pitch in Hz at each sample, or 0 where there's no voice.
+  pub readonly truth: List<F64>,
+  rng: random.Rng,
+  // The peak amplitude of what's added next.
+  pub loudness: F64 = 12_000.0,
+  // How much one pulse differs from the next. 0 is a machine, 1 a clear voice and 3 a hoarse one.
+  pub roughness: F64 = 1.0,
+  // How much weaker every second pulse is, from 0 to 1. A creaky voice does this, and it makes the
+  // sound repeat an octave below its pitch.
+  pub creak: F64 = 0.0,
+}
+
+pub fn Tape.new(rate: Int, seed: Int = 1) -> Tape {
+  Tape { rate, samples: [], truth: [], rng: random.new(seed) }
+}
+
+pub fn Tape.pause(edit self, length: Duration) {
+  @samples.grow_by(@size_of(length), 0)
+  @truth.grow_to(@samples.size, 0.0)
+}
+
+// Adds a voiceless consonant, which is noise around a frequency.
+pub fn Tape.hiss(edit self, length: Duration, around: F64 = 3000.0) {
+  var wave = List.filled_by(@size_of(length), _ => @rng.normal())
+  resonate(edit wave, around / F64(@rate), around / 2.0 / F64(@rate))
+  @record(wave, @loudness / 4.0)
+  @truth.grow_to(@samples.size, 0.0)
+}
+
+// Adds a vowel whose pitch glides through `melody`, which is in Hz and evenly spaced in time.
+pub fn Tape.say(edit self, vowel: Vowel, length: Duration, melody: [F64]) {
+  require not melody.is_empty()
+
+  size = @size_of(length)
+  var wave = List<F64>(), phase = 0.0, pulses = 0, speed = 1.0, strength = 1.0, last_flow = 0.0
+  for at in 0..size {
+    hz = glide(melody, F64(at) / F64(size))
+    @truth.push(hz)
+    phase += hz * speed / F64(@rate)
+    if phase >= 1.0 {
+      phase -= 1.0
+      pulses += 1
+      speed = 1.0 + 0.005 * @roughness * @rng.normal()
+      strength = 1.0 + 0.03 * @roughness * @rng.normal() - @creak * F64(pulses % 2)
+    }
+
+    // The glottis is open for the first 60% of each period.
+    open = min(phase / 0.6, 1.0)
+    flow = strength * open * open * (1.0 - open)
+    wave.push((flow - last_flow) * F64(@rate) / hz + 0.02 * @roughness * @rng.normal())
+    last_flow = flow
+  }
+
+  for formant in [vowel.first_formant, vowel.second_formant, 2900.0] {
+    resonate(edit wave, formant / F64(@rate), (60.0 + formant / 25.0) / F64(@rate))
+  }
+
+  @record(wave, @loudness)
+}
+
+// Mixes a sound into all of the tape so far. `sound` is given the time in seconds.
+pub fn Tape.mix(edit self, sound: fn(F64) -> F64) {
+  for at, edit sample in @samples { sample = clipped(F64(sample) + sound(F64(at) / F64(@rate))) }
+}
+
+fn Tape.size_of(self, length: Duration) -> Size { length.ms() * @rate / 1000 }
+
+// Adds a wave at this peak amplitude, with 5 ms of fading at each end.
+fn Tape.record(edit self, wave: [F64], amplitude: F64) {
+  peak = wave.map(value => value.abs()).max() else return
+  for at, value in wave {
+    fade = min(F64(min(at, wave.size - at)) * 200.0 / F64(@rate), 1.0)
+    @samples.push(clipped(value / peak * amplitude * fade))
+  }
+}
+
+// The pitch at `progress`, from 0 up to 1, on a path that's straight in semitones.
+fn glide(melody: [F64], progress: F64) -> F64 {
+  place = progress * F64(melody.size - 1)
+  at = place.floor().to_int() else panic("progress is finite")
+  melody[at] * (melody[min(at + 1, melody.size - 1)] / melody[at]).pow(place - F64(at))
+}
+
+// The frequency and the bandwidth are in cycles per sample.
+fn resonate(edit wave: [F64], frequency: F64, bandwidth: F64) {
+  decay = (-pi * bandwidth).exp()
+  feedback = 2.0 * decay * (tau * frequency).cos()
+  var last = 0.0, before_last = 0.0
+  for edit value in wave {
+    value += feedback * last - decay * decay * before_last
+    (last, before_last) = (value, last)
+  }
+}
+
+// A recorder clips what's too loud for it.
+fn clipped(value: F64) -> i16 { i16(value.round().to_int_clamped(-32_768, 32_767)) }
