@@ -1,0 +1,94 @@
+// Finds the pitches that one frame might have. Each is a dip in the difference scores, measured
+// against the average score of the shorter lags, as in YIN (de Cheveigné and Kawahara, 2002).
+import ./band { Band, Hertz }
+import ./cents { Cents }
+import ./frames { SampleRate }
+import ./scores
+
+// Costs are in thousandths. A dip's is about 0 if the sound repeats exactly, and 1000 for noise.
+pub data Candidate { pitch: Cents, cost: u16 }
+
+const most_candidates = 6
+const worst_cost = 700
+
+// What repeats after one period also repeats after two, so each octave down costs this much more.
+const octave_cost = 35
+
+// Dips whose costs are this close can't be told apart, given the error in interpolating them.
+const cost_error = 10
+
+// Where to look in a band. The window and the lags count the band's samples.
+pub type Search { band_rate: F64, lowest: Cents, highest: Cents, window: Size, longest_lag: Size }
+
+pub fn Search.new(rate: SampleRate, stride: Size, floor: Hertz, ceiling: Hertz) -> Search {
+  require stride >= 1
+
+  longest_period = rate.ceil_div(floor * stride)
+  Search {
+    band_rate: F64(rate) / F64(stride),
+    lowest: cents.from_hz(F64(floor)),
+    highest: cents.from_hz(F64(ceiling)),
+    // A period and a half always holds a whole pulse. Sixteen samples fill a vector.
+    window: (longest_period * 3 / 2).round_up(16),
+    // A dip needs a score on each side of it.
+    longest_lag: longest_period + 1,
+  }
+}
+
+// The samples to compare for a frame, or none if it's too near an end of the recording.
+pub fn Search.span(self, band: Band, position: Size) -> [i16]? {
+  size = @window + @longest_lag
+  start = position / band.stride - size / 2
+  if start >= 0 and start + size <= band.samples.size {
+    band.samples[start..start + size]
+  } else {
+    none
+  }
+}
+
+// Returns the span's candidates, with the likeliest first.
+pub fn Search.candidates(self, span: [i16]) -> List<Candidate> {
+  var found = @dips(scores.differences(span, @window))
+
+  // A whistle, or a voice above the ceiling, would otherwise be traced an octave or more too low.
+  clearest = found.min_by(dip => dip.cost) else return []
+  if found.any(dip => dip.pitch > @highest and dip.cost <= clearest.cost + cost_error) { return [] }
+
+  found.retain(dip => @lowest <= dip.pitch <= @highest)
+  favor_higher(edit found)
+  found.truncate(most_candidates)
+  found
+}
+
+fn Search.dips(self, differences: [Int]) -> List<Candidate> {
+  var found = List<Candidate>(), total = 0.0
+  for lag in 1..differences.size - 1 {
+    (before, here, after) = (differences[lag - 1], differences[lag], differences[lag + 1])
+    total += F64(here)
+    if here >= before or here > after { continue }
+
+    // A period is seldom a whole number of samples, so take the bottom of a parabola through the
+    // three scores. That's within half a sample of the lag, and may come out a little below 0.
+    shift = F64(before - after) / F64(2 * (before - 2 * here + after))
+    bottom = max(F64(here) - F64(before - after) * shift / 4.0, 0.0)
+    cost = (1000.0 * bottom * F64(lag) / total).to_int() else panic("a dip follows a higher score")
+    hz = @band_rate / (F64(lag) + shift)
+    if cost <= worst_cost {
+      found.push(Candidate { pitch: cents.from_hz(hz), cost: u16(cost) })
+    }
+  }
+
+  found
+}
+
+// Adds the octave cost, and sorts by the result. The winner keeps its own cost, so that a low
+// voice is as likely to count as voiced as a high one.
+fn favor_higher(edit found: List<Candidate>) {
+  found.sort_by(dip => Int(dip.cost) - advantage(dip.pitch))
+  best = found.first() else return
+  for edit dip in found {
+    dip.cost = u16(Int(dip.cost) + advantage(best.pitch) - advantage(dip.pitch))
+  }
+}
+
+fn advantage(pitch: Cents) -> Int { pitch * octave_cost / cents.per_octave }

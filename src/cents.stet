@@ -1,0 +1,13 @@
+// The package holds a pitch as a whole number of cents, which are hundredths of a semitone. An
+// interval is then a subtraction, and it's the same size in a low voice and a high one.
+
+pub const per_octave = 1200
+
+// Cents above 1 Hz. The range ends at about 1 MHz, above any dip that a search can find.
+pub type Cents = Int where 0 <= it <= 20 * per_octave
+
+pub fn from_hz(hz: F64) -> Cents {
+  (hz.log2() * F64(per_octave)).round().to_int() else panic("a pitch is a positive number")
+}
+
+pub fn to_hz(pitch: Cents) -> F64 { (F64(pitch) / F64(per_octave)).exp2() }
