@@ -11,8 +11,11 @@ pub data Candidate { pitch: Cents, cost: u16 }
 const most_candidates = 6
 const worst_cost = 700
 
-// What repeats after one period also repeats after two, so each octave down costs this much more.
-const octave_cost = 35
+// What repeats after one period also repeats after two or three. So a dip that's no deeper than one
+// at a higher pitch is probably its echo, and costs `echo_cost` more. That charge fades as the dip
+// gets deeper than the other, and is gone when it leads by `echo_margin`.
+const echo_cost = 160
+const echo_margin = 80
 
 // Dips whose costs are this close can't be told apart, given the error in interpolating them.
 const cost_error = 10
@@ -55,11 +58,13 @@ pub fn Search.candidates(self, span: [i16]) -> List<Candidate> {
   if found.any(dip => dip.pitch > @highest and dip.cost <= clearest.cost + cost_error) { return [] }
 
   found.retain(dip => @lowest <= dip.pitch <= @highest)
-  favor_higher(edit found)
+  charge_echoes(edit found)
+  found.sort_by(dip => dip.cost)
   found.truncate(most_candidates)
   found
 }
 
+// Returns the dips in order from the highest pitch down.
 fn Search.dips(self, differences: [Int]) -> List<Candidate> {
   var found = List<Candidate>(), total = 0.0
   for lag in 1..differences.size - 1 {
@@ -81,14 +86,11 @@ fn Search.dips(self, differences: [Int]) -> List<Candidate> {
   found
 }
 
-// Adds the octave cost, and sorts by the result. The winner keeps its own cost, so that a low
-// voice is as likely to count as voiced as a high one.
-fn favor_higher(edit found: List<Candidate>) {
-  found.sort_by(dip => Int(dip.cost) - advantage(dip.pitch))
-  best = found.first() else return
-  for edit dip in found {
-    dip.cost = u16(Int(dip.cost) + advantage(best.pitch) - advantage(dip.pitch))
+fn charge_echoes(edit dips: [Candidate]) {
+  var deepest: Int = (dips.first() else return).cost
+  for edit dip in dips[1..] {
+    lead = max(deepest - dip.cost, 0)
+    deepest = min(deepest, Int(dip.cost))
+    dip.cost += u16(echo_cost * max(echo_margin - lead, 0) / echo_margin)
   }
 }
-
-fn advantage(pitch: Cents) -> Int { pitch * octave_cost / cents.per_octave }

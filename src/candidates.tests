@@ -22,6 +22,19 @@ test "a tone is found to within 3 cents, ahead of the octaves below it" {
   if hz > 120.0 { expect (found[0].pitch - found[1].pitch - 1200).abs() <= 3 }
 }
 
+fn charged(costs: [u16]) -> List<u16> {
+  var dips = costs.map(cost => Candidate { pitch: 9000, cost })
+  charge_echoes(edit dips)
+  dips.map(dip => dip.cost)
+}
+
+test charged {
+  []            => []
+  [20, 20, 30]  => [20, 180, 190]
+  [60, 20]      => [60, 100]
+  [200, 20, 20] => [200, 20, 180]
+}
+
 test "a vowel's likeliest candidate is its pitch" {
   hz = each(70.0, 120.0, 230.0, 420.0)
   var tape = Tape.new(16_000)
