@@ -1,0 +1,83 @@
+import random
+
+const low = 8400
+const high = 9600
+
+// Frames that offer both octaves, at these costs.
+fn octaves(count: Size, low_cost: u16, high_cost: u16) -> List<List<Candidate>> {
+  List.filled(count, [
+    Candidate { pitch: low, cost: low_cost },
+    Candidate { pitch: high, cost: high_cost },
+  ])
+}
+
+fn gap(count: Size) -> List<List<Candidate>> { List.filled(count, List<Candidate>()) }
+
+fn held(count: Size, pitch: Cents?) -> List<Cents?> { List.filled(count, pitch) }
+
+test "a few frames that prefer the wrong octave are overruled" {
+  expect smoothest(octaves(9, 180, 20) + octaves(4, 20, 200) + octaves(9, 180, 20))
+    == held(22, high)
+  expect smoothest(octaves(9, 20, 600) + octaves(4, 90, 20) + octaves(9, 20, 600)) == held(22, low)
+}
+
+test "the octave is remembered across a short gap, and not across a long one" {
+  (clear, doubtful) = (octaves(9, 20, 600), octaves(6, 50, 20))
+  expect smoothest(clear + gap(2) + doubtful) == held(9, low) + held(2, none) + held(6, low)
+  expect smoothest(clear + gap(15) + doubtful) == held(9, low) + held(15, none) + held(6, high)
+}
+
+test "a lucky frame isn't a voice, and a poor frame doesn't break one" {
+  expect smoothest(gap(3) + octaves(1, 200, 600) + gap(3)) == held(7, none)
+  expect smoothest(octaves(3, 20, 600) + octaves(1, 500, 600) + octaves(3, 20, 600)) == held(7, low)
+  expect smoothest([]).is_empty()
+}
+
+// The cost of any path, added up frame by frame.
+fn cost_of(frames: [List<Candidate>], path: [Cents?]) -> Int {
+  var total = 0, last_pitch: Int? = none, unvoiced = 0
+  for n, chosen in path {
+    pitch = chosen else {
+      total += 400
+      unvoiced += 1
+      continue
+    }
+
+    offers = frames[n].filter(each => each.pitch == pitch).map(each => each.cost)
+    total += offers.min() else panic("the pitch wasn't offered")
+    if last_pitch is none or unvoiced > 0 { total += 300 }
+    if last_pitch is some(before) and unvoiced < 12 {
+      total += max((pitch - before).abs() - 100 * (unvoiced + 1), 0) * 7 / 10
+    }
+
+    (last_pitch, unvoiced) = (pitch, 0)
+  }
+
+  total
+}
+
+// Tries every way to finish a path.
+fn least_cost(frames: [List<Candidate>], start: List<Cents?>) -> Int {
+  options = frames.get(start.size) else return cost_of(frames, start)
+  var least = least_cost(frames, start + held(1, none))
+  for option in options {
+    least = min(least, least_cost(frames, start + held(1, option.pitch)))
+  }
+
+  least
+}
+
+test "no other path costs less" (seed: u32) {
+  var rng = random.new(seed), frames = List<List<Candidate>>()
+  for _ in 0..5 {
+    if rng.chance(0.4) { frames.append(gap(rng.below(15))) }
+    frames.push(List.filled_by(1 + rng.below(2), _ => {
+      Candidate {
+        pitch: 7000 + 600 * rng.below(5) + rng.below(150),
+        cost: u16(rng.below(3) * rng.below(250)),
+      }
+    }))
+  }
+
+  expect cost_of(frames, smoothest(frames)) == least_cost(frames, [])
+}
