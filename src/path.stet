@@ -9,10 +9,11 @@ const unvoiced_cost = 400
 const run_cost = 300
 const leap_cost_per_octave = 840
 
-// A voice can move about a semitone in a frame, so only a faster change is a leap. That allowance
-// builds up during a gap, and once it's an octave, the pitch before the gap is forgotten.
-const cents_per_frame = 100
-const remembered_frames = 12
+// A voice seldom moves more than half a semitone in a frame, so only a faster change is a leap.
+// That allowance builds up during a gap, and once it's an octave, the pitch before the gap is
+// forgotten.
+const cents_per_frame = 50
+const remembered_frames = 24
 
 // The cheapest path whose last voiced frame is this one, at this pitch. Its total is counted from
 // that of the path with no voiced frames, so unvoiced frames add nothing to it.

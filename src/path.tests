@@ -23,8 +23,8 @@ test "a few frames that prefer the wrong octave are overruled" {
 
 test "the octave is remembered across a short gap, and not across a long one" {
   (clear, doubtful) = (octaves(9, 20, 600), octaves(6, 50, 20))
-  expect smoothest(clear + gap(2) + doubtful) == held(9, low) + held(2, none) + held(6, low)
-  expect smoothest(clear + gap(15) + doubtful) == held(9, low) + held(15, none) + held(6, high)
+  expect smoothest(clear + gap(8) + doubtful) == held(9, low) + held(8, none) + held(6, low)
+  expect smoothest(clear + gap(25) + doubtful) == held(9, low) + held(25, none) + held(6, high)
 }
 
 test "a lucky frame isn't a voice, and a poor frame doesn't break one" {
@@ -46,8 +46,8 @@ fn cost_of(frames: [List<Candidate>], path: [Cents?]) -> Int {
     offers = frames[n].filter(each => each.pitch == pitch).map(each => each.cost)
     total += offers.min() else panic("the pitch wasn't offered")
     if last_pitch is none or unvoiced > 0 { total += 300 }
-    if last_pitch is some(before) and unvoiced < 12 {
-      total += max((pitch - before).abs() - 100 * (unvoiced + 1), 0) * 7 / 10
+    if last_pitch is some(before) and unvoiced < 24 {
+      total += max((pitch - before).abs() - 50 * (unvoiced + 1), 0) * 7 / 10
     }
 
     (last_pitch, unvoiced) = (pitch, 0)
@@ -70,7 +70,7 @@ fn least_cost(frames: [List<Candidate>], start: List<Cents?>) -> Int {
 test "no other path costs less" (seed: u32) {
   var rng = random.new(seed), frames = List<List<Candidate>>()
   for _ in 0..5 {
-    if rng.chance(0.4) { frames.append(gap(rng.below(15))) }
+    if rng.chance(0.4) { frames.append(gap(rng.below(28))) }
     frames.push(List.filled_by(1 + rng.below(2), _ => {
       Candidate {
         pitch: 7000 + 600 * rng.below(5) + rng.below(150),

@@ -1,0 +1,156 @@
+import math { tau }
+import random
+import ../demo/voice { Tape, Vowel }
+
+fn quiet_start(rate: Int = 16_000, seed: Int = 1) -> Tape {
+  var tape = Tape.new(rate, seed)
+  tape.pause(40ms)
+  tape
+}
+
+// Checks each frame that's at least 20 ms from the edge of a vowel against the tape's true pitch.
+fn expect_traced(tape: Tape, settings: Settings = Settings {}) {
+  margin = tape.rate / 50
+  for frame in track(tape.samples, tape.rate, settings).frames {
+    around =
+      tape.truth[max(frame.position - margin, 0)..min(frame.position + margin, tape.truth.size)]
+    if around.all(hz => hz == 0.0) { expect frame.pitch is none }
+    if around.all(hz => hz > 0.0) {
+      truth = cents.from_hz(tape.truth[frame.position])
+      expect frame.pitch is some(pitch) and (pitch - truth).abs() <= 40
+    }
+  }
+}
+
+fn voiced_count(samples: [i16], settings: Settings = Settings {}) -> Int {
+  track(samples, 16_000, settings).frames.count(frame => frame.pitch is not none)
+}
+
+test "glides are traced in low and high voices, at the usual sample rates" {
+  var tape = quiet_start(each(8000, 11_025, 44_100, 96_000))
+  base = each(70.0, 190.0, 400.0)
+  tape.say(:a, 150ms, [base, base * 1.3])
+  tape.hiss(60ms)
+  tape.say(:i, 150ms, [base * 1.4, base])
+  tape.pause(40ms)
+  expect_traced(tape)
+}
+
+test "a question may really rise by an octave, in a vowel or across a consonant" {
+  var tape = quiet_start()
+  vowel = each(Vowel.all)
+  tape.say(vowel, 150ms, [110.0])
+  tape.hiss(50ms)
+  tape.say(vowel, 120ms, [220.0])
+  tape.hiss(50ms)
+  tape.say(vowel, 250ms, [110.0, 220.0])
+  tape.pause(40ms)
+  expect_traced(tape)
+}
+
+test "a stretch of creak doesn't drop the contour by an octave" {
+  var tape = quiet_start()
+  tape.pause(500ms)
+
+  // From 200 to 280 ms, a tone at half the pitch makes every second period differ.
+  tape.mix(time => {
+    if not 0.04 <= time < 0.5 { return 0.0 }
+    creak = if 0.2 <= time < 0.28 { 2500.0 } else { 0.0 }
+    8000.0 * (tau * 200.0 * time).sin() + creak * (tau * 100.0 * time).sin()
+  })
+
+  kept = band.of(tape.samples, 16_000, 60, 600)
+  alone = candidates_at(kept, Search.new(16_000, kept.stride, 60, 600), 24 * 160, 0)
+  expect cents.to_hz(alone[0].pitch).is_near(100.0, 1.0)
+  for frame in track(tape.samples, 16_000, Settings {}).frames[6..48] {
+    expect frame.pitch is some(pitch) and cents.to_hz(pitch).is_near(200.0, 8.0)
+  }
+}
+
+test "a fading fundamental doesn't lift the contour by an octave" {
+  var tape = quiet_start()
+  tape.pause(500ms)
+  tape.mix(time => {
+    if not 0.04 <= time < 0.5 { return 0.0 }
+    fundamental = if 0.2 <= time < 0.28 { 400.0 } else { 6000.0 }
+    8000.0 * (tau * 240.0 * time).sin() + fundamental * (tau * 120.0 * time).sin()
+  })
+
+  kept = band.of(tape.samples, 16_000, 60, 600)
+  alone = candidates_at(kept, Search.new(16_000, kept.stride, 60, 600), 24 * 160, 0)
+  expect cents.to_hz(alone[0].pitch).is_near(240.0, 2.0)
+  for frame in track(tape.samples, 16_000, Settings {}).frames[6..48] {
+    expect frame.pitch is some(pitch) and cents.to_hz(pitch).is_near(120.0, 4.0)
+  }
+}
+
+type Nuisance = noise | wind | hum | offset | clipping
+
+test "a field recording's nuisances don't change the contour" {
+  var tape = quiet_start(), rng = random.new(7)
+  nuisance = each(Nuisance.all)
+  if nuisance is :clipping { tape.loudness = 90_000.0 }
+  tape.say(:a, 150ms, [120.0, 150.0])
+  tape.hiss(120ms, 5000.0)
+  tape.pause(120ms)
+  tape.say(:u, 150ms, [170.0, 130.0])
+  tape.pause(40ms)
+  tape.mix(time => match nuisance {
+    :noise => 1000.0 * rng.normal()
+    :wind => 8000.0 * (tau * 7.0 * time).sin() + 3000.0 * (tau * 19.0 * time).sin()
+    :hum => 120.0 * (tau * 100.0 * time).sin()
+    :offset => 9000.0
+    :clipping => 0.0
+  })
+
+  expect_traced(tape)
+}
+
+test "a whisper has no pitch" (seed: u8) {
+  var tape = quiet_start(8000, seed)
+  for around in [700.0, 1200.0, 2500.0] { tape.hiss(100ms, around) }
+  expect_traced(tape)
+}
+
+test "silence has no pitch, even with an offset or a faint tone in it" {
+  offset = each(0.0, -32_000.0, 500.0)
+  amplitude = each(0.0, 1.0, 32.0)
+  var tape = quiet_start()
+  tape.pause(200ms)
+  tape.mix(time => offset + amplitude * (tau * 200.0 * time).sin())
+  expect voiced_count(tape.samples) == 0
+}
+
+test "no frame of a pause borrows a pitch from the sound beside it" {
+  (from, to) = (1600 + each(0, 1, 80, 159), 2400 + each(1, 80, 160))
+  samples = List.filled_by(4000, at => if from <= at < to { 0 } else { i16(at % 40 * 500) })
+  all = track(samples, 16_000, Settings {}).frames
+  expect all[7].pitch is not none and all[20].pitch is not none
+  for frame in all {
+    if from <= frame.position < to { expect frame.pitch is none }
+  }
+}
+
+test "the settings say how quiet a voice may be" {
+  var tape = quiet_start()
+  tape.loudness = 25.0
+  tape.say(:u, 200ms, [150.0])
+  tape.pause(40ms)
+  expect voiced_count(tape.samples) == 0
+  expect_traced(tape, Settings { silence_swing: 8 })
+
+  tape.loudness = 12_000.0
+  tape.say(:u, 200ms, [150.0])
+  tape.pause(40ms)
+  expect voiced_count(tape.samples, Settings { silence_swing: 8 }) <= 21
+  expect_traced(tape, Settings { silence_swing: 8, silence_below_db: 70 })
+}
+
+test "the range can be moved for a child or a very low voice" {
+  (hz, floor_hz, ceiling_hz) = each((800.0, 200, 1200), (45.0, 35, 200))
+  var tape = quiet_start()
+  tape.say(:a, 300ms, [hz])
+  tape.pause(40ms)
+  middle = track(tape.samples, 16_000, Settings { floor_hz, ceiling_hz }).frames[20]
+  expect middle.pitch is some(pitch) and (pitch - cents.from_hz(hz)).abs() <= 40
+}
