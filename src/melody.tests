@@ -1,0 +1,42 @@
+fn points_of(pitches: [Interval]) -> List<Point> {
+  List.filled_by(pitches.size, n => Point { position: 160 * n, cents: pitches[n] })
+}
+
+fn label(pitches: [Interval]) -> Shape? { summarize(points_of(pitches), 5, 100)?.shape }
+
+test label {
+  []                            => none
+  [0, 200, 400, 600]            => none
+  [0, 200, 400, 600, 800]       => some(:rising)
+  [800, 600, 400, 200, 0]       => some(:falling)
+  [0, 0, 50, 99, 99]            => some(:level)
+  [0, 0, 50, 100, 100]          => some(:rising)
+  [0, 0, -50, -99, -99]         => some(:level)
+  [0, 0, -50, -100, -100]       => some(:falling)
+  // A consonant has pushed the first frame up.
+  [900, 0, 0, 0, 0, 0, 0, 0, 0] => some(:level)
+}
+
+test median {
+  [7]              => 7
+  [9, -4, 1]       => 1
+  [10, 0, 30, 900] => 20
+  [-1, 0]          => -1
+}
+
+test "a rise and fall is level, but its middle and its peak show it" {
+  expect summarize(points_of([0, 100, 300, 500, 500, 400, 200, 50, -20]), 5, 100) == Melody {
+    shape: :level,
+    start: 100,
+    middle: 500,
+    end: 50,
+    peak: Point { position: 480, cents: 500 },
+    trough: Point { position: 1280, cents: -20 },
+  }
+}
+
+test "a label ignores the key, and turns over when played backward" (steps: List<i8>, key: i8) {
+  pitches: List<Interval> = steps.map(step => Int(step) * 5)
+  expect label(pitches.map(pitch => pitch + Int(key) * 7)) == label(pitches)
+  expect (label(pitches.reversed()) == :rising) == (label(pitches) == :falling)
+}
