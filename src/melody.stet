@@ -30,7 +30,7 @@ pub fn summarize(points: [Point], min_frames: FrameCount, min_change: Change) ->
   if points.size < min_frames { return none }
 
   third = (points.size + 1) / 3
-  pitches = points.map(point => point.cents)
+  pitches = points.map(point => Int(point.cents))
   start = median(pitches[..third])
   end = median(pitches[pitches.size - third..])
   Melody {
@@ -48,7 +48,7 @@ fn shape_of(change: Int, min_change: Change) -> Shape {
 }
 
 // Of an even number of values, it's halfway between the middle two, rounded down.
-pub fn median(values: [Interval]) -> Interval {
+pub fn median(values: [Int]) -> Int {
   require not values.is_empty()
 
   sorted = values.sorted()

@@ -1,21 +1,11 @@
 // Traces the pitch of a whole recording, frame by frame.
-import ./band { Band, Hertz }
+import ./band { Band }
 import ./candidates { Candidate, Search }
 import ./cents { Cents }
 import ./frames { SampleRate }
 import ./path
+import ./settings { Settings }
 import ./silence { is_silent }
-
-pub data Settings {
-  // The range to search. A frame gets no pitch outside it.
-  floor_hz: Hertz = 60,
-  ceiling_hz: Hertz = 600,
-  // Sound is silence if its swing, from the lowest sample to the highest, is no more than this.
-  // The default is 60 dB below full scale.
-  silence_swing: u16 = 64,
-  // It's also silence if it's this far below the loudest vowel of the recording.
-  silence_below_db: u8 = 35,
-}
 
 // `position` is the number of the sample at the frame's center.
 pub data Frame { position: Size, pitch: Cents? }
@@ -47,6 +37,12 @@ pub fn track(samples: [i16], rate: SampleRate, settings: Settings) -> Track {
     }),
     silence_swing,
   }
+}
+
+// The range of the frames whose positions are from `start` up to `end`, which isn't included.
+pub fn Track.frames_between(self, start: Int, end: Int) -> (Size, Size) {
+  to = @frames.partition_point(frame => frame.position < end)
+  (@frames[..to].partition_point(frame => frame.position < start), to)
 }
 
 fn candidates_at(

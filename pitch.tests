@@ -1,0 +1,145 @@
+import ./demo/voice { Tape, Vowel }
+
+// Adds a consonant and a vowel, and returns their marks.
+fn speak(edit tape: Tape, vowel: Vowel, length: Duration, melody_hz: [F64]) -> Syllable {
+  start = tape.samples.size
+  tape.hiss(60ms)
+  tape.say(vowel, length, melody_hz)
+  Syllable { start, end: tape.samples.size }
+}
+
+// A level syllable, a rise of 7 semitones and a fall of 7.
+fn question(base: F64, rate: Int = 16_000) -> (List<i16>, List<Syllable>) {
+  var tape = Tape.new(rate), syllables = List<Syllable>()
+  syllables.push(speak(edit tape, :a, 350ms, [base]))
+  syllables.push(speak(edit tape, :i, 150ms, [base, base * 1.5]))
+  syllables.push(speak(edit tape, :u, 150ms, [base * 1.5, base]))
+  tape.pause(50ms)
+  (tape.samples, syllables)
+}
+
+fn melodies(contour: Contour) -> List<Melody> {
+  contour.summaries.map(summary => summary.melody else panic("a syllable has no melody"))
+}
+
+test "the same melody gives the same contour in any voice, at any sample rate" {
+  base = each(85.0, 140.0, 260.0)
+  rate = each(8000, 22_050, 48_000)
+  (samples, syllables) = question(base, rate)
+  contour = analyze(samples, rate, syllables)
+  expect contour.usual_hz is some(hz) and hz.is_near(base, base * 0.01)
+
+  found = melodies(contour)
+  expect found.map(each => each.shape) == [:level, :rising, :falling]
+
+  // A frame at the very edge of a vowel may or may not be voiced, so each third is compared with
+  // the true glide at its median position.
+  for n, (from, to) in [(0, 0), (0, 702), (702, 0)] {
+    points = contour.summaries[n].points
+    onset = syllables[n].start + rate * 60 / 1000
+    length = syllables[n].end - onset
+    expect (points.size - length * 100 / rate).abs() <= 2
+
+    third = (points.size + 1) / 3
+    thirds = [
+      (found[n].start, points[..third]),
+      (found[n].middle, points[third..points.size - third]),
+      (found[n].end, points[points.size - third..]),
+    ]
+
+    for (reported, part) in thirds {
+      middle = (part[(part.size - 1) / 2].position + part[part.size / 2].position) / 2
+      expect (reported - from - (to - from) * (middle - onset) / length).abs() <= 35
+    }
+  }
+
+  expect syllables[1].end - found[1].peak.position <= rate * 30 / 1000
+}
+
+test "a syllable gets a label from its fifth voiced frame" {
+  (samples, _) = question(120.0)
+  syllables = [640, 641, 0].map(size => Syllable { start: 3200, end: 3200 + size })
+  summaries = analyze(samples, 16_000, syllables).summaries
+  expect summaries.map(summary => summary.points.size) == [4, 5, 0]
+  expect summaries.map(summary => summary.melody?.shape) == [none, some(Shape.level), none]
+  expect summaries[0].points.map(point => point.position) == [3200, 3360, 3520, 3680]
+}
+
+test "the settings say how many frames and how much change a label needs" {
+  (samples, syllables) = question(120.0)
+  strict = analyze(samples, 16_000, syllables, Settings { min_voiced_frames: 20 })
+  expect strict.summaries.map(summary => summary.melody is none) == [false, true, true]
+  coarse = analyze(samples, 16_000, syllables, Settings { min_change_cents: 600 })
+  expect melodies(coarse).all(each => each.shape == :level)
+}
+
+test "a syllable with no vowel has no label" {
+  var tape = Tape.new(16_000)
+  tape.hiss(200ms)
+  contour = analyze(tape.samples, 16_000, [Syllable { start: 0, end: 3200 }])
+  expect contour.usual_hz is none and contour.summaries[0].melody is none
+}
+
+test "the usual pitch comes from the marked syllables, each frame counting once" {
+  var tape = Tape.new(8000)
+  _ = speak(edit tape, :a, 700ms, [220.0])  // The interviewer isn't marked.
+  tape.pause(300ms)
+  long = speak(edit tape, :a, 300ms, [110.0])
+  short = speak(edit tape, :i, 150ms, [140.0])
+  tape.pause(50ms)
+
+  contour = analyze(tape.samples, 8000, [short, short, long, short])
+  expect contour.usual_hz is some(hz) and hz.is_near(110.0, 1.5)
+  expect contour.summaries.map(summary => summary.syllable) == [short, short, long, short]
+  expect contour.frames[30].pitch is some(pitch)
+    and pitch.hz.is_near(220.0, 3.0)
+    and (pitch.cents - 1200).abs() <= 30
+
+  // With no voice in the marks, all of the recording counts.
+  expect analyze(tape.samples, 8000, []).usual_hz is some(whole) and whole.is_near(220.0, 3.0)
+}
+
+test "an empty recording has an empty contour" {
+  contour = analyze([], 44_100, [Syllable { start: 0, end: 0 }])
+  expect contour.frames.is_empty() and contour.usual_hz is none
+  expect contour.summaries[0].melody is none
+}
+
+test "what can't be analyzed is refused, with the reason" {
+  samples = [i16(0); 100]
+  expect analyze(samples, 8000, [], Settings { floor_hz: 600 }) fails :empty_range
+  for rate in [-8000, 0, 2399, 1 << 32] {
+    expect analyze(samples, rate, []) fails :bad_sample_rate(_)
+  }
+
+  whole = Syllable { start: 0, end: 100 }
+  expect analyze(samples, 2400, [whole]) succeeds
+  for (start, end) in [(-1, 5), (6, 5), (0, 101)] {
+    expect analyze(samples, 8000, [whole, Syllable { start, end }]) fails :bad_syllable(1)
+  }
+
+  expect "{Problem.bad_syllable(3)}".contains("index 3")
+}
+
+// A pattern that repeats makes dips of every kind, at the extremes of the sample values.
+test "any sound is analyzed at any settings" (
+  pattern: List<i16>,
+  settings: Settings,
+  rate_pick: u8,
+) {
+  if pattern.is_empty() or settings.floor_hz >= settings.ceiling_hz { return }
+  rate = max(4 * settings.ceiling_hz, 100) * (1 + Int(rate_pick) % 9)
+  samples = List.filled_by(1200, at => pattern[at % pattern.size])
+  contour = analyze(samples, rate, [Syllable { start: 0, end: samples.size }], settings)
+  for frame in contour.frames {
+    if frame.pitch is some(pitch) {
+      // A pitch is rounded to a whole cent.
+      expect F64(settings.floor_hz) * 0.9997 <= pitch.hz <= F64(settings.ceiling_hz) * 1.0003
+    }
+  }
+}
+
+test "the highest sample rate is analyzed" {
+  expect analyze([i16.min_value(); 9], (1 << 32) - 1, []).frames
+    == [Frame { position: 0, pitch: none }]
+}
