@@ -41,6 +41,9 @@ pub type Contour {
   pub readonly summaries: List<Summary>,
   // The swing at or below which this recording counted as silent.
   pub readonly silence_swing: u16,
+  // These are kept for `relative_to`.
+  track: Track,
+  settings: Settings,
 }
 
 pub type Problem =
@@ -48,6 +51,7 @@ pub type Problem =
   | bad_sample_rate(Int)
   // This holds the syllable's index.
   | bad_syllable(Size)
+  | bad_usual_pitch
 
 Problem is Shown {
   fn text(self) -> Text {
@@ -57,6 +61,7 @@ Problem is Shown {
         "a sample rate of {rate} isn't from 100 to 2^32 - 1, or is under four times ceiling_hz"
       :bad_syllable(index) =>
         "the syllable at index {index} ends before it starts, or isn't inside the recording"
+      :bad_usual_pitch => "a usual pitch has to be from 1 Hz to 1 MHz"
     }
   }
 }
@@ -86,6 +91,21 @@ pub fn analyze(
   describe(track, syllables, settings, if voice.is_empty() { none } else { melody.median(voice) })
 }
 
+// The median pitch in the marked syllables of several recordings of one speaker, or none if they
+// have no voiced frame. One short question is a poor sample of a voice.
+pub fn usual_hz(contours: [Contour]) -> F64? {
+  voice = contours.flat_map(contour => marked_pitches(contour.track, contour.syllables()))
+  if voice.is_empty() { none } else { cents.to_hz(melody.median(voice)) }
+}
+
+// The same contour, measured from another usual pitch. No label changes.
+pub fn Contour.relative_to(self, hz: F64) -> Contour fails Problem {
+  if not 1.0 <= hz <= 1_000_000.0 { fail :bad_usual_pitch }
+  describe(@track, @syllables(), @settings, cents.from_hz(hz))
+}
+
+fn Contour.syllables(self) -> List<Syllable> { @summaries.map(summary => summary.syllable) }
+
 // The pitches of the voiced frames that are in any syllable, each taken once.
 fn marked_pitches(track: Track, syllables: [Syllable]) -> List<Int> {
   var is_marked = List.filled(track.frames.size, false)
@@ -102,7 +122,12 @@ fn marked_pitches(track: Track, syllables: [Syllable]) -> List<Int> {
   pitches
 }
 
-fn describe(track: Track, syllables: [Syllable], settings: Settings, usual: Cents?) -> Contour {
+fn describe(
+  take track: Track,
+  syllables: [Syllable],
+  settings: Settings,
+  usual: Cents?,
+) -> Contour {
   all_frames = track.frames.map(frame => Frame {
     position: frame.position,
     pitch: frame.pitch.map(pitch => relative(pitch, usual)),
@@ -118,6 +143,8 @@ fn describe(track: Track, syllables: [Syllable], settings: Settings, usual: Cent
     frames: all_frames,
     summaries,
     silence_swing: track.silence_swing,
+    track,
+    settings,
   }
 }
 

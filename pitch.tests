@@ -99,6 +99,46 @@ test "the usual pitch comes from the marked syllables, each frame counting once"
   expect analyze(tape.samples, 8000, []).usual_hz is some(whole) and whole.is_near(220.0, 3.0)
 }
 
+fn one_syllable(length: Duration, melody_hz: [F64]) -> Contour {
+  var tape = Tape.new(8000)
+  syllable = speak(edit tape, :a, length, melody_hz)
+  tape.pause(50ms)
+  analyze(tape.samples, 8000, [syllable])
+}
+
+test "a speaker's recordings can share one usual pitch" {
+  statement = one_syllable(600ms, [110.0])
+  high_question = one_syllable(200ms, [150.0, 180.0])
+  expect melodies(high_question)[0].middle.abs() <= 20
+
+  hz = usual_hz([statement, high_question]) else panic("both are voiced")
+  expect hz.is_near(110.0, 1.0)
+  moved = high_question.relative_to(hz)
+  expect moved.usual_hz == hz and melodies(moved)[0].shape == :rising
+  expect (melodies(moved)[0].middle - 695).abs() <= 30
+  expect moved.frames.map(frame => frame.pitch?.hz)
+    == high_question.frames.map(frame => frame.pitch?.hz)
+  expect usual_hz([]) is none and usual_hz([analyze([], 8000, [])]) is none
+}
+
+test "another usual pitch moves every pitch by the same interval, and changes no label" {
+  contour = one_syllable(200ms, [150.0, 120.0])
+  own = contour.usual_hz else panic("it's voiced")
+  expect contour.relative_to(own) == contour
+
+  before = melodies(contour)[0]
+  after = melodies(contour.relative_to(own * 2.0))[0]
+  expect (after.start, after.middle, after.end)
+    == (before.start - 1200, before.middle - 1200, before.end - 1200)
+  for hz in [1.0, own * 2.0, 1_000_000.0] {
+    expect melodies(contour.relative_to(hz))[0].shape == :falling
+  }
+
+  for hz in [0.0, -100.0, F64.nan(), F64.infinity()] {
+    expect contour.relative_to(hz) fails :bad_usual_pitch
+  }
+}
+
 test "an empty recording has an empty contour" {
   contour = analyze([], 44_100, [Syllable { start: 0, end: 0 }])
   expect contour.frames.is_empty() and contour.usual_hz is none
