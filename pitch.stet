@@ -24,6 +24,15 @@ pub type Shape = melody.Shape
 // The samples from `start` up to `end`, which isn't included.
 pub data Syllable { start: Int, end: Int }
 
+// Converts marks in seconds, as Praat and ELAN give them, to the nearest samples. Returns none if
+// one of them isn't a finite number, or is too large for an Int.
+pub fn Syllable.from_seconds(start: F64, end: F64, sample_rate: Int) -> Syllable? {
+  Syllable {
+    start: try (start * F64(sample_rate)).round().to_int(),
+    end: try (end * F64(sample_rate)).round().to_int(),
+  }
+}
+
 pub data Pitch { hz: F64, cents: Interval }
 
 // `position` is the sample at the frame's center. A frame that isn't voiced has no pitch.

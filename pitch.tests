@@ -139,6 +139,12 @@ test "another usual pitch moves every pitch by the same interval, and changes no
   }
 }
 
+test "marks in seconds go to the nearest sample" {
+  // 0.29 * 48000 is just under 13920 as a float.
+  expect Syllable.from_seconds(0.29, 1.00002, 48_000) == Syllable { start: 13_920, end: 48_001 }
+  expect Syllable.from_seconds(0.0, F64.nan(), 48_000) is none
+}
+
 test "an empty recording has an empty contour" {
   contour = analyze([], 44_100, [Syllable { start: 0, end: 0 }])
   expect contour.frames.is_empty() and contour.usual_hz is none
