@@ -10,6 +10,7 @@ import ./src/cents { Cents }
 import ./src/frames { SampleRate }
 import ./src/melody
 import ./src/settings as options
+import ./src/silence { is_in_silence }
 import ./src/tracking { Track }
 
 pub type Settings = options.Settings
@@ -82,6 +83,36 @@ pub fn analyze(
   syllables: [Syllable],
   settings: Settings = Settings {},
 ) -> Contour fails Problem {
+  claim succeeds
+    == (settings.floor_hz < settings.ceiling_hz
+      and max(100, 4 * settings.ceiling_hz) <= sample_rate < 1 << 32
+      and every each in syllables { 0 <= each.start <= each.end <= samples.size })
+
+  // Positions never drift, and the frames cover the recording.
+  claim if succeeds {
+    every n, frame in result.frames {
+      frames.is_exact(frame.position, n, sample_rate) and frame.position < samples.size
+    }
+  }
+
+  claim if succeeds { result.frames.size * sample_rate >= samples.size * 100 }
+
+  // Silence never receives a pitch. A stretch shorter than two of the longest periods could be the
+  // lull between a voice's pulses.
+  claim if succeeds { result.silence_swing >= settings.silence_swing }
+  claim if succeeds {
+    every frame in result.frames {
+      if is_in_silence(
+        samples,
+        frame.position,
+        2 * sample_rate.ceil_div(settings.floor_hz),
+        result.silence_swing,
+      ) {
+        frame.pitch is none
+      }
+    }
+  }
+
   if settings.floor_hz >= settings.ceiling_hz { fail :empty_range }
   rate = SampleRate.of(sample_rate) else fail :bad_sample_rate(sample_rate)
 
@@ -137,6 +168,13 @@ fn describe(
   settings: Settings,
   usual: Cents?,
 ) -> Contour {
+  claim result.silence_swing == (old track).silence_swing
+  claim result.frames.size == (old track).frames.size
+  claim every n, frame in (old track).frames {
+    result.frames[n].position == frame.position
+      and (result.frames[n].pitch is none) == (frame.pitch is none)
+  }
+
   all_frames = track.frames.map(frame => Frame {
     position: frame.position,
     pitch: frame.pitch.map(pitch => relative(pitch, usual)),

@@ -6,10 +6,14 @@ pub const per_second = 100
 // Samples per second, from one for each frame up to the most that a WAV header can hold.
 pub type SampleRate = Int where per_second <= it < 1 << 32
 
+// Whether `position` is the last sample that isn't after n hundredths of a second.
+pub spec fn is_exact(position: Int, n: Int, rate: Int) -> Bool {
+  position * 100 <= n * rate < (position + 1) * 100
+}
+
 // Returns the position of every frame in a recording of `size` samples.
 pub fn positions(size: Size, rate: SampleRate) -> List<Size> {
-  // Frame n is at the last sample that isn't after n hundredths of a second.
-  claim every n, position in result { position * 100 <= n * rate < (position + 1) * 100 }
+  claim every n, position in result { is_exact(position, n, rate) }
 
   // The frames stay inside the recording, and there's no room for another.
   claim every position in result { position < size }

@@ -6,9 +6,20 @@
 const sustained_frames = 8
 
 // Whether no two of the samples in `from..to` are more than `level` apart.
-pub spec fn is_silent(samples: [i16], from: Int, to: Int, level: Int) -> Bool {
+spec fn is_silent(samples: [i16], from: Int, to: Int, level: Int) -> Bool {
   0 <= from <= to <= samples.size and every i in from..to {
     every j in from..to { Int(samples[i]) - Int(samples[j]) <= level }
+  }
+}
+
+// Whether `position` is in a silent stretch that's at least `length` samples long, or that reaches
+// an end of the recording.
+pub spec fn is_in_silence(samples: [i16], position: Int, length: Int, level: Int) -> Bool {
+  any from in 0..=position {
+    any to in position + 1..=samples.size {
+      (to - from >= length or from == 0 or to == samples.size)
+        and is_silent(samples, from, to, level)
+    }
   }
 }
 
@@ -38,6 +49,9 @@ pub simd fn swing(samples: [i16]) -> u16 {
 // taken together, a frame at the edge of a pause would get the loudness of the vowel beside it.
 pub fn level_at(samples: [i16], position: Size, reach: Size) -> u16 {
   require position < samples.size
+  claim every level: u16 {
+    if is_in_silence(samples, position, 2 * reach, level) { result <= level }
+  }
 
   before = samples[max(position - reach, 0)..position + 1]
   after = samples[position..min(position + reach + 1, samples.size)]

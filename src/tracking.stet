@@ -5,7 +5,7 @@ import ./cents { Cents }
 import ./frames { SampleRate }
 import ./path
 import ./settings { Settings }
-import ./silence { is_silent }
+import ./silence { is_in_silence }
 
 // `position` is the number of the sample at the frame's center.
 pub data Frame { position: Size, pitch: Cents? }
@@ -14,6 +14,23 @@ pub data Frame { position: Size, pitch: Cents? }
 pub data Track { frames: List<Frame>, silence_swing: u16 }
 
 pub fn track(samples: [i16], rate: SampleRate, settings: Settings) -> Track {
+  claim every n, frame in result.frames {
+    frames.is_exact(frame.position, n, rate) and frame.position < samples.size
+  }
+
+  claim result.frames.size * rate >= samples.size * 100
+  claim result.silence_swing >= settings.silence_swing
+  claim every frame in result.frames {
+    if is_in_silence(
+      samples,
+      frame.position,
+      2 * rate.ceil_div(settings.floor_hz),
+      result.silence_swing,
+    ) {
+      frame.pitch is none
+    }
+  }
+
   positions = frames.positions(samples.size, rate)
 
   // Each side of a frame is a whole period of the lowest pitch, so a voice has a pulse in both.
