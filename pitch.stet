@@ -76,6 +76,25 @@ Problem is Shown {
   }
 }
 
+// A summary has just the voiced frames that are in its syllable. It has a label exactly when there
+// are enough of them, and the label doesn't go against them.
+spec fn is_labeled_well(summary: Summary, all_frames: [Frame], min_frames: Int) -> Bool {
+  summary.points == voiced_in(all_frames, summary.syllable) and match summary.melody {
+    none => summary.points.size < min_frames
+    some(found) => summary.points.size >= min_frames and melody.is_fair(found.shape, summary.points)
+  }
+}
+
+spec fn voiced_in(all_frames: [Frame], syllable: Syllable) -> [Point] {
+  all_frames.filter_map(frame => {
+    if syllable.start <= frame.position < syllable.end and frame.pitch is some(pitch) {
+      Point { position: frame.position, cents: pitch.cents }
+    } else {
+      none
+    }
+  })
+}
+
 // Traces one channel of 16-bit samples. The syllables may overlap, and may be in any order.
 pub fn analyze(
   samples: [i16],
@@ -110,6 +129,14 @@ pub fn analyze(
       ) {
         frame.pitch is none
       }
+    }
+  }
+
+  claim if succeeds { result.summaries.size == syllables.size }
+  claim if succeeds {
+    every n, summary in result.summaries {
+      summary.syllable == syllables[n]
+        and is_labeled_well(summary, result.frames, settings.min_voiced_frames)
     }
   }
 
@@ -175,6 +202,12 @@ fn describe(
       and (result.frames[n].pitch is none) == (frame.pitch is none)
   }
 
+  claim result.summaries.size == syllables.size
+  claim every n, summary in result.summaries {
+    summary.syllable == syllables[n]
+      and is_labeled_well(summary, result.frames, settings.min_voiced_frames)
+  }
+
   all_frames = track.frames.map(frame => Frame {
     position: frame.position,
     pitch: frame.pitch.map(pitch => relative(pitch, usual)),
@@ -182,7 +215,7 @@ fn describe(
 
   summaries = syllables.map(syllable => {
     (from, to) = track.frames_between(syllable.start, syllable.end)
-    summarize(syllable, all_frames[from..to], settings)
+    summarize(syllable, all_frames, from, to, settings)
   })
 
   Contour {
@@ -200,9 +233,35 @@ fn relative(pitch: Cents, usual: Cents?) -> Pitch {
   Pitch { hz: cents.to_hz(pitch), cents: pitch - zero }
 }
 
-fn summarize(syllable: Syllable, inside: [Frame], settings: Settings) -> Summary {
-  points =
-    inside.filter_map(frame => Point { position: frame.position, cents: (try frame.pitch).cents })
+// The frames in `from..to` are those in the syllable.
+fn summarize(
+  syllable: Syllable,
+  all_frames: [Frame],
+  from: Size,
+  to: Size,
+  settings: Settings,
+) -> Summary {
+  require from <= to <= all_frames.size
+  proved require every n, frame in all_frames {
+    (from <= n < to) == (syllable.start <= frame.position < syllable.end)
+  }
+
+  claim result.syllable == syllable
+    and is_labeled_well(result, all_frames, settings.min_voiced_frames)
+
+  var points = List<Point>()
+  for n in from..to {
+    invariant points == voiced_in(all_frames[..n], syllable)
+
+    frame = all_frames[n]
+    if frame.pitch is some(pitch) {
+      points.push(Point { position: frame.position, cents: pitch.cents })
+    }
+  }
+
+  prove voiced_in(all_frames[to..], syllable).size == 0
+  prove voiced_in(all_frames, syllable)
+    == voiced_in(all_frames[..to], syllable) + voiced_in(all_frames[to..], syllable)
   Summary {
     syllable,
     melody: melody.summarize(points, settings.min_voiced_frames, settings.min_change_cents),

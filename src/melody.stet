@@ -24,8 +24,23 @@ pub data Melody {
   trough: Point,
 }
 
+// A pitch that never goes down isn't called falling, and one that never goes up isn't called
+// rising.
+pub spec fn is_fair(shape: Shape, points: [Point]) -> Bool {
+  never_down = every j in 0..points.size {
+    every i in 0..j { points[i].cents <= points[j].cents }
+  }
+
+  never_up = every j in 0..points.size {
+    every i in 0..j { points[i].cents >= points[j].cents }
+  }
+
+  not (never_down and shape is :falling) and not (never_up and shape is :rising)
+}
+
 pub fn summarize(points: [Point], min_frames: FrameCount, min_change: Change) -> Melody? {
   claim (result is none) == (points.size < min_frames)
+  claim if result is some(found) { is_fair(found.shape, points) }
 
   if points.size < min_frames { return none }
 
@@ -50,6 +65,8 @@ fn shape_of(change: Int, min_change: Change) -> Shape {
 // Of an even number of values, it's halfway between the middle two, rounded down.
 pub fn median(values: [Int]) -> Int {
   require not values.is_empty()
+  claim any value in values { value <= result }
+  claim any value in values { value >= result }
 
   sorted = values.sorted()
   (sorted[(sorted.size - 1) / 2] + sorted[sorted.size / 2]).floor_div(2)

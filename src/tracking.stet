@@ -11,7 +11,10 @@ import ./silence { is_in_silence }
 pub data Frame { position: Size, pitch: Cents? }
 
 // `silence_swing` is the higher of the two levels that the settings gave.
-pub data Track { frames: List<Frame>, silence_swing: u16 }
+pub type Track { pub readonly frames: List<Frame>, pub readonly silence_swing: u16 }
+  claim every j in 0..@frames.size {
+    every i in 0..j { @frames[i].position <= @frames[j].position }
+  }
 
 pub fn track(samples: [i16], rate: SampleRate, settings: Settings) -> Track {
   claim every n, frame in result.frames {
@@ -58,6 +61,11 @@ pub fn track(samples: [i16], rate: SampleRate, settings: Settings) -> Track {
 
 // The range of the frames whose positions are from `start` up to `end`, which isn't included.
 pub fn Track.frames_between(self, start: Int, end: Int) -> (Size, Size) {
+  claim result.0 <= result.1 <= @frames.size
+  claim every n, frame in @frames {
+    (result.0 <= n < result.1) == (start <= frame.position < end)
+  }
+
   to = @frames.partition_point(frame => frame.position < end)
   (@frames[..to].partition_point(frame => frame.position < start), to)
 }
