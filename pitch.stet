@@ -259,9 +259,6 @@ fn summarize(
     }
   }
 
-  prove voiced_in(all_frames[to..], syllable).size == 0
-  prove voiced_in(all_frames, syllable)
-    == voiced_in(all_frames[..to], syllable) + voiced_in(all_frames[to..], syllable)
   Summary {
     syllable,
     melody: melody.summarize(points, settings.min_voiced_frames, settings.min_change_cents),

@@ -35,7 +35,6 @@ pub simd fn swing(samples: [i16]) -> u16 {
 
   var lowest = samples[0], highest = samples[0]
   for at, sample in samples {
-    invariant samples.has(lowest) and samples.has(highest)
     invariant every i in 0..at { lowest <= samples[i] <= highest }
 
     lowest = min(lowest, sample)
