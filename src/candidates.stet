@@ -17,9 +17,6 @@ const worst_cost = 700
 const echo_cost = 160
 const echo_margin = 80
 
-// Dips whose costs are this close can't be told apart, given the error in interpolating them.
-const cost_error = 10
-
 // Where to look in a band. The window and the lags count the band's samples.
 pub type Search { band_rate: F64, lowest: Cents, highest: Cents, window: Size, longest_lag: Size }
 
@@ -52,14 +49,12 @@ pub fn Search.span(self, band: Band, position: Size) -> [i16]? {
 // Returns the span's candidates, with the likeliest first.
 pub fn Search.candidates(self, span: [i16]) -> List<Candidate> {
   var found = @dips(scores.differences(span, @window))
-
-  // A whistle, or a voice above the ceiling, would otherwise be traced an octave or more too low.
-  clearest = found.min_by(dip => dip.cost) else return []
-  if found.any(dip => dip.pitch > @highest and dip.cost <= clearest.cost + cost_error) { return [] }
-
-  found.retain(dip => @lowest <= dip.pitch <= @highest)
   charge_echoes(edit found)
   found.sort_by(dip => dip.cost)
+
+  // A whistle, or a voice above the ceiling, would otherwise be traced an octave or more too low.
+  if found.first() is some(best) and best.pitch > @highest { return [] }
+  found.retain(dip => @lowest <= dip.pitch <= @highest)
   found.truncate(most_candidates)
   found
 }

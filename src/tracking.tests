@@ -154,3 +154,10 @@ test "the range can be moved for a child or a very low voice" {
   middle = track(tape.samples, 16_000, Settings { floor_hz, ceiling_hz }).frames[20]
   expect middle.pitch is some(pitch) and (pitch - cents.from_hz(hz)).abs() <= 40
 }
+
+test "a voice outside the range gets no pitch, and not one in another octave" {
+  var tape = quiet_start(each(8000, 44_100))
+  tape.say(each(Vowel.a, :u, :schwa), 300ms, [each(45.0, 620.0, 700.0, 800.0)])
+  tape.pause(40ms)
+  expect track(tape.samples, tape.rate, Settings {}).frames.all(frame => frame.pitch is none)
+}
