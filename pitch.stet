@@ -55,6 +55,7 @@ pub type Contour {
   track: Track,
   settings: Settings,
 }
+  claim follows(@frames, @track)
 
 pub type Problem =
   | empty_range
@@ -73,6 +74,14 @@ Problem is Shown {
         "the syllable at index {index} ends before it starts, or isn't inside the recording"
       :bad_usual_pitch => "a usual pitch has to be from 1 Hz to 1 MHz"
     }
+  }
+}
+
+// The frames are at the track's positions, and are voiced just where it is.
+spec fn follows(all_frames: [Frame], track: Track) -> Bool {
+  all_frames.size == track.frames.size and every n, frame in track.frames {
+    all_frames[n].position == frame.position
+      and (all_frames[n].pitch is none) == (frame.pitch is none)
   }
 }
 
@@ -167,6 +176,13 @@ pub fn usual_hz(contours: [Contour]) -> F64? {
 
 // The same contour, measured from another usual pitch. No label changes.
 pub fn Contour.relative_to(self, hz: F64) -> Contour fails Problem {
+  claim if succeeds { follows(result.frames, @track) }
+  claim if succeeds {
+    every summary in result.summaries {
+      is_labeled_well(summary, result.frames, @settings.min_voiced_frames)
+    }
+  }
+
   if not 1.0 <= hz <= 1_000_000.0 { fail :bad_usual_pitch }
   describe(@track, @syllables(), @settings, cents.from_hz(hz))
 }
@@ -196,12 +212,7 @@ fn describe(
   usual: Cents?,
 ) -> Contour {
   claim result.silence_swing == (old track).silence_swing
-  claim result.frames.size == (old track).frames.size
-  claim every n, frame in (old track).frames {
-    result.frames[n].position == frame.position
-      and (result.frames[n].pitch is none) == (frame.pitch is none)
-  }
-
+  claim follows(result.frames, old track)
   claim result.summaries.size == syllables.size
   claim every n, summary in result.summaries {
     summary.syllable == syllables[n]
