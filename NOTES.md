@@ -17,3 +17,21 @@
 6. A syllable whose pitch never goes down isn't called falling, and one whose pitch never goes up
    isn't called rising.
 7. The same melody gives the same contour in a low voice and in a high one.
+
+## Other rules
+- A frame within about 21 ms of either end of the recording has no pitch, since its windows don't
+  fit. That's 1.25 periods of `floor_hz`.
+- Syllables may be empty, overlap or come in any order. A frame belongs to each one that holds its
+  center, and counts once toward the usual pitch.
+- If the marked syllables have no voiced frame, `analyze` takes the usual pitch from the whole
+  recording. `usual_hz` returns none instead.
+- A pitch is rounded to a whole cent. The median of an even number of them is halfway between the
+  middle two, rounded down.
+- The first and last thirds have the same number of frames, which is a third of them, to the nearest
+  whole number.
+- Of frames that tie for the peak or the trough, the first is reported.
+- A sound has to last 80 ms to count as the loudest, so a click doesn't silence the speech around it.
+- The pitch before a gap helps to choose the octave after it, for up to 240 ms.
+- A frame whose likeliest pitch is above `ceiling_hz` gets none.
+- `floor_hz` and `ceiling_hz` are from 20 to 20,000. The sample rate is from 100 to 2^32 - 1, and at
+  least four times `ceiling_hz`.
