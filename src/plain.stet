@@ -1,0 +1,180 @@
+// The tracker in its plain form, one frame at a time. It says what the fast modules have to return,
+// and only tests call it. It repeats their constants on purpose, so that one slip can't change
+// both.
+import ./cents { Cents }
+import ./settings { Settings }
+
+pub data Candidate { pitch: Cents, cost: Int }
+
+// Returns each frame's pitch, and the swing that counted as silence.
+pub fn track(samples: [i16], rate: Int, settings: Settings) -> (List<Cents?>, u16) {
+  (floor, ceiling) = (settings.floor_hz, settings.ceiling_hz)
+  positions = List.filled_by((samples.size * 100).ceil_div(rate), n => n * rate / 100)
+  levels = positions.map(position => level_at(samples, position, rate.ceil_div(floor)))
+  silence_swing = max(settings.silence_swing, below_loudest(levels, settings.silence_below_db))
+
+  (kept, stride) = band(samples, rate, floor, ceiling)
+  longest_period = rate.ceil_div(floor * stride)
+  window = (longest_period * 3 / 2).round_up(16)
+  size = window + longest_period + 1
+  options = List.filled_by(positions.size, n => {
+    start = positions[n] / stride - size / 2
+    span = kept.slice(start, start + size) else return []
+    if levels[n] <= silence_swing or 2 * Int(swing(span)) <= silence_swing { return [] }
+    candidates(differences(span, window), F64(rate) / F64(stride), floor, ceiling)
+  })
+
+  (smoothest(options), silence_swing)
+}
+
+fn swing(samples: [i16]) -> u16 {
+  var lowest = samples[0], highest = samples[0]
+  for sample in samples {
+    (lowest, highest) = (min(lowest, sample), max(highest, sample))
+  }
+
+  u16(Int(highest) - Int(lowest))
+}
+
+pub fn level_at(samples: [i16], position: Int, reach: Int) -> u16 {
+  before = samples[max(position - reach, 0)..position + 1]
+  after = samples[position..min(position + reach + 1, samples.size)]
+  min(swing(before), swing(after))
+}
+
+pub fn below_loudest(levels: [u16], decibels: u8) -> u16 {
+  var loudest: u16 = 0
+  for end in 8..=levels.size {
+    loudest = max(loudest, levels[end - 8..end].min() else panic("a run of frames is never empty"))
+  }
+
+  level = F64(loudest) / F64(10).pow(F64(decibels) / 20.0)
+  u16(level.to_int() else panic("a fraction of a level is finite"))
+}
+
+// Returns the band's samples, and its stride.
+pub fn band(recording: [i16], rate: Int, floor: Int, ceiling: Int) -> (List<i16>, Int) {
+  top = max(ceiling, 600)
+  stride = max(rate / (16 * top), 1)
+  var samples = averaged(recording, rate.ceil_div(5 * top), stride)
+  rumble = averaged(samples, rate.ceil_div(2 * floor * stride), 1)
+  for at, edit sample in samples { sample = i16((Int(sample) - Int(rumble[at])) / 2) }
+  (samples, stride)
+}
+
+fn averaged(samples: [i16], reach: Int, stride: Int) -> List<i16> {
+  var averages = List<i16>()
+  first = samples.first() else return averages
+  weight = reach * reach
+  var total = weight * first, slope = 0
+  for center in -reach..samples.size {
+    if center == averages.size * stride { averages.push(i16(total / weight)) }
+    behind = Int(samples[max(center - reach, 0)])
+    ahead = Int(samples[min(center + reach, samples.size - 1)])
+    slope += behind - 2 * Int(samples[max(center, 0)]) + ahead
+    total += slope
+  }
+
+  averages
+}
+
+pub fn differences(span: [i16], window: Size) -> List<Int> {
+  require window <= span.size < 1 << 29
+
+  longest = span.size - window
+  List.filled_by(longest + 1, lag => {
+    start = (longest - lag) / 2
+    var score = 0
+    for at in start..start + window {
+      difference = Int(span[at]) - Int(span[at + lag])
+      score += difference * difference
+    }
+
+    score
+  })
+}
+
+pub fn candidates(scores: [Int], band_rate: F64, floor: Int, ceiling: Int) -> List<Candidate> {
+  (lowest, highest) = (cents.from_hz(F64(floor)), cents.from_hz(F64(ceiling)))
+  var found = dips(scores, band_rate)
+  charge_echoes(edit found)
+  found.sort_by(dip => dip.cost)
+  if found.first() is some(best) and best.pitch > highest { return [] }
+  found.retain(dip => lowest <= dip.pitch <= highest)
+  found.truncate(6)
+  found
+}
+
+fn dips(scores: [Int], band_rate: F64) -> List<Candidate> {
+  var found = List<Candidate>(), total = 0.0
+  for lag in 1..scores.size - 1 {
+    (before, here, after) = (scores[lag - 1], scores[lag], scores[lag + 1])
+    total += F64(here)
+    if here >= before or here > after { continue }
+
+    shift = F64(before - after) / F64(2 * (before - 2 * here + after))
+    bottom = max(F64(here) - F64(before - after) * shift / 4.0, 0.0)
+    cost = (1000.0 * bottom * F64(lag) / total).to_int() else panic("a dip follows a higher score")
+    if cost <= 700 {
+      found.push(Candidate { pitch: cents.from_hz(band_rate / (F64(lag) + shift)), cost })
+    }
+  }
+
+  found
+}
+
+fn charge_echoes(edit found: [Candidate]) {
+  var deepest = (found.first() else return).cost
+  for edit dip in found[1..] {
+    lead = max(deepest - dip.cost, 0)
+    deepest = min(deepest, dip.cost)
+    dip.cost += 160 * max(80 - lead, 0) / 80
+  }
+}
+
+data Node { frame: Size, pitch: Cents, total: Int, previous: Size? }
+
+pub fn smoothest(frames: [List<Candidate>]) -> List<Cents?> {
+  var nodes = List<Node>(), recent: Size = 0, cheapest_old: Size? = none
+  for frame, options in frames {
+    while recent < nodes.size and frame - nodes[recent].frame > 24 {
+      if nodes[recent].total < total_at(nodes, cheapest_old) { cheapest_old = recent }
+      recent += 1
+    }
+
+    earlier = nodes.size
+    for candidate in options {
+      var previous = cheapest_old, total = total_at(nodes, cheapest_old) + 300
+      for at in recent..earlier {
+        through = nodes[at].total + step_cost(nodes[at], frame, candidate.pitch)
+        if through < total { (previous, total) = (at, through) }
+      }
+
+      total += candidate.cost - 400
+      nodes.push(Node { frame, pitch: candidate.pitch, total, previous })
+    }
+  }
+
+  var last = cheapest_old
+  for at in recent..nodes.size {
+    if nodes[at].total < total_at(nodes, last) { last = at }
+  }
+
+  var path = List<Cents?>.filled(frames.size, none)
+  while last is some(at) {
+    path[nodes[at].frame] = nodes[at].pitch
+    last = nodes[at].previous
+  }
+
+  path
+}
+
+fn total_at(nodes: [Node], at: Size?) -> Int {
+  if at is some(n) { nodes[n].total } else { 0 }
+}
+
+fn step_cost(from: Node, frame: Size, pitch: Cents) -> Int {
+  distance = frame - from.frame
+  leap = max((pitch - from.pitch).abs() - 50 * distance, 0)
+  leap * 840 / 1200 + if distance > 1 { 300 } else { 0 }
+}
