@@ -1,4 +1,6 @@
 import math { tau }
+import random
+import ./plain
 
 fn plain_average(samples: [i16], center: Int, reach: Int) -> Int {
   var total = 0, weights = 0
@@ -11,12 +13,56 @@ fn plain_average(samples: [i16], center: Int, reach: Int) -> Int {
   total / weights
 }
 
+fn expect_plain_averages(samples: [i16], reach: Size, stride: Size, from: Size) {
+  var means = List.filled(samples.size.ceil_div(stride) - from, i16(0))
+  average(samples, reach, stride, from, edit means)
+  for n, mean in means {
+    expect mean == plain_average(samples, (from + n) * stride, reach)
+  }
+}
+
+// Some of these stay at one end of the range, where the totals are largest.
+fn loud_noise(edit rng: random.Rng, size: Size) -> List<i16> {
+  (share, extreme) = (rng.float() * 1.2, if rng.chance(0.5) { i16(-32_768) } else { 32_767 })
+  List.filled_by(size, _ => if rng.chance(share) { extreme } else { i16.wrap(rng.next()) })
+}
+
 test "running averages match plain ones" (samples: List<i16>, reach_pick: u8, stride_pick: u8) {
   reach = Int(reach_pick) % 40 + 1
-  stride = Int(stride_pick) % 5 + 1
-  averages = averaged(samples, reach, stride)
-  expect averages.size == samples.size.ceil_div(stride)
-  for n, average in averages { expect average == plain_average(samples, n * stride, reach) }
+  expect_plain_averages(samples, reach, Int(stride_pick) % 5 + 1, 0)
+}
+
+test "averages in vectors match plain ones, at every stride" (seed: u32) {
+  var rng = random.new(seed)
+  stride = rng.between(1, 11)
+  samples = loud_noise(edit rng, stride * rng.between(30, 90) + rng.below(stride))
+  expect_plain_averages(samples, rng.between(1, 4 * stride + 4), stride, rng.below(30))
+}
+
+test "any part of the band matches the plain version" (seed: u32) {
+  var rng = random.new(seed), scratch = Scratch {}
+  rate = rng.between(2400, 60_000)
+  floor = rng.between(20, 300)
+  recording = loud_noise(edit rng, rng.between(1, 1500))
+  (whole, _) = plain.band(recording, rate, floor, 600)
+  for _ in 0..3 {
+    from = rng.below(whole.size)
+    var part = List.filled(rng.below(200), i16(0))
+    Band.new(rate, floor, 600).fill(recording, from, edit part, edit scratch)
+    expect part.first_items(whole.size - from) == whole[from..].first_items(part.size)
+  }
+}
+
+test "a divisor is exact on both sides of the smallest and the largest quotients" {
+  reach = each(2..=181)
+  divisor = Divisor.for_triangle(reach) else panic("the reach is in range")
+  weight = reach * reach
+  for quotient in [-32_767, -1, 0, 1, 32_766] {
+    for offset in [-weight, -1, 0, 1, weight - 1, weight] {
+      total = quotient * weight + offset
+      expect divisor.divide(i32(total)) == total / weight
+    }
+  }
 }
 
 // How much of a tone is left in the band, apart from the halving.

@@ -1,6 +1,6 @@
 // Finds the pitches that one frame might have. Each is a dip in the difference scores, measured
 // against the average score of the shorter lags, as in YIN (de Cheveigné and Kawahara, 2002).
-import ./band { Band, Hertz }
+import ./band { Kept, Hertz }
 import ./cents { Cents }
 import ./frames { SampleRate }
 import ./scores
@@ -36,7 +36,7 @@ pub fn Search.new(rate: SampleRate, stride: Size, floor: Hertz, ceiling: Hertz) 
 }
 
 // The samples to compare for a frame, or none if it's too near an end of the recording.
-pub fn Search.span(self, band: Band, position: Size) -> [i16]? {
+pub fn Search.span(self, band: Kept, position: Size) -> [i16]? {
   size = @window + @longest_lag
   start = position / band.stride - size / 2
   if start >= 0 and start + size <= band.samples.size {

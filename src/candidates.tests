@@ -47,7 +47,7 @@ test "a tone outside the range has no candidates" {
 }
 
 test "a span is centered on its frame, and has to fit" {
-  kept = Band { samples: List.filled_by(1000, at => i16(at)), stride: 5 }
+  kept = Kept { samples: List.filled_by(1000, at => i16(at)), stride: 5 }
   search = Search.new(48_000, 5, 60, 600)
   span = search.span(kept, 2500) else panic("it fits")
   expect span.size == 401 and span[200] == 500

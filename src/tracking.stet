@@ -1,5 +1,5 @@
 // Traces the pitch of a whole recording, frame by frame.
-import ./band { Band }
+import ./band { Kept }
 import ./candidates { Candidate, Search }
 import ./cents { Cents }
 import ./frames { SampleRate }
@@ -71,7 +71,7 @@ pub fn Track.frames_between(self, start: Int, end: Int) -> (Size, Size) {
 }
 
 fn candidates_at(
-  kept: Band,
+  kept: Kept,
   search: Search,
   position: Size,
   silence_swing: u16,
