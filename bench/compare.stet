@@ -6,6 +6,8 @@ import random { Rng }
 import ../demo/voice { Tape, Vowel }
 import ../src/cents
 import ../src/plain
+import ../src/rows { lanes }
+import ../src/scores { Hop, Scorer }
 
 const usual_rates = [8000, 11_025, 16_000, 22_050, 32_000, 44_100, 48_000, 88_200, 96_000]
 
@@ -72,11 +74,52 @@ fn agrees(seed: Int, sounds: Size, longest_ms: Size) -> Bool {
       == pitches.map(found => found.map(each => cents.to_hz(each)))
 }
 
+// Scores two batches of overlapping windows, whose hops needn't be a whole number of samples.
+fn scores_agree(seed: Int, longest_window: Size) -> Bool {
+  var rng = random.new(seed), band = List<i16>()
+  (window, longest_lag) = (rng.between(8, longest_window), rng.below(40))
+  quarters = rng.between(window / 2 + 1, 4 * window)
+  whole_hops = 4 * window / quarters
+  start_of = List.filled_by(2 * lanes + whole_hops + 1, n => n * quarters / 4)
+  while band.size < 45 * window + 100 {
+    add_any_sound(edit rng, edit band, 8000, rng.between(1, 50))
+  }
+
+  var scorer = Scorer.new(window, longest_lag, whole_hops)
+  var found = List.filled(2 * lanes, List<F64>())
+  for batch in [0, lanes] {
+    var hops = [Hop { start: 0, head: 0, size: 0 }; lanes]
+    for k, edit hop in hops {
+      (span_start, n) = (start_of[batch + k], batch + k + whole_hops)
+      hop = Hop {
+        start: start_of[n],
+        head: span_start + window - start_of[n],
+        size: start_of[n + 1] - start_of[n],
+      }
+    }
+
+    scorer.load(band, hops)
+    scorer.each_tile((first_lag, tile) => {
+      for row in tile[max(-first_lag, 0)..] {
+        for k, score in row { found[batch + k].push(score) }
+      }
+    })
+  }
+
+  for n in whole_hops..2 * lanes {
+    span = band[start_of[n]..][..window + longest_lag]
+    if found[n] != plain.differences(span, window).map(score => F64(score)) { return false }
+  }
+
+  true
+}
+
 fn main() {
   count = Env.args().first()?.to_int() else panic("say how many recordings to try")
   for seed in 0..count {
     sounds = if seed % 100 == 99 { 300 } else { seed % 12 }
     if not agrees(seed, sounds, 500) { panic("recording {seed} differs from the plain version") }
+    if not scores_agree(seed, 700) { panic("scores {seed} differ from the plain version") }
   }
 
   Console.print("{count} recordings match the plain version")

@@ -3,3 +3,7 @@
 test "any recording is traced as the plain version traces it" (seed: u32) {
   expect agrees(seed, 3, 100)
 }
+
+test "windows that share their hops get the plain version's scores" (seed: u32) {
+  expect scores_agree(seed, 60)
+}

@@ -4,6 +4,7 @@
 import pitch { Syllable }
 import random
 import ../demo/voice { Tape }
+import ../src/plain
 import ../src/scores
 
 const rate = 44_100
@@ -30,7 +31,7 @@ fn check_scores() {
     noise = List.filled_by(window + 40, _ => i16.wrap(rng.next()))
     clipped = noise.map(sample => if sample < 30_000 { i16(-32_513) } else { i16.max_value() })
     for span in [noise, clipped] {
-      same = scores.differences(span, window) == scores.plain_differences(span, window)
+      same = scores.differences(span, window) == plain.differences(span, window)
       check(same, "scores match the plain version")
     }
   }

@@ -30,19 +30,6 @@ pub fn Band.new(rate: SampleRate, floor: Hertz, ceiling: Hertz) -> Band {
   }
 }
 
-// The whole band.
-pub data Kept { samples: List<i16>, stride: Size } where stride >= 1
-
-pub fn of(recording: [i16], rate: SampleRate, floor: Hertz, ceiling: Hertz) -> Kept {
-  band = Band.new(rate, floor, ceiling)
-  var samples = List.filled(band.size(recording), i16(0)), scratch = Scratch {}
-  for from in 0..samples.size by 8192 {
-    band.fill(recording, from, edit samples[from..min(from + 8192, samples.size)], edit scratch)
-  }
-
-  Kept { samples, stride: band.stride }
-}
-
 pub fn Band.size(self, recording: [i16]) -> Size { recording.size.ceil_div(@stride) }
 
 // Fills `out` with the band's samples, starting at number `from`. Any past the band's end are only

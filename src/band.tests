@@ -65,13 +65,20 @@ test "a divisor is exact on both sides of the smallest and the largest quotients
   }
 }
 
+fn whole_band(recording: [i16], rate: SampleRate) -> List<i16> {
+  band = Band.new(rate, 60, 600)
+  var kept = List.filled(band.size(recording), i16(0)), scratch = Scratch {}
+  band.fill(recording, 0, edit kept, edit scratch)
+  kept
+}
+
 // How much of a tone is left in the band, apart from the halving.
 fn gain(hz: F64, rate: SampleRate) -> F64 {
   tone = List.filled_by(rate / 4, at => {
     i16((10_000.0 * (tau * hz * F64(at) / F64(rate)).sin()).to_int_clamped())
   })
 
-  kept = of(tone, rate, 60, 600).samples
+  kept = whole_band(tone, rate)
   F64(kept[kept.size / 4..kept.size * 3 / 4].max() else panic("the band is empty")) / 5000.0
 }
 
@@ -84,6 +91,6 @@ test "a voice's pitch is kept, and wind and hiss are turned down" {
 test "a full-scale click on a full-scale offset isn't clipped" {
   var recording = List.filled(1000, i16.min_value())
   recording[500..520].fill(i16.max_value())
-  kept = of(recording, 8000, 60, 600).samples
+  kept = whole_band(recording, 8000)
   expect kept[0] == 0 and kept[510] > 20_000
 }

@@ -1,14 +1,17 @@
-// Finds the pitches that one frame might have. Each is a dip in the difference scores, measured
+// Finds the pitches that a frame might have. Each is a dip in the difference scores, measured
 // against the average score of the shorter lags, as in YIN (de Cheveigné and Kawahara, 2002).
-import ./band { Kept, Hertz }
+// Sixteen frames are done side by side, one in each lane.
+import masks
+import ./band { Hertz }
 import ./cents { Cents }
-import ./frames { SampleRate }
-import ./scores
+import ./rows { lanes }
+import ./scores { Row, Tile, tile_lags }
 
-// Costs are in thousandths. A dip's is about 0 if the sound repeats exactly, and 1000 for noise.
-pub data Candidate { pitch: Cents, cost: u16 }
+// The pitch is in cents above 1 Hz. Costs are in thousandths. A dip's is about 0 if the sound
+// repeats exactly, and 1000 for noise.
+pub data Candidate { pitch: u16 = 0, cost: u16 = 0 }
 
-const most_candidates = 6
+pub const most_candidates = 6
 const worst_cost = 700
 
 // What repeats after one period also repeats after two or three. So a dip that's no deeper than one
@@ -17,75 +20,163 @@ const worst_cost = 700
 const echo_cost = 160
 const echo_margin = 80
 
-// Where to look in a band. The window and the lags count the band's samples.
-pub type Search { band_rate: F64, lowest: Cents, highest: Cents, window: Size, longest_lag: Size }
+// Any cost above the worst is held as this.
+type Cost = i32 where 0 <= it <= worst_cost + 1
 
-pub fn Search.new(rate: SampleRate, stride: Size, floor: Hertz, ceiling: Hertz) -> Search {
-  require stride >= 1
+// A frame's candidates, with the likeliest first.
+pub data Options {
+  count: u8 = 0,
+  slots: [Candidate; most_candidates] = [Candidate {}; most_candidates],
+}
 
-  longest_period = rate.ceil_div(floor * stride)
-  Search {
-    band_rate: F64(rate) / F64(stride),
-    lowest: cents.from_hz(F64(floor)),
-    highest: cents.from_hz(F64(ceiling)),
-    // A period and a half always holds a whole pulse. Sixteen samples fill a vector.
-    window: (longest_period * 3 / 2).round_up(16),
-    // A dip needs a score on each side of it.
-    longest_lag: longest_period + 1,
+pub fn Options.items(self) -> [Candidate] { @slots[..@count] }
+
+const zeros: Row = [0.0; lanes]
+
+// A dip in each lane, with the scores around it and the total of those up to it.
+data Dips {
+  lag: Row = zeros,
+  before: Row = zeros,
+  here: Row = zeros,
+  after: Row = zeros,
+  total: Row = zeros,
+}
+
+pub type Finder {
+  band_rate: F64,
+  lowest: Cents,
+  highest: Cents,
+  // The scores of the last two lags, and the total of all but the last.
+  before: Row = zeros,
+  here: Row = zeros,
+  total: Row = zeros,
+  // Item n has each lane's nth dip, counting from the highest pitch down.
+  dips: List<Dips> = [],
+  counts: [u32; lanes] = [0; lanes],
+}
+
+pub fn Finder.new(band_rate: F64, floor: Hertz, ceiling: Hertz) -> Finder {
+  Finder { band_rate, lowest: cents.from_hz(F64(floor)), highest: cents.from_hz(F64(ceiling)) }
+}
+
+// A dip is only worth noting if its bottom, times its lag, times this, may be below the total. The
+// extra thousandth is far more than any rounding.
+const screen = 1000.0 / F64(worst_cost + 2)
+
+// Notes the dips in the next tile of scores, in the lanes that have a bit in `wanted`. A dip needs
+// a score on each side of it, so this keeps one lag behind.
+pub inline fn Finder.scan(edit self, first_lag: Int, tile: Tile, wanted: u16) {
+  var totals: Tile = [zeros; tile_lags], found = [u16(0); tile_lags]
+  var here = copy @here, total = copy @total, rise = [0.0; lanes]
+  var scale = [F64(first_lag - 1) * screen; lanes]
+  for k in 0..lanes { rise[k] = here[k] - @before[k] }
+  for n in 0..tile_lags {
+    after = tile[n]
+    var next_rise = [0.0; lanes], least = [0.0; lanes]
+    for k in 0..lanes {
+      total[k] += here[k]
+      next_rise[k] = after[k] - here[k]
+
+      // A parabola's bottom is at most an eighth of its bend below its lowest score.
+      least[k] = (rise[k] - next_rise[k]).mul_add(0.125, here[k]) * scale[k]
+    }
+
+    found[n] =
+      masks.bitmask_x16(k => (rise[k] < 0.0) & (next_rise[k] >= 0.0) & (least[k] < total[k]))
+    for k in 0..lanes { totals[n][k] = total[k] }
+    for k in 0..lanes { scale[k] += screen }
+    (here, rise) = (after, next_rise)
   }
-}
 
-// The samples to compare for a frame, or none if it's too near an end of the recording.
-pub fn Search.span(self, band: Kept, position: Size) -> [i16]? {
-  size = @window + @longest_lag
-  start = position / band.stride - size / 2
-  if start >= 0 and start + size <= band.samples.size {
-    band.samples[start..start + size]
-  } else {
-    none
-  }
-}
-
-// Returns the span's candidates, with the likeliest first.
-pub fn Search.candidates(self, span: [i16]) -> List<Candidate> {
-  var found = @dips(scores.differences(span, @window))
-  charge_echoes(edit found)
-  found.sort_by(dip => dip.cost)
-
-  // A whistle, or a voice above the ceiling, would otherwise be traced an octave or more too low.
-  if found.first() is some(best) and best.pitch > @highest { return [] }
-  found.retain(dip => @lowest <= dip.pitch <= @highest)
-  found.truncate(most_candidates)
-  found
-}
-
-// Returns the dips in order from the highest pitch down.
-fn Search.dips(self, differences: [Int]) -> List<Candidate> {
-  var found = List<Candidate>(), total = 0.0
-  for lag in 1..differences.size - 1 {
-    (before, here, after) = (differences[lag - 1], differences[lag], differences[lag + 1])
-    total += F64(here)
-    if here >= before or here > after { continue }
-
-    // A period is seldom a whole number of samples, so take the bottom of a parabola through the
-    // three scores. That's within half a sample of the lag, and may come out a little below 0.
-    shift = F64(before - after) / F64(2 * (before - 2 * here + after))
-    bottom = max(F64(here) - F64(before - after) * shift / 4.0, 0.0)
-    cost = (1000.0 * bottom * F64(lag) / total).to_int() else panic("a dip follows a higher score")
-    hz = @band_rate / (F64(lag) + shift)
-    if cost <= worst_cost {
-      found.push(Candidate { pitch: cents.from_hz(hz), cost: u16(cost) })
+  for group in 0..tile_lags / 4 {
+    var bits: u64 = 0
+    for n in 0..4 { bits |= u64(found[4 * group + n] & wanted) << (lanes * n) }
+    while bits != 0 {
+      bit = masks.first_set_bit(bits)
+      bits = masks.clear_first_set_bit(bits)
+      (n, k) = (4 * group + bit / lanes, bit % lanes)
+      if @counts[k] == @dips.size { @dips.push(Dips {}) }
+      edit dips = @dips[@counts[k]]
+      @counts[k] += 1
+      dips.lag[k] = F64(first_lag - 1 + n)
+      dips.before[k] = if n >= 2 { tile[n - 2][k] } else if n == 1 { @here[k] } else { @before[k] }
+      dips.here[k] = if n >= 1 { tile[n - 1][k] } else { @here[k] }
+      dips.after[k] = tile[n][k]
+      dips.total[k] = totals[n][k]
     }
   }
 
-  found
+  (@before, @here, @total) = (tile[tile_lags - 2], here, total)
 }
 
-fn charge_echoes(edit dips: [Candidate]) {
-  var deepest: Int = (dips.first() else return).cost
-  for edit dip in dips[1..] {
-    lead = max(deepest - dip.cost, 0)
-    deepest = min(deepest, Int(dip.cost))
-    dip.cost += u16(echo_cost * max(echo_margin - lead, 0) / echo_margin)
+// A key has a candidate's cost above the complement of its pitch. So keys sort by cost, and then
+// from the highest pitch down.
+const no_key: u32 = 0xffff_ffff
+
+inline fn key_of(pitch: u16, cost: u16) -> u32 { (u32(cost) << 16) | u32(~pitch) }
+
+inline fn candidate_of(key: u32) -> Candidate {
+  Candidate { pitch: ~u16(key & 0xffff), cost: u16(key >> 16) }
+}
+
+// Returns each lane's candidates, and gets ready for the next batch.
+pub simd fn Finder.finish(edit self) -> [Options; lanes] {
+  var most: u32 = 0
+  for k in 0..lanes { most = max(most, @counts[k]) }
+
+  var best = [[no_key; lanes]; most_candidates], likeliest = [no_key; lanes]
+  var deepest = [i32(worst_cost + echo_margin); lanes]
+  for number, dips in @dips[..most] {
+    var costs = [i32(0); lanes], pitches = [i32(0); lanes], keys = [no_key; lanes]
+    for k in 0..lanes {
+      (before, here, after) = (dips.before[k], dips.here[k], dips.after[k])
+
+      // A period is seldom a whole number of samples, so take the bottom of a parabola through the
+      // three scores. That's within half a sample of the lag, and may come out a little below 0.
+      shift = (before - after) / (2.0 * (before - 2.0 * here + after))
+      bottom = here - (before - after) * shift / 4.0
+      cost = 1000.0 * bottom * dips.lag[k] / dips.total[k]
+      costs[k] = i32(cost.to_int_clamped(0, worst_cost + 1))
+      pitches[k] = i32(cents.nearest(@band_rate / (dips.lag[k] + shift)))
+    }
+
+    for k in 0..lanes {
+      is_dip = (u32(number) < @counts[k]) & (costs[k] <= worst_cost)
+      key = if is_dip {
+        key_of(u16(pitches[k]), u16(charged(costs[k], deepest[k])))
+      } else {
+        no_key
+      }
+
+      deepest[k] = if is_dip { min(deepest[k], costs[k]) } else { deepest[k] }
+      likeliest[k] = min(likeliest[k], key)
+      is_in_range = (i32(@lowest) <= pitches[k]) & (pitches[k] <= i32(@highest))
+      keys[k] = if is_in_range { key } else { no_key }
+    }
+
+    for rank in 0..most_candidates {
+      for k in 0..lanes {
+        (best[rank][k], keys[k]) = (min(best[rank][k], keys[k]), max(best[rank][k], keys[k]))
+      }
+    }
   }
+
+  var all = [Options {}; lanes]
+  for k, edit options in all {
+    // A whistle, or a voice above the ceiling, would otherwise be traced an octave or more too low.
+    if candidate_of(likeliest[k]).pitch > @highest { continue }
+    for rank in 0..most_candidates {
+      options.slots[rank] = candidate_of(best[rank][k])
+      options.count += u8(best[rank][k] != no_key)
+    }
+  }
+
+  (@before, @here, @total, @counts) = (zeros, zeros, zeros, [0; lanes])
+  all
+}
+
+// `deepest` is the least cost of the dips at higher pitches.
+inline fn charged(cost: Cost, deepest: i32) -> i32 {
+  lead = deepest.clamp(cost, cost + echo_margin) - cost
+  cost + (echo_margin - lead) * (echo_cost / echo_margin)
 }

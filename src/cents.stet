@@ -11,3 +11,9 @@ pub fn from_hz(hz: F64) -> Cents {
 }
 
 pub fn to_hz(pitch: Cents) -> F64 { (F64(pitch) / F64(per_octave)).exp2() }
+
+// The same as `from_hz` wherever that returns. It's for vector code, whose unused lanes hold
+// anything.
+pub inline fn nearest(hz: F64) -> Cents {
+  (hz.log2() * F64(per_octave)).round().to_int_clamped(0, 20 * per_octave)
+}

@@ -11,6 +11,16 @@ pub spec fn is_exact(position: Int, n: Int, rate: Int) -> Bool {
   position * 100 <= n * rate < (position + 1) * 100
 }
 
+// A frame before the first has a negative number.
+pub fn position(n: Int, rate: SampleRate) -> Int {
+  claim is_exact(result, n, rate)
+
+  (n * rate).floor_div(per_second)
+}
+
+// The number of frames whose positions are below `end`.
+pub fn count_before(end: Size, rate: SampleRate) -> Size { (end * per_second).ceil_div(rate) }
+
 // Returns the position of every frame in a recording of `size` samples.
 pub fn positions(size: Size, rate: SampleRate) -> List<Size> {
   claim every n, position in result { is_exact(position, n, rate) }

@@ -1,6 +1,6 @@
 // Chooses one candidate, or none, for each frame, so that the whole path costs the least. A frame
 // alone may prefer the wrong octave, but leaping there and back costs more than it saves.
-import ./candidates { Candidate }
+import ./candidates { Options }
 import ./cents { Cents }
 
 // These are in the candidates' units. A frame with no pitch costs `unvoiced_cost`, and each run of
@@ -19,12 +19,12 @@ const remembered_frames = 24
 // that of the path with no voiced frames, so unvoiced frames add nothing to it.
 data Node { frame: Size, pitch: Cents, total: Int, previous: Size? }
 
-pub fn smoothest(frames: [List<Candidate>]) -> List<Cents?> {
+pub fn smoothest(frames: [Options]) -> List<Cents?> {
   // No pitch is made up, so a frame with no candidates stays unvoiced.
   claim result.size == frames.size
   claim every n, chosen in result {
     if chosen is some(pitch) {
-      any candidate in frames[n] { candidate.pitch == pitch }
+      any candidate in frames[n].items() { candidate.pitch == pitch }
     }
   }
 
@@ -37,7 +37,7 @@ pub fn smoothest(frames: [List<Candidate>]) -> List<Cents?> {
     }
 
     earlier = nodes.size
-    for candidate in options {
+    for candidate in options.items() {
       var previous = cheapest_old, total = total_at(nodes, cheapest_old) + run_cost
       for at in recent..earlier {
         through = nodes[at].total + step_cost(nodes[at], frame, candidate.pitch)

@@ -1,4 +1,5 @@
 import random
+import ./candidates { Candidate }
 
 const low = 8400
 const high = 9600
@@ -11,33 +12,40 @@ fn octaves(count: Size, low_cost: u16, high_cost: u16) -> List<List<Candidate>> 
   ])
 }
 
+fn chosen(frames: [List<Candidate>]) -> List<Cents?> {
+  smoothest(frames.map(items => {
+    var options = Options { count: u8(items.size) }
+    options.slots[..items.size].copy_from(items)
+    options
+  }))
+}
+
 fn gap(count: Size) -> List<List<Candidate>> { List.filled(count, List<Candidate>()) }
 
 fn held(count: Size, pitch: Cents?) -> List<Cents?> { List.filled(count, pitch) }
 
 test "a few frames that prefer the wrong octave are overruled" {
-  expect smoothest(octaves(9, 180, 20) + octaves(4, 20, 200) + octaves(9, 180, 20))
-    == held(22, high)
-  expect smoothest(octaves(9, 20, 600) + octaves(4, 90, 20) + octaves(9, 20, 600)) == held(22, low)
+  expect chosen(octaves(9, 180, 20) + octaves(4, 20, 200) + octaves(9, 180, 20)) == held(22, high)
+  expect chosen(octaves(9, 20, 600) + octaves(4, 90, 20) + octaves(9, 20, 600)) == held(22, low)
 }
 
 test "the octave is remembered across a short gap, and not across a long one" {
   (clear, doubtful) = (octaves(9, 20, 600), octaves(6, 50, 20))
-  expect smoothest(clear + gap(8) + doubtful) == held(9, low) + held(8, none) + held(6, low)
-  expect smoothest(clear + gap(25) + doubtful) == held(9, low) + held(25, none) + held(6, high)
+  expect chosen(clear + gap(8) + doubtful) == held(9, low) + held(8, none) + held(6, low)
+  expect chosen(clear + gap(25) + doubtful) == held(9, low) + held(25, none) + held(6, high)
 }
 
 test "a lucky frame isn't a voice, and a poor frame doesn't break one" {
-  expect smoothest(gap(3) + octaves(1, 200, 600) + gap(3)) == held(7, none)
-  expect smoothest(octaves(3, 20, 600) + octaves(1, 500, 600) + octaves(3, 20, 600)) == held(7, low)
-  expect smoothest([]).is_empty()
+  expect chosen(gap(3) + octaves(1, 200, 600) + gap(3)) == held(7, none)
+  expect chosen(octaves(3, 20, 600) + octaves(1, 500, 600) + octaves(3, 20, 600)) == held(7, low)
+  expect chosen([]).is_empty()
 }
 
 // The cost of any path, added up frame by frame.
 fn cost_of(frames: [List<Candidate>], path: [Cents?]) -> Int {
   var total = 0, last_pitch: Int? = none, unvoiced = 0
-  for n, chosen in path {
-    pitch = chosen else {
+  for n, choice in path {
+    pitch = choice else {
       total += 400
       unvoiced += 1
       continue
@@ -73,11 +81,11 @@ test "no other path costs less" (seed: u32) {
     if rng.chance(0.4) { frames.append(gap(rng.below(28))) }
     frames.push(List.filled_by(1 + rng.below(2), _ => {
       Candidate {
-        pitch: 7000 + 600 * rng.below(5) + rng.below(150),
+        pitch: u16(7000 + 600 * rng.below(5) + rng.below(150)),
         cost: u16(rng.below(3) * rng.below(250)),
       }
     }))
   }
 
-  expect cost_of(frames, smoothest(frames)) == least_cost(frames, [])
+  expect cost_of(frames, chosen(frames)) == least_cost(frames, [])
 }

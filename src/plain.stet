@@ -79,7 +79,7 @@ fn averaged(samples: [i16], reach: Int, stride: Int) -> List<i16> {
 }
 
 pub fn differences(span: [i16], window: Size) -> List<Int> {
-  require window <= span.size < 1 << 29
+  require window <= span.size < 1 << 20
 
   longest = span.size - window
   List.filled_by(longest + 1, lag => {

@@ -1,85 +1,347 @@
-// Compares a window of samples with delayed copies of itself. This is the package's hot loop.
-
-// A sample times a byte is under 2^23 in size, so this many products can be added in 32 bits.
-const block_size = 256
-
-// Returns a score for each lag from 0 to `span.size - window`: the sum of the squared differences
-// between a window and the one that's `lag` samples later. A score near 0 means that the sound
-// repeats after that lag. Each pair of windows is centered in the span, so that every lag measures
-// the same moment.
+// Compares windows of samples with delayed copies of themselves. This is the package's hot loop.
 //
-// The sum of (a - b)^2 is that of a^2 + b^2 - 2ab. The squares come from running totals, which
-// leaves a dot product. That would overflow 32-bit lanes, so one side is split into its two bytes.
-pub simd fn differences(span: [i16], window: Size) -> List<Int> {
-  require window <= span.size < 1 << 29
-  tested claim same as plain_differences
+// A window's score for a lag is the sum of the squared differences between it and the window that's
+// `lag` samples later. A score near 0 means that the sound repeats after that lag. Each pair of
+// windows is centered in the frame's span, so that every lag measures the same moment.
+//
+// The sum of (a - b)^2 is that of a^2 + b^2 - 2ab. The squares change by one sample from each lag
+// to the next, which leaves a dot product. A window is a few whole hops from frame to frame, and
+// then the head of one more. So each hop's products are worked out once, and shared by the windows
+// that overlap there. A batch of sixteen hops is done side by side, one in each lane.
+import ./plain
+import ./rows { Pairs, lanes }
 
-  high_bytes = span.map(sample => sample >> 8)
-  low_bytes = span.map(sample => sample & 255)
-  energy = running_energy(span)
-  longest = span.size - window
+// The most whole hops that a window can be made of.
+pub const most_hops = 8
 
-  var scores = List.filled(longest + 1, 0)
-  for lag in 0..=longest {
-    early = (longest - lag) / 2
-    late = early + lag
-    product = dot(
-      high_bytes[early..early + window],
-      low_bytes[early..early + window],
-      span[late..late + window],
-    )
+// How far the band may be read past the longest hop and the longest lag. Those samples don't count.
+pub const overrun = 48
 
-    squares = energy[early + window] - energy[early] + energy[late + window] - energy[late]
-    scores[lag] = squares - 2 * product
-  }
+// This many lags are done at once, in blocks of this many samples. Their sums and the samples that
+// they share just fit in AVX-512's registers.
+pub const tile_lags = 12
+const block_size = 8
 
-  scores
+// The first tile may include lags below 0, which read a little before the first sample.
+const margin = tile_lags / 2
+
+// The `size` samples from one span's start to the next's. The first `head` of them end a window.
+pub data Hop { start: Size, head: Size, size: Size }
+
+// Every score is a whole number below 2^53, so an F64 holds it exactly.
+pub type Row = [F64; lanes]
+pub type Tile = [Row; tile_lags]
+
+// Half a row can be widened as it's loaded, where a whole one takes three more instructions.
+type Halves = [[i32; lanes / 2]; 2]
+type Sums = [Halves; tile_lags]
+
+// The products of whole hops: the last few of the batch before, and then those of this one.
+type Totals = [[F64; most_hops + lanes]; tile_lags]
+
+// A stretch whose products can be added up in 32 bits: some whole blocks, and a range of edges.
+data Piece { start: Size, blocks: Size, first_edge: Size, end_edge: Size }
+
+// Two samples, of which a lane only counts those that the mask keeps.
+data Edge { at: Size, mask: Pairs }
+
+pub type Scorer {
+  window: Size,
+  longest_lag: Size,
+  whole_hops: Size where it <= most_hops,
+  // For each lag, the products of the last hops of the batch before.
+  carried: List<[F64; most_hops]>,
+  // Row `margin + n` has samples n and n + 1 of each hop.
+  pairs: List<Pairs> = [],
+  // Row n has the energy of each hop's first n blocks, in 256ths and modulo 2^32.
+  energies: List<[u32; lanes]> = [],
+  // Row n has what a window's energy gains as it moves from sample n of its span to n + 1.
+  gains: List<Halves>,
+  // Those of the heads come first, and then those of the rest of each hop.
+  pieces: List<Piece> = [],
+  head_pieces: Size = 0,
+  edges: List<Edge> = [],
+  // One tile's products, for each piece.
+  sums: List<Sums> = [],
 }
 
-// What `differences` has to return. Only tests call it.
-pub fn plain_differences(span: [i16], window: Size) -> List<Int> {
-  require window <= span.size < 1 << 29
+pub fn Scorer.new(window: Size, longest_lag: Size, whole_hops: Size) -> Scorer {
+  require window + longest_lag < 1 << 20, whole_hops <= most_hops
 
-  longest = span.size - window
-  List.filled_by(longest + 1, lag => {
-    start = (longest - lag) / 2
-    var score = 0
-    for at in start..start + window {
-      difference = Int(span[at]) - Int(span[at + lag])
-      score += difference * difference
+  Scorer {
+    window,
+    longest_lag,
+    whole_hops,
+    carried: List.filled((longest_lag + 1).round_up(tile_lags), [0.0; most_hops]),
+    gains: List.filled(longest_lag.round_up(2 * lanes), [[0; lanes / 2]; 2]),
+  }
+}
+
+// Returns one span's score for each lag from 0 to `span.size - window`. Only tests call it.
+pub fn differences(span: [i16], window: Size) -> List<Int> {
+  require window <= span.size < 1 << 20
+  tested claim same as plain.differences
+
+  var scorer = Scorer.new(window, span.size - window, 0), found = List<Int>()
+  scorer.load(
+    span.list() + List.filled(overrun, 0),
+    [Hop { start: 0, head: window, size: window }; lanes],
+  )
+  scorer.each_tile((first_lag, tile) => {
+    for row in tile[max(-first_lag, 0)..] {
+      found.push(row[0].to_int() else panic("a score is finite"))
     }
-
-    score
   })
+
+  found
 }
 
-// Item n of the result is the sum of the squares of the first n samples.
-fn running_energy(span: [i16]) -> List<Int> {
-  var energy = List.filled(span.size + 1, 0), total = 0
-  for at, sample in span {
-    total += Int(sample) * Int(sample)
-    energy[at + 1] = total
+// Takes in the next batch of hops, whose heads may differ by one sample at most.
+pub fn Scorer.load(edit self, band: [i16], hops: [Hop; lanes]) {
+  var heads = [i32(0); lanes], sizes = [i32(0); lanes]
+  for k, hop in hops { (heads[k], sizes[k]) = (i32(hop.head), i32(hop.size)) }
+  (shortest_head, longest_head, longest_hop) =
+    (rows.least(heads), rows.most(heads), rows.most(sizes))
+  if longest_head > shortest_head + 1 { panic("heads differ by one sample at most") }
+
+  size = (longest_hop + @longest_lag + block_size).round_up(2 * lanes)
+  @pairs.grow_to(margin + size + 2 * lanes, [0; lanes])
+  @energies.grow_to(size / block_size + 1, [0; lanes])
+  edit energies = @energies[..size / block_size + 1]
+  gather_pairs(band, hops, edit @pairs[margin..margin + size], edit energies)
+  gather_gains(band, hops, @window, heads, @pairs[margin..], edit @gains)
+
+  limit = piece_limit(energies, max(max(longest_head, longest_hop - shortest_head), 1))
+  @pieces.clear()
+  @edges.clear()
+  @plan([0; lanes], heads, limit)
+  @head_pieces = @pieces.size
+  @plan(heads, sizes, limit)
+  @sums.grow_to(@pieces.size, [[[0; lanes / 2]; 2]; tile_lags])
+}
+
+simd fn gather_pairs(
+  band: [i16],
+  hops: [Hop; lanes],
+  edit pairs: [Pairs],
+  edit energies: [[u32; lanes]],
+) {
+  var energy = [u32(0); lanes]
+  for step in 0..pairs.size / (2 * lanes) {
+    square = rows.transposed(k => rows.pairs_at(band, hops[k].start + step * 2 * lanes))
+    edit out = pairs[step * 2 * lanes..][..2 * lanes]
+    edit marks = energies[4 * step + 1..][..4]
+    for n in 0..lanes {
+      out[2 * n] = square[n]
+      squares = rows.products(square[n], square[n])
+      for k in 0..lanes { energy[k] +%= u32.wrap(squares[k]) >> 8 }
+      if n % 4 == 3 { marks[n / 4] = energy }
+    }
   }
 
-  energy
-}
-
-// The dot product of `others` with the samples that have these bytes.
-inline fn dot(high_bytes: [i16], low_bytes: [i16], others: [i16]) -> Int {
-  require high_bytes.size == others.size, low_bytes.size == others.size
-
-  var total = 0
-  for start in 0..others.size by block_size {
-    // These sums never wrap (see block_size). `+%` only leaves out the overflow test, which would
-    // keep the loop from becoming multiply-add instructions.
-    var high: i32 = 0, low: i32 = 0
-    for at in start..min(start + block_size, others.size) {
-      high +%= i32(high_bytes[at]) * i32(others[at])
-      low +%= i32(low_bytes[at]) * i32(others[at])
+  for n in 0..pairs.size / 2 - 1 {
+    (first, second) = (pairs[2 * n], pairs[2 * n + 2])
+    var row = [i32(0); lanes]
+    for k in 0..lanes {
+      row[k] = rows.pair(rows.second_of(first[k]), rows.first_of(second[k]))
     }
 
-    total += Int(high) * 256 + Int(low)
+    pairs[2 * n + 1] = row
+  }
+}
+
+const only_first = rows.pair(-1, 0)
+const only_second = rows.pair(0, -1)
+
+// The samples that enter a window follow its head, so they're already among the pairs.
+simd fn gather_gains(
+  band: [i16],
+  hops: [Hop; lanes],
+  window: Size,
+  heads: [i32; lanes],
+  pairs: [Pairs],
+  edit gains: [Halves],
+) {
+  shortest = i32(rows.least(heads))
+  var after_head = [i32(0); lanes], starts = [0; lanes]
+  for k in 0..lanes {
+    after_head[k] = if heads[k] == shortest { only_first } else { only_second }
   }
 
-  total
+  // A hop that only leads up to others may have no window behind it.
+  for k, hop in hops { starts[k] = max(hop.start + hop.head - window, 0) }
+
+  for step in 0..gains.size / (2 * lanes) {
+    leaving = rows.transposed(k => rows.pairs_at(band, starts[k] + step * 2 * lanes))
+    entering = pairs[Int(shortest) + step * 2 * lanes..][..2 * lanes]
+    edit out = gains[step * 2 * lanes..][..2 * lanes]
+    for n in 0..2 * lanes {
+      half = [if n % 2 == 0 { only_first } else { only_second }; lanes]
+      lost = rows.products(rows.masked(leaving[n / 2], half), leaving[n / 2])
+      var gain = rows.products(rows.masked(entering[n], after_head), entering[n])
+      for k in 0..lanes { gain[k] -%= lost[k] }
+      store_halves(edit out[n], gain)
+    }
+  }
+}
+
+// Returns how many products can be added up in 32 bits, or `wanted` if that many can. A dot product
+// is no larger than the energy of its louder side, so only very loud sound needs shorter pieces.
+simd fn piece_limit(energies: [[u32; lanes]], wanted: Size) -> Size {
+  // The energy of a piece this short can't wrap, in 256ths.
+  var limit = min(wanted, 256)
+  loop {
+    blocks = min((limit - 1).ceil_div(block_size) + 1, energies.size - 1)
+    (from, to) = (energies[..energies.size - blocks], energies[blocks..])
+    var most = [u32(0); lanes], loudest: u32 = 0
+    for n in 0..from.size {
+      for k in 0..lanes { most[k] = max(most[k], to[n][k] -% from[n][k]) }
+    }
+
+    for k in 0..lanes { loudest = max(loudest, most[k]) }
+
+    // The energy of each pair was rounded down.
+    if (Int(loudest) + blocks * block_size / 2) * 256 <= 1 << 31 { return limit }
+    if limit <= block_size { return 1 }
+    limit = (limit / 2).round_up(block_size)
+  }
+}
+
+// Adds one or more pieces, which cover each lane's samples in `from..to`.
+fn Scorer.plan(edit self, from: [i32; lanes], to: [i32; lanes], limit: Size) {
+  (earliest_start, latest_start) = (rows.least(from), rows.most(from))
+  (earliest_end, latest_end) = (rows.least(to), rows.most(to))
+  for first in earliest_start..max(latest_end, earliest_start + 1) by limit {
+    end = min(first + limit, latest_end)
+    start = first + max(latest_start - first, 0).round_up(2)
+    blocks = max(min(end, earliest_end) - start, 0) / block_size
+    first_edge = @edges.size
+    for at in first..min(start, end) by 2 { @edges.push(edge(at, end, from, to)) }
+    for at in start + blocks * block_size..end by 2 { @edges.push(edge(at, end, from, to)) }
+    @pieces.push(Piece { start, blocks, first_edge, end_edge: @edges.size })
+  }
+}
+
+simd fn edge(at: Size, end: Size, from: [i32; lanes], to: [i32; lanes]) -> Edge {
+  (first, second, stop) = (i32(at), i32(at + 1), i32(end))
+  var mask = [i32(0); lanes]
+  for k in 0..lanes {
+    mask[k] = (if (from[k] <= first) & (first < to[k]) { only_first } else { 0 })
+      | (if (from[k] <= second) & (second < min(to[k], stop)) { only_second } else { 0 })
+  }
+
+  Edge { at, mask }
+}
+
+// Passes the batch's scores to `use` a tile at a time, along with the tile's first lag. The last
+// tile ends at the longest lag, and any lags below 0 get scores of 0.
+//
+// A lane has the scores of the window that ends in its hop. They only mean something if the
+// `whole_hops` before it, in this batch or the last, lead up to that one.
+pub simd fn Scorer.each_tile(edit self, use: fn(Int, Tile)) {
+  var scores: Tile = [[0.0; lanes]; tile_lags], heads: Tile = [[0.0; lanes]; tile_lags]
+  var totals: Totals = [[0.0; most_hops + lanes]; tile_lags], squares: Row = [0.0; lanes]
+  tiles = @carried.size / tile_lags
+  for tile in 0..tiles {
+    // The windows of the tile's last lag are this far from the two ends of the span.
+    inset = (tiles - 1 - tile) * tile_lags / 2
+    (early, late) = (@pairs[margin + inset..], @pairs[@longest_lag - inset..])
+    for number, piece in @pieces { multiply(early, late, piece, @edges, edit @sums[number]) }
+
+    add_pieces(@sums[..@pieces.size], @head_pieces, edit heads, edit totals)
+    edit carried = @carried[tile * tile_lags..][..tile_lags]
+    for n in 0..tile_lags {
+      for k in 0..most_hops { totals[n][k] = carried[n][k] }
+      for k in 0..most_hops { carried[n][k] = totals[n][lanes + k] }
+    }
+
+    first_lag = @longest_lag + 1 - 2 * inset - tile_lags
+    for n in max(-first_lag, 0)..tile_lags {
+      var dot = copy heads[n]
+      for from in most_hops - @whole_hops..most_hops {
+        for k in 0..lanes { dot[k] += totals[n][from + k] }
+      }
+
+      // From one lag to the next, the earlier window and the later one take turns to move out.
+      start = inset + (tile_lags - 1 - n) / 2
+      if first_lag + n == 0 {
+        for k in 0..lanes { squares[k] = 2.0 * dot[k] }
+      } else {
+        (at, sign) = if n % 2 == 0 { (start, -1.0) } else { (start + first_lag + n - 1, 1.0) }
+        gain = widened(@gains[at])
+        for k in 0..lanes { squares[k] = gain[k].mul_add(sign, squares[k]) }
+      }
+
+      edit row = scores[n]
+      for k in 0..lanes { row[k] = dot[k].mul_add(-2.0, squares[k]) }
+    }
+
+    use(first_lag, scores)
+  }
+}
+
+// Works out one piece's dot products for a tile's lags. For lag n of the tile, the earlier window
+// is `5 - n / 2` rows into `early`, and the later one is `(n + 1) / 2` rows into `late`.
+inline fn multiply(early: [Pairs], late: [Pairs], piece: Piece, edges: [Edge], edit out: Sums) {
+  var sums = [[i32(0); lanes]; tile_lags]
+  for block in 0..piece.blocks {
+    at = piece.start + block * block_size
+    (firsts, seconds) = (early[at..at + 12], late[at..at + 13])
+
+    // Each row is loaded once, and used for every lag and step that it's in.
+    var held = [[i32(0); lanes]; 13]
+    for n in 0..13 { held[n] = seconds[n] }
+    for row in 0..12 {
+      first = firsts[row]
+      for n in 0..tile_lags {
+        step = row - (5 - n / 2)
+        if step is 0 | 2 | 4 | 6 {
+          rows.add_products(edit sums[n], first, held[step + (n + 1) / 2])
+        }
+      }
+    }
+  }
+
+  for each in edges[piece.first_edge..piece.end_edge] {
+    (firsts, seconds) = (early[each.at..each.at + 6], late[each.at..each.at + 7])
+    for n in 0..tile_lags {
+      first = rows.masked(firsts[5 - n / 2], each.mask)
+      rows.add_products(edit sums[n], first, seconds[(n + 1) / 2])
+    }
+  }
+
+  for n in 0..tile_lags { store_halves(edit out[n], sums[n]) }
+}
+
+// There are usually just two pieces: the head, and the rest.
+inline fn add_pieces(sums: [Sums], head_pieces: Size, edit heads: Tile, edit totals: Totals) {
+  for n in 0..tile_lags {
+    (head, rest) = (widened(sums[0][n]), widened(sums[head_pieces][n]))
+    for k in 0..lanes { heads[n][k] = head[k] }
+    for k in 0..lanes { totals[n][most_hops + k] = head[k] + rest[k] }
+  }
+
+  for number in 1..sums.size {
+    if number == head_pieces { continue }
+    for n in 0..tile_lags {
+      more = widened(sums[number][n])
+      for k in 0..lanes { totals[n][most_hops + k] += more[k] }
+      if number < head_pieces {
+        for k in 0..lanes { heads[n][k] += more[k] }
+      }
+    }
+  }
+}
+
+inline fn store_halves(edit out: Halves, row: [i32; lanes]) {
+  for k in 0..lanes { out[k / 8][k % 8] = row[k] }
+}
+
+inline fn widened(halves: Halves) -> Row {
+  var wide = [0.0; lanes]
+  for half in 0..2 {
+    for k in 0..8 { wide[8 * half + k] = F64(halves[half][k]) }
+  }
+
+  wide
 }

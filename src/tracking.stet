@@ -1,9 +1,9 @@
 // Traces the pitch of a whole recording, frame by frame.
-import ./band { Kept }
-import ./candidates { Candidate, Search }
+import ./candidates { Options }
 import ./cents { Cents }
 import ./frames { SampleRate }
 import ./path
+import ./search { Search }
 import ./settings { Settings }
 import ./silence { is_in_silence }
 
@@ -42,13 +42,8 @@ pub fn track(samples: [i16], rate: SampleRate, settings: Settings) -> Track {
   silence_swing =
     max(settings.silence_swing, silence.below_loudest(levels, settings.silence_below_db))
 
-  kept = band.of(samples, rate, settings.floor_hz, settings.ceiling_hz)
-  search = Search.new(rate, kept.stride, settings.floor_hz, settings.ceiling_hz)
-  options = List.filled_by(positions.size, n => {
-    if levels[n] <= silence_swing { return [] }
-    candidates_at(kept, search, positions[n], silence_swing)
-  })
-
+  var options = List.filled(positions.size, Options {})
+  Search.new(rate, settings).find(samples, silence_swing, 0, edit options)
   pitches = path.smoothest(options)
   Track {
     frames: List.filled_by(positions.size, n => Frame {
@@ -68,17 +63,4 @@ pub fn Track.frames_between(self, start: Int, end: Int) -> (Size, Size) {
 
   to = @frames.partition_point(frame => frame.position < end)
   (@frames[..to].partition_point(frame => frame.position < start), to)
-}
-
-fn candidates_at(
-  kept: Kept,
-  search: Search,
-  position: Size,
-  silence_swing: u16,
-) -> List<Candidate> {
-  span = search.span(kept, position) else return []
-
-  // An "s" is loud, but may leave nothing in the band except the room's hum.
-  if 2 * Int(silence.swing(span)) <= silence_swing { return [] }
-  search.candidates(span)
 }

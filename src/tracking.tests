@@ -26,6 +26,13 @@ fn voiced_count(samples: [i16], settings: Settings = Settings {}) -> Int {
   track(samples, 16_000, settings).frames.count(frame => frame.pitch is not none)
 }
 
+// What a frame would choose by itself.
+fn likeliest_hz(tape: Tape, frame: Size) -> F64 {
+  var found = [Options {}]
+  Search.new(tape.rate, Settings {}).find(tape.samples, 0, frame, edit found)
+  cents.to_hz(found[0].items()[0].pitch)
+}
+
 test "glides are traced in low and high voices, at the usual sample rates" {
   var tape = quiet_start(each(8000, 11_025, 44_100, 96_000))
   base = each(70.0, 190.0, 400.0)
@@ -59,9 +66,7 @@ test "a stretch of creak doesn't drop the contour by an octave" {
     8000.0 * (tau * 200.0 * time).sin() + creak * (tau * 100.0 * time).sin()
   })
 
-  kept = band.of(tape.samples, 16_000, 60, 600)
-  alone = candidates_at(kept, Search.new(16_000, kept.stride, 60, 600), 24 * 160, 0)
-  expect cents.to_hz(alone[0].pitch).is_near(100.0, 1.0)
+  expect likeliest_hz(tape, 24).is_near(100.0, 1.0)
   for frame in track(tape.samples, 16_000, Settings {}).frames[6..48] {
     expect frame.pitch is some(pitch) and cents.to_hz(pitch).is_near(200.0, 8.0)
   }
@@ -76,9 +81,7 @@ test "a fading fundamental doesn't lift the contour by an octave" {
     8000.0 * (tau * 240.0 * time).sin() + fundamental * (tau * 120.0 * time).sin()
   })
 
-  kept = band.of(tape.samples, 16_000, 60, 600)
-  alone = candidates_at(kept, Search.new(16_000, kept.stride, 60, 600), 24 * 160, 0)
-  expect cents.to_hz(alone[0].pitch).is_near(240.0, 2.0)
+  expect likeliest_hz(tape, 24).is_near(240.0, 2.0)
   for frame in track(tape.samples, 16_000, Settings {}).frames[6..48] {
     expect frame.pitch is some(pitch) and cents.to_hz(pitch).is_near(120.0, 4.0)
   }
