@@ -25,7 +25,7 @@ type Cost = i32 where 0 <= it <= worst_cost + 1
 
 // A frame's candidates, with the likeliest first.
 pub data Options {
-  count: u8 = 0,
+  count: u8 where it <= most_candidates = 0,
   slots: [Candidate; most_candidates] = [Candidate {}; most_candidates],
 }
 

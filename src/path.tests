@@ -1,5 +1,7 @@
 import random
 import ./candidates { Candidate }
+import ./cents { Cents }
+import ./plain
 
 const low = 8400
 const high = 9600
@@ -17,7 +19,7 @@ fn chosen(frames: [List<Candidate>]) -> List<Cents?> {
     var options = Options { count: u8(items.size) }
     options.slots[..items.size].copy_from(items)
     options
-  }))
+  })).map(choice => choice.map(pitch => Int(pitch)))
 }
 
 fn gap(count: Size) -> List<List<Candidate>> { List.filled(count, List<Candidate>()) }
@@ -88,4 +90,21 @@ test "no other path costs less" (seed: u32) {
   }
 
   expect cost_of(frames, chosen(frames)) == least_cost(frames, [])
+}
+
+// Coarse pitches and costs make many ties, which have to be broken in the same way.
+test "the path is the plain version's" (seed: u32) {
+  var rng = random.new(seed), frames = List<List<Candidate>>()
+  (pitch_step, cost_step) = (rng.between(1, 12) * 25, rng.between(1, 20) * 5)
+  for _ in 0..60 {
+    if rng.chance(0.15) { frames.append(gap(rng.below(28))) }
+    frames.push(List.filled_by(rng.below(7), _ => Candidate {
+      pitch: u16(7000 + pitch_step * rng.below(14)),
+      cost: u16(cost_step * rng.below(860 / cost_step)),
+    }))
+  }
+
+  offered =
+    frames.map(items => items.map(each => plain.Candidate { pitch: each.pitch, cost: each.cost }))
+  expect chosen(frames) == plain.smoothest(offered)
 }

@@ -48,7 +48,7 @@ pub fn track(samples: [i16], rate: SampleRate, settings: Settings) -> Track {
   Track {
     frames: List.filled_by(positions.size, n => Frame {
       position: positions[n],
-      pitch: pitches[n],
+      pitch: pitches[n].map(pitch => Int(pitch)),
     }),
     silence_swing,
   }
