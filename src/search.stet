@@ -16,6 +16,8 @@ const group_hops = 8 * lanes
 pub type Search {
   rate: SampleRate,
   settings: Settings,
+  // How far to look on each side of a frame, to tell whether it's silent.
+  pub readonly reach: Size,
   band: Band,
   window: Size,
   longest_lag: Size,
@@ -32,6 +34,8 @@ pub fn Search.new(rate: SampleRate, settings: Settings) -> Search {
   Search {
     rate,
     settings,
+    // Each side is a whole period of the lowest pitch, so a voice has a pulse in both.
+    reach: rate.ceil_div(settings.floor_hz),
     band,
     window,
     // A dip needs a score on each side of it.
@@ -107,10 +111,8 @@ pub fn Search.find(self, samples: [i16], silence_swing: u16, first: Size, edit o
 
 // The first frame in `from..end` that isn't silent, or else `end`.
 fn Search.next_sound(self, samples: [i16], silence_swing: u16, from: Size, end: Size) -> Size {
-  // Each side of a frame is a whole period of the lowest pitch, so a voice has a pulse in both.
-  reach = @rate.ceil_div(@settings.floor_hz)
   for frame in from..end {
-    if silence.level_at(samples, frames.position(frame, @rate), reach) > silence_swing {
+    if silence.is_sound(samples, frames.position(frame, @rate), @reach, silence_swing) {
       return frame
     }
   }
@@ -157,7 +159,7 @@ fn Search.find_in_batch(
 
     // An "s" is loud, but may leave nothing in the band except the room's hum.
     span = group.kept[group.hops[batch + k - @whole_hops].start..][..@span_size()]
-    if 2 * Int(silence.swing(span)) > silence_swing { wanted |= 1 << k }
+    if silence.is_above(span, silence_swing / 2) { wanted |= 1 << k }
   }
 
   group.scorer.load(group.kept, hops)

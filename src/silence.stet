@@ -1,5 +1,7 @@
 // Tells silence from sound. Loudness is measured as swing, the distance from the lowest sample to
 // the highest, so that a recorder's constant offset isn't taken for sound.
+import masks
+import ./frames { SampleRate }
 
 // A level has to last for this many frames to count as the recording's loudest. A vowel does, and
 // a click or a knock on the microphone doesn't.
@@ -23,48 +25,129 @@ pub spec fn is_in_silence(samples: [i16], position: Int, length: Int, level: Int
   }
 }
 
-pub simd fn swing(samples: [i16]) -> u16 {
+// This many samples fill a vector, and a line of the cache.
+const row_size = 32
+
+simd fn swing(samples: [i16]) -> u16 {
   require not samples.is_empty()
-  claim any low in samples {
+  tested claim any low in samples {
     any high in samples { result == Int(high) - Int(low) }
   }
 
-  claim every a in samples {
+  tested claim every a in samples {
     every b in samples { Int(a) - Int(b) <= result }
   }
 
   var lowest = samples[0], highest = samples[0]
-  for at, sample in samples {
-    invariant every i in 0..at { lowest <= samples[i] <= highest }
+  if samples.size < row_size {
+    for sample in samples {
+      (lowest, highest) = (min(lowest, sample), max(highest, sample))
+    }
 
-    lowest = min(lowest, sample)
-    highest = max(highest, sample)
+    return u16(Int(highest) - Int(lowest))
+  }
+
+  // The last row may overlap the one before.
+  var lows = [i16(0); row_size]
+  for k in 0..row_size { lows[k] = samples[samples.size - row_size + k] }
+  var highs = copy lows
+  for step in 0..samples.size / row_size {
+    for k in 0..row_size {
+      sample = samples[step * row_size + k]
+      (lows[k], highs[k]) = (min(lows[k], sample), max(highs[k], sample))
+    }
+  }
+
+  for k in 0..row_size {
+    (lowest, highest) = (min(lowest, lows[k]), max(highest, highs[k]))
   }
 
   u16(Int(highest) - Int(lowest))
 }
 
-// The swing on the quieter side of `position`, looking `reach` samples each way. If both sides were
-// taken together, a frame at the edge of a pause would get the loudness of the vowel beside it.
-pub fn level_at(samples: [i16], position: Size, reach: Size) -> u16 {
-  require position < samples.size
-  claim every level: u16 {
-    if is_in_silence(samples, position, 2 * reach, level) { result <= level }
+// Whether the swing is above `level`. A sound nearly always shows that in its first few samples.
+pub simd fn is_above(samples: [i16], level: u16) -> Bool {
+  require not samples.is_empty()
+  tested claim result == not is_silent(samples, 0, samples.size, level)
+
+  if samples.size >= row_size {
+    low = i16(max(Int(samples[0]) - level, -32_768))
+    high = i16(min(Int(samples[0]) + level, 32_767))
+    if masks.bitmask_x32(k => (samples[k] < low) | (samples[k] > high)) != 0 { return true }
   }
 
-  before = samples[max(position - reach, 0)..position + 1]
-  after = samples[position..min(position + reach + 1, samples.size)]
-  min(swing(before), swing(after))
+  swing(samples) > level
 }
 
-// The level that's `decibels` below the loudest one that these frames sustain.
-pub fn below_loudest(levels: [u16], decibels: u8) -> u16 {
+// A frame's level is the swing on the quieter side of its position, looking `reach` samples each
+// way. If both sides were taken together, a frame at the edge of a pause would get the loudness of
+// the vowel beside it.
+inline fn before(samples: [i16], position: Size, reach: Size) -> [i16] {
+  samples[max(position - reach, 0)..position + 1]
+}
+
+inline fn after(samples: [i16], position: Size, reach: Size) -> [i16] {
+  samples[position..min(position + reach + 1, samples.size)]
+}
+
+// Whether the level at `position` is above `level`.
+pub fn is_sound(samples: [i16], position: Size, reach: Size, level: u16) -> Bool {
+  require position < samples.size
+  tested claim if is_in_silence(samples, position, 2 * reach, level) { not result }
+
+  is_above(before(samples, position, reach), level)
+    and is_above(after(samples, position, reach), level)
+}
+
+// The level at `position`, or `at_least` if that's higher.
+fn level_at(samples: [i16], position: Size, reach: Size, at_least: u16) -> u16 {
+  require position < samples.size
+
+  later = swing(after(samples, position, reach))
+  if later <= at_least { return at_least }
+  max(min(later, swing(before(samples, position, reach))), at_least)
+}
+
+// The level that's `decibels` below the loudest one that the recording sustains.
+//
+// Every run of frames that's long enough has one whose number is a multiple of its length. Few of
+// those are louder than the best run so far, so most of the recording is never read.
+pub fn below_loudest(samples: [i16], rate: SampleRate, reach: Size, decibels: u8) -> u16 {
+  count = frames.count_before(samples.size, rate)
   var loudest: u16 = 0
-  for end in sustained_frames..=levels.size {
-    held = levels[end - sustained_frames..end].min() else panic("a run of frames is never empty")
-    loudest = max(loudest, held)
+  for probe in 0..count by sustained_frames {
+    ahead = frames.position(probe + 2 * sustained_frames, rate)
+    for at in ahead..min(ahead + reach + row_size, samples.size) by row_size {
+      samples.prefetch(at)
+    }
+
+    loudest = loudest_run(
+      probe,
+      count,
+      loudest,
+      n => level_at(samples, frames.position(n, rate), reach, loudest),
+    )
   }
 
   level = F64(loudest) / F64(10).pow(F64(decibels) / 20.0)
   u16(level.to_int() else panic("a fraction of a level is finite"))
+}
+
+// The highest level that's sustained by a run with this frame in it, or `at_least` if that's
+// higher. The run grows a frame at a time, toward its louder neighbor.
+fn loudest_run(frame: Size, count: Size, at_least: u16, level_of: fn(Size) -> u16) -> u16 {
+  var held = level_of(frame), first = frame, last = frame, earlier: u16? = none, later: u16? = none
+  for _ in 1..sustained_frames {
+    if held <= at_least { break }
+    left = earlier else if first > 0 { level_of(first - 1) } else { 0 }
+    right = later else if last + 1 < count { level_of(last + 1) } else { 0 }
+    held = min(held, max(left, right))
+    if left > right {
+      (first, earlier, later) = (first - 1, none, right)
+    } else {
+      (last, earlier, later) = (last + 1, left, none)
+    }
+  }
+
+  max(held, at_least)
 }

@@ -36,14 +36,14 @@ pub fn track(samples: [i16], rate: SampleRate, settings: Settings) -> Track {
 
   positions = frames.positions(samples.size, rate)
 
-  // Each side of a frame is a whole period of the lowest pitch, so a voice has a pulse in both.
-  reach = rate.ceil_div(settings.floor_hz)
-  levels = positions.map(position => silence.level_at(samples, position, reach))
-  silence_swing =
-    max(settings.silence_swing, silence.below_loudest(levels, settings.silence_below_db))
+  search = Search.new(rate, settings)
+  silence_swing = max(
+    settings.silence_swing,
+    silence.below_loudest(samples, rate, search.reach, settings.silence_below_db),
+  )
 
   var options = List.filled(positions.size, Options {})
-  Search.new(rate, settings).find(samples, silence_swing, 0, edit options)
+  search.find(samples, silence_swing, 0, edit options)
   pitches = path.smoothest(options)
   Track {
     frames: List.filled_by(positions.size, n => Frame {
