@@ -1,5 +1,6 @@
 // Chooses one candidate, or none, for each frame, so that the whole path costs the least. A frame
 // alone may prefer the wrong octave, but leaping there and back costs more than it saves.
+import parallel
 import ./candidates { Options, most_candidates }
 import ./cents
 
@@ -20,8 +21,8 @@ const remembered_frames = 24
 // 0, and of two that cost the same, the one that comes from the earlier node is chosen.
 data Node { frame: Size = 0, pitch: u16 = 0, total: Int = 0, previous: Size = 0 }
 
-// Returns each frame's pitch, in cents above 1 Hz.
-pub fn smoothest(frames: [Options]) -> List<u16?> {
+// Returns each frame's pitch, in cents above 1 Hz. Each core takes a part of the frames at a time.
+pub fn smoothest(frames: [Options], part_size: Size = 4096) -> List<u16?> {
   // No pitch is made up, so a frame with no candidates stays unvoiced.
   tested claim result.size == frames.size
   tested claim every n, chosen in result {
@@ -31,8 +32,31 @@ pub fn smoothest(frames: [Options]) -> List<u16?> {
   }
 
   var path = List<u16?>.filled(frames.size, none)
-  trace_path(frames, edit path)
+  bounds = part_bounds(frames, part_size)
+
+  // allow(slow-guard): there are only a few bounds.
+  parallel.parts(
+    edit path,
+    bounds,
+    (n, edit part) => trace_path(frames[bounds[n]..bounds[n + 1]], edit part),
+  )
   path
+}
+
+// Cuts the frames into parts of at least `least` each, apart from the last. A cut is only made
+// after a gap that no pitch is remembered across, so each part's path can be found by itself.
+fn part_bounds(frames: [Options], least: Size) -> List<Int> {
+  var bounds: List<Int> = [0], at = least, gap = 0
+  while at < frames.size {
+    gap = if frames[at].count == 0 { gap + 1 } else { 0 }
+    at += 1
+    if gap == remembered_frames {
+      bounds.push(at)
+      (at, gap) = (at + least, 0)
+    }
+  }
+
+  bounds + [frames.size]
 }
 
 fn trace_path(frames: [Options], edit path: [u16?]) {

@@ -14,12 +14,15 @@ fn octaves(count: Size, low_cost: u16, high_cost: u16) -> List<List<Candidate>> 
   ])
 }
 
-fn chosen(frames: [List<Candidate>]) -> List<Cents?> {
-  smoothest(frames.map(items => {
-    var options = Options { count: u8(items.size) }
-    options.slots[..items.size].copy_from(items)
-    options
-  })).map(choice => choice.map(pitch => Int(pitch)))
+fn chosen(frames: [List<Candidate>], part_size: Size = 4096) -> List<Cents?> {
+  smoothest(
+    frames.map(items => {
+      var options = Options { count: u8(items.size) }
+      options.slots[..items.size].copy_from(items)
+      options
+    }),
+    part_size,
+  ).map(choice => choice.map(pitch => Int(pitch)))
 }
 
 fn gap(count: Size) -> List<List<Candidate>> { List.filled(count, List<Candidate>()) }
@@ -107,4 +110,10 @@ test "the path is the plain version's" (seed: u32) {
   offered =
     frames.map(items => items.map(each => plain.Candidate { pitch: each.pitch, cost: each.cost }))
   expect chosen(frames) == plain.smoothest(offered)
+  expect chosen(frames, rng.below(20)) == plain.smoothest(offered)
+}
+
+test "a cut between parts doesn't make a path forget its pitch too soon" {
+  frames = octaves(9, 20, 600) + gap(each(22..=25)) + [[Candidate { pitch: low + 3600, cost: 0 }]]
+  expect chosen(frames, each(0..12)) == chosen(frames)
 }

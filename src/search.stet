@@ -77,6 +77,17 @@ data Group {
   scratch: band.Scratch = band.Scratch {},
 }
 
+// Returns the candidates of every frame. Each core takes a part of the recording at a time.
+pub fn Search.find_all(self, samples: [i16], silence_swing: u16) -> List<Options> {
+  count = frames.count_before(samples.size, @rate)
+  var found = List.filled(count, Options {})
+
+  // A part's hops fill whole batches if none of its frames is silent.
+  size = (count / 16).clamp(2 * lanes, 2048).round_up(lanes) - @whole_hops
+  found.parallel_chunks(size, (first, edit part) => @find(samples, silence_swing, first, edit part))
+  found
+}
+
 // Fills in `out` for the frames that start at number `first`. A silent frame's item is left alone.
 pub fn Search.find(self, samples: [i16], silence_swing: u16, first: Size, edit out: [Options]) {
   (first_fit, end_fit) = @frames_that_fit(@band.size(samples))

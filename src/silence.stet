@@ -1,6 +1,7 @@
 // Tells silence from sound. Loudness is measured as swing, the distance from the lowest sample to
 // the highest, so that a recorder's constant offset isn't taken for sound.
 import masks
+import parallel
 import ./frames { SampleRate }
 
 // A level has to last for this many frames to count as the recording's loudest. A vowel does, and
@@ -109,13 +110,24 @@ fn level_at(samples: [i16], position: Size, reach: Size, at_least: u16) -> u16 {
 }
 
 // The level that's `decibels` below the loudest one that the recording sustains.
-//
-// Every run of frames that's long enough has one whose number is a multiple of its length. Few of
-// those are louder than the best run so far, so most of the recording is never read.
 pub fn below_loudest(samples: [i16], rate: SampleRate, reach: Size, decibels: u8) -> u16 {
   count = frames.count_before(samples.size, rate)
+  size = max(count.ceil_div(32), 64).round_up(sustained_frames)
+  in_parts = parallel.filled_by(count.ceil_div(size), part => {
+    loudest_around(samples, rate, reach, part * size, min((part + 1) * size, count))
+  })
+
+  level = F64(in_parts.max() else 0) / F64(10).pow(F64(decibels) / 20.0)
+  u16(level.to_int() else panic("a fraction of a level is finite"))
+}
+
+// Every run of frames that's long enough has one whose number is a multiple of its length. This
+// tries those in `from..to`. Few are louder than the best run so far, so most samples are never
+// read.
+fn loudest_around(samples: [i16], rate: SampleRate, reach: Size, from: Size, to: Size) -> u16 {
+  count = frames.count_before(samples.size, rate)
   var loudest: u16 = 0
-  for probe in 0..count by sustained_frames {
+  for probe in from..to by sustained_frames {
     ahead = frames.position(probe + 2 * sustained_frames, rate)
     for at in ahead..min(ahead + reach + row_size, samples.size) by row_size {
       samples.prefetch(at)
@@ -129,8 +141,7 @@ pub fn below_loudest(samples: [i16], rate: SampleRate, reach: Size, decibels: u8
     )
   }
 
-  level = F64(loudest) / F64(10).pow(F64(decibels) / 20.0)
-  u16(level.to_int() else panic("a fraction of a level is finite"))
+  loudest
 }
 
 // The highest level that's sustained by a run with this frame in it, or `at_least` if that's

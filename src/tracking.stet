@@ -1,5 +1,4 @@
 // Traces the pitch of a whole recording, frame by frame.
-import ./candidates { Options }
 import ./cents { Cents }
 import ./frames { SampleRate }
 import ./path
@@ -42,9 +41,7 @@ pub fn track(samples: [i16], rate: SampleRate, settings: Settings) -> Track {
     silence.below_loudest(samples, rate, search.reach, settings.silence_below_db),
   )
 
-  var options = List.filled(positions.size, Options {})
-  search.find(samples, silence_swing, 0, edit options)
-  pitches = path.smoothest(options)
+  pitches = path.smoothest(search.find_all(samples, silence_swing))
   Track {
     frames: List.filled_by(positions.size, n => Frame {
       position: positions[n],

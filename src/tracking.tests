@@ -1,6 +1,7 @@
 import math { tau }
 import random
 import ../demo/voice { Tape, Vowel }
+import ./candidates { Options }
 
 fn quiet_start(rate: Int = 16_000, seed: Int = 1) -> Tape {
   var tape = Tape.new(rate, seed)
