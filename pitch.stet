@@ -5,6 +5,7 @@
 
 pub module
 
+import parallel
 import ./src/band
 import ./src/cents { Cents }
 import ./src/frames { SampleRate }
@@ -79,9 +80,9 @@ Problem is Shown {
 
 // The frames are at the track's positions, and are voiced just where it is.
 spec fn follows(all_frames: [Frame], track: Track) -> Bool {
-  all_frames.size == track.frames.size and every n, frame in track.frames {
-    all_frames[n].position == frame.position
-      and (all_frames[n].pitch is none) == (frame.pitch is none)
+  all_frames.size == track.pitches.size and every n, frame in all_frames {
+    frames.is_exact(frame.position, n, track.rate)
+      and (frame.pitch is none) == (track.pitches[n] is none)
   }
 }
 
@@ -159,9 +160,10 @@ pub fn analyze(
   }
 
   track = tracking.track(samples, rate, settings)
-  var voice = marked_pitches(track, syllables)
+  var voice = List<i16>()
+  add_marked_pitches(edit voice, track, syllables)
   if voice.is_empty() {
-    voice = marked_pitches(track, [Syllable { start: 0, end: samples.size }])
+    add_marked_pitches(edit voice, track, [Syllable { start: 0, end: samples.size }])
   }
 
   describe(track, syllables, settings, if voice.is_empty() { none } else { melody.median(voice) })
@@ -170,7 +172,11 @@ pub fn analyze(
 // The median pitch in the marked syllables of several recordings of one speaker, or none if they
 // have no voiced frame. One short question is a poor sample of a voice.
 pub fn usual_hz(contours: [Contour]) -> F64? {
-  voice = contours.flat_map(contour => marked_pitches(contour.track, contour.syllables()))
+  var voice = List<i16>()
+  for contour in contours {
+    add_marked_pitches(edit voice, contour.track, contour.syllables())
+  }
+
   if voice.is_empty() { none } else { cents.to_hz(melody.median(voice)) }
 }
 
@@ -189,20 +195,17 @@ pub fn Contour.relative_to(self, hz: F64) -> Contour fails Problem {
 
 fn Contour.syllables(self) -> List<Syllable> { @summaries.map(summary => summary.syllable) }
 
-// The pitches of the voiced frames that are in any syllable, each taken once.
-fn marked_pitches(track: Track, syllables: [Syllable]) -> List<Int> {
-  var is_marked = List.filled(track.frames.size, false)
+// Adds the pitches of the voiced frames that are in any syllable, each taken once.
+fn add_marked_pitches(edit voice: List<i16>, track: Track, syllables: [Syllable]) {
+  var is_marked = List.filled(track.pitches.size, false)
   for syllable in syllables {
     (from, to) = track.frames_between(syllable.start, syllable.end)
     is_marked[from..to].fill(true)
   }
 
-  var pitches = List<Int>()
-  for n, frame in track.frames {
-    if is_marked[n] and frame.pitch is some(pitch) { pitches.push(pitch) }
+  for n, found in track.pitches {
+    if is_marked[n] and found is some(pitch) { voice.push(i16(pitch)) }
   }
-
-  pitches
 }
 
 fn describe(
@@ -219,14 +222,14 @@ fn describe(
       and is_labeled_well(summary, result.frames, settings.min_voiced_frames)
   }
 
-  all_frames = track.frames.map(frame => Frame {
-    position: frame.position,
-    pitch: frame.pitch.map(pitch => relative(pitch, usual)),
+  all_frames = built(track.pitches.size, 8192, n => Frame {
+    position: frames.position(n, track.rate),
+    pitch: track.pitches[n].map(pitch => relative(pitch, usual)),
   })
 
-  summaries = syllables.map(syllable => {
-    (from, to) = track.frames_between(syllable.start, syllable.end)
-    summarize(syllable, all_frames, from, to, settings)
+  summaries = built(syllables.size, 256, n => {
+    (from, to) = track.frames_between(syllables[n].start, syllables[n].end)
+    summarize(syllables[n], all_frames, from, to, settings)
   })
 
   Contour {
@@ -237,6 +240,11 @@ fn describe(
     track,
     settings,
   }
+}
+
+// Makes a list, on every core if it has more than `few` items.
+inline fn built<T: Owned>(size: Size, few: Size, item: pure fn(Int) -> T) -> List<T> {
+  if size > few { parallel.filled_by(size, item) } else { List.filled_by(size, item) }
 }
 
 fn relative(pitch: Cents, usual: Cents?) -> Pitch {
@@ -261,6 +269,7 @@ fn summarize(
     and is_labeled_well(result, all_frames, settings.min_voiced_frames)
 
   var points = List<Point>()
+  points.reserve_exact(all_frames[from..to].count(frame => frame.pitch is not none))
   for n in from..to {
     invariant points == voiced_in(all_frames[..n], syllable)
 

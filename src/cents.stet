@@ -10,7 +10,9 @@ pub fn from_hz(hz: F64) -> Cents {
   (hz.log2() * F64(per_octave)).round().to_int() else panic("a pitch is a positive number")
 }
 
-pub fn to_hz(pitch: Cents) -> F64 { (F64(pitch) / F64(per_octave)).exp2() }
+const all_hz = List.filled_by(20 * per_octave + 1, pitch => (F64(pitch) / F64(per_octave)).exp2())
+
+pub fn to_hz(pitch: Cents) -> F64 { all_hz[pitch] }
 
 // The same as `from_hz` wherever that returns. It's for vector code, whose unused lanes hold
 // anything.

@@ -18,16 +18,9 @@ pub fn position(n: Int, rate: SampleRate) -> Int {
   (n * rate).floor_div(per_second)
 }
 
-// The number of frames whose positions are below `end`.
-pub fn count_before(end: Size, rate: SampleRate) -> Size { (end * per_second).ceil_div(rate) }
+// The number of frames whose positions are below `end`. For a recording's size, that's all of them.
+pub fn count_before(end: Size, rate: SampleRate) -> Size {
+  claim result * rate >= end * 100 > (result - 1) * rate
 
-// Returns the position of every frame in a recording of `size` samples.
-pub fn positions(size: Size, rate: SampleRate) -> List<Size> {
-  claim every n, position in result { is_exact(position, n, rate) }
-
-  // The frames stay inside the recording, and there's no room for another.
-  claim every position in result { position < size }
-  claim result.size * rate >= size * 100
-
-  List.filled_by((size * per_second).ceil_div(rate), n => n * rate / per_second)
+  (end * per_second).ceil_div(rate)
 }

@@ -1,3 +1,7 @@
+fn positions(size: Size, rate: SampleRate) -> List<Int> {
+  List.filled_by(count_before(size, rate), n => position(n, rate))
+}
+
 test positions {
   0, 16_000   => []
   1, 16_000   => [0]

@@ -40,3 +40,16 @@ test "a label ignores the key, and turns over when played backward" (steps: List
   expect label(pitches.map(pitch => pitch + Int(key) * 7)) == label(pitches)
   expect (label(pitches.reversed()) == :rising) == (label(pitches) == :falling)
 }
+
+test "medians match those of a sorted list" (values: List<i16>, coarseness: u8) {
+  if values.is_empty() { return }
+  sorted = values.sorted().map(value => Int(value))
+  expect median(values) == (sorted[(sorted.size - 1) / 2] + sorted[sorted.size / 2]).floor_div(2)
+
+  pitches: List<Interval> = values.map(value => Int(value) / (2 << (coarseness % 15)))
+  for size in 1..=min(pitches.size, 20) {
+    part = pitches[..size].sorted()
+    expect median_pitch(points_of(pitches[..size]))
+      == (part[(size - 1) / 2] + part[size / 2]).floor_div(2)
+  }
+}

@@ -2,6 +2,17 @@ import math { tau }
 import random
 import ../demo/voice { Tape, Vowel }
 import ./candidates { Options }
+import ./cents { Cents }
+
+data Frame { position: Size, pitch: Cents? }
+
+fn traced(samples: [i16], rate: SampleRate, settings: Settings) -> List<Frame> {
+  pitches = track(samples, rate, settings).pitches
+  List.filled_by(pitches.size, n => Frame {
+    position: n * rate / 100,
+    pitch: pitches[n].map(pitch => Int(pitch)),
+  })
+}
 
 fn quiet_start(rate: Int = 16_000, seed: Int = 1) -> Tape {
   var tape = Tape.new(rate, seed)
@@ -12,7 +23,7 @@ fn quiet_start(rate: Int = 16_000, seed: Int = 1) -> Tape {
 // Checks each frame that's at least 20 ms from the edge of a vowel against the tape's true pitch.
 fn expect_traced(tape: Tape, settings: Settings = Settings {}) {
   margin = tape.rate / 50
-  for frame in track(tape.samples, tape.rate, settings).frames {
+  for frame in traced(tape.samples, tape.rate, settings) {
     around =
       tape.truth[max(frame.position - margin, 0)..min(frame.position + margin, tape.truth.size)]
     if around.all(hz => hz == 0.0) { expect frame.pitch is none }
@@ -24,7 +35,7 @@ fn expect_traced(tape: Tape, settings: Settings = Settings {}) {
 }
 
 fn voiced_count(samples: [i16], settings: Settings = Settings {}) -> Int {
-  track(samples, 16_000, settings).frames.count(frame => frame.pitch is not none)
+  traced(samples, 16_000, settings).count(frame => frame.pitch is not none)
 }
 
 // What a frame would choose by itself.
@@ -68,7 +79,7 @@ test "a stretch of creak doesn't drop the contour by an octave" {
   })
 
   expect likeliest_hz(tape, 24).is_near(100.0, 1.0)
-  for frame in track(tape.samples, 16_000, Settings {}).frames[6..48] {
+  for frame in traced(tape.samples, 16_000, Settings {})[6..48] {
     expect frame.pitch is some(pitch) and cents.to_hz(pitch).is_near(200.0, 8.0)
   }
 }
@@ -83,7 +94,7 @@ test "a fading fundamental doesn't lift the contour by an octave" {
   })
 
   expect likeliest_hz(tape, 24).is_near(240.0, 2.0)
-  for frame in track(tape.samples, 16_000, Settings {}).frames[6..48] {
+  for frame in traced(tape.samples, 16_000, Settings {})[6..48] {
     expect frame.pitch is some(pitch) and cents.to_hz(pitch).is_near(120.0, 4.0)
   }
 }
@@ -128,7 +139,7 @@ test "silence has no pitch, even with an offset or a faint tone in it" {
 test "no frame of a pause borrows a pitch from the sound beside it" {
   (from, to) = (1600 + each(0, 1, 80, 159), 2400 + each(1, 80, 160))
   samples = List.filled_by(4000, at => if from <= at < to { 0 } else { i16(at % 40 * 500) })
-  all = track(samples, 16_000, Settings {}).frames
+  all = traced(samples, 16_000, Settings {})
   expect all[7].pitch is not none and all[20].pitch is not none
   for frame in all {
     if from <= frame.position < to { expect frame.pitch is none }
@@ -155,7 +166,7 @@ test "the range can be moved for a child or a very low voice" {
   var tape = quiet_start()
   tape.say(:a, 300ms, [hz])
   tape.pause(40ms)
-  middle = track(tape.samples, 16_000, Settings { floor_hz, ceiling_hz }).frames[20]
+  middle = traced(tape.samples, 16_000, Settings { floor_hz, ceiling_hz })[20]
   expect middle.pitch is some(pitch) and (pitch - cents.from_hz(hz)).abs() <= 40
 }
 
@@ -163,5 +174,5 @@ test "a voice outside the range gets no pitch, and not one in another octave" {
   var tape = quiet_start(each(8000, 44_100))
   tape.say(each(Vowel.a, :u, :schwa), 300ms, [each(45.0, 620.0, 700.0, 800.0)])
   tape.pause(40ms)
-  expect track(tape.samples, tape.rate, Settings {}).frames.all(frame => frame.pitch is none)
+  expect traced(tape.samples, tape.rate, Settings {}).all(frame => frame.pitch is none)
 }
