@@ -5,6 +5,7 @@ import pitch { Settings }
 import random { Rng }
 import ../demo/voice { Tape, Vowel }
 import ../src/cents
+import ../src/lookahead { Lookahead }
 import ../src/plain
 import ../src/rows { lanes }
 import ../src/scores { Hop, Scorer }
@@ -99,7 +100,8 @@ fn scores_agree(seed: Int, longest_window: Size) -> Bool {
     }
 
     scorer.load(band, hops)
-    scorer.each_tile((first_lag, tile) => {
+    var ahead = Lookahead { samples: band, end: band.size }
+    scorer.each_tile(edit ahead, (first_lag, tile) => {
       for row in tile[max(-first_lag, 0)..] {
         for k, score in row { found[batch + k].push(score) }
       }

@@ -8,6 +8,7 @@
 // to the next, which leaves a dot product. A window is a few whole hops from frame to frame, and
 // then the head of one more. So each hop's products are worked out once, and shared by the windows
 // that overlap there. A batch of sixteen hops is done side by side, one in each lane.
+import ./lookahead { Lookahead }
 import ./plain
 import ./rows { Pairs, lanes }
 
@@ -87,7 +88,8 @@ pub fn differences(span: [i16], window: Size) -> List<Int> {
     span.list() + List.filled(overrun, 0),
     [Hop { start: 0, head: window, size: window }; lanes],
   )
-  scorer.each_tile((first_lag, tile) => {
+  var ahead = Lookahead { samples: [] }
+  scorer.each_tile(edit ahead, (first_lag, tile) => {
     for row in tile[max(-first_lag, 0)..] {
       found.push(row[0].to_int() else panic("a score is finite"))
     }
@@ -238,15 +240,18 @@ simd fn edge(at: Size, end: Size, from: [i32; lanes], to: [i32; lanes]) -> Edge 
 //
 // A lane has the scores of the window that ends in its hop. They only mean something if the
 // `whole_hops` before it, in this batch or the last, lead up to that one.
-pub simd fn Scorer.each_tile(edit self, use: fn(Int, Tile)) {
+pub simd fn Scorer.each_tile(edit self, edit lookahead: Lookahead, use: fn(Int, Tile)) {
   var scores: Tile = [[0.0; lanes]; tile_lags], heads: Tile = [[0.0; lanes]; tile_lags]
   var totals: Totals = [[0.0; most_hops + lanes]; tile_lags], squares: Row = [0.0; lanes]
+  var ahead = lookahead
   tiles = @carried.size / tile_lags
   for tile in 0..tiles {
     // The windows of the tile's last lag are this far from the two ends of the span.
     inset = (tiles - 1 - tile) * tile_lags / 2
     (early, late) = (@pairs[margin + inset..], @pairs[@longest_lag - inset..])
-    for number, piece in @pieces { multiply(early, late, piece, @edges, edit @sums[number]) }
+    for number, piece in @pieces {
+      multiply(early, late, piece, @edges, edit @sums[number], edit ahead)
+    }
 
     add_pieces(@sums[..@pieces.size], @head_pieces, edit heads, edit totals)
     edit carried = @carried[tile * tile_lags..][..tile_lags]
@@ -257,6 +262,7 @@ pub simd fn Scorer.each_tile(edit self, use: fn(Int, Tile)) {
 
     first_lag = @longest_lag + 1 - 2 * inset - tile_lags
     for n in max(-first_lag, 0)..tile_lags {
+      ahead.advance()
       var dot = copy heads[n]
       for from in most_hops - @whole_hops..most_hops {
         for k in 0..lanes { dot[k] += totals[n][from + k] }
@@ -278,13 +284,23 @@ pub simd fn Scorer.each_tile(edit self, use: fn(Int, Tile)) {
 
     use(first_lag, scores)
   }
+
+  lookahead = ahead
 }
 
 // Works out one piece's dot products for a tile's lags. For lag n of the tile, the earlier window
 // is `5 - n / 2` rows into `early`, and the later one is `(n + 1) / 2` rows into `late`.
-inline fn multiply(early: [Pairs], late: [Pairs], piece: Piece, edges: [Edge], edit out: Sums) {
+inline fn multiply(
+  early: [Pairs],
+  late: [Pairs],
+  piece: Piece,
+  edges: [Edge],
+  edit out: Sums,
+  edit ahead: Lookahead,
+) {
   var sums = [[i32(0); lanes]; tile_lags]
   for block in 0..piece.blocks {
+    ahead.advance()
     at = piece.start + block * block_size
     (firsts, seconds) = (early[at..at + 12], late[at..at + 13])
 

@@ -4,6 +4,7 @@
 import ./band { Band }
 import ./candidates { Finder, Options }
 import ./frames { SampleRate }
+import ./lookahead { Lookahead }
 import ./rows { lanes }
 import ./scores { Hop, Scorer }
 import ./settings { Settings }
@@ -100,6 +101,7 @@ pub fn Search.find(self, samples: [i16], silence_swing: u16, first: Size, edit o
     finder: Finder.new(F64(@rate) / F64(@band.stride), @settings.floor_hz, @settings.ceiling_hz),
   }
 
+  var ahead = Lookahead { samples }
   while frame < end {
     group.members.clear()
     var next_hop = frame
@@ -114,8 +116,13 @@ pub fn Search.find(self, samples: [i16], silence_swing: u16, first: Size, edit o
     }
 
     @filter_runs(samples, edit group)
+
+    // Later groups' samples are fetched while this one is scored, far enough ahead to cover a
+    // pause.
+    ahead.at = max(ahead.at, frames.position(frame, @rate))
     for batch in 0..group.members.size by lanes {
-      @find_in_batch(edit group, batch, silence_swing, first, edit out)
+      ahead.end = frames.position(frame + 2 * group_hops + batch, @rate)
+      @find_in_batch(edit group, batch, edit ahead, silence_swing, first, edit out)
     }
   }
 }
@@ -158,6 +165,7 @@ fn Search.find_in_batch(
   self,
   edit group: Group,
   batch: Size,
+  edit ahead: Lookahead,
   silence_swing: u16,
   first: Size,
   edit out: [Options],
@@ -175,7 +183,7 @@ fn Search.find_in_batch(
 
   group.scorer.load(group.kept, hops)
   edit finder = group.finder
-  group.scorer.each_tile((first_lag, tile) => finder.scan(first_lag, tile, wanted))
+  group.scorer.each_tile(edit ahead, (first_lag, tile) => finder.scan(first_lag, tile, wanted))
   found = finder.finish()
   for k, member in members {
     if member.is_wanted { out[member.number - @whole_hops - first] = found[k] }

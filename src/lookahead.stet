@@ -1,0 +1,14 @@
+// Brings a recording into the cache while the processor is busy with earlier samples. It changes no
+// answer.
+
+// This many samples fill a line of the cache.
+pub const line_size = 32
+
+// The samples from `at` up to `end` are still to be fetched.
+pub data Lookahead { samples: [i16], at: Int = 0, end: Int = 0 }
+
+// Fetches one line, since a burst of them would stall the processor.
+pub inline fn Lookahead.advance(edit self) {
+  @samples.prefetch(@at)
+  @at = min(@at, @end - line_size) + line_size
+}
