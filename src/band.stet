@@ -130,13 +130,14 @@ simd fn average_inside<stride, spans>(
 
     var sums = [i32(0); lanes]
     for role in 0..spans {
-      if role > 0 {
-        (sums, passed[role]) = (rows.delayed(passed[role], sums, 2), sums)
+      var share = [i32(0); lanes]
+      for n in 0..stride {
+        rows.add_products(edit share, span[n], weights[role * stride + n])
       }
 
-      for n in 0..stride {
-        rows.add_products(edit sums, span[n], weights[role * stride + n])
-      }
+      moved = rows.delayed(passed[role], share, 2 * (spans - 1 - role))
+      for k in 0..lanes { sums[k] +%= moved[k] }
+      passed[role] = share
     }
 
     to = start + max(step - 1, 0) * lanes

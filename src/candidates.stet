@@ -46,10 +46,9 @@ pub type Finder {
   band_rate: F64,
   lowest: Cents,
   highest: Cents,
-  // The scores of the last two lags, and the total of all but the last.
-  before: Row = zeros,
-  here: Row = zeros,
-  total: Row = zeros,
+  // The last tile's scores, after the two before them, and the total of the scores up to each.
+  recent: [Row; 2 + tile_lags] = [zeros; 2 + tile_lags],
+  totals: [Row; 1 + tile_lags] = [zeros; 1 + tile_lags],
   // Item n has each lane's nth dip, counting from the highest pitch down.
   dips: List<Dips> = [],
   counts: [u32; lanes] = [0; lanes],
@@ -66,47 +65,52 @@ const screen = 1000.0 / F64(worst_cost + 2)
 // Notes the dips in the next tile of scores, in the lanes that have a bit in `wanted`. A dip needs
 // a score on each side of it, so this keeps one lag behind.
 pub inline fn Finder.scan(edit self, first_lag: Int, tile: Tile, wanted: u16) {
-  var totals: Tile = [zeros; tile_lags], found = [u16(0); tile_lags]
-  var here = copy @here, total = copy @total, rise = [0.0; lanes]
-  var scale = [F64(first_lag - 1) * screen; lanes]
-  for k in 0..lanes { rise[k] = here[k] - @before[k] }
-  for n in 0..tile_lags {
-    after = tile[n]
-    var next_rise = [0.0; lanes], least = [0.0; lanes]
-    for k in 0..lanes {
-      total[k] += here[k]
-      next_rise[k] = after[k] - here[k]
-
-      // A parabola's bottom is at most an eighth of its bend below its lowest score.
-      least[k] = (rise[k] - next_rise[k]).mul_add(0.125, here[k]) * scale[k]
-    }
-
-    found[n] =
-      masks.bitmask_x16(k => (rise[k] < 0.0) & (next_rise[k] >= 0.0) & (least[k] < total[k]))
-    for k in 0..lanes { totals[n][k] = total[k] }
-    for k in 0..lanes { scale[k] += screen }
-    (here, rise) = (after, next_rise)
+  var here = copy @recent[tile_lags + 1], total = copy @totals[tile_lags], rise = [0.0; lanes]
+  for k in 0..lanes { rise[k] = here[k] - @recent[tile_lags][k] }
+  for k in 0..lanes {
+    (@recent[0][k], @recent[1][k]) = (@recent[tile_lags][k], here[k])
   }
 
-  for group in 0..tile_lags / 4 {
-    var bits: u64 = 0
-    for n in 0..4 { bits |= u64(found[4 * group + n] & wanted) << (lanes * n) }
+  var scale = [F64(first_lag - 1) * screen; lanes], found = [u64(0); tile_lags / 4]
+  var falling = masks.bitmask_x16(k => rise[k] < 0.0)
+  for n in 0..tile_lags {
+    var excess = [0.0; lanes]
+    for k in 0..lanes {
+      next_rise = tile[n][k] - here[k]
+      total[k] += here[k]
+
+      // A parabola's bottom is at most an eighth of its bend below its lowest score.
+      excess[k] = (rise[k] - next_rise).mul_add(0.125, here[k]) * scale[k]
+      (here[k], rise[k], scale[k]) = (tile[n][k], next_rise, scale[k] + screen)
+    }
+
+    was_falling = falling
+    falling = masks.bitmask_x16(k => rise[k] < 0.0)
+    deep = masks.bitmask_x16(k => excess[k] < total[k])
+    found[n / 4] |= u64(was_falling & ~falling & deep & wanted) << (lanes * (n % 4))
+    for k in 0..lanes { @recent[n + 2][k] = here[k] }
+    for k in 0..lanes { @totals[n + 1][k] = total[k] }
+  }
+
+  for group, all_bits in found {
+    var bits = all_bits
     while bits != 0 {
       bit = masks.first_set_bit(bits)
       bits = masks.clear_first_set_bit(bits)
-      (n, k) = (4 * group + bit / lanes, bit % lanes)
-      if @counts[k] == @dips.size { @dips.push(Dips {}) }
-      edit dips = @dips[@counts[k]]
-      @counts[k] += 1
-      dips.lag[k] = F64(first_lag - 1 + n)
-      dips.before[k] = if n >= 2 { tile[n - 2][k] } else if n == 1 { @here[k] } else { @before[k] }
-      dips.here[k] = if n >= 1 { tile[n - 1][k] } else { @here[k] }
-      dips.after[k] = tile[n][k]
-      dips.total[k] = totals[n][k]
+      @note(first_lag - 1, 4 * group + bit / lanes, bit % lanes)
     }
   }
+}
 
-  (@before, @here, @total) = (tile[tile_lags - 2], here, total)
+inline fn Finder.note(edit self, first_lag: Int, n: Size, k: Size) {
+  if @counts[k] == @dips.size { @dips.grow_by(4, Dips {}) }
+  edit dips = @dips[@counts[k]]
+  @counts[k] += 1
+  dips.lag[k] = F64(first_lag + n)
+  dips.before[k] = @recent[n][k]
+  dips.here[k] = @recent[n + 1][k]
+  dips.after[k] = @recent[n + 2][k]
+  dips.total[k] = @totals[n + 1][k]
 }
 
 // A key has a candidate's cost above the complement of its pitch. So keys sort by cost, and then
@@ -171,7 +175,8 @@ pub simd fn Finder.finish(edit self) -> [Options; lanes] {
     }
   }
 
-  (@before, @here, @total, @counts) = (zeros, zeros, zeros, [0; lanes])
+  (@recent[tile_lags], @recent[tile_lags + 1], @totals[tile_lags]) = (zeros, zeros, zeros)
+  @counts = [0; lanes]
   all
 }
 

@@ -37,9 +37,6 @@ pub type Tile = [Row; tile_lags]
 type Halves = [[i32; lanes / 2]; 2]
 type Sums = [Halves; tile_lags]
 
-// The products of whole hops: the last few of the batch before, and then those of this one.
-type Totals = [[F64; most_hops + lanes]; tile_lags]
-
 // A stretch whose products can be added up in 32 bits: some whole blocks, and a range of edges.
 data Piece { start: Size, blocks: Size, first_edge: Size, end_edge: Size }
 
@@ -241,9 +238,7 @@ simd fn edge(at: Size, end: Size, from: [i32; lanes], to: [i32; lanes]) -> Edge 
 // A lane has the scores of the window that ends in its hop. They only mean something if the
 // `whole_hops` before it, in this batch or the last, lead up to that one.
 pub simd fn Scorer.each_tile(edit self, edit lookahead: Lookahead, use: fn(Int, Tile)) {
-  var scores: Tile = [[0.0; lanes]; tile_lags], heads: Tile = [[0.0; lanes]; tile_lags]
-  var totals: Totals = [[0.0; most_hops + lanes]; tile_lags], squares: Row = [0.0; lanes]
-  var ahead = lookahead
+  var scores: Tile = [[0.0; lanes]; tile_lags], squares: Row = [0.0; lanes], ahead = lookahead
   tiles = @carried.size / tile_lags
   for tile in 0..tiles {
     // The windows of the tile's last lag are this far from the two ends of the span.
@@ -253,33 +248,40 @@ pub simd fn Scorer.each_tile(edit self, edit lookahead: Lookahead, use: fn(Int, 
       multiply(early, late, piece, @edges, edit @sums[number], edit ahead)
     }
 
-    add_pieces(@sums[..@pieces.size], @head_pieces, edit heads, edit totals)
-    edit carried = @carried[tile * tile_lags..][..tile_lags]
-    for n in 0..tile_lags {
-      for k in 0..most_hops { totals[n][k] = carried[n][k] }
-      for k in 0..most_hops { carried[n][k] = totals[n][lanes + k] }
-    }
-
     first_lag = @longest_lag + 1 - 2 * inset - tile_lags
-    for n in max(-first_lag, 0)..tile_lags {
-      ahead.advance()
-      var dot = copy heads[n]
-      for from in most_hops - @whole_hops..most_hops {
-        for k in 0..lanes { dot[k] += totals[n][from + k] }
-      }
+    edit carried = @carried[tile * tile_lags..][..tile_lags]
 
-      // From one lag to the next, the earlier window and the later one take turns to move out.
-      start = inset + (tile_lags - 1 - n) / 2
-      if first_lag + n == 0 {
-        for k in 0..lanes { squares[k] = 2.0 * dot[k] }
-      } else {
-        (at, sign) = if n % 2 == 0 { (start, -1.0) } else { (start + first_lag + n - 1, 1.0) }
-        gain = widened(@gains[at])
-        for k in 0..lanes { squares[k] = gain[k].mul_add(sign, squares[k]) }
+    // The usual case gets a copy of its own, in which the loops and branches fold away.
+    if @pieces.size == 2 and @whole_hops == 2 and first_lag > 0 {
+      (early_gains, late_gains) = (@gains[inset..][..6], @gains[@longest_lag - inset - 6..][..6])
+      for n in 0..tile_lags {
+        ahead.advance()
+        dot = join_hops(@sums[..1], @sums[1..2], n, 2, edit carried[n])
+        move_window(
+          edit squares,
+          n,
+          if n % 2 == 0 { early_gains[5 - n / 2] } else { late_gains[n / 2] },
+        )
+        for k in 0..lanes { scores[n][k] = dot[k].mul_add(-2.0, squares[k]) }
       }
+    } else {
+      (heads, rests) = (@sums[..@head_pieces], @sums[@head_pieces..@pieces.size])
+      for n in max(-first_lag, 0)..tile_lags {
+        ahead.advance()
+        dot = join_hops(heads, rests, n, @whole_hops, edit carried[n])
+        if first_lag + n == 0 {
+          for k in 0..lanes { squares[k] = 2.0 * dot[k] }
+        } else {
+          move_window(
+            edit squares,
+            n,
+            @gains[if n % 2 == 0 { inset + 5 - n / 2 } else { @longest_lag - inset - 6 + n / 2 }],
+          )
+        }
 
-      edit row = scores[n]
-      for k in 0..lanes { row[k] = dot[k].mul_add(-2.0, squares[k]) }
+        edit row = scores[n]
+        for k in 0..lanes { row[k] = dot[k].mul_add(-2.0, squares[k]) }
+      }
     }
 
     use(first_lag, scores)
@@ -329,23 +331,44 @@ inline fn multiply(
   for n in 0..tile_lags { store_halves(edit out[n], sums[n]) }
 }
 
-// There are usually just two pieces: the head, and the rest.
-inline fn add_pieces(sums: [Sums], head_pieces: Size, edit heads: Tile, edit totals: Totals) {
-  for n in 0..tile_lags {
-    (head, rest) = (widened(sums[0][n]), widened(sums[head_pieces][n]))
-    for k in 0..lanes { heads[n][k] = head[k] }
-    for k in 0..lanes { totals[n][most_hops + k] = head[k] + rest[k] }
+// Adds up the pieces' products for lag n of the tile. There's usually just one piece.
+inline fn total_of(pieces: [Sums], n: Size) -> Row {
+  var total = widened(pieces[0][n])
+  for sums in pieces[1..] {
+    more = widened(sums[n])
+    for k in 0..lanes { total[k] += more[k] }
   }
 
-  for number in 1..sums.size {
-    if number == head_pieces { continue }
-    for n in 0..tile_lags {
-      more = widened(sums[number][n])
-      for k in 0..lanes { totals[n][most_hops + k] += more[k] }
-      if number < head_pieces {
-        for k in 0..lanes { heads[n][k] += more[k] }
-      }
-    }
+  total
+}
+
+// Returns each window's dot product for lag n of the tile: that of its lane's head, and those of
+// the `count` whole hops before it. The last hops are carried over to the next batch.
+inline fn join_hops(
+  heads: [Sums],
+  rests: [Sums],
+  n: Size,
+  count: Size,
+  edit carried: [F64; most_hops],
+) -> Row {
+  var dot = total_of(heads, n), wholes = [0.0; most_hops + lanes]
+  rest = total_of(rests, n)
+  for k in 0..most_hops { wholes[k] = carried[k] }
+  for k in 0..lanes { wholes[most_hops + k] = dot[k] + rest[k] }
+  for k in 0..most_hops { carried[k] = wholes[lanes + k] }
+  for back in 1..=most_hops {
+    if back > count { break }
+    for k in 0..lanes { dot[k] += wholes[most_hops - back + k] }
+  }
+
+  dot
+}
+
+// From one lag to the next, the earlier window and the later one take turns to move out.
+inline fn move_window(edit squares: Row, n: Size, gain: Halves) {
+  wide = widened(gain)
+  for k in 0..lanes {
+    squares[k] = wide[k].mul_add(if n % 2 == 0 { -1.0 } else { 1.0 }, squares[k])
   }
 }
 
