@@ -1,4 +1,5 @@
 import ./demo/voice { Tape, Vowel }
+import ./src/plain
 
 // Adds a consonant and a vowel, and returns their marks.
 fn speak(edit tape: Tape, vowel: Vowel, length: Duration, melody_hz: [F64]) -> Syllable {
@@ -177,6 +178,9 @@ test "any sound is analyzed at any settings" (
   rate = max(4 * settings.ceiling_hz, 100) * (1 + Int(rate_pick) % 9)
   samples = List.filled_by(1200, at => pattern[at % pattern.size])
   contour = analyze(samples, rate, [Syllable { start: 0, end: samples.size }], settings)
+  (pitches, _) = plain.track(samples, rate, settings)
+  expect contour.frames.map(frame => frame.pitch?.hz)
+    == pitches.map(found => found.map(each => cents.to_hz(each)))
   for frame in contour.frames {
     if frame.pitch is some(pitch) {
       // A pitch is rounded to a whole cent.

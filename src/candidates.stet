@@ -7,9 +7,16 @@ import ./cents { Cents }
 import ./rows { lanes }
 import ./scores { Row, Tile, tile_lags }
 
-// The pitch is in cents above 1 Hz. Costs are in thousandths. A dip's is about 0 if the sound
-// repeats exactly, and 1000 for noise.
-pub data Candidate { pitch: u16 = 0, cost: u16 = 0 }
+// A key holds a candidate: the complement of its cost, above its pitch in cents above 1 Hz. So a
+// larger key is likelier, or is as likely and higher. Costs are in thousandths. A dip's is about 0
+// if the sound repeats exactly, and 1000 for noise.
+pub type Key = u32
+
+pub const no_key: Key = 0
+
+pub inline fn key_of(pitch: u16, cost: u16) -> Key { (u32(~cost) << 16) | u32(pitch) }
+pub inline fn pitch_of(key: Key) -> u16 { u16(key & 0xffff) }
+pub inline fn cost_of(key: Key) -> u16 { u16(~key >> 16) }
 
 pub const most_candidates = 6
 const worst_cost = 700
@@ -23,13 +30,10 @@ const echo_margin = 80
 // Any cost above the worst is held as this.
 type Cost = i32 where 0 <= it <= worst_cost + 1
 
-// A frame's candidates, with the likeliest first.
-pub data Options {
-  count: u8 where it <= most_candidates = 0,
-  slots: [Candidate; most_candidates] = [Candidate {}; most_candidates],
-}
+// A frame's candidates, with the likeliest first, and then `no_key` for any room that's left.
+pub type Options = [Key; most_candidates]
 
-pub fn Options.items(self) -> [Candidate] { @slots[..@count] }
+pub const no_options: Options = [no_key; most_candidates]
 
 const zeros: Row = [0.0; lanes]
 
@@ -113,18 +117,9 @@ inline fn Finder.note(edit self, first_lag: Int, n: Size, k: Size) {
   dips.total[k] = @totals[n + 1][k]
 }
 
-// A key has a candidate's cost above the complement of its pitch. So keys sort by cost, and then
-// from the highest pitch down.
-const no_key: u32 = 0xffff_ffff
-
-inline fn key_of(pitch: u16, cost: u16) -> u32 { (u32(cost) << 16) | u32(~pitch) }
-
-inline fn candidate_of(key: u32) -> Candidate {
-  Candidate { pitch: ~u16(key & 0xffff), cost: u16(key >> 16) }
-}
-
-// Returns each lane's candidates, and gets ready for the next batch.
-pub simd fn Finder.finish(edit self) -> [Options; lanes] {
+// Returns a row of each lane's likeliest candidate, then one of its next, and so on. It's then
+// ready for the next batch.
+pub simd fn Finder.finish(edit self) -> [[Key; lanes]; most_candidates] {
   var most: u32 = 0
   for k in 0..lanes { most = max(most, @counts[k]) }
 
@@ -153,31 +148,32 @@ pub simd fn Finder.finish(edit self) -> [Options; lanes] {
       }
 
       deepest[k] = if is_dip { min(deepest[k], costs[k]) } else { deepest[k] }
-      likeliest[k] = min(likeliest[k], key)
+      likeliest[k] = max(likeliest[k], key)
       is_in_range = (i32(@lowest) <= pitches[k]) & (pitches[k] <= i32(@highest))
       keys[k] = if is_in_range { key } else { no_key }
     }
 
     for rank in 0..most_candidates {
       for k in 0..lanes {
-        (best[rank][k], keys[k]) = (min(best[rank][k], keys[k]), max(best[rank][k], keys[k]))
+        (best[rank][k], keys[k]) = (max(best[rank][k], keys[k]), min(best[rank][k], keys[k]))
       }
     }
   }
 
-  var all = [Options {}; lanes]
-  for k, edit options in all {
-    // A whistle, or a voice above the ceiling, would otherwise be traced an octave or more too low.
-    if candidate_of(likeliest[k]).pitch > @highest { continue }
-    for rank in 0..most_candidates {
-      options.slots[rank] = candidate_of(best[rank][k])
-      options.count += u8(best[rank][k] != no_key)
+  // A whistle, or a voice above the ceiling, would otherwise be traced an octave or more too low.
+  for rank in 0..most_candidates {
+    for k in 0..lanes {
+      best[rank][k] = if i32(pitch_of(likeliest[k])) > i32(@highest) {
+        no_key
+      } else {
+        best[rank][k]
+      }
     }
   }
 
   (@recent[tile_lags], @recent[tile_lags + 1], @totals[tile_lags]) = (zeros, zeros, zeros)
   @counts = [0; lanes]
-  all
+  best
 }
 
 // `deepest` is the least cost of the dips at higher pitches.

@@ -1,13 +1,16 @@
 import math { tau }
 import ../demo/voice { Tape, Vowel }
+import ./plain { Candidate }
 import ./search { Search }
 import ./settings { Settings }
 
 fn candidates_in_middle(tape: Tape) -> List<Candidate> {
-  var found = [Options {}]
+  var found = [no_options]
   Search.new(tape.rate, Settings {})
     .find(tape.samples, 0, tape.samples.size * 50 / tape.rate, edit found)
-  found[0].items().list()
+  found[0]
+    .filter(key => key != no_key)
+    .map(key => Candidate { pitch: pitch_of(key), cost: cost_of(key) })
 }
 
 fn tone(hz: F64, rate: Int) -> Tape {
@@ -20,10 +23,8 @@ fn tone(hz: F64, rate: Int) -> Tape {
 test "a tone is found to within 3 cents, ahead of the octaves below it" {
   hz = each(61.0, 123.4, 311.0, 590.0)
   found = candidates_in_middle(tone(hz, each(8000, 22_050, 48_000)))
-  expect (Int(found[0].pitch) - cents.from_hz(hz)).abs() <= 3 and found[0].cost <= 5
-  if hz > 120.0 {
-    expect (Int(found[0].pitch) - found[1].pitch - 1200).abs() <= 3
-  }
+  expect (found[0].pitch - cents.from_hz(hz)).abs() <= 3 and found[0].cost <= 5
+  if hz > 120.0 { expect (found[0].pitch - found[1].pitch - 1200).abs() <= 3 }
 }
 
 fn charged_in_turn(costs: [Cost]) -> List<i32> {
@@ -41,7 +42,7 @@ test "a vowel's likeliest candidate is its pitch" {
   hz = each(70.0, 120.0, 230.0, 420.0)
   var tape = Tape.new(16_000)
   tape.say(each(Vowel.all), 100ms, [hz])
-  expect (Int(candidates_in_middle(tape)[0].pitch) - cents.from_hz(hz)).abs() <= 20
+  expect (candidates_in_middle(tape)[0].pitch - cents.from_hz(hz)).abs() <= 20
 }
 
 test "a tone outside the range has no candidates" {

@@ -12,3 +12,11 @@ pub inline fn Lookahead.advance(edit self) {
   @samples.prefetch(@at)
   @at = min(@at, @end - line_size) + line_size
 }
+
+// Fetches all that's left before `position`, for a caller that would have to wait for it anyway.
+pub inline fn Lookahead.catch_up(edit self, position: Int) {
+  while @at < min(position + line_size, @samples.size) {
+    @samples.prefetch(@at)
+    @at += line_size
+  }
+}

@@ -1,7 +1,7 @@
 // Chooses one candidate, or none, for each frame, so that the whole path costs the least. A frame
 // alone may prefer the wrong octave, but leaping there and back costs more than it saves.
 import parallel
-import ./candidates { Options, most_candidates }
+import ./candidates { Key, Options, no_key }
 import ./cents
 
 // These are in the candidates' units. A frame with no pitch costs `unvoiced_cost`, and each run of
@@ -27,7 +27,7 @@ pub fn smoothest(frames: [Options], part_size: Size = 4096) -> List<u16?> {
   tested claim result.size == frames.size
   tested claim every n, chosen in result {
     if chosen is some(pitch) {
-      any candidate in frames[n].items() { candidate.pitch == pitch }
+      any key in frames[n] { key != no_key and candidates.pitch_of(key) == pitch }
     }
   }
 
@@ -48,7 +48,7 @@ pub fn smoothest(frames: [Options], part_size: Size = 4096) -> List<u16?> {
 fn part_bounds(frames: [Options], least: Size) -> List<Int> {
   var bounds: List<Int> = [0], at = least, gap = 0
   while at < frames.size {
-    gap = if frames[at].count == 0 { gap + 1 } else { 0 }
+    gap = if frames[at][0] == no_key { gap + 1 } else { 0 }
     at += 1
     if gap == remembered_frames {
       bounds.push(at)
@@ -65,40 +65,42 @@ fn trace_path(frames: [Options], edit path: [u16?]) {
   // The nodes before `recent` are too old to limit a pitch, so only the cheapest of them matters.
   // Of the others, `live` has those that a later node could still come from.
   var nodes: List<Node> = [Node {}], recent: Size = 1, cheapest_old: Size = 0, live = List<Size>()
-  var offers = [Node {}; most_candidates]
+  nodes.reserve(min(frames.size, 512))
   for frame, options in frames {
-    if options.count == 0 { continue }
+    if options[0] == no_key { continue }
     while recent < nodes.size and frame - nodes[recent].frame > remembered_frames {
       if nodes[recent].total < nodes[cheapest_old].total { cheapest_old = recent }
       recent += 1
     }
 
+    while live.first() is some(at) and at < recent { live.remove(0) }
+
     // What came before a long gap can't change what comes after it.
     if recent == nodes.size {
       mark(nodes, cheapest_old, edit path)
       nodes.truncate(1)
-      live.clear()
       (recent, cheapest_old) = (1, 0)
     }
 
-    var best = Node { total: Int.max_value() }
-    for n, candidate in options.items() {
-      var previous = cheapest_old, total = nodes[cheapest_old].total + run_cost
-      for at in live {
-        through = nodes[at].total + step_cost(nodes[at], frame, candidate.pitch)
-        if (at >= recent) & (through < total) { (previous, total) = (at, through) }
-      }
-
-      total += Int(candidate.cost) - unvoiced_cost
-      offers[n] = Node { frame, pitch: candidate.pitch, total, previous }
-      if total < best.total { best = offers[n] }
+    first_new = nodes.size
+    var best = cheapest_way(nodes, live, cheapest_old, frame, options[0])
+    nodes.push(best)
+    if live is [only] and is_steady(nodes[only], nodes[cheapest_old], best, options) {
+      live[0] = first_new
+      continue
     }
 
-    live.retain(at => at >= recent and not is_outdone(nodes[at], best))
-    for offer in offers[..options.count] {
-      if is_outdone(offer, best) { continue }
-      live.push(nodes.size)
-      nodes.push(offer)
+    for key in options[1..] {
+      if key == no_key { break }
+      node = cheapest_way(nodes, live, cheapest_old, frame, key)
+      if is_outdone(node, best) { continue }
+      if node.total < best.total { best = node }
+      nodes.push(node)
+    }
+
+    live.retain(at => not is_outdone(nodes[at], best))
+    for at in first_new..nodes.size {
+      if not is_outdone(nodes[at], best) { live.push(at) }
     }
   }
 
@@ -117,17 +119,57 @@ fn mark(nodes: [Node], last: Size, edit path: [u16?]) {
   }
 }
 
-// The cost of going from one voiced frame to the next, with any frames between them unvoiced.
-fn step_cost(from: Node, frame: Size, pitch: u16) -> Int {
-  distance = frame - from.frame
-  leap = max((Int(pitch) - from.pitch).abs() - cents_per_frame * distance, 0)
-  leap * leap_cost_per_octave / cents.per_octave + if distance > 1 { run_cost } else { 0 }
+inline fn cheapest_way(
+  nodes: [Node],
+  live: [Size],
+  cheapest_old: Size,
+  frame: Size,
+  key: Key,
+) -> Node {
+  pitch = candidates.pitch_of(key)
+  var previous = cheapest_old, total = nodes[cheapest_old].total + run_cost
+  for at in live {
+    through = nodes[at].total + step_cost(nodes[at], frame, pitch)
+    if through < total { (previous, total) = (at, through) }
+  }
+
+  Node { frame, pitch, total: total + candidates.cost_of(key) - unvoiced_cost, previous }
 }
+
+// The cost of going from one voiced frame to the next, with any frames between them unvoiced.
+inline fn step_cost(from: Node, frame: Size, pitch: u16) -> Int {
+  distance = frame - from.frame
+  leap_cost(max(interval(from.pitch, pitch) - cents_per_frame * distance, 0))
+    + if distance > 1 { run_cost } else { 0 }
+}
+
+inline fn interval(a: u16, b: u16) -> Int { (Int(a) - b).abs() }
+inline fn leap_cost(leap: Size) -> Int { leap * leap_cost_per_octave / cents.per_octave }
 
 // Whether every later step costs strictly more by way of `node` than by way of `rival`, which isn't
 // before it. A leap from the rival is longer by at most their interval and the allowance between
-// them. In a steady vowel, that leaves one live node.
-fn is_outdone(node: Node, rival: Node) -> Bool {
-  farther = (Int(node.pitch) - rival.pitch).abs() + cents_per_frame * (rival.frame - node.frame)
-  (node.total - rival.total - 1) * cents.per_octave >= farther * leap_cost_per_octave
+// them, and rounding adds at most 1.
+inline fn is_outdone(node: Node, rival: Node) -> Bool {
+  farther = interval(node.pitch, rival.pitch) + cents_per_frame * (rival.frame - node.frame)
+  node.total - rival.total > leap_cost(farther) + 1
+}
+
+// A quick test that `best`, the node of the likeliest candidate, outdoes both the only live node
+// and the nodes that the other candidates would get. That's so in most frames of a vowel.
+inline fn is_steady(only: Node, oldest: Node, best: Node, options: Options) -> Bool {
+  if not is_outdone(only, best) { return false }
+
+  // No other candidate costs less than the second, or is farther from the best than `widest`.
+  var widest = 0
+  for key in options[1..] {
+    widest =
+      max(widest, if key == no_key { 0 } else { interval(candidates.pitch_of(key), best.pitch) })
+  }
+
+  extra = Int(candidates.cost_of(options[1])) - unvoiced_cost - best.total
+
+  // From the live node, a leap to one of them is shorter than one from the best by at most this.
+  nearer = interval(only.pitch, best.pitch) + cents_per_frame * (best.frame - only.frame)
+  only.total + extra > leap_cost(nearer) + 2
+    and oldest.total + run_cost + extra > leap_cost(widest) + 1
 }

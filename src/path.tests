@@ -1,7 +1,6 @@
 import random
-import ./candidates { Candidate }
 import ./cents { Cents }
-import ./plain
+import ./plain { Candidate }
 
 const low = 8400
 const high = 9600
@@ -15,15 +14,20 @@ fn octaves(count: Size, low_cost: u16, high_cost: u16) -> List<List<Candidate>> 
 }
 
 fn chosen(frames: [List<Candidate>], part_size: Size = 4096) -> List<Cents?> {
-  smoothest(
-    frames.map(items => {
-      var options = Options { count: u8(items.size) }
-      options.slots[..items.size].copy_from(items)
-      options
-    }),
-    part_size,
-  ).map(choice => choice.map(pitch => Int(pitch)))
+  smoothest(frames.map(items => options_of(items)), part_size)
+    .map(choice => choice.map(pitch => Int(pitch)))
 }
+
+fn options_of(items: [Candidate]) -> Options {
+  var options = candidates.no_options
+  for n, item in likeliest_first(items) {
+    options[n] = candidates.key_of(u16(item.pitch), u16(item.cost))
+  }
+
+  options
+}
+
+fn likeliest_first(items: [Candidate]) -> List<Candidate> { items.sorted_by(item => item.cost) }
 
 fn gap(count: Size) -> List<List<Candidate>> { List.filled(count, List<Candidate>()) }
 
@@ -86,7 +90,7 @@ test "no other path costs less" (seed: u32) {
     if rng.chance(0.4) { frames.append(gap(rng.below(28))) }
     frames.push(List.filled_by(1 + rng.below(2), _ => {
       Candidate {
-        pitch: u16(7000 + 600 * rng.below(5) + rng.below(150)),
+        pitch: 7000 + 600 * rng.below(5) + rng.below(150),
         cost: u16(rng.below(3) * rng.below(250)),
       }
     }))
@@ -102,13 +106,12 @@ test "the path is the plain version's" (seed: u32) {
   for _ in 0..60 {
     if rng.chance(0.15) { frames.append(gap(rng.below(28))) }
     frames.push(List.filled_by(rng.below(7), _ => Candidate {
-      pitch: u16(7000 + pitch_step * rng.below(14)),
-      cost: u16(cost_step * rng.below(860 / cost_step)),
+      pitch: 7000 + pitch_step * rng.below(14),
+      cost: cost_step * rng.below(860 / cost_step),
     }))
   }
 
-  offered =
-    frames.map(items => items.map(each => plain.Candidate { pitch: each.pitch, cost: each.cost }))
+  offered = frames.map(items => likeliest_first(items))
   expect chosen(frames) == plain.smoothest(offered)
   expect chosen(frames, rng.below(20)) == plain.smoothest(offered)
 }
@@ -116,4 +119,20 @@ test "the path is the plain version's" (seed: u32) {
 test "a cut between parts doesn't make a path forget its pitch too soon" {
   frames = octaves(9, 20, 600) + gap(each(22..=25)) + [[Candidate { pitch: low + 3600, cost: 0 }]]
   expect chosen(frames, each(0..12)) == chosen(frames)
+}
+
+// A steady voice and its echoes, whose costs are near those at which they're just ruled out.
+test "the path through a vowel is the plain version's" (seed: u32) {
+  var rng = random.new(seed), pitch = 9000
+  (wobble, spread) = (rng.between(1, 90), rng.between(1, 120))
+  frames = List.filled_by(80, _ => {
+    pitch += rng.between(-wobble, wobble)
+      + if rng.chance(0.04) { 1200 * (pitch - 9000).sign() * -1 } else { 0 }
+    likeliest_first([0, -1200, -1902, 1200, 100][..rng.between(1, 5)].map(interval => Candidate {
+      pitch: pitch + interval,
+      cost: (if interval == 0 { 0 } else { 30 }) + rng.below(spread),
+    }))
+  })
+
+  expect chosen(frames) == plain.smoothest(frames)
 }

@@ -81,7 +81,7 @@ data Group {
 // Returns the candidates of every frame. Each core takes a part of the recording at a time.
 pub fn Search.find_all(self, samples: [i16], silence_swing: u16) -> List<Options> {
   count = frames.count_before(samples.size, @rate)
-  var found = List.filled(count, Options {})
+  var found = List.filled(count, candidates.no_options)
 
   // A part's hops fill whole batches if none of its frames is silent.
   size = (count / 16).clamp(2 * lanes, 2048).round_up(lanes) - @whole_hops
@@ -93,7 +93,8 @@ pub fn Search.find_all(self, samples: [i16], silence_swing: u16) -> List<Options
 pub fn Search.find(self, samples: [i16], silence_swing: u16, first: Size, edit out: [Options]) {
   (first_fit, end_fit) = @frames_that_fit(@band.size(samples))
   end = min(first + out.size, end_fit)
-  var frame = @next_sound(samples, silence_swing, max(first, first_fit), end)
+  var ahead = Lookahead { samples, at: frames.position(first, @rate) - @reach }
+  var frame = @next_sound(samples, edit ahead, silence_swing, max(first, first_fit), end)
   if frame >= end { return }
 
   var group = Group {
@@ -101,7 +102,6 @@ pub fn Search.find(self, samples: [i16], silence_swing: u16, first: Size, edit o
     finder: Finder.new(F64(@rate) / F64(@band.stride), @settings.floor_hz, @settings.ceiling_hz),
   }
 
-  var ahead = Lookahead { samples }
   while frame < end {
     group.members.clear()
     var next_hop = frame
@@ -112,14 +112,14 @@ pub fn Search.find(self, samples: [i16], silence_swing: u16, first: Size, edit o
         group.members.push(Member { number, is_wanted: number == last })
       }
 
-      (next_hop, frame) = (last + 1, @next_sound(samples, silence_swing, frame + 1, end))
+      (next_hop, frame) =
+        (last + 1, @next_sound(samples, edit ahead, silence_swing, frame + 1, end))
     }
 
     @filter_runs(samples, edit group)
 
     // Later groups' samples are fetched while this one is scored, far enough ahead to cover a
     // pause.
-    ahead.at = max(ahead.at, frames.position(frame, @rate))
     for batch in 0..group.members.size by lanes {
       ahead.end = frames.position(frame + 2 * group_hops + batch, @rate)
       @find_in_batch(edit group, batch, edit ahead, silence_swing, first, edit out)
@@ -128,8 +128,16 @@ pub fn Search.find(self, samples: [i16], silence_swing: u16, first: Size, edit o
 }
 
 // The first frame in `from..end` that isn't silent, or else `end`.
-fn Search.next_sound(self, samples: [i16], silence_swing: u16, from: Size, end: Size) -> Size {
+fn Search.next_sound(
+  self,
+  samples: [i16],
+  edit ahead: Lookahead,
+  silence_swing: u16,
+  from: Size,
+  end: Size,
+) -> Size {
   for frame in from..end {
+    ahead.catch_up(frames.position(min(frame + 3, end), @rate) + @reach)
     if silence.is_sound(samples, frames.position(frame, @rate), @reach, silence_swing) {
       return frame
     }
@@ -186,6 +194,7 @@ fn Search.find_in_batch(
   group.scorer.each_tile(edit ahead, (first_lag, tile) => finder.scan(first_lag, tile, wanted))
   found = finder.finish()
   for k, member in members {
-    if member.is_wanted { out[member.number - @whole_hops - first] = found[k] }
+    if not member.is_wanted { continue }
+    for rank, edit key in out[member.number - @whole_hops - first] { key = found[rank][k] }
   }
 }

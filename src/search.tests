@@ -28,7 +28,7 @@ test "any range of frames gets the plain version's candidates, in the same order
   search = Search.new(rate, settings)
   (kept, _) = plain.band(samples, rate, floor_hz, ceiling_hz)
   first = each(0, 37)
-  var found = List.filled(150 - first, Options {})
+  var found = List.filled(150 - first, candidates.no_options)
   search.find(samples, 64, first, edit found)
   for n, options in found {
     start = search.span_start(first + n)
@@ -39,7 +39,7 @@ test "any range of frames gets the plain version's candidates, in the same order
       []
     }
 
-    expect options.items().map(each => (Int(each.pitch), Int(each.cost)))
-      == expected.map(each => (Int(each.pitch), each.cost))
+    keys = expected.map(each => candidates.key_of(u16(each.pitch), u16(each.cost)))
+    expect options.list() == keys + List.filled(6 - keys.size, candidates.no_key)
   }
 }

@@ -3,6 +3,7 @@
 import masks
 import parallel
 import ./frames { SampleRate }
+import ./lookahead { Lookahead }
 
 // A level has to last for this many frames to count as the recording's loudest. A vowel does, and
 // a click or a knock on the microphone doesn't.
@@ -122,26 +123,42 @@ pub fn below_loudest(samples: [i16], rate: SampleRate, reach: Size, decibels: u8
 }
 
 // Every run of frames that's long enough has one whose number is a multiple of its length. This
-// tries those in `from..to`. Few are louder than the best run so far, so most samples are never
-// read.
+// probes those in `from..to`. Few are louder than the best run, so most samples are never read.
 fn loudest_around(samples: [i16], rate: SampleRate, reach: Size, from: Size, to: Size) -> u16 {
-  count = frames.count_before(samples.size, rate)
-  var loudest: u16 = 0
-  for probe in from..to by sustained_frames {
-    ahead = frames.position(probe + 2 * sustained_frames, rate)
-    for at in ahead..min(ahead + reach + row_size, samples.size) by row_size {
-      samples.prefetch(at)
+  probes = (to - from).ceil_div(sustained_frames)
+  for n in 0..2 {
+    fetch_frames(samples, rate, reach, from + n * sustained_frames, 1)
+  }
+
+  // One side's swing is a bound on a probe's level.
+  bounds = List.filled_by(probes, n => {
+    if n + 2 < probes {
+      fetch_frames(samples, rate, reach, from + (n + 2) * sustained_frames, 1)
     }
 
-    loudest = loudest_run(
-      probe,
-      count,
-      loudest,
-      n => level_at(samples, frames.position(n, rate), reach, loudest),
-    )
+    swing(after(samples, frames.position(from + n * sustained_frames, rate), reach))
+  })
+
+  // Starting at the loudest probe rules out more of the others.
+  count = frames.count_before(samples.size, rate)
+  first = bounds.find_max_by(bound => bound) else return 0
+  var loudest: u16 = 0
+  for turn in 0..probes {
+    n = if turn == 0 { first } else if turn == first { 0 } else { turn }
+    if bounds[n] <= loudest { continue }
+    probe = from + n * sustained_frames
+    fetch_frames(samples, rate, reach, probe - 5, 10)
+    loudest = loudest_run(probe, count, loudest, frame => {
+      level_at(samples, frames.position(frame, rate), reach, loudest)
+    })
   }
 
   loudest
+}
+
+fn fetch_frames(samples: [i16], rate: SampleRate, reach: Size, first: Int, count: Size) {
+  var ahead = Lookahead { samples, at: frames.position(first, rate) }
+  ahead.catch_up(frames.position(first + count - 1, rate) + reach + 1)
 }
 
 // The highest level that's sustained by a run with this frame in it, or `at_least` if that's

@@ -1,7 +1,7 @@
 import math { tau }
 import random
 import ../demo/voice { Tape, Vowel }
-import ./candidates { Options }
+import ./candidates
 import ./cents { Cents }
 
 data Frame { position: Size, pitch: Cents? }
@@ -40,9 +40,9 @@ fn voiced_count(samples: [i16], settings: Settings = Settings {}) -> Int {
 
 // What a frame would choose by itself.
 fn likeliest_hz(tape: Tape, frame: Size) -> F64 {
-  var found = [Options {}]
+  var found = [candidates.no_options]
   Search.new(tape.rate, Settings {}).find(tape.samples, 0, frame, edit found)
-  cents.to_hz(found[0].items()[0].pitch)
+  cents.to_hz(candidates.pitch_of(found[0][0]))
 }
 
 test "glides are traced in low and high voices, at the usual sample rates" {
