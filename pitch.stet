@@ -203,9 +203,15 @@ fn add_marked_pitches(edit voice: List<i16>, track: Track, syllables: [Syllable]
     is_marked[from..to].fill(true)
   }
 
+  // Every frame is stored, and those that don't count are written over, which needs no branch.
+  var size = voice.size
+  voice.grow_by(track.pitches.size, 0)
   for n, found in track.pitches {
-    if is_marked[n] and found is some(pitch) { voice.push(i16(pitch)) }
+    voice[size] = i16(found else 0)
+    size += Int(is_marked[n] & (found is not none))
   }
+
+  voice.truncate(size)
 }
 
 fn describe(

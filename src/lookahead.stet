@@ -7,10 +7,11 @@ pub const line_size = 32
 // The samples from `at` up to `end` are still to be fetched.
 pub data Lookahead { samples: [i16], at: Int = 0, end: Int = 0 }
 
-// Fetches one line, since a burst of them would stall the processor.
+// Fetches just two lines, since a burst of them would stall the processor.
 pub inline fn Lookahead.advance(edit self) {
   @samples.prefetch(@at)
-  @at = min(@at, @end - line_size) + line_size
+  @samples.prefetch(@at + line_size)
+  @at = min(@at + 2 * line_size, @end)
 }
 
 // Fetches all that's left before `position`, for a caller that would have to wait for it anyway.

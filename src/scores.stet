@@ -255,7 +255,6 @@ pub simd fn Scorer.each_tile(edit self, edit lookahead: Lookahead, use: fn(Int, 
     if @pieces.size == 2 and @whole_hops == 2 and first_lag > 0 {
       (early_gains, late_gains) = (@gains[inset..][..6], @gains[@longest_lag - inset - 6..][..6])
       for n in 0..tile_lags {
-        ahead.advance()
         dot = join_hops(@sums[..1], @sums[1..2], n, 2, edit carried[n])
         move_window(
           edit squares,
@@ -267,7 +266,6 @@ pub simd fn Scorer.each_tile(edit self, edit lookahead: Lookahead, use: fn(Int, 
     } else {
       (heads, rests) = (@sums[..@head_pieces], @sums[@head_pieces..@pieces.size])
       for n in max(-first_lag, 0)..tile_lags {
-        ahead.advance()
         dot = join_hops(heads, rests, n, @whole_hops, edit carried[n])
         if first_lag + n == 0 {
           for k in 0..lanes { squares[k] = 2.0 * dot[k] }
