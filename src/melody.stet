@@ -41,7 +41,7 @@ pub spec fn is_fair(shape: Shape, points: [Point]) -> Bool {
 
 pub fn summarize(points: [Point], min_frames: FrameCount, min_change: Change) -> Melody? {
   claim (result is none) == (points.size < min_frames)
-  tested claim if result is some(found) { is_fair(found.shape, points) }
+  claim if result is some(found) { is_fair(found.shape, points) }
 
   if points.size < min_frames { return none }
 
@@ -71,8 +71,8 @@ fn shape_of(change: Int, min_change: Change) -> Shape {
 // A third of a syllable nearly always fits in one row, where it can be sorted without a branch.
 simd fn median_pitch(points: [Point]) -> Int {
   require not points.is_empty()
-  tested claim any point in points { point.cents <= result }
-  tested claim any point in points { point.cents >= result }
+  claim any point in points { point.cents <= result }
+  claim any point in points { point.cents >= result }
 
   if points.size > lanes { return median(points.map(point => i16(point.cents))) }
   var sorted = [i32.max_value(); lanes]
@@ -87,8 +87,8 @@ simd fn median_pitch(points: [Point]) -> Int {
 // Of an even number of values, it's halfway between the middle two, rounded down.
 pub fn median(values: [i16]) -> Int {
   require not values.is_empty()
-  tested claim any value in values { value <= result }
-  tested claim any value in values { value >= result }
+  claim any value in values { value <= result }
+  claim any value in values { value >= result }
 
   halfway(at_rank(values, (values.size - 1) / 2), at_rank(values, values.size / 2))
 }
@@ -99,10 +99,21 @@ inline fn halfway(a: Int, b: Int) -> Int { (a + b).floor_div(2) }
 // faster to halve the range of values a dozen times.
 simd fn at_rank(values: [i16], rank: Size) -> i16 {
   require rank < values.size
+  claim any value in values { value <= result }
+  claim any value in values { value >= result }
 
   var low = values[0], high = values[0]
-  for value in values { (low, high) = (min(low, value), max(high, value)) }
+  for value in values {
+    invariant low <= high and values.has(low) and values.has(high)
+
+    (low, high) = (min(low, value), max(high, value))
+  }
+
+  spec least = low
+  spec most = high
   while low < high {
+    invariant least <= low <= high <= most
+
     middle = i16(halfway(low, high))
     if values.count(value => value <= middle) > rank { high = middle } else { low = middle + 1 }
   }

@@ -21,14 +21,29 @@ const remembered_frames = 24
 // 0, and of two that cost the same, the one that comes from the earlier node is chosen.
 data Node { frame: Size = 0, pitch: u16 = 0, total: Int = 0, previous: Size = 0 }
 
+spec fn offers(options: Options, pitch: u16) -> Bool {
+  any key in options { key != no_key and candidates.pitch_of(key) == pitch }
+}
+
+// Every node but the first has a pitch that its frame offered.
+spec fn are_offered(nodes: [Node], frames: [Options]) -> Bool {
+  every at in 1..nodes.size {
+    nodes[at].frame < frames.size and offers(frames[nodes[at].frame], nodes[at].pitch)
+  }
+}
+
+spec fn is_offered(path: [u16?], frames: [Options]) -> Bool {
+  path.size == frames.size and every n, chosen in path {
+    if chosen is some(pitch) { offers(frames[n], pitch) }
+  }
+}
+
 // Returns each frame's pitch, in cents above 1 Hz. Each core takes a part of the frames at a time.
 pub fn smoothest(frames: [Options], part_size: Size = 4096) -> List<u16?> {
   // No pitch is made up, so a frame with no candidates stays unvoiced.
-  tested claim result.size == frames.size
-  tested claim every n, chosen in result {
-    if chosen is some(pitch) {
-      any key in frames[n] { key != no_key and candidates.pitch_of(key) == pitch }
-    }
+  claim result.size == frames.size
+  claim every n, chosen in result {
+    if chosen is some(pitch) { offers(frames[n], pitch) }
   }
 
   var path = List<u16?>.filled(frames.size, none)
@@ -61,12 +76,16 @@ fn part_bounds(frames: [Options], least: Size) -> List<Int> {
 
 fn trace_path(frames: [Options], edit path: [u16?]) {
   require path.size == frames.size
+  claim if is_offered(old path, frames) { is_offered(path, frames) }
 
   // The nodes before `recent` are too old to limit a pitch, so only the cheapest of them matters.
   // Of the others, `live` has those that a later node could still come from.
   var nodes: List<Node> = [Node {}], recent: Size = 1, cheapest_old: Size = 0, live = List<Size>()
   nodes.reserve(min(frames.size, 512))
   for frame, options in frames {
+    invariant are_offered(nodes, frames)
+    invariant if is_offered(old path, frames) { is_offered(path, frames) }
+
     if options[0] == no_key { continue }
     while recent < nodes.size and frame - nodes[recent].frame > remembered_frames {
       if nodes[recent].total < nodes[cheapest_old].total { cheapest_old = recent }
@@ -91,6 +110,8 @@ fn trace_path(frames: [Options], edit path: [u16?]) {
     }
 
     for key in options[1..] {
+      invariant are_offered(nodes, frames)
+
       if key == no_key { break }
       node = cheapest_way(nodes, live, cheapest_old, frame, key)
       if is_outdone(node, best) { continue }
@@ -112,8 +133,18 @@ fn trace_path(frames: [Options], edit path: [u16?]) {
 }
 
 fn mark(nodes: [Node], last: Size, edit path: [u16?]) {
+  claim every n, chosen in path {
+    chosen == (old path)[n]
+      or any at in 1..nodes.size { nodes[at].frame == n and chosen == nodes[at].pitch }
+  }
+
   var at = last
   while at > 0 {
+    invariant every n, chosen in path {
+      chosen == (old path)[n]
+        or any i in 1..nodes.size { nodes[i].frame == n and chosen == nodes[i].pitch }
+    }
+
     path[nodes[at].frame] = nodes[at].pitch
     at = nodes[at].previous
   }

@@ -8,14 +8,14 @@ import ./lookahead { Lookahead }
 import ./rows { lanes }
 import ./scores { Hop, Scorer }
 import ./settings { Settings }
-import ./silence
+import ./silence { is_in_silence }
 
 // A group has up to this many hops, so that its part of the band stays in the cache.
 const group_hops = 8 * lanes
 
 // Where to look in a recording's band. The window and the lags count the band's samples.
 pub type Search {
-  rate: SampleRate,
+  pub readonly rate: SampleRate,
   settings: Settings,
   // How far to look on each side of a frame, to tell whether it's silent.
   pub readonly reach: Size,
@@ -78,8 +78,17 @@ data Group {
   scratch: band.Scratch = band.Scratch {},
 }
 
+pub spec fn Search.is_silent(self, samples: [i16], silence_swing: u16, frame: Int) -> Bool {
+  is_in_silence(samples, (frame * @rate) / frames.per_second, 2 * @reach, silence_swing)
+}
+
 // Returns the candidates of every frame. Each core takes a part of the recording at a time.
 pub fn Search.find_all(self, samples: [i16], silence_swing: u16) -> List<Options> {
+  claim result.size == frames.count_before(samples.size, @rate)
+  claim every n, options in result {
+    if @is_silent(samples, silence_swing, n) { options == candidates.no_options }
+  }
+
   count = frames.count_before(samples.size, @rate)
   var found = List.filled(count, candidates.no_options)
 
@@ -91,6 +100,10 @@ pub fn Search.find_all(self, samples: [i16], silence_swing: u16) -> List<Options
 
 // Fills in `out` for the frames that start at number `first`. A silent frame's item is left alone.
 pub fn Search.find(self, samples: [i16], silence_swing: u16, first: Size, edit out: [Options]) {
+  claim every n, options in out {
+    if @is_silent(samples, silence_swing, first + n) { options == (old out)[n] }
+  }
+
   (first_fit, end_fit) = @frames_that_fit(@band.size(samples))
   end = min(first + out.size, end_fit)
   var ahead = Lookahead { samples, at: frames.position(first, @rate) - @reach }
@@ -103,12 +116,26 @@ pub fn Search.find(self, samples: [i16], silence_swing: u16, first: Size, edit o
   }
 
   while frame < end {
+    invariant frame >= end or not @is_silent(samples, silence_swing, frame)
+    invariant every n, options in out {
+      if @is_silent(samples, silence_swing, first + n) { options == (old out)[n] }
+    }
+
     group.members.clear()
     var next_hop = frame
     while frame < end {
+      invariant frame >= end or not @is_silent(samples, silence_swing, frame)
+      invariant every member in group.members {
+        not (member.is_wanted and @is_silent(samples, silence_swing, member.number - @whole_hops))
+      }
+
       (from, last) = (max(next_hop, frame), frame + @whole_hops)
       if group.members.size + last - from >= group_hops { break }
-      for number in from..=last {
+      for number in from..last + 1 {
+        invariant every member in group.members {
+          not (member.is_wanted and @is_silent(samples, silence_swing, member.number - @whole_hops))
+        }
+
         group.members.push(Member { number, is_wanted: number == last })
       }
 
@@ -121,6 +148,10 @@ pub fn Search.find(self, samples: [i16], silence_swing: u16, first: Size, edit o
     // Later groups' samples are fetched while this one is scored, far enough ahead to cover a
     // pause.
     for batch in 0..group.members.size by lanes {
+      invariant every n, options in out {
+        if @is_silent(samples, silence_swing, first + n) { options == (old out)[n] }
+      }
+
       ahead.end = frames.position(frame + 2 * group_hops + batch, @rate)
       @find_in_batch(edit group, batch, edit ahead, silence_swing, first, edit out)
     }
@@ -136,6 +167,8 @@ fn Search.next_sound(
   from: Size,
   end: Size,
 ) -> Size {
+  claim result == end or not @is_silent(samples, silence_swing, result)
+
   for frame in from..end {
     ahead.catch_up(frames.position(min(frame + 3, end), @rate) + @reach)
     if silence.is_sound(samples, frames.position(frame, @rate), @reach, silence_swing) {
@@ -178,6 +211,11 @@ fn Search.find_in_batch(
   first: Size,
   edit out: [Options],
 ) {
+  claim every n, options in out {
+    options == (old out)[n]
+      or group.members.has(Member { number: first + n + @whole_hops, is_wanted: true })
+  }
+
   members = group.members[batch..].first_items(lanes)
   var hops = [group.hops[batch]; lanes], wanted: u16 = 0
   for k, member in members {
@@ -194,7 +232,14 @@ fn Search.find_in_batch(
   group.scorer.each_tile(edit ahead, (first_lag, tile) => finder.scan(first_lag, tile, wanted))
   found = finder.finish()
   for k, member in members {
+    invariant every n, options in out {
+      options == (old out)[n]
+        or group.members.has(Member { number: first + n + @whole_hops, is_wanted: true })
+    }
+
     if not member.is_wanted { continue }
-    for rank, edit key in out[member.number - @whole_hops - first] { key = found[rank][k] }
+    var options = candidates.no_options
+    for rank in 0..candidates.most_candidates { options[rank] = found[rank][k] }
+    out[member.number - @whole_hops - first] = options
   }
 }

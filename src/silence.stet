@@ -32,17 +32,19 @@ const row_size = 32
 
 simd fn swing(samples: [i16]) -> u16 {
   require not samples.is_empty()
-  tested claim any low in samples {
+  claim any low in samples {
     any high in samples { result == Int(high) - Int(low) }
   }
 
-  tested claim every a in samples {
+  claim every a in samples {
     every b in samples { Int(a) - Int(b) <= result }
   }
 
   var lowest = samples[0], highest = samples[0]
   if samples.size < row_size {
-    for sample in samples {
+    for at, sample in samples {
+      invariant every i in 0..at { lowest <= samples[i] <= highest }
+
       (lowest, highest) = (min(lowest, sample), max(highest, sample))
     }
 
@@ -54,23 +56,40 @@ simd fn swing(samples: [i16]) -> u16 {
   for k in 0..row_size { lows[k] = samples[samples.size - row_size + k] }
   var highs = copy lows
   for step in 0..samples.size / row_size {
-    for k in 0..row_size {
-      sample = samples[step * row_size + k]
-      (lows[k], highs[k]) = (min(lows[k], sample), max(highs[k], sample))
+    invariant every k in 0..row_size { samples.has(lows[k]) and samples.has(highs[k]) }
+    invariant every k in 0..row_size { lows[k] <= samples[samples.size - row_size + k] <= highs[k] }
+    invariant every i in 0..step * row_size {
+      lows[i % row_size] <= samples[i] <= highs[i % row_size]
     }
+
+    widen(edit lows, edit highs, samples[step * row_size..][..row_size])
   }
 
   for k in 0..row_size {
+    invariant samples.has(lowest) and samples.has(highest)
+    invariant every j in 0..k { lowest <= lows[j] and highs[j] <= highest }
+
     (lowest, highest) = (min(lowest, lows[k]), max(highest, highs[k]))
   }
 
   u16(Int(highest) - Int(lowest))
 }
 
+inline fn widen(edit lows: [i16; row_size], edit highs: [i16; row_size], row: [i16]) {
+  require row.size == row_size
+  claim every k in 0..row_size {
+    lows[k] == min((old lows)[k], row[k]) and highs[k] == max((old highs)[k], row[k])
+  }
+
+  for k in 0..row_size {
+    (lows[k], highs[k]) = (min(lows[k], row[k]), max(highs[k], row[k]))
+  }
+}
+
 // Whether the swing is above `level`. A sound nearly always shows that in its first few samples.
 pub simd fn is_above(samples: [i16], level: u16) -> Bool {
   require not samples.is_empty()
-  tested claim result == not is_silent(samples, 0, samples.size, level)
+  claim result == not is_silent(samples, 0, samples.size, level)
 
   if samples.size >= row_size {
     low = i16(max(Int(samples[0]) - level, -32_768))
@@ -95,7 +114,7 @@ inline fn after(samples: [i16], position: Size, reach: Size) -> [i16] {
 // Whether the level at `position` is above `level`.
 pub fn is_sound(samples: [i16], position: Size, reach: Size, level: u16) -> Bool {
   require position < samples.size
-  tested claim if is_in_silence(samples, position, 2 * reach, level) { not result }
+  claim if is_in_silence(samples, position, 2 * reach, level) { not result }
 
   is_above(before(samples, position, reach), level)
     and is_above(after(samples, position, reach), level)

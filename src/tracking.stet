@@ -10,10 +10,9 @@ import ./silence { is_in_silence }
 pub data Track { rate: SampleRate, pitches: List<u16?>, silence_swing: u16 }
 
 pub fn track(samples: [i16], rate: SampleRate, settings: Settings) -> Track {
-  tested claim result.rate == rate
-    and result.pitches.size == frames.count_before(samples.size, rate)
-  tested claim result.silence_swing >= settings.silence_swing
-  tested claim every n, pitch in result.pitches {
+  claim result.rate == rate and result.pitches.size == frames.count_before(samples.size, rate)
+  claim result.silence_swing >= settings.silence_swing
+  claim every n, pitch in result.pitches {
     if is_in_silence(
       samples,
       frames.position(n, rate),
@@ -35,8 +34,8 @@ pub fn track(samples: [i16], rate: SampleRate, settings: Settings) -> Track {
 
 // The range of the frames whose positions are from `start` up to `end`, which isn't included.
 pub fn Track.frames_between(self, start: Int, end: Int) -> (Size, Size) {
-  tested claim result.0 <= result.1 <= @pitches.size
-  tested claim every n in 0..@pitches.size {
+  claim result.0 <= result.1 <= @pitches.size
+  claim every n in 0..@pitches.size {
     (result.0 <= n < result.1) == (start <= frames.position(n, @rate) < end)
   }
 
