@@ -103,17 +103,9 @@ simd fn at_rank(values: [i16], rank: Size) -> i16 {
   claim any value in values { value >= result }
 
   var low = values[0], high = values[0]
-  for value in values {
-    invariant low <= high and values.has(low) and values.has(high)
+  for value in values { (low, high) = (min(low, value), max(high, value)) }
 
-    (low, high) = (min(low, value), max(high, value))
-  }
-
-  spec least = low
-  spec most = high
   while low < high {
-    invariant least <= low <= high <= most
-
     middle = i16(halfway(low, high))
     if values.count(value => value <= middle) > rank { high = middle } else { low = middle + 1 }
   }

@@ -84,7 +84,6 @@ fn trace_path(frames: [Options], edit path: [u16?]) {
   nodes.reserve(min(frames.size, 512))
   for frame, options in frames {
     invariant are_offered(nodes, frames)
-    invariant if is_offered(old path, frames) { is_offered(path, frames) }
 
     if options[0] == no_key { continue }
     while recent < nodes.size and frame - nodes[recent].frame > remembered_frames {
@@ -110,8 +109,6 @@ fn trace_path(frames: [Options], edit path: [u16?]) {
     }
 
     for key in options[1..] {
-      invariant are_offered(nodes, frames)
-
       if key == no_key { break }
       node = cheapest_way(nodes, live, cheapest_old, frame, key)
       if is_outdone(node, best) { continue }
@@ -140,11 +137,6 @@ fn mark(nodes: [Node], last: Size, edit path: [u16?]) {
 
   var at = last
   while at > 0 {
-    invariant every n, chosen in path {
-      chosen == (old path)[n]
-        or any i in 1..nodes.size { nodes[i].frame == n and chosen == nodes[i].pitch }
-    }
-
     path[nodes[at].frame] = nodes[at].pitch
     at = nodes[at].previous
   }

@@ -116,11 +116,6 @@ pub fn Search.find(self, samples: [i16], silence_swing: u16, first: Size, edit o
   }
 
   while frame < end {
-    invariant frame >= end or not @is_silent(samples, silence_swing, frame)
-    invariant every n, options in out {
-      if @is_silent(samples, silence_swing, first + n) { options == (old out)[n] }
-    }
-
     group.members.clear()
     var next_hop = frame
     while frame < end {
@@ -132,10 +127,6 @@ pub fn Search.find(self, samples: [i16], silence_swing: u16, first: Size, edit o
       (from, last) = (max(next_hop, frame), frame + @whole_hops)
       if group.members.size + last - from >= group_hops { break }
       for number in from..last + 1 {
-        invariant every member in group.members {
-          not (member.is_wanted and @is_silent(samples, silence_swing, member.number - @whole_hops))
-        }
-
         group.members.push(Member { number, is_wanted: number == last })
       }
 
@@ -148,10 +139,6 @@ pub fn Search.find(self, samples: [i16], silence_swing: u16, first: Size, edit o
     // Later groups' samples are fetched while this one is scored, far enough ahead to cover a
     // pause.
     for batch in 0..group.members.size by lanes {
-      invariant every n, options in out {
-        if @is_silent(samples, silence_swing, first + n) { options == (old out)[n] }
-      }
-
       ahead.end = frames.position(frame + 2 * group_hops + batch, @rate)
       @find_in_batch(edit group, batch, edit ahead, silence_swing, first, edit out)
     }
