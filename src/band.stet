@@ -86,9 +86,10 @@ fn average(samples: [i16], reach: Size, stride: Size, from: Size, edit out: [i16
 
 // Does the part of `average` that's clear of the recording's ends, and returns its range in `out`.
 //
-// Each lane works on one average. Its triangle is cut into `spans` of two strides each, and the
-// span that one lane needs next is the one that the lane two along has just read. So each span is
-// read once and weighed in every role, and the sums are passed along the lanes.
+// Each lane works on one average. Its triangle is cut into `spans` of two strides each, and a
+// lane's next span is the one that the lane two along has read. So each span is read once and
+// weighed in every role, and each role's share is moved along the lanes to the average that it
+// belongs to.
 simd fn average_inside<stride, spans>(
   samples: [i16],
   reach: Size,

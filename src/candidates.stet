@@ -78,19 +78,19 @@ pub inline fn Finder.scan(edit self, first_lag: Int, tile: Tile, wanted: u16) {
   var scale = [F64(first_lag - 1) * screen; lanes], found = [u64(0); tile_lags / 4]
   var falling = masks.bitmask_x16(k => rise[k] < 0.0)
   for n in 0..tile_lags {
-    var excess = [0.0; lanes]
+    var least = [0.0; lanes]
     for k in 0..lanes {
       next_rise = tile[n][k] - here[k]
       total[k] += here[k]
 
       // A parabola's bottom is at most an eighth of its bend below its lowest score.
-      excess[k] = (rise[k] - next_rise).mul_add(0.125, here[k]) * scale[k]
+      least[k] = (rise[k] - next_rise).mul_add(0.125, here[k]) * scale[k]
       (here[k], rise[k], scale[k]) = (tile[n][k], next_rise, scale[k] + screen)
     }
 
     was_falling = falling
     falling = masks.bitmask_x16(k => rise[k] < 0.0)
-    deep = masks.bitmask_x16(k => excess[k] < total[k])
+    deep = masks.bitmask_x16(k => least[k] < total[k])
     found[n / 4] |= u64(was_falling & ~falling & deep & wanted) << (lanes * (n % 4))
     for k in 0..lanes { @recent[n + 2][k] = here[k] }
     for k in 0..lanes { @totals[n + 1][k] = total[k] }
@@ -106,6 +106,7 @@ pub inline fn Finder.scan(edit self, first_lag: Int, tile: Tile, wanted: u16) {
   }
 }
 
+// Notes lane k's dip at item n of the scan that began at `first_lag`.
 inline fn Finder.note(edit self, first_lag: Int, n: Size, k: Size) {
   if @counts[k] == @dips.size { @dips.grow_by(4, Dips {}) }
   edit dips = @dips[@counts[k]]

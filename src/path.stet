@@ -38,7 +38,8 @@ spec fn is_offered(path: [u16?], frames: [Options]) -> Bool {
   }
 }
 
-// Returns each frame's pitch, in cents above 1 Hz. Each core takes a part of the frames at a time.
+// Returns each frame's pitch, in cents above 1 Hz. A frame's options have to be in order of cost.
+// Each core takes a part of the frames at a time.
 pub fn smoothest(frames: [Options], part_size: Size = 4096) -> List<u16?> {
   // No pitch is made up, so a frame with no candidates stays unvoiced.
   claim result.size == frames.size
@@ -142,6 +143,7 @@ fn mark(nodes: [Node], last: Size, edit path: [u16?]) {
   }
 }
 
+// The node for one of a frame's candidates.
 inline fn cheapest_way(
   nodes: [Node],
   live: [Size],

@@ -236,7 +236,8 @@ simd fn edge(at: Size, end: Size, from: [i32; lanes], to: [i32; lanes]) -> Edge 
 // tile ends at the longest lag, and any lags below 0 get scores of 0.
 //
 // A lane has the scores of the window that ends in its hop. They only mean something if the
-// `whole_hops` before it, in this batch or the last, lead up to that one.
+// `whole_hops` before it, in this batch or the last, lead up to that one. `lookahead` is
+// advanced meanwhile, since the memory bus has nothing else to do.
 pub simd fn Scorer.each_tile(edit self, edit lookahead: Lookahead, use: fn(Int, Tile)) {
   var scores: Tile = [[0.0; lanes]; tile_lags], squares: Row = [0.0; lanes], ahead = lookahead
   tiles = @carried.size / tile_lags
@@ -248,38 +249,25 @@ pub simd fn Scorer.each_tile(edit self, edit lookahead: Lookahead, use: fn(Int, 
       multiply(early, late, piece, @edges, edit @sums[number], edit ahead)
     }
 
-    first_lag = @longest_lag + 1 - 2 * inset - tile_lags
-    edit carried = @carried[tile * tile_lags..][..tile_lags]
-
     // The usual case gets a copy of its own, in which the loops and branches fold away.
+    first_lag = @longest_lag + 1 - 2 * inset - tile_lags
     if @pieces.size == 2 and @whole_hops == 2 and first_lag > 0 {
-      (early_gains, late_gains) = (@gains[inset..][..6], @gains[@longest_lag - inset - 6..][..6])
-      for n in 0..tile_lags {
-        dot = join_hops(@sums[..1], @sums[1..2], n, 2, edit carried[n])
-        move_window(
-          edit squares,
-          n,
-          if n % 2 == 0 { early_gains[5 - n / 2] } else { late_gains[n / 2] },
-        )
-        for k in 0..lanes { scores[n][k] = dot[k].mul_add(-2.0, squares[k]) }
-      }
+      @add_up(
+        tile,
+        inset,
+        Shape { head_pieces: 1, pieces: 2, whole_hops: 2, lag_zero: -1 },
+        edit squares,
+        edit scores,
+      )
     } else {
-      (heads, rests) = (@sums[..@head_pieces], @sums[@head_pieces..@pieces.size])
-      for n in max(-first_lag, 0)..tile_lags {
-        dot = join_hops(heads, rests, n, @whole_hops, edit carried[n])
-        if first_lag + n == 0 {
-          for k in 0..lanes { squares[k] = 2.0 * dot[k] }
-        } else {
-          move_window(
-            edit squares,
-            n,
-            @gains[if n % 2 == 0 { inset + 5 - n / 2 } else { @longest_lag - inset - 6 + n / 2 }],
-          )
-        }
-
-        edit row = scores[n]
-        for k in 0..lanes { row[k] = dot[k].mul_add(-2.0, squares[k]) }
+      shape = Shape {
+        head_pieces: @head_pieces,
+        pieces: @pieces.size,
+        whole_hops: @whole_hops,
+        lag_zero: -first_lag,
       }
+
+      @add_up(tile, inset, shape, edit squares, edit scores)
     }
 
     use(first_lag, scores)
@@ -329,6 +317,40 @@ inline fn multiply(
   for n in 0..tile_lags { store_halves(edit out[n], sums[n]) }
 }
 
+// What a tile's scores are made of. `lag_zero` is where lag 0 is in the tile, or is negative.
+data Shape { head_pieces: Size, pieces: Size, whole_hops: Size, lag_zero: Int }
+
+// Turns a tile's products into its scores. `squares` has the energy of both windows at the last
+// lag.
+inline fn Scorer.add_up(
+  edit self,
+  tile: Size,
+  inset: Size,
+  shape: Shape,
+  edit squares: Row,
+  edit scores: Tile,
+) {
+  (heads, rests) = (@sums[..shape.head_pieces], @sums[shape.head_pieces..shape.pieces])
+  edit carried = @carried[tile * tile_lags..][..tile_lags]
+  for n in max(shape.lag_zero, 0)..tile_lags {
+    dot = join_hops(heads, rests, n, shape.whole_hops, edit carried[n])
+
+    // At lag 0 the windows are the same. Then the earlier and the later take turns to move out.
+    if n == shape.lag_zero {
+      for k in 0..lanes { squares[k] = 2.0 * dot[k] }
+    } else if n % 2 == 0 {
+      gain = widened(@gains[inset + 5 - n / 2])
+      for k in 0..lanes { squares[k] -= gain[k] }
+    } else {
+      gain = widened(@gains[@longest_lag - inset - 6 + n / 2])
+      for k in 0..lanes { squares[k] += gain[k] }
+    }
+
+    edit row = scores[n]
+    for k in 0..lanes { row[k] = dot[k].mul_add(-2.0, squares[k]) }
+  }
+}
+
 // Adds up the pieces' products for lag n of the tile. There's usually just one piece.
 inline fn total_of(pieces: [Sums], n: Size) -> Row {
   var total = widened(pieces[0][n])
@@ -360,14 +382,6 @@ inline fn join_hops(
   }
 
   dot
-}
-
-// From one lag to the next, the earlier window and the later one take turns to move out.
-inline fn move_window(edit squares: Row, n: Size, gain: Halves) {
-  wide = widened(gain)
-  for k in 0..lanes {
-    squares[k] = wide[k].mul_add(if n % 2 == 0 { -1.0 } else { 1.0 }, squares[k])
-  }
 }
 
 inline fn store_halves(edit out: Halves, row: [i32; lanes]) {

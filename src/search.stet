@@ -78,6 +78,7 @@ data Group {
   scratch: band.Scratch = band.Scratch {},
 }
 
+// Whether the frame is in a silent stretch, which must never get a candidate.
 pub spec fn Search.is_silent(self, samples: [i16], silence_swing: u16, frame: Int) -> Bool {
   is_in_silence(samples, (frame * @rate) / frames.per_second, 2 * @reach, silence_swing)
 }
@@ -116,6 +117,7 @@ pub fn Search.find(self, samples: [i16], silence_swing: u16, first: Size, edit o
   }
 
   while frame < end {
+    // A frame needs the hops of its window, apart from those that the frame before has added.
     group.members.clear()
     var next_hop = frame
     while frame < end {
@@ -136,8 +138,7 @@ pub fn Search.find(self, samples: [i16], silence_swing: u16, first: Size, edit o
 
     @filter_runs(samples, edit group)
 
-    // Later groups' samples are fetched while this one is scored, far enough ahead to cover a
-    // pause.
+    // Later samples are fetched while this group is scored, far enough ahead to cover a pause.
     for batch in 0..group.members.size by lanes {
       ahead.end = frames.position(frame + 2 * group_hops + batch, @rate)
       @find_in_batch(edit group, batch, edit ahead, silence_swing, first, edit out)
@@ -166,6 +167,7 @@ fn Search.next_sound(
   end
 }
 
+// Filters the band under each run of consecutive members, and works out their hops.
 fn Search.filter_runs(self, samples: [i16], edit group: Group) {
   group.hops.clear()
   var used = 0
@@ -189,6 +191,7 @@ fn Search.filter_runs(self, samples: [i16], edit group: Group) {
   }
 }
 
+// Fills in `out` for the wanted members among the sixteen from number `batch` on.
 fn Search.find_in_batch(
   self,
   edit group: Group,

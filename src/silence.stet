@@ -27,7 +27,7 @@ pub spec fn is_in_silence(samples: [i16], position: Int, length: Int, level: Int
   }
 }
 
-// This many samples fill a vector, and a line of the cache.
+// This many samples fill a vector.
 const row_size = 32
 
 simd fn swing(samples: [i16]) -> u16 {
@@ -158,7 +158,7 @@ fn loudest_around(samples: [i16], rate: SampleRate, reach: Size, from: Size, to:
     swing(after(samples, frames.position(from + n * sustained_frames, rate), reach))
   })
 
-  // Starting at the loudest probe rules out more of the others.
+  // Starting at the loudest probe rules out more of the others. A run tends to grow both ways.
   count = frames.count_before(samples.size, rate)
   first = bounds.find_max_by(bound => bound) else return 0
   var loudest: u16 = 0
