@@ -140,7 +140,7 @@ pub fn Search.find(self, samples: [i16], silence_swing: u16, first: Size, edit o
 
     // Later samples are fetched while this group is scored, far enough ahead to cover a pause.
     for batch in 0..group.members.size by lanes {
-      ahead.end = frames.position(frame + 2 * group_hops + batch, @rate)
+      ahead.end = frames.position(min(frame + 2 * group_hops + batch, end), @rate)
       @find_in_batch(edit group, batch, edit ahead, silence_swing, first, edit out)
     }
   }

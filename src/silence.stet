@@ -176,7 +176,7 @@ fn loudest_around(samples: [i16], rate: SampleRate, reach: Size, from: Size, to:
 }
 
 fn fetch_frames(samples: [i16], rate: SampleRate, reach: Size, first: Int, count: Size) {
-  var ahead = Lookahead { samples, at: frames.position(first, rate) }
+  var ahead = Lookahead { samples, at: frames.position(max(first, 0), rate) }
   ahead.catch_up(frames.position(first + count - 1, rate) + reach + 1)
 }
 
