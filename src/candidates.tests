@@ -1,4 +1,5 @@
 import math { tau }
+import random
 import ../demo/voice { Tape, Vowel }
 import ./plain { Candidate }
 import ./search { Search }
@@ -47,4 +48,31 @@ test "a vowel's likeliest candidate is its pitch" {
 
 test "a tone outside the range has no candidates" {
   expect candidates_in_middle(tone(each(0.0, 50.0, 640.0, 900.0, 1234.0), 48_000)).is_empty()
+}
+
+// Jagged scores have sharp dips, ties and costs near the worst, which a filtered sound seldom does.
+test "any scores give the plain version's candidates" (seed: u32) {
+  var rng = random.new(seed), finder = Finder.new(1000.0, 40, 250)
+  (size, top) = (rng.between(2, 40), 1 << rng.between(2, 40))
+  all = List.filled_by(lanes, _ => List.filled_by(size, lag => if lag == 0 {
+    0
+  } else {
+    rng.between(top / 3, top)
+  }))
+
+  for first_lag in size - size.round_up(tile_lags)..size by tile_lags {
+    var tile: Tile = [zeros; tile_lags]
+    for n in max(-first_lag, 0)..tile_lags {
+      for k in 0..lanes { tile[n][k] = F64(all[k][first_lag + n]) }
+    }
+
+    finder.scan(first_lag, tile, 0xffff)
+  }
+
+  found = finder.finish()
+  for k, scores_of_lane in all {
+    expected = plain.candidates(scores_of_lane, 1000.0, 40, 250)
+    expect found.map(row => row[k]).filter(key => key != no_key)
+      == expected.map(each => key_of(u16(each.pitch), u16(each.cost)))
+  }
 }

@@ -136,3 +136,22 @@ test "the path through a vowel is the plain version's" (seed: u32) {
 
   expect chosen(frames) == plain.smoothest(frames)
 }
+
+test "the quick test for a steady frame only rules out nodes that are outdone" (seed: u32) {
+  var rng = random.new(seed)
+  for _ in 0..40 {
+    only = Node { frame: rng.between(8, 9), pitch: 9000, total: -rng.below(3000) }
+    (nodes, pitch) = ([Node {}, only], 9000 + rng.between(-80, 80))
+    options = options_of([0, -1200, 700][..rng.between(1, 3)].map(interval => Candidate {
+      pitch: pitch + interval,
+      cost: rng.below(150),
+    }))
+
+    best = cheapest_way(nodes, [1], 0, 10, options[0])
+    if not is_steady(only, Node {}, best, options) { continue }
+    expect is_outdone(only, best)
+    for key in options[1..].filter(each => each != no_key) {
+      expect is_outdone(cheapest_way(nodes, [1], 0, 10, key), best)
+    }
+  }
+}
