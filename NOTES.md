@@ -17,6 +17,7 @@
 6. A syllable whose pitch never goes down isn't called falling, and one whose pitch never goes up
    isn't called rising.
 7. The same melody gives the same contour in a low voice and in a high one.
+8. The answers are those of the plain tracker, on any processor and any number of cores.
 
 ## Other rules
 - A frame within about 21 ms of either end of the recording has no pitch, since its windows don't
