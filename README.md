@@ -74,9 +74,9 @@ silent is compared with delayed copies of itself, by SIMD in exact integers (src
 the dips in those scores are its candidates (src/candidates.stet). The cheapest path through the
 candidates and the gaps is the contour (src/path.stet).
 
-For speed, only the sound between the pauses is filtered (src/search.stet), sixteen frames are scored
-side by side, and overlapping windows share their products. src/plain.stet is the same tracker a
-frame at a time. Read that first, and change it first if an answer has to change.
+For speed, only the sound between the pauses is filtered (src/search.stet), sixteen frames are
+scored side by side, and overlapping windows share their products. src/plain.stet is the same
+tracker a frame at a time. Read that first, and change it first if an answer has to change.
 
 ## Speed and memory
 One call uses every core, so there's no need to run recordings side by side. `STET_CORES=1` keeps it
@@ -85,8 +85,10 @@ to one. bench/survey.stet times six hour-long interviews and 3,000 short questio
 | On a shared 2.1 GHz Xeon | The survey | An hour at 44,100 Hz | A question |
 |-|-|-|-|
 | Four cores, AVX-512 | 0.9 s | 75 ms | 0.13 ms |
-| Four cores, AVX2 | 1.6 s | 150 ms | 0.2 ms |
-| One core, AVX-512 | 2.7 s | 330 ms | 0.25 ms |
+| Four cores, AVX2 | 1.5 s | 120 ms | 0.19 ms |
+| One core, AVX-512 | 2.2 s | 270 ms | 0.22 ms |
+
+Those are the best of a few runs, and others took up to a third longer.
 
 An hour takes about 17 MB besides the samples, nearly all of which is the contour that's returned.
 Sound that's heavily clipped takes several times as long, and so do sample rates above 96,000 Hz.
@@ -111,8 +113,8 @@ For every call of `analyze` that returns:
 ## What's only tested
 - The SIMD scores match a plain version, on generated, full-scale and clipped samples, and in the
   optimized build too.
-- Every frame's pitch is the plain tracker's, on generated recordings and settings, with AVX-512 (on a
-  machine that has it) and without. The survey's answers are the same on one core as on several.
+- Every frame's pitch is the plain tracker's, on generated recordings and settings, with AVX-512 (on
+  a machine that has it) and without. The survey's answers are the same on one core as on several.
 - A voice gets a pitch, and the right one: to within 40 cents on glides from 70 to 560 Hz, and
   through noise, wind, hum and clipping. Brief octave mistakes are resolved, and real leaps are kept.
 - No other path costs less than the one that's chosen, by trying them all on small inputs.
