@@ -1,5 +1,7 @@
 // Summarizes the pitches of one syllable. It compares the medians of thirds, so that a frame which
 // a consonant has pushed up or down doesn't decide the label.
+part proofs/melody
+
 import ./rows { lanes }
 
 // Cents above the speaker's usual pitch, or below it if negative.
@@ -39,8 +41,49 @@ pub spec fn is_fair(shape: Shape, points: [Point]) -> Bool {
   not (never_down and shape is :falling) and not (never_up and shape is :rising)
 }
 
+// Of an even number of values, it's halfway between the middle two, rounded down.
+pub spec fn median_of(values: [Int]) -> Int {
+  opaque
+
+  require values.size > 0
+
+  (ranked(values, (values.size - 1) / 2) + ranked(values, values.size / 2)).floor_div(2)
+}
+
+spec fn ranked(values: [Int], rank: Int) -> Int {
+  opaque
+
+  require 0 <= rank < values.size
+
+  values.sorted()[rank]
+}
+
+pub spec fn pitches_of(points: [Point]) -> [Int] { points.map(point => Int(point.cents)) }
+
+// Whether this is the first of the highest points, or with a `sign` of -1, of the lowest.
+spec fn is_extreme(found: Point, points: [Point], sign: Int) -> Bool {
+  (every point in points { sign * point.cents <= sign * found.cents })
+    and any at in 0..points.size {
+      points[at] == found and every i in 0..at { points[i].cents != found.cents }
+    }
+}
+
+// Says what every field of a melody is.
+pub spec fn is_melody_of(found: Melody, points: [Point], min_change: Int) -> Bool {
+  third = (points.size + 1) / 3
+  points.size >= 3
+    and found.start == median_of(pitches_of(points[..third]))
+    and found.middle == median_of(pitches_of(points[third..points.size - third]))
+    and found.end == median_of(pitches_of(points[points.size - third..]))
+    and (found.shape is :rising) == (found.end >= found.start + min_change)
+    and (found.shape is :falling) == (found.end <= found.start - min_change)
+    and is_extreme(found.peak, points, 1)
+    and is_extreme(found.trough, points, -1)
+}
+
 pub fn summarize(points: [Point], min_frames: FrameCount, min_change: Change) -> Melody? {
   claim (result is none) == (points.size < min_frames)
+  claim if result is some(found) { is_melody_of(found, points, min_change) }
   claim if result is some(found) { is_fair(found.shape, points) }
 
   if points.size < min_frames { return none }
@@ -49,7 +92,10 @@ pub fn summarize(points: [Point], min_frames: FrameCount, min_change: Change) ->
   start = median_pitch(points[..third])
   end = median_pitch(points[points.size - third..])
   var peak = points[0], trough = points[0]
-  for point in points {
+  for at, point in points {
+    invariant is_extreme(peak, points[..max(at, 1)], 1)
+    invariant is_extreme(trough, points[..max(at, 1)], -1)
+
     if point.cents > peak.cents { peak = point }
     if point.cents < trough.cents { trough = point }
   }
@@ -71,25 +117,39 @@ fn shape_of(change: Int, min_change: Change) -> Shape {
 // A third of a syllable nearly always fits in one row, where it can be sorted without a branch.
 simd fn median_pitch(points: [Point]) -> Int {
   require not points.is_empty()
+  claim result == median_of(pitches_of(points))
   claim any point in points { point.cents <= result }
   claim any point in points { point.cents >= result }
 
-  if points.size > lanes { return median(points.map(point => i16(point.cents))) }
-  var sorted = [i32.max_value(); lanes]
-  for point in points {
-    below = rows.delayed([i32.min_value(); lanes], sorted, 1)
-    for k in 0..lanes { sorted[k] = min(sorted[k], max(below[k], i32(point.cents))) }
+  proof median_is_between(pitches_of(points))
+  if points.size > lanes {
+    values = points.map(point => i16(point.cents))
+    prove values.map(value => Int(value)) == pitches_of(points)
+    return median(values)
   }
 
+  var sorted = [i32.max_value(); lanes]
+  for at, point in points {
+    invariant holds_lowest(sorted, pitches_of(points)[..at])
+
+    spec before = sorted
+    below = rows.delayed([i32.min_value(); lanes], sorted, 1)
+    for k in 0..lanes { sorted[k] = min(sorted[k], max(below[k], i32(point.cents))) }
+    proof inserting_keeps_lowest(before, sorted, pitches_of(points), at)
+  }
+
+  proof lowest_are_ranked(sorted, pitches_of(points), (points.size - 1) / 2)
+  proof lowest_are_ranked(sorted, pitches_of(points), points.size / 2)
   halfway(sorted[(points.size - 1) / 2], sorted[points.size / 2])
 }
 
-// Of an even number of values, it's halfway between the middle two, rounded down.
 pub fn median(values: [i16]) -> Int {
   require not values.is_empty()
+  claim result == median_of(values.map(value => Int(value)))
   claim any value in values { value <= result }
   claim any value in values { value >= result }
 
+  proof median_is_between(values.map(value => Int(value)))
   halfway(at_rank(values, (values.size - 1) / 2), at_rank(values, values.size / 2))
 }
 
@@ -99,14 +159,23 @@ inline fn halfway(a: Int, b: Int) -> Int { (a + b).floor_div(2) }
 // faster to halve the range of values a dozen times.
 simd fn at_rank(values: [i16], rank: Size) -> i16 {
   require rank < values.size
-  claim any value in values { value <= result }
-  claim any value in values { value >= result }
+  claim result == ranked(values.map(value => Int(value)), rank)
 
+  spec all = values.map(value => Int(value))
+  proof ranked_is_a_value(all, rank)
   var low = values[0], high = values[0]
-  for value in values { (low, high) = (min(low, value), max(high, value)) }
+  for at, value in values {
+    invariant every i in 0..at { low <= values[i] <= high }
+
+    (low, high) = (min(low, value), max(high, value))
+  }
 
   while low < high {
+    invariant low <= ranked(all, rank) <= high
+
     middle = i16(halfway(low, high))
+    proof ranks_count(all, rank, middle)
+    prove values.count(value => value <= middle) == count_up_to(all, middle)
     if values.count(value => value <= middle) > rank { high = middle } else { low = middle + 1 }
   }
 
