@@ -5,6 +5,8 @@
 
 pub module
 
+part src/proofs/pitch
+
 import parallel
 import ./src/band
 import ./src/cents { Cents }
@@ -55,8 +57,12 @@ pub type Contour {
   // These are kept for `relative_to`.
   track: Track,
   settings: Settings,
+  usual: Cents?,
 }
-  claim follows(@frames, @track)
+  claim identical(@usual_hz, @usual.map(pitch => cents.to_hz(pitch)))
+  claim @silence_swing == @track.silence_swing
+  claim follows(@frames, @track, @usual)
+  claim every summary in @summaries { is_labeled_well(summary, @frames, @settings) }
 
 pub type Problem =
   | empty_range
@@ -78,20 +84,31 @@ Problem is Shown {
   }
 }
 
-// The frames are at the track's positions, and are voiced just where it is.
-spec fn follows(all_frames: [Frame], track: Track) -> Bool {
+// The frames are at the track's positions, and have its pitches, measured from `usual`.
+spec fn follows(all_frames: [Frame], track: Track, usual: Cents?) -> Bool {
   all_frames.size == track.pitches.size and every n, frame in all_frames {
-    frames.is_exact(frame.position, n, track.rate)
-      and (frame.pitch is none) == (track.pitches[n] is none)
+    frames.is_exact(frame.position, n, track.rate) and match track.pitches[n] {
+      none => frame.pitch is none
+      some(traced) => frame.pitch is some(pitch) and is_measured(pitch, traced, usual)
+    }
   }
 }
 
-// A summary has just the voiced frames that are in its syllable. It has a label exactly when there
-// are enough of them, and the label doesn't go against them.
-spec fn is_labeled_well(summary: Summary, all_frames: [Frame], min_frames: Int) -> Bool {
+spec fn is_measured(pitch: Pitch, traced: Int, usual: Cents?) -> Bool {
+  0 <= traced <= 20 * cents.per_octave
+    and identical(pitch.hz, cents.to_hz(traced))
+    and usual is some(zero)
+    and pitch.cents == traced - zero
+}
+
+// A summary has just the voiced frames that are in its syllable. It has a melody exactly when there
+// are enough of them. The melody is theirs, and its label doesn't go against them.
+spec fn is_labeled_well(summary: Summary, all_frames: [Frame], settings: Settings) -> Bool {
   summary.points == voiced_in(all_frames, summary.syllable) and match summary.melody {
-    none => summary.points.size < min_frames
-    some(found) => summary.points.size >= min_frames and melody.is_fair(found.shape, summary.points)
+    none => summary.points.size < settings.min_voiced_frames
+    some(found) => summary.points.size >= settings.min_voiced_frames
+      and melody.is_melody_of(found, summary.points, settings.min_change_cents)
+      and melody.is_fair(found.shape, summary.points)
   }
 }
 
@@ -142,11 +159,13 @@ pub fn analyze(
     }
   }
 
-  claim if succeeds { result.summaries.size == syllables.size }
+  claim if succeeds {
+    result.settings == settings and result.summaries.size == syllables.size
+  }
+
   claim if succeeds {
     every n, summary in result.summaries {
-      summary.syllable == syllables[n]
-        and is_labeled_well(summary, result.frames, settings.min_voiced_frames)
+      summary.syllable == syllables[n] and is_labeled_well(summary, result.frames, settings)
     }
   }
 
@@ -182,15 +201,52 @@ pub fn usual_hz(contours: [Contour]) -> F64? {
 
 // The same contour, measured from another usual pitch. No label changes.
 pub fn Contour.relative_to(self, hz: F64) -> Contour fails Problem {
-  claim if succeeds { follows(result.frames, @track) }
+  claim succeeds == (1.0 <= hz <= 1_000_000.0)
+  claim if succeeds { result.usual == cents.from_hz(hz) }
+  claim if succeeds { result.track == @track and result.settings == @settings }
+
+  // Every pitch moves by the same interval, and nothing else changes.
+  claim if succeeds { result.frames.size == @frames.size }
   claim if succeeds {
-    every summary in result.summaries {
-      is_labeled_well(summary, result.frames, @settings.min_voiced_frames)
+    every n, frame in result.frames { is_moved_frame(@frames[n], frame, @interval_to(result)) }
+  }
+
+  claim if succeeds { result.summaries.size == @summaries.size }
+  claim if succeeds {
+    every n, summary in result.summaries {
+      is_moved_summary(@summaries[n], summary, @interval_to(result))
     }
   }
 
   if not 1.0 <= hz <= 1_000_000.0 { fail :bad_usual_pitch }
-  describe(@track, @syllables(), @settings, cents.from_hz(hz))
+  moved = describe(@track, @syllables(), @settings, cents.from_hz(hz))
+  prove every n, summary in moved.summaries {
+    is_moved_summary(@summaries[n], summary, @interval_to(moved))
+  } by {
+    summaries_move_with_frames(self, moved, n)
+  }
+
+  moved
+}
+
+// A contour that has no usual pitch has no pitch to move.
+spec fn Contour.interval_to(self, other: Contour) -> Int { (@usual else 0) - (other.usual else 0) }
+
+spec fn is_moved_frame(before: Frame, after: Frame, interval: Int) -> Bool {
+  after.position == before.position and match before.pitch {
+    none => after.pitch is none
+    some(was) =>
+      after.pitch is some(now) and identical(now.hz, was.hz) and now.cents == was.cents + interval
+  }
+}
+
+spec fn is_moved_summary(before: Summary, after: Summary, interval: Int) -> Bool {
+  after.syllable == before.syllable
+    and melody.are_moved(before.points, after.points, interval)
+    and match before.melody {
+      none => after.melody is none
+      some(was) => after.melody is some(now) and melody.is_moved_melody(was, now, interval)
+    }
 }
 
 fn Contour.syllables(self) -> List<Syllable> { @summaries.map(summary => summary.syllable) }
@@ -220,13 +276,9 @@ fn describe(
   settings: Settings,
   usual: Cents?,
 ) -> Contour {
-  claim result.silence_swing == (old track).silence_swing
-  claim follows(result.frames, old track)
+  claim result.track == old track and result.settings == settings and result.usual == usual
   claim result.summaries.size == syllables.size
-  claim every n, summary in result.summaries {
-    summary.syllable == syllables[n]
-      and is_labeled_well(summary, result.frames, settings.min_voiced_frames)
-  }
+  claim every n, summary in result.summaries { summary.syllable == syllables[n] }
 
   all_frames = built(track.pitches.size, 8192, n => Frame {
     position: frames.position(n, track.rate),
@@ -245,6 +297,7 @@ fn describe(
     silence_swing: track.silence_swing,
     track,
     settings,
+    usual,
   }
 }
 
@@ -271,8 +324,7 @@ fn summarize(
     (from <= n < to) == (syllable.start <= frame.position < syllable.end)
   }
 
-  claim result.syllable == syllable
-    and is_labeled_well(result, all_frames, settings.min_voiced_frames)
+  claim result.syllable == syllable and is_labeled_well(result, all_frames, settings)
 
   var points = List<Point>()
   points.reserve_exact(all_frames[from..to].count(frame => frame.pitch is not none))

@@ -140,6 +140,15 @@ test "another usual pitch moves every pitch by the same interval, and changes no
   }
 }
 
+test "another usual pitch keeps the settings that the labels came from" {
+  (samples, syllables) = question(120.0)
+  settings = each(Settings { min_change_cents: 600 }, Settings { min_voiced_frames: 20 })
+  contour = analyze(samples, 16_000, syllables, settings)
+  moved = contour.relative_to(200.0).relative_to(90.0)
+  expect moved.summaries.map(summary => (summary.syllable, summary.melody?.shape))
+    == contour.summaries.map(summary => (summary.syllable, summary.melody?.shape))
+}
+
 test "marks in seconds go to the nearest sample" {
   // 0.29 * 48000 is just under 13920 as a float.
   expect Syllable.from_seconds(0.29, 1.00002, 48_000) == Syllable { start: 13_920, end: 48_001 }

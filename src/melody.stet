@@ -81,6 +81,24 @@ pub spec fn is_melody_of(found: Melody, points: [Point], min_change: Int) -> Boo
     and is_extreme(found.trough, points, -1)
 }
 
+spec fn is_moved(before: Point, after: Point, interval: Int) -> Bool {
+  after.position == before.position and after.cents == before.cents + interval
+}
+
+pub spec fn are_moved(before: [Point], after: [Point], interval: Int) -> Bool {
+  after.size == before.size and every n, point in after { is_moved(before[n], point, interval) }
+}
+
+// The same melody in another key.
+pub spec fn is_moved_melody(before: Melody, after: Melody, interval: Int) -> Bool {
+  after.shape == before.shape
+    and after.start == before.start + interval
+    and after.middle == before.middle + interval
+    and after.end == before.end + interval
+    and is_moved(before.peak, after.peak, interval)
+    and is_moved(before.trough, after.trough, interval)
+}
+
 pub fn summarize(points: [Point], min_frames: FrameCount, min_change: Change) -> Melody? {
   claim (result is none) == (points.size < min_frames)
   claim if result is some(found) { is_melody_of(found, points, min_change) }

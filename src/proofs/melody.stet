@@ -73,3 +73,68 @@ proof fn lowest_are_ranked(row: [i32; lanes], values: [Int], rank: Int) {
   ranks_count(values, rank, ranked(values, rank))
   ranks_count(values, rank, ranked(values, rank) - 1)
 }
+
+// The same pitches in a low voice and in a high one have the same melody.
+pub proof fn moves_with_points(
+  was: Melody,
+  now: Melody,
+  before: [Point],
+  after: [Point],
+  min_change: Int,
+  interval: Int,
+) {
+  require are_moved(before, after, interval)
+  require is_melody_of(was, before, min_change), is_melody_of(now, after, min_change)
+  claim is_moved_melody(was, now, interval)
+
+  (size, third) = (before.size, (before.size + 1) / 3)
+  median_moves(pitches_of(before[..third]), pitches_of(after[..third]), interval)
+  median_moves(
+    pitches_of(before[third..size - third]),
+    pitches_of(after[third..size - third]),
+    interval,
+  )
+  median_moves(pitches_of(before[size - third..]), pitches_of(after[size - third..]), interval)
+  extreme_moves(was.peak, now.peak, before, after, 1, interval)
+  extreme_moves(was.trough, now.trough, before, after, -1, interval)
+}
+
+proof fn extreme_moves(
+  was: Point,
+  now: Point,
+  before: [Point],
+  after: [Point],
+  sign: Int,
+  interval: Int,
+) {
+  require are_moved(before, after, interval), sign == 1 or sign == -1
+  require is_extreme(was, before, sign), is_extreme(now, after, sign)
+  claim is_moved(was, now, interval)
+}
+
+proof fn median_moves(before: [Int], after: [Int], interval: Int) {
+  require after.size == before.size > 0, every n, value in after { value == before[n] + interval }
+  claim median_of(after) == median_of(before) + interval
+
+  rank_moves(before, after, interval, (before.size - 1) / 2)
+  rank_moves(before, after, interval, before.size / 2)
+  unfold median_of(before)
+  unfold median_of(after)
+}
+
+proof fn rank_moves(before: [Int], after: [Int], interval: Int, rank: Int) {
+  require 0 <= rank < before.size, after == before.map(value => value + interval)
+  claim ranked(after, rank) == ranked(before, rank) + interval
+
+  found = ranked(before, rank)
+  prove every limit in found - 1..=found {
+    (ranked(after, rank) <= limit + interval) == (found <= limit)
+  } by {
+    prove count_up_to(after, limit + interval) == count_up_to(before, limit)
+    ranks_count(before, rank, limit)
+    ranks_count(after, rank, limit + interval)
+  }
+
+  prove ranked(after, rank) <= found + interval
+  prove not ranked(after, rank) <= found - 1 + interval
+}

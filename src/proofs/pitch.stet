@@ -1,0 +1,32 @@
+// Lemmas about contours.
+part of pitch
+
+proof fn summaries_move_with_frames(before: Contour, after: Contour, n: Int) {
+  require after.track == before.track, after.settings == before.settings
+  require 0 <= n < min(before.summaries.size, after.summaries.size)
+  require after.summaries[n].syllable == before.summaries[n].syllable
+  claim is_moved_summary(before.summaries[n], after.summaries[n], before.interval_to(after))
+
+  (was, now, interval) = (before.summaries[n], after.summaries[n], before.interval_to(after))
+  points_move_with_frames(before.frames, after.frames, was.syllable, interval)
+  if was.melody is some(a) and now.melody is some(b) {
+    melody.moves_with_points(
+      a, b, was.points, now.points, before.settings.min_change_cents, interval,
+    )
+  }
+}
+
+proof fn points_move_with_frames(
+  before: [Frame],
+  after: [Frame],
+  syllable: Syllable,
+  interval: Int,
+) {
+  require after.size == before.size
+  require every n, frame in after { is_moved_frame(before[n], frame, interval) }
+  claim melody.are_moved(voiced_in(before, syllable), voiced_in(after, syllable), interval)
+
+  if before.size > 0 {
+    points_move_with_frames(before[..before.size - 1], after[..after.size - 1], syllable, interval)
+  }
+}
