@@ -122,6 +122,26 @@ spec fn voiced_in(all_frames: [Frame], syllable: Syllable) -> [Point] {
   })
 }
 
+// The pitches of the voiced frames before number `end` that are in any syllable, each taken once.
+spec fn marked_pitches(track: Track, syllables: [Syllable], end: Int) -> [Int] {
+  if not 0 < end <= track.pitches.size { return [] }
+  earlier = marked_pitches(track, syllables, end - 1)
+  pitch = track.pitches[end - 1] else return earlier
+  if is_in_any(syllables, (end - 1) * track.rate / 100) { earlier + [Int(pitch)] } else { earlier }
+}
+
+spec fn is_in_any(syllables: [Syllable], position: Int) -> Bool {
+  any syllable in syllables { syllable.start <= position < syllable.end }
+}
+
+spec fn Contour.voice_in(self, syllables: [Syllable]) -> [Int] {
+  marked_pitches(@track, syllables, @track.pitches.size)
+}
+
+spec fn pooled(contours: [Contour]) -> [Int] {
+  contours.flat_map(contour => contour.voice_in(contour.summaries.map(summary => summary.syllable)))
+}
+
 // Traces one channel of 16-bit samples. The syllables may overlap, and may be in any order.
 pub fn analyze(
   samples: [i16],
@@ -169,6 +189,17 @@ pub fn analyze(
     }
   }
 
+  // The usual pitch is the median in the marked syllables, or else in the whole recording.
+  claim if succeeds {
+    marked = result.voice_in(syllables)
+    whole = result.voice_in([Syllable { start: 0, end: samples.size }])
+    voice = if marked.is_empty() { whole } else { marked }
+    match result.usual {
+      none => voice.is_empty()
+      some(usual) => not voice.is_empty() and usual == melody.median_of(voice)
+    }
+  }
+
   if settings.floor_hz >= settings.ceiling_hz { fail :empty_range }
   rate = SampleRate.of(sample_rate) else fail :bad_sample_rate(sample_rate)
 
@@ -191,8 +222,15 @@ pub fn analyze(
 // The median pitch in the marked syllables of several recordings of one speaker, or none if they
 // have no voiced frame. One short question is a poor sample of a voice.
 pub fn usual_hz(contours: [Contour]) -> F64? {
+  claim (result is none) == pooled(contours).is_empty()
+  claim if result is some(hz) {
+    identical(hz, cents.to_hz(melody.median_of(pooled(contours))))
+  }
+
   var voice = List<i16>()
-  for contour in contours {
+  for n, contour in contours {
+    invariant voice.map(pitch => Int(pitch)) == pooled(contours[..n])
+
     add_marked_pitches(edit voice, contour.track, contour.syllables())
   }
 
@@ -251,10 +289,16 @@ spec fn is_moved_summary(before: Summary, after: Summary, interval: Int) -> Bool
 
 fn Contour.syllables(self) -> List<Syllable> { @summaries.map(summary => summary.syllable) }
 
-// Adds the pitches of the voiced frames that are in any syllable, each taken once.
 fn add_marked_pitches(edit voice: List<i16>, track: Track, syllables: [Syllable]) {
+  claim voice.map(pitch => Int(pitch))
+    == (old voice).map(pitch => Int(pitch)) + marked_pitches(track, syllables, track.pitches.size)
+
   var is_marked = List.filled(track.pitches.size, false)
-  for syllable in syllables {
+  for done, syllable in syllables {
+    invariant every n, mark in is_marked {
+      mark == is_in_any(syllables[..done], n * track.rate / 100)
+    }
+
     (from, to) = track.frames_between(syllable.start, syllable.end)
     is_marked[from..to].fill(true)
   }
@@ -263,6 +307,10 @@ fn add_marked_pitches(edit voice: List<i16>, track: Track, syllables: [Syllable]
   var size = voice.size
   voice.grow_by(track.pitches.size, 0)
   for n, found in track.pitches {
+    invariant (old voice).size <= size <= (old voice).size + n
+    invariant voice[..size].map(pitch => Int(pitch))
+      == (old voice).map(pitch => Int(pitch)) + marked_pitches(track, syllables, n)
+
     voice[size] = i16(found else 0)
     size += Int(is_marked[n] & (found is not none))
   }

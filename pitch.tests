@@ -122,6 +122,12 @@ test "a speaker's recordings can share one usual pitch" {
   expect usual_hz([]) is none and usual_hz([analyze([], 8000, [])]) is none
 }
 
+test "every recording counts toward a shared usual pitch, in any order" {
+  contours = [110.0, 150.0, 200.0].map(hz => one_syllable(200ms, [hz]))
+  first = each(0..3)
+  expect usual_hz(contours[first..] + contours[..first]) is some(hz) and hz.is_near(150.0, 1.5)
+}
+
 test "another usual pitch moves every pitch by the same interval, and changes no label" {
   contour = one_syllable(200ms, [150.0, 120.0])
   own = contour.usual_hz else panic("it's voiced")
