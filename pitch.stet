@@ -167,6 +167,10 @@ pub fn analyze(
   // lull between a voice's pulses.
   claim if succeeds { result.silence_swing >= settings.silence_swing }
   claim if succeeds {
+    tracking.is_silence_swing(result.silence_swing, samples, sample_rate, settings)
+  }
+
+  claim if succeeds {
     every frame in result.frames {
       if is_in_silence(
         samples,

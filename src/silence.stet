@@ -27,11 +27,57 @@ pub spec fn is_in_silence(samples: [i16], position: Int, length: Int, level: Int
   }
 }
 
+pub spec fn swing_of(samples: [i16]) -> Int {
+  opaque
+
+  claim 0 <= result <= 65_535
+
+  Int(samples.max() else 0) - Int(samples.min() else 0)
+}
+
+// A frame's level is the swing on the quieter side of its position, looking `reach` samples each
+// way. If both sides were taken together, a frame at the edge of a pause would get the loudness of
+// the vowel beside it.
+pub spec fn level_of(samples: [i16], position: Int, reach: Int) -> Int {
+  claim 0 <= result <= 65_535
+
+  if reach < 0 or not 0 <= position < samples.size { return 0 }
+  min(
+    swing_of(samples[max(position - reach, 0)..position + 1]),
+    swing_of(samples[position..min(position + reach + 1, samples.size)]),
+  )
+}
+
+// The level of each frame.
+pub spec fn levels_of(samples: [i16], rate: SampleRate, reach: Int) -> [Int] {
+  opaque
+
+  claim result.size == (samples.size * 100).ceil_div(rate)
+  claim every n, level in result { level == level_of(samples, n * rate / 100, reach) }
+
+  range_list(0, (samples.size * 100).ceil_div(rate))
+    .map(n => level_of(samples, n * rate / 100, reach))
+}
+
+// Whether eight frames in a row, from number `start` on, all reach this level.
+spec fn sustains(levels: [Int], start: Int, level: Int) -> Bool {
+  0 <= start <= levels.size - 8 and every n in start..start + 8 { levels[n] >= level }
+}
+
+spec fn is_sustained(levels: [Int], level: Int) -> Bool {
+  level == 0 or any start in 0..levels.size { sustains(levels, start, level) }
+}
+
+pub spec fn is_loudest(levels: [Int], level: Int) -> Bool {
+  is_sustained(levels, level) and not is_sustained(levels, level + 1)
+}
+
 // This many samples fill a vector.
 const row_size = 32
 
 simd fn swing(samples: [i16]) -> u16 {
   require not samples.is_empty()
+  claim result == swing_of(samples) by { unfold swing_of(samples) }
   claim any low in samples {
     any high in samples { result == Int(high) - Int(low) }
   }
@@ -90,6 +136,7 @@ inline fn widen(edit lows: [i16; row_size], edit highs: [i16; row_size], row: [i
 pub simd fn is_above(samples: [i16], level: u16) -> Bool {
   require not samples.is_empty()
   claim result == not is_silent(samples, 0, samples.size, level)
+  claim result == (swing_of(samples) > level) by { unfold swing_of(samples) }
 
   if samples.size >= row_size {
     low = i16(max(Int(samples[0]) - level, -32_768))
@@ -100,9 +147,6 @@ pub simd fn is_above(samples: [i16], level: u16) -> Bool {
   swing(samples) > level
 }
 
-// A frame's level is the swing on the quieter side of its position, looking `reach` samples each
-// way. If both sides were taken together, a frame at the edge of a pause would get the loudness of
-// the vowel beside it.
 inline fn before(samples: [i16], position: Size, reach: Size) -> [i16] {
   samples[max(position - reach, 0)..position + 1]
 }
@@ -114,6 +158,7 @@ inline fn after(samples: [i16], position: Size, reach: Size) -> [i16] {
 // Whether the level at `position` is above `level`.
 pub fn is_sound(samples: [i16], position: Size, reach: Size, level: u16) -> Bool {
   require position < samples.size
+  claim result == (level_of(samples, position, reach) > level)
   claim if is_in_silence(samples, position, 2 * reach, level) { not result }
 
   is_above(before(samples, position, reach), level)
@@ -123,27 +168,69 @@ pub fn is_sound(samples: [i16], position: Size, reach: Size, level: u16) -> Bool
 // The level at `position`, or `at_least` if that's higher.
 fn level_at(samples: [i16], position: Size, reach: Size, at_least: u16) -> u16 {
   require position < samples.size
+  claim result == max(level_of(samples, position, reach), at_least)
 
   later = swing(after(samples, position, reach))
   if later <= at_least { return at_least }
   max(min(later, swing(before(samples, position, reach))), at_least)
 }
 
-// The level that's `decibels` below the loudest one that the recording sustains.
-pub fn below_loudest(samples: [i16], rate: SampleRate, reach: Size, decibels: u8) -> u16 {
+// The loudest level that the recording sustains.
+pub fn loudest(samples: [i16], rate: SampleRate, reach: Size) -> u16 {
+  claim is_loudest(levels_of(samples, rate, reach), result)
+
   count = frames.count_before(samples.size, rate)
   size = max(count.ceil_div(32), 64).round_up(sustained_frames)
   in_parts = parallel.filled_by(count.ceil_div(size), part => {
     loudest_around(samples, rate, reach, part * size, min((part + 1) * size, count))
   })
 
-  level = F64(in_parts.max() else 0) / F64(10).pow(F64(decibels) / 20.0)
-  u16(level.to_int() else panic("a fraction of a level is finite"))
+  found = in_parts.max() else 0
+  spec levels = levels_of(samples, rate, reach)
+  prove every part, level in in_parts {
+    rules_out(levels, part * size, min((part + 1) * size, count), level)
+  }
+
+  prove every start in 0..count { not sustains(levels, start, found + 1) } by {
+    probe = start.round_up(sustained_frames)
+    part = probe / size
+    prove part * size <= probe < (part + 1) * size
+    prove if probe < count { in_parts[part] <= found }
+  }
+
+  found
+}
+
+// What a level is divided by, for each number of decibels.
+type Ratio = F64 where 1.0 <= it <= 1e13
+
+const ratios: List<Ratio> =
+  List.filled_by(256, decibels => Ratio(F64(10).pow(F64(decibels) / 20.0)))
+
+// The level that's `decibels` below this one, rounded down.
+pub fn lowered(level: u16, decibels: u8) -> u16 {
+  claim never panics
+  claim result <= level
+
+  ratio: Ratio = ratios[decibels]
+  u16(F64(level) / ratio)
+}
+
+// No run that's louder than `level` has its probe in `from..to`.
+spec fn rules_out(levels: [Int], from: Int, to: Int, level: Int) -> Bool {
+  every start in 0..levels.size {
+    if from <= start.round_up(sustained_frames) < to { not sustains(levels, start, level + 1) }
+  }
 }
 
 // Every run of frames that's long enough has one whose number is a multiple of its length. This
 // probes those in `from..to`. Few are louder than the best run, so most samples are never read.
 fn loudest_around(samples: [i16], rate: SampleRate, reach: Size, from: Size, to: Size) -> u16 {
+  spec levels = levels_of(samples, rate, reach)
+
+  proved require from % sustained_frames == 0 and from <= to <= levels.size
+  claim is_sustained(levels, result) and rules_out(levels, from, to, result)
+
   probes = (to - from).ceil_div(sustained_frames)
   for n in 0..2 {
     fetch_frames(samples, rate, reach, from + n * sustained_frames, 1)
@@ -158,21 +245,34 @@ fn loudest_around(samples: [i16], rate: SampleRate, reach: Size, from: Size, to:
     swing(after(samples, frames.position(from + n * sustained_frames, rate), reach))
   })
 
+  prove every n, bound in bounds { bound >= levels[from + n * sustained_frames] }
+
   // Starting at the loudest probe rules out more of the others. A run tends to grow both ways.
   count = frames.count_before(samples.size, rate)
   first = bounds.find_max_by(bound => bound) else return 0
-  var loudest: u16 = 0
+  var best: u16 = 0
   for turn in 0..probes {
-    n = if turn == 0 { first } else if turn == first { 0 } else { turn }
-    if bounds[n] <= loudest { continue }
+    invariant is_sustained(levels, best)
+    invariant every start in 0..levels.size {
+      probe = start.round_up(sustained_frames)
+      if from <= probe < to and swapped((probe - from) / sustained_frames, first) < turn {
+        not sustains(levels, start, best + 1)
+      }
+    }
+
+    n = swapped(turn, first)
+    if bounds[n] <= best { continue }
     probe = from + n * sustained_frames
     fetch_frames(samples, rate, reach, probe - 5, 10)
-    loudest = loudest_run(probe, count, loudest, frame => {
-      level_at(samples, frames.position(frame, rate), reach, loudest)
-    })
+    best = loudest_run(samples, rate, reach, probe, count, best)
   }
 
-  loudest
+  best
+}
+
+// Counts up from 0, except that 0 and `first` change places.
+inline fn swapped(turn: Int, first: Int) -> Int {
+  if turn == 0 { first } else if turn == first { 0 } else { turn }
 }
 
 fn fetch_frames(samples: [i16], rate: SampleRate, reach: Size, first: Int, count: Size) {
@@ -182,12 +282,42 @@ fn fetch_frames(samples: [i16], rate: SampleRate, reach: Size, first: Int, count
 
 // The highest level that's sustained by a run with this frame in it, or `at_least` if that's
 // higher. The run grows a frame at a time, toward its louder neighbor.
-fn loudest_run(frame: Size, count: Size, at_least: u16, level_of: fn(Size) -> u16) -> u16 {
-  var held = level_of(frame), first = frame, last = frame, earlier: u16? = none, later: u16? = none
-  for _ in 1..sustained_frames {
+fn loudest_run(
+  samples: [i16],
+  rate: SampleRate,
+  reach: Size,
+  frame: Size,
+  count: Size,
+  at_least: u16,
+) -> u16 {
+  spec levels = levels_of(samples, rate, reach)
+
+  proved require frame < count == levels.size
+  claim result == at_least or (result > at_least and is_sustained(levels, result))
+  claim every start in frame - 7..=frame { not sustains(levels, start, result + 1) }
+
+  var held = frame_level(samples, rate, reach, frame, at_least), first = frame, last = frame
+  var earlier: u16? = none, later: u16? = none
+  for length in 1..sustained_frames {
+    invariant every start in frame - 7..=frame {
+      not sustains(levels, start, max(held, at_least) + 1)
+    }
+
+    invariant if held > at_least {
+      0 <= first <= frame <= last < count
+        and last - first + 1 == length
+        and (every n in first..=last { levels[n] >= held })
+        and (earlier is none
+          or earlier == if first > 0 { max(levels[first - 1], at_least) } else { 0 })
+        and (later is none
+          or later == if last + 1 < count { max(levels[last + 1], at_least) } else { 0 })
+    }
+
     if held <= at_least { break }
-    left = earlier else if first > 0 { level_of(first - 1) } else { 0 }
-    right = later else if last + 1 < count { level_of(last + 1) } else { 0 }
+    left = earlier
+      else if first > 0 { frame_level(samples, rate, reach, first - 1, at_least) } else { 0 }
+    right = later
+      else if last + 1 < count { frame_level(samples, rate, reach, last + 1, at_least) } else { 0 }
     held = min(held, max(left, right))
     if left > right {
       (first, earlier, later) = (first - 1, none, right)
@@ -196,5 +326,13 @@ fn loudest_run(frame: Size, count: Size, at_least: u16, level_of: fn(Size) -> u1
     }
   }
 
+  prove if held > at_least { sustains(levels, first, held) }
   max(held, at_least)
+}
+
+fn frame_level(samples: [i16], rate: SampleRate, reach: Size, frame: Size, at_least: u16) -> u16 {
+  proved require frame < levels_of(samples, rate, reach).size
+  claim result == max(levels_of(samples, rate, reach)[frame], at_least)
+
+  level_at(samples, frames.position(frame, rate), reach, at_least)
 }

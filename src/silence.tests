@@ -26,6 +26,26 @@ fn with_levels(levels: [u16]) -> List<i16> {
   })
 }
 
+fn below_loudest(samples: [i16], rate: SampleRate, reach: Size, decibels: u8) -> u16 {
+  lowered(loudest(samples, rate, reach), decibels)
+}
+
+test lowered {
+  65_535, 0   => 65_535
+  20_000, 6   => 10_023
+  20_000, 20  => 2000
+  20_000, 35  => 355
+  65_535, 96  => 1
+  65_535, 255 => 0
+  0, 35       => 0
+}
+
+test "a level is lowered as the plain version lowers it" (level: u16) {
+  for decibels in 0..256 {
+    expect lowered(level, u8(decibels)) == plain.below_loudest([level; 8], u8(decibels))
+  }
+}
+
 test "a knock doesn't raise the level of silence" {
   var levels = List.filled(40, u16(10))
   levels[5..13].fill(2000)

@@ -9,9 +9,23 @@ import ./silence { is_in_silence }
 // two levels that the settings gave.
 pub data Track { rate: SampleRate, pitches: List<u16?>, silence_swing: u16 }
 
+// It's the higher of `silence_swing` and the level that's `silence_below_db` below the loudest.
+pub spec fn is_silence_swing(
+  swing: Int,
+  samples: [i16],
+  rate: SampleRate,
+  settings: Settings,
+) -> Bool {
+  levels = silence.levels_of(samples, rate, rate.ceil_div(settings.floor_hz))
+  any loudest: u16 {
+    silence.is_loudest(levels, loudest)
+      and swing == max(settings.silence_swing, silence.lowered(loudest, settings.silence_below_db))
+  }
+}
+
 pub fn track(samples: [i16], rate: SampleRate, settings: Settings) -> Track {
   claim result.rate == rate and result.pitches.size == frames.count_before(samples.size, rate)
-  claim result.silence_swing >= settings.silence_swing
+  claim is_silence_swing(result.silence_swing, samples, rate, settings)
   claim every n, pitch in result.pitches {
     if is_in_silence(
       samples,
@@ -24,11 +38,8 @@ pub fn track(samples: [i16], rate: SampleRate, settings: Settings) -> Track {
   }
 
   search = Search.new(rate, settings)
-  silence_swing = max(
-    settings.silence_swing,
-    silence.below_loudest(samples, rate, search.reach, settings.silence_below_db),
-  )
-
+  loudest = silence.loudest(samples, rate, search.reach)
+  silence_swing = max(settings.silence_swing, silence.lowered(loudest, settings.silence_below_db))
   Track { rate, pitches: path.smoothest(search.find_all(samples, silence_swing)), silence_swing }
 }
 
