@@ -78,14 +78,31 @@ fn averaged(samples: [i16], reach: Int, stride: Int) -> List<i16> {
   averages
 }
 
+// Compares the samples in `from..to` with those that are `lag` later.
+pub spec fn squared_differences(span: [i16], from: Int, to: Int, lag: Int) -> Int {
+  if not (0 <= from < to <= span.size - lag and lag >= 0) { return 0 }
+  difference = Int(span[to - 1]) - Int(span[to - 1 + lag])
+  squared_differences(span, from, to - 1, lag) + difference * difference
+}
+
+// The two windows are centered in the span.
+pub spec fn score_of(span: [i16], window: Int, lag: Int) -> Int {
+  start = (span.size - window - lag) / 2
+  squared_differences(span, start, start + window, lag)
+}
+
 pub fn differences(span: [i16], window: Size) -> List<Int> {
   require window <= span.size < 1 << 20
+  claim result.size == span.size - window + 1
+  claim every lag, score in result { score == score_of(span, window, lag) }
 
   longest = span.size - window
   List.filled_by(longest + 1, lag => {
     start = (longest - lag) / 2
     var score = 0
     for at in start..start + window {
+      invariant score == squared_differences(span, start, at, lag)
+
       difference = Int(span[at]) - Int(span[at + lag])
       score += difference * difference
     }

@@ -8,9 +8,12 @@
 // to the next, which leaves a dot product. A window is a few whole hops from frame to frame, and
 // then the head of one more. So each hop's products are worked out once, and shared by the windows
 // that overlap there. A batch of sixteen hops is done side by side, one in each lane.
+part proofs/scores
+
 import ./lookahead { Lookahead }
 import ./plain
-import ./rows { Pairs, lanes }
+import ./rows { Pairs, is_pair, lanes, wraps_to }
+import ./sums { between, is_exactly, product, sample }
 
 // The most whole hops that a window can be made of.
 pub const most_hops = 8
@@ -62,6 +65,9 @@ pub type Scorer {
   // One tile's products, for each piece.
   sums: List<Sums> = [],
 }
+  claim @window + @longest_lag < 1 << 20
+  claim @carried.size == (@longest_lag + 1).round_up(tile_lags)
+  claim @gains.size == @longest_lag.round_up(2 * lanes)
 
 pub fn Scorer.new(window: Size, longest_lag: Size, whole_hops: Size) -> Scorer {
   require window + longest_lag < 1 << 20, whole_hops <= most_hops
@@ -95,8 +101,18 @@ pub fn differences(span: [i16], window: Size) -> List<Int> {
   found
 }
 
+pub spec fn have_close_heads(hops: [Hop]) -> Bool {
+  every a in hops {
+    every b in hops { a.head <= b.head + 1 }
+  }
+}
+
 // Takes in the next batch of hops, whose heads may differ by one sample at most.
 pub fn Scorer.load(edit self, band: [i16], hops: [Hop; lanes]) {
+  require every hop in hops {
+    hop.head <= hop.size <= @window and hop.start + @window + @longest_lag + overrun <= band.size
+  }
+
   var heads = [i32(0); lanes], sizes = [i32(0); lanes]
   for k, hop in hops { (heads[k], sizes[k]) = (i32(hop.head), i32(hop.size)) }
   (shortest_head, longest_head, longest_hop) =
@@ -108,7 +124,7 @@ pub fn Scorer.load(edit self, band: [i16], hops: [Hop; lanes]) {
   @energies.grow_to(size / block_size + 1, [0; lanes])
   edit energies = @energies[..size / block_size + 1]
   gather_pairs(band, hops, edit @pairs[margin..margin + size], edit energies)
-  gather_gains(band, hops, @window, heads, @pairs[margin..], edit @gains)
+  gather_gains(band, hops, @window, @longest_lag, heads, @pairs[margin..], edit @gains)
 
   limit = piece_limit(energies, max(max(longest_head, longest_hop - shortest_head), 1))
   @pieces.clear()
@@ -125,27 +141,75 @@ simd fn gather_pairs(
   edit pairs: [Pairs],
   edit energies: [[u32; lanes]],
 ) {
-  var energy = [u32(0); lanes]
+  proved require pairs.size % (2 * lanes) == 0 and energies.size == pairs.size / block_size + 1
+  proved require every hop in hops { hop.start + pairs.size <= band.size }
+  claim every n in 0..pairs.size - 1 { is_row(pairs[n], band, hops, n) }
+  claim every n, row in energies { is_energy(row, band, hops, 4 * n) }
+
+  var energy = [u32(0); lanes], starts = [0; lanes]
+  for k, hop in hops { starts[k] = hop.start }
+  energies[0] = energy
   for step in 0..pairs.size / (2 * lanes) {
-    square = rows.transposed(k => rows.pairs_at(band, hops[k].start + step * 2 * lanes))
+    invariant every n in 0..step * lanes { is_row(pairs[2 * n], band, hops, 2 * n) }
+    invariant every n in 0..=4 * step { is_energy(energies[n], band, hops, 4 * n) }
+    invariant is_energy(energy, band, hops, step * lanes)
+
+    square = rows.pairs_across(band, starts, step * 2 * lanes)
+    prove every n in 0..lanes { is_row(square[n], band, hops, 2 * (step * lanes + n)) }
+
     edit out = pairs[step * 2 * lanes..][..2 * lanes]
     edit marks = energies[4 * step + 1..][..4]
     for n in 0..lanes {
+      invariant every i in 0..n { out[2 * i] == square[i] }
+      invariant every i in 0..n / 4 { is_energy(marks[i], band, hops, 4 * (4 * step + 1 + i)) }
+      invariant is_energy(energy, band, hops, step * lanes + n)
+
       out[2 * n] = square[n]
-      squares = rows.products(square[n], square[n])
-      for k in 0..lanes { energy[k] +%= u32.wrap(squares[k]) >> 8 }
+      spec before = energy
+      add_energy(edit energy, square[n])
+      proof energy_grows(before, energy, square[n], band, hops, step * lanes + n)
       if n % 4 == 3 { marks[n / 4] = energy }
     }
   }
 
   for n in 0..pairs.size / 2 - 1 {
+    invariant every i in 0..pairs.size - 1 {
+      if i % 2 == 0 or i < 2 * n { is_row(pairs[i], band, hops, i) }
+    }
+
     (first, second) = (pairs[2 * n], pairs[2 * n + 2])
     var row = [i32(0); lanes]
     for k in 0..lanes {
+      invariant every j in 0..k {
+        is_pair(row[j], rows.second_of(first[j]), rows.first_of(second[j]))
+      }
+
       row[k] = rows.pair(rows.second_of(first[k]), rows.first_of(second[k]))
     }
 
+    proof row_between(first, row, second, band, hops, 2 * n)
     pairs[2 * n + 1] = row
+  }
+}
+
+inline fn add_energy(edit energy: [u32; lanes], row: Pairs) {
+  claim every k in 0..lanes {
+    wraps_to((old energy)[k] + rows.dot(row[k], row[k]) / 256, energy[k])
+  }
+
+  squares = rows.products(row, row)
+  prove every k in 0..lanes { u32.wrap(squares[k]) == rows.dot(row[k], row[k]) } by {
+    pair_energy_fits(row[k])
+  }
+
+  for k in 0..lanes {
+    invariant every j in 0..k {
+      wraps_to((old energy)[j] + u32.wrap(squares[j]) / 256, energy[j])
+    }
+
+    invariant every j in k..lanes { energy[j] == (old energy)[j] }
+
+    energy[k] +%= u32.wrap(squares[k]) >> 8
   }
 }
 
@@ -157,10 +221,22 @@ simd fn gather_gains(
   band: [i16],
   hops: [Hop; lanes],
   window: Size,
+  longest_lag: Size,
   heads: [i32; lanes],
   pairs: [Pairs],
   edit gains: [Halves],
 ) {
+  proved require gains.size == longest_lag.round_up(2 * lanes) and have_close_heads(hops)
+  proved require every k, hop in hops {
+    heads[k] == hop.head
+      and hop.head <= window
+      and hop.start + gains.size <= band.size
+      and hop.head + gains.size <= pairs.size
+      and every n in 0..hop.head + longest_lag { is_row(pairs[n], band, hops, n) }
+  }
+
+  claim every n in 0..longest_lag { is_gain(gains[n], band, hops, window, n) }
+
   shortest = i32(rows.least(heads))
   var after_head = [i32(0); lanes], starts = [0; lanes]
   for k in 0..lanes {
@@ -171,33 +247,88 @@ simd fn gather_gains(
   for k, hop in hops { starts[k] = max(hop.start + hop.head - window, 0) }
 
   for step in 0..gains.size / (2 * lanes) {
-    leaving = rows.transposed(k => rows.pairs_at(band, starts[k] + step * 2 * lanes))
+    invariant every n in 0..min(step * 2 * lanes, longest_lag) {
+      is_gain(gains[n], band, hops, window, n)
+    }
+
+    leaving = rows.pairs_across(band, starts, step * 2 * lanes)
     entering = pairs[Int(shortest) + step * 2 * lanes..][..2 * lanes]
     edit out = gains[step * 2 * lanes..][..2 * lanes]
     for n in 0..2 * lanes {
+      invariant every i in 0..min(n, longest_lag - step * 2 * lanes) {
+        is_gain(out[i], band, hops, window, step * 2 * lanes + i)
+      }
+
       half = [if n % 2 == 0 { only_first } else { only_second }; lanes]
-      lost = rows.products(rows.masked(leaving[n / 2], half), leaving[n / 2])
-      var gain = rows.products(rows.masked(entering[n], after_head), entering[n])
-      for k in 0..lanes { gain[k] -%= lost[k] }
-      store_halves(edit out[n], gain)
+      store_halves(edit out[n], gain_of(entering[n], after_head, leaving[n / 2], half))
+
+      spec at = step * 2 * lanes + n
+      prove if at < longest_lag { is_row(entering[n], band, hops, shortest + at) }
+      prove every k in 0..lanes {
+        if at < longest_lag {
+          lane_of(out[n], k)
+            == product(band, hops[k].start + hops[k].head + at, 0)
+              - product(band, starts[k] + at, 0)
+        }
+      } by {
+        keeps_one(entering[n][k], band, hops[k].start + shortest + at, heads[k] - shortest)
+        keeps_one(leaving[n / 2][k], band, starts[k] + at - n % 2, n % 2)
+      }
     }
   }
+}
+
+// The square of the sample that each lane's mask keeps of `entering`, less that of `leaving`.
+inline fn gain_of(
+  entering: Pairs,
+  entering_mask: Pairs,
+  leaving: Pairs,
+  leaving_mask: Pairs,
+) -> [i32; lanes] {
+  claim every k in 0..lanes {
+    gained = rows.dot(entering[k] & entering_mask[k], entering[k])
+    wraps_to(gained - rows.dot(leaving[k] & leaving_mask[k], leaving[k]), result[k])
+  }
+
+  lost = rows.products(rows.masked(leaving, leaving_mask), leaving)
+  var gain = rows.products(rows.masked(entering, entering_mask), entering)
+  spec gained = gain
+  for k in 0..lanes {
+    invariant every j in 0..k { wraps_to(gained[j] - lost[j], gain[j]) }
+    invariant every j in k..lanes { gain[j] == gained[j] }
+
+    gain[k] -%= lost[k]
+  }
+
+  gain
 }
 
 // Returns how many products can be added up in 32 bits, or `wanted` if that many can. A dot product
 // is no larger than the energy of its louder side, so only very loud sound needs shorter pieces.
 simd fn piece_limit(energies: [[u32; lanes]], wanted: Size) -> Size {
+  proved require energies.size >= 2 and wanted >= 1
+  claim 1 <= result <= 256
+  claim result == 1 or are_below_limit(energies, result)
+
   // The energy of a piece this short can't wrap, in 256ths.
   var limit = min(wanted, 256)
   loop {
+    invariant 1 <= limit <= 256
+    decreases limit
+
     blocks = min((limit - 1).ceil_div(block_size) + 1, energies.size - 1)
     (from, to) = (energies[..energies.size - blocks], energies[blocks..])
     var most = [u32(0); lanes], loudest: u32 = 0
     for n in 0..from.size {
+      invariant every i in 0..n {
+        every k in 0..lanes { to[i][k] -% from[i][k] <= most[k] }
+      }
+
       for k in 0..lanes { most[k] = max(most[k], to[n][k] -% from[n][k]) }
     }
 
     for k in 0..lanes { loudest = max(loudest, most[k]) }
+    prove every k in 0..lanes { most[k] <= loudest }
 
     // The energy of each pair was rounded down.
     if (Int(loudest) + blocks * block_size / 2) * 256 <= 1 << 31 { return limit }
@@ -385,6 +516,8 @@ inline fn join_hops(
 }
 
 inline fn store_halves(edit out: Halves, row: [i32; lanes]) {
+  claim every k in 0..lanes { lane_of(out, k) == row[k] }
+
   for k in 0..lanes { out[k / 8][k % 8] = row[k] }
 }
 
