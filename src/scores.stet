@@ -41,7 +41,18 @@ type Halves = [[i32; lanes / 2]; 2]
 type Sums = [Halves; tile_lags]
 
 // A stretch whose products can be added up in 32 bits: some whole blocks, and a range of edges.
-data Piece { start: Size, blocks: Size, first_edge: Size, end_edge: Size }
+// Together they cover the samples in `first..end`.
+data Piece {
+  start: Size,
+  blocks: Size,
+  first_edge: Size,
+  end_edge: Size,
+  first: ProofOnly<Int>,
+  end: ProofOnly<Int>,
+}
+
+// A position in each lane's hop.
+type Bounds = [i32; lanes]
 
 // Two samples, of which a lane only counts those that the mask keeps.
 data Edge { at: Size, mask: Pairs }
@@ -64,10 +75,24 @@ pub type Scorer {
   edges: List<Edge> = [],
   // One tile's products, for each piece.
   sums: List<Sums> = [],
+  pub readonly batch: ProofOnly<Batch>,
+  layout: ProofOnly<Layout> = proof_only(Layout {}),
 }
   claim @window + @longest_lag < 1 << 20
   claim @carried.size == (@longest_lag + 1).round_up(tile_lags)
   claim @gains.size == @longest_lag.round_up(2 * lanes)
+  claim @batch.window == @window and @batch.longest_lag == @longest_lag
+  claim @batch.whole_hops == @whole_hops
+
+// What a scorer was last given. `earlier` has the hops before these, if they were in the same band.
+pub spec data Batch {
+  window: Int,
+  longest_lag: Int,
+  whole_hops: Int,
+  band: List<i16> = [],
+  hops: [Hop; lanes] = [Hop { start: 0, head: 0, size: 0 }; lanes],
+  earlier: [Hop; lanes]? = none,
+}
 
 pub fn Scorer.new(window: Size, longest_lag: Size, whole_hops: Size) -> Scorer {
   require window + longest_lag < 1 << 20, whole_hops <= most_hops
@@ -78,6 +103,7 @@ pub fn Scorer.new(window: Size, longest_lag: Size, whole_hops: Size) -> Scorer {
     whole_hops,
     carried: List.filled((longest_lag + 1).round_up(tile_lags), [0.0; most_hops]),
     gains: List.filled(longest_lag.round_up(2 * lanes), [[0; lanes / 2]; 2]),
+    batch: proof_only(Batch { window, longest_lag, whole_hops }),
   }
 }
 
@@ -113,6 +139,9 @@ pub fn Scorer.load(edit self, band: [i16], hops: [Hop; lanes]) {
     hop.head <= hop.size <= @window and hop.start + @window + @longest_lag + overrun <= band.size
   }
 
+  claim @is_loaded() and @batch.band == band and @batch.hops == hops
+  claim @batch.earlier == if band == (old @batch).band { some((old @batch).hops) } else { none }
+
   var heads = [i32(0); lanes], sizes = [i32(0); lanes]
   for k, hop in hops { (heads[k], sizes[k]) = (i32(hop.head), i32(hop.size)) }
   (shortest_head, longest_head, longest_hop) =
@@ -127,12 +156,27 @@ pub fn Scorer.load(edit self, band: [i16], hops: [Hop; lanes]) {
   gather_gains(band, hops, @window, @longest_lag, heads, @pairs[margin..], edit @gains)
 
   limit = piece_limit(energies, max(max(longest_head, longest_hop - shortest_head), 1))
+  proof limit_is_safe(energies, band, hops, size, limit)
   @pieces.clear()
   @edges.clear()
-  @plan([0; lanes], heads, limit)
+  plan(edit @pieces, edit @edges, [0; lanes], heads, limit)
   @head_pieces = @pieces.size
-  @plan(heads, sizes, limit)
+  spec (head_plan, head_edges) = (@pieces, @edges)
+  plan(edit @pieces, edit @edges, heads, sizes, limit)
+  proof more_edges(head_plan, head_edges, @edges, [0; lanes], heads, limit)
+  prove @pieces[..@head_pieces] == head_plan
   @sums.grow_to(@pieces.size, [[[0; lanes / 2]; 2]; tile_lags])
+
+  @layout = proof_only(Layout { size, limit, heads, sizes })
+  @batch = proof_only(
+    Batch {
+      ..@batch,
+      band,
+      hops,
+      earlier: if band == @batch.band { some(@batch.hops) } else { none },
+    }
+  )
+  prove has_rows(@pairs, band, hops, size) by { unfold has_rows(@pairs, band, hops, size) }
 }
 
 simd fn gather_pairs(
@@ -338,24 +382,97 @@ simd fn piece_limit(energies: [[u32; lanes]], wanted: Size) -> Size {
 }
 
 // Adds one or more pieces, which cover each lane's samples in `from..to`.
-fn Scorer.plan(edit self, from: [i32; lanes], to: [i32; lanes], limit: Size) {
+fn plan(edit pieces: List<Piece>, edit edges: List<Edge>, from: Bounds, to: Bounds, limit: Size) {
+  proved require 1 <= limit <= 256 and every k in 0..lanes { 0 <= from[k] <= to[k] < 1 << 20 }
+  claim (old pieces).is_prefix_of(pieces) and (old edges).is_prefix_of(edges)
+  claim is_plan(pieces[(old pieces).size..], edges, from, to, limit)
+
   (earliest_start, latest_start) = (rows.least(from), rows.most(from))
   (earliest_end, latest_end) = (rows.least(to), rows.most(to))
+  spec base = pieces.size
   for first in earliest_start..max(latest_end, earliest_start + 1) by limit {
-    end = min(first + limit, latest_end)
-    start = first + max(latest_start - first, 0).round_up(2)
-    blocks = max(min(end, earliest_end) - start, 0) / block_size
-    first_edge = @edges.size
-    for at in first..min(start, end) by 2 { @edges.push(edge(at, end, from, to)) }
-    for at in start + blocks * block_size..end by 2 { @edges.push(edge(at, end, from, to)) }
-    @pieces.push(Piece { start, blocks, first_edge, end_edge: @edges.size })
+    invariant (old pieces).is_prefix_of(pieces) and (old edges).is_prefix_of(edges)
+    invariant pieces.size - base <= first - earliest_start
+    invariant are_pieces(pieces[base..], edges, from, to, limit)
+    invariant if pieces.size == base {
+      first == earliest_start
+    } else {
+      pieces[base].first == earliest_start and pieces[pieces.size - 1].end == first
+    }
+
+    spec (pieces_before, edges_before) = (pieces, edges)
+    piece = plan_piece(
+      edit edges,
+      first,
+      min(first + limit, latest_end),
+      latest_start,
+      earliest_end,
+      from,
+      to,
+    )
+    pieces.push(piece)
+    proof one_more_piece(pieces_before[base..], piece, edges_before, edges, from, to, limit)
+    prove pieces[base..] == pieces_before[base..] + [piece]
   }
 }
 
-simd fn edge(at: Size, end: Size, from: [i32; lanes], to: [i32; lanes]) -> Edge {
+// Every lane has the samples in `latest_start..earliest_end`, so only the others need a mask.
+inline fn plan_piece(
+  edit edges: List<Edge>,
+  first: Size,
+  end: Size,
+  latest_start: Size,
+  earliest_end: Size,
+  from: Bounds,
+  to: Bounds,
+) -> Piece {
+  proved require first <= end < 1 << 20 and latest_start < 1 << 20
+  proved require every k in 0..lanes { from[k] <= latest_start and earliest_end <= to[k] }
+  claim (old edges).is_prefix_of(edges) and result.first == first and result.end == end
+  claim is_piece(result, edges, from, to)
+
+  start = first + max(latest_start - first, 0).round_up(2)
+  blocks = max(min(end, earliest_end) - start, 0) / block_size
+  first_edge = edges.size
+  add_edges(edit edges, first, min(start, end), end, from, to)
+  add_edges(edit edges, start + blocks * block_size, end, end, from, to)
+  Piece {
+    start,
+    blocks,
+    first_edge,
+    end_edge: edges.size,
+    first: proof_only(first),
+    end: proof_only(end),
+  }
+}
+
+inline fn add_edges(
+  edit edges: List<Edge>,
+  first: Size,
+  stop: Size,
+  end: Size,
+  from: Bounds,
+  to: Bounds,
+) {
+  proved require stop <= end < 1 << 20
+  claim (old edges).is_prefix_of(edges)
+  claim edges.size == (old edges).size + max(stop - first + 1, 0) / 2
+  claim every n in (old edges).size..edges.size {
+    is_edge(edges[n], first + 2 * (n - (old edges).size), end, from, to)
+  }
+
+  for n in 0..max(stop - first + 1, 0) / 2 { edges.push(edge(first + 2 * n, end, from, to)) }
+}
+
+simd fn edge(at: Size, end: Size, from: Bounds, to: Bounds) -> Edge {
+  proved require at < end < 1 << 20
+  claim is_edge(result, at, end, from, to)
+
   (first, second, stop) = (i32(at), i32(at + 1), i32(end))
   var mask = [i32(0); lanes]
   for k in 0..lanes {
+    invariant every j in 0..k { mask[j] == lane_mask(at, end, from[j], to[j]) }
+
     mask[k] = (if (from[k] <= first) & (first < to[k]) { only_first } else { 0 })
       | (if (from[k] <= second) & (second < min(to[k], stop)) { only_second } else { 0 })
   }
@@ -370,15 +487,16 @@ simd fn edge(at: Size, end: Size, from: [i32; lanes], to: [i32; lanes]) -> Edge 
 // `whole_hops` before it, in this batch or the last, lead up to that one. `lookahead` is
 // advanced meanwhile, since the memory bus has nothing else to do.
 pub simd fn Scorer.each_tile(edit self, edit lookahead: Lookahead, use: fn(Int, Tile)) {
+  proved require @is_loaded()
+
   var scores: Tile = [[0.0; lanes]; tile_lags], squares: Row = [0.0; lanes], ahead = lookahead
   tiles = @carried.size / tile_lags
   for tile in 0..tiles {
+    invariant @is_loaded()
+
     // The windows of the tile's last lag are this far from the two ends of the span.
     inset = (tiles - 1 - tile) * tile_lags / 2
-    (early, late) = (@pairs[margin + inset..], @pairs[@longest_lag - inset..])
-    for number, piece in @pieces {
-      multiply(early, late, piece, @edges, edit @sums[number], edit ahead)
-    }
+    @multiply_all(inset, edit ahead)
 
     // The usual case gets a copy of its own, in which the loops and branches fold away.
     first_lag = @longest_lag + 1 - 2 * inset - tile_lags
@@ -407,6 +525,36 @@ pub simd fn Scorer.each_tile(edit self, edit lookahead: Lookahead, use: fn(Int, 
   lookahead = ahead
 }
 
+// Works out every piece's dot products for the tile whose last lag is `longest_lag - 2 * inset`.
+inline fn Scorer.multiply_all(edit self, inset: Size, edit ahead: Lookahead) {
+  spec first_lag = old @longest_lag + 1 - 2 * inset - tile_lags
+
+  proved require @is_loaded() and 2 * inset <= @longest_lag
+  claim @sums.size == (old @sums).size
+  claim every n in max(-first_lag, 0)..tile_lags {
+    have_totals(@sums[..@head_pieces], @sums[@head_pieces..@pieces.size], @batch, n, first_lag + n)
+  }
+
+  (early, late) = (@pairs[margin + inset..], @pairs[@longest_lag - inset..])
+  for number, piece in @pieces {
+    invariant @sums.size == (old @sums).size
+    invariant every i in 0..number {
+      has_products(@sums[i], @pieces[i], i < @head_pieces, @batch, first_lag)
+    }
+
+    spec is_head = number < @head_pieces
+    proof piece_is_planned(old self, number)
+    multiply(early, late, piece, @edges, edit @sums[number], edit ahead)
+    proof products_are_exact(@sums[number], piece, is_head, @pairs, @edges, @batch, @layout, inset)
+  }
+
+  prove every n in max(-first_lag, 0)..tile_lags {
+    have_totals(@sums[..@head_pieces], @sums[@head_pieces..@pieces.size], @batch, n, first_lag + n)
+  } by {
+    pieces_add_up(old self, @sums, first_lag, n)
+  }
+}
+
 // Works out one piece's dot products for a tile's lags. For lag n of the tile, the earlier window
 // is `5 - n / 2` rows into `early`, and the later one is `(n + 1) / 2` rows into `late`.
 inline fn multiply(
@@ -417,35 +565,126 @@ inline fn multiply(
   edit out: Sums,
   edit ahead: Lookahead,
 ) {
-  var sums = [[i32(0); lanes]; tile_lags]
-  for block in 0..piece.blocks {
-    ahead.advance()
-    at = piece.start + block * block_size
-    (firsts, seconds) = (early[at..at + 12], late[at..at + 13])
+  proved require piece.first_edge <= piece.end_edge <= edges.size
+  proved require piece.blocks == 0
+    or piece.start + piece.blocks * block_size + 5 <= min(early.size, late.size)
+  proved require every n in piece.first_edge..piece.end_edge {
+    edges[n].at + 7 <= min(early.size, late.size)
+  }
 
-    // Each row is loaded once, and used for every lag and step that it's in.
-    var held = [[i32(0); lanes]; 13]
-    for n in 0..13 { held[n] = seconds[n] }
-    for row in 0..12 {
-      first = firsts[row]
-      for n in 0..tile_lags {
-        step = row - (5 - n / 2)
-        if step is 0 | 2 | 4 | 6 {
-          rows.add_products(edit sums[n], first, held[step + (n + 1) / 2])
+  claim every n in 0..tile_lags {
+    every k in 0..lanes {
+      wraps_to(of_piece(early, late, piece, edges, n, k), lane_of(out[n], k))
+    }
+  }
+
+  var totals = [[i32(0); lanes]; tile_lags]
+  for block in 0..piece.blocks {
+    invariant every n in 0..tile_lags {
+      every k in 0..lanes {
+        wraps_to(of_steps(early, late, piece.start, 4 * block, n, k), totals[n][k])
+      }
+    }
+
+    ahead.advance()
+    add_block(early, late, piece.start + block * block_size, edit totals)
+    proof four_steps(early, late, piece.start, 4 * block)
+  }
+
+  for number in piece.first_edge..piece.end_edge {
+    invariant every n in 0..tile_lags {
+      every k in 0..lanes {
+        of_blocks = of_steps(early, late, piece.start, 4 * piece.blocks, n, k)
+        wraps_to(
+          of_blocks + of_edges(early, late, edges, piece.first_edge, number, n, k),
+          totals[n][k],
+        )
+      }
+    }
+
+    add_edge(early, late, edges[number], edit totals)
+  }
+
+  for n in 0..tile_lags {
+    invariant every i in 0..n {
+      every k in 0..lanes { lane_of(out[i], k) == totals[i][k] }
+    }
+
+    store_halves(edit out[n], totals[n])
+  }
+}
+
+inline fn add_block(
+  early: [Pairs],
+  late: [Pairs],
+  at: Size,
+  edit totals: [[i32; lanes]; tile_lags],
+) {
+  proved require at + 13 <= min(early.size, late.size)
+  claim every n in 0..tile_lags {
+    every k in 0..lanes {
+      wraps_to((old totals)[n][k] + of_block(early, late, at, 8, n, k), totals[n][k])
+    }
+  }
+
+  (firsts, seconds) = (early[at..at + 12], late[at..at + 13])
+
+  // Each row is loaded once, and used for every lag and step that it's in.
+  var held = [[i32(0); lanes]; 13]
+  for n in 0..13 { held[n] = seconds[n] }
+  for row in 0..12 {
+    invariant every n in 0..tile_lags {
+      every k in 0..lanes {
+        wraps_to(
+          (old totals)[n][k] + of_block(early, late, at, row - (5 - n / 2), n, k),
+          totals[n][k],
+        )
+      }
+    }
+
+    first = firsts[row]
+    for n in 0..tile_lags {
+      invariant every i in 0..tile_lags {
+        every k in 0..lanes {
+          done = row - (5 - i / 2) + Int(i < n)
+          wraps_to((old totals)[i][k] + of_block(early, late, at, done, i, k), totals[i][k])
         }
+      }
+
+      step = row - (5 - n / 2)
+      proof block_grows(early, late, at, step, n)
+      if step is 0 | 2 | 4 | 6 {
+        rows.add_products(edit totals[n], first, held[step + (n + 1) / 2])
       }
     }
   }
+}
 
-  for each in edges[piece.first_edge..piece.end_edge] {
-    (firsts, seconds) = (early[each.at..each.at + 6], late[each.at..each.at + 7])
-    for n in 0..tile_lags {
-      first = rows.masked(firsts[5 - n / 2], each.mask)
-      rows.add_products(edit sums[n], first, seconds[(n + 1) / 2])
+inline fn add_edge(
+  early: [Pairs],
+  late: [Pairs],
+  each: Edge,
+  edit totals: [[i32; lanes]; tile_lags],
+) {
+  proved require each.at + 7 <= min(early.size, late.size)
+  claim every n in 0..tile_lags {
+    every k in 0..lanes {
+      wraps_to((old totals)[n][k] + of_edge(early, late, each, n, k), totals[n][k])
     }
   }
 
-  for n in 0..tile_lags { store_halves(edit out[n], sums[n]) }
+  (firsts, seconds) = (early[each.at..each.at + 6], late[each.at..each.at + 7])
+  for n in 0..tile_lags {
+    invariant every i in n..tile_lags { totals[i] == (old totals)[i] }
+    invariant every i in 0..n {
+      every k in 0..lanes {
+        wraps_to((old totals)[i][k] + of_edge(early, late, each, i, k), totals[i][k])
+      }
+    }
+
+    first = rows.masked(firsts[5 - n / 2], each.mask)
+    rows.add_products(edit totals[n], first, seconds[(n + 1) / 2])
+  }
 }
 
 // What a tile's scores are made of. `lag_zero` is where lag 0 is in the tile, or is negative.

@@ -206,3 +206,537 @@ proof fn limit_is_safe(
 
   unfold is_quiet(band, hops, size, limit)
 }
+
+// Keeps those of samples `at` and `at + 1` that are in `from..to`, and are before `end`.
+spec fn lane_mask(at: Int, end: Int, from: Int, to: Int) -> i32 {
+  mask_for(from <= at < to, from <= at + 1 < min(to, end))
+}
+
+spec fn is_edge(each: Edge, at: Int, end: Int, from: Bounds, to: Bounds) -> Bool {
+  each.at == at and every k in 0..lanes { each.mask[k] == lane_mask(at, end, from[k], to[k]) }
+}
+
+// A piece's edges lead up to its blocks, and then go on from them.
+spec fn edge_at(piece: Piece, number: Int) -> Int {
+  at = piece.first + 2 * (number - piece.first_edge)
+  if at < piece.start { at } else { at + piece.blocks * block_size }
+}
+
+spec fn is_piece(piece: Piece, edges: [Edge], from: Bounds, to: Bounds) -> Bool {
+  past_blocks = piece.start + piece.blocks * block_size
+  0 <= piece.first <= min(piece.start, piece.end)
+    and (piece.start - piece.first) % 2 == 0
+    and (piece.blocks == 0
+      or (past_blocks <= piece.end
+        and every k in 0..lanes { from[k] <= piece.start and past_blocks <= to[k] }))
+    and piece.first_edge <= piece.end_edge <= edges.size
+    and piece.end_edge - piece.first_edge
+      == (piece.end - piece.first - piece.blocks * block_size + 1) / 2
+    and every n in piece.first_edge..piece.end_edge {
+      is_edge(edges[n], edge_at(piece, n), piece.end, from, to)
+    }
+}
+
+// Each piece starts where the one before it ends.
+spec fn are_pieces(pieces: [Piece], edges: [Edge], from: Bounds, to: Bounds, limit: Int) -> Bool {
+  every n, piece in pieces {
+    is_piece(piece, edges, from, to)
+      and piece.end <= min(piece.first + limit, rows.most(to))
+      and (n == 0 or piece.first == pieces[n - 1].end)
+  }
+}
+
+spec fn is_plan(pieces: [Piece], edges: [Edge], from: Bounds, to: Bounds, limit: Int) -> Bool {
+  1 <= pieces.size <= 1 << 20
+    and are_pieces(pieces, edges, from, to, limit)
+    and every k in 0..lanes {
+      0 <= from[k] <= to[k] and pieces[0].first <= from[k] and to[k] <= pieces[pieces.size - 1].end
+    }
+}
+
+proof fn more_edges(
+  pieces: [Piece],
+  before: [Edge],
+  after: [Edge],
+  from: Bounds,
+  to: Bounds,
+  limit: Int,
+) {
+  require are_pieces(pieces, before, from, to, limit), before.is_prefix_of(after)
+  claim are_pieces(pieces, after, from, to, limit)
+}
+
+proof fn one_more_piece(
+  pieces: [Piece],
+  piece: Piece,
+  before: [Edge],
+  after: [Edge],
+  from: Bounds,
+  to: Bounds,
+  limit: Int,
+) {
+  require are_pieces(pieces, before, from, to, limit), before.is_prefix_of(after)
+  require is_piece(piece, after, from, to), piece.end <= min(piece.first + limit, rows.most(to))
+  require pieces.size == 0 or piece.first == pieces[pieces.size - 1].end
+  claim are_pieces(pieces + [piece], after, from, to, limit)
+
+  more_edges(pieces, before, after, from, to, limit)
+}
+
+// These say what `multiply` adds up for lag n of a tile, in lane k, in terms of its rows.
+spec fn item(pairs: [Pairs], at: Int, k: Int) -> i32 {
+  if 0 <= at < pairs.size and 0 <= k < lanes { pairs[at][k] } else { 0 }
+}
+
+spec fn of_step(early: [Pairs], late: [Pairs], at: Int, n: Int, k: Int) -> Int {
+  rows.dot(item(early, at + 5 - n / 2, k), item(late, at + (n + 1) / 2, k))
+}
+
+spec fn of_steps(early: [Pairs], late: [Pairs], start: Int, steps: Int, n: Int, k: Int) -> Int {
+  opaque
+
+  claim if steps <= 0 { result == 0 }
+
+  if steps <= 0 { return 0 }
+  of_steps(early, late, start, steps - 1, n, k) + of_step(early, late, start + 2 * steps - 2, n, k)
+}
+
+// The steps that begin in the first `done` samples of a block.
+spec fn of_block(early: [Pairs], late: [Pairs], at: Int, done: Int, n: Int, k: Int) -> Int {
+  opaque
+
+  claim if done <= 0 { result == 0 }
+  claim if done >= 7 { result == of_steps(early, late, at, 4, n, k) }
+
+  of_steps(early, late, at, min((done + 1) / 2, 4), n, k)
+}
+
+spec fn of_edge(early: [Pairs], late: [Pairs], each: Edge, n: Int, k: Int) -> Int {
+  if not 0 <= k < lanes { return 0 }
+  rows.dot(item(early, each.at + 5 - n / 2, k) & each.mask[k], item(late, each.at + (n + 1) / 2, k))
+}
+
+spec fn of_edges(
+  early: [Pairs],
+  late: [Pairs],
+  edges: [Edge],
+  from: Int,
+  to: Int,
+  n: Int,
+  k: Int,
+) -> Int {
+  if not 0 <= from < to <= edges.size { return 0 }
+  of_edges(early, late, edges, from, to - 1, n, k) + of_edge(early, late, edges[to - 1], n, k)
+}
+
+spec fn of_piece(
+  early: [Pairs],
+  late: [Pairs],
+  piece: Piece,
+  edges: [Edge],
+  n: Int,
+  k: Int,
+) -> Int {
+  of_steps(early, late, piece.start, 4 * piece.blocks, n, k)
+    + of_edges(early, late, edges, piece.first_edge, piece.end_edge, n, k)
+}
+
+proof fn block_grows(early: [Pairs], late: [Pairs], at: Int, step: Int, n: Int) {
+  claim every k in 0..lanes {
+    added = if 0 <= step <= 6 and step % 2 == 0 { of_step(early, late, at + step, n, k) } else { 0 }
+    of_block(early, late, at, step + 1, n, k) == of_block(early, late, at, step, n, k) + added
+  } by {
+    unfold of_block(early, late, at, step + 1, n, k)
+    unfold of_block(early, late, at, step, n, k)
+    unfold of_steps(early, late, at, min((step + 2) / 2, 4), n, k)
+  }
+}
+
+proof fn four_steps(early: [Pairs], late: [Pairs], start: Int, steps: Int) {
+  require steps >= 0
+  claim every n in 0..tile_lags {
+    every k in 0..lanes {
+      of_steps(early, late, start, steps + 4, n, k)
+        == of_steps(early, late, start, steps, n, k)
+          + of_block(early, late, start + 2 * steps, 8, n, k)
+    }
+  } by {
+    unfold of_steps(early, late, start, steps + 4, n, k) 4
+    unfold of_steps(early, late, start + 2 * steps, 4, n, k) 4
+  }
+}
+
+// What `load` worked out: the rows that it gathered, the limit on a piece, and each lane's bounds.
+spec data Layout {
+  size: Int = 0,
+  limit: Int = 0,
+  heads: Bounds = [0; lanes],
+  sizes: Bounds = [0; lanes],
+}
+
+spec fn Layout.from(self, is_head: Bool) -> Bounds {
+  if is_head { [0; lanes] } else { @heads }
+}
+
+spec fn Layout.to(self, is_head: Bool) -> Bounds {
+  if is_head { @heads } else { @sizes }
+}
+
+spec fn Layout.suits(self, batch: Batch) -> Bool {
+  is_quiet(batch.band, batch.hops, @size, @limit) and every k in 0..lanes {
+    hop = batch.hops[k]
+    @heads[k] == hop.head
+      and @sizes[k] == hop.size
+      and hop.head <= hop.size <= batch.window
+      and hop.size + batch.longest_lag + block_size <= @size
+      and hop.start + batch.window + batch.longest_lag <= batch.band.size
+  }
+}
+
+spec fn has_rows(pairs: [Pairs], band: [i16], hops: [Hop; lanes], size: Int) -> Bool {
+  opaque
+
+  claim if result { margin + size + 2 * lanes <= pairs.size }
+
+  margin + size + 2 * lanes <= pairs.size
+    and every n in 0..size - 1 { is_row(pairs[margin + n], band, hops, n) }
+}
+
+spec fn has_plans(pieces: [Piece], head_pieces: Int, edges: [Edge], layout: Layout) -> Bool {
+  opaque
+
+  claim if result {
+    1 <= head_pieces <= 1 << 20 and 1 <= pieces.size - head_pieces <= 1 << 20
+  }
+
+  0 <= head_pieces <= pieces.size
+    and is_plan(pieces[..head_pieces], edges, [0; lanes], layout.heads, layout.limit)
+    and is_plan(pieces[head_pieces..], edges, layout.heads, layout.sizes, layout.limit)
+}
+
+spec fn has_gains(gains: [Halves], batch: Batch) -> Bool {
+  opaque
+
+  batch.longest_lag <= gains.size and every n in 0..batch.longest_lag {
+    is_gain(gains[n], batch.band, batch.hops, batch.window, n)
+  }
+}
+
+pub spec fn Scorer.is_loaded(self) -> Bool {
+  @layout.suits(@batch)
+    and has_rows(@pairs, @batch.band, @batch.hops, @layout.size)
+    and has_gains(@gains, @batch)
+    and has_plans(@pieces, @head_pieces, @edges, @layout)
+    and @sums.size >= @pieces.size
+}
+
+spec fn is_planned(piece: Piece, is_head: Bool, edges: [Edge], layout: Layout) -> Bool {
+  is_piece(piece, edges, layout.from(is_head), layout.to(is_head))
+    and piece.end <= piece.first + layout.limit
+    and any k in 0..lanes { piece.end <= layout.sizes[k] }
+}
+
+proof fn piece_is_planned(scorer: Scorer, number: Int) {
+  require scorer.is_loaded(), 0 <= number < scorer.pieces.size
+  claim is_planned(scorer.pieces[number], number < scorer.head_pieces, scorer.edges, scorer.layout)
+
+  unfold has_plans(scorer.pieces, scorer.head_pieces, scorer.edges, scorer.layout)
+  if number < scorer.head_pieces {
+    prove scorer.pieces[number] == scorer.pieces[..scorer.head_pieces][number]
+  } else {
+    prove scorer.pieces[number] == scorer.pieces[scorer.head_pieces..][number - scorer.head_pieces]
+  }
+}
+
+// The running sum of a lag's products, for a span that starts at `position`.
+spec fn Batch.up_to(self, position: Int, lag: Int) -> Int {
+  sums.running(@band, position + (@longest_lag - lag) / 2, lag)
+}
+
+// The same, at sample `at` of lane k's hop. It stands still outside the head, or outside the rest.
+spec fn Batch.within(self, k: Int, is_head: Bool, at: Int, lag: Int) -> Int {
+  if not 0 <= k < lanes { return 0 }
+  hop = @hops[k]
+  (from, to) = if is_head { (0, hop.head) } else { (hop.head, hop.size) }
+  @up_to(hop.start + min(max(at, from), to), lag)
+}
+
+spec fn has_products(
+  found: Sums,
+  piece: Piece,
+  is_head: Bool,
+  batch: Batch,
+  first_lag: Int,
+) -> Bool {
+  opaque
+
+  every n in max(-first_lag, 0)..tile_lags {
+    every k in 0..lanes {
+      lane_of(found[n], k)
+        == batch.within(k, is_head, piece.end, first_lag + n)
+          - batch.within(k, is_head, piece.first, first_lag + n)
+    }
+  }
+}
+
+// Lane k of the rows for lag n of a tile has the samples from `base` on, and those `lag` later.
+spec data View {
+  early: List<Pairs>,
+  late: List<Pairs>,
+  n: Int,
+  k: Int,
+  band: List<i16>,
+  base: Int,
+  lag: Int,
+}
+
+spec fn View.is_true(self, size: Int) -> Bool {
+  @base >= 0 and 0 <= @k < lanes and every at in 0..size { @has_pairs_at(at) }
+}
+
+spec fn View.has_pairs_at(self, at: Int) -> Bool {
+  is_pair_at(item(@early, at + 5 - @n / 2, @k), @band, @base + at)
+    and is_pair_at(item(@late, at + (@n + 1) / 2, @k), @band, @base + at + @lag)
+}
+
+spec fn View.up_to(self, at: Int, from: Int, to: Int) -> Int {
+  sums.running(@band, @base + min(max(at, from), to), @lag)
+}
+
+proof fn steps_are_exact(view: View, start: Int, steps: Int) {
+  require start >= 0, steps >= 0, steps == 0 or view.is_true(start + 2 * steps)
+  decreases steps
+  claim of_steps(view.early, view.late, start, steps, view.n, view.k)
+    == between(view.band, view.base + start, view.base + start + 2 * steps, view.lag)
+
+  if steps > 0 {
+    steps_are_exact(view, start, steps - 1)
+    at = start + 2 * steps - 2
+    prove view.has_pairs_at(at)
+    first = item(view.early, at + 5 - view.n / 2, view.k)
+    whole_dot(
+      first,
+      item(view.late, at + (view.n + 1) / 2, view.k),
+      view.band,
+      view.base + at,
+      view.lag,
+    )
+    unfold of_steps(view.early, view.late, start, steps, view.n, view.k)
+  }
+}
+
+proof fn edge_is_exact(view: View, each: Edge, end: Int, from: Bounds, to: Bounds) {
+  require view.is_true(end),
+    each.at < end,
+    is_edge(each, each.at, end, from, to),
+    from[view.k] <= to[view.k]
+  claim of_edge(view.early, view.late, each, view.n, view.k)
+    == view.up_to(min(each.at + 2, end), from[view.k], to[view.k])
+      - view.up_to(each.at, from[view.k], to[view.k])
+
+  (at, k) = (each.at, view.k)
+  prove view.has_pairs_at(at)
+  masked_dot(
+    item(view.early, at + 5 - view.n / 2, k),
+    item(view.late, at + (view.n + 1) / 2, k),
+    view.band,
+    view.base + at,
+    view.lag,
+    from[k] <= at < to[k],
+    from[k] <= at + 1 < min(to[k], end),
+  )
+  sums.step(view.band, view.base + at, view.lag)
+  sums.step(view.band, view.base + at + 1, view.lag)
+}
+
+// The edges before this one cover the piece up to it, apart from any blocks that they've passed.
+proof fn edges_are_exact(
+  view: View,
+  piece: Piece,
+  edges: [Edge],
+  number: Int,
+  from: Bounds,
+  to: Bounds,
+) {
+  require view.is_true(piece.end), is_piece(piece, edges, from, to), from[view.k] <= to[view.k]
+  require piece.first_edge <= number <= piece.end_edge
+  decreases number
+
+  spec (low, high, at) = (from[view.k], to[view.k], edge_at(piece, number))
+  spec passed = view.up_to(piece.start + piece.blocks * block_size, low, high)
+    - view.up_to(piece.start, low, high)
+
+  claim of_edges(view.early, view.late, edges, piece.first_edge, number, view.n, view.k)
+      + (if at >= piece.start { passed } else { 0 })
+    == view.up_to(min(at, piece.end), low, high) - view.up_to(piece.first, low, high)
+
+  if number > piece.first_edge {
+    edges_are_exact(view, piece, edges, number - 1, from, to)
+    prove is_edge(edges[number - 1], edge_at(piece, number - 1), piece.end, from, to)
+    edge_is_exact(view, edges[number - 1], piece.end, from, to)
+  }
+}
+
+proof fn piece_is_exact(view: View, piece: Piece, edges: [Edge], from: Bounds, to: Bounds) {
+  require view.is_true(piece.end), is_piece(piece, edges, from, to), from[view.k] <= to[view.k]
+  claim of_piece(view.early, view.late, piece, edges, view.n, view.k)
+    == view.up_to(piece.end, from[view.k], to[view.k])
+      - view.up_to(piece.first, from[view.k], to[view.k])
+
+  steps_are_exact(view, piece.start, 4 * piece.blocks)
+  edges_are_exact(view, piece, edges, piece.end_edge, from, to)
+}
+
+proof fn rows_make_view(view: View, pairs: [Pairs], batch: Batch, size: Int, inset: Int, end: Int) {
+  require has_rows(pairs, batch.band, batch.hops, size), 0 <= 2 * inset <= batch.longest_lag
+  require 0 <= end <= size - batch.longest_lag - block_size
+  require 0 <= view.k < lanes, 0 <= view.n < tile_lags, view.band == batch.band
+  require view.lag == batch.longest_lag + 1 - 2 * inset - tile_lags + view.n, view.lag >= 0
+  require view.base == batch.hops[view.k].start + inset + 5 - view.n / 2
+  require view.early == pairs[margin + inset..], view.late == pairs[batch.longest_lag - inset..]
+  claim view.is_true(end)
+
+  unfold has_rows(pairs, batch.band, batch.hops, size)
+  prove every at in 0..end { view.has_pairs_at(at) } by {
+    row = inset + 5 - view.n / 2 + at
+    prove is_row(pairs[margin + row], batch.band, batch.hops, row)
+    prove is_row(pairs[margin + row + view.lag], batch.band, batch.hops, row + view.lag)
+    prove item(view.early, at + 5 - view.n / 2, view.k) == pairs[margin + row][view.k]
+    prove item(view.late, at + (view.n + 1) / 2, view.k) == pairs[margin + row + view.lag][view.k]
+  }
+}
+
+// So a sum that's right modulo 2^32 is right.
+proof fn fits_in_32_bits(batch: Batch, layout: Layout, k: Int, from: Int, to: Int, lag: Int) {
+  require is_quiet(batch.band, batch.hops, layout.size, layout.limit), 0 <= k < lanes
+  require 0 <= from <= to <= min(from + layout.limit, layout.size - lag), lag >= 0
+  claim between(batch.band, batch.hops[k].start + from, batch.hops[k].start + to, lag).abs()
+    < 1 << 31
+
+  start = batch.hops[k].start
+  unfold is_quiet(batch.band, batch.hops, layout.size, layout.limit)
+  prove between(batch.band, start + from, start + to, 0) < 1 << 31
+  prove between(batch.band, start + (from + lag), start + (to + lag), 0) < 1 << 31
+  sums.energy_bounds_products(batch.band, start + from, start + to, lag)
+}
+
+proof fn products_are_exact(
+  found: Sums,
+  piece: Piece,
+  is_head: Bool,
+  pairs: [Pairs],
+  edges: [Edge],
+  batch: Batch,
+  layout: Layout,
+  inset: Int,
+) {
+  require layout.suits(batch), has_rows(pairs, batch.band, batch.hops, layout.size)
+  require is_planned(piece, is_head, edges, layout), 0 <= 2 * inset <= batch.longest_lag
+
+  spec (early, late) = (pairs[margin + inset..], pairs[batch.longest_lag - inset..])
+  spec first_lag = batch.longest_lag + 1 - 2 * inset - tile_lags
+
+  require every n in 0..tile_lags {
+    every k in 0..lanes {
+      wraps_to(of_piece(early, late, piece, edges, n, k), lane_of(found[n], k))
+    }
+  }
+
+  claim has_products(found, piece, is_head, batch, first_lag)
+
+  (from, to) = (layout.from(is_head), layout.to(is_head))
+  prove every n in max(-first_lag, 0)..tile_lags {
+    every k in 0..lanes {
+      lane_of(found[n], k)
+        == batch.within(k, is_head, piece.end, first_lag + n)
+          - batch.within(k, is_head, piece.first, first_lag + n)
+    }
+  } by {
+    (lag, offset) = (first_lag + n, inset + 5 - n / 2)
+    prove (batch.longest_lag - lag) / 2 == offset
+    view = View { early, late, n, k, band: batch.band, base: batch.hops[k].start + offset, lag }
+    rows_make_view(view, pairs, batch, layout.size, inset, piece.end)
+    piece_is_exact(view, piece, edges, from, to)
+    (low, high) = (min(max(piece.first, from[k]), to[k]), min(max(piece.end, from[k]), to[k]))
+    fits_in_32_bits(batch, layout, k, offset + low, offset + high, lag)
+    prove wraps_to(of_piece(early, late, piece, edges, n, k), lane_of(found[n], k))
+    prove lane_of(found[n], k) == of_piece(early, late, piece, edges, n, k)
+  }
+
+  unfold has_products(found, piece, is_head, batch, first_lag)
+}
+
+// The total of the first `count` pieces, for lag n of a tile, in lane k.
+spec fn total(pieces: [Sums], count: Int, n: Int, k: Int) -> Int {
+  claim result.abs() <= max(count, 0) * (1 << 31)
+
+  if not (0 < count <= pieces.size and 0 <= n < tile_lags) { return 0 }
+  total(pieces, count - 1, n, k) + lane_of(pieces[count - 1][n], k)
+}
+
+spec fn have_totals(heads: [Sums], rests: [Sums], batch: Batch, n: Int, lag: Int) -> Bool {
+  opaque
+
+  every k in 0..lanes {
+    hop = batch.hops[k]
+    total(heads, heads.size, n, k)
+        == batch.up_to(hop.start + hop.head, lag) - batch.up_to(hop.start, lag)
+      and total(rests, rests.size, n, k)
+        == batch.up_to(hop.start + hop.size, lag) - batch.up_to(hop.start + hop.head, lag)
+  }
+}
+
+proof fn pieces_join(
+  found: [Sums],
+  pieces: [Piece],
+  count: Int,
+  is_head: Bool,
+  batch: Batch,
+  first_lag: Int,
+  n: Int,
+  k: Int,
+) {
+  require 1 <= count <= min(found.size, pieces.size),
+    max(-first_lag, 0) <= n < tile_lags,
+    0 <= k < lanes
+  require every i in 0..count { has_products(found[i], pieces[i], is_head, batch, first_lag) }
+  require every i in 1..count { pieces[i].first == pieces[i - 1].end }
+  decreases count
+  claim total(found, count, n, k)
+    == batch.within(k, is_head, pieces[count - 1].end, first_lag + n)
+      - batch.within(k, is_head, pieces[0].first, first_lag + n)
+
+  unfold has_products(found[count - 1], pieces[count - 1], is_head, batch, first_lag)
+  if count > 1 {
+    pieces_join(found, pieces, count - 1, is_head, batch, first_lag, n, k)
+  }
+}
+
+proof fn pieces_add_up(scorer: Scorer, found: [Sums], first_lag: Int, n: Int) {
+  spec (pieces, split, batch) = (scorer.pieces, scorer.head_pieces, scorer.batch)
+
+  require scorer.is_loaded(), found.size >= pieces.size, max(-first_lag, 0) <= n < tile_lags
+  require every i, piece in pieces { has_products(found[i], piece, i < split, batch, first_lag) }
+
+  claim have_totals(found[..split], found[split..pieces.size], batch, n, first_lag + n)
+
+  (heads, rests, lag) = (found[..split], found[split..pieces.size], first_lag + n)
+  unfold has_plans(pieces, split, scorer.edges, scorer.layout)
+  prove every k in 0..lanes {
+    hop = batch.hops[k]
+    total(heads, heads.size, n, k)
+      == batch.up_to(hop.start + hop.head, lag) - batch.up_to(hop.start, lag)
+  } by {
+    pieces_join(heads, pieces[..split], heads.size, true, batch, first_lag, n, k)
+  }
+
+  prove every k in 0..lanes {
+    hop = batch.hops[k]
+    total(rests, rests.size, n, k)
+      == batch.up_to(hop.start + hop.size, lag) - batch.up_to(hop.start + hop.head, lag)
+  } by {
+    pieces_join(rests, pieces[split..], rests.size, false, batch, first_lag, n, k)
+  }
+
+  unfold have_totals(heads, rests, batch, n, lag)
+}
