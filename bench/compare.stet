@@ -101,11 +101,9 @@ fn scores_agree(seed: Int, longest_window: Size) -> Bool {
 
     scorer.load(band, hops)
     var ahead = Lookahead { samples: band, end: band.size }
-    scorer.each_tile(edit ahead, (first_lag, tile) => {
-      for row in tile[max(-first_lag, 0)..] {
-        for k, score in row { found[batch + k].push(score) }
-      }
-    })
+    for row in scorer.all_scores(edit ahead) {
+      for k, score in row { found[batch + k].push(score) }
+    }
   }
 
   for n in whole_hops..2 * lanes {

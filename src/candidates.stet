@@ -5,7 +5,7 @@ import masks
 import ./band { Hertz }
 import ./cents { Cents }
 import ./rows { lanes }
-import ./scores { Row, Tile, tile_lags }
+import ./scores { Row, Tile, tile_lags, zeros }
 
 // A key holds a candidate: the complement of its cost, above its pitch in cents above 1 Hz. So a
 // larger key is likelier, or is as likely and higher. Costs are in thousandths. A dip's is about 0
@@ -34,8 +34,6 @@ type Cost = i32 where 0 <= it <= worst_cost + 1
 pub type Options = [Key; most_candidates]
 
 pub const no_options: Options = [no_key; most_candidates]
-
-const zeros: Row = [0.0; lanes]
 
 // A dip in each lane, with the scores around it and the total of those up to it.
 data Dips {

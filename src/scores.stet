@@ -32,9 +32,11 @@ const margin = tile_lags / 2
 // The `size` samples from one span's start to the next's. The first `head` of them end a window.
 pub data Hop { start: Size, head: Size, size: Size }
 
-// Every score is a whole number below 2^53, so an F64 holds it exactly.
+// Every score is a whole number below 2^52, so an F64 holds it exactly.
 pub type Row = [F64; lanes]
 pub type Tile = [Row; tile_lags]
+
+pub const zeros: Row = [0.0; lanes]
 
 // Half a row can be widened as it's loaded, where a whole one takes three more instructions.
 type Halves = [[i32; lanes / 2]; 2]
@@ -58,9 +60,9 @@ type Bounds = [i32; lanes]
 data Edge { at: Size, mask: Pairs }
 
 pub type Scorer {
-  window: Size,
-  longest_lag: Size,
-  whole_hops: Size where it <= most_hops,
+  pub readonly window: Size,
+  pub readonly longest_lag: Size,
+  pub readonly whole_hops: Size where it <= most_hops,
   // For each lag, the products of the last hops of the batch before.
   carried: List<[F64; most_hops]>,
   // Row `margin + n` has samples n and n + 1 of each hop.
@@ -94,8 +96,47 @@ pub spec data Batch {
   earlier: [Hop; lanes]? = none,
 }
 
+// The hop in lane k, or for a negative k, that many before the batch's first.
+pub spec fn Batch.hop(self, k: Int) -> Hop {
+  if 0 <= k < lanes { return @hops[k] }
+  if -lanes <= k < 0 and @earlier is some(earlier) { return earlier[lanes + k] }
+  Hop { start: 0, head: 0, size: 0 }
+}
+
+pub spec fn Batch.span_start(self, k: Int) -> Int { @hop(k).start + @hop(k).head - @window }
+
+// Whether the whole hops before lane k lead up to its head, and make up a window with it.
+pub spec fn Batch.ends_window(self, k: Int) -> Bool {
+  opaque
+
+  claim if result { 0 <= k < lanes and @span_start(k) >= 0 }
+
+  first = k - @whole_hops
+  0 <= k < lanes
+    and (first >= 0 or @earlier is not none)
+    and @hop(first).start == @span_start(k)
+    and every j in first..k {
+      @hop(j).start >= @span_start(k)
+        and @hop(j).start + @hop(j).size == @hop(j + 1).start <= @hop(k).start
+    }
+}
+
+pub spec fn Batch.span(self, k: Int) -> [i16] {
+  (start, end) = (@span_start(k), @span_start(k) + @window + @longest_lag)
+  if 0 <= start <= end <= @band.size { @band[start..end] } else { [] }
+}
+
+// Each lane that ends a window has the plain version's score for this lag.
+pub spec fn Batch.has_scores(self, row: Row, lag: Int) -> Bool {
+  every k in 0..lanes {
+    if @ends_window(k) { is_exactly(row[k], plain.score_of(@span(k), @window, lag)) }
+  }
+}
+
 pub fn Scorer.new(window: Size, longest_lag: Size, whole_hops: Size) -> Scorer {
   require window + longest_lag < 1 << 20, whole_hops <= most_hops
+  claim result.window == window and result.longest_lag == longest_lag
+  claim result.whole_hops == whole_hops
 
   Scorer {
     window,
@@ -105,26 +146,6 @@ pub fn Scorer.new(window: Size, longest_lag: Size, whole_hops: Size) -> Scorer {
     gains: List.filled(longest_lag.round_up(2 * lanes), [[0; lanes / 2]; 2]),
     batch: proof_only(Batch { window, longest_lag, whole_hops }),
   }
-}
-
-// Returns one span's score for each lag from 0 to `span.size - window`. Only tests call it.
-pub fn differences(span: [i16], window: Size) -> List<Int> {
-  require window <= span.size < 1 << 20
-  tested claim same as plain.differences
-
-  var scorer = Scorer.new(window, span.size - window, 0), found = List<Int>()
-  scorer.load(
-    span.list() + List.filled(overrun, 0),
-    [Hop { start: 0, head: window, size: window }; lanes],
-  )
-  var ahead = Lookahead { samples: [] }
-  scorer.each_tile(edit ahead, (first_lag, tile) => {
-    for row in tile[max(-first_lag, 0)..] {
-      found.push(row[0].to_int() else panic("a score is finite"))
-    }
-  })
-
-  found
 }
 
 pub spec fn have_close_heads(hops: [Hop]) -> Bool {
@@ -139,8 +160,10 @@ pub fn Scorer.load(edit self, band: [i16], hops: [Hop; lanes]) {
     hop.head <= hop.size <= @window and hop.start + @window + @longest_lag + overrun <= band.size
   }
 
-  claim @is_loaded() and @batch.band == band and @batch.hops == hops
-  claim @batch.earlier == if band == (old @batch).band { some((old @batch).hops) } else { none }
+  spec continues = (old self).is_finished() and band == (old @batch).band
+
+  claim @is_ready() and @batch.band == band and @batch.hops == hops
+  claim @batch.earlier == if continues { some((old @batch).hops) } else { none }
 
   var heads = [i32(0); lanes], sizes = [i32(0); lanes]
   for k, hop in hops { (heads[k], sizes[k]) = (i32(hop.head), i32(hop.size)) }
@@ -169,12 +192,7 @@ pub fn Scorer.load(edit self, band: [i16], hops: [Hop; lanes]) {
 
   @layout = proof_only(Layout { size, limit, heads, sizes })
   @batch = proof_only(
-    Batch {
-      ..@batch,
-      band,
-      hops,
-      earlier: if band == @batch.band { some(@batch.hops) } else { none },
-    }
+    Batch { ..@batch, band, hops, earlier: if continues { some(@batch.hops) } else { none } }
   )
   prove has_rows(@pairs, band, hops, size) by { unfold has_rows(@pairs, band, hops, size) }
 }
@@ -480,49 +498,57 @@ simd fn edge(at: Size, end: Size, from: Bounds, to: Bounds) -> Edge {
   Edge { at, mask }
 }
 
-// Passes the batch's scores to `use` a tile at a time, along with the tile's first lag. The last
-// tile ends at the longest lag, and any lags below 0 get scores of 0.
+pub inline fn Scorer.tile_count(self) -> Size { @longest_lag / tile_lags + 1 }
+
+// The last tile ends at the longest lag, so the first may begin below 0.
+pub inline fn Scorer.first_lag(self, tile: Size) -> Int {
+  @longest_lag + 1 - (@tile_count() - tile) * tile_lags
+}
+
+// Works out one tile of the batch's scores. The tiles have to be done in order, and `squares` is
+// carried from each to the next. The rows for lags below 0 are left alone.
 //
 // A lane has the scores of the window that ends in its hop. They only mean something if the
-// `whole_hops` before it, in this batch or the last, lead up to that one. `lookahead` is
-// advanced meanwhile, since the memory bus has nothing else to do.
-pub simd fn Scorer.each_tile(edit self, edit lookahead: Lookahead, use: fn(Int, Tile)) {
-  proved require @is_loaded()
-
-  var scores: Tile = [[0.0; lanes]; tile_lags], squares: Row = [0.0; lanes], ahead = lookahead
-  tiles = @carried.size / tile_lags
-  for tile in 0..tiles {
-    invariant @is_loaded()
-
-    // The windows of the tile's last lag are this far from the two ends of the span.
-    inset = (tiles - 1 - tile) * tile_lags / 2
-    @multiply_all(inset, edit ahead)
-
-    // The usual case gets a copy of its own, in which the loops and branches fold away.
-    first_lag = @longest_lag + 1 - 2 * inset - tile_lags
-    if @pieces.size == 2 and @whole_hops == 2 and first_lag > 0 {
-      @add_up(
-        tile,
-        inset,
-        Shape { head_pieces: 1, pieces: 2, whole_hops: 2, lag_zero: -1 },
-        edit squares,
-        edit scores,
-      )
-    } else {
-      shape = Shape {
-        head_pieces: @head_pieces,
-        pieces: @pieces.size,
-        whole_hops: @whole_hops,
-        lag_zero: -first_lag,
-      }
-
-      @add_up(tile, inset, shape, edit squares, edit scores)
-    }
-
-    use(first_lag, scores)
+// `whole_hops` before it, in this batch or the last, lead up to that one. `ahead` is advanced
+// meanwhile, since the memory bus has nothing else to do.
+pub inline fn Scorer.score_tile(
+  edit self,
+  tile: Size,
+  edit squares: Row,
+  edit scores: Tile,
+  edit ahead: Lookahead,
+) {
+  proved require tile < @tile_count() and @has_reached(tile, squares)
+  claim @batch == old @batch and @has_reached(tile + 1, squares)
+  claim every n, row in scores {
+    lag = @first_lag(tile) + n
+    if lag >= 0 { @batch.has_scores(row, lag) } else { identical(row, (old scores)[n]) }
   }
 
-  lookahead = ahead
+  // The windows of the tile's last lag are this far from the two ends of the span.
+  inset = (@tile_count() - 1 - tile) * tile_lags / 2
+  @multiply_all(inset, edit ahead)
+
+  // The usual case gets a copy of its own, in which the loops and branches fold away.
+  first_lag = @first_lag(tile)
+  if @pieces.size == 2 and @whole_hops == 2 and first_lag > 0 {
+    @add_up(
+      tile,
+      inset,
+      Shape { head_pieces: 1, pieces: 2, whole_hops: 2, lag_zero: -1 },
+      edit squares,
+      edit scores,
+    )
+  } else {
+    shape = Shape {
+      head_pieces: @head_pieces,
+      pieces: @pieces.size,
+      whole_hops: @whole_hops,
+      lag_zero: -first_lag,
+    }
+
+    @add_up(tile, inset, shape, edit squares, edit scores)
+  }
 }
 
 // Works out every piece's dot products for the tile whose last lag is `longest_lag - 2 * inset`.
@@ -700,36 +726,86 @@ inline fn Scorer.add_up(
   edit squares: Row,
   edit scores: Tile,
 ) {
+  spec first_lag = (old self).first_lag(tile)
+
+  proved require tile < @tile_count() and @has_reached(tile, squares)
+  proved require 2 * inset == (@tile_count() - 1 - tile) * tile_lags
+  proved require shape.head_pieces == @head_pieces and shape.pieces == @pieces.size
+  proved require shape.whole_hops == @whole_hops and max(shape.lag_zero, -1) == max(-first_lag, -1)
+  proved require every n in max(-first_lag, 0)..tile_lags {
+    have_totals(@sums[..@head_pieces], @sums[@head_pieces..@pieces.size], @batch, n, first_lag + n)
+  }
+
+  claim @has_reached(tile + 1, squares)
+  claim every n, row in scores {
+    if first_lag + n >= 0 {
+      @batch.has_scores(row, first_lag + n)
+    } else {
+      identical(row, (old scores)[n])
+    }
+  }
+
+  spec (batch, layout) = (@batch, @layout)
   (heads, rests) = (@sums[..shape.head_pieces], @sums[shape.head_pieces..shape.pieces])
   edit carried = @carried[tile * tile_lags..][..tile_lags]
   for n in max(shape.lag_zero, 0)..tile_lags {
-    dot = join_hops(heads, rests, n, shape.whole_hops, edit carried[n])
+    invariant first_lag + n == 0 or batch.has_squares(squares, first_lag + n - 1)
+    invariant every i in 0..tile_lags { batch.carries(carried[i], first_lag + i, i < n) }
+    invariant every i in 0..n {
+      if first_lag + i >= 0 {
+        batch.has_scores(scores[i], first_lag + i)
+      } else {
+        identical(scores[i], (old scores)[i])
+      }
+    }
+
+    spec (lag, before) = (first_lag + n, squares)
+    dot = join_hops(
+      heads,
+      rests,
+      n,
+      shape.whole_hops,
+      edit carried[n],
+      proof_only(batch),
+      proof_only(lag),
+    )
+    doubled = plus(dot, dot)
 
     // At lag 0 the windows are the same. Then the earlier and the later take turns to move out.
     if n == shape.lag_zero {
-      for k in 0..lanes { squares[k] = 2.0 * dot[k] }
+      squares = doubled
+      proof squares_begin(batch, dot, squares)
     } else if n % 2 == 0 {
-      gain = widened(@gains[inset + 5 - n / 2])
-      for k in 0..lanes { squares[k] -= gain[k] }
+      squares = minus(squares, widened(@gains[inset + 5 - n / 2]))
+      proof earlier_moves(batch, @gains, inset + 5 - n / 2, lag, before, squares)
     } else {
-      gain = widened(@gains[@longest_lag - inset - 6 + n / 2])
-      for k in 0..lanes { squares[k] += gain[k] }
+      squares = plus(squares, widened(@gains[@longest_lag - inset - 6 + n / 2]))
+      proof later_moves(batch, @gains, @longest_lag - inset - 6 + n / 2, lag, before, squares)
     }
 
-    edit row = scores[n]
-    for k in 0..lanes { row[k] = dot[k].mul_add(-2.0, squares[k]) }
+    scores[n] = minus(squares, doubled)
+    proof scores_are_plain(batch, layout, lag, dot, squares, scores[n])
   }
 }
 
 // Adds up the pieces' products for lag n of the tile. There's usually just one piece.
 inline fn total_of(pieces: [Sums], n: Size) -> Row {
-  var total = widened(pieces[0][n])
-  for sums in pieces[1..] {
-    more = widened(sums[n])
-    for k in 0..lanes { total[k] += more[k] }
+  proved require 1 <= pieces.size <= 1 << 20 and n < tile_lags
+  claim every k in 0..lanes { is_exactly(result[k], total(pieces, pieces.size, n, k)) }
+
+  var found = widened(pieces[0][n])
+  for at in 1..pieces.size {
+    invariant every k in 0..lanes { is_exactly(found[k], total(pieces, at, n, k)) }
+
+    spec before = found
+    more = widened(pieces[at][n])
+    found = plus(found, more)
+    prove every k in 0..lanes { is_exactly(found[k], total(pieces, at + 1, n, k)) } by {
+      sums.adds_exactly(before[k], total(pieces, at, n, k), more[k], lane_of(pieces[at][n], k))
+    }
   }
 
-  total
+  found
 }
 
 // Returns each window's dot product for lag n of the tile: that of its lane's head, and those of
@@ -740,18 +816,51 @@ inline fn join_hops(
   n: Size,
   count: Size,
   edit carried: [F64; most_hops],
+  batch: ProofOnly<Batch>,
+  lag: ProofOnly<Int>,
 ) -> Row {
+  proved require 1 <= heads.size <= 1 << 20 and 1 <= rests.size <= 1 << 20 and n < tile_lags
+  proved require batch.is_small() and count == batch.whole_hops and 0 <= lag <= batch.longest_lag
+  proved require have_totals(heads, rests, batch, n, lag) and batch.carries(carried, lag, false)
+  claim batch.carries(carried, lag, true) and batch.has_dots(result, count, lag)
+
   var dot = total_of(heads, n), wholes = [0.0; most_hops + lanes]
   rest = total_of(rests, n)
+  whole = plus(dot, rest)
+  proof hops_are_whole(batch, heads, rests, n, lag, dot, rest, whole)
   for k in 0..most_hops { wholes[k] = carried[k] }
-  for k in 0..lanes { wholes[most_hops + k] = dot[k] + rest[k] }
+  for k in 0..lanes { wholes[most_hops + k] = whole[k] }
+  prove batch.has_wholes(wholes, lag) by { unfold batch.carries(carried, lag, false) }
   for k in 0..most_hops { carried[k] = wholes[lanes + k] }
-  for back in 1..=most_hops {
-    if back > count { break }
-    for k in 0..lanes { dot[k] += wholes[most_hops - back + k] }
+  prove batch.carries(carried, lag, true) by { unfold batch.carries(carried, lag, true) }
+  for back in 0..most_hops {
+    invariant back <= count and batch.has_dots(dot, back, lag)
+
+    if back == count { break }
+    spec before = dot
+    var earlier = [0.0; lanes]
+    for k in 0..lanes { earlier[k] = wholes[most_hops - 1 - back + k] }
+    dot = plus(dot, earlier)
+    proof one_hop_back(batch, wholes, back, lag, before, dot)
   }
 
   dot
+}
+
+inline fn plus(a: Row, b: Row) -> Row {
+  claim every k in 0..lanes { identical(result[k], a[k] + b[k]) }
+
+  var row = [0.0; lanes]
+  for k in 0..lanes { row[k] = a[k] + b[k] }
+  row
+}
+
+inline fn minus(a: Row, b: Row) -> Row {
+  claim every k in 0..lanes { identical(result[k], a[k] - b[k]) }
+
+  var row = [0.0; lanes]
+  for k in 0..lanes { row[k] = a[k] - b[k] }
+  row
 }
 
 inline fn store_halves(edit out: Halves, row: [i32; lanes]) {
@@ -761,10 +870,55 @@ inline fn store_halves(edit out: Halves, row: [i32; lanes]) {
 }
 
 inline fn widened(halves: Halves) -> Row {
+  claim every k in 0..lanes { identical(result[k], F64(lane_of(halves, k))) }
+  claim every k in 0..lanes { is_exactly(result[k], lane_of(halves, k)) }
+
   var wide = [0.0; lanes]
   for half in 0..2 {
     for k in 0..8 { wide[8 * half + k] = F64(halves[half][k]) }
   }
 
   wide
+}
+
+// Returns a row of scores for each lag, from 0 up. Only tests call it.
+pub simd fn Scorer.all_scores(edit self, edit ahead: Lookahead) -> List<Row> {
+  proved require @is_ready()
+  claim result.size == @longest_lag + 1
+  claim every lag, row in result { (old @batch).has_scores(row, lag) }
+
+  var found = List<Row>(), squares = zeros, scores = [zeros; tile_lags]
+  for tile in 0..@tile_count() {
+    invariant @batch == old @batch and @has_reached(tile, squares)
+    invariant found.size == max(@first_lag(tile), 0)
+    invariant every lag, row in found { @batch.has_scores(row, lag) }
+
+    @score_tile(tile, edit squares, edit scores, edit ahead)
+    found.extend(scores[max(-@first_lag(tile), 0)..])
+  }
+
+  found
+}
+
+// Returns one span's score for each lag from 0 to `span.size - window`. Only tests call it.
+pub fn differences(span: [i16], window: Size) -> List<Int> {
+  require window <= span.size < 1 << 20
+  claim result == plain.differences(span, window)
+
+  var scorer = Scorer.new(window, span.size - window, 0), ahead = Lookahead { samples: [] }
+  scorer.load(
+    span.list() + List.filled(overrun, 0),
+    [Hop { start: 0, head: window, size: window }; lanes],
+  )
+
+  prove scorer.batch.ends_window(0) and scorer.batch.span(0) == span by {
+    unfold scorer.batch.ends_window(0)
+  }
+
+  found = scorer.all_scores(edit ahead)
+  prove every lag, row in found { row[0].to_int() == plain.score_of(span, window, lag) } by {
+    sums.converts_back(row[0], plain.score_of(span, window, lag))
+  }
+
+  found.map(row => row[0].to_int() else panic("a score is finite"))
 }

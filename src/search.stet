@@ -6,7 +6,7 @@ import ./candidates { Finder, Options }
 import ./frames { SampleRate }
 import ./lookahead { Lookahead }
 import ./rows { lanes }
-import ./scores { Hop, Scorer }
+import ./scores { Hop, Scorer, zeros }
 import ./settings { Settings }
 import ./silence { is_in_silence }
 
@@ -218,9 +218,8 @@ fn Search.find_in_batch(
   }
 
   group.scorer.load(group.kept, hops)
-  edit finder = group.finder
-  group.scorer.each_tile(edit ahead, (first_lag, tile) => finder.scan(first_lag, tile, wanted))
-  found = finder.finish()
+  scan_batch(edit group.scorer, edit group.finder, wanted, edit ahead)
+  found = group.finder.finish()
   for k, member in members {
     invariant every n, options in out {
       options == (old out)[n]
@@ -232,4 +231,24 @@ fn Search.find_in_batch(
     for rank in 0..candidates.most_candidates { options[rank] = found[rank][k] }
     out[member.number - @whole_hops - first] = options
   }
+}
+
+// Gives the finder every score of the batch that the scorer has loaded.
+simd fn scan_batch(
+  edit scorer: Scorer,
+  edit finder: Finder,
+  wanted: u16,
+  edit lookahead: Lookahead,
+) {
+  proved require scorer.is_ready()
+
+  var squares = zeros, tile = [zeros; scores.tile_lags], ahead = lookahead
+  for number in 0..scorer.tile_count() {
+    invariant scorer.has_reached(number, squares)
+
+    scorer.score_tile(number, edit squares, edit tile, edit ahead)
+    finder.scan(scorer.first_lag(number), tile, wanted)
+  }
+
+  lookahead = ahead
 }

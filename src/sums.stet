@@ -99,7 +99,10 @@ pub spec fn is_exactly(held: F64, number: Int) -> Bool {
   -(1 << 52) <= number <= 1 << 52 and identical(held, F64(number))
 }
 
-pub proof fn converts_exactly(a: i32) { claim is_exactly(F64(a), a) }
+pub proof fn converts_exactly(a: Int) {
+  require a.abs() <= 1 << 52
+  claim is_exactly(F64(a), a)
+}
 
 pub proof fn adds_exactly(x: F64, a: Int, y: F64, b: Int) {
   require is_exactly(x, a), is_exactly(y, b), (a + b).abs() <= 1 << 52
@@ -113,4 +116,9 @@ pub proof fn subtracts_exactly(x: F64, a: Int, y: F64, b: Int) {
   claim is_exactly(x - y, a - b)
 
   prove identical(F64(a) - F64(b), F64(a - b))
+}
+
+pub proof fn converts_back(x: F64, a: Int) {
+  require is_exactly(x, a)
+  claim x.to_int() == a
 }

@@ -2,6 +2,8 @@
 part of scores
 
 spec fn lane_of(halves: Halves, k: Int) -> Int {
+  claim -(1 << 31) <= result < 1 << 31
+
   if 0 <= k < lanes { Int(halves[k / 8][k % 8]) } else { 0 }
 }
 
@@ -422,7 +424,7 @@ spec fn has_gains(gains: [Halves], batch: Batch) -> Bool {
   }
 }
 
-pub spec fn Scorer.is_loaded(self) -> Bool {
+spec fn Scorer.is_loaded(self) -> Bool {
   @layout.suits(@batch)
     and has_rows(@pairs, @batch.band, @batch.hops, @layout.size)
     and has_gains(@gains, @batch)
@@ -739,4 +741,301 @@ proof fn pieces_add_up(scorer: Scorer, found: [Sums], first_lag: Int, n: Int) {
   }
 
   unfold have_totals(heads, rests, batch, n, lag)
+}
+
+spec fn Batch.is_small(self) -> Bool {
+  @window >= 0
+    and @longest_lag >= 0
+    and @window + @longest_lag < 1 << 20
+    and 0 <= @whole_hops <= most_hops
+    and every k in 0..lanes { @hops[k].head <= @hops[k].size <= @window }
+}
+
+spec fn whole_of(band: [i16], hop: Hop, longest_lag: Int, lag: Int) -> Int {
+  start = hop.start + (longest_lag - lag) / 2
+  between(band, start, start + hop.size, lag)
+}
+
+spec fn has_last_hops(
+  row: [F64; most_hops],
+  band: [i16],
+  hops: [Hop; lanes],
+  longest_lag: Int,
+  lag: Int,
+) -> Bool {
+  every k in 0..most_hops {
+    is_exactly(row[k], whole_of(band, hops[lanes - most_hops + k], longest_lag, lag))
+  }
+}
+
+// What's carried for a lag is from the batch before, until that lag is done.
+spec fn Batch.carries(self, row: [F64; most_hops], lag: Int, is_done: Bool) -> Bool {
+  claim if lag < 0 { result }
+
+  if lag < 0 { return true }
+  if is_done { return has_last_hops(row, @band, @hops, @longest_lag, lag) }
+  earlier = @earlier else return true
+  has_last_hops(row, @band, earlier, @longest_lag, lag)
+}
+
+spec fn Scorer.has_done(self, tiles: Int) -> Bool {
+  every at, row in @carried {
+    @batch.carries(row, @longest_lag + 1 - @carried.size + at, at < tiles * tile_lags)
+  }
+}
+
+pub spec fn Scorer.is_ready(self) -> Bool { @is_loaded() and @has_done(0) }
+pub spec fn Scorer.is_finished(self) -> Bool { @has_done(@tile_count()) }
+
+pub spec fn Scorer.has_reached(self, tile: Size, squares: Row) -> Bool {
+  @is_loaded()
+    and @has_done(tile)
+    and (tile == 0
+      or @batch.has_squares(squares, @longest_lag - (@tile_count() - tile) * tile_lags))
+}
+
+spec fn Batch.has_wholes(self, wholes: [F64; most_hops + lanes], lag: Int) -> Bool {
+  every k in -most_hops..lanes {
+    if k >= 0 or @earlier is not none {
+      is_exactly(wholes[most_hops + k], whole_of(@band, @hop(k), @longest_lag, lag))
+    }
+  }
+}
+
+// The dot product of lane k's head, and of this many whole hops before it.
+spec fn Batch.dot_of(self, k: Int, back: Int, lag: Int) -> Int {
+  @up_to(@hop(k).start + @hop(k).head, lag) - @up_to(@hop(k - back).start, lag)
+}
+
+spec fn Batch.has_dots(self, row: Row, back: Int, lag: Int) -> Bool {
+  every k in 0..lanes {
+    if @ends_window(k) { is_exactly(row[k], @dot_of(k, back, lag)) }
+  }
+}
+
+proof fn hops_are_whole(
+  batch: Batch,
+  heads: [Sums],
+  rests: [Sums],
+  n: Int,
+  lag: Int,
+  head: Row,
+  rest: Row,
+  whole: Row,
+) {
+  require batch.is_small(), 0 <= lag <= batch.longest_lag, have_totals(heads, rests, batch, n, lag)
+  require every k in 0..lanes {
+    is_exactly(head[k], total(heads, heads.size, n, k))
+      and is_exactly(rest[k], total(rests, rests.size, n, k))
+      and identical(whole[k], head[k] + rest[k])
+  }
+
+  claim batch.has_dots(head, 0, lag)
+  claim every k in 0..lanes {
+    is_exactly(whole[k], whole_of(batch.band, batch.hops[k], batch.longest_lag, lag))
+  }
+
+  unfold have_totals(heads, rests, batch, n, lag)
+  prove every k in 0..lanes {
+    is_exactly(whole[k], whole_of(batch.band, batch.hops[k], batch.longest_lag, lag))
+  } by {
+    start = batch.hops[k].start + (batch.longest_lag - lag) / 2
+    sums.is_bounded(batch.band, start, start + batch.hops[k].size, lag)
+    sums.adds_exactly(
+      head[k],
+      total(heads, heads.size, n, k),
+      rest[k],
+      total(rests, rests.size, n, k),
+    )
+  }
+}
+
+proof fn one_hop_back(
+  batch: Batch,
+  wholes: [F64; most_hops + lanes],
+  back: Int,
+  lag: Int,
+  before: Row,
+  after: Row,
+) {
+  require batch.is_small(), 0 <= lag <= batch.longest_lag, 0 <= back < batch.whole_hops
+  require batch.has_wholes(wholes, lag), batch.has_dots(before, back, lag)
+  require every k in 0..lanes {
+    identical(after[k], before[k] + wholes[most_hops - 1 - back + k])
+  }
+
+  claim batch.has_dots(after, back + 1, lag)
+
+  prove every k in 0..lanes {
+    if batch.ends_window(k) { is_exactly(after[k], batch.dot_of(k, back + 1, lag)) }
+  } by {
+    unfold batch.ends_window(k)
+    (hop, offset) = (batch.hop(k - back - 1), (batch.longest_lag - lag) / 2)
+    prove hop.start >= batch.span_start(k)
+      and hop.start + hop.size == batch.hop(k - back).start <= batch.hop(k).start
+    sums.is_bounded(
+      batch.band,
+      hop.start + offset,
+      batch.hop(k).start + batch.hop(k).head + offset,
+      lag,
+    )
+    whole = whole_of(batch.band, hop, batch.longest_lag, lag)
+    prove is_exactly(wholes[most_hops + (k - back - 1)], whole)
+    sums.adds_exactly(
+      before[k],
+      batch.dot_of(k, back, lag),
+      wholes[most_hops - 1 - back + k],
+      whole,
+    )
+  }
+}
+
+// The energy of lane k's window when it's `offset` samples into its span.
+spec fn Batch.energy_at(self, k: Int, offset: Int) -> Int {
+  between(@band, @span_start(k) + offset, @span_start(k) + offset + @window, 0)
+}
+
+spec fn Batch.squares_of(self, k: Int, lag: Int) -> Int {
+  @energy_at(k, (@longest_lag - lag) / 2) + @energy_at(k, (@longest_lag - lag) / 2 + lag)
+}
+
+spec fn Batch.has_squares(self, row: Row, lag: Int) -> Bool {
+  opaque
+
+  every k in 0..lanes {
+    if @ends_window(k) { is_exactly(row[k], @squares_of(k, lag)) }
+  }
+}
+
+proof fn window_is_bounded(batch: Batch, k: Int, lag: Int) {
+  require batch.is_small(), batch.ends_window(k), 0 <= lag <= batch.longest_lag
+
+  spec start = batch.span_start(k) + (batch.longest_lag - lag) / 2
+
+  claim batch.dot_of(k, batch.whole_hops, lag)
+    == between(batch.band, start, start + batch.window, lag)
+  claim batch.dot_of(k, batch.whole_hops, lag).abs() <= 1 << 50
+  claim 0 <= batch.squares_of(k, lag) <= 1 << 51
+
+  unfold batch.ends_window(k)
+  sums.is_bounded(batch.band, start, start + batch.window, lag)
+  sums.is_bounded(batch.band, start, start + batch.window, 0)
+  sums.is_bounded(batch.band, start + lag, start + lag + batch.window, 0)
+}
+
+proof fn window_moves(batch: Batch, gains: [Halves], k: Int, offset: Int) {
+  require batch.is_small(),
+    batch.ends_window(k),
+    has_gains(gains, batch),
+    0 <= offset < batch.longest_lag
+  require batch.longest_lag <= gains.size
+  claim batch.energy_at(k, offset + 1) == batch.energy_at(k, offset) + lane_of(gains[offset], k)
+
+  unfold has_gains(gains, batch)
+  prove is_gain(gains[offset], batch.band, batch.hops, batch.window, offset)
+  sums.step(batch.band, batch.span_start(k) + offset, 0)
+  sums.step(batch.band, batch.span_start(k) + offset + batch.window, 0)
+}
+
+proof fn squares_begin(batch: Batch, dot: Row, squares: Row) {
+  require batch.is_small(), batch.has_dots(dot, batch.whole_hops, 0)
+  require every k in 0..lanes { identical(squares[k], dot[k] + dot[k]) }
+  claim batch.has_squares(squares, 0)
+
+  prove every k in 0..lanes {
+    if batch.ends_window(k) { is_exactly(squares[k], batch.squares_of(k, 0)) }
+  } by {
+    window_is_bounded(batch, k, 0)
+    exact = batch.dot_of(k, batch.whole_hops, 0)
+    sums.adds_exactly(dot[k], exact, dot[k], exact)
+  }
+
+  unfold batch.has_squares(squares, 0)
+}
+
+proof fn earlier_moves(
+  batch: Batch,
+  gains: [Halves],
+  offset: Int,
+  lag: Int,
+  before: Row,
+  after: Row,
+) {
+  require batch.is_small(), has_gains(gains, batch), 1 <= lag <= batch.longest_lag <= gains.size
+  require batch.longest_lag - lag == 2 * offset + 1, batch.has_squares(before, lag - 1)
+  require every k in 0..lanes {
+    identical(after[k], before[k] - F64(lane_of(gains[offset], k)))
+  }
+
+  claim batch.has_squares(after, lag)
+
+  unfold batch.has_squares(before, lag - 1)
+  prove every k in 0..lanes {
+    if batch.ends_window(k) { is_exactly(after[k], batch.squares_of(k, lag)) }
+  } by {
+    window_is_bounded(batch, k, lag)
+    window_moves(batch, gains, k, offset)
+    gain = lane_of(gains[offset], k)
+    sums.converts_exactly(gain)
+    sums.subtracts_exactly(before[k], batch.squares_of(k, lag - 1), F64(gain), gain)
+  }
+
+  unfold batch.has_squares(after, lag)
+}
+
+proof fn later_moves(
+  batch: Batch,
+  gains: [Halves],
+  offset: Int,
+  lag: Int,
+  before: Row,
+  after: Row,
+) {
+  require batch.is_small(), has_gains(gains, batch), 1 <= lag <= batch.longest_lag <= gains.size
+  require batch.longest_lag + lag == 2 * offset + 2, batch.has_squares(before, lag - 1)
+  require every k in 0..lanes {
+    identical(after[k], before[k] + F64(lane_of(gains[offset], k)))
+  }
+
+  claim batch.has_squares(after, lag)
+
+  unfold batch.has_squares(before, lag - 1)
+  prove every k in 0..lanes {
+    if batch.ends_window(k) { is_exactly(after[k], batch.squares_of(k, lag)) }
+  } by {
+    window_is_bounded(batch, k, lag)
+    window_moves(batch, gains, k, offset)
+    gain = lane_of(gains[offset], k)
+    sums.converts_exactly(gain)
+    sums.adds_exactly(before[k], batch.squares_of(k, lag - 1), F64(gain), gain)
+  }
+
+  unfold batch.has_squares(after, lag)
+}
+
+proof fn scores_are_plain(
+  batch: Batch,
+  layout: Layout,
+  lag: Int,
+  dot: Row,
+  squares: Row,
+  scores: Row,
+) {
+  require batch.is_small(), layout.suits(batch), 0 <= lag <= batch.longest_lag
+  require batch.has_dots(dot, batch.whole_hops, lag), batch.has_squares(squares, lag)
+  require every k in 0..lanes { identical(scores[k], squares[k] - (dot[k] + dot[k])) }
+  claim batch.has_scores(scores, lag)
+
+  unfold batch.has_squares(squares, lag)
+  prove every k in 0..lanes {
+    if batch.ends_window(k) {
+      is_exactly(scores[k], plain.score_of(batch.span(k), batch.window, lag))
+    }
+  } by {
+    window_is_bounded(batch, k, lag)
+    (exact, offset) = (batch.dot_of(k, batch.whole_hops, lag), (batch.longest_lag - lag) / 2)
+    sums.adds_exactly(dot[k], exact, dot[k], exact)
+    sums.subtracts_exactly(squares[k], batch.squares_of(k, lag), dot[k] + dot[k], 2 * exact)
+    sums.expands(batch.band, batch.span_start(k), batch.span(k), offset, offset + batch.window, lag)
+  }
 }
