@@ -78,6 +78,15 @@ pub inline fn products(a: Pairs, b: Pairs) -> [i32; lanes] {
   sums
 }
 
+// Adds two rows modulo 2^32.
+pub inline fn added(a: [i32; lanes], b: [i32; lanes]) -> [i32; lanes] {
+  claim every k in 0..lanes { wraps_to(a[k] + b[k], result[k]) }
+
+  var row = [i32(0); lanes]
+  for k in 0..lanes { row[k] = a[k] +% b[k] }
+  row
+}
+
 pub inline fn least(row: [i32; lanes]) -> Int {
   claim every k in 0..lanes { result <= row[k] }
   claim any k in 0..lanes { result == row[k] }
@@ -98,6 +107,11 @@ pub inline fn most(row: [i32; lanes]) -> Int {
 
 // Treats `earlier` and `row` as one stream, and returns `row` delayed by this many lanes.
 pub inline fn delayed(earlier: [i32; lanes], row: [i32; lanes], by: Size) -> [i32; lanes] {
+  proved require by <= lanes
+  claim every k in 0..lanes {
+    result[k] == if k >= by { row[k - by] } else { earlier[lanes + k - by] }
+  }
+
   var moved = [i32(0); lanes]
   for k in 0..lanes {
     moved[k] = if k >= by { row[(k - by) & 15] } else { earlier[(k - by) & 15] }
