@@ -99,6 +99,7 @@ fn scores_agree(seed: Int, longest_window: Size) -> Bool {
       }
     }
 
+    if not scorer.can_load(band, hops) { panic("these hops don't suit the scorer") }
     scorer.load(band, hops)
     var ahead = Lookahead { samples: band, end: band.size }
     for row in scorer.all_scores(edit ahead) {

@@ -52,6 +52,8 @@ spec fn Band.smoothed(self, recording: [i16]) -> [i16] {
 pub spec fn Band.sample(self, recording: [i16], n: Int) -> Int {
   opaque
 
+  claim -32_768 <= result <= 32_767
+
   without_rumble(@smoothed(recording), n, @rumble_reach)
 }
 

@@ -1,9 +1,12 @@
 // Finds the pitches that a frame might have. Each is a dip in the difference scores, measured
 // against the average score of the shorter lags, as in YIN (de Cheveigné and Kawahara, 2002).
 // Sixteen frames are done side by side, one in each lane.
+part proofs/candidates
+
 import masks
 import ./band { Hertz }
 import ./cents { Cents }
+import ./dips { Dip }
 import ./rows { lanes }
 import ./scores { Row, Tile, tile_lags, zeros }
 
@@ -44,20 +47,36 @@ data Dips {
   total: Row = zeros,
 }
 
-pub type Finder {
-  band_rate: F64,
-  lowest: Cents,
-  highest: Cents,
-  // The last tile's scores, after the two before them, and the total of the scores up to each.
-  recent: [Row; 2 + tile_lags] = [zeros; 2 + tile_lags],
-  totals: [Row; 1 + tile_lags] = [zeros; 1 + tile_lags],
-  // Item n has each lane's nth dip, counting from the highest pitch down.
-  dips: List<Dips> = [],
-  counts: [u32; lanes] = [0; lanes],
+// The band's sample rate, and the pitches to search.
+pub data Range { band_rate: F64, lowest: Cents, highest: Cents }
+
+pub fn Range.new(band_rate: F64, floor: Hertz, ceiling: Hertz) -> Range {
+  Range { band_rate, lowest: cents.from_hz(F64(floor)), highest: cents.from_hz(F64(ceiling)) }
 }
 
-pub fn Finder.new(band_rate: F64, floor: Hertz, ceiling: Hertz) -> Finder {
-  Finder { band_rate, lowest: cents.from_hz(F64(floor)), highest: cents.from_hz(F64(ceiling)) }
+pub type Keys = [Key; lanes]
+type Recent = [Row; 2 + tile_lags]
+type Totals = [Row; 1 + tile_lags]
+type Found = [u64; tile_lags / 4]
+
+pub type Finder {
+  pub readonly range: Range,
+  // The last tile's scores, after the two before them, and the total of the scores up to each.
+  recent: Recent = [zeros; 2 + tile_lags],
+  totals: Totals = [zeros; 1 + tile_lags],
+  // Item n has each lane's nth dip, counting from the highest pitch down.
+  noted: List<Dips> = [],
+  counts: [u32; lanes] = [0; lanes],
+  lags: ProofOnly<Lists> = proof_only(empty_lists()),
+}
+
+// A list for each lane. As a batch's scores, it's empty in a lane that isn't wanted.
+pub type Lists = List<List<Int>>
+
+pub fn Finder.new(range: Range) -> Finder {
+  claim result.is_fresh() and identical(result.range, range)
+
+  Finder { range }
 }
 
 // A dip is only worth noting if its bottom, times its lag, times this, may be below the total. The
@@ -66,113 +85,368 @@ const screen = 1000.0 / F64(worst_cost + 2)
 
 // Notes the dips in the next tile of scores, in the lanes that have a bit in `wanted`. A dip needs
 // a score on each side of it, so this keeps one lag behind.
-pub inline fn Finder.scan(edit self, first_lag: Int, tile: Tile, wanted: u16) {
-  var here = copy @recent[tile_lags + 1], total = copy @totals[tile_lags], rise = [0.0; lanes]
-  for k in 0..lanes { rise[k] = here[k] - @recent[tile_lags][k] }
-  for k in 0..lanes {
-    (@recent[0][k], @recent[1][k]) = (@recent[tile_lags][k], here[k])
-  }
+pub inline fn Finder.scan(
+  edit self,
+  first_lag: Int,
+  tile: Tile,
+  wanted: u16,
+  all: ProofOnly<Lists>,
+) {
+  proved require is_tile_of(all, wanted, first_lag, tile) and @has_scanned(all, first_lag)
+  claim identical(@range, old @range) and @has_scanned(all, first_lag + tile_lags)
 
-  var scale = [F64(first_lag - 1) * screen; lanes], found = [u64(0); tile_lags / 4]
-  var falling = masks.bitmask_x16(k => rise[k] < 0.0)
-  for n in 0..tile_lags {
-    var least = [0.0; lanes]
-    for k in 0..lanes {
-      next_rise = tile[n][k] - here[k]
-      total[k] += here[k]
-
-      // A parabola's bottom is at most an eighth of its bend below its lowest score.
-      least[k] = (rise[k] - next_rise).mul_add(0.125, here[k]) * scale[k]
-      (here[k], rise[k], scale[k]) = (tile[n][k], next_rise, scale[k] + screen)
-    }
-
-    was_falling = falling
-    falling = masks.bitmask_x16(k => rise[k] < 0.0)
-    deep = masks.bitmask_x16(k => least[k] < total[k])
-    found[n / 4] |= u64(was_falling & ~falling & deep & wanted) << (lanes * (n % 4))
-    for k in 0..lanes { @recent[n + 2][k] = here[k] }
-    for k in 0..lanes { @totals[n + 1][k] = total[k] }
-  }
-
+  found = screened(first_lag, tile, wanted, edit @recent, edit @totals, all)
   for group, all_bits in found {
+    invariant have_noted(@noted, @counts, @lags, all, first_lag - 1, 64 * group)
+
     var bits = all_bits
+    spec var done = 0
     while bits != 0 {
+      invariant 0 <= done <= 64
+        and every at in 0..64 { has_bit(bits, at) == (has_bit(all_bits, at) and at >= done) }
+      invariant have_noted(@noted, @counts, @lags, all, first_lag - 1, 64 * group + done)
+      decreases bits
+
       bit = masks.first_set_bit(bits)
       bits = masks.clear_first_set_bit(bits)
-      @note(first_lag - 1, 4 * group + bit / lanes, bit % lanes)
+      proof skips_clear_bits(@noted, @counts, @lags, all, first_lag - 1, found, group, done, bit)
+      @note(first_lag - 1, 4 * group + bit / lanes, bit % lanes, all)
+      spec done = bit + 1
     }
+
+    proof zero_has_no_bits()
+    proof skips_clear_bits(@noted, @counts, @lags, all, first_lag - 1, found, group, done, 64)
   }
+
+  proof next_tile(@noted, @counts, @lags, all, first_lag - 1)
+}
+
+// Moves `recent` and `totals` on by a tile. Returns a bit for each lag and lane, in that order,
+// that says whether it has a dip which may be deep enough.
+inline fn screened(
+  first_lag: Int,
+  tile: Tile,
+  wanted: u16,
+  edit recent: Recent,
+  edit totals: Totals,
+  all: ProofOnly<Lists>,
+) -> Found {
+  proved require is_tile_of(all, wanted, first_lag, tile)
+    and lead_up_to(recent, totals, all, first_lag)
+  claim cover(recent, totals, all, first_lag, tile_lags)
+  claim every at in 0..lanes * tile_lags { is_right(result, all, first_lag - 1, at) }
+
+  var here = copy recent[tile_lags + 1], total = copy totals[tile_lags]
+  var rise = scores.minus(here, recent[tile_lags])
+  store(edit recent[0], recent[tile_lags])
+  store(edit recent[1], here)
+
+  var scale = F64(first_lag - 1) * screen, found = [u64(0); tile_lags / 4]
+  var falling = below(rise, zeros)
+  proof scale_starts(first_lag - 1)
+  proof zero_has_no_bits()
+  for n in 0..tile_lags {
+    invariant cover(recent, totals, all, first_lag, n)
+    invariant are_at(here, rise, total, all, first_lag - 1 + n)
+    invariant every k in 0..lanes { has_bit(falling, k) == (rise[k] < 0.0) }
+    invariant is_scale(scale, first_lag - 1 + n, n)
+    invariant every at in 0..lanes * n { is_right(found, all, first_lag - 1, at) }
+    invariant every at in lanes * n..lanes * tile_lags { not is_set(found, at) }
+
+    next_rise = scores.minus(tile[n], here)
+    next_total = scores.plus(total, here)
+    least = least_bottoms(here, rise, next_rise, scale)
+    was_falling = falling
+    falling = below(next_rise, zeros)
+    marks = marks_of(was_falling, falling, below(least, next_total), wanted)
+    prove every k in 0..lanes {
+      if all[k].size > 0 {
+        identical(next_total[k], dips.total_to(all[k], first_lag - 1 + n))
+          and is_marked_well(has_bit(marks, k), all[k], first_lag - 1 + n)
+      }
+    } by {
+      lane_is_screened(
+        all[k],
+        first_lag - 1 + n,
+        here[k],
+        rise[k],
+        total[k],
+        next_rise[k],
+        least[k],
+        scale,
+        n,
+      )
+    }
+
+    proof scale_grows(scale, first_lag - 1 + n, n)
+
+    spec before = found
+    found[n / 4] |= u64(marks) << (lanes * (n % 4))
+    proof adds_marks(before, found, marks, n)
+    (here, rise, total, scale) = (tile[n], next_rise, next_total, scale + screen)
+    store(edit recent[n + 2], here)
+    store(edit totals[n + 1], total)
+  }
+
+  found
+}
+
+// A parabola's bottom is at most an eighth of its bend below its lowest score.
+inline fn least_bottoms(here: Row, rise: Row, next_rise: Row, scale: F64) -> Row {
+  claim every k in 0..lanes {
+    identical(result[k], (rise[k] - next_rise[k]).mul_add(0.125, here[k]) * scale)
+  }
+
+  var least = [0.0; lanes]
+  for k in 0..lanes {
+    least[k] = (rise[k] - next_rise[k]).mul_add(0.125, here[k]) * scale
+  }
+
+  least
+}
+
+inline fn store(edit out: Row, row: Row) {
+  claim identical(out, row)
+
+  for k in 0..lanes { out[k] = row[k] }
+}
+
+inline fn below(a: Row, b: Row) -> u16 {
+  claim every k in 0..lanes { has_bit(result, k) == (a[k] < b[k]) }
+
+  masks.bitmask_x16(k => a[k] < b[k])
+}
+
+inline fn marks_of(was_falling: u16, falling: u16, deep: u16, wanted: u16) -> u16 {
+  claim every k in 0..lanes {
+    has_bit(result, k)
+      == (has_bit(was_falling, k)
+        and not has_bit(falling, k)
+        and has_bit(deep, k)
+        and has_bit(wanted, k))
+  }
+
+  was_falling & ~falling & deep & wanted
 }
 
 // Notes lane k's dip at item n of the scan that began at `first_lag`.
-inline fn Finder.note(edit self, first_lag: Int, n: Size, k: Size) {
-  if @counts[k] == @dips.size { @dips.grow_by(4, Dips {}) }
-  edit dips = @dips[@counts[k]]
+inline fn Finder.note(edit self, first_lag: Int, n: Size, k: Size, all: ProofOnly<Lists>) {
+  proved require n < tile_lags and k < lanes == all.size and dips.is_dip(all[k], first_lag + n)
+  proved require cover(@recent, @totals, all, first_lag + 1, tile_lags)
+  proved require have_noted(@noted, @counts, @lags, all, first_lag, lanes * n + k)
+  claim have_noted(@noted, @counts, @lags, all, first_lag, lanes * n + k + 1)
+
+  proof unfold have_noted(@noted, @counts, @lags, all, first_lag, lanes * n + k)
+  if @counts[k] == @noted.size { @noted.grow_by(4, Dips {}) }
+  @noted[@counts[k]].set(k, Dip {
+    lag: F64(first_lag + n),
+    before: @recent[n][k],
+    here: @recent[n + 1][k],
+    after: @recent[n + 2][k],
+    total: @totals[n + 1][k],
+  })
+
   @counts[k] += 1
-  dips.lag[k] = F64(first_lag + n)
-  dips.before[k] = @recent[n][k]
-  dips.here[k] = @recent[n + 1][k]
-  dips.after[k] = @recent[n + 2][k]
-  dips.total[k] = @totals[n + 1][k]
+  @lags = proof_only(@lags.with_item_at(k, @lags[k] + [first_lag + n]))
+  proof one_more_dip(old @noted, old @counts, old @lags, @noted, all, first_lag, n, k)
+}
+
+inline fn Dips.set(edit self, k: Size, dip: Dip) {
+  proved require k < lanes
+  claim every j in 0..lanes {
+    identical(@get(j), if j == k { dip } else { (old self).get(j) })
+  }
+
+  (@lag[k], @before[k], @here[k], @after[k], @total[k]) =
+    (dip.lag, dip.before, dip.here, dip.after, dip.total)
 }
 
 // Returns a row of each lane's likeliest candidate, then one of its next, and so on. It's then
 // ready for the next batch.
-pub simd fn Finder.finish(edit self) -> [[Key; lanes]; most_candidates] {
+pub simd fn Finder.finish(
+  edit self,
+  all: ProofOnly<Lists>,
+  size: ProofOnly<Int>,
+) -> [Keys; most_candidates] {
+  proved require @has_scanned(all, size) and every lane in all { lane.size <= size }
+  claim identical(@range, old @range) and @is_fresh()
+  claim every k in 0..lanes { column(result, k) == dips.options_of(all[k], @range) }
+
   var most: u32 = 0
   for k in 0..lanes { most = max(most, @counts[k]) }
+  proof unfold have_noted(@noted, @counts, @lags, all, size - 1, 0)
 
   var best = [[no_key; lanes]; most_candidates], likeliest = [no_key; lanes]
   var deepest = [i32(worst_cost + echo_margin); lanes]
-  for number, dips in @dips[..most] {
-    var costs = [i32(0); lanes], pitches = [i32(0); lanes], keys = [no_key; lanes]
-    for k in 0..lanes {
-      (before, here, after) = (dips.before[k], dips.here[k], dips.after[k])
-
-      // A period is seldom a whole number of samples, so take the bottom of a parabola through the
-      // three scores. That's within half a sample of the lag, and may come out a little below 0.
-      shift = (before - after) / (2.0 * (before - 2.0 * here + after))
-      bottom = here - (before - after) * shift / 4.0
-      cost = 1000.0 * bottom * dips.lag[k] / dips.total[k]
-      costs[k] = i32(cost.to_int_clamped(0, worst_cost + 1))
-      pitches[k] = i32(cents.nearest(@band_rate / (dips.lag[k] + shift)))
+  for number, row in @noted[..most] {
+    invariant every k in 0..lanes {
+      choice_in(best, likeliest, deepest, k)
+        == dips.choice_before(all[k], past(@lags[k], number), @range)
     }
 
-    for k in 0..lanes {
-      is_dip = (u32(number) < @counts[k]) & (costs[k] <= worst_cost)
-      key = if is_dip {
-        key_of(u16(pitches[k]), u16(charged(costs[k], deepest[k])))
-      } else {
-        no_key
-      }
-
-      deepest[k] = if is_dip { min(deepest[k], costs[k]) } else { deepest[k] }
-      likeliest[k] = max(likeliest[k], key)
-      is_in_range = (i32(@lowest) <= pitches[k]) & (pitches[k] <= i32(@highest))
-      keys[k] = if is_in_range { key } else { no_key }
-    }
-
-    for rank in 0..most_candidates {
-      for k in 0..lanes {
-        (best[rank][k], keys[k]) = (max(best[rank][k], keys[k]), min(best[rank][k], keys[k]))
-      }
+    (costs, pitches) = row.measured(@range.band_rate)
+    var is_noted = [false; lanes]
+    for k in 0..lanes { is_noted[k] = u32(number) < @counts[k] }
+    spec (best_before, likeliest_before, deepest_before) = (best, likeliest, deepest)
+    choose(edit best, edit likeliest, edit deepest, costs, pitches, is_noted, @range)
+    prove every k in 0..lanes {
+      choice_in(best, likeliest, deepest, k)
+        == dips.choice_before(all[k], past(@lags[k], number + 1), @range)
+    } by {
+      if number < @counts[k] { takes_next_dip(all[k], @lags[k], number, size - 1, @range) }
     }
   }
 
+  prove every k in 0..lanes {
+    choice_in(best, likeliest, deepest, k) == dips.choice_before(all[k], all[k].size, @range)
+  } by {
+    takes_no_more(all[k], @lags[k], size - 1, @range)
+  }
+
   // A whistle, or a voice above the ceiling, would otherwise be traced an octave or more too low.
+  spec chosen = best
   for rank in 0..most_candidates {
+    invariant every r in 0..most_candidates {
+      every k in 0..lanes {
+        best[r][k]
+          == if r < rank and pitch_of(likeliest[k]) > @range.highest {
+            no_key
+          } else {
+            chosen[r][k]
+          }
+      }
+    }
+
+    var kept = [no_key; lanes]
     for k in 0..lanes {
-      best[rank][k] = if i32(pitch_of(likeliest[k])) > i32(@highest) {
+      kept[k] = if i32(pitch_of(likeliest[k])) > i32(@range.highest) {
         no_key
       } else {
         best[rank][k]
       }
     }
+
+    best[rank] = kept
   }
 
   (@recent[tile_lags], @recent[tile_lags + 1], @totals[tile_lags]) = (zeros, zeros, zeros)
-  @counts = [0; lanes]
+  (@counts, @lags) = ([0; lanes], proof_only(empty_lists()))
   best
+}
+
+// Each lane's cost and pitch.
+inline fn Dips.measured(self, band_rate: F64) -> ([i32; lanes], [i32; lanes]) {
+  claim every k in 0..lanes {
+    result.0[k] == @get(k).cost() and result.1[k] == @get(k).pitch(band_rate)
+  }
+
+  var costs = [i32(0); lanes], pitches = [i32(0); lanes]
+  for k in 0..lanes {
+    invariant every j in 0..k {
+      costs[j] == @get(j).cost() and pitches[j] == @get(j).pitch(band_rate)
+    }
+
+    (before, here, after) = (@before[k], @here[k], @after[k])
+
+    // A period is seldom a whole number of samples, so take the bottom of a parabola through the
+    // three scores. That's within half a sample of the lag, and may come out a little below 0.
+    shift = (before - after) / (2.0 * (before - (here + here) + after))
+    bottom = here - (before - after) * shift / 4.0
+    cost = 1000.0 * bottom * @lag[k] / @total[k]
+    costs[k] = i32(cost.to_int_clamped(0, worst_cost + 1))
+    pitches[k] = i32(cents.nearest(band_rate / (@lag[k] + shift)))
+    proof {
+      unfold @get(k).cost()
+      unfold @get(k).pitch(band_rate)
+    }
+  }
+
+  (costs, pitches)
+}
+
+// Takes one more dip into each lane's choice, if it has one.
+inline fn choose(
+  edit best: [Keys; most_candidates],
+  edit likeliest: Keys,
+  edit deepest: [i32; lanes],
+  costs: [i32; lanes],
+  pitches: [i32; lanes],
+  is_noted: [Bool; lanes],
+  range: Range,
+) {
+  proved require every k in 0..lanes {
+    0 <= costs[k] <= worst_cost + 1
+      and 0 <= pitches[k] <= 24_000
+      and dips.is_in_order(column(best, k))
+  }
+
+  claim every k in 0..lanes {
+    before = choice_in(old best, old likeliest, old deepest, k)
+    choice_in(best, likeliest, deepest, k)
+      == if is_noted[k] { before.with_dip(costs[k], pitches[k], range) } else { before }
+  } by {
+    unfold choice_in(old best, old likeliest, old deepest, k).with_dip(costs[k], pitches[k], range)
+  }
+
+  var keys = [no_key; lanes]
+  for k in 0..lanes {
+    invariant every j in k..lanes {
+      deepest[j] == (old deepest)[j] and likeliest[j] == (old likeliest)[j]
+    }
+
+    invariant every j in 0..k {
+      is_dip = is_noted[j] and costs[j] <= worst_cost
+      key = if is_dip {
+        key_of(u16(pitches[j]), u16(charged(costs[j], (old deepest)[j])))
+      } else {
+        no_key
+      }
+
+      deepest[j] == (if is_dip { min((old deepest)[j], costs[j]) } else { (old deepest)[j] })
+        and likeliest[j] == max((old likeliest)[j], key)
+        and keys[j] == if range.lowest <= pitches[j] <= range.highest { key } else { no_key }
+    }
+
+    is_dip = is_noted[k] & (costs[k] <= worst_cost)
+    key = if is_dip { key_of(u16(pitches[k]), u16(charged(costs[k], deepest[k]))) } else { no_key }
+    deepest[k] = if is_dip { min(deepest[k], costs[k]) } else { deepest[k] }
+    likeliest[k] = max(likeliest[k], key)
+    is_in_range = (i32(range.lowest) <= pitches[k]) & (pitches[k] <= i32(range.highest))
+    keys[k] = if is_in_range { key } else { no_key }
+  }
+
+  insert(edit best, keys)
+}
+
+inline fn insert(edit best: [Keys; most_candidates], keys: Keys) {
+  claim every k in 0..lanes {
+    column(best, k) == dips.with_key(column(old best, k), keys[k])
+  }
+
+  for rank in reverse 1..most_candidates {
+    invariant every r in 0..rank { best[r] == (old best)[r] }
+    invariant every r in rank..most_candidates {
+      every k in 0..lanes {
+        best[r][k] == max((old best)[r][k], min((old best)[r - 1][k], keys[k]))
+      }
+    }
+
+    for k in 0..lanes {
+      best[rank][k] = max(best[rank][k], min(best[rank - 1][k], keys[k]))
+    }
+  }
+
+  for k in 0..lanes { best[0][k] = max(best[0][k], keys[k]) }
+}
+
+// One lane's candidates.
+pub inline fn column(found: [Keys; most_candidates], k: Size) -> Options {
+  require k < lanes
+  claim every rank in 0..most_candidates { result[rank] == found[rank][k] }
+
+  var options = no_options
+  for rank in 0..most_candidates { options[rank] = found[rank][k] }
+  options
 }
 
 // `deepest` is the least cost of the dips at higher pitches.

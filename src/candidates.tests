@@ -52,7 +52,7 @@ test "a tone outside the range has no candidates" {
 
 // Jagged scores have sharp dips, ties and costs near the worst, which a filtered sound seldom does.
 test "any scores give the plain version's candidates" (seed: u32) {
-  var rng = random.new(seed), finder = Finder.new(1000.0, 40, 250)
+  var rng = random.new(seed), finder = Finder.new(Range.new(1000.0, 40, 250))
   (size, top) = (rng.between(2, 40), 1 << rng.between(2, 40))
   all = List.filled_by(lanes, _ => List.filled_by(size, lag => if lag == 0 {
     0
@@ -66,10 +66,10 @@ test "any scores give the plain version's candidates" (seed: u32) {
       for k in 0..lanes { tile[n][k] = F64(all[k][first_lag + n]) }
     }
 
-    finder.scan(first_lag, tile, 0xffff)
+    finder.scan(first_lag, tile, 0xffff, proof_only(all))
   }
 
-  found = finder.finish()
+  found = finder.finish(proof_only(all), proof_only(size))
   for k, scores_of_lane in all {
     expected = plain.candidates(scores_of_lane, 1000.0, 40, 250)
     expect found.map(row => row[k]).filter(key => key != no_key)

@@ -80,6 +80,8 @@ fn averaged(samples: [i16], reach: Int, stride: Int) -> List<i16> {
 
 // Compares the samples in `from..to` with those that are `lag` later.
 pub spec fn squared_differences(span: [i16], from: Int, to: Int, lag: Int) -> Int {
+  claim 0 <= result <= max(to - from, 0) * (1 << 32)
+
   if not (0 <= from < to <= span.size - lag and lag >= 0) { return 0 }
   difference = Int(span[to - 1]) - Int(span[to - 1 + lag])
   squared_differences(span, from, to - 1, lag) + difference * difference
@@ -91,10 +93,18 @@ pub spec fn score_of(span: [i16], window: Int, lag: Int) -> Int {
   squared_differences(span, start, start + window, lag)
 }
 
+pub spec fn scores_of(span: [i16], window: Int) -> [Int] {
+  opaque
+
+  claim result.size == max(span.size - window + 1, 0)
+  claim every lag, score in result { score == score_of(span, window, lag) }
+
+  range_list(0, span.size - window + 1).map(lag => score_of(span, window, lag))
+}
+
 pub fn differences(span: [i16], window: Size) -> List<Int> {
   require window <= span.size < 1 << 20
-  claim result.size == span.size - window + 1
-  claim every lag, score in result { score == score_of(span, window, lag) }
+  claim result == scores_of(span, window)
 
   longest = span.size - window
   List.filled_by(longest + 1, lag => {

@@ -148,17 +148,29 @@ pub fn Scorer.new(window: Size, longest_lag: Size, whole_hops: Size) -> Scorer {
   }
 }
 
+// Whether `load` may be given these hops. Their heads may differ by one sample at most.
+pub fn Scorer.can_load(self, band: [i16], hops: [Hop; lanes]) -> Bool {
+  claim result
+    == (have_close_heads(hops) and every hop in hops {
+      hop.head <= hop.size <= @window and hop.start + @window + @longest_lag + overrun <= band.size
+    })
+
+  hops.all(
+    hop => hop.head <= hop.size <= @window
+      and hop.start <= band.size - @window - @longest_lag - overrun
+      and hops.all(other => hop.head <= other.head + 1)
+  )
+}
+
 pub spec fn have_close_heads(hops: [Hop]) -> Bool {
   every a in hops {
     every b in hops { a.head <= b.head + 1 }
   }
 }
 
-// Takes in the next batch of hops, whose heads may differ by one sample at most.
+// Takes in the next batch of hops.
 pub fn Scorer.load(edit self, band: [i16], hops: [Hop; lanes]) {
-  require every hop in hops {
-    hop.head <= hop.size <= @window and hop.start + @window + @longest_lag + overrun <= band.size
-  }
+  proved require @can_load(band, hops)
 
   spec continues = (old self).is_finished() and band == (old @batch).band
 
@@ -169,7 +181,6 @@ pub fn Scorer.load(edit self, band: [i16], hops: [Hop; lanes]) {
   for k, hop in hops { (heads[k], sizes[k]) = (i32(hop.head), i32(hop.size)) }
   (shortest_head, longest_head, longest_hop) =
     (rows.least(heads), rows.most(heads), rows.most(sizes))
-  if longest_head > shortest_head + 1 { panic("heads differ by one sample at most") }
 
   size = (longest_hop + @longest_lag + block_size).round_up(2 * lanes)
   @pairs.grow_to(margin + size + 2 * lanes, [0; lanes])
@@ -847,7 +858,7 @@ inline fn join_hops(
   dot
 }
 
-inline fn plus(a: Row, b: Row) -> Row {
+pub inline fn plus(a: Row, b: Row) -> Row {
   claim every k in 0..lanes { identical(result[k], a[k] + b[k]) }
 
   var row = [0.0; lanes]
@@ -855,7 +866,7 @@ inline fn plus(a: Row, b: Row) -> Row {
   row
 }
 
-inline fn minus(a: Row, b: Row) -> Row {
+pub inline fn minus(a: Row, b: Row) -> Row {
   claim every k in 0..lanes { identical(result[k], a[k] - b[k]) }
 
   var row = [0.0; lanes]

@@ -1,14 +1,19 @@
 // Finds the candidates of a range of frames. The frames that aren't silent are gathered into
 // groups. Just the parts of the band under a group are filtered, and its hops are packed into
 // batches.
+part proofs/search
+
 import ./band { Band }
-import ./candidates { Finder, Options }
+import ./candidates { Finder, Keys, Options, Range }
+import ./dips
 import ./frames { SampleRate }
 import ./lookahead { Lookahead }
+import ./plain
 import ./rows { lanes }
-import ./scores { Hop, Scorer, zeros }
+import ./scores { Batch, Hop, Scorer, zeros }
 import ./settings { Settings }
-import ./silence { is_in_silence }
+import ./silence
+import ./sums
 
 // A group has up to this many hops, so that its part of the band stays in the cache.
 const group_hops = 8 * lanes
@@ -16,7 +21,7 @@ const group_hops = 8 * lanes
 // Where to look in a recording's band. The window and the lags count the band's samples.
 pub type Search {
   pub readonly rate: SampleRate,
-  settings: Settings,
+  pub readonly range: Range,
   // How far to look on each side of a frame, to tell whether it's silent.
   pub readonly reach: Size,
   band: Band,
@@ -24,6 +29,10 @@ pub type Search {
   longest_lag: Size,
   whole_hops: Size,
 }
+  claim 1 <= @window < 1 << 16 and @longest_lag < 1 << 15 and @reach < 1 << 32
+  claim @whole_hops <= scores.most_hops and @rate >= frames.per_second * @band.stride
+  claim @whole_hops == 0
+    or @whole_hops * @rate <= @window * @band.stride * frames.per_second < (@whole_hops + 1) * @rate
 
 pub fn Search.new(rate: SampleRate, settings: Settings) -> Search {
   band = Band.new(rate, settings.floor_hz, settings.ceiling_hz)
@@ -34,7 +43,7 @@ pub fn Search.new(rate: SampleRate, settings: Settings) -> Search {
   whole_hops = window * band.stride * frames.per_second / rate
   Search {
     rate,
-    settings,
+    range: Range.new(F64(rate) / F64(band.stride), settings.floor_hz, settings.ceiling_hz),
     // Each side is a whole period of the lowest pitch, so a voice has a pulse in both.
     reach: rate.ceil_div(settings.floor_hz),
     band,
@@ -50,11 +59,62 @@ pub fn Search.new(rate: SampleRate, settings: Settings) -> Search {
 fn Search.span_size(self) -> Size { @window + @longest_lag }
 
 fn Search.span_start(self, frame: Int) -> Int {
+  proved require -scores.most_hops <= frame <= @last_frame()
+  claim result == @start_of(frame) by { unfold @start_of(frame) }
+
   frames.position(frame, @rate).floor_div(@band.stride) - @span_size() / 2
+}
+
+spec fn Search.start_of(self, frame: Int) -> Int {
+  opaque
+
+  (frame * @rate).floor_div(frames.per_second).floor_div(@band.stride)
+    - (@window + @longest_lag) / 2
+}
+
+spec fn Search.span_of(self, samples: [i16], frame: Int) -> [i16] {
+  opaque
+
+  claim result.size == @window + @longest_lag
+  claim every at, sample in result { sample == @band.sample(samples, @start_of(frame) + at) }
+
+  range_list(0, @window + @longest_lag).map(at => i16(@band.sample(samples, @start_of(frame) + at)))
+}
+
+spec fn Search.fits(self, band_size: Int, frame: Int) -> Bool {
+  0 <= @start_of(frame) <= band_size - @window - @longest_lag
+}
+
+// A frame is searched if its span is inside the band, and its level is above that of silence.
+pub spec fn Search.is_searched(self, samples: [i16], silence_swing: u16, frame: Int) -> Bool {
+  @fits(samples.size.ceil_div(@band.stride), frame) and @is_sound(samples, silence_swing, frame)
+}
+
+spec fn Search.is_sound(self, samples: [i16], silence_swing: u16, frame: Int) -> Bool {
+  opaque
+
+  silence.level_of(samples, frame * @rate / frames.per_second, @reach) > silence_swing
+}
+
+// The candidates of a frame that's searched are those of the plain scores of its span.
+pub spec fn Search.options_in(self, samples: [i16], silence_swing: u16, frame: Int) -> Options {
+  opaque
+
+  claim dips.are_valid(result, @range)
+
+  span = @span_of(samples, frame)
+  if silence.swing_of(span) <= silence_swing / 2 { return candidates.no_options }
+  dips.options_of(plain.scores_of(span, @window), @range)
 }
 
 // The range of the frames whose spans are inside a band of this size.
 fn Search.frames_that_fit(self, band_size: Size) -> (Size, Size) {
+  proved require band_size * @band.stride < (1 << 48) + @band.stride
+  claim every frame: Size { (result.0 <= frame < result.1) == @fits(band_size, frame) } by {
+    compare_start(self, frame, 0)
+    compare_start(self, frame, band_size - @window - @longest_lag + 1)
+  }
+
   first_center = @span_size() / 2
   end_center = max(band_size - @span_size() + first_center + 1, 0)
   (
@@ -78,16 +138,16 @@ data Group {
   scratch: band.Scratch = band.Scratch {},
 }
 
-// Whether the frame is in a silent stretch, which must never get a candidate.
-pub spec fn Search.is_silent(self, samples: [i16], silence_swing: u16, frame: Int) -> Bool {
-  is_in_silence(samples, (frame * @rate) / frames.per_second, 2 * @reach, silence_swing)
-}
-
 // Returns the candidates of every frame. Each core takes a part of the recording at a time.
 pub fn Search.find_all(self, samples: [i16], silence_swing: u16) -> List<Options> {
   claim result.size == frames.count_before(samples.size, @rate)
   claim every n, options in result {
-    if @is_silent(samples, silence_swing, n) { options == candidates.no_options }
+    options
+      == if @is_searched(samples, silence_swing, n) {
+        @options_in(samples, silence_swing, n)
+      } else {
+        candidates.no_options
+      }
   }
 
   count = frames.count_before(samples.size, @rate)
@@ -101,9 +161,8 @@ pub fn Search.find_all(self, samples: [i16], silence_swing: u16) -> List<Options
 
 // Fills in `out` for the frames that start at number `first`. A silent frame's item is left alone.
 pub fn Search.find(self, samples: [i16], silence_swing: u16, first: Size, edit out: [Options]) {
-  claim every n, options in out {
-    if @is_silent(samples, silence_swing, first + n) { options == (old out)[n] }
-  }
+  proved require (first + out.size - 1) * @rate < frames.per_second * samples.size
+  claim @has_found(samples, silence_swing, first, first + out.size, old out, out)
 
   (first_fit, end_fit) = @frames_that_fit(@band.size(samples))
   end = min(first + out.size, end_fit)
@@ -113,37 +172,132 @@ pub fn Search.find(self, samples: [i16], silence_swing: u16, first: Size, edit o
 
   var group = Group {
     scorer: Scorer.new(@window, @longest_lag, @whole_hops),
-    finder: Finder.new(F64(@rate) / F64(@band.stride), @settings.floor_hz, @settings.ceiling_hz),
+    finder: Finder.new(@range),
   }
 
   while frame < end {
-    // A frame needs the hops of its window, apart from those that the frame before has added.
-    group.members.clear()
-    var next_hop = frame
-    while frame < end {
-      invariant frame >= end or not @is_silent(samples, silence_swing, frame)
-      invariant every member in group.members {
-        not (member.is_wanted and @is_silent(samples, silence_swing, member.number - @whole_hops))
-      }
+    invariant @owns(group) and max(first, first_fit) <= frame <= end
+    invariant frame == end or @is_sound(samples, silence_swing, frame)
+    invariant @has_found(samples, silence_swing, first, frame, old out, out)
+    decreases end - frame
 
-      (from, last) = (max(next_hop, frame), frame + @whole_hops)
-      if group.members.size + last - from >= group_hops { break }
-      for number in from..last + 1 {
-        group.members.push(Member { number, is_wanted: number == last })
-      }
-
-      (next_hop, frame) =
-        (last + 1, @next_sound(samples, edit ahead, silence_swing, frame + 1, end))
-    }
-
+    spec (from, before) = (frame, out)
+    frame = @gather(samples, edit ahead, silence_swing, frame, end, edit group.members)
+    proof members_can_be_filtered(self, samples, group.members, from, frame)
     @filter_runs(samples, edit group)
 
     // Later samples are fetched while this group is scored, far enough ahead to cover a pause.
-    for batch in 0..group.members.size by lanes {
+    spec (members, kept, hops) = (group.members, group.kept, group.hops)
+    for number in 0..group.members.size.ceil_div(lanes) {
+      invariant group.members == members and group.kept == kept and group.hops == hops
+      invariant @owns(group) and (number == 0 or group.has_scored((number - 1) * lanes))
+      invariant @has_filled(
+        samples,
+        silence_swing,
+        first,
+        members.first_items(number * lanes),
+        before,
+        out,
+      )
+
+      batch = number * lanes
       ahead.end = frames.position(min(frame + 2 * group_hops + batch, end), @rate)
-      @find_in_batch(edit group, batch, edit ahead, silence_swing, first, edit out)
+      @find_in_batch(
+        edit group,
+        batch,
+        edit ahead,
+        silence_swing,
+        first,
+        edit out,
+        proof_only(samples),
+      )
     }
+
+    prove members.first_items(members.size.ceil_div(lanes) * lanes) == members
   }
+}
+
+// Makes a group of the frames from number `start` on that aren't silent. Returns the first that
+// there wasn't room for, or else `end`.
+fn Search.gather(
+  self,
+  samples: [i16],
+  edit ahead: Lookahead,
+  silence_swing: u16,
+  start: Size,
+  end: Size,
+  edit members: List<Member>,
+) -> Size {
+  proved require start < end and (end - 1) * @rate < frames.per_second * samples.size
+  proved require @is_sound(samples, silence_swing, start)
+  claim start < result <= end and (result == end or @is_sound(samples, silence_swing, result))
+  claim are_runs(members, @whole_hops)
+  claim every member in members { start <= member.number < result + @whole_hops }
+  claim every frame in start..result {
+    @is_sound(samples, silence_swing, frame) == wants(members, frame + @whole_hops)
+  }
+
+  // A frame needs the hops of its window, apart from those that the frame before has added.
+  members.clear()
+  var frame = start, next_hop = start
+  while frame < end {
+    invariant start <= frame <= end and (frame == end or @is_sound(samples, silence_swing, frame))
+    invariant are_runs(members, @whole_hops) and members.size <= group_hops
+    invariant if members.size == 0 {
+      next_hop == frame == start
+    } else {
+      frame > start and members[members.size - 1].number == next_hop - 1
+    }
+
+    invariant next_hop <= frame + @whole_hops
+      and every member in members { start <= member.number < next_hop }
+    invariant every done in start..frame {
+      @is_sound(samples, silence_swing, done) == wants(members, done + @whole_hops)
+    }
+
+    decreases end - frame
+
+    (from, last) = (max(next_hop, frame), frame + @whole_hops)
+    if members.size + last - from >= group_hops { break }
+    add_members(edit members, from, last, proof_only(@whole_hops))
+    (next_hop, frame) = (last + 1, @next_sound(samples, edit ahead, silence_swing, frame + 1, end))
+  }
+
+  frame
+}
+
+// Adds the hops in `from..=last`, of which the last is wanted.
+inline fn add_members(
+  edit members: List<Member>,
+  from: Size,
+  last: Size,
+  whole_hops: ProofOnly<Int>,
+) {
+  proved require are_runs(members, whole_hops) and last - whole_hops <= from <= last < 1 << 50
+  proved require from == last - whole_hops
+    or (members.size > 0 and members[members.size - 1].number == from - 1)
+  claim members.size == (old members).size + last + 1 - from and (old members).is_prefix_of(members)
+  claim every at in (old members).size..members.size {
+    members[at].number == from + at - (old members).size
+  }
+
+  claim are_runs(members, whole_hops)
+  claim every number: Size {
+    wants(members, number) == (number == last or wants(old members, number))
+  }
+
+  for number in from..last + 1 {
+    invariant members.size == (old members).size + number - from
+      and (old members).is_prefix_of(members)
+    invariant every at in (old members).size..members.size {
+      members[at].number == from + at - (old members).size
+        and members[at].is_wanted == (members[at].number == last)
+    }
+
+    members.push(Member { number, is_wanted: number == last })
+  }
+
+  prove members[members.size - 1] == Member { number: last, is_wanted: true }
 }
 
 // The first frame in `from..end` that isn't silent, or else `end`.
@@ -155,9 +309,14 @@ fn Search.next_sound(
   from: Size,
   end: Size,
 ) -> Size {
-  claim result == end or not @is_silent(samples, silence_swing, result)
+  proved require (end - 1) * @rate < frames.per_second * samples.size
+  claim result == end or (from <= result < end and @is_sound(samples, silence_swing, result))
+  claim every frame in from..result { not @is_sound(samples, silence_swing, frame) }
 
   for frame in from..end {
+    invariant every earlier in from..frame { not @is_sound(samples, silence_swing, earlier) }
+
+    proof unfold @is_sound(samples, silence_swing, frame)
     ahead.catch_up(frames.position(min(frame + 3, end), @rate) + @reach)
     if silence.is_sound(samples, frames.position(frame, @rate), @reach, silence_swing) {
       return frame
@@ -169,26 +328,65 @@ fn Search.next_sound(
 
 // Filters the band under each run of consecutive members, and works out their hops.
 fn Search.filter_runs(self, samples: [i16], edit group: Group) {
+  proved require @can_filter(samples, group.members)
+  claim group.hops.size == group.members.size
+  claim @are_laid_out(samples, group.members, group.hops, group.kept, group.kept.size)
+
   group.hops.clear()
-  var used = 0
-  while group.members.get(group.hops.size) is some(member) {
-    from = @span_start(member.number)
-    var number = member.number, start = from
-    while group.members.get(group.hops.size)?.number == number {
-      next = @span_start(number + 1)
-      head = @window - (start - @span_start(number - @whole_hops))
-      size = if @whole_hops == 0 { head } else { next - start }
-      group.hops.push(Hop { start: used + start - from, head, size })
-      (number, start) = (number + 1, next)
-    }
+  var used: Size = 0
+  while group.hops.size < group.members.size {
+    invariant used <= group.kept.size
+      and @are_laid_out(samples, group.members, group.hops, group.kept, used)
+    invariant starts_run(group.members, group.hops.size)
+    decreases group.members.size - group.hops.size
+
+    spec (hops_before, kept_before) = (group.hops, group.kept)
+    from = @span_start(group.members[group.hops.size].number)
+    last = @add_run(group.members, used - from, edit group.hops)
 
     // A run's last hop is wanted, so the run ends with that frame's span. No hop is longer than a
     // window, which bounds how far past it the scorer reads.
-    size = @span_start(number - 1 - @whole_hops) + @span_size() - from
+    proof run_has_a_frame(self, samples, group.members, hops_before.size, group.hops.size)
+    size = @span_start(last - @whole_hops) + @span_size() - from
     group.kept.grow_to(used + size + @window + scores.overrun, 0)
     @band.fill(samples, from, edit group.kept[used..used + size], edit group.scratch)
+    proof one_more_run(
+      self, samples, group.members, hops_before, group.hops, kept_before, group.kept, used,
+    )
     used += size
   }
+}
+
+// Adds the hops of the next run, moved along by `shift`. Returns the number of its last.
+inline fn Search.add_run(self, members: [Member], shift: Int, edit hops: List<Hop>) -> Size {
+  proved require hops.size < members.size
+    and every member in members { member.number < @last_frame() }
+  proved require 0 <= shift + @start_of(members[hops.size].number) <= 1 << 48
+  claim (old hops).is_prefix_of(hops) and (old hops).size < hops.size <= members.size
+  claim result == members[hops.size - 1].number and starts_run(members, hops.size)
+  claim @is_run(members, hops, (old hops).size, shift)
+
+  spec first = members[hops.size].number
+  var number = members[hops.size].number, start = @span_start(number)
+  while hops.size < members.size and members[hops.size].number == number {
+    invariant (old hops).is_prefix_of(hops) and hops.size <= members.size
+    invariant number == first + hops.size - (old hops).size and start == @start_of(number)
+    invariant @is_run(members, hops, (old hops).size, shift)
+    decreases members.size - hops.size
+
+    proof {
+      hop_is_sound(self, number)
+      starts_rise(self, first, number)
+    }
+
+    next = @span_start(number + 1)
+    head = @window - (start - @span_start(number - @whole_hops))
+    size = if @whole_hops == 0 { head } else { next - start }
+    hops.push(Hop { start: start + shift, head, size })
+    (number, start) = (number + 1, next)
+  }
+
+  number - 1
 }
 
 // Fills in `out` for the wanted members among the sixteen from number `batch` on.
@@ -200,55 +398,154 @@ fn Search.find_in_batch(
   silence_swing: u16,
   first: Size,
   edit out: [Options],
+  samples: ProofOnly<List<i16>>,
 ) {
-  claim every n, options in out {
-    options == (old out)[n]
-      or group.members.has(Member { number: first + n + @whole_hops, is_wanted: true })
+  proved require @owns(group) and batch < group.members.size == group.hops.size
+  proved require batch == 0 or (batch >= lanes and group.has_scored(batch - lanes))
+  proved require are_runs(group.members, @whole_hops)
+  proved require @are_laid_out(samples, group.members, group.hops, group.kept, group.kept.size)
+  proved require every member in group.members {
+    if member.is_wanted { 0 <= member.number - @whole_hops - first < out.size }
   }
+
+  claim @owns(group) and group.has_scored(batch)
+  claim @has_filled(
+    samples,
+    silence_swing,
+    first,
+    group.members[batch..].first_items(lanes),
+    old out,
+    out,
+  )
 
   members = group.members[batch..].first_items(lanes)
   var hops = [group.hops[batch]; lanes], wanted: u16 = 0
+  proof zero_has_no_bits()
   for k, member in members {
+    invariant every j in 0..lanes {
+      hops[j] == group.hops[if j < k { batch + j } else { batch }]
+    }
+
+    invariant every j in 0..lanes {
+      has_bit(wanted, j)
+        == (j < k
+          and members[j].is_wanted
+          and silence.swing_of(@span_of(samples, members[j].number - @whole_hops))
+            > silence_swing / 2)
+    }
+
     hops[k] = group.hops[batch + k]
     if not member.is_wanted { continue }
 
     // An "s" is loud, but may leave nothing in the band except the room's hum.
+    proof wanted_has_its_span(self, samples, group.members, group.hops, group.kept, batch + k)
     span = group.kept[group.hops[batch + k - @whole_hops].start..][..@span_size()]
-    if silence.is_above(span, silence_swing / 2) { wanted |= 1 << k }
+    if silence.is_above(span, silence_swing / 2) { wanted = with_bit(wanted, k) }
   }
 
+  proof hops_can_be_loaded(self, samples, group.members, group.hops, group.kept, hops, batch)
   group.scorer.load(group.kept, hops)
-  scan_batch(edit group.scorer, edit group.finder, wanted, edit ahead)
-  found = group.finder.finish()
+  spec loaded = group.scorer.batch
+  prove every k, member in members {
+    if member.is_wanted {
+      loaded.ends_window(k) and loaded.span(k) == @span_of(samples, member.number - @whole_hops)
+    }
+  } by {
+    wanted_ends_a_window(self, samples, group.members, group.hops, loaded, batch, k)
+  }
+
+  found = candidates_of(edit group.scorer, edit group.finder, wanted, edit ahead)
+  prove every k, member in members {
+    if member.is_wanted {
+      candidates.column(found, k)
+        == @options_in(samples, silence_swing, member.number - @whole_hops)
+    }
+  } by {
+    unfold @options_in(samples, silence_swing, member.number - @whole_hops)
+    no_scores_offer_nothing(@range)
+  }
+
   for k, member in members {
-    invariant every n, options in out {
-      options == (old out)[n]
-        or group.members.has(Member { number: first + n + @whole_hops, is_wanted: true })
+    invariant @has_filled(samples, silence_swing, first, members[..k], old out, out)
+
+    spec before = out
+    if member.is_wanted {
+      out[member.number - @whole_hops - first] = candidates.column(found, k)
     }
 
-    if not member.is_wanted { continue }
-    var options = candidates.no_options
-    for rank in 0..candidates.most_candidates { options[rank] = found[rank][k] }
-    out[member.number - @whole_hops - first] = options
+    proof one_more_filled(self, samples, silence_swing, first, members, k, old out, before, out)
   }
 }
 
-// Gives the finder every score of the batch that the scorer has loaded.
-simd fn scan_batch(
+inline fn with_bit(mask: u16, k: Size) -> u16 {
+  require k < lanes
+  claim every j in 0..lanes { has_bit(result, j) == (j == k or has_bit(mask, j)) }
+
+  mask | (1 << k)
+}
+
+// Scores the batch that's loaded, and finds the candidates of its wanted lanes.
+simd fn candidates_of(
   edit scorer: Scorer,
   edit finder: Finder,
   wanted: u16,
   edit lookahead: Lookahead,
-) {
-  proved require scorer.is_ready()
+) -> [Keys; candidates.most_candidates] {
+  spec batch = (old scorer).batch
 
+  proved require scorer.is_ready() and scorer.window < 1 << 16 and scorer.longest_lag < 1 << 15
+  proved require finder.is_fresh()
+  proved require every k in 0..lanes {
+    if has_bit(wanted, k) {
+      batch.ends_window(k) and batch.span(k).size == batch.window + batch.longest_lag
+    }
+  }
+
+  claim scorer.is_finished() and scorer.batch == batch
+  claim finder.is_fresh() and identical(finder.range, (old finder).range)
+  claim every k in 0..lanes {
+    candidates.column(result, k) == dips.options_of(scores_in(batch, wanted)[k], finder.range)
+  }
+
+  all: ProofOnly<candidates.Lists> = proof_only(scores_in(batch, wanted))
+  proof candidates.starts_fresh(finder, all, scorer.first_lag(0))
   var squares = zeros, tile = [zeros; scores.tile_lags], ahead = lookahead
   for number in 0..scorer.tile_count() {
-    invariant scorer.has_reached(number, squares)
+    invariant scorer.batch == batch and scorer.has_reached(number, squares)
+    invariant identical(finder.range, (old finder).range)
+      and finder.has_scanned(all, scorer.first_lag(number))
+    invariant number > 0 or identical(tile, [zeros; scores.tile_lags])
 
     scorer.score_tile(number, edit squares, edit tile, edit ahead)
-    finder.scan(scorer.first_lag(number), tile, wanted)
+    proof tile_has_plain_scores(batch, wanted, scorer.first_lag(number), tile)
+    finder.scan(scorer.first_lag(number), tile, wanted, all)
   }
 
   lookahead = ahead
+  finder.finish(all, proof_only(scorer.longest_lag + 1))
+}
+
+pub proof fn silence_is_not_searched(
+  search: Search,
+  samples: [i16],
+  silence_swing: u16,
+  frame: Size,
+) {
+  require frame * search.rate < frames.per_second * samples.size
+  claim if silence.is_in_silence(
+    samples,
+    frame * search.rate / frames.per_second,
+    2 * search.reach,
+    silence_swing,
+  ) {
+    not search.is_searched(samples, silence_swing, frame)
+  }
+
+  unfold search.is_sound(samples, silence_swing, frame)
+  prove silence.is_sound(
+    samples,
+    frame * search.rate / frames.per_second,
+    search.reach,
+    silence_swing,
+  ) == search.is_sound(samples, silence_swing, frame)
 }

@@ -1,7 +1,8 @@
 // Traces the pitch of a whole recording.
+import ./candidates
 import ./frames { SampleRate }
 import ./path
-import ./search { Search }
+import ./search { Search, silence_is_not_searched }
 import ./settings { Settings }
 import ./silence { is_in_silence }
 
@@ -40,7 +41,16 @@ pub fn track(samples: [i16], rate: SampleRate, settings: Settings) -> Track {
   search = Search.new(rate, settings)
   loudest = silence.loudest(samples, rate, search.reach)
   silence_swing = max(settings.silence_swing, silence.lowered(loudest, settings.silence_below_db))
-  Track { rate, pitches: path.smoothest(search.find_all(samples, silence_swing)), silence_swing }
+  options = search.find_all(samples, silence_swing)
+  prove every n, each in options {
+    if is_in_silence(samples, n * rate / 100, 2 * search.reach, silence_swing) {
+      each == candidates.no_options
+    }
+  } by {
+    silence_is_not_searched(search, samples, silence_swing, n)
+  }
+
+  Track { rate, pitches: path.smoothest(options), silence_swing }
 }
 
 // The range of the frames whose positions are from `start` up to `end`, which isn't included.

@@ -1,0 +1,474 @@
+// Why each frame that's searched ends up in a lane, with the right samples behind it.
+part of search
+
+// No recording has a frame past this one, and nor does a hop that ends one's window.
+spec fn Search.last_frame(self) -> Int { (frames.per_second << 48) / @rate + 2 * scores.most_hops }
+
+spec fn Search.hop_unit(self) -> Int { frames.per_second * @band.stride }
+
+proof fn start_is_exact(search: Search, frame: Int) {
+  spec center = search.start_of(frame) + (search.window + search.longest_lag) / 2
+
+  claim center * search.hop_unit() <= frame * search.rate < (center + 1) * search.hop_unit()
+
+  unfold search.start_of(frame)
+}
+
+proof fn compare_start(search: Search, frame: Int, start: Int) {
+  claim (search.start_of(frame) >= start)
+    == (frame * search.rate
+      >= (start + (search.window + search.longest_lag) / 2) * search.hop_unit())
+
+  start_is_exact(search, frame)
+}
+
+// Spans are apart by the time between their frames, to within a sample.
+proof fn spans_are_apart(search: Search, from: Int, to: Int) {
+  spec apart = search.start_of(to) - search.start_of(from)
+
+  claim (apart - 1) * search.hop_unit()
+    < (to - from) * search.rate
+    < (apart + 1) * search.hop_unit()
+
+  start_is_exact(search, from)
+  start_is_exact(search, to)
+}
+
+proof fn starts_rise(search: Search, from: Int, to: Int) {
+  require from <= to
+  claim search.start_of(from) <= search.start_of(to)
+
+  spans_are_apart(search, from, to)
+}
+
+spec fn Search.head_of(self, number: Int) -> Int {
+  @window - @start_of(number) + @start_of(number - @whole_hops)
+}
+
+spec fn Search.size_of(self, number: Int) -> Int {
+  if @whole_hops == 0 { @window } else { @start_of(number + 1) - @start_of(number) }
+}
+
+proof fn hop_is_sound(search: Search, number: Int) {
+  claim 0 <= search.head_of(number) <= search.size_of(number) <= search.window
+
+  if search.whole_hops > 0 {
+    spans_are_apart(search, number - search.whole_hops, number)
+    spans_are_apart(search, number - search.whole_hops, number + 1)
+    spans_are_apart(search, number, number + 1)
+  }
+}
+
+proof fn heads_are_close(search: Search, a: Int, b: Int) {
+  claim search.head_of(a) <= search.head_of(b) + 1
+
+  spans_are_apart(search, a - search.whole_hops, a)
+  spans_are_apart(search, b - search.whole_hops, b)
+}
+
+spec fn wants(members: [Member], number: Int) -> Bool {
+  any member in members { member.is_wanted and member.number == number }
+}
+
+// Whether the members from number `from` up to and including `to` are consecutive hops.
+spec fn are_in_a_row(members: [Member], from: Int, to: Int) -> Bool {
+  0 <= from <= to < members.size
+    and every at in from..to { members[at].number == members[to].number - (to - at) }
+}
+
+// A wanted member follows the hops of its window, and any other leads up to one that's wanted.
+spec fn are_runs(members: [Member], whole_hops: Int) -> Bool {
+  whole_hops >= 0 and every at, member in members {
+    if member.is_wanted {
+      are_in_a_row(members, at - whole_hops, at)
+    } else {
+      not starts_run(members, at + 1)
+    }
+  }
+}
+
+spec fn starts_run(members: [Member], at: Int) -> Bool {
+  not (0 < at < members.size and members[at].number == members[at - 1].number + 1)
+}
+
+spec fn Search.can_filter(self, samples: [i16], members: [Member]) -> Bool {
+  are_runs(members, @whole_hops) and every member in members {
+    member.number < @last_frame()
+      and @start_of(member.number) >= 0
+      and (not member.is_wanted
+        or @fits(samples.size.ceil_div(@band.stride), member.number - @whole_hops))
+  }
+}
+
+// The hops from number `from` on are those of consecutive members.
+spec fn Search.is_run(self, members: [Member], hops: [Hop], from: Int, shift: Int) -> Bool {
+  0 <= from <= hops.size <= members.size and every at in from..hops.size {
+    number = members[at].number
+    number == members[from].number + at - from
+      and hops[at].start == @start_of(number) + shift
+      and hops[at].head == @head_of(number)
+      and hops[at].size == @size_of(number)
+  }
+}
+
+// The member's frame has its span in the first `used` samples, and its hops are in that span.
+spec fn Search.has_span(
+  self,
+  samples: [i16],
+  number: Int,
+  hops: [Hop],
+  at: Int,
+  kept: [i16],
+  used: Int,
+) -> Bool {
+  first = at - @whole_hops
+  0 <= first <= at < hops.size
+    and hops[first].start + @window + @longest_lag <= used <= kept.size
+    and kept[hops[first].start..hops[first].start + @window + @longest_lag]
+      == @span_of(samples, number - @whole_hops)
+    and every j in first..=at {
+      hops[j].start
+        == hops[first].start + @start_of(number - at + j) - @start_of(number - @whole_hops)
+    }
+}
+
+spec fn Search.are_laid_out(
+  self,
+  samples: [i16],
+  members: [Member],
+  hops: [Hop],
+  kept: [i16],
+  used: Int,
+) -> Bool {
+  hops.size <= members.size and every at, hop in hops {
+    number = members[at].number
+    hop.head == @head_of(number)
+      and hop.size == @size_of(number)
+      and hop.start + @window + @longest_lag + scores.overrun <= kept.size
+      and (not members[at].is_wanted or @has_span(samples, number, hops, at, kept, used))
+  }
+}
+
+proof fn window_is_in_run(members: [Member], whole_hops: Int, from: Int, at: Int) {
+  require are_runs(members, whole_hops), starts_run(members, from), 0 <= from <= at < members.size
+  require members[at].is_wanted
+  claim at - whole_hops >= from
+
+  prove are_in_a_row(members, at - whole_hops, at)
+
+  if at - whole_hops < from {
+    prove members[from - 1].number == members[at].number - (at - from + 1)
+  }
+}
+
+proof fn run_has_a_frame(search: Search, samples: [i16], members: [Member], from: Int, to: Int) {
+  require search.can_filter(samples, members), 0 <= from < to <= members.size
+  require starts_run(members, from), starts_run(members, to)
+  require members[to - 1].number == members[from].number + to - 1 - from
+
+  spec frame = members[to - 1].number - search.whole_hops
+
+  claim members[from].number <= frame
+    and search.fits(samples.size.ceil_div(search.band.stride), frame)
+  claim 0 <= search.start_of(members[from].number) <= search.start_of(frame)
+
+  window_is_in_run(members, search.whole_hops, from, to - 1)
+  starts_rise(search, members[from].number, frame)
+}
+
+proof fn one_more_run(
+  search: Search,
+  samples: [i16],
+  members: [Member],
+  hops_before: [Hop],
+  hops: [Hop],
+  kept_before: [i16],
+  kept: [i16],
+  used: Int,
+) {
+  require hops_before.size < hops.size <= members.size, hops_before.is_prefix_of(hops)
+
+  spec (from, last) =
+    (search.start_of(members[hops_before.size].number), members[hops.size - 1].number)
+  spec size = search.start_of(last - search.whole_hops) + search.window + search.longest_lag - from
+
+  require are_runs(members, search.whole_hops), starts_run(members, hops_before.size), size >= 0
+  require search.are_laid_out(samples, members, hops_before, kept_before, used)
+  require search.is_run(members, hops, hops_before.size, used - from)
+  require 0 <= used <= kept_before.size <= kept.size,
+    used + size + search.window + scores.overrun <= kept.size
+  require every at in 0..used { kept[at] == kept_before[at] }
+  require every at in used..used + size {
+    kept[at] == search.band.sample(samples, from + at - used)
+  }
+
+  claim search.are_laid_out(samples, members, hops, kept, used + size)
+
+  hop_is_sound(search, last)
+  prove every at in hops_before.size..hops.size {
+    hops[at].start + search.window + search.longest_lag + scores.overrun <= kept.size
+  } by {
+    starts_rise(search, members[at].number, last)
+  }
+
+  prove every at in 0..hops.size {
+    if members[at].is_wanted {
+      search.has_span(samples, members[at].number, hops, at, kept, used + size)
+    }
+  } by {
+    if at < hops_before.size {
+      prove search.has_span(samples, members[at].number, hops_before, at, kept_before, used)
+    } else {
+      window_is_in_run(members, search.whole_hops, hops_before.size, at)
+      starts_rise(search, members[hops_before.size].number, members[at].number - search.whole_hops)
+      starts_rise(search, members[at].number - search.whole_hops, last - search.whole_hops)
+    }
+  }
+}
+
+proof fn wanted_has_its_span(
+  search: Search,
+  samples: [i16],
+  members: [Member],
+  hops: [Hop],
+  kept: [i16],
+  at: Int,
+) {
+  require search.are_laid_out(samples, members, hops, kept, kept.size),
+    0 <= at < hops.size,
+    members[at].is_wanted
+  claim search.has_span(samples, members[at].number, hops, at, kept, kept.size)
+}
+
+proof fn hops_can_be_loaded(
+  search: Search,
+  samples: [i16],
+  members: [Member],
+  hops: [Hop],
+  kept: [i16],
+  chosen: [Hop; lanes],
+  batch: Int,
+) {
+  require search.are_laid_out(samples, members, hops, kept, kept.size), 0 <= batch < hops.size
+  require every k in 0..lanes {
+    chosen[k] == hops[if batch + k < hops.size { batch + k } else { batch }]
+  }
+
+  claim scores.have_close_heads(chosen)
+  claim every hop in chosen {
+    hop.head <= hop.size <= search.window
+      and hop.start + search.window + search.longest_lag + scores.overrun <= kept.size
+  }
+
+  prove every at, hop in hops { hop.head <= hop.size <= search.window } by {
+    hop_is_sound(search, members[at].number)
+  }
+
+  prove every a in 0..hops.size {
+    every b in 0..hops.size { hops[a].head <= hops[b].head + 1 }
+  } by {
+    heads_are_close(search, members[a].number, members[b].number)
+  }
+}
+
+proof fn wanted_ends_a_window(
+  search: Search,
+  samples: [i16],
+  members: [Member],
+  hops: [Hop],
+  loaded: Batch,
+  batch: Int,
+  k: Int,
+) {
+  require search.are_laid_out(samples, members, hops, loaded.band, loaded.band.size),
+    are_runs(members, search.whole_hops)
+  require 0 <= k < lanes, batch >= 0, batch + k < hops.size, members[batch + k].is_wanted
+  require loaded.window == search.window,
+    loaded.longest_lag == search.longest_lag,
+    loaded.whole_hops == search.whole_hops
+  require every j in 0..=k { loaded.hops[j] == hops[batch + j] }
+  require batch == 0
+    or (batch >= lanes
+      and loaded.earlier is some(earlier)
+      and every j in 0..lanes { earlier[j] == hops[batch - lanes + j] })
+  claim loaded.ends_window(k)
+    and loaded.span(k) == search.span_of(samples, members[batch + k].number - search.whole_hops)
+
+  (at, number, first) = (batch + k, members[batch + k].number, k - search.whole_hops)
+  prove search.has_span(samples, number, hops, at, loaded.band, loaded.band.size)
+  prove are_in_a_row(members, at - search.whole_hops, at)
+  prove every j in first..=k { loaded.hop(j) == hops[batch + j] }
+  prove loaded.hop(first).start == loaded.span_start(k)
+  prove every j in first..k {
+    loaded.hop(j).start >= loaded.span_start(k)
+      and loaded.hop(j).start + loaded.hop(j).size == loaded.hop(j + 1).start <= loaded.hop(k).start
+  } by {
+    prove members[batch + j].number == number - k + j
+    starts_rise(search, number - search.whole_hops, number - k + j)
+    starts_rise(search, number - k + j + 1, number)
+  }
+
+  unfold loaded.ends_window(k)
+}
+
+// The group's scorer and finder are this search's, and the finder is ready for a batch.
+spec fn Search.owns(self, group: Group) -> Bool {
+  group.scorer.window == @window
+    and group.scorer.longest_lag == @longest_lag
+    and group.scorer.whole_hops == @whole_hops
+    and identical(group.finder.range, @range)
+    and group.finder.is_fresh()
+}
+
+// The last hops that the scorer finished were those from number `batch` on.
+spec fn Group.has_scored(self, batch: Int) -> Bool {
+  batch >= 0
+    and @scorer.is_finished()
+    and @scorer.batch.band == @kept
+    and every k in 0..min(lanes, @hops.size - batch) { @scorer.batch.hops[k] == @hops[batch + k] }
+}
+
+// The frames of the wanted members have their candidates, and the others are as they were.
+spec fn Search.has_filled(
+  self,
+  samples: [i16],
+  silence_swing: u16,
+  first: Int,
+  members: [Member],
+  before: [Options],
+  after: [Options],
+) -> Bool {
+  after.size == before.size and every n, options in after {
+    options
+      == if wants(members, first + n + @whole_hops) {
+        @options_in(samples, silence_swing, first + n)
+      } else {
+        before[n]
+      }
+  }
+}
+
+// The frames before number `end` that are searched have theirs.
+spec fn Search.has_found(
+  self,
+  samples: [i16],
+  silence_swing: u16,
+  first: Int,
+  end: Int,
+  before: [Options],
+  after: [Options],
+) -> Bool {
+  after.size == before.size and every n, options in after {
+    options
+      == if first + n < end and @is_searched(samples, silence_swing, first + n) {
+        @options_in(samples, silence_swing, first + n)
+      } else {
+        before[n]
+      }
+  }
+}
+
+// The plain scores of each wanted lane's span.
+spec fn scores_in(batch: Batch, wanted: u16) -> List<List<Int>> {
+  claim result.size == lanes
+  claim every k, lane in result {
+    lane == if has_bit(wanted, k) { plain.scores_of(batch.span(k), batch.window) } else { [] }
+  }
+
+  range_list(0, lanes)
+    .map(k => if has_bit(wanted, k) { plain.scores_of(batch.span(k), batch.window) } else { [] })
+}
+
+proof fn tile_has_plain_scores(batch: Batch, wanted: u16, first_lag: Int, tile: scores.Tile) {
+  require 0 <= batch.window < 1 << 16,
+    -scores.tile_lags < first_lag,
+    first_lag + scores.tile_lags <= batch.longest_lag + 1 <= 1 << 15
+  require every k in 0..lanes {
+    if has_bit(wanted, k) {
+      batch.ends_window(k) and batch.span(k).size == batch.window + batch.longest_lag
+    }
+  }
+
+  require every n, row in tile {
+    if first_lag + n >= 0 { batch.has_scores(row, first_lag + n) } else { identical(row, zeros) }
+  }
+
+  claim candidates.is_tile_of(scores_in(batch, wanted), wanted, first_lag, tile)
+
+  prove every n, row in tile {
+    every k in 0..lanes {
+      if has_bit(wanted, k) {
+        identical(row[k], F64(dips.score_at(scores_in(batch, wanted)[k], first_lag + n)))
+      }
+    }
+  } by {
+    unfold sums.is_exactly(row[k], plain.score_of(batch.span(k), batch.window, first_lag + n))
+  }
+}
+
+proof fn members_can_be_filtered(
+  search: Search,
+  samples: [i16],
+  members: [Member],
+  from: Int,
+  to: Int,
+) {
+  spec band_size = samples.size.ceil_div(search.band.stride)
+
+  require are_runs(members, search.whole_hops), to + search.whole_hops <= search.last_frame()
+  require search.fits(band_size, from), search.fits(band_size, to - 1)
+  require every member in members { from <= member.number < to + search.whole_hops }
+
+  claim search.can_filter(samples, members)
+
+  prove every at, member in members {
+    search.start_of(member.number) >= 0
+      and (not member.is_wanted or search.fits(band_size, member.number - search.whole_hops))
+  } by {
+    starts_rise(search, from, member.number)
+    if member.is_wanted {
+      prove are_in_a_row(members, at - search.whole_hops, at)
+      prove members[at - search.whole_hops].number == member.number - search.whole_hops
+      starts_rise(search, from, member.number - search.whole_hops)
+      starts_rise(search, member.number - search.whole_hops, to - 1)
+    }
+  }
+}
+
+proof fn no_scores_offer_nothing(range: Range) {
+  claim dips.options_of([], range) == candidates.no_options
+
+  unfold dips.choice_before([], 0, range)
+}
+
+proof fn one_more_filled(
+  search: Search,
+  samples: [i16],
+  silence_swing: u16,
+  first: Int,
+  members: [Member],
+  k: Int,
+  start: [Options],
+  before: [Options],
+  after: [Options],
+) {
+  require 0 <= k < members.size,
+    search.has_filled(samples, silence_swing, first, members[..k], start, before)
+  require after.size == before.size,
+    every n, options in after {
+      options
+        == if members[k].is_wanted and members[k].number == first + n + search.whole_hops {
+          search.options_in(samples, silence_swing, first + n)
+        } else {
+          before[n]
+        }
+    }
+
+  claim search.has_filled(samples, silence_swing, first, members[..k + 1], start, after)
+
+  prove every n in 0..after.size {
+    number = first + n + search.whole_hops
+    wants(members[..k + 1], number)
+      == (wants(members[..k], number) or (members[k].is_wanted and members[k].number == number))
+  }
+}
