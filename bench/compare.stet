@@ -5,6 +5,7 @@ import pitch { Settings }
 import random { Rng }
 import ../demo/voice { Tape, Vowel }
 import ../src/cents
+import ../src/listed
 import ../src/lookahead { Lookahead }
 import ../src/plain
 import ../src/rows { lanes }
@@ -102,7 +103,7 @@ fn scores_agree(seed: Int, longest_window: Size) -> Bool {
     if not scorer.can_load(band, hops) { panic("these hops don't suit the scorer") }
     scorer.load(band, hops)
     var ahead = Lookahead { samples: band, end: band.size }
-    for row in scorer.all_scores(edit ahead) {
+    for row in listed.all_scores(edit scorer, edit ahead) {
       for k, score in row { found[batch + k].push(score) }
     }
   }

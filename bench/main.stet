@@ -4,8 +4,8 @@
 import pitch { Syllable }
 import random
 import ../demo/voice { Tape }
+import ../src/listed
 import ../src/plain
-import ../src/scores
 
 const rate = 44_100
 const seconds = 3600
@@ -31,7 +31,7 @@ fn check_scores() {
     noise = List.filled_by(window + 40, _ => i16.wrap(rng.next()))
     clipped = noise.map(sample => if sample < 30_000 { i16(-32_513) } else { i16.max_value() })
     for span in [noise, clipped] {
-      same = scores.differences(span, window) == plain.differences(span, window)
+      same = listed.differences(span, window) == plain.differences(span, window)
       check(same, "scores match the plain version")
     }
   }

@@ -3,6 +3,7 @@
 // both.
 import ./cents { Cents }
 import ./settings { Settings }
+import ./sums { scores_of, squared_differences }
 
 pub data Candidate { pitch: Cents, cost: Int }
 
@@ -76,30 +77,6 @@ fn averaged(samples: [i16], reach: Int, stride: Int) -> List<i16> {
   }
 
   averages
-}
-
-// Compares the samples in `from..to` with those that are `lag` later.
-pub spec fn squared_differences(span: [i16], from: Int, to: Int, lag: Int) -> Int {
-  claim 0 <= result <= max(to - from, 0) * (1 << 32)
-
-  if not (0 <= from < to <= span.size - lag and lag >= 0) { return 0 }
-  difference = Int(span[to - 1]) - Int(span[to - 1 + lag])
-  squared_differences(span, from, to - 1, lag) + difference * difference
-}
-
-// The two windows are centered in the span.
-pub spec fn score_of(span: [i16], window: Int, lag: Int) -> Int {
-  start = (span.size - window - lag) / 2
-  squared_differences(span, start, start + window, lag)
-}
-
-pub spec fn scores_of(span: [i16], window: Int) -> [Int] {
-  opaque
-
-  claim result.size == max(span.size - window + 1, 0)
-  claim every lag, score in result { score == score_of(span, window, lag) }
-
-  range_list(0, span.size - window + 1).map(lag => score_of(span, window, lag))
 }
 
 pub fn differences(span: [i16], window: Size) -> List<Int> {

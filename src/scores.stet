@@ -11,7 +11,6 @@
 part proofs/scores
 
 import ./lookahead { Lookahead }
-import ./plain
 import ./rows { Pairs, is_pair, lanes, wraps_to }
 import ./sums { between, is_exactly, product, sample }
 
@@ -129,7 +128,7 @@ pub spec fn Batch.span(self, k: Int) -> [i16] {
 // Each lane that ends a window has the plain version's score for this lag.
 pub spec fn Batch.has_scores(self, row: Row, lag: Int) -> Bool {
   every k in 0..lanes {
-    if @ends_window(k) { is_exactly(row[k], plain.score_of(@span(k), @window, lag)) }
+    if @ends_window(k) { is_exactly(row[k], sums.score_of(@span(k), @window, lag)) }
   }
 }
 
@@ -890,46 +889,4 @@ inline fn widened(halves: Halves) -> Row {
   }
 
   wide
-}
-
-// Returns a row of scores for each lag, from 0 up. Only tests call it.
-pub simd fn Scorer.all_scores(edit self, edit ahead: Lookahead) -> List<Row> {
-  proved require @is_ready()
-  claim result.size == @longest_lag + 1
-  claim every lag, row in result { (old @batch).has_scores(row, lag) }
-
-  var found = List<Row>(), squares = zeros, scores = [zeros; tile_lags]
-  for tile in 0..@tile_count() {
-    invariant @batch == old @batch and @has_reached(tile, squares)
-    invariant found.size == max(@first_lag(tile), 0)
-    invariant every lag, row in found { @batch.has_scores(row, lag) }
-
-    @score_tile(tile, edit squares, edit scores, edit ahead)
-    found.extend(scores[max(-@first_lag(tile), 0)..])
-  }
-
-  found
-}
-
-// Returns one span's score for each lag from 0 to `span.size - window`. Only tests call it.
-pub fn differences(span: [i16], window: Size) -> List<Int> {
-  require window <= span.size < 1 << 20
-  claim result == plain.differences(span, window)
-
-  var scorer = Scorer.new(window, span.size - window, 0), ahead = Lookahead { samples: [] }
-  scorer.load(
-    span.list() + List.filled(overrun, 0),
-    [Hop { start: 0, head: window, size: window }; lanes],
-  )
-
-  prove scorer.batch.ends_window(0) and scorer.batch.span(0) == span by {
-    unfold scorer.batch.ends_window(0)
-  }
-
-  found = scorer.all_scores(edit ahead)
-  prove every lag, row in found { row[0].to_int() == plain.score_of(span, window, lag) } by {
-    sums.converts_back(row[0], plain.score_of(span, window, lag))
-  }
-
-  found.map(row => row[0].to_int() else panic("a score is finite"))
 }

@@ -8,7 +8,6 @@ import ./candidates { Finder, Keys, Options, Range }
 import ./dips
 import ./frames { SampleRate }
 import ./lookahead { Lookahead }
-import ./plain
 import ./rows { lanes }
 import ./scores { Batch, Hop, Scorer, zeros }
 import ./settings { Settings }
@@ -104,7 +103,7 @@ pub spec fn Search.options_in(self, samples: [i16], silence_swing: u16, frame: I
 
   span = @span_of(samples, frame)
   if silence.swing_of(span) <= silence_swing / 2 { return candidates.no_options }
-  dips.options_of(plain.scores_of(span, @window), @range)
+  dips.options_of(sums.scores_of(span, @window), @range)
 }
 
 // The range of the frames whose spans are inside a band of this size.

@@ -1,7 +1,31 @@
-// The arithmetic behind the scores, for proofs. Every sum over a window is the difference of two
-// running sums, so windows and hops can be cut up and joined by plain addition.
-import ./plain
+// Defines the scores, for proofs, and has the arithmetic behind them. Every sum over a window is
+// the difference of two running sums, so windows and hops can be cut up and joined by plain
+// addition.
 import ./rows { times }
+
+// Compares the samples in `from..to` with those that are `lag` later.
+pub spec fn squared_differences(span: [i16], from: Int, to: Int, lag: Int) -> Int {
+  claim 0 <= result <= max(to - from, 0) * (1 << 32)
+
+  if not (0 <= from < to <= span.size - lag and lag >= 0) { return 0 }
+  difference = Int(span[to - 1]) - Int(span[to - 1 + lag])
+  squared_differences(span, from, to - 1, lag) + difference * difference
+}
+
+// The two windows are centered in the span.
+pub spec fn score_of(span: [i16], window: Int, lag: Int) -> Int {
+  start = (span.size - window - lag) / 2
+  squared_differences(span, start, start + window, lag)
+}
+
+pub spec fn scores_of(span: [i16], window: Int) -> [Int] {
+  opaque
+
+  claim result.size == max(span.size - window + 1, 0)
+  claim every lag, score in result { score == score_of(span, window, lag) }
+
+  range_list(0, span.size - window + 1).map(lag => score_of(span, window, lag))
+}
 
 // Samples outside the band count as 0.
 pub spec fn sample(band: [i16], at: Int) -> Int {
@@ -78,7 +102,7 @@ pub proof fn expands(band: [i16], start: Int, span: [i16], from: Int, to: Int, l
   require 0 <= start <= band.size - span.size, span == band[start..start + span.size]
   require 0 <= from <= to <= span.size - lag, lag >= 0
   decreases to - from
-  claim plain.squared_differences(span, from, to, lag)
+  claim squared_differences(span, from, to, lag)
     == between(band, start + from, start + to, 0)
       + between(band, start + from + lag, start + to + lag, 0)
       - 2 * between(band, start + from, start + to, lag)

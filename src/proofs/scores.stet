@@ -1029,7 +1029,7 @@ proof fn scores_are_plain(
   unfold batch.has_squares(squares, lag)
   prove every k in 0..lanes {
     if batch.ends_window(k) {
-      is_exactly(scores[k], plain.score_of(batch.span(k), batch.window, lag))
+      is_exactly(scores[k], sums.score_of(batch.span(k), batch.window, lag))
     }
   } by {
     window_is_bounded(batch, k, lag)

@@ -372,11 +372,11 @@ spec fn Search.has_found(
 spec fn scores_in(batch: Batch, wanted: u16) -> List<List<Int>> {
   claim result.size == lanes
   claim every k, lane in result {
-    lane == if has_bit(wanted, k) { plain.scores_of(batch.span(k), batch.window) } else { [] }
+    lane == if has_bit(wanted, k) { sums.scores_of(batch.span(k), batch.window) } else { [] }
   }
 
   range_list(0, lanes)
-    .map(k => if has_bit(wanted, k) { plain.scores_of(batch.span(k), batch.window) } else { [] })
+    .map(k => if has_bit(wanted, k) { sums.scores_of(batch.span(k), batch.window) } else { [] })
 }
 
 proof fn tile_has_plain_scores(batch: Batch, wanted: u16, first_lag: Int, tile: scores.Tile) {
@@ -402,7 +402,7 @@ proof fn tile_has_plain_scores(batch: Batch, wanted: u16, first_lag: Int, tile: 
       }
     }
   } by {
-    unfold sums.is_exactly(row[k], plain.score_of(batch.span(k), batch.window, first_lag + n))
+    unfold sums.is_exactly(row[k], sums.score_of(batch.span(k), batch.window, first_lag + n))
   }
 }
 
