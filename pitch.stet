@@ -12,6 +12,7 @@ import ./src/band
 import ./src/cents { Cents }
 import ./src/frames { SampleRate }
 import ./src/melody
+import ./src/search { Search }
 import ./src/settings as options
 import ./src/silence { is_in_silence }
 import ./src/tracking { Track }
@@ -179,6 +180,20 @@ pub fn analyze(
         result.silence_swing,
       ) {
         frame.pitch is none
+      }
+    }
+  }
+
+  // Every other frame is searched, and the contour is the cheapest path through what's found.
+  claim if succeeds {
+    tracking.is_traced(result.track, samples, Search.new(sample_rate, settings))
+  }
+
+  // No pitch is outside the range, once both are rounded to whole cents.
+  claim if succeeds {
+    every found in result.track.pitches {
+      if found is some(pitch) {
+        cents.from_hz(F64(settings.floor_hz)) <= pitch <= cents.from_hz(F64(settings.ceiling_hz))
       }
     }
   }

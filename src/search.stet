@@ -137,24 +137,42 @@ data Group {
   scratch: band.Scratch = band.Scratch {},
 }
 
+pub spec fn Search.options_of(self, samples: [i16], silence_swing: u16) -> [Options] {
+  opaque
+
+  claim result.size == (samples.size * frames.per_second).ceil_div(@rate)
+  claim every n, options in result { options == @options_at(samples, silence_swing, n) }
+
+  range_list(0, (samples.size * frames.per_second).ceil_div(@rate))
+    .map(n => @options_at(samples, silence_swing, n))
+}
+
+spec fn Search.options_at(self, samples: [i16], silence_swing: u16, frame: Int) -> Options {
+  if @is_searched(samples, silence_swing, frame) {
+    @options_in(samples, silence_swing, frame)
+  } else {
+    candidates.no_options
+  }
+}
+
 // Returns the candidates of every frame. Each core takes a part of the recording at a time.
 pub fn Search.find_all(self, samples: [i16], silence_swing: u16) -> List<Options> {
-  claim result.size == frames.count_before(samples.size, @rate)
-  claim every n, options in result {
-    options
-      == if @is_searched(samples, silence_swing, n) {
-        @options_in(samples, silence_swing, n)
-      } else {
-        candidates.no_options
-      }
-  }
+  claim result == @options_of(samples, silence_swing)
 
   count = frames.count_before(samples.size, @rate)
   var found = List.filled(count, candidates.no_options)
 
   // A part's hops fill whole batches if none of its frames is silent.
   size = (count / 16).clamp(2 * lanes, 2048).round_up(lanes) - @whole_hops
-  found.parallel_chunks(size, (first, edit part) => @find(samples, silence_swing, first, edit part))
+  found.parallel_chunks(size, (first, edit part) => {
+    invariant found.size == count and every n, options in found {
+      options
+        == if n < first { @options_at(samples, silence_swing, n) } else { candidates.no_options }
+    }
+
+    @find(samples, silence_swing, first, edit part)
+  })
+
   found
 }
 

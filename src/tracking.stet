@@ -1,5 +1,6 @@
 // Traces the pitch of a whole recording.
 import ./candidates
+import ./cents { Cents }
 import ./frames { SampleRate }
 import ./path
 import ./search { Search, silence_is_not_searched }
@@ -24,9 +25,21 @@ pub spec fn is_silence_swing(
   }
 }
 
+// The pitches are the cheapest path through the candidates of every frame that isn't silent.
+pub spec fn is_traced(found: Track, samples: [i16], search: Search) -> Bool {
+  path.is_cheapest(found.pitches, search.options_of(samples, found.silence_swing))
+}
+
 pub fn track(samples: [i16], rate: SampleRate, settings: Settings) -> Track {
   claim result.rate == rate and result.pitches.size == frames.count_before(samples.size, rate)
   claim is_silence_swing(result.silence_swing, samples, rate, settings)
+  claim is_traced(result, samples, Search.new(rate, settings))
+  claim every found in result.pitches {
+    if found is some(pitch) {
+      cents.from_hz(F64(settings.floor_hz)) <= pitch <= cents.from_hz(F64(settings.ceiling_hz))
+    }
+  }
+
   claim every n, pitch in result.pitches {
     if is_in_silence(
       samples,

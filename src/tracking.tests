@@ -1,7 +1,6 @@
 import math { tau }
 import random
 import ../demo/voice { Tape, Vowel }
-import ./cents { Cents }
 
 data Frame { position: Size, pitch: Cents? }
 
