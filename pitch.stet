@@ -5,6 +5,8 @@
 
 pub module
 
+must only panic explicitly
+
 part src/proofs/pitch
 
 import parallel
@@ -64,6 +66,7 @@ pub type Contour {
   claim @silence_swing == @track.silence_swing
   claim follows(@frames, @track, @usual)
   claim every summary in @summaries { is_labeled_well(summary, @frames, @settings) }
+  claim every summary in @summaries { is_possible(summary.syllable) }
 
 pub type Problem =
   | empty_range
@@ -84,6 +87,9 @@ Problem is Shown {
     }
   }
 }
+
+// It's inside the longest recording that there can be.
+spec fn is_possible(syllable: Syllable) -> Bool { 0 <= syllable.start <= syllable.end <= 1 << 48 }
 
 // The frames are at the track's positions, and have its pitches, measured from `usual`.
 spec fn follows(all_frames: [Frame], track: Track, usual: Cents?) -> Bool {
@@ -125,6 +131,12 @@ spec fn voiced_in(all_frames: [Frame], syllable: Syllable) -> [Point] {
 
 // The pitches of the voiced frames before number `end` that are in any syllable, each taken once.
 spec fn marked_pitches(track: Track, syllables: [Syllable], end: Int) -> [Int] {
+  claim if result.is_empty() and end <= track.pitches.size {
+    every n in 0..end {
+      track.pitches[n] is none or not is_in_any(syllables, n * track.rate / 100)
+    }
+  }
+
   if not 0 < end <= track.pitches.size { return [] }
   earlier = marked_pitches(track, syllables, end - 1)
   pitch = track.pitches[end - 1] else return earlier
@@ -150,6 +162,10 @@ pub fn analyze(
   syllables: [Syllable],
   settings: Settings = Settings {},
 ) -> Contour fails Problem {
+  // The prover can't follow a logarithm. A test tries every floor and ceiling that there can be.
+  claim never panics except [cents.from_hz]
+  claim terminates
+
   claim succeeds
     == (settings.floor_hz < settings.ceiling_hz
       and max(100, 4 * settings.ceiling_hz) <= sample_rate < 1 << 32
@@ -241,6 +257,8 @@ pub fn analyze(
 // The median pitch in the marked syllables of several recordings of one speaker, or none if they
 // have no voiced frame. One short question is a poor sample of a voice.
 pub fn usual_hz(contours: [Contour]) -> F64? {
+  claim never panics
+  claim terminates
   claim (result is none) == pooled(contours).is_empty()
   claim if result is some(hz) {
     identical(hz, cents.to_hz(melody.median_of(pooled(contours))))
@@ -249,6 +267,7 @@ pub fn usual_hz(contours: [Contour]) -> F64? {
   var voice = List<i16>()
   for n, contour in contours {
     invariant voice.map(pitch => Int(pitch)) == pooled(contours[..n])
+    invariant are_cents(voice)
 
     add_marked_pitches(edit voice, contour.track, contour.syllables())
   }
@@ -258,6 +277,8 @@ pub fn usual_hz(contours: [Contour]) -> F64? {
 
 // The same contour, measured from another usual pitch. No label changes.
 pub fn Contour.relative_to(self, hz: F64) -> Contour fails Problem {
+  claim never panics except [cents.from_hz]
+  claim terminates
   claim succeeds == (1.0 <= hz <= 1_000_000.0)
   claim if succeeds { result.usual == cents.from_hz(hz) }
   claim if succeeds { result.track == @track and result.settings == @settings }
@@ -308,9 +329,15 @@ spec fn is_moved_summary(before: Summary, after: Summary, interval: Int) -> Bool
 
 fn Contour.syllables(self) -> List<Syllable> { @summaries.map(summary => summary.syllable) }
 
+spec fn are_cents(pitches: [i16]) -> Bool {
+  every pitch in pitches { 0 <= pitch <= 20 * cents.per_octave }
+}
+
 fn add_marked_pitches(edit voice: List<i16>, track: Track, syllables: [Syllable]) {
+  proved require every syllable in syllables { is_possible(syllable) }
   claim voice.map(pitch => Int(pitch))
     == (old voice).map(pitch => Int(pitch)) + marked_pitches(track, syllables, track.pitches.size)
+  claim if are_cents(old voice) { are_cents(voice) }
 
   var is_marked = List.filled(track.pitches.size, false)
   for done, syllable in syllables {
@@ -326,6 +353,7 @@ fn add_marked_pitches(edit voice: List<i16>, track: Track, syllables: [Syllable]
   var size = voice.size
   voice.grow_by(track.pitches.size, 0)
   for n, found in track.pitches {
+    invariant if are_cents(old voice) { are_cents(voice) }
     invariant (old voice).size <= size <= (old voice).size + n
     invariant voice[..size].map(pitch => Int(pitch))
       == (old voice).map(pitch => Int(pitch)) + marked_pitches(track, syllables, n)
@@ -343,19 +371,14 @@ fn describe(
   settings: Settings,
   usual: Cents?,
 ) -> Contour {
+  proved require every syllable in syllables { is_possible(syllable) }
+  proved require usual is not none or every pitch in track.pitches { pitch is none }
   claim result.track == old track and result.settings == settings and result.usual == usual
   claim result.summaries.size == syllables.size
   claim every n, summary in result.summaries { summary.syllable == syllables[n] }
 
-  all_frames = built(track.pitches.size, 8192, n => Frame {
-    position: frames.position(n, track.rate),
-    pitch: track.pitches[n].map(pitch => relative(pitch, usual)),
-  })
-
-  summaries = built(syllables.size, 256, n => {
-    (from, to) = track.frames_between(syllables[n].start, syllables[n].end)
-    summarize(syllables[n], all_frames, from, to, settings)
-  })
+  all_frames = built(track.pitches.size, 8192, n => frame_at(track, n, usual))
+  summaries = built(syllables.size, 256, n => summarize(syllables[n], track, all_frames, settings))
 
   Contour {
     usual_hz: usual.map(pitch => cents.to_hz(pitch)),
@@ -373,25 +396,24 @@ inline fn built<T: Owned>(size: Size, few: Size, item: pure fn(Int) -> T) -> Lis
   if size > few { parallel.filled_by(size, item) } else { List.filled_by(size, item) }
 }
 
-fn relative(pitch: Cents, usual: Cents?) -> Pitch {
+inline fn frame_at(track: Track, n: Size, usual: Cents?) -> Frame {
+  proved require n < track.pitches.size and (usual is not none or track.pitches[n] is none)
+
+  position = frames.position(n, track.rate)
+  traced = track.pitches[n] else return Frame { position, pitch: none }
   zero = usual else panic("a recording with a voiced frame has a usual pitch")
-  Pitch { hz: cents.to_hz(pitch), cents: pitch - zero }
+  Frame { position, pitch: Pitch { hz: cents.to_hz(traced), cents: traced - zero } }
 }
 
-// The frames in `from..to` are those in the syllable.
-fn summarize(
-  syllable: Syllable,
-  all_frames: [Frame],
-  from: Size,
-  to: Size,
-  settings: Settings,
-) -> Summary {
-  require from <= to <= all_frames.size
-  proved require every n, frame in all_frames {
+fn summarize(syllable: Syllable, track: Track, all_frames: [Frame], settings: Settings) -> Summary {
+  proved require is_possible(syllable) and all_frames.size == track.pitches.size
+  proved require every n, frame in all_frames { frames.is_exact(frame.position, n, track.rate) }
+  claim result.syllable == syllable and is_labeled_well(result, all_frames, settings)
+
+  (from, to) = track.frames_between(syllable.start, syllable.end)
+  prove every n, frame in all_frames {
     (from <= n < to) == (syllable.start <= frame.position < syllable.end)
   }
-
-  claim result.syllable == syllable and is_labeled_well(result, all_frames, settings)
 
   var points = List<Point>()
   points.reserve_exact(all_frames[from..to].count(frame => frame.pitch is not none))

@@ -7,7 +7,8 @@ pub const per_octave = 1200
 pub type Cents = Int where 0 <= it <= 20 * per_octave
 
 pub fn from_hz(hz: F64) -> Cents {
-  (hz.log2() * F64(per_octave)).round().to_int() else panic("a pitch is a positive number")
+  whole = (hz.log2() * F64(per_octave)).round().to_int() else panic("a pitch is a positive number")
+  Cents.of(whole) else panic("a pitch is from 1 Hz to about 1 MHz")
 }
 
 const all_hz = List.filled_by(20 * per_octave + 1, pitch => (F64(pitch) / F64(per_octave)).exp2())

@@ -13,6 +13,7 @@ pub spec fn is_exact(position: Int, n: Int, rate: Int) -> Bool {
 
 // A frame before the first has a negative number.
 pub fn position(n: Int, rate: SampleRate) -> Int {
+  proved require (n * rate).abs() < 1 << 62
   claim is_exact(result, n, rate)
 
   (n * rate).floor_div(per_second)

@@ -27,7 +27,7 @@ pub simd fn all_scores(edit scorer: Scorer, edit ahead: Lookahead) -> List<Row> 
 // Returns one span's score for each lag from 0 to `span.size - window`.
 pub fn differences(span: [i16], window: Size) -> List<Int> {
   require window <= span.size < 1 << 20
-  claim result == plain.differences(span, window)
+  claim same as plain.differences
 
   var scorer = Scorer.new(window, span.size - window, 0), ahead = Lookahead { samples: [] }
   scorer.load(

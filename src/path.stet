@@ -282,7 +282,7 @@ inline fn Trail.add(edit self, frame: Size, options: Options) {
 // Drops the live nodes that `best` outdoes, and adds the new ones that it doesn't.
 inline fn keep_live(nodes: [Node], first_new: Size, best: Node, edit live: List<Size>) {
   proved require 1 <= first_new <= nodes.size and are_rising(live, 1, first_new)
-  proved require any at in first_new..nodes.size { nodes[at] == best }
+  proved require best.frame < 1 << 48 and any at in first_new..nodes.size { nodes[at] == best }
   proved require every at in 1..nodes.size {
     if at >= first_new or live.has(at) { is_near(nodes[at], best.frame) }
   }
@@ -295,14 +295,28 @@ inline fn keep_live(nodes: [Node], first_new: Size, best: Node, edit live: List<
     }
   }
 
-  live.retain(at => not is_outdone(nodes[at], best))
+  var kept = 0
+  for n in 0..live.size {
+    invariant live.size == (old live).size
+      and 0 <= kept <= n
+      and every i in n..live.size { live[i] == (old live)[i] }
+    invariant are_rising(live[..kept], 1, if n < live.size { live[n] } else { first_new })
+    invariant every i in 0..kept { (old live).has(live[i]) }
+    invariant every i in 0..n { is_accounted_for(nodes, (old live)[i], live[..kept], best) }
+
+    at = live[n]
+    if not is_outdone(nodes[at], best) {
+      live[kept] = at
+      kept += 1
+    }
+  }
+
+  live.truncate(kept)
   for at in first_new..nodes.size {
     invariant are_rising(live, 1, at)
-      and every kept in live { kept >= first_new or (old live).has(kept) }
+      and every each in live { each >= first_new or (old live).has(each) }
     invariant every done in 1..at {
-      if done >= first_new or (old live).has(done) {
-        live.has(done) or is_outdone(nodes[done], best)
-      }
+      if done >= first_new or (old live).has(done) { is_accounted_for(nodes, done, live, best) }
     }
 
     if not is_outdone(nodes[at], best) { live.push(at) }
@@ -401,6 +415,11 @@ inline fn leap_cost(leap: Size) -> Int { leap * leap_cost_per_octave / cents.per
 // before it. A leap from the rival is longer by at most their interval and the allowance between
 // them, and rounding adds at most 1.
 inline fn is_outdone(node: Node, rival: Node) -> Bool {
+  proved require is_near(node, rival.frame)
+    and is_near(rival, rival.frame)
+    and rival.frame < 1 << 48
+  claim if result { node != rival and beats(rival, end_of(node)) }
+
   farther = interval(node.pitch, rival.pitch) + cents_per_frame * (rival.frame - node.frame)
   node.total - rival.total > leap_cost(farther) + 1
 }

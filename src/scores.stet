@@ -411,7 +411,8 @@ simd fn piece_limit(energies: [[u32; lanes]], wanted: Size) -> Size {
 
 // Adds one or more pieces, which cover each lane's samples in `from..to`.
 fn plan(edit pieces: List<Piece>, edit edges: List<Edge>, from: Bounds, to: Bounds, limit: Size) {
-  proved require 1 <= limit <= 256 and every k in 0..lanes { 0 <= from[k] <= to[k] < 1 << 20 }
+  require limit >= 1
+  proved require limit <= 256 and every k in 0..lanes { 0 <= from[k] <= to[k] < 1 << 20 }
   claim (old pieces).is_prefix_of(pieces) and (old edges).is_prefix_of(edges)
   claim is_plan(pieces[(old pieces).size..], edges, from, to, limit)
 

@@ -177,6 +177,7 @@ fn level_at(samples: [i16], position: Size, reach: Size, at_least: u16) -> u16 {
 
 // The loudest level that the recording sustains.
 pub fn loudest(samples: [i16], rate: SampleRate, reach: Size) -> u16 {
+  proved require reach < 1 << 32
   claim is_loudest(levels_of(samples, rate, reach), result)
 
   count = frames.count_before(samples.size, rate)
@@ -228,7 +229,7 @@ spec fn rules_out(levels: [Int], from: Int, to: Int, level: Int) -> Bool {
 fn loudest_around(samples: [i16], rate: SampleRate, reach: Size, from: Size, to: Size) -> u16 {
   spec levels = levels_of(samples, rate, reach)
 
-  proved require from % sustained_frames == 0 and from <= to <= levels.size
+  proved require from % sustained_frames == 0 and from <= to <= levels.size and reach < 1 << 32
   claim is_sustained(levels, result) and rules_out(levels, from, to, result)
 
   probes = (to - from).ceil_div(sustained_frames)
@@ -276,6 +277,9 @@ inline fn swapped(turn: Int, first: Int) -> Int {
 }
 
 fn fetch_frames(samples: [i16], rate: SampleRate, reach: Size, first: Int, count: Size) {
+  proved require -5 <= first and count <= 10 and reach < 1 << 32
+  proved require (first - 2 * sustained_frames) * rate <= frames.per_second * samples.size
+
   var ahead = Lookahead { samples, at: frames.position(max(first, 0), rate) }
   ahead.catch_up(frames.position(first + count - 1, rate) + reach + 1)
 }

@@ -9,7 +9,15 @@ import ./silence { is_in_silence }
 
 // `pitches` has an item for each frame, in cents above 1 Hz. `silence_swing` is the higher of the
 // two levels that the settings gave.
-pub data Track { rate: SampleRate, pitches: List<u16?>, silence_swing: u16 }
+pub type Track {
+  pub readonly rate: SampleRate,
+  pub readonly pitches: List<u16?>,
+  pub readonly silence_swing: u16,
+}
+  claim (@pitches.size - 1) * @rate < frames.per_second << 48
+  claim every found in @pitches { (found else 0) <= 20 * cents.per_octave }
+
+pub Track is Equal
 
 // It's the higher of `silence_swing` and the level that's `silence_below_db` below the loudest.
 pub spec fn is_silence_swing(
@@ -67,12 +75,12 @@ pub fn track(samples: [i16], rate: SampleRate, settings: Settings) -> Track {
 }
 
 // The range of the frames whose positions are from `start` up to `end`, which isn't included.
-pub fn Track.frames_between(self, start: Int, end: Int) -> (Size, Size) {
+pub fn Track.frames_between(self, start: Size, end: Size) -> (Size, Size) {
   claim result.0 <= result.1 <= @pitches.size
   claim every n in 0..@pitches.size {
     (result.0 <= n < result.1) == (start <= frames.position(n, @rate) < end)
   }
 
-  to = min(frames.count_before(max(end, 0), @rate), @pitches.size)
-  (min(frames.count_before(max(start, 0), @rate), to), to)
+  to = min(frames.count_before(end, @rate), @pitches.size)
+  (min(frames.count_before(start, @rate), to), to)
 }

@@ -98,6 +98,11 @@ spec fn Trail.is_current(self, frame: Int) -> Bool {
   every at in @recent..@nodes.size { frame - @nodes[at].frame <= 24 }
 }
 
+// The node is still live, or else `best` is another one that beats it.
+spec fn is_accounted_for(nodes: [Node], at: Int, live: [Size], best: Node) -> Bool {
+  0 <= at < nodes.size and (live.has(at) or (nodes[at] != best and beats(best, end_of(nodes[at]))))
+}
+
 spec fn has_twin(nodes: [Node], from: Size, end: End) -> Bool {
   any at in from..nodes.size { nodes[at].frame == end.frame and beats(nodes[at], end) }
 }
