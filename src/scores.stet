@@ -80,8 +80,8 @@ pub type Scorer {
   layout: ProofOnly<Layout> = proof_only(Layout {}),
 }
   claim @window + @longest_lag < 1 << 20
-  claim @carried.size == (@longest_lag + 1).round_up(tile_lags)
-  claim @gains.size == @longest_lag.round_up(2 * lanes)
+  claim @carried.size == (@longest_lag / tile_lags + 1) * tile_lags
+  claim @gains.size == (@longest_lag + 2 * lanes - 1) / (2 * lanes) * (2 * lanes)
   claim @batch.window == @window and @batch.longest_lag == @longest_lag
   claim @batch.whole_hops == @whole_hops
 

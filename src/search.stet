@@ -34,6 +34,9 @@ pub type Search {
     or @whole_hops * @rate <= @window * @band.stride * frames.per_second < (@whole_hops + 1) * @rate
 
 pub fn Search.new(rate: SampleRate, settings: Settings) -> Search {
+  // The lags go past the period of the lowest pitch, and a window holds a whole one.
+  claim min(result.longest_lag - 1, result.window) * result.band.stride * settings.floor_hz >= rate
+
   band = Band.new(rate, settings.floor_hz, settings.ceiling_hz)
   longest_period = rate.ceil_div(settings.floor_hz * band.stride)
 
