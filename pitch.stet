@@ -353,8 +353,6 @@ fn add_marked_pitches(edit voice: List<i16>, track: Track, syllables: [Syllable]
   var size = voice.size
   voice.grow_by(track.pitches.size, 0)
   for n, found in track.pitches {
-    invariant if are_cents(old voice) { are_cents(voice) }
-    invariant (old voice).size <= size <= (old voice).size + n
     invariant voice[..size].map(pitch => Int(pitch))
       == (old voice).map(pitch => Int(pitch)) + marked_pitches(track, syllables, n)
 

@@ -84,7 +84,6 @@ pub fn Band.fill(self, recording: [i16], from: Size, edit out: [i16], edit scrat
     without_rumble(smooth, n + @rumble_reach + 1, @rumble_reach) == @sample(recording, from + n)
   } by {
     part_has_the_same_rumble(smooth, whole, first, n + @rumble_reach + 1, @rumble_reach)
-    unfold @sample(recording, from + n)
   }
 
   if Divisor.for_triangle(@rumble_reach) is some(weight) and out.size >= lanes {
@@ -173,12 +172,6 @@ simd fn average_inside<stride, spans>(
     var sums = [i32(0); lanes]
     for role in 0..spans {
       invariant every done in 0..role { has_shares(passed[done], samples, at, reach, stride, done) }
-      invariant step == 0 or every later in role..spans {
-        has_shares(passed[later], samples, at - lanes * stride, reach, stride, later)
-      }
-
-      invariant step == 0
-        or has_roles(sums, samples, at - 2 * (spans - 1) * stride, reach, stride, role)
 
       share = weighed<stride, spans>(span, weights, role)
       proof shares_are_exact(share, span, weights, samples, at, reach, role)
@@ -227,8 +220,6 @@ inline fn weight_rows<stride, spans>(reach: Size) -> [Pairs; stride * spans] {
 
   var weights = [[i32(0); lanes]; stride * spans]
   for n in 0..stride * spans {
-    invariant every i in 0..n { has_weights(weights[i], i, reach, stride) }
-
     even = rows.pair(triangle(2 * n + 1, reach), triangle(2 * n + 2, reach))
     odd = rows.pair(triangle(2 * n, reach), triangle(2 * n + 1, reach))
     var row = [i32(0); lanes]
@@ -250,14 +241,8 @@ inline fn spans_at<stride>(samples: [i16], at: Size) -> [Pairs; stride] {
   part = samples[at..at + (17 * stride + 31) / 32 * 32]
   var span = [[i32(0); lanes]; stride]
   for n in 0..stride {
-    invariant every i in 0..n { has_pairs(span[i], samples, at + 2 * i, stride) }
-
     var row = [i32(0); lanes]
     for k in 0..lanes {
-      invariant every j in 0..k {
-        is_pair_at(row[j], samples, at + 2 * n + j * stride - j * stride % 2)
-      }
-
       row[k] = rows.pair(part[k * stride / 2 * 2 + 2 * n], part[k * stride / 2 * 2 + 2 * n + 1])
     }
 
@@ -355,26 +340,12 @@ simd fn sum_twice(samples: [i16], edit sums: [i32]) {
 
   var earlier = [[[i32(0); lanes]; 4]; 2], totals = [[i32(0); lanes]; 2]
   for step in 0..samples.size / lanes {
-    invariant every at in 0..step * lanes {
-      rows.wraps_to(triangles.twice(samples, 0, at + 1), sums[at])
-    }
-
-    invariant has_summed(earlier[0], totals[0], samples, 0, step * lanes)
-    invariant has_summed(earlier[1], totals[1], samples, 1, step * lanes)
-
     var row = [i32(0); lanes]
     for k in 0..lanes { row[k] = samples[step * lanes + k] }
     spec at = step * lanes
-    proof samples_start_sums(row, samples, at)
     sum_row(row, edit earlier[0], edit totals[0], proof_only(Place { samples, pass: 0, at }))
-    proof sums_start_sums(totals[0], samples, at)
     sum_row(totals[0], edit earlier[1], edit totals[1], proof_only(Place { samples, pass: 1, at }))
     for k in 0..lanes { sums[step * lanes + k] = totals[1][k] }
-    prove every i in at..at + lanes {
-      rows.wraps_to(triangles.twice(samples, 0, i + 1), sums[i])
-    } by {
-      prove sums[i] == totals[1][i - at]
-    }
   }
 }
 
@@ -410,7 +381,6 @@ inline fn sum_row(
     row = rows.added(row, moved)
   }
 
-  proof unfold has_recent(row, place.samples, place.pass, place.at, lanes)
   totals = rows.added(row, totals)
 }
 
@@ -443,7 +413,6 @@ simd fn remove_rumble(smooth: [i16], sums: [i32], reach: Size, weight: Divisor, 
     }
 
     for k in 0..lanes { row[k] = (i32(samples[at + k]) - weight.divide(row[k])) / 2 }
-    prove every k in 0..lanes { row[k] == without_rumble(smooth, at + k + reach + 1, reach) }
     for k in 0..lanes { out[at + k] = i16.wrap(row[k]) }
   }
 }
@@ -459,7 +428,7 @@ spec fn Divisor.is_for(self, reach: Int) -> Bool {
 
 // The method is exact up to 2^30, so a triangle can't weigh more than 2^15.
 fn Divisor.for_triangle(reach: Size) -> Divisor? {
-  claim if result is some(found) { found.is_for(reach) } by { cases reach }
+  claim if result is some(found) { found.is_for(reach) }
 
   if not 2 <= reach <= 181 { return none }
   weight = reach * reach

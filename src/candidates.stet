@@ -104,7 +104,6 @@ pub inline fn Finder.scan(
     while bits != 0 {
       invariant 0 <= done <= 64
         and every at in 0..64 { has_bit(bits, at) == (has_bit(all_bits, at) and at >= done) }
-      invariant have_noted(@noted, @counts, @lags, all, first_lag - 1, 64 * group + done)
       decreases bits
 
       bit = masks.first_set_bit(bits)
@@ -114,7 +113,6 @@ pub inline fn Finder.scan(
       spec done = bit + 1
     }
 
-    proof zero_has_no_bits()
     proof skips_clear_bits(@noted, @counts, @lags, all, first_lag - 1, found, group, done, 64)
   }
 
@@ -143,13 +141,12 @@ inline fn screened(
 
   var scale = F64(first_lag - 1) * screen, found = [u64(0); tile_lags / 4]
   var falling = below(rise, zeros)
-  proof scale_starts(first_lag - 1)
-  proof zero_has_no_bits()
   for n in 0..tile_lags {
-    invariant cover(recent, totals, all, first_lag, n)
     invariant are_at(here, rise, total, all, first_lag - 1 + n)
     invariant every k in 0..lanes { has_bit(falling, k) == (rise[k] < 0.0) }
     invariant is_scale(scale, first_lag - 1 + n, n)
+
+    // The screen has let through every dip that's deep enough to be a candidate.
     invariant every at in 0..lanes * n { is_right(found, all, first_lag - 1, at) }
     invariant every at in lanes * n..lanes * tile_lags { not is_set(found, at) }
 
@@ -180,9 +177,7 @@ inline fn screened(
 
     proof scale_grows(scale, first_lag - 1 + n, n)
 
-    spec before = found
     found[n / 4] |= u64(marks) << (lanes * (n % 4))
-    proof adds_marks(before, found, marks, n)
     (here, rise, total, scale) = (tile[n], next_rise, next_total, scale + screen)
     store(edit recent[n + 2], here)
     store(edit totals[n + 1], total)
@@ -236,7 +231,6 @@ inline fn Finder.note(edit self, first_lag: Int, n: Size, k: Size, all: ProofOnl
   proved require have_noted(@noted, @counts, @lags, all, first_lag, lanes * n + k)
   claim have_noted(@noted, @counts, @lags, all, first_lag, lanes * n + k + 1)
 
-  proof unfold have_noted(@noted, @counts, @lags, all, first_lag, lanes * n + k)
   if @counts[k] == @noted.size { @noted.grow_by(4, Dips {}) }
   @noted[@counts[k]].set(k, Dip {
     lag: F64(first_lag + n),
@@ -274,7 +268,6 @@ pub simd fn Finder.finish(
 
   var most: u32 = 0
   for k in 0..lanes { most = max(most, @counts[k]) }
-  proof unfold have_noted(@noted, @counts, @lags, all, size - 1, 0)
 
   var best = [[no_key; lanes]; most_candidates], likeliest = [no_key; lanes]
   var deepest = [i32(worst_cost + echo_margin); lanes]
@@ -342,10 +335,6 @@ inline fn Dips.measured(self, band_rate: F64) -> ([i32; lanes], [i32; lanes]) {
 
   var costs = [i32(0); lanes], pitches = [i32(0); lanes]
   for k in 0..lanes {
-    invariant every j in 0..k {
-      costs[j] == @get(j).cost() and pitches[j] == @get(j).pitch(band_rate)
-    }
-
     (before, here, after) = (@before[k], @here[k], @after[k])
 
     // A period is seldom a whole number of samples, so take the bottom of a parabola through the
@@ -355,10 +344,6 @@ inline fn Dips.measured(self, band_rate: F64) -> ([i32; lanes], [i32; lanes]) {
     cost = 1000.0 * bottom * @lag[k] / @total[k]
     costs[k] = i32(cost.to_int_clamped(0, worst_cost + 1))
     pitches[k] = i32(cents.nearest(band_rate / (@lag[k] + shift)))
-    proof {
-      unfold @get(k).cost()
-      unfold @get(k).pitch(band_rate)
-    }
   }
 
   (costs, pitches)

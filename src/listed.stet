@@ -13,9 +13,7 @@ pub simd fn all_scores(edit scorer: Scorer, edit ahead: Lookahead) -> List<Row> 
 
   var found = List<Row>(), squares = zeros, tile_scores = [zeros; tile_lags]
   for tile in 0..scorer.tile_count() {
-    invariant scorer.batch == (old scorer).batch and scorer.has_reached(tile, squares)
     invariant found.size == max(scorer.first_lag(tile), 0)
-    invariant every lag, row in found { scorer.batch.has_scores(row, lag) }
 
     scorer.score_tile(tile, edit squares, edit tile_scores, edit ahead)
     found.extend(tile_scores[max(-scorer.first_lag(tile), 0)..])
@@ -34,10 +32,6 @@ pub fn differences(span: [i16], window: Size) -> List<Int> {
     span.list() + List.filled(overrun, 0),
     [Hop { start: 0, head: window, size: window }; lanes],
   )
-
-  prove scorer.batch.ends_window(0) and scorer.batch.span(0) == span by {
-    unfold scorer.batch.ends_window(0)
-  }
 
   found = all_scores(edit scorer, edit ahead)
   prove every lag, row in found { row[0].to_int() == sums.score_of(span, window, lag) } by {

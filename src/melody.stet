@@ -142,18 +142,13 @@ simd fn median_pitch(points: [Point]) -> Int {
   proof median_is_between(pitches_of(points))
   if points.size > lanes {
     values = points.map(point => i16(point.cents))
-    prove values.map(value => Int(value)) == pitches_of(points)
     return median(values)
   }
 
   var sorted = [i32.max_value(); lanes]
-  for at, point in points {
-    invariant holds_lowest(sorted, pitches_of(points)[..at])
-
-    spec before = sorted
+  for point in points {
     below = rows.delayed([i32.min_value(); lanes], sorted, 1)
     for k in 0..lanes { sorted[k] = min(sorted[k], max(below[k], i32(point.cents))) }
-    proof inserting_keeps_lowest(before, sorted, pitches_of(points), at)
   }
 
   proof lowest_are_ranked(sorted, pitches_of(points), (points.size - 1) / 2)
@@ -167,7 +162,6 @@ pub fn median(values: [i16]) -> Int {
   claim any value in values { value <= result }
   claim any value in values { value >= result }
 
-  proof median_is_between(values.map(value => Int(value)))
   halfway(at_rank(values, (values.size - 1) / 2), at_rank(values, values.size / 2))
 }
 
@@ -180,7 +174,6 @@ simd fn at_rank(values: [i16], rank: Size) -> i16 {
   claim result == ranked(values.map(value => Int(value)), rank)
 
   spec all = values.map(value => Int(value))
-  proof ranked_is_a_value(all, rank)
   var low = values[0], high = values[0]
   for at, value in values {
     invariant every i in 0..at { low <= values[i] <= high }
@@ -193,7 +186,6 @@ simd fn at_rank(values: [i16], rank: Size) -> i16 {
 
     middle = i16(halfway(low, high))
     proof ranks_count(all, rank, middle)
-    prove values.count(value => value <= middle) == count_up_to(all, middle)
     if values.count(value => value <= middle) > rank { high = middle } else { low = middle + 1 }
   }
 

@@ -179,16 +179,10 @@ fn trace_path(frames: [Options], edit path: [u16?]) {
   for frame, options in frames {
     invariant 0 <= start <= frame and is_settled(path, frames, start, base)
     invariant trail.is_sound(frame) and are_linked(trail.nodes, frames, start)
-    invariant trail.covers_all(frames, frame, base)
 
-    if options[0] == no_key {
-      proof empty_frame_is_covered(trail, frames, frame, base)
-      continue
-    }
+    if options[0] == no_key { continue }
 
-    spec before = trail
     trail.forget(frame)
-    proof still_covered(before, trail, frames, frame, base, 0)
 
     // What came before a long gap can't change what comes after it.
     if trail.recent == trail.nodes.size {
@@ -207,7 +201,6 @@ fn trace_path(frames: [Options], edit path: [u16?]) {
     spec ready = trail
     trail.add(frame, options)
     proof new_frame_is_covered(ready, trail, frames, frame, base)
-    proof new_nodes_are_linked(ready.nodes, trail.nodes, frames, start, frame)
   }
 
   last = trail.cheapest()
@@ -225,26 +218,11 @@ inline fn Trail.forget(edit self, frame: Size) {
   }
 
   while @recent < @nodes.size and frame - @nodes[@recent].frame > remembered_frames {
-    invariant old @recent <= @recent and @has_old_nodes(frame)
-
     if @nodes[@recent].total < @nodes[@cheapest_old].total { @cheapest_old = @recent }
     @recent += 1
   }
 
-  while @live.first() is some(at) and at < @recent {
-    invariant are_rising(@live, 1, @nodes.size)
-    invariant every kept in old @live {
-      if kept >= @recent { @live.has(kept) }
-    }
-
-    @live.remove(0)
-  }
-
-  prove every end: End {
-    if (old self).covers(end, frame) { @covers(end, frame) }
-  } by {
-    forgetting_covers(old self, self, frame, end)
-  }
+  while @live.first() is some(at) and at < @recent { @live.remove(0) }
 }
 
 // Adds the nodes for a frame's candidates, apart from those that are outdone.
@@ -301,7 +279,6 @@ inline fn keep_live(nodes: [Node], first_new: Size, best: Node, edit live: List<
       and 0 <= kept <= n
       and every i in n..live.size { live[i] == (old live)[i] }
     invariant are_rising(live[..kept], 1, if n < live.size { live[n] } else { first_new })
-    invariant every i in 0..kept { (old live).has(live[i]) }
     invariant every i in 0..n { is_accounted_for(nodes, (old live)[i], live[..kept], best) }
 
     at = live[n]
@@ -321,8 +298,6 @@ inline fn keep_live(nodes: [Node], first_new: Size, best: Node, edit live: List<
 
     if not is_outdone(nodes[at], best) { live.push(at) }
   }
-
-  prove any rival in live { nodes[rival] == best }
 }
 
 // The node at which the cheapest path of all ends.
@@ -391,8 +366,6 @@ inline fn cheapest_way(
   for n, at in live {
     invariant total == arrival(nodes, live[..n], cheapest_old, frame, pitch)
       and -400 * frame <= total <= run_cost
-    invariant (previous == cheapest_old and total == nodes[cheapest_old].total + run_cost)
-      or (live.has(previous) and total == through(nodes[previous], frame, pitch))
 
     by_it = nodes[at].total + step_cost(nodes[at], frame, pitch)
     if by_it < total { (previous, total) = (at, by_it) }
@@ -444,10 +417,6 @@ inline fn is_steady(only: Node, oldest: Node, best: Node, options: Options) -> B
   // No other candidate costs less than the second, or is farther from the best than `widest`.
   var widest = 0
   for rank in 1..candidates.most_candidates {
-    invariant 0 <= widest <= 65_535 and every done in 1..rank {
-      options[done] == no_key or interval(candidates.pitch_of(options[done]), best.pitch) <= widest
-    }
-
     key = options[rank]
     widest =
       max(widest, if key == no_key { 0 } else { interval(candidates.pitch_of(key), best.pitch) })
@@ -469,11 +438,6 @@ pub proof fn a_clear_frame_is_worth_a_pitch(path: [u16?], frames: [Options], n: 
 
   if every chosen in path { chosen is none } {
     rival = path.with_item_at(n, candidates.pitch_of(frames[n][0]))
-    gap_is_free(path, frames, 0, frames.size)
     gap_is_free(rival, frames, 0, n)
-    gap_is_free(rival, frames, n + 1, frames.size)
-    unfold cost_before(rival, frames, n + 1)
-    prove is_offered(rival, frames) and cost_before(rival, frames, frames.size) < 0
-    unfold is_cheapest(path, frames)
   }
 }

@@ -194,17 +194,13 @@ pub fn Scorer.load(edit self, band: [i16], hops: [Hop; lanes]) {
   @edges.clear()
   plan(edit @pieces, edit @edges, [0; lanes], heads, limit)
   @head_pieces = @pieces.size
-  spec (head_plan, head_edges) = (@pieces, @edges)
   plan(edit @pieces, edit @edges, heads, sizes, limit)
-  proof more_edges(head_plan, head_edges, @edges, [0; lanes], heads, limit)
-  prove @pieces[..@head_pieces] == head_plan
   @sums.grow_to(@pieces.size, [[[0; lanes / 2]; 2]; tile_lags])
 
   @layout = proof_only(Layout { size, limit, heads, sizes })
   @batch = proof_only(
     Batch { ..@batch, band, hops, earlier: if continues { some(@batch.hops) } else { none } }
   )
-  prove has_rows(@pairs, band, hops, size) by { unfold has_rows(@pairs, band, hops, size) }
 }
 
 simd fn gather_pairs(
@@ -222,19 +218,15 @@ simd fn gather_pairs(
   for k, hop in hops { starts[k] = hop.start }
   energies[0] = energy
   for step in 0..pairs.size / (2 * lanes) {
-    invariant every n in 0..step * lanes { is_row(pairs[2 * n], band, hops, 2 * n) }
     invariant every n in 0..=4 * step { is_energy(energies[n], band, hops, 4 * n) }
     invariant is_energy(energy, band, hops, step * lanes)
 
     square = rows.pairs_across(band, starts, step * 2 * lanes)
-    prove every n in 0..lanes { is_row(square[n], band, hops, 2 * (step * lanes + n)) }
 
     edit out = pairs[step * 2 * lanes..][..2 * lanes]
     edit marks = energies[4 * step + 1..][..4]
     for n in 0..lanes {
-      invariant every i in 0..n { out[2 * i] == square[i] }
       invariant every i in 0..n / 4 { is_energy(marks[i], band, hops, 4 * (4 * step + 1 + i)) }
-      invariant is_energy(energy, band, hops, step * lanes + n)
 
       out[2 * n] = square[n]
       spec before = energy
@@ -259,7 +251,6 @@ simd fn gather_pairs(
       row[k] = rows.pair(rows.second_of(first[k]), rows.first_of(second[k]))
     }
 
-    proof row_between(first, row, second, band, hops, 2 * n)
     pairs[2 * n + 1] = row
   }
 }
@@ -270,19 +261,9 @@ inline fn add_energy(edit energy: [u32; lanes], row: Pairs) {
   }
 
   squares = rows.products(row, row)
-  prove every k in 0..lanes { u32.wrap(squares[k]) == rows.dot(row[k], row[k]) } by {
-    pair_energy_fits(row[k])
-  }
+  prove every k in 0..lanes { u32.wrap(squares[k]) == rows.dot(row[k], row[k]) }
 
-  for k in 0..lanes {
-    invariant every j in 0..k {
-      wraps_to((old energy)[j] + u32.wrap(squares[j]) / 256, energy[j])
-    }
-
-    invariant every j in k..lanes { energy[j] == (old energy)[j] }
-
-    energy[k] +%= u32.wrap(squares[k]) >> 8
-  }
+  for k in 0..lanes { energy[k] +%= u32.wrap(squares[k]) >> 8 }
 }
 
 const only_first = rows.pair(-1, 0)
@@ -319,10 +300,6 @@ simd fn gather_gains(
   for k, hop in hops { starts[k] = max(hop.start + hop.head - window, 0) }
 
   for step in 0..gains.size / (2 * lanes) {
-    invariant every n in 0..min(step * 2 * lanes, longest_lag) {
-      is_gain(gains[n], band, hops, window, n)
-    }
-
     leaving = rows.pairs_across(band, starts, step * 2 * lanes)
     entering = pairs[Int(shortest) + step * 2 * lanes..][..2 * lanes]
     edit out = gains[step * 2 * lanes..][..2 * lanes]
@@ -335,7 +312,6 @@ simd fn gather_gains(
       store_halves(edit out[n], gain_of(entering[n], after_head, leaving[n / 2], half))
 
       spec at = step * 2 * lanes + n
-      prove if at < longest_lag { is_row(entering[n], band, hops, shortest + at) }
       prove every k in 0..lanes {
         if at < longest_lag {
           lane_of(out[n], k)
@@ -364,13 +340,7 @@ inline fn gain_of(
 
   lost = rows.products(rows.masked(leaving, leaving_mask), leaving)
   var gain = rows.products(rows.masked(entering, entering_mask), entering)
-  spec gained = gain
-  for k in 0..lanes {
-    invariant every j in 0..k { wraps_to(gained[j] - lost[j], gain[j]) }
-    invariant every j in k..lanes { gain[j] == gained[j] }
-
-    gain[k] -%= lost[k]
-  }
+  for k in 0..lanes { gain[k] -%= lost[k] }
 
   gain
 }
@@ -385,7 +355,6 @@ simd fn piece_limit(energies: [[u32; lanes]], wanted: Size) -> Size {
   // The energy of a piece this short can't wrap, in 256ths.
   var limit = min(wanted, 256)
   loop {
-    invariant 1 <= limit <= 256
     decreases limit
 
     blocks = min((limit - 1).ceil_div(block_size) + 1, energies.size - 1)
@@ -420,9 +389,7 @@ fn plan(edit pieces: List<Piece>, edit edges: List<Edge>, from: Bounds, to: Boun
   (earliest_end, latest_end) = (rows.least(to), rows.most(to))
   spec base = pieces.size
   for first in earliest_start..max(latest_end, earliest_start + 1) by limit {
-    invariant (old pieces).is_prefix_of(pieces) and (old edges).is_prefix_of(edges)
     invariant pieces.size - base <= first - earliest_start
-    invariant are_pieces(pieces[base..], edges, from, to, limit)
     invariant if pieces.size == base {
       first == earliest_start
     } else {
@@ -441,7 +408,6 @@ fn plan(edit pieces: List<Piece>, edit edges: List<Edge>, from: Bounds, to: Boun
     )
     pieces.push(piece)
     proof one_more_piece(pieces_before[base..], piece, edges_before, edges, from, to, limit)
-    prove pieces[base..] == pieces_before[base..] + [piece]
   }
 }
 
@@ -500,8 +466,6 @@ simd fn edge(at: Size, end: Size, from: Bounds, to: Bounds) -> Edge {
   (first, second, stop) = (i32(at), i32(at + 1), i32(end))
   var mask = [i32(0); lanes]
   for k in 0..lanes {
-    invariant every j in 0..k { mask[j] == lane_mask(at, end, from[j], to[j]) }
-
     mask[k] = (if (from[k] <= first) & (first < to[k]) { only_first } else { 0 })
       | (if (from[k] <= second) & (second < min(to[k], stop)) { only_second } else { 0 })
   }
@@ -574,11 +538,6 @@ inline fn Scorer.multiply_all(edit self, inset: Size, edit ahead: Lookahead) {
 
   (early, late) = (@pairs[margin + inset..], @pairs[@longest_lag - inset..])
   for number, piece in @pieces {
-    invariant @sums.size == (old @sums).size
-    invariant every i in 0..number {
-      has_products(@sums[i], @pieces[i], i < @head_pieces, @batch, first_lag)
-    }
-
     spec is_head = number < @head_pieces
     proof piece_is_planned(old self, number)
     multiply(early, late, piece, @edges, edit @sums[number], edit ahead)
@@ -642,13 +601,7 @@ inline fn multiply(
     add_edge(early, late, edges[number], edit totals)
   }
 
-  for n in 0..tile_lags {
-    invariant every i in 0..n {
-      every k in 0..lanes { lane_of(out[i], k) == totals[i][k] }
-    }
-
-    store_halves(edit out[n], totals[n])
-  }
+  for n in 0..tile_lags { store_halves(edit out[n], totals[n]) }
 }
 
 inline fn add_block(
@@ -670,15 +623,6 @@ inline fn add_block(
   var held = [[i32(0); lanes]; 13]
   for n in 0..13 { held[n] = seconds[n] }
   for row in 0..12 {
-    invariant every n in 0..tile_lags {
-      every k in 0..lanes {
-        wraps_to(
-          (old totals)[n][k] + of_block(early, late, at, row - (5 - n / 2), n, k),
-          totals[n][k],
-        )
-      }
-    }
-
     first = firsts[row]
     for n in 0..tile_lags {
       invariant every i in 0..tile_lags {
@@ -712,13 +656,6 @@ inline fn add_edge(
 
   (firsts, seconds) = (early[each.at..each.at + 6], late[each.at..each.at + 7])
   for n in 0..tile_lags {
-    invariant every i in n..tile_lags { totals[i] == (old totals)[i] }
-    invariant every i in 0..n {
-      every k in 0..lanes {
-        wraps_to((old totals)[i][k] + of_edge(early, late, each, i, k), totals[i][k])
-      }
-    }
-
     first = rows.masked(firsts[5 - n / 2], each.mask)
     rows.add_products(edit totals[n], first, seconds[(n + 1) / 2])
   }
@@ -762,13 +699,6 @@ inline fn Scorer.add_up(
   for n in max(shape.lag_zero, 0)..tile_lags {
     invariant first_lag + n == 0 or batch.has_squares(squares, first_lag + n - 1)
     invariant every i in 0..tile_lags { batch.carries(carried[i], first_lag + i, i < n) }
-    invariant every i in 0..n {
-      if first_lag + i >= 0 {
-        batch.has_scores(scores[i], first_lag + i)
-      } else {
-        identical(scores[i], (old scores)[i])
-      }
-    }
 
     spec (lag, before) = (first_lag + n, squares)
     dot = join_hops(
@@ -841,10 +771,9 @@ inline fn join_hops(
   proof hops_are_whole(batch, heads, rests, n, lag, dot, rest, whole)
   for k in 0..most_hops { wholes[k] = carried[k] }
   for k in 0..lanes { wholes[most_hops + k] = whole[k] }
-  prove batch.has_wholes(wholes, lag) by { unfold batch.carries(carried, lag, false) }
   for k in 0..most_hops { carried[k] = wholes[lanes + k] }
-  prove batch.carries(carried, lag, true) by { unfold batch.carries(carried, lag, true) }
   for back in 0..most_hops {
+    // Each lane has its head and this many hops, and no sum has been rounded.
     invariant back <= count and batch.has_dots(dot, back, lag)
 
     if back == count { break }

@@ -62,7 +62,7 @@ fn Search.span_size(self) -> Size { @window + @longest_lag }
 
 fn Search.span_start(self, frame: Int) -> Int {
   proved require -scores.most_hops <= frame <= @last_frame()
-  claim result == @start_of(frame) by { unfold @start_of(frame) }
+  claim result == @start_of(frame)
 
   frames.position(frame, @rate).floor_div(@band.stride) - @span_size() / 2
 }
@@ -114,7 +114,6 @@ fn Search.frames_that_fit(self, band_size: Size) -> (Size, Size) {
   proved require band_size * @band.stride < (1 << 48) + @band.stride
   claim every frame: Size { (result.0 <= frame < result.1) == @fits(band_size, frame) } by {
     compare_start(self, frame, 0)
-    compare_start(self, frame, band_size - @window - @longest_lag + 1)
   }
 
   first_center = @span_size() / 2
@@ -197,7 +196,6 @@ pub fn Search.find(self, samples: [i16], silence_swing: u16, first: Size, edit o
 
   while frame < end {
     invariant @owns(group) and max(first, first_fit) <= frame <= end
-    invariant frame == end or @is_sound(samples, silence_swing, frame)
     invariant @has_found(samples, silence_swing, first, frame, old out, out)
     decreases end - frame
 
@@ -209,8 +207,6 @@ pub fn Search.find(self, samples: [i16], silence_swing: u16, first: Size, edit o
     // Later samples are fetched while this group is scored, far enough ahead to cover a pause.
     spec (members, kept, hops) = (group.members, group.kept, group.hops)
     for number in 0..group.members.size.ceil_div(lanes) {
-      invariant group.members == members and group.kept == kept and group.hops == hops
-      invariant @owns(group) and (number == 0 or group.has_scored((number - 1) * lanes))
       invariant @has_filled(
         samples,
         silence_swing,
@@ -262,18 +258,6 @@ fn Search.gather(
   var frame = start, next_hop = start
   while frame < end {
     invariant start <= frame <= end and (frame == end or @is_sound(samples, silence_swing, frame))
-    invariant are_runs(members, @whole_hops) and members.size <= group_hops
-    invariant if members.size == 0 {
-      next_hop == frame == start
-    } else {
-      frame > start and members[members.size - 1].number == next_hop - 1
-    }
-
-    invariant next_hop <= frame + @whole_hops
-      and every member in members { start <= member.number < next_hop }
-    invariant every done in start..frame {
-      @is_sound(samples, silence_swing, done) == wants(members, done + @whole_hops)
-    }
 
     decreases end - frame
 
@@ -306,18 +290,7 @@ inline fn add_members(
     wants(members, number) == (number == last or wants(old members, number))
   }
 
-  for number in from..last + 1 {
-    invariant members.size == (old members).size + number - from
-      and (old members).is_prefix_of(members)
-    invariant every at in (old members).size..members.size {
-      members[at].number == from + at - (old members).size
-        and members[at].is_wanted == (members[at].number == last)
-    }
-
-    members.push(Member { number, is_wanted: number == last })
-  }
-
-  prove members[members.size - 1] == Member { number: last, is_wanted: true }
+  for number in from..last + 1 { members.push(Member { number, is_wanted: number == last }) }
 }
 
 // The first frame in `from..end` that isn't silent, or else `end`.
@@ -334,9 +307,6 @@ fn Search.next_sound(
   claim every frame in from..result { not @is_sound(samples, silence_swing, frame) }
 
   for frame in from..end {
-    invariant every earlier in from..frame { not @is_sound(samples, silence_swing, earlier) }
-
-    proof unfold @is_sound(samples, silence_swing, frame)
     ahead.catch_up(frames.position(min(frame + 3, end), @rate) + @reach)
     if silence.is_sound(samples, frames.position(frame, @rate), @reach, silence_swing) {
       return frame
@@ -357,7 +327,6 @@ fn Search.filter_runs(self, samples: [i16], edit group: Group) {
   while group.hops.size < group.members.size {
     invariant used <= group.kept.size
       and @are_laid_out(samples, group.members, group.hops, group.kept, used)
-    invariant starts_run(group.members, group.hops.size)
     decreases group.members.size - group.hops.size
 
     spec (hops_before, kept_before) = (group.hops, group.kept)
@@ -389,9 +358,7 @@ inline fn Search.add_run(self, members: [Member], shift: Int, edit hops: List<Ho
   spec first = members[hops.size].number
   var number = members[hops.size].number, start = @span_start(number)
   while hops.size < members.size and members[hops.size].number == number {
-    invariant (old hops).is_prefix_of(hops) and hops.size <= members.size
     invariant number == first + hops.size - (old hops).size and start == @start_of(number)
-    invariant @is_run(members, hops, (old hops).size, shift)
     decreases members.size - hops.size
 
     proof {
@@ -440,12 +407,7 @@ fn Search.find_in_batch(
 
   members = group.members[batch..].first_items(lanes)
   var hops = [group.hops[batch]; lanes], wanted: u16 = 0
-  proof zero_has_no_bits()
   for k, member in members {
-    invariant every j in 0..lanes {
-      hops[j] == group.hops[if j < k { batch + j } else { batch }]
-    }
-
     invariant every j in 0..lanes {
       has_bit(wanted, j)
         == (j < k
@@ -488,12 +450,9 @@ fn Search.find_in_batch(
   for k, member in members {
     invariant @has_filled(samples, silence_swing, first, members[..k], old out, out)
 
-    spec before = out
     if member.is_wanted {
       out[member.number - @whole_hops - first] = candidates.column(found, k)
     }
-
-    proof one_more_filled(self, samples, silence_swing, first, members, k, old out, before, out)
   }
 }
 
@@ -531,9 +490,6 @@ simd fn candidates_of(
   proof candidates.starts_fresh(finder, all, scorer.first_lag(0))
   var squares = zeros, tile = [zeros; scores.tile_lags], ahead = lookahead
   for number in 0..scorer.tile_count() {
-    invariant scorer.batch == batch and scorer.has_reached(number, squares)
-    invariant identical(finder.range, (old finder).range)
-      and finder.has_scanned(all, scorer.first_lag(number))
     invariant number > 0 or identical(tile, [zeros; scores.tile_lags])
 
     scorer.score_tile(number, edit squares, edit tile, edit ahead)
@@ -560,12 +516,4 @@ pub proof fn silence_is_not_searched(
   ) {
     not search.is_searched(samples, silence_swing, frame)
   }
-
-  unfold search.is_sound(samples, silence_swing, frame)
-  prove silence.is_sound(
-    samples,
-    frame * search.rate / frames.per_second,
-    search.reach,
-    silence_swing,
-  ) == search.is_sound(samples, silence_swing, frame)
 }

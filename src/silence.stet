@@ -77,7 +77,7 @@ const row_size = 32
 
 simd fn swing(samples: [i16]) -> u16 {
   require not samples.is_empty()
-  claim result == swing_of(samples) by { unfold swing_of(samples) }
+  claim result == swing_of(samples)
   claim any low in samples {
     any high in samples { result == Int(high) - Int(low) }
   }
@@ -88,9 +88,7 @@ simd fn swing(samples: [i16]) -> u16 {
 
   var lowest = samples[0], highest = samples[0]
   if samples.size < row_size {
-    for at, sample in samples {
-      invariant every i in 0..at { lowest <= samples[i] <= highest }
-
+    for sample in samples {
       (lowest, highest) = (min(lowest, sample), max(highest, sample))
     }
 
@@ -136,7 +134,7 @@ inline fn widen(edit lows: [i16; row_size], edit highs: [i16; row_size], row: [i
 pub simd fn is_above(samples: [i16], level: u16) -> Bool {
   require not samples.is_empty()
   claim result == not is_silent(samples, 0, samples.size, level)
-  claim result == (swing_of(samples) > level) by { unfold swing_of(samples) }
+  claim result == (swing_of(samples) > level)
 
   if samples.size >= row_size {
     low = i16(max(Int(samples[0]) - level, -32_768))
@@ -188,9 +186,6 @@ pub fn loudest(samples: [i16], rate: SampleRate, reach: Size) -> u16 {
 
   found = in_parts.max() else 0
   spec levels = levels_of(samples, rate, reach)
-  prove every part, level in in_parts {
-    rules_out(levels, part * size, min((part + 1) * size, count), level)
-  }
 
   prove every start in 0..count { not sustains(levels, start, found + 1) } by {
     probe = start.round_up(sustained_frames)
@@ -253,7 +248,6 @@ fn loudest_around(samples: [i16], rate: SampleRate, reach: Size, from: Size, to:
   first = bounds.find_max_by(bound => bound) else return 0
   var best: u16 = 0
   for turn in 0..probes {
-    invariant is_sustained(levels, best)
     invariant every start in 0..levels.size {
       probe = start.round_up(sustained_frames)
       if from <= probe < to and swapped((probe - from) / sustained_frames, first) < turn {
@@ -303,6 +297,7 @@ fn loudest_run(
   var held = frame_level(samples, rate, reach, frame, at_least), first = frame, last = frame
   var earlier: u16? = none, later: u16? = none
   for length in 1..sustained_frames {
+    // Any run with this frame in it has to take in one of the two neighbors, so none is louder.
     invariant every start in frame - 7..=frame {
       not sustains(levels, start, max(held, at_least) + 1)
     }

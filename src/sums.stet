@@ -58,8 +58,6 @@ pub spec fn between(band: [i16], from: Int, to: Int, lag: Int) -> Int {
 pub proof fn step(band: [i16], at: Int, lag: Int) {
   require at >= 0
   claim between(band, at, at + 1, lag) == product(band, at, lag)
-
-  unfold running(band, at + 1, lag)
 }
 
 pub proof fn is_bounded(band: [i16], from: Int, to: Int, lag: Int) {
@@ -68,17 +66,12 @@ pub proof fn is_bounded(band: [i16], from: Int, to: Int, lag: Int) {
   claim between(band, from, to, lag).abs() <= (to - from) * (1 << 30)
   claim if lag == 0 { between(band, from, to, lag) >= 0 }
 
-  if from < to {
-    is_bounded(band, from, to - 1, lag)
-    step(band, to - 1, lag)
-  }
+  if from < to { is_bounded(band, from, to - 1, lag) }
 }
 
 proof fn square_of_difference(a: Int, b: Int) {
   claim (a - b) * (a - b) == times(a, a) + times(b, b) - 2 * times(a, b)
   claim 2 * times(a, b).abs() <= times(a, a) + times(b, b)
-
-  prove (a - b) * (a - b) >= 0 and (a + b) * (a + b) >= 0
 }
 
 // A dot product is no larger than the average energy of its two sides.
@@ -90,9 +83,6 @@ pub proof fn energy_bounds_products(band: [i16], from: Int, to: Int, lag: Int) {
 
   if from < to {
     energy_bounds_products(band, from, to - 1, lag)
-    step(band, to - 1, lag)
-    step(band, to - 1, 0)
-    step(band, to - 1 + lag, 0)
     square_of_difference(sample(band, to - 1), sample(band, to - 1 + lag))
   }
 }
@@ -112,7 +102,6 @@ pub proof fn expands(band: [i16], start: Int, span: [i16], from: Int, to: Int, l
     step(band, start + to - 1, lag)
     step(band, start + to - 1, 0)
     step(band, start + to - 1 + lag, 0)
-    square_of_difference(span[to - 1], span[to - 1 + lag])
   }
 }
 

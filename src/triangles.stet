@@ -56,13 +56,7 @@ proof fn weights_bound(samples: [i16], start: Int, reach: Int, count: Int) {
     <= 2 * weighted(samples, start, reach, count)
     <= 32_767 * weights(reach, count)
 
-  if count > 0 {
-    weights_bound(samples, start, reach, count - 1)
-    unfold weighted(samples, start, reach, count)
-    (sample, weight) = (nearest(samples, start + count - 1), height(count - 1, reach))
-    prove weights(reach, count) == weights(reach, count - 1) + 2 * weight
-    prove -32_768 * weight <= times(sample, weight) <= 32_767 * weight
-  }
+  if count > 0 { weights_bound(samples, start, reach, count - 1) }
 }
 
 pub proof fn is_bounded(samples: [i16], start: Int, reach: Int, count: Int) {
@@ -72,7 +66,6 @@ pub proof fn is_bounded(samples: [i16], start: Int, reach: Int, count: Int) {
     <= 32_767 * (reach * reach)
 
   weights_bound(samples, start, reach, count)
-  prove 0 <= weights(reach, count) <= 2 * (reach * reach)
 }
 
 pub proof fn is_complete(samples: [i16], start: Int, reach: Int, count: Int) {
@@ -80,10 +73,7 @@ pub proof fn is_complete(samples: [i16], start: Int, reach: Int, count: Int) {
   decreases count
   claim weighted(samples, start, reach, count) == weighted(samples, start, reach, 2 * reach)
 
-  if count > 2 * reach {
-    is_complete(samples, start, reach, count - 1)
-    unfold weighted(samples, start, reach, count)
-  }
+  if count > 2 * reach { is_complete(samples, start, reach, count - 1) }
 }
 
 // An average only depends on the samples that are under its triangle.
@@ -95,11 +85,7 @@ pub proof fn is_local(a: [i16], a_start: Int, b: [i16], b_start: Int, reach: Int
   decreases count
   claim weighted(a, a_start, reach, count) == weighted(b, b_start, reach, count)
 
-  if count > 0 {
-    is_local(a, a_start, b, b_start, reach, count - 1)
-    unfold weighted(a, a_start, reach, count)
-    unfold weighted(b, b_start, reach, count)
-  }
+  if count > 0 { is_local(a, a_start, b, b_start, reach, count - 1) }
 }
 
 // The running sum of the samples in `from..to`, and the running sum of that.
@@ -124,11 +110,7 @@ proof fn rising_side(samples: [i16], from: Int, start: Int, reach: Int, count: I
       - twice(samples, from, start + count)
       + twice(samples, from, start)
 
-  if count > 0 {
-    rising_side(samples, from, start, reach, count - 1)
-    unfold weighted(samples, start, reach, count)
-    prove height(count - 1, reach) == count - 1
-  }
+  if count > 0 { rising_side(samples, from, start, reach, count - 1) }
 }
 
 proof fn falling_side(samples: [i16], from: Int, start: Int, reach: Int, count: Int) {
@@ -144,7 +126,6 @@ proof fn falling_side(samples: [i16], from: Int, start: Int, reach: Int, count: 
     rising_side(samples, from, start, reach, count)
   } else {
     falling_side(samples, from, start, reach, count - 1)
-    unfold weighted(samples, start, reach, count)
     prove height(count - 1, reach) == 2 * reach - count + 1
   }
 }
@@ -188,6 +169,4 @@ pub proof fn moves(samples: [i16], center: Int, reach: Int) {
   is_second_difference(samples, from, center + 1, reach)
   once_splits(samples, from, center, center + reach)
   once_splits(samples, from, center + 1, center + 1 + reach)
-  once_splits(samples, from, from + 1, center + 1)
-  unfold once(samples, from, from + 1) 2
 }

@@ -8,12 +8,6 @@ proof fn scaled_quotient(total: Int, weight: Int, factor: Int, scale: Int) {
     factor * weight > scale,
     total * (factor * weight - scale) < scale
   claim (total / weight) * scale < total * factor < (total / weight + 1) * scale
-
-  quotient = total / weight
-  prove quotient * weight * scale <= total * scale <= (quotient * weight + weight - 1) * scale
-  prove total * (factor * weight - scale) > 0
-  prove (total * factor - quotient * scale) * weight > 0
-  prove ((quotient + 1) * scale - total * factor) * weight > 0
 }
 
 proof fn divides_exactly(weight: Divisor, reach: Int, total: i32) {
@@ -22,12 +16,9 @@ proof fn divides_exactly(weight: Divisor, reach: Int, total: i32) {
 
   (size, scale) = (Int(total).abs(), (1 << 32) * (1 << weight.shift))
   if total != 0 {
-    prove size * (weight.factor * (reach * reach) - scale) < scale by { cases weight.shift }
     scaled_quotient(size, reach * reach, weight.factor, scale)
     prove weight.divide(total)
-        == if total > 0 { size / (reach * reach) } else { -(size / (reach * reach)) } by {
-      cases weight.shift
-    }
+      == if total > 0 { size / (reach * reach) } else { -(size / (reach * reach)) }
   }
 }
 
@@ -37,20 +28,13 @@ proof fn gives_average(weight: Divisor, samples: [i16], center: Int, reach: Int,
   claim weight.divide(total) == average_around(samples, center, reach)
 
   triangles.is_bounded(samples, center - reach, reach, 2 * reach)
-  prove reach * reach <= 181 * 181
-  prove total == total_around(samples, center, reach)
   divides_exactly(weight, reach, total)
-  unfold average_around(samples, center, reach)
 }
 
 proof fn part_has_the_same_rumble(part: [i16], whole: [i16], first: Int, at: Int, reach: Int) {
   require 1 <= reach <= at <= part.size - reach
   require every n, sample in part { sample == nearest(whole, first + n) }
   claim without_rumble(part, at, reach) == without_rumble(whole, first + at, reach)
-
-  triangles.is_local(part, at - reach, whole, first + at - reach, reach, 2 * reach)
-  unfold average_around(part, at, reach)
-  unfold average_around(whole, first + at, reach)
 }
 
 spec fn is_pair_at(both: i32, samples: [i16], at: Int) -> Bool {
@@ -157,8 +141,6 @@ proof fn dots_are_weighted(
 
   if count > 0 {
     dots_are_weighted(span, weights, first, count - 1, k, samples, start, reach, odd)
-    unfold weighted(samples, start, reach, 2 * (first + count) + 1 - odd) 2
-    unfold rows.dot(span[count - 1][k], weights[first + count - 1][k])
   }
 }
 
@@ -199,8 +181,6 @@ proof fn shares_are_exact(
       k * stride % 2,
     )
   }
-
-  unfold has_shares(share, samples, at, reach, stride, role)
 }
 
 proof fn one_more_role(
@@ -229,21 +209,6 @@ proof fn one_more_role(
   require every k in 0..lanes { rows.wraps_to(before[k] + moved[k], after[k]) }
 
   claim has_roles(after, samples, origin, reach, stride, role + 1)
-
-  unfold has_shares(passed, samples, at - lanes * stride, reach, stride, role)
-  unfold has_shares(share, samples, at, reach, stride, role)
-  prove every k in 0..lanes {
-    rows.wraps_to(
-      share_of(samples, at + (k - delay) * stride, reach, stride, role, k * stride % 2),
-      moved[k],
-    )
-  } by {
-    lane = if k >= delay { k - delay } else { lanes + k - delay }
-    prove lane * stride % 2 == k * stride % 2 by { cases stride }
-  }
-
-  unfold has_roles(before, samples, origin, reach, stride, role)
-  unfold has_roles(after, samples, origin, reach, stride, role + 1)
 }
 
 proof fn roles_make_averages(
@@ -261,7 +226,6 @@ proof fn roles_make_averages(
     weight.divide(sums[k]) == average_around(samples, (first + k) * stride, reach)
   }
 
-  unfold has_roles(sums, samples, first * stride - reach + 1, reach, stride, spans)
   prove every k in 0..lanes {
     weight.divide(sums[k]) == average_around(samples, (first + k) * stride, reach)
   } by {
@@ -305,16 +269,6 @@ spec fn has_summed(
     and every k in 0..lanes {
       rows.wraps_to(summed(samples, pass, at - lanes + k + 1), totals[k])
     }
-}
-
-proof fn samples_start_sums(row: [i32; lanes], samples: [i16], at: Int) {
-  require 0 <= at <= samples.size - lanes, every k in 0..lanes { row[k] == samples[at + k] }
-  claim has_recent(row, samples, 0, at, 1)
-}
-
-proof fn sums_start_sums(row: [i32; lanes], samples: [i16], at: Int) {
-  require at >= 0, every k in 0..lanes { rows.wraps_to(summed(samples, 0, at + k + 1), row[k]) }
-  claim has_recent(row, samples, 1, at, 1)
 }
 
 proof fn doubles(

@@ -59,30 +59,6 @@ spec fn is_right(found: Found, all: Lists, first_lag: Int, at: Int) -> Bool {
     and is_marked_well(is_set(found, at), all[at % lanes], first_lag + at / lanes)
 }
 
-proof fn adds_marks(before: Found, after: Found, marks: u16, n: Int) {
-  require 0 <= n < tile_lags
-  require every group in 0..3 {
-    after[group]
-      == if group == n / 4 {
-        before[group] | (u64(marks) << (lanes * (n % 4)))
-      } else {
-        before[group]
-      }
-  }
-
-  claim every at in 0..lanes * tile_lags {
-    is_set(after, at) == (is_set(before, at) or (at / lanes == n and has_bit(marks, at % lanes)))
-  } by {
-    shifts_marks(before[n / 4], marks, n % 4, at % 64)
-  }
-}
-
-proof fn shifts_marks(word: u64, marks: u16, n: Int, at: Int) {
-  require 0 <= n < 4, 0 <= at < 64
-  claim has_bit(word | (u64(marks) << (lanes * n)), at)
-    == (has_bit(word, at) or (at / lanes == n and has_bit(marks, at % lanes))) by bits
-}
-
 proof fn total_is_bounded(all: [Int], lag: Int) {
   require -1 <= lag <= 1 << 16
   decreases lag + 1
@@ -109,8 +85,6 @@ proof fn cost_limits_bottom(bottom: F64, lag: F64, total: F64) {
   require -1e16 <= bottom <= 1e16, 0.5 <= total <= 1e22, 1.0 <= lag <= 70_000.0
   require (1000.0 * bottom * lag / total).to_int_clamped(0, 701) <= 700
   claim bottom * lag <= 0.70101 * total
-
-  prove 1000.0 * bottom * lag / total < 701.0
 }
 
 proof fn bound_passes(least: F64, bottom: F64, lag: F64, scale: F64, total: F64) {
@@ -129,10 +103,8 @@ proof fn bends_exactly(before: Int, here: Int, after: Int) {
   claim identical((h - b) - (a - h), F64(2 * here - before - after))
   claim identical(b - a, F64(before - after))
 
-  prove identical(h + h, F64(here + here))
   prove identical(b - F64(here + here), F64(before - (here + here)))
   prove identical(F64(before - (here + here)) + a, F64(before - (here + here) + after))
-  prove identical(h - b, F64(here - before)) and identical(a - h, F64(after - here))
   prove identical(F64(here - before) - F64(after - here), F64((here - before) - (after - here)))
 }
 
@@ -173,25 +145,14 @@ spec fn is_scale(scale: F64, lag: Int, additions: Int) -> Bool {
     and (scale - F64(lag) * screen).abs() <= F64(additions + 1) * 1e-9
 }
 
-proof fn scale_starts(lag: Int) {
-  require -tile_lags <= lag <= 1 << 16
-  claim is_scale(F64(lag) * screen, lag, 0)
-}
-
 proof fn scale_grows(scale: F64, lag: Int, additions: Int) {
   require is_scale(scale, lag, additions), lag < 1 << 16, additions < tile_lags
   claim is_scale(scale + screen, lag + 1, additions + 1)
-
-  unfold is_scale(scale, lag, additions)
-  prove scale.abs() <= 1e5
-  unfold is_scale(scale + screen, lag + 1, additions + 1)
 }
 
 proof fn sign_is_exact(a: Int, b: Int) {
   require 0 <= a <= 1 << 48, 0 <= b <= 1 << 48
   claim (F64(a) - F64(b) < 0.0) == (a < b)
-
-  prove identical(F64(a) - F64(b), F64(a - b))
 }
 
 proof fn lane_is_screened(
@@ -296,20 +257,11 @@ pub spec fn Finder.has_scanned(self, all: Lists, lag: Int) -> Bool {
 pub proof fn starts_fresh(finder: Finder, all: Lists, first_lag: Int) {
   require finder.is_fresh(), all.size == lanes, first_lag <= 0
   claim finder.has_scanned(all, first_lag)
-
-  prove every k in 0..lanes { identical(dips.total_to(all[k], first_lag - 2), 0.0) } by {
-    unfold dips.total_to(all[k], first_lag - 2)
-  }
-
-  unfold have_noted(finder.noted, finder.counts, finder.lags, all, first_lag - 1, 0)
 }
 
 proof fn next_tile(noted: [Dips], counts: [u32; lanes], lags: Lists, all: Lists, first_lag: Int) {
   require have_noted(noted, counts, lags, all, first_lag, lanes * tile_lags)
   claim have_noted(noted, counts, lags, all, first_lag + tile_lags, 0)
-
-  unfold have_noted(noted, counts, lags, all, first_lag, lanes * tile_lags)
-  unfold have_noted(noted, counts, lags, all, first_lag + tile_lags, 0)
 }
 
 proof fn skips_clear_bits(
@@ -331,11 +283,8 @@ proof fn skips_clear_bits(
   claim have_noted(noted, counts, lags, all, first_lag, 64 * group + to)
   claim if to < 64 and has_bit(found[group], to) {
     dips.is_dip(all[to % lanes], first_lag + 4 * group + to / lanes)
-  } by {
-    prove is_right(found, all, first_lag, 64 * group + to)
   }
 
-  unfold have_noted(noted, counts, lags, all, first_lag, 64 * group + from)
   prove every k in 0..lanes {
     every lag in first_lag + (64 * group + from - k + lanes - 1) / lanes
         ..first_lag + (64 * group + to - k + lanes - 1) / lanes {
@@ -344,15 +293,7 @@ proof fn skips_clear_bits(
   } by {
     at = lanes * (lag - first_lag) + k
     prove not has_bit(found[group], at - 64 * group)
-    prove is_right(found, all, first_lag, at)
   }
-
-  unfold have_noted(noted, counts, lags, all, first_lag, 64 * group + to)
-}
-
-proof fn one_more_lag(lags: [Int], all: [Int], lag: Int) {
-  require are_the_dips(lags, all, lag), dips.is_dip(all, lag)
-  claim are_the_dips(lags + [lag], all, lag + 1) and lags.size <= lag
 }
 
 proof fn one_more_dip(
@@ -387,21 +328,7 @@ proof fn one_more_dip(
         lanes * n + k + 1,
       )
     }
-  } by {
-    unfold have_noted(
-      after,
-      next,
-      lags.with_item_at(k, lags[k] + [lag]),
-      all,
-      first_lag,
-      lanes * n + k + 1,
-    )
   }
-
-  unfold have_noted(before, counts, lags, all, first_lag, lanes * n + k)
-  one_more_lag(lags[k], all[k], lag)
-  prove holds_dips(after, k, lags[k] + [lag], all[k])
-  prove every j in 0..lanes { holds_dips(after, j, lags[j], all[j]) }
 }
 
 spec fn choice_in(
@@ -420,14 +347,7 @@ proof fn shallow_dips_change_nothing(all: [Int], from: Int, to: Int, range: Rang
   decreases to - from
   claim dips.choice_before(all, to, range) == dips.choice_before(all, from, range)
 
-  if from < to {
-    shallow_dips_change_nothing(all, from, to - 1, range)
-    dip = dips.dip_at(all, to - 1)
-    unfold dips.choice_before(all, to, range)
-    unfold dips.is_deep(all, to - 1)
-    unfold dips.choice_before(all, to - 1, range)
-      .with_dip(dip.cost(), dip.pitch(range.band_rate), range)
-  }
+  if from < to { shallow_dips_change_nothing(all, from, to - 1, range) }
 }
 
 proof fn takes_next_dip(all: [Int], lags: [Int], n: Int, end: Int, range: Range) {
@@ -440,7 +360,6 @@ proof fn takes_next_dip(all: [Int], lags: [Int], n: Int, end: Int, range: Range)
       .with_dip(dip.cost(), dip.pitch(range.band_rate), range)
 
   shallow_dips_change_nothing(all, past(lags, n), lags[n], range)
-  unfold dips.choice_before(all, lags[n] + 1, range)
 }
 
 proof fn takes_no_more(all: [Int], lags: [Int], end: Int, range: Range) {

@@ -8,9 +8,7 @@ proof fn ranks_count(values: [Int], rank: Int, limit: Int) {
   claim (ranked(values, rank) <= limit) == (count_up_to(values, limit) > rank)
 
   sorted = values.sorted()
-  prove count_up_to(values, limit) == count_up_to(sorted, limit)
   sorted_counts(sorted, rank, limit)
-  unfold ranked(values, rank)
 }
 
 proof fn sorted_counts(sorted: [Int], rank: Int, limit: Int) {
@@ -20,29 +18,12 @@ proof fn sorted_counts(sorted: [Int], rank: Int, limit: Int) {
   }
 
   claim (sorted[rank] <= limit) == (count_up_to(sorted, limit) > rank)
-
-  if sorted[rank] <= limit {
-    prove count_up_to(sorted[..rank + 1], limit) == rank + 1
-  } else {
-    prove count_up_to(sorted[rank..], limit) == 0
-  }
-}
-
-proof fn ranked_is_a_value(values: [Int], rank: Int) {
-  require 0 <= rank < values.size
-  claim values.has(ranked(values, rank))
-
-  unfold ranked(values, rank)
 }
 
 pub proof fn median_is_between(values: [Int]) {
   require values.size > 0
   claim any value in values { value <= median_of(values) }
   claim any value in values { value >= median_of(values) }
-
-  ranked_is_a_value(values, (values.size - 1) / 2)
-  ranked_is_a_value(values, values.size / 2)
-  unfold median_of(values)
 }
 
 // The row has the lowest of the values in order, and then `i32.max_value()` in any lanes left.
@@ -52,24 +33,11 @@ spec fn holds_lowest(row: [i32; lanes], values: [Int]) -> Bool {
   }
 }
 
-proof fn inserting_keeps_lowest(before: [i32; lanes], after: [i32; lanes], values: [Int], at: Int) {
-  require 0 <= at < values.size, values[at] >= -32_768, holds_lowest(before, values[..at])
-  require after[0] == min(before[0], values[at])
-  require every k in 1..lanes { after[k] == min(before[k], max(before[k - 1], values[at])) }
-  claim holds_lowest(after, values[..at + 1])
-
-  prove every limit in -32_769..32_768 {
-    count_up_to(values[..at + 1], limit)
-      == count_up_to(values[..at], limit) + Int(values[at] <= limit)
-  }
-}
-
 proof fn lowest_are_ranked(row: [i32; lanes], values: [Int], rank: Int) {
   require 0 <= rank < min(values.size, lanes), holds_lowest(row, values)
   require every value in values { -32_768 <= value < 32_768 }
   claim row[rank] == ranked(values, rank)
 
-  ranked_is_a_value(values, rank)
   ranks_count(values, rank, ranked(values, rank))
   ranks_count(values, rank, ranked(values, rank) - 1)
 }
@@ -118,8 +86,6 @@ proof fn median_moves(before: [Int], after: [Int], interval: Int) {
 
   rank_moves(before, after, interval, (before.size - 1) / 2)
   rank_moves(before, after, interval, before.size / 2)
-  unfold median_of(before)
-  unfold median_of(after)
 }
 
 proof fn rank_moves(before: [Int], after: [Int], interval: Int, rank: Int) {
@@ -130,11 +96,7 @@ proof fn rank_moves(before: [Int], after: [Int], interval: Int, rank: Int) {
   prove every limit in found - 1..=found {
     (ranked(after, rank) <= limit + interval) == (found <= limit)
   } by {
-    prove count_up_to(after, limit + interval) == count_up_to(before, limit)
     ranks_count(before, rank, limit)
     ranks_count(after, rank, limit + interval)
   }
-
-  prove ranked(after, rank) <= found + interval
-  prove not ranked(after, rank) <= found - 1 + interval
 }

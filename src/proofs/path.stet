@@ -117,19 +117,6 @@ spec fn Trail.covers(self, end: End, frame: Int) -> Bool {
     or (has_twin(@nodes, @recent, end) and @has_live_rival(end))
 }
 
-proof fn forgetting_covers(before: Trail, after: Trail, frame: Int, end: End) {
-  require before.is_sound(frame),
-    after.is_sound(frame),
-    after.is_current(frame),
-    before.covers(end, frame)
-  require after.nodes == before.nodes, after.recent >= before.recent
-  require every at in before.live {
-    if at >= after.recent { after.live.has(at) }
-  }
-
-  claim after.covers(end, frame)
-}
-
 // The node comes from one before it, and its total is no less than that way to it costs.
 spec fn is_linked(nodes: [Node], at: Int, options: Options) -> Bool {
   1 <= at < nodes.size
@@ -198,34 +185,7 @@ proof fn steady_beats_all(trail: Trail, frame: Int, options: Options, best: Node
   claim every rank in 0..candidates.most_candidates {
     options[rank] == no_key
       or beats(best, way_to(trail.nodes, trail.live, trail.cheapest_old, frame, options[rank]))
-  } by {
-    prove rank == 0 or options[rank] <= options[1]
-    prove rank == 0 or candidates.cost_of(options[rank]) >= candidates.cost_of(options[1])
-    unfold arrival(
-      trail.nodes,
-      trail.live,
-      trail.cheapest_old,
-      frame,
-      candidates.pitch_of(options[rank]),
-    ) 2
   }
-}
-
-proof fn new_nodes_are_linked(
-  before: [Node],
-  after: [Node],
-  frames: [Options],
-  start: Int,
-  frame: Int,
-) {
-  require are_linked(before, frames, start),
-    before.is_prefix_of(after),
-    0 <= start <= frame < frames.size
-  require every at in before.size..after.size {
-    after[at].frame == frame and is_linked(after, at, frames[frame])
-  }
-
-  claim are_linked(after, frames, start)
 }
 
 // The rival's end at each of its voiced frames before `frame` is covered.
@@ -247,21 +207,6 @@ spec fn Trail.covers_all(self, frames: [Options], frame: Int, base: Int) -> Bool
 
 proof fn nothing_to_cover(trail: Trail, frames: [Options]) { claim trail.covers_all(frames, 0, 0) }
 
-proof fn offers_nothing(options: Options) {
-  require is_in_order(options), options[0] == no_key
-  claim every key in options { key == no_key }
-}
-
-proof fn empty_frame_is_covered(trail: Trail, frames: [Options], frame: Int, base: Int) {
-  require 0 <= frame < frames.size, is_in_order(frames[frame]), frames[frame][0] == no_key
-  require trail.covers_all(frames, frame, base)
-  claim trail.covers_all(frames, frame + 1, base)
-
-  offers_nothing(frames[frame])
-  unfold trail.covers_all(frames, frame, base)
-  unfold trail.covers_all(frames, frame + 1, base)
-}
-
 // The totals of `after` are counted from `shift`.
 proof fn still_covered(
   before: Trail,
@@ -277,15 +222,6 @@ proof fn still_covered(
   }
 
   claim after.covers_all(frames, frame, base + shift)
-
-  unfold before.covers_all(frames, frame, base)
-  prove every rival: List<u16?> {
-    if is_offered(rival, frames) { after.covers_rival(rival, frames, frame, base + shift) }
-  } by {
-    prove before.covers_rival(rival, frames, frame, base)
-  }
-
-  unfold after.covers_all(frames, frame, base + shift)
 }
 
 proof fn gap_is_free(path: [u16?], frames: [Options], from: Int, to: Int) {
@@ -294,16 +230,7 @@ proof fn gap_is_free(path: [u16?], frames: [Options], from: Int, to: Int) {
   claim cost_before(path, frames, to) == cost_before(path, frames, from)
   claim last_voiced(path, to) == last_voiced(path, from)
 
-  if from < to {
-    gap_is_free(path, frames, from, to - 1)
-    unfold cost_before(path, frames, to)
-    unfold last_voiced(path, to)
-  }
-}
-
-proof fn beats_on(node: Node, end: End, frame: Int, pitch: Int) {
-  require beats(node, end), node.frame < frame <= end.frame + 24
-  claim through(node, frame, pitch) <= end.total + move_cost(pitch - end.pitch, frame - end.frame)
+  if from < to { gap_is_free(path, frames, from, to - 1) }
 }
 
 proof fn rival_arrives_no_cheaper(
@@ -326,49 +253,6 @@ proof fn rival_arrives_no_cheaper(
 
   last = last_voiced(rival, frame)
   gap_is_free(rival, frames, last + 1, frame)
-  unfold cost_before(rival, frames, frame + 1)
-  if last >= 0 and rival[last] is some(before) {
-    end = End { frame: last, pitch: before, total: cost_before(rival, frames, last + 1) - base }
-    prove trail.covers(end, frame)
-    if frame - last <= 24 {
-      prove every at in trail.live {
-        if beats(trail.nodes[at], end) {
-          least <= end.total + move_cost(pitch - end.pitch, frame - last)
-        }
-      } by {
-        beats_on(trail.nodes[at], end, frame, pitch)
-      }
-    }
-  }
-}
-
-proof fn beating_passes_on(a: Node, b: Node, end: End) {
-  require beats(a, end_of(b)), beats(b, end)
-  claim beats(a, end)
-}
-
-proof fn rival_is_passed_on(
-  before: Trail,
-  after: Trail,
-  frame: Int,
-  options: Options,
-  at: Int,
-  end: End,
-) {
-  require before.grows_to(after, frame, options),
-    1 <= at < after.nodes.size,
-    beats(after.nodes[at], end)
-  require at >= before.nodes.size or before.live.has(at)
-  claim after.has_live_rival(end)
-
-  prove after.has_live_rival(end_of(after.nodes[at]))
-  prove every rival in after.live {
-    if rival < after.nodes.size and beats(after.nodes[rival], end_of(after.nodes[at])) {
-      beats(after.nodes[rival], end)
-    }
-  } by {
-    beating_passes_on(after.nodes[rival], after.nodes[at], end)
-  }
 }
 
 proof fn growing_covers(before: Trail, after: Trail, frame: Int, options: Options, end: End) {
@@ -380,8 +264,6 @@ proof fn growing_covers(before: Trail, after: Trail, frame: Int, options: Option
     if (at >= before.nodes.size or before.live.has(at)) and beats(after.nodes[at], end) {
       after.has_live_rival(end)
     }
-  } by {
-    rival_is_passed_on(before, after, frame, options, at, end)
   }
 }
 
@@ -401,23 +283,6 @@ proof fn rival_is_covered(
   options = frames[frame]
   if rival[frame] is some(pitch) {
     rival_arrives_no_cheaper(before, rival, frames, frame, base, pitch)
-    end = End { frame, pitch, total: cost_before(rival, frames, frame + 1) - base }
-    prove every rank in 0..candidates.most_candidates {
-      key = options[rank]
-      if key != no_key
-          and candidates.pitch_of(key) == pitch
-          and price_of(options, pitch) == candidates.cost_of(key) {
-        has_twin(after.nodes, before.nodes.size, end)
-      }
-    } by {
-      prove has_twin(
-        after.nodes,
-        before.nodes.size,
-        way_to(before.nodes, before.live, before.cheapest_old, frame, options[rank]),
-      )
-    }
-
-    prove has_twin(after.nodes, before.nodes.size, end)
   }
 
   prove every n in 0..frame + 1 {
@@ -449,14 +314,11 @@ proof fn new_frame_is_covered(
   require before.grows_to(after, frame, frames[frame]), before.covers_all(frames, frame, base)
   claim after.covers_all(frames, frame + 1, base)
 
-  unfold before.covers_all(frames, frame, base)
   prove every rival: List<u16?> {
     if is_offered(rival, frames) { after.covers_rival(rival, frames, frame + 1, base) }
   } by {
     rival_is_covered(before, after, rival, frames, frame, base)
   }
-
-  unfold after.covers_all(frames, frame + 1, base)
 }
 
 // The pitch at frame n of the path that ends at this node.
@@ -483,11 +345,7 @@ proof fn same_start_costs_the_same(a: [u16?], b: [u16?], frames: [Options], end:
   claim cost_before(a, frames, end) == cost_before(b, frames, end)
     and last_voiced(a, end) == last_voiced(b, end)
 
-  if end > 0 {
-    same_start_costs_the_same(a, b, frames, end - 1)
-    unfold cost_before(a, frames, end)
-    unfold cost_before(b, frames, end)
-  }
+  if end > 0 { same_start_costs_the_same(a, b, frames, end - 1) }
 }
 
 proof fn chain_is_offered(nodes: [Node], at: Int, frames: [Options], start: Int, n: Int) {
@@ -522,12 +380,9 @@ proof fn chain_costs_its_total(
     gap_is_free(path, frames, start, end)
   } else {
     node = nodes[at]
-    prove is_linked(nodes, at, frames[node.frame])
     chain_costs_its_total(nodes, node.previous, path, frames, start, node.frame)
     gap_is_free(path, frames, node.frame + 1, end)
     prove path[node.frame] == node.pitch
-    prove node.previous == 0 or path[nodes[node.previous].frame] == nodes[node.previous].pitch
-    unfold cost_before(path, frames, node.frame + 1)
   }
 }
 
@@ -609,22 +464,12 @@ proof fn marks_the_cheapest(
   claim is_cheapest(after, frames)
 
   marking_adds_total(trail.nodes, last, before, after, frames, start, base, frames.size)
-  unfold trail.covers_all(frames, frames.size, base)
   prove every rival: List<u16?> {
     if is_offered(rival, frames) { base + least <= cost_before(rival, frames, frames.size) }
   } by {
-    prove trail.covers_rival(rival, frames, frames.size, base)
     n = last_voiced(rival, frames.size)
     gap_is_free(rival, frames, n + 1, frames.size)
-    if n >= 0 and rival[n] is some(pitch) {
-      prove trail.covers(
-        End { frame: n, pitch, total: cost_before(rival, frames, n + 1) - base },
-        frames.size,
-      )
-    }
   }
-
-  unfold is_cheapest(after, frames)
 }
 
 // The cuts start at 0, rise to no more than `end`, and each follows a gap.
@@ -649,13 +494,7 @@ proof fn part_costs_its_own(path: [u16?], frames: [Options], from: Int, to: Int,
       from + last_voiced(path[from..to], count)
     }
 
-  if count > 0 {
-    part_costs_its_own(path, frames, from, to, count - 1)
-    unfold cost_before(path, frames, from + count)
-    unfold cost_before(path[from..to], frames[from..to], count)
-    unfold last_voiced(path, from + count)
-    unfold last_voiced(path[from..to], count)
-  }
+  if count > 0 { part_costs_its_own(path, frames, from, to, count - 1) }
 }
 
 spec fn are_cheapest_parts(path: [u16?], frames: [Options], bounds: [Int]) -> Bool {
@@ -677,16 +516,7 @@ proof fn parts_are_offered(path: [u16?], frames: [Options], bounds: [Int], count
     if path[n] is some(pitch) { offers(frames[n], pitch) }
   }
 
-  if count > 0 {
-    parts_are_offered(path, frames, bounds, count - 1)
-    (from, to) = (bounds[count - 1], bounds[count])
-    prove is_offered(path[from..to], frames[from..to])
-    prove every n in from..to {
-      if path[n] is some(pitch) { offers(frames[n], pitch) }
-    } by {
-      prove path[n] == path[from..to][n - from] and frames[n] == frames[from..to][n - from]
-    }
-  }
+  if count > 0 { parts_are_offered(path, frames, bounds, count - 1) }
 }
 
 proof fn parts_are_cheaper(
@@ -706,15 +536,10 @@ proof fn parts_are_cheaper(
   if count > 0 {
     parts_are_cheaper(path, rival, frames, bounds, count - 1)
     (from, to) = (bounds[count - 1], bounds[count])
-    prove from == bounds[..bounds.size - 1][count - 1]
-    prove every n in max(from - 24, 0)..from { path[n] is none and rival[n] is none } by {
-      offers_nothing(frames[n])
-    }
 
     part_costs_its_own(path, frames, from, to, to - from)
     part_costs_its_own(rival, frames, from, to, to - from)
     prove is_offered(rival[from..to], frames[from..to])
-    unfold is_cheapest(path[from..to], frames[from..to])
   }
 }
 
@@ -730,6 +555,4 @@ proof fn parts_join(path: [u16?], frames: [Options], bounds: [Int]) {
   } by {
     parts_are_cheaper(path, rival, frames, bounds, bounds.size - 1)
   }
-
-  unfold is_cheapest(path, frames)
 }

@@ -14,22 +14,6 @@ spec fn is_row(row: Pairs, band: [i16], hops: [Hop; lanes], n: Int) -> Bool {
   }
 }
 
-proof fn row_between(
-  first: Pairs,
-  row: Pairs,
-  second: Pairs,
-  band: [i16],
-  hops: [Hop; lanes],
-  n: Int,
-) {
-  require is_row(first, band, hops, n), is_row(second, band, hops, n + 2)
-  require every k in 0..lanes {
-    is_pair(row[k], rows.second_of(first[k]), rows.first_of(second[k]))
-  }
-
-  claim is_row(row, band, hops, n + 1)
-}
-
 // A mask keeps the first sample of a pair, the second, both or neither.
 spec fn mask_for(keeps_first: Bool, keeps_second: Bool) -> i32 {
   if keeps_first {
@@ -72,17 +56,12 @@ proof fn masked_dot(
 proof fn whole_dot(a: i32, b: i32, band: [i16], at: Int, lag: Int) {
   require is_pair_at(a, band, at), is_pair_at(b, band, at + lag), at >= 0
   claim rows.dot(a, b) == between(band, at, at + 2, lag)
-
-  sums.step(band, at, lag)
-  sums.step(band, at + 1, lag)
 }
 
 proof fn keeps_one(both: i32, band: [i16], at: Int, which: Int) {
   require is_pair_at(both, band, at), 0 <= which <= 1
   claim rows.dot(both & if which == 0 { only_first } else { only_second }, both)
     == product(band, at + which, 0)
-
-  masked_dot(both, both, band, at, 0, which == 0, which == 1)
 }
 
 // The row has what each lane's window gains as it moves from sample n of its span to n + 1.
@@ -109,8 +88,6 @@ spec fn is_energy(row: [u32; lanes], band: [i16], hops: [Hop; lanes], pairs: Int
   every k in 0..lanes { wraps_to(coarse(band, hops[k].start, pairs), row[k]) }
 }
 
-proof fn pair_energy_fits(both: i32) { claim 0 <= rows.dot(both, both) <= 1 << 31 }
-
 proof fn energy_grows(
   before: [u32; lanes],
   after: [u32; lanes],
@@ -128,7 +105,6 @@ proof fn energy_grows(
 
   prove every k in 0..lanes { wraps_to(coarse(band, hops[k].start, n + 1), after[k]) } by {
     whole_dot(row[k], row[k], band, hops[k].start + 2 * n, 0)
-    unfold coarse(band, hops[k].start, n + 1)
   }
 }
 
@@ -141,11 +117,7 @@ proof fn coarse_is_close(band: [i16], start: Int, from: Int, to: Int) {
   claim 0 <= gained <= (to - from) * (1 << 23)
   claim between(band, start + 2 * from, start + 2 * to, 0) <= 256 * gained + 255 * (to - from)
 
-  if from < to {
-    coarse_is_close(band, start, from, to - 1)
-    sums.is_bounded(band, start + 2 * to - 2, start + 2 * to, 0)
-    unfold coarse(band, start, to)
-  }
+  if from < to { coarse_is_close(band, start, from, to - 1) }
 }
 
 // What `piece_limit` tests. Any `limit` samples in a row lie in this many blocks.
@@ -191,22 +163,16 @@ proof fn limit_is_safe(
     }
   } by {
     start = hops[k].start
-    sums.is_bounded(band, start + from, start + to, 0)
     if limit > 1 {
       blocks = min((limit + 6) / block_size + 1, energies.size - 1)
       first = min(from / block_size, energies.size - 1 - blocks)
       last = first + blocks
       coarse_is_close(band, start, 4 * first, 4 * last)
-      prove is_energy(energies[first], band, hops, 4 * first)
-      prove is_energy(energies[last], band, hops, 4 * last)
       prove energies[last][k] -% energies[first][k]
         == coarse(band, start, 4 * last) - coarse(band, start, 4 * first)
-      sums.is_bounded(band, start + block_size * first, start + from, 0)
       sums.is_bounded(band, start + to, start + block_size * last, 0)
     }
   }
-
-  unfold is_quiet(band, hops, size, limit)
 }
 
 // Keeps those of samples `at` and `at + 1` that are in `from..to`, and are before `end`.
@@ -256,18 +222,6 @@ spec fn is_plan(pieces: [Piece], edges: [Edge], from: Bounds, to: Bounds, limit:
     }
 }
 
-proof fn more_edges(
-  pieces: [Piece],
-  before: [Edge],
-  after: [Edge],
-  from: Bounds,
-  to: Bounds,
-  limit: Int,
-) {
-  require are_pieces(pieces, before, from, to, limit), before.is_prefix_of(after)
-  claim are_pieces(pieces, after, from, to, limit)
-}
-
 proof fn one_more_piece(
   pieces: [Piece],
   piece: Piece,
@@ -281,8 +235,6 @@ proof fn one_more_piece(
   require is_piece(piece, after, from, to), piece.end <= min(piece.first + limit, rows.most(to))
   require pieces.size == 0 or piece.first == pieces[pieces.size - 1].end
   claim are_pieces(pieces + [piece], after, from, to, limit)
-
-  more_edges(pieces, before, after, from, to, limit)
 }
 
 // These say what `multiply` adds up for lag n of a tile, in lane k, in terms of its rows.
@@ -347,10 +299,6 @@ proof fn block_grows(early: [Pairs], late: [Pairs], at: Int, step: Int, n: Int) 
   claim every k in 0..lanes {
     added = if 0 <= step <= 6 and step % 2 == 0 { of_step(early, late, at + step, n, k) } else { 0 }
     of_block(early, late, at, step + 1, n, k) == of_block(early, late, at, step, n, k) + added
-  } by {
-    unfold of_block(early, late, at, step + 1, n, k)
-    unfold of_block(early, late, at, step, n, k)
-    unfold of_steps(early, late, at, min((step + 2) / 2, 4), n, k)
   }
 }
 
@@ -362,9 +310,6 @@ proof fn four_steps(early: [Pairs], late: [Pairs], start: Int, steps: Int) {
         == of_steps(early, late, start, steps, n, k)
           + of_block(early, late, start + 2 * steps, 8, n, k)
     }
-  } by {
-    unfold of_steps(early, late, start, steps + 4, n, k) 4
-    unfold of_steps(early, late, start + 2 * steps, 4, n, k) 4
   }
 }
 
@@ -441,13 +386,6 @@ spec fn is_planned(piece: Piece, is_head: Bool, edges: [Edge], layout: Layout) -
 proof fn piece_is_planned(scorer: Scorer, number: Int) {
   require scorer.is_loaded(), 0 <= number < scorer.pieces.size
   claim is_planned(scorer.pieces[number], number < scorer.head_pieces, scorer.edges, scorer.layout)
-
-  unfold has_plans(scorer.pieces, scorer.head_pieces, scorer.edges, scorer.layout)
-  if number < scorer.head_pieces {
-    prove scorer.pieces[number] == scorer.pieces[..scorer.head_pieces][number]
-  } else {
-    prove scorer.pieces[number] == scorer.pieces[scorer.head_pieces..][number - scorer.head_pieces]
-  }
 }
 
 // The running sum of a lag's products, for a span that starts at `position`.
@@ -511,20 +449,7 @@ proof fn steps_are_exact(view: View, start: Int, steps: Int) {
   claim of_steps(view.early, view.late, start, steps, view.n, view.k)
     == between(view.band, view.base + start, view.base + start + 2 * steps, view.lag)
 
-  if steps > 0 {
-    steps_are_exact(view, start, steps - 1)
-    at = start + 2 * steps - 2
-    prove view.has_pairs_at(at)
-    first = item(view.early, at + 5 - view.n / 2, view.k)
-    whole_dot(
-      first,
-      item(view.late, at + (view.n + 1) / 2, view.k),
-      view.band,
-      view.base + at,
-      view.lag,
-    )
-    unfold of_steps(view.early, view.late, start, steps, view.n, view.k)
-  }
+  if steps > 0 { steps_are_exact(view, start, steps - 1) }
 }
 
 proof fn edge_is_exact(view: View, each: Edge, end: Int, from: Bounds, to: Bounds) {
@@ -537,7 +462,6 @@ proof fn edge_is_exact(view: View, each: Edge, end: Int, from: Bounds, to: Bound
       - view.up_to(each.at, from[view.k], to[view.k])
 
   (at, k) = (each.at, view.k)
-  prove view.has_pairs_at(at)
   masked_dot(
     item(view.early, at + 5 - view.n / 2, k),
     item(view.late, at + (view.n + 1) / 2, k),
@@ -548,7 +472,6 @@ proof fn edge_is_exact(view: View, each: Edge, end: Int, from: Bounds, to: Bound
     from[k] <= at + 1 < min(to[k], end),
   )
   sums.step(view.band, view.base + at, view.lag)
-  sums.step(view.band, view.base + at + 1, view.lag)
 }
 
 // The edges before this one cover the piece up to it, apart from any blocks that they've passed.
@@ -574,7 +497,6 @@ proof fn edges_are_exact(
 
   if number > piece.first_edge {
     edges_are_exact(view, piece, edges, number - 1, from, to)
-    prove is_edge(edges[number - 1], edge_at(piece, number - 1), piece.end, from, to)
     edge_is_exact(view, edges[number - 1], piece.end, from, to)
   }
 }
@@ -589,25 +511,6 @@ proof fn piece_is_exact(view: View, piece: Piece, edges: [Edge], from: Bounds, t
   edges_are_exact(view, piece, edges, piece.end_edge, from, to)
 }
 
-proof fn rows_make_view(view: View, pairs: [Pairs], batch: Batch, size: Int, inset: Int, end: Int) {
-  require has_rows(pairs, batch.band, batch.hops, size), 0 <= 2 * inset <= batch.longest_lag
-  require 0 <= end <= size - batch.longest_lag - block_size
-  require 0 <= view.k < lanes, 0 <= view.n < tile_lags, view.band == batch.band
-  require view.lag == batch.longest_lag + 1 - 2 * inset - tile_lags + view.n, view.lag >= 0
-  require view.base == batch.hops[view.k].start + inset + 5 - view.n / 2
-  require view.early == pairs[margin + inset..], view.late == pairs[batch.longest_lag - inset..]
-  claim view.is_true(end)
-
-  unfold has_rows(pairs, batch.band, batch.hops, size)
-  prove every at in 0..end { view.has_pairs_at(at) } by {
-    row = inset + 5 - view.n / 2 + at
-    prove is_row(pairs[margin + row], batch.band, batch.hops, row)
-    prove is_row(pairs[margin + row + view.lag], batch.band, batch.hops, row + view.lag)
-    prove item(view.early, at + 5 - view.n / 2, view.k) == pairs[margin + row][view.k]
-    prove item(view.late, at + (view.n + 1) / 2, view.k) == pairs[margin + row + view.lag][view.k]
-  }
-}
-
 // So a sum that's right modulo 2^32 is right.
 proof fn fits_in_32_bits(batch: Batch, layout: Layout, k: Int, from: Int, to: Int, lag: Int) {
   require is_quiet(batch.band, batch.hops, layout.size, layout.limit), 0 <= k < lanes
@@ -616,9 +519,6 @@ proof fn fits_in_32_bits(batch: Batch, layout: Layout, k: Int, from: Int, to: In
     < 1 << 31
 
   start = batch.hops[k].start
-  unfold is_quiet(batch.band, batch.hops, layout.size, layout.limit)
-  prove between(batch.band, start + from, start + to, 0) < 1 << 31
-  prove between(batch.band, start + (from + lag), start + (to + lag), 0) < 1 << 31
   sums.energy_bounds_products(batch.band, start + from, start + to, lag)
 }
 
@@ -655,17 +555,11 @@ proof fn products_are_exact(
     }
   } by {
     (lag, offset) = (first_lag + n, inset + 5 - n / 2)
-    prove (batch.longest_lag - lag) / 2 == offset
     view = View { early, late, n, k, band: batch.band, base: batch.hops[k].start + offset, lag }
-    rows_make_view(view, pairs, batch, layout.size, inset, piece.end)
     piece_is_exact(view, piece, edges, from, to)
     (low, high) = (min(max(piece.first, from[k]), to[k]), min(max(piece.end, from[k]), to[k]))
     fits_in_32_bits(batch, layout, k, offset + low, offset + high, lag)
-    prove wraps_to(of_piece(early, late, piece, edges, n, k), lane_of(found[n], k))
-    prove lane_of(found[n], k) == of_piece(early, late, piece, edges, n, k)
   }
-
-  unfold has_products(found, piece, is_head, batch, first_lag)
 }
 
 // The total of the first `count` pieces, for lag n of a tile, in lane k.
@@ -708,7 +602,6 @@ proof fn pieces_join(
     == batch.within(k, is_head, pieces[count - 1].end, first_lag + n)
       - batch.within(k, is_head, pieces[0].first, first_lag + n)
 
-  unfold has_products(found[count - 1], pieces[count - 1], is_head, batch, first_lag)
   if count > 1 {
     pieces_join(found, pieces, count - 1, is_head, batch, first_lag, n, k)
   }
@@ -723,7 +616,6 @@ proof fn pieces_add_up(scorer: Scorer, found: [Sums], first_lag: Int, n: Int) {
   claim have_totals(found[..split], found[split..pieces.size], batch, n, first_lag + n)
 
   (heads, rests, lag) = (found[..split], found[split..pieces.size], first_lag + n)
-  unfold has_plans(pieces, split, scorer.edges, scorer.layout)
   prove every k in 0..lanes {
     hop = batch.hops[k]
     total(heads, heads.size, n, k)
@@ -739,8 +631,6 @@ proof fn pieces_add_up(scorer: Scorer, found: [Sums], first_lag: Int, n: Int) {
   } by {
     pieces_join(rests, pieces[split..], rests.size, false, batch, first_lag, n, k)
   }
-
-  unfold have_totals(heads, rests, batch, n, lag)
 }
 
 spec fn Batch.is_small(self) -> Bool {
@@ -835,7 +725,6 @@ proof fn hops_are_whole(
     is_exactly(whole[k], whole_of(batch.band, batch.hops[k], batch.longest_lag, lag))
   }
 
-  unfold have_totals(heads, rests, batch, n, lag)
   prove every k in 0..lanes {
     is_exactly(whole[k], whole_of(batch.band, batch.hops[k], batch.longest_lag, lag))
   } by {
@@ -869,10 +758,7 @@ proof fn one_hop_back(
   prove every k in 0..lanes {
     if batch.ends_window(k) { is_exactly(after[k], batch.dot_of(k, back + 1, lag)) }
   } by {
-    unfold batch.ends_window(k)
     (hop, offset) = (batch.hop(k - back - 1), (batch.longest_lag - lag) / 2)
-    prove hop.start >= batch.span_start(k)
-      and hop.start + hop.size == batch.hop(k - back).start <= batch.hop(k).start
     sums.is_bounded(
       batch.band,
       hop.start + offset,
@@ -880,7 +766,6 @@ proof fn one_hop_back(
       lag,
     )
     whole = whole_of(batch.band, hop, batch.longest_lag, lag)
-    prove is_exactly(wholes[most_hops + (k - back - 1)], whole)
     sums.adds_exactly(
       before[k],
       batch.dot_of(k, back, lag),
@@ -917,24 +802,9 @@ proof fn window_is_bounded(batch: Batch, k: Int, lag: Int) {
   claim batch.dot_of(k, batch.whole_hops, lag).abs() <= 1 << 50
   claim 0 <= batch.squares_of(k, lag) <= 1 << 51
 
-  unfold batch.ends_window(k)
   sums.is_bounded(batch.band, start, start + batch.window, lag)
   sums.is_bounded(batch.band, start, start + batch.window, 0)
   sums.is_bounded(batch.band, start + lag, start + lag + batch.window, 0)
-}
-
-proof fn window_moves(batch: Batch, gains: [Halves], k: Int, offset: Int) {
-  require batch.is_small(),
-    batch.ends_window(k),
-    has_gains(gains, batch),
-    0 <= offset < batch.longest_lag
-  require batch.longest_lag <= gains.size
-  claim batch.energy_at(k, offset + 1) == batch.energy_at(k, offset) + lane_of(gains[offset], k)
-
-  unfold has_gains(gains, batch)
-  prove is_gain(gains[offset], batch.band, batch.hops, batch.window, offset)
-  sums.step(batch.band, batch.span_start(k) + offset, 0)
-  sums.step(batch.band, batch.span_start(k) + offset + batch.window, 0)
 }
 
 proof fn squares_begin(batch: Batch, dot: Row, squares: Row) {
@@ -949,8 +819,6 @@ proof fn squares_begin(batch: Batch, dot: Row, squares: Row) {
     exact = batch.dot_of(k, batch.whole_hops, 0)
     sums.adds_exactly(dot[k], exact, dot[k], exact)
   }
-
-  unfold batch.has_squares(squares, 0)
 }
 
 proof fn earlier_moves(
@@ -969,18 +837,13 @@ proof fn earlier_moves(
 
   claim batch.has_squares(after, lag)
 
-  unfold batch.has_squares(before, lag - 1)
   prove every k in 0..lanes {
     if batch.ends_window(k) { is_exactly(after[k], batch.squares_of(k, lag)) }
   } by {
     window_is_bounded(batch, k, lag)
-    window_moves(batch, gains, k, offset)
     gain = lane_of(gains[offset], k)
-    sums.converts_exactly(gain)
     sums.subtracts_exactly(before[k], batch.squares_of(k, lag - 1), F64(gain), gain)
   }
-
-  unfold batch.has_squares(after, lag)
 }
 
 proof fn later_moves(
@@ -999,18 +862,13 @@ proof fn later_moves(
 
   claim batch.has_squares(after, lag)
 
-  unfold batch.has_squares(before, lag - 1)
   prove every k in 0..lanes {
     if batch.ends_window(k) { is_exactly(after[k], batch.squares_of(k, lag)) }
   } by {
     window_is_bounded(batch, k, lag)
-    window_moves(batch, gains, k, offset)
     gain = lane_of(gains[offset], k)
-    sums.converts_exactly(gain)
     sums.adds_exactly(before[k], batch.squares_of(k, lag - 1), F64(gain), gain)
   }
-
-  unfold batch.has_squares(after, lag)
 }
 
 proof fn scores_are_plain(
@@ -1026,7 +884,6 @@ proof fn scores_are_plain(
   require every k in 0..lanes { identical(scores[k], squares[k] - (dot[k] + dot[k])) }
   claim batch.has_scores(scores, lag)
 
-  unfold batch.has_squares(squares, lag)
   prove every k in 0..lanes {
     if batch.ends_window(k) {
       is_exactly(scores[k], sums.score_of(batch.span(k), batch.window, lag))

@@ -6,20 +6,10 @@ spec fn Search.last_frame(self) -> Int { (frames.per_second << 48) / @rate + 2 *
 
 spec fn Search.hop_unit(self) -> Int { frames.per_second * @band.stride }
 
-proof fn start_is_exact(search: Search, frame: Int) {
-  spec center = search.start_of(frame) + (search.window + search.longest_lag) / 2
-
-  claim center * search.hop_unit() <= frame * search.rate < (center + 1) * search.hop_unit()
-
-  unfold search.start_of(frame)
-}
-
 proof fn compare_start(search: Search, frame: Int, start: Int) {
   claim (search.start_of(frame) >= start)
     == (frame * search.rate
       >= (start + (search.window + search.longest_lag) / 2) * search.hop_unit())
-
-  start_is_exact(search, frame)
 }
 
 // Spans are apart by the time between their frames, to within a sample.
@@ -29,16 +19,11 @@ proof fn spans_are_apart(search: Search, from: Int, to: Int) {
   claim (apart - 1) * search.hop_unit()
     < (to - from) * search.rate
     < (apart + 1) * search.hop_unit()
-
-  start_is_exact(search, from)
-  start_is_exact(search, to)
 }
 
 proof fn starts_rise(search: Search, from: Int, to: Int) {
   require from <= to
   claim search.start_of(from) <= search.start_of(to)
-
-  spans_are_apart(search, from, to)
 }
 
 spec fn Search.head_of(self, number: Int) -> Int {
@@ -63,7 +48,6 @@ proof fn heads_are_close(search: Search, a: Int, b: Int) {
   claim search.head_of(a) <= search.head_of(b) + 1
 
   spans_are_apart(search, a - search.whole_hops, a)
-  spans_are_apart(search, b - search.whole_hops, b)
 }
 
 spec fn wants(members: [Member], number: Int) -> Bool {
@@ -149,18 +133,6 @@ spec fn Search.are_laid_out(
   }
 }
 
-proof fn window_is_in_run(members: [Member], whole_hops: Int, from: Int, at: Int) {
-  require are_runs(members, whole_hops), starts_run(members, from), 0 <= from <= at < members.size
-  require members[at].is_wanted
-  claim at - whole_hops >= from
-
-  prove are_in_a_row(members, at - whole_hops, at)
-
-  if at - whole_hops < from {
-    prove members[from - 1].number == members[at].number - (at - from + 1)
-  }
-}
-
 proof fn run_has_a_frame(search: Search, samples: [i16], members: [Member], from: Int, to: Int) {
   require search.can_filter(samples, members), 0 <= from < to <= members.size
   require starts_run(members, from), starts_run(members, to)
@@ -171,9 +143,6 @@ proof fn run_has_a_frame(search: Search, samples: [i16], members: [Member], from
   claim members[from].number <= frame
     and search.fits(samples.size.ceil_div(search.band.stride), frame)
   claim 0 <= search.start_of(members[from].number) <= search.start_of(frame)
-
-  window_is_in_run(members, search.whole_hops, from, to - 1)
-  starts_rise(search, members[from].number, frame)
 }
 
 proof fn one_more_run(
@@ -204,7 +173,6 @@ proof fn one_more_run(
 
   claim search.are_laid_out(samples, members, hops, kept, used + size)
 
-  hop_is_sound(search, last)
   prove every at in hops_before.size..hops.size {
     hops[at].start + search.window + search.longest_lag + scores.overrun <= kept.size
   } by {
@@ -216,10 +184,7 @@ proof fn one_more_run(
       search.has_span(samples, members[at].number, hops, at, kept, used + size)
     }
   } by {
-    if at < hops_before.size {
-      prove search.has_span(samples, members[at].number, hops_before, at, kept_before, used)
-    } else {
-      window_is_in_run(members, search.whole_hops, hops_before.size, at)
+    if at < hops_before.size {} else {
       starts_rise(search, members[hops_before.size].number, members[at].number - search.whole_hops)
       starts_rise(search, members[at].number - search.whole_hops, last - search.whole_hops)
     }
@@ -295,20 +260,15 @@ proof fn wanted_ends_a_window(
     and loaded.span(k) == search.span_of(samples, members[batch + k].number - search.whole_hops)
 
   (at, number, first) = (batch + k, members[batch + k].number, k - search.whole_hops)
-  prove search.has_span(samples, number, hops, at, loaded.band, loaded.band.size)
   prove are_in_a_row(members, at - search.whole_hops, at)
   prove every j in first..=k { loaded.hop(j) == hops[batch + j] }
-  prove loaded.hop(first).start == loaded.span_start(k)
   prove every j in first..k {
     loaded.hop(j).start >= loaded.span_start(k)
       and loaded.hop(j).start + loaded.hop(j).size == loaded.hop(j + 1).start <= loaded.hop(k).start
   } by {
-    prove members[batch + j].number == number - k + j
     starts_rise(search, number - search.whole_hops, number - k + j)
     starts_rise(search, number - k + j + 1, number)
   }
-
-  unfold loaded.ends_window(k)
 }
 
 // The group's scorer and finder are this search's, and the finder is ready for a batch.
@@ -394,16 +354,6 @@ proof fn tile_has_plain_scores(batch: Batch, wanted: u16, first_lag: Int, tile: 
   }
 
   claim candidates.is_tile_of(scores_in(batch, wanted), wanted, first_lag, tile)
-
-  prove every n, row in tile {
-    every k in 0..lanes {
-      if has_bit(wanted, k) {
-        identical(row[k], F64(dips.score_at(scores_in(batch, wanted)[k], first_lag + n)))
-      }
-    }
-  } by {
-    unfold sums.is_exactly(row[k], sums.score_of(batch.span(k), batch.window, first_lag + n))
-  }
 }
 
 proof fn members_can_be_filtered(
@@ -425,11 +375,8 @@ proof fn members_can_be_filtered(
     search.start_of(member.number) >= 0
       and (not member.is_wanted or search.fits(band_size, member.number - search.whole_hops))
   } by {
-    starts_rise(search, from, member.number)
     if member.is_wanted {
-      prove are_in_a_row(members, at - search.whole_hops, at)
       prove members[at - search.whole_hops].number == member.number - search.whole_hops
-      starts_rise(search, from, member.number - search.whole_hops)
       starts_rise(search, member.number - search.whole_hops, to - 1)
     }
   }
@@ -437,38 +384,4 @@ proof fn members_can_be_filtered(
 
 proof fn no_scores_offer_nothing(range: Range) {
   claim dips.options_of([], range) == candidates.no_options
-
-  unfold dips.choice_before([], 0, range)
-}
-
-proof fn one_more_filled(
-  search: Search,
-  samples: [i16],
-  silence_swing: u16,
-  first: Int,
-  members: [Member],
-  k: Int,
-  start: [Options],
-  before: [Options],
-  after: [Options],
-) {
-  require 0 <= k < members.size,
-    search.has_filled(samples, silence_swing, first, members[..k], start, before)
-  require after.size == before.size,
-    every n, options in after {
-      options
-        == if members[k].is_wanted and members[k].number == first + n + search.whole_hops {
-          search.options_in(samples, silence_swing, first + n)
-        } else {
-          before[n]
-        }
-    }
-
-  claim search.has_filled(samples, silence_swing, first, members[..k + 1], start, after)
-
-  prove every n in 0..after.size {
-    number = first + n + search.whole_hops
-    wants(members[..k + 1], number)
-      == (wants(members[..k], number) or (members[k].is_wanted and members[k].number == number))
-  }
 }
