@@ -17,7 +17,13 @@ pub type Key = u32
 
 pub const no_key: Key = 0
 
-pub inline fn key_of(pitch: u16, cost: u16) -> Key { (u32(~cost) << 16) | u32(pitch) }
+pub inline fn key_of(pitch: u16, cost: u16) -> Key {
+  claim result == (65_535 - cost) * 65_536 + pitch
+  claim pitch_of(result) == pitch and cost_of(result) == cost
+
+  (u32(~cost) << 16) | u32(pitch)
+}
+
 pub inline fn pitch_of(key: Key) -> u16 { u16(key & 0xffff) }
 pub inline fn cost_of(key: Key) -> u16 { u16(~key >> 16) }
 

@@ -180,6 +180,9 @@ fn trace_path(frames: [Options], edit path: [u16?]) {
     invariant 0 <= start <= frame and is_settled(path, frames, start, base)
     invariant trail.is_sound(frame) and are_linked(trail.nodes, frames, start)
 
+    // Wherever any other path has got to, the trail has a node that does at least as well.
+    invariant trail.covers_all(frames, frame, base)
+
     if options[0] == no_key { continue }
 
     trail.forget(frame)

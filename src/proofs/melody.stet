@@ -51,7 +51,7 @@ pub proof fn moves_with_points(
   min_change: Int,
   interval: Int,
 ) {
-  require are_moved(before, after, interval)
+  require before.size <= 1 << 48, are_moved(before, after, interval)
   require is_melody_of(was, before, min_change), is_melody_of(now, after, min_change)
   claim is_moved_melody(was, now, interval)
 
