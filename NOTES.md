@@ -18,6 +18,8 @@
    isn't called rising.
 7. The same melody gives the same contour in a low voice and in a high one.
 8. The answers are those of the plain tracker, on any processor and any number of cores.
+9. Another usual pitch moves every pitch by the same interval, and changes no label.
+10. Every call returns an answer or a `Problem`, whatever it's given.
 
 ## Other rules
 - A frame within about 21 ms of either end of the recording has no pitch, since its windows don't

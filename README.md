@@ -78,6 +78,10 @@ For speed, only the sound between the pauses is filtered (src/search.stet), sixt
 scored side by side, and overlapping windows share their products. src/plain.stet is the same
 tracker a frame at a time. Read that first, and change it first if an answer has to change.
 
+The claims have their own definitions of the band (src/triangles.stet), the scores (src/sums.stet),
+the candidates (src/dips.stet) and a path's cost (src/path.stet), which have to change with it. The
+longer lemmas are in src/proofs/. `stet doc FILE --code` prints a file without its proofs.
+
 ## Speed and memory
 One call uses every core, so there's no need to run recordings side by side. `STET_CORES=1` keeps it
 to one. bench/survey.stet times six hour-long interviews and 3,000 short questions:
@@ -94,32 +98,54 @@ An hour takes about 17 MB besides the samples, nearly all of which is the contou
 Sound that's heavily clipped takes several times as long, and so do sample rates above 96,000 Hz.
 
 ## What's proved
-For every call of `analyze` that returns:
+For every call of `analyze`:
 - **Silence never receives a pitch.** A frame has none if it's in a stretch that stays within
-  `silence_swing`, and that either lasts two periods of `floor_hz` (about 34 ms) or reaches an end of
-  the recording. That also holds for `contour.silence_swing`, which is the level that was used.
-  Working out that level from `silence_below_db` is only tested.
+  `contour.silence_swing`, and that either lasts two periods of `floor_hz` (about 34 ms) or reaches
+  an end of the recording. That level is the higher of the `silence_swing` setting and the loudest
+  level that lasts eight frames, lowered by `silence_below_db`. Lowering it is only tested.
 - **Positions never drift.** Frame n is at sample `n * sample_rate / 100`, rounded down, and the
   frames cover the recording.
+- **The scores match the plain version** exactly, for every frame that's searched, however loud it
+  is. The filter before them gives exactly the weighted averages that define it.
+- **No sound is skipped.** A frame is searched if it's above the level of silence on both sides, its
+  windows fit in the recording, and its filtered sound is above half that level. It then gets the
+  candidates that src/dips.stet defines, whatever the frames beside it hold.
+- **The contour is the cheapest path** through those candidates and the gaps. No pitch is outside
+  `floor_hz` and `ceiling_hz`, once those are rounded to whole cents.
 - **A syllable has a label exactly when it has enough voiced frames,** and its `points` are just
   the voiced frames that are in it.
+- **A melody is what the tables above say:** the medians of the thirds, the first highest and lowest
+  frames, and a rise or a fall just when the end is at least `min_change_cents` from the start.
 - A syllable whose frames never go down isn't called falling, and one whose frames never go up isn't
   called rising.
+- The usual pitch is the median of the marked frames, or of all the voiced frames if no marked one
+  is voiced. Each frame's `cents` is its distance from that.
 - It's refused only for an empty range, an unusable sample rate, or a syllable that's backward or
   outside the recording.
 
-`relative_to` is proved to keep the positions, which frames are voiced, and both rules for labels.
+`usual_hz` is proved to give the median of the marked frames of all its contours.
+
+`relative_to` is proved to move every frame, median, peak and trough by the same number of cents. It
+keeps the syllables, the positions, each frame's `hz` and every label, and it accepts just the
+pitches from 1 Hz to 1 MHz.
+
+**All three calls end, and no index, sum or conversion in them can panic,** with one exception: the
+logarithm that turns `floor_hz`, `ceiling_hz` or a new usual pitch into cents is checked at run
+time. The proofs don't cover running out of memory.
 
 ## What's only tested
-- The SIMD scores match a plain version, on generated, full-scale and clipped samples, and in the
-  optimized build too.
-- Every frame's pitch is the plain tracker's, on generated recordings and settings, with AVX-512 (on
-  a machine that has it) and without. The survey's answers are the same on one core as on several.
-- A voice gets a pitch, and the right one: to within 40 cents on glides from 70 to 560 Hz, and
-  through noise, wind, hum and clipping. Brief octave mistakes are resolved, and real leaps are kept.
-- No other path costs less than the one that's chosen, by trying them all on small inputs.
-- The usual pitch, the medians, the peaks, and which label a syllable gets.
-- That no input causes a panic. Indexes and sums that aren't proved are checked at run time.
+- **That a voice gets a pitch, and the right one.** The proofs show that the code follows its
+  definitions, and not that those suit speech. Tests find the pitch to within 40 cents on glides from
+  70 to 560 Hz, and through noise, wind, hum and clipping. Brief octave mistakes are resolved, real
+  leaps are kept, and a melody has the same contour in a low voice and a high one.
+- That every frame's pitch is the plain tracker's, on generated recordings and settings. That covers
+  what the proofs take from the code or leave open: the sizes of the windows and the filter, and
+  which of two equally cheap paths is chosen.
+- Converting between hertz and cents, on every whole cent and on every floor and ceiling. Also
+  converting decibels to a ratio, and seconds to samples.
+- The optimized build, since the proofs are about the source. It matches the plain version with
+  AVX-512 (on a machine that has it) and without, and the survey's answers are the same on one core
+  as on several.
 
 **All the test speech is synthetic.** Compare some of your own recordings with a tracker that you
 trust before you rely on the defaults. A syllable that's creaky from start to end really does repeat
