@@ -135,9 +135,9 @@ time. The proofs don't cover running out of memory.
 
 ## What's only tested
 - **That a voice gets a pitch, and the right one.** The proofs show that the code follows its
-  definitions, and not that those suit speech. Tests find the pitch to within 40 cents on glides from
-  70 to 560 Hz, and through noise, wind, hum and clipping. Brief octave mistakes are resolved, real
-  leaps are kept, and a melody has the same contour in a low voice and a high one.
+  definitions, and not that those suit speech. Tests find the pitch to within 40 cents on glides
+  from 70 to 560 Hz, and through noise, wind, hum and clipping. Brief octave mistakes are resolved,
+  real leaps are kept, and a melody has the same contour in a low voice and a high one.
 - That every frame's pitch is the plain tracker's, on generated recordings and settings. That covers
   what the proofs take from the code or leave open: the sizes of the windows and the filter, and
   which of two equally cheap paths is chosen.
