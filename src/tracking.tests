@@ -144,6 +144,18 @@ test "no frame of a pause borrows a pitch from the sound beside it" {
   }
 }
 
+test "a short pause has no pitch, if it's too long to be the lull between two pulses" {
+  (floor_hz, pause_ms) = each((60, 18), (40, 30), (20, 60))
+  var tape = quiet_start()
+  tape.say(:u, 520ms, [300.0])
+  var samples = copy tape.samples
+  samples[4800 - 8 * pause_ms..4800 + 8 * pause_ms].fill(0)
+
+  all = traced(samples, 16_000, Settings { floor_hz })
+  expect all[24].pitch is not none and all[36].pitch is not none
+  expect all[30] == Frame { position: 4800, pitch: none }
+}
+
 test "the settings say how quiet a voice may be" {
   var tape = quiet_start()
   tape.loudness = 25.0
