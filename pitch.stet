@@ -180,8 +180,8 @@ pub fn analyze(
 
   claim if succeeds { result.frames.size * sample_rate >= samples.size * 100 }
 
-  // Silence never receives a pitch. A stretch shorter than two of the longest periods could be the
-  // lull between a voice's pulses.
+  // Silence never receives a pitch. A stretch shorter than the longest period could be the lull
+  // between a voice's pulses.
   claim if succeeds { result.silence_swing >= settings.silence_swing }
   claim if succeeds {
     tracking.is_silence_swing(result.silence_swing, samples, sample_rate, settings)
@@ -192,7 +192,7 @@ pub fn analyze(
       if is_in_silence(
         samples,
         frame.position,
-        2 * sample_rate.ceil_div(settings.floor_hz),
+        sample_rate.ceil_div(settings.floor_hz),
         result.silence_swing,
       ) {
         frame.pitch is none
