@@ -24,6 +24,8 @@
 ## Other rules
 - A frame within about 21 ms of either end of the recording has no pitch, since its windows don't
   fit. That's 1.25 periods of `floor_hz`.
+- A quiet stretch that's shorter than a period of `floor_hz` isn't silence, since a low voice has
+  such lulls between its pulses.
 - Syllables may be empty, overlap or come in any order. A frame belongs to each one that holds its
   center, and counts once toward the usual pitch.
 - If the marked syllables have no voiced frame, `analyze` takes the usual pitch from the whole

@@ -100,16 +100,16 @@ Sound that's heavily clipped takes several times as long, and so do sample rates
 ## What's proved
 For every call of `analyze`:
 - **Silence never receives a pitch.** A frame has none if it's in a stretch that stays within
-  `contour.silence_swing`, and that either lasts two periods of `floor_hz` (about 34 ms) or reaches
+  `contour.silence_swing`, and that either lasts a period of `floor_hz` (about 17 ms) or reaches
   an end of the recording. That level is the higher of the `silence_swing` setting and the loudest
   level that lasts eight frames, lowered by `silence_below_db`. Lowering it is only tested.
 - **Positions never drift.** Frame n is at sample `n * sample_rate / 100`, rounded down, and the
   frames cover the recording.
 - **The scores match the plain version** exactly, for every frame that's searched, however loud it
   is. The filter before them gives exactly the weighted averages that define it.
-- **No sound is skipped.** A frame is searched if it's above the level of silence on both sides, its
-  windows fit in the recording, and its filtered sound is above half that level. It then gets the
-  candidates that src/dips.stet defines, whatever the frames beside it hold.
+- **No sound is skipped.** A frame is searched if it isn't in such a stretch, its windows fit in the
+  recording, and its filtered sound is above half that level. It then gets the candidates that
+  src/dips.stet defines, whatever the frames beside it hold.
 - **The contour is the cheapest path** through those candidates and the gaps. No pitch is outside
   `floor_hz` and `ceiling_hz`, once those are rounded to whole cents.
 - **A syllable has a label exactly when it has enough voiced frames,** and its `points` are just

@@ -11,7 +11,8 @@ pub data Candidate { pitch: Cents, cost: Int }
 pub fn track(samples: [i16], rate: Int, settings: Settings) -> (List<Cents?>, u16) {
   (floor, ceiling) = (settings.floor_hz, settings.ceiling_hz)
   positions = List.filled_by((samples.size * 100).ceil_div(rate), n => n * rate / 100)
-  levels = positions.map(position => level_at(samples, position, rate.ceil_div(floor)))
+  reach = rate.ceil_div(floor)
+  levels = positions.map(position => level_at(samples, position, reach))
   silence_swing = max(settings.silence_swing, below_loudest(levels, settings.silence_below_db))
 
   (kept, stride) = band(samples, rate, floor, ceiling)
@@ -21,7 +22,8 @@ pub fn track(samples: [i16], rate: Int, settings: Settings) -> (List<Cents?>, u1
   options = List.filled_by(positions.size, n => {
     start = positions[n] / stride - size / 2
     span = kept.slice(start, start + size) else return []
-    if levels[n] <= silence_swing or 2 * Int(swing(span)) <= silence_swing { return [] }
+    if not is_sound(samples, positions[n], reach, silence_swing) { return [] }
+    if 2 * Int(swing(span)) <= silence_swing { return [] }
     candidates(differences(span, window), F64(rate) / F64(stride), floor, ceiling)
   })
 
@@ -35,6 +37,15 @@ fn swing(samples: [i16]) -> u16 {
   }
 
   u16(Int(highest) - Int(lowest))
+}
+
+// Whether each stretch of `length` samples around `position` has sound, though an end may cut it.
+pub fn is_sound(samples: [i16], position: Int, length: Int, level: u16) -> Bool {
+  for start in position + 1 - length..=position {
+    if swing(samples[max(start, 0)..min(start + length, samples.size)]) <= level { return false }
+  }
+
+  true
 }
 
 pub fn level_at(samples: [i16], position: Int, reach: Int) -> u16 {

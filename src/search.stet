@@ -21,7 +21,7 @@ const group_hops = 8 * lanes
 pub type Search {
   pub readonly rate: SampleRate,
   pub readonly range: Range,
-  // How far to look on each side of a frame, to tell whether it's silent.
+  // The shortest stretch that counts as silence.
   pub readonly reach: Size,
   band: Band,
   window: Size,
@@ -46,7 +46,7 @@ pub fn Search.new(rate: SampleRate, settings: Settings) -> Search {
   Search {
     rate,
     range: Range.new(F64(rate) / F64(band.stride), settings.floor_hz, settings.ceiling_hz),
-    // Each side is a whole period of the lowest pitch, so a voice has a pulse in both.
+    // That's a whole period of the lowest pitch, so a voice always has a pulse in it.
     reach: rate.ceil_div(settings.floor_hz),
     band,
     window,
@@ -87,7 +87,7 @@ spec fn Search.fits(self, band_size: Int, frame: Int) -> Bool {
   0 <= @start_of(frame) <= band_size - @window - @longest_lag
 }
 
-// A frame is searched if its span is inside the band, and its level is above that of silence.
+// A frame is searched if its span is inside the band, and it isn't in silence.
 pub spec fn Search.is_searched(self, samples: [i16], silence_swing: u16, frame: Int) -> Bool {
   @fits(samples.size.ceil_div(@band.stride), frame) and @is_sound(samples, silence_swing, frame)
 }
@@ -95,7 +95,7 @@ pub spec fn Search.is_searched(self, samples: [i16], silence_swing: u16, frame: 
 spec fn Search.is_sound(self, samples: [i16], silence_swing: u16, frame: Int) -> Bool {
   opaque
 
-  silence.level_of(samples, frame * @rate / frames.per_second, @reach) > silence_swing
+  not silence.is_in_silence(samples, frame * @rate / frames.per_second, @reach, silence_swing)
 }
 
 // The candidates of a frame that's searched are those of the plain scores of its span.
@@ -511,7 +511,7 @@ pub proof fn silence_is_not_searched(
   claim if silence.is_in_silence(
     samples,
     frame * search.rate / frames.per_second,
-    2 * search.reach,
+    search.reach,
     silence_swing,
   ) {
     not search.is_searched(samples, silence_swing, frame)

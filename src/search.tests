@@ -32,8 +32,8 @@ test "any range of frames gets the plain version's candidates, in the same order
   search.find(samples, 64, first, edit found)
   for n, options in found {
     start = search.span_start(first + n)
-    level = plain.level_at(samples, (first + n) * rate / 100, rate.ceil_div(floor_hz))
-    expected = if kept.slice(start, start + search.span_size()) is some(span) and level > 64 {
+    is_sound = plain.is_sound(samples, (first + n) * rate / 100, rate.ceil_div(floor_hz), 64)
+    expected = if kept.slice(start, start + search.span_size()) is some(span) and is_sound {
       plain.candidates(plain.differences(span, search.window), F64(rate), floor_hz, ceiling_hz)
     } else {
       []

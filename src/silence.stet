@@ -153,14 +153,77 @@ inline fn after(samples: [i16], position: Size, reach: Size) -> [i16] {
   samples[position..min(position + reach + 1, samples.size)]
 }
 
-// Whether the level at `position` is above `level`.
+// Whether `position` is outside every silence of `reach` samples, and any that reaches an end.
 pub fn is_sound(samples: [i16], position: Size, reach: Size, level: u16) -> Bool {
   require position < samples.size
-  claim result == (level_of(samples, position, reach) > level)
-  claim if is_in_silence(samples, position, 2 * reach, level) { not result }
+  claim result == not is_in_silence(samples, position, reach, level)
+
+  if not is_above_on_both_sides(samples, position, reach, level) { return false }
+
+  // A silence that's long enough covers half of `reach` on one side, which a vowel soon rules out.
+  is_above_on_both_sides(samples, position, reach / 2, level)
+    or not is_in_pause(samples, position, reach, level)
+}
+
+inline fn is_above_on_both_sides(samples: [i16], position: Size, reach: Size, level: u16) -> Bool {
+  require position < samples.size
+  claim result
+    == not (is_silent(samples, max(position - reach, 0), position + 1, level)
+      or is_silent(samples, position, min(position + reach + 1, samples.size), level))
 
   is_above(before(samples, position, reach), level)
     and is_above(after(samples, position, reach), level)
+}
+
+// Where the lowest and the highest samples of a stretch are.
+data Extremes { low: Size, high: Size }
+
+spec fn Extremes.are_of(self, samples: [i16], from: Int, to: Int) -> Bool {
+  0 <= from <= @low < to <= samples.size
+    and from <= @high < to
+    and every at in from..to { samples[@low] <= samples[at] <= samples[@high] }
+}
+
+inline fn Extremes.take_in(edit self, samples: [i16], at: Size) {
+  if samples[at] < samples[@low] { @low = at }
+  if samples[at] > samples[@high] { @high = at }
+}
+
+// Whether `position` is in a silent stretch of just `length` samples. Each such stretch is a part
+// that ends there and a part that starts there, so one pass each way measures them all.
+fn is_in_pause(samples: [i16], position: Size, length: Size, level: u16) -> Bool {
+  require position < samples.size
+  claim result == any from in position + 1 - length..=position {
+    is_silent(samples, from, from + length, level)
+  }
+
+  var extremes = Extremes { low: position, high: position }, later = List<Extremes>()
+  for at in position..min(position + length, samples.size) {
+    invariant later.size == at - position
+      and extremes.are_of(samples, position, max(at, position + 1))
+    invariant every n, each in later { each.are_of(samples, position, position + n + 1) }
+
+    extremes.take_in(samples, at)
+    later.push(extremes)
+  }
+
+  var earlier = Extremes { low: position, high: position }
+  for from in reverse max(position + 1 - length, 0)..position + 1 {
+    invariant earlier.are_of(samples, min(from, position), position + 1)
+    invariant every start in from..=position {
+      not is_silent(samples, start, start + length, level)
+    }
+
+    earlier.take_in(samples, from)
+    rest = later.get(from + length - 1 - position) else continue
+    highest = max(samples[earlier.high], samples[rest.high])
+    if Int(highest) - min(samples[earlier.low], samples[rest.low]) <= level {
+      prove is_silent(samples, from, from + length, level)
+      return true
+    }
+  }
+
+  false
 }
 
 // The level at `position`, or `at_least` if that's higher.

@@ -67,7 +67,7 @@ test "the loudest level is the plain version's" (seed: u32) {
   expect below_loudest(samples, 200, 1, 0) == plain.below_loudest(found, 0)
 }
 
-test "a frame is sound just when its plain level is above the limit" (seed: u32) {
+test "a frame's level, and whether it's sound, are the plain version's" (seed: u32) {
   var rng = random.new(seed)
   (offset, spread) = (rng.between(-33_000, 33_000), 1 << rng.below(17))
   samples = List.filled_by(rng.between(1, 200), _ => {
@@ -77,6 +77,18 @@ test "a frame is sound just when its plain level is above the limit" (seed: u32)
   (position, reach) = (rng.below(samples.size), rng.below(100))
   found = plain.level_at(samples, position, reach)
   expect level(samples, position, reach) == found and not is_sound(samples, position, reach, found)
-  if found > 0 { expect is_sound(samples, position, reach, found - 1) }
-  if found > 0 { expect is_sound(samples, position, reach, found / 4) }
+  if reach == 0 { return }
+  for limit in [u16(max(Int(found) - 1, 0)), found - found / 16, found / 4] {
+    expect is_sound(samples, position, reach, limit)
+      == plain.is_sound(samples, position, reach, limit)
+  }
+}
+
+test "a pause is silence from a whole period on, and a voice's lull isn't" {
+  size = each(9, 10, 11)
+  samples =
+    List.filled_by(60, at => if 20 <= at < 20 + size { i16(0) } else { i16(at % 2 * 2000 - 1000) })
+  for at in 1..59 {
+    expect is_sound(samples, at, 10, 64) == (size < 10 or not 20 <= at < 20 + size)
+  }
 }

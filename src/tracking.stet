@@ -52,7 +52,7 @@ pub fn track(samples: [i16], rate: SampleRate, settings: Settings) -> Track {
     if is_in_silence(
       samples,
       frames.position(n, rate),
-      2 * rate.ceil_div(settings.floor_hz),
+      rate.ceil_div(settings.floor_hz),
       result.silence_swing,
     ) {
       pitch is none
@@ -64,7 +64,7 @@ pub fn track(samples: [i16], rate: SampleRate, settings: Settings) -> Track {
   silence_swing = max(settings.silence_swing, silence.lowered(loudest, settings.silence_below_db))
   options = search.find_all(samples, silence_swing)
   prove every n, each in options {
-    if is_in_silence(samples, n * rate / 100, 2 * search.reach, silence_swing) {
+    if is_in_silence(samples, n * rate / 100, search.reach, silence_swing) {
       each == candidates.no_options
     }
   } by {
