@@ -57,6 +57,13 @@ test "the same melody gives the same contour in any voice, at any sample rate" {
   expect syllables[1].end - found[1].peak.position <= rate * 30 / 1000
 }
 
+test "a question that rises past the ceiling isn't called falling" {
+  var tape = Tape.new(8000)
+  syllable = speak(edit tape, :i, 300ms, [400.0, 800.0, 800.0])
+  tape.pause(50ms)
+  expect melodies(analyze(tape.samples, 8000, [syllable]))[0].shape == :rising
+}
+
 test "a syllable gets a label from its fifth voiced frame" {
   (samples, _) = question(120.0)
   syllables = [640, 641, 0].map(size => Syllable { start: 3200, end: 3200 + size })
