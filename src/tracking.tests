@@ -182,7 +182,25 @@ test "the range can be moved for a child or a very low voice" {
 
 test "a voice outside the range gets no pitch, and not one in another octave" {
   var tape = quiet_start(each(8000, 44_100))
-  tape.say(each(Vowel.a, :u, :schwa), 300ms, [each(45.0, 620.0, 700.0, 800.0)])
+  tape.say(each(Vowel.all), 300ms, [each(45.0, 620.0, 700.0, 800.0)])
   tape.pause(40ms)
   expect traced(tape.samples, tape.rate, Settings {}).all(frame => frame.pitch is none)
+}
+
+test "a clear voice that crosses the ceiling has its own pitch below it, and none above" {
+  var rng = random.new(each(0..60))
+  var tape = quiet_start([8000, 11_025, 16_000][rng.below(3)], rng.below(1000))
+  ceiling_hz = rng.between(200, 600)
+  melody = List.filled_by(3, _ => F64(ceiling_hz) * (0.4 * (2.0 * rng.float() - 0.7)).exp2())
+  tape.say(each(Vowel.all), 300ms, melody)
+  tape.pause(40ms)
+
+  for frame in traced(tape.samples, tape.rate, Settings { ceiling_hz })[6..33] {
+    truth = cents.from_hz(tape.truth[frame.position])
+    if frame.pitch is some(pitch) {
+      expect (pitch - truth).abs() <= 40
+    } else {
+      expect truth >= cents.from_hz(F64(ceiling_hz)) - 40
+    }
+  }
 }
