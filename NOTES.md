@@ -37,6 +37,7 @@
 - Of frames that tie for the peak or the trough, the first is reported.
 - A sound has to last 80 ms to count as the loudest, so a click doesn't silence the speech around it.
 - The pitch before a gap helps to choose the octave after it, for up to 240 ms.
-- A frame whose likeliest pitch is above `ceiling_hz` gets none.
+- A frame whose likeliest pitch is above `ceiling_hz` gets none. The path follows a sound for an
+  octave above the ceiling, and the frames where it's up there get none either.
 - `floor_hz` and `ceiling_hz` are from 20 to 20,000. The sample rate is from 100 to 2^32 - 1, and at
   least four times `ceiling_hz`.

@@ -110,8 +110,9 @@ For every call of `analyze`:
 - **No sound is skipped.** A frame is searched if it isn't in such a stretch, its windows fit in the
   recording, and its filtered sound is above half that level. It then gets the candidates that
   src/dips.stet defines, whatever the frames beside it hold.
-- **The contour is the cheapest path** through those candidates and the gaps. No pitch is outside
-  `floor_hz` and `ceiling_hz`, once those are rounded to whole cents.
+- **The contour is the cheapest path** through those candidates and the gaps, less its parts above
+  `ceiling_hz`. No pitch is outside `floor_hz` and `ceiling_hz`, once those are rounded to whole
+  cents.
 - **A syllable has a label exactly when it has enough voiced frames,** and its `points` are just
   the voiced frames that are in it.
 - **A melody is what the tables above say:** the medians of the thirds, the first highest and lowest
@@ -149,5 +150,5 @@ time. The proofs don't cover running out of memory.
 
 **All the test speech is synthetic.** Compare some of your own recordings with a tracker that you
 trust before you rely on the defaults. A syllable that's creaky from start to end really does repeat
-an octave down, and may be traced there. So may a voice above `ceiling_hz`, or a very hoarse one
-above 500 Hz.
+an octave down, and may be traced there. So may a hoarse voice above about 450 Hz, or one that's over
+an octave above `ceiling_hz`.

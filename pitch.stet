@@ -200,7 +200,8 @@ pub fn analyze(
     }
   }
 
-  // Every other frame is searched, and the contour is the cheapest path through what's found.
+  // Every other frame is searched, and the contour is the cheapest path through what's found,
+  // wherever that's in the range.
   claim if succeeds {
     tracking.is_traced(result.track, samples, Search.new(sample_rate, settings))
   }

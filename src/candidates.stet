@@ -36,6 +36,10 @@ const worst_cost = 700
 const echo_cost = 160
 const echo_margin = 80
 
+// A voice that goes above the ceiling is followed this much farther, so that the path can overrule
+// its octave mistakes there too. Anything higher is taken to be a whistle, and not the speaker.
+const headroom = cents.per_octave
+
 // Any cost above the worst is held as this.
 type Cost = i32 where 0 <= it <= worst_cost + 1
 
@@ -302,35 +306,47 @@ pub simd fn Finder.finish(
     takes_no_more(all[k], @lags[k], size - 1, @range)
   }
 
-  // A whistle, or a voice above the ceiling, would otherwise be traced an octave or more too low.
-  spec chosen = best
+  drop_echoes_from_above(edit best, likeliest, @range)
+
+  (@recent[tile_lags], @recent[tile_lags + 1], @totals[tile_lags]) = (zeros, zeros, zeros)
+  (@counts, @lags) = ([0; lanes], proof_only(empty_lists()))
+  best
+}
+
+// A lane whose likeliest pitch is above the ceiling keeps no other. A whistle beside a vowel would
+// otherwise be traced an octave or more too low, to save the leap.
+inline fn drop_echoes_from_above(
+  edit best: [Keys; most_candidates],
+  likeliest: Keys,
+  range: Range,
+) {
+  claim every rank in 0..most_candidates {
+    every k in 0..lanes {
+      best[rank][k] == kept_key((old best)[rank][k], rank, likeliest[k], range)
+    }
+  }
+
   for rank in 0..most_candidates {
     invariant every r in 0..most_candidates {
       every k in 0..lanes {
         best[r][k]
-          == if r < rank and pitch_of(likeliest[k]) > @range.highest {
-            no_key
+          == if r < rank {
+            kept_key((old best)[r][k], r, likeliest[k], range)
           } else {
-            chosen[r][k]
+            (old best)[r][k]
           }
       }
     }
 
     var kept = [no_key; lanes]
-    for k in 0..lanes {
-      kept[k] = if i32(pitch_of(likeliest[k])) > i32(@range.highest) {
-        no_key
-      } else {
-        best[rank][k]
-      }
-    }
-
+    for k in 0..lanes { kept[k] = kept_key(best[rank][k], rank, likeliest[k], range) }
     best[rank] = kept
   }
+}
 
-  (@recent[tile_lags], @recent[tile_lags + 1], @totals[tile_lags]) = (zeros, zeros, zeros)
-  (@counts, @lags) = ([0; lanes], proof_only(empty_lists()))
-  best
+inline fn kept_key(key: Key, rank: Size, likeliest: Key, range: Range) -> Key {
+  is_above = i32(pitch_of(likeliest)) > i32(range.highest)
+  if is_above & ((rank > 0) | (key != likeliest)) { no_key } else { key }
 }
 
 // Each lane's cost and pitch.
@@ -395,15 +411,15 @@ inline fn choose(
 
       deepest[j] == (if is_dip { min((old deepest)[j], costs[j]) } else { (old deepest)[j] })
         and likeliest[j] == max((old likeliest)[j], key)
-        and keys[j] == if range.lowest <= pitches[j] <= range.highest { key } else { no_key }
+        and keys[j] == if dips.is_followed(pitches[j], range) { key } else { no_key }
     }
 
     is_dip = is_noted[k] & (costs[k] <= worst_cost)
     key = if is_dip { key_of(u16(pitches[k]), u16(charged(costs[k], deepest[k]))) } else { no_key }
     deepest[k] = if is_dip { min(deepest[k], costs[k]) } else { deepest[k] }
     likeliest[k] = max(likeliest[k], key)
-    is_in_range = (i32(range.lowest) <= pitches[k]) & (pitches[k] <= i32(range.highest))
-    keys[k] = if is_in_range { key } else { no_key }
+    is_followed = (i32(range.lowest) <= pitches[k]) & (pitches[k] <= i32(range.highest + headroom))
+    keys[k] = if is_followed { key } else { no_key }
   }
 
   insert(edit best, keys)

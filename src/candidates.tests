@@ -46,8 +46,14 @@ test "a vowel's likeliest candidate is its pitch" {
   expect (candidates_in_middle(tape)[0].pitch - cents.from_hz(hz)).abs() <= 20
 }
 
-test "a tone outside the range has no candidates" {
-  expect candidates_in_middle(tone(each(0.0, 50.0, 640.0, 900.0, 1234.0), 48_000)).is_empty()
+test "a tone below the range, or over an octave above it, has no candidates" {
+  expect candidates_in_middle(tone(each(0.0, 50.0, 1234.0), 48_000)).is_empty()
+}
+
+test "a tone that's less far above the range has just its own pitch" {
+  hz = each(640.0, 900.0)
+  expect candidates_in_middle(tone(hz, 48_000)) is [only]
+    and (only.pitch - cents.from_hz(hz)).abs() <= 3
 }
 
 // Jagged scores have sharp dips, ties and costs near the worst, which a filtered sound seldom does.

@@ -71,7 +71,13 @@ pub spec fn is_deep(scores: [Int], lag: Int) -> Bool {
   is_dip(scores, lag) and dip_at(scores, lag).cost() <= 700
 }
 
-// What the dips so far have offered: the least cost, the likeliest key, and the best in the range.
+// The path follows a voice for an octave above the range.
+pub spec fn is_followed(pitch: Int, range: Range) -> Bool {
+  range.lowest <= pitch <= range.highest + 1200
+}
+
+// What the dips so far have offered: the least cost, the likeliest key, and the best ones to
+// follow.
 pub spec data Choice { deepest: Int = 780, likeliest: Key = no_key, best: Options = no_options }
 
 // A dip that isn't well below every one at a higher pitch is charged as an echo.
@@ -86,7 +92,7 @@ pub spec fn Choice.with_dip(self, cost: Int, pitch: Int, range: Range) -> Choice
   Choice {
     deepest: min(@deepest, cost),
     likeliest: max(@likeliest, key),
-    best: if range.lowest <= pitch <= range.highest { with_key(@best, key) } else { @best },
+    best: if is_followed(pitch, range) { with_key(@best, key) } else { @best },
   }
 }
 
@@ -105,11 +111,10 @@ pub spec fn is_in_order(options: Options) -> Bool {
   every n in 1..most_candidates { options[n - 1] >= options[n] }
 }
 
-// The options are in order, and each has a pitch in the range, unless it's empty.
+// The options are in order, and each has a pitch that's followed, unless it's empty.
 pub spec fn are_valid(options: Options, range: Range) -> Bool {
-  is_in_order(options) and every key in options {
-    key == no_key or range.lowest <= pitch_of(key) <= range.highest
-  }
+  is_in_order(options)
+    and every key in options { key == no_key or is_followed(pitch_of(key), range) }
 }
 
 pub spec fn choice_before(scores: [Int], end: Int, range: Range) -> Choice {
@@ -126,10 +131,15 @@ pub spec fn choice_before(scores: [Int], end: Int, range: Range) -> Choice {
   }
 }
 
-// A frame whose likeliest pitch is above the range has no options.
+// A frame whose likeliest pitch is above the range has no other option.
 pub spec fn options_of(scores: [Int], range: Range) -> Options {
   claim are_valid(result, range)
 
   choice = choice_before(scores, scores.size, range)
-  if pitch_of(choice.likeliest) > range.highest { no_options } else { choice.best }
+  if pitch_of(choice.likeliest) <= range.highest { return choice.best }
+  if choice.best[0] == choice.likeliest {
+    with_key(no_options, choice.likeliest)
+  } else {
+    no_options
+  }
 }

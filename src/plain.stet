@@ -27,7 +27,9 @@ pub fn track(samples: [i16], rate: Int, settings: Settings) -> (List<Cents?>, u1
     candidates(differences(span, window), F64(rate) / F64(stride), floor, ceiling)
   })
 
-  (smoothest(options), silence_swing)
+  highest = cents.from_hz(F64(ceiling))
+  pitches = smoothest(options).map(found => if (found else 0) > highest { none } else { found })
+  (pitches, silence_swing)
 }
 
 fn swing(samples: [i16]) -> u16 {
@@ -114,8 +116,8 @@ pub fn candidates(scores: [Int], band_rate: F64, floor: Int, ceiling: Int) -> Li
   var found = dips(scores, band_rate)
   charge_echoes(edit found)
   found.sort_by(dip => dip.cost)
-  if found.first() is some(best) and best.pitch > highest { return [] }
-  found.retain(dip => lowest <= dip.pitch <= highest)
+  if found.first() is some(best) and best.pitch > highest { found.truncate(1) }
+  found.retain(dip => lowest <= dip.pitch <= highest + 1200)
   found.truncate(6)
   found
 }

@@ -33,9 +33,19 @@ pub spec fn is_silence_swing(
   }
 }
 
-// The pitches are the cheapest path through the candidates of every frame that isn't silent.
+// The pitches are the cheapest path through the candidates of every frame that isn't silent, less
+// its parts above the ceiling.
 pub spec fn is_traced(found: Track, samples: [i16], search: Search) -> Bool {
-  path.is_cheapest(found.pitches, search.options_of(samples, found.silence_swing))
+  any whole: List<u16?> {
+    path.is_cheapest(whole, search.options_of(samples, found.silence_swing))
+      and is_cut_off(found.pitches, whole, search.range.highest)
+  }
+}
+
+spec fn is_cut_off(pitches: [u16?], whole: [u16?], highest: Int) -> Bool {
+  pitches.size == whole.size and every n, found in whole {
+    pitches[n] == if found is some(pitch) and pitch <= highest { found } else { none }
+  }
 }
 
 pub fn track(samples: [i16], rate: SampleRate, settings: Settings) -> Track {
@@ -71,7 +81,17 @@ pub fn track(samples: [i16], rate: SampleRate, settings: Settings) -> Track {
     silence_is_not_searched(search, samples, silence_swing, n)
   }
 
-  Track { rate, pitches: path.smoothest(options), silence_swing }
+  var pitches = path.smoothest(options)
+  cut_off(edit pitches, search.range.highest)
+  Track { rate, pitches, silence_swing }
+}
+
+fn cut_off(edit pitches: [u16?], highest: Cents) {
+  claim is_cut_off(pitches, old pitches, highest)
+
+  for edit found in pitches {
+    if (found else 0) > highest { found = none }
+  }
 }
 
 // The range of the frames whose positions are from `start` up to `end`, which isn't included.

@@ -196,11 +196,28 @@ test "a clear voice that crosses the ceiling has its own pitch below it, and non
   tape.pause(40ms)
 
   for frame in traced(tape.samples, tape.rate, Settings { ceiling_hz })[6..33] {
-    truth = cents.from_hz(tape.truth[frame.position])
+    // A window rounds off the melody's corner. Elsewhere, this is the pitch at the frame's center.
+    truth = [-1, 0, 1].sum(n => cents.from_hz(tape.truth[frame.position + n * tape.rate / 100])) / 3
     if frame.pitch is some(pitch) {
       expect (pitch - truth).abs() <= 40
     } else {
       expect truth >= cents.from_hz(F64(ceiling_hz)) - 40
     }
   }
+}
+
+test "a whistle between two vowels gets no pitch, and they keep theirs" {
+  var tape = quiet_start()
+  (hz, length) = (each(640.0, 900.0, 1234.0), each(60ms, 200ms))
+  tape.say(:a, 150ms, [110.0])
+  tape.pause(length)
+  tape.say(:u, 150ms, [220.0])
+  tape.pause(40ms)
+  tape.mix(time => if 0.19 <= time < 0.19 + length.float_seconds() {
+    6000.0 * (tau * hz * time).sin()
+  } else {
+    0.0
+  })
+
+  expect_traced(tape)
 }
