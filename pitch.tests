@@ -1,3 +1,4 @@
+import math { tau }
 import ./demo/voice { Tape, Vowel }
 import ./src/plain
 
@@ -214,4 +215,19 @@ test "any sound is analyzed at any settings" (
 test "the highest sample rate is analyzed" {
   expect analyze([i16.min_value(); 9], (1 << 32) - 1, []).frames
     == [Frame { position: 0, pitch: none }]
+}
+
+test "a tone near the ceiling isn't traced an octave down at a low sample rate" {
+  samples = List.filled_by(
+    1600,
+    at => i16((9000.0 * (tau * 1770.0 * F64(at) / 8000.0).sin()).to_int_clamped()),
+  )
+  contour = analyze(samples, 8000, [], Settings {
+    floor_hz: 200,
+    ceiling_hz: 2000,
+  }) catch :bad_sample_rate(_) {
+    return
+  }
+
+  expect contour.usual_hz is some(hz) and hz.is_near(1770.0, 40.0)
 }
