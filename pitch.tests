@@ -1,4 +1,5 @@
 import math { tau }
+import random
 import ./demo/voice { Tape, Vowel }
 import ./src/plain
 
@@ -217,17 +218,29 @@ test "the highest sample rate is analyzed" {
     == [Frame { position: 0, pitch: none }]
 }
 
-test "a tone near the ceiling isn't traced an octave down at a low sample rate" {
-  samples = List.filled_by(
-    1600,
-    at => i16((9000.0 * (tau * 1770.0 * F64(at) / 8000.0).sin()).to_int_clamped()),
-  )
-  contour = analyze(samples, 8000, [], Settings {
-    floor_hz: 200,
-    ceiling_hz: 2000,
-  }) catch :bad_sample_rate(_) {
-    return
-  }
+// The frame in the middle of a tone, or none if the sample rate is refused.
+fn frame_of_tone(hz: F64, rate: Int, settings: Settings) -> Frame? {
+  samples = List.filled_by(rate / 5, at => {
+    i16((9000.0 * (tau * hz * F64(at) / F64(rate)).sin()).to_int_clamped())
+  })
 
-  expect contour.usual_hz is some(hz) and hz.is_near(1770.0, 40.0)
+  contour = analyze(samples, rate, [], settings) catch :bad_sample_rate(_) { return none }
+  contour.frames[10]
+}
+
+test "a tone near the ceiling isn't traced an octave down at a low sample rate" {
+  frame = frame_of_tone(1770.0, 8000, Settings { floor_hz: 200, ceiling_hz: 2000 }) else return
+  expect frame.pitch is some(pitch) and pitch.hz.is_near(1770.0, 40.0)
+}
+
+test "a tone in the range is found at any sample rate that's accepted" (seed: u32) {
+  var rng = random.new(seed)
+  ceiling_hz = rng.between(50, 50 << rng.between(1, 6))
+  floor_hz = max(ceiling_hz / rng.between(2, 8), 20)
+  rate = rng.between(3 * ceiling_hz, 7 * ceiling_hz)
+  for percent in 60..=98 by 2 {
+    hz = F64(ceiling_hz * percent) / 100.0
+    frame = frame_of_tone(hz, rate, Settings { floor_hz, ceiling_hz }) else return
+    expect frame.pitch is some(pitch) and pitch.hz.is_near(hz, hz * 0.01)
+  }
 }
