@@ -40,4 +40,4 @@
 - A frame whose likeliest pitch is above `ceiling_hz` gets none. The path follows a sound for an
   octave above the ceiling, and the frames where it's up there get none either.
 - `floor_hz` and `ceiling_hz` are from 20 to 20,000. The sample rate is from 100 to 2^32 - 1, and at
-  least four times `ceiling_hz`.
+  least five times `ceiling_hz`.

@@ -80,7 +80,7 @@ Problem is Shown {
     match self {
       :empty_range => "floor_hz has to be below ceiling_hz"
       :bad_sample_rate(rate) =>
-        "a sample rate of {rate} isn't from 100 to 2^32 - 1, or is under four times ceiling_hz"
+        "a sample rate of {rate} isn't from 100 to 2^32 - 1, or is under five times ceiling_hz"
       :bad_syllable(index) =>
         "the syllable at index {index} ends before it starts, or isn't inside the recording"
       :bad_usual_pitch => "a usual pitch has to be from 1 Hz to 1 MHz"
@@ -168,7 +168,7 @@ pub fn analyze(
 
   claim succeeds
     == (settings.floor_hz < settings.ceiling_hz
-      and max(100, 4 * settings.ceiling_hz) <= sample_rate < 1 << 32
+      and max(100, 5 * settings.ceiling_hz) <= sample_rate < 1 << 32
       and every each in syllables { 0 <= each.start <= each.end <= samples.size })
 
   // Positions never drift, and the frames cover the recording.
@@ -239,8 +239,8 @@ pub fn analyze(
   if settings.floor_hz >= settings.ceiling_hz { fail :empty_range }
   rate = SampleRate.of(sample_rate) else fail :bad_sample_rate(sample_rate)
 
-  // A period of fewer than four samples leaves no dip to find.
-  if rate < 4 * settings.ceiling_hz { fail :bad_sample_rate(rate) }
+  // A period of fewer than five samples has so narrow a dip that its echo may seem deeper.
+  if rate < 5 * settings.ceiling_hz { fail :bad_sample_rate(rate) }
   if syllables.find_where(each => not 0 <= each.start <= each.end <= samples.size) is some(index) {
     fail :bad_syllable(index)
   }

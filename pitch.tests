@@ -179,12 +179,12 @@ test "an empty recording has an empty contour" {
 test "what can't be analyzed is refused, with the reason" {
   samples = [i16(0); 100]
   expect analyze(samples, 8000, [], Settings { floor_hz: 600 }) fails :empty_range
-  for rate in [-8000, 0, 2399, 1 << 32] {
+  for rate in [-8000, 0, 2999, 1 << 32] {
     expect analyze(samples, rate, []) fails :bad_sample_rate(_)
   }
 
   whole = Syllable { start: 0, end: 100 }
-  expect analyze(samples, 2400, [whole]) succeeds
+  expect analyze(samples, 3000, [whole]) succeeds
   for (start, end) in [(-1, 5), (6, 5), (0, 101)] {
     expect analyze(samples, 8000, [whole, Syllable { start, end }]) fails :bad_syllable(1)
   }
@@ -199,7 +199,7 @@ test "any sound is analyzed at any settings" (
   rate_pick: u8,
 ) {
   if pattern.is_empty() or settings.floor_hz >= settings.ceiling_hz { return }
-  rate = max(4 * settings.ceiling_hz, 100) * (1 + Int(rate_pick) % 9)
+  rate = max(5 * settings.ceiling_hz, 100) * (1 + Int(rate_pick) % 9)
   samples = List.filled_by(1200, at => pattern[at % pattern.size])
   contour = analyze(samples, rate, [Syllable { start: 0, end: samples.size }], settings)
   (pitches, _) = plain.track(samples, rate, settings)

@@ -31,7 +31,7 @@ fn any_rate(edit rng: Rng, settings: Settings) -> Int {
     rng.below(1 << rng.between(8, 18))
   }
 
-  max(rate, max(100, 4 * settings.ceiling_hz))
+  max(rate, max(100, 5 * settings.ceiling_hz))
 }
 
 // Adds speech, or a sound that speech seldom has: ties, full-scale samples or sudden changes.
