@@ -198,7 +198,15 @@ test "any sound is analyzed at any settings" (
   settings: Settings,
   rate_pick: u8,
 ) {
-  if pattern.is_empty() or settings.floor_hz >= settings.ceiling_hz { return }
+  if pattern.is_empty() { return }
+
+  // Drawn settings seldom let a frame have a pitch, and the defaults often do.
+  for tried in [settings, Settings {}] {
+    if tried.floor_hz < tried.ceiling_hz { expect_plain_pitches(pattern, tried, rate_pick) }
+  }
+}
+
+fn expect_plain_pitches(pattern: [i16], settings: Settings, rate_pick: u8) {
   rate = max(5 * settings.ceiling_hz, 100) * (1 + Int(rate_pick) % 9)
   samples = List.filled_by(1200, at => pattern[at % pattern.size])
   contour = analyze(samples, rate, [Syllable { start: 0, end: samples.size }], settings)
@@ -229,8 +237,10 @@ fn frame_of_tone(hz: F64, rate: Int, settings: Settings) -> Frame? {
 }
 
 test "a tone near the ceiling isn't traced an octave down at a low sample rate" {
-  frame = frame_of_tone(1770.0, 8000, Settings { floor_hz: 200, ceiling_hz: 2000 }) else return
-  expect frame.pitch is some(pitch) and pitch.hz.is_near(1770.0, 40.0)
+  settings = Settings { floor_hz: 200, ceiling_hz: 2000 }
+  expect frame_of_tone(1770.0, 8000, settings) is none
+  expect frame_of_tone(1770.0, 10_000, settings)?.pitch is some(pitch)
+    and pitch.hz.is_near(1770.0, 9.0)
 }
 
 test "a tone in the range is found at any sample rate that's accepted" (seed: u32) {
