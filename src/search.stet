@@ -5,6 +5,7 @@ part proofs/search
 
 import ./band { Band }
 import ./candidates { Finder, Keys, Options, Range }
+import ./cents
 import ./dips
 import ./frames { SampleRate }
 import ./lookahead { Lookahead }
@@ -36,6 +37,11 @@ pub type Search {
 pub fn Search.new(rate: SampleRate, settings: Settings) -> Search {
   // The lags go past the period of the lowest pitch, and a window holds a whole one.
   claim min(result.longest_lag - 1, result.window) * result.band.stride * settings.floor_hz >= rate
+
+  // The other claims take the range from here, and the rate that turns a lag into a pitch.
+  claim result.range.lowest == cents.from_hz(F64(settings.floor_hz))
+  claim result.range.highest == cents.from_hz(F64(settings.ceiling_hz))
+  claim identical(result.range.band_rate, F64(rate) / F64(result.band.stride))
 
   band = Band.new(rate, settings.floor_hz, settings.ceiling_hz)
   longest_period = rate.ceil_div(settings.floor_hz * band.stride)
