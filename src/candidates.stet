@@ -327,17 +327,6 @@ inline fn drop_echoes_from_above(
   }
 
   for rank in 0..most_candidates {
-    invariant every r in 0..most_candidates {
-      every k in 0..lanes {
-        best[r][k]
-          == if r < rank {
-            kept_key((old best)[r][k], r, likeliest[k], range)
-          } else {
-            (old best)[r][k]
-          }
-      }
-    }
-
     var kept = [no_key; lanes]
     for k in 0..lanes { kept[k] = kept_key(best[rank][k], rank, likeliest[k], range) }
     best[rank] = kept
@@ -391,16 +380,10 @@ inline fn choose(
     before = choice_in(old best, old likeliest, old deepest, k)
     choice_in(best, likeliest, deepest, k)
       == if is_noted[k] { before.with_dip(costs[k], pitches[k], range) } else { before }
-  } by {
-    unfold choice_in(old best, old likeliest, old deepest, k).with_dip(costs[k], pitches[k], range)
   }
 
   var keys = [no_key; lanes]
   for k in 0..lanes {
-    invariant every j in k..lanes {
-      deepest[j] == (old deepest)[j] and likeliest[j] == (old likeliest)[j]
-    }
-
     invariant every j in 0..k {
       is_dip = is_noted[j] and costs[j] <= worst_cost
       key = if is_dip {

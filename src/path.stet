@@ -175,7 +175,6 @@ fn trace_path(frames: [Options], edit path: [u16?]) {
   spec var start = 0
   spec var base = 0
   trail.nodes.reserve(min(frames.size, 512))
-  proof nothing_to_cover(trail, frames)
   for frame, options in frames {
     invariant 0 <= start <= frame and is_settled(path, frames, start, base)
     invariant trail.is_sound(frame) and are_linked(trail.nodes, frames, start)

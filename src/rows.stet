@@ -63,8 +63,6 @@ pub inline fn add_products(edit sums: [i32; lanes], a: Pairs, b: Pairs) {
   claim every k in 0..lanes { wraps_to((old sums)[k] + dot(a[k], b[k]), sums[k]) }
 
   for k in 0..lanes {
-    invariant every j in k..lanes { sums[j] == (old sums)[j] }
-
     sums[k] +%= i32(first_of(a[k])) * i32(first_of(b[k])) +% (a[k] >> 16) * (b[k] >> 16)
   }
 }

@@ -367,10 +367,7 @@ inline fn Search.add_run(self, members: [Member], shift: Int, edit hops: List<Ho
     invariant number == first + hops.size - (old hops).size and start == @start_of(number)
     decreases members.size - hops.size
 
-    proof {
-      hop_is_sound(self, number)
-      starts_rise(self, first, number)
-    }
+    proof { hop_is_sound(self, number) }
 
     next = @span_start(number + 1)
     head = @window - (start - @span_start(number - @whole_hops))
@@ -496,8 +493,6 @@ simd fn candidates_of(
   proof candidates.starts_fresh(finder, all, scorer.first_lag(0))
   var squares = zeros, tile = [zeros; scores.tile_lags], ahead = lookahead
   for number in 0..scorer.tile_count() {
-    invariant number > 0 or identical(tile, [zeros; scores.tile_lags])
-
     scorer.score_tile(number, edit squares, edit tile, edit ahead)
     proof tile_has_plain_scores(batch, wanted, scorer.first_lag(number), tile)
     finder.scan(scorer.first_lag(number), tile, wanted, all)

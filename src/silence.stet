@@ -210,6 +210,8 @@ fn is_in_pause(samples: [i16], position: Size, length: Size, level: u16) -> Bool
   var earlier = Extremes { low: position, high: position }
   for from in reverse max(position + 1 - length, 0)..position + 1 {
     invariant earlier.are_of(samples, min(from, position), position + 1)
+
+    // Every stretch that starts later has been ruled out.
     invariant every start in from..=position {
       not is_silent(samples, start, start + length, level)
     }

@@ -101,7 +101,6 @@ pub proof fn expands(band: [i16], start: Int, span: [i16], from: Int, to: Int, l
     expands(band, start, span, from, to - 1, lag)
     step(band, start + to - 1, lag)
     step(band, start + to - 1, 0)
-    step(band, start + to - 1 + lag, 0)
   }
 }
 

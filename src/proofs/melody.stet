@@ -63,6 +63,8 @@ pub proof fn moves_with_points(
     interval,
   )
   median_moves(pitches_of(before[size - third..]), pitches_of(after[size - third..]), interval)
+
+  // The peak and the trough stay on the same frames.
   extreme_moves(was.peak, now.peak, before, after, 1, interval)
   extreme_moves(was.trough, now.trough, before, after, -1, interval)
 }

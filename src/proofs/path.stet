@@ -205,8 +205,6 @@ spec fn Trail.covers_all(self, frames: [Options], frame: Int, base: Int) -> Bool
   }
 }
 
-proof fn nothing_to_cover(trail: Trail, frames: [Options]) { claim trail.covers_all(frames, 0, 0) }
-
 // The totals of `after` are counted from `shift`.
 proof fn still_covered(
   before: Trail,

@@ -39,7 +39,6 @@ proof fn hop_is_sound(search: Search, number: Int) {
 
   if search.whole_hops > 0 {
     spans_are_apart(search, number - search.whole_hops, number)
-    spans_are_apart(search, number - search.whole_hops, number + 1)
     spans_are_apart(search, number, number + 1)
   }
 }
@@ -186,7 +185,6 @@ proof fn one_more_run(
   } by {
     if at < hops_before.size {} else {
       starts_rise(search, members[hops_before.size].number, members[at].number - search.whole_hops)
-      starts_rise(search, members[at].number - search.whole_hops, last - search.whole_hops)
     }
   }
 }
@@ -260,7 +258,6 @@ proof fn wanted_ends_a_window(
     and loaded.span(k) == search.span_of(samples, members[batch + k].number - search.whole_hops)
 
   (at, number, first) = (batch + k, members[batch + k].number, k - search.whole_hops)
-  prove are_in_a_row(members, at - search.whole_hops, at)
   prove every j in first..=k { loaded.hop(j) == hops[batch + j] }
   prove every j in first..k {
     loaded.hop(j).start >= loaded.span_start(k)
