@@ -7,6 +7,15 @@
 - **Where does "the speaker's usual pitch" come from?** It's taken to be the median pitch in the
   marked syllables, so that an interviewer's voice doesn't count. One short question is a poor
   sample of a voice, so several recordings can be pooled.
+- **Is a late or a slight rise a rise?** Since the label compares the medians of thirds, a steady
+  glide has to cover 150 cents to count, and a rise in the last sixth of the voiced frames is
+  `level`. Comparing the two ends would catch those, but a consonant could then decide the label.
+- **How long is a passing octave mistake?** Creak that lasts 80 ms at the start or end of a vowel,
+  or 120 ms inside it, is traced an octave down, and so is 50 ms of strong creak. That can make a
+  level syllable `falling`. But a real jump of an octave, up and back within about 100 ms, may be
+  flattened. A higher cost for a leap would help the first and hurt the second. Which matters more?
+- **Is a pause with mains hum in it silence?** Only if the hum is under the level of silence. Louder
+  hum is traced as a voice at 100 Hz. Hum could be filtered out instead, but so would a voice there.
 
 ## Rules that must always hold
 1. Silence never receives a pitch.
@@ -34,8 +43,10 @@
   middle two, rounded down.
 - The first and last thirds have the same number of frames, which is a third of them, to the nearest
   whole number.
+- With fewer than eight voiced frames, a third has at most two, so one frame can decide the label.
 - Of frames that tie for the peak or the trough, the first is reported.
-- A sound has to last 80 ms to count as the loudest, so a click doesn't silence the speech around it.
+- A sound has to cover eight frames to count as the loudest, which takes 70 to 80 ms. So a click
+  doesn't silence the speech around it.
 - The pitch before a gap helps to choose the octave after it, for up to 240 ms.
 - A frame whose likeliest pitch is above `ceiling_hz` gets none. The path follows a sound for an
   octave above the ceiling, and the frames where it's up there get none either.

@@ -118,7 +118,7 @@ For every call of `analyze`:
 - **A melody is what the tables above say:** the medians of the thirds, the first highest and lowest
   frames, and a rise or a fall just when the end is at least `min_change_cents` from the start.
 - A syllable whose frames never go down isn't called falling, and one whose frames never go up isn't
-  called rising.
+  called rising. That's about the frames as they were traced, and not the voice itself.
 - The usual pitch is the median of the marked frames, or of all the voiced frames if no marked one
   is voiced. Each frame's `cents` is its distance from that.
 - It's refused only for an empty range, an unusable sample rate, or a syllable that's backward or
@@ -138,7 +138,8 @@ time. The proofs don't cover running out of memory.
 - **That a voice gets a pitch, and the right one.** The proofs show that the code follows its
   definitions, and not that those suit speech. Tests find the pitch to within 40 cents on glides
   from 70 to 560 Hz, and through noise, wind, hum and clipping. Brief octave mistakes are resolved,
-  real leaps are kept, and a melody has the same contour in a low voice and a high one.
+  real leaps are kept, and a melody has the same contour in a low voice and a high one. A clear
+  voice gets no pitch while it's above `ceiling_hz`.
 - That every frame's pitch is the plain tracker's, on generated recordings and settings. That covers
   what the proofs take from the code or leave open: the sizes of the windows and the filter, and
   which of two equally cheap paths is chosen.
@@ -149,6 +150,13 @@ time. The proofs don't cover running out of memory.
   as on several.
 
 **All the test speech is synthetic.** Compare some of your own recordings with a tracker that you
-trust before you rely on the defaults. A syllable that's creaky from start to end really does repeat
-an octave down, and may be traced there. So may a hoarse voice above about 450 Hz, or one that's over
-an octave above `ceiling_hz`.
+trust before you rely on the defaults. These are known to go wrong:
+- Creak that's more than brief really does repeat an octave down, and may be traced there. So may a
+  hoarse voice above about 450 Hz, or one that's over an octave above `ceiling_hz`. Either can
+  change a syllable's label.
+- A real jump of about an octave, up and back within 100 ms, may be taken for a mistake.
+- A low voice that glides very fast on an open vowel, as from 140 to 80 Hz in 120 ms, gets no pitch
+  and so no label. A higher voice keeps both at that speed.
+- Hum that's above the level of silence gets a pitch. Raise `silence_swing` to just above it.
+- With `floor_hz` at 150 or more, a voice below it may get a formant's frequency as its pitch.
+- A vowel of under 100 ms that touches a whistle may lose its pitch, or get a wrong one.
