@@ -66,6 +66,30 @@ test "a question that rises past the ceiling isn't called falling" {
   expect melodies(analyze(tape.samples, 8000, [syllable]))[0].shape == :rising
 }
 
+// Adds a vowel between two pauses, and analyzes it as one syllable.
+fn said_alone(take tape: Tape, vowel: Vowel, length: Duration, melody_hz: [F64]) -> Contour {
+  tape.pause(100ms)
+  start = tape.samples.size
+  tape.say(vowel, length, melody_hz)
+  syllable = Syllable { start, end: tape.samples.size }
+  tape.pause(100ms)
+  analyze(tape.samples, tape.rate, [syllable])
+}
+
+test "creak in the last 80 ms doesn't turn a level or rising vowel into a fall" {
+  var tape = Tape.new(16_000, each(1..=10))
+  (tape.creak, tape.creaky_part) = (0.7, (170.0 / 250.0, 1.0))
+  vowel = each(Vowel.all)
+  expect melodies(said_alone(tape, vowel, 250ms, [200.0]))[0].shape == :level
+  expect melodies(said_alone(tape, vowel, 250ms, [180.0, 240.0]))[0].shape == :rising
+}
+
+test "a high, hoarse rise isn't called falling" {
+  var tape = Tape.new(16_000, each(1..=10))
+  tape.roughness = 3.0
+  expect melodies(said_alone(tape, :i, 200ms, [420.0, 580.0]))[0].shape == :rising
+}
+
 test "a syllable gets a label from its fifth voiced frame" {
   (samples, _) = question(120.0)
   syllables = [640, 641, 0].map(size => Syllable { start: 3200, end: 3200 + size })

@@ -23,6 +23,8 @@ pub type Tape {
   // How much weaker every second pulse is, from 0 to 1. A creaky voice does this, and it makes the
   // sound repeat an octave below its pitch.
   pub creak: F64 = 0.0,
+  // Where the creak begins and ends, as fractions of the vowel's length.
+  pub creaky_part: (F64, F64) = (0.0, 1.0),
 }
 
 pub fn Tape.new(rate: Int, seed: Int = 1) -> Tape {
@@ -49,14 +51,16 @@ pub fn Tape.say(edit self, vowel: Vowel, length: Duration, melody: [F64]) {
   size = @size_of(length)
   var wave = List<F64>(), phase = 0.0, pulses = 0, speed = 1.0, strength = 1.0, last_flow = 0.0
   for at in 0..size {
-    hz = glide(melody, F64(at) / F64(size))
+    progress = F64(at) / F64(size)
+    hz = glide(melody, progress)
     @truth.push(hz)
     phase += hz * speed / F64(@rate)
     if phase >= 1.0 {
       phase -= 1.0
       pulses += 1
       speed = 1.0 + 0.005 * @roughness * @rng.normal()
-      strength = 1.0 + 0.03 * @roughness * @rng.normal() - @creak * F64(pulses % 2)
+      creak = if @creaky_part.0 <= progress < @creaky_part.1 { @creak } else { 0.0 }
+      strength = 1.0 + 0.03 * @roughness * @rng.normal() - creak * F64(pulses % 2)
     }
 
     // The glottis is open for the first 60% of each period.
