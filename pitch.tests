@@ -90,6 +90,33 @@ test "a high, hoarse rise isn't called falling" {
   expect melodies(said_alone(tape, :i, 200ms, [420.0, 580.0]))[0].shape == :rising
 }
 
+test "creak in any third of a vowel leaves it the voice's own label and range" {
+  var rng = random.new(each(0..100))
+  var tape = Tape.new([8000, 11_025, 16_000][rng.below(3)], rng.below(1000))
+  creak_start = (rng.float() - 1.0 / 6.0).clamp(0.0, 2.0 / 3.0)
+  (tape.creak, tape.creaky_part) = (rng.float().sqrt(), (creak_start, creak_start + 1.0 / 3.0))
+
+  low = 80.0 * (2.0 * rng.float()).exp2()
+  shape = Shape.all[rng.below(3)]
+  (from, to) = match shape {
+    :rising => (low, low * 1.3)
+    :falling => (low * 1.3, low)
+    :level => (low, low)
+  }
+
+  length = Duration.from_ms(rng.between(200, 300))
+  contour = said_alone(tape, Vowel.all[rng.below(4)], length, [from, to])
+
+  // A slip across more than two unvoiced frames can't be told from a real change.
+  runs = contour.frames.chunks_by(frame => frame.pitch is none)
+  if runs[1..runs.size - 1].any(run => run[0].pitch is none and run.size > 2) { return }
+
+  found = melodies(contour)[0]
+  expect found.shape == shape
+  expect found.peak.cents - found.trough.cents
+    <= (cents.from_hz(to) - cents.from_hz(from)).abs() + 100
+}
+
 test "a syllable gets a label from its fifth voiced frame" {
   (samples, _) = question(120.0)
   syllables = [640, 641, 0].map(size => Syllable { start: 3200, end: 3200 + size })
