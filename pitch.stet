@@ -17,6 +17,7 @@ import ./src/melody
 import ./src/search { Search }
 import ./src/settings as options
 import ./src/silence { is_in_silence }
+import ./src/tiers
 import ./src/tracking { Track }
 
 pub type Settings = options.Settings
@@ -45,8 +46,14 @@ pub data Pitch { hz: F64, cents: Interval }
 // `position` is the sample at the frame's center. A frame that isn't voiced has no pitch.
 pub data Frame { position: Size, pitch: Pitch? }
 
-// `points` are the voiced frames whose centers are in the syllable. With too few, it has no melody.
-pub data Summary { syllable: Syllable, points: List<Point>, melody: Melody? }
+// Each voiced frame whose center is in the syllable is either one of its `points`, or `set_aside`
+// as a likely octave slip. The melody is that of the points, and with too few there's none.
+pub data Summary {
+  syllable: Syllable,
+  points: List<Point>,
+  set_aside: List<Point>,
+  melody: Melody?,
+}
 
 pub type Contour {
   // The pitch that's 0 cents. It's none only if no frame is voiced.
@@ -65,7 +72,7 @@ pub type Contour {
   claim identical(@usual_hz, @usual.map(pitch => cents.to_hz(pitch)))
   claim @silence_swing == @track.silence_swing
   claim follows(@frames, @track, @usual)
-  claim every summary in @summaries { is_labeled_well(summary, @frames, @settings) }
+  claim every summary in @summaries { is_labeled_well(summary, @frames, @track.rate, @settings) }
   claim every summary in @summaries { is_possible(summary.syllable) }
 
 pub type Problem =
@@ -108,14 +115,22 @@ spec fn is_measured(pitch: Pitch, traced: Int, usual: Cents?) -> Bool {
     and pitch.cents == traced - zero
 }
 
-// A summary has just the voiced frames that are in its syllable. It has a melody exactly when there
-// are enough of them. The melody is theirs, and its label doesn't go against them.
-spec fn is_labeled_well(summary: Summary, all_frames: [Frame], settings: Settings) -> Bool {
-  summary.points == voiced_in(all_frames, summary.syllable) and match summary.melody {
+// A summary has just the voiced frames that are in its syllable, split by their tiers. It has a
+// melody exactly when enough are kept. The melody is theirs, and its label doesn't go against them,
+// or against all the voiced frames.
+spec fn is_labeled_well(
+  summary: Summary,
+  all_frames: [Frame],
+  rate: SampleRate,
+  settings: Settings,
+) -> Bool {
+  voiced = voiced_in(all_frames, summary.syllable)
+  tiers.is_split(summary.points, summary.set_aside, voiced, rate) and match summary.melody {
     none => summary.points.size < settings.min_voiced_frames
     some(found) => summary.points.size >= settings.min_voiced_frames
       and melody.is_melody_of(found, summary.points, settings.min_change_cents)
       and melody.is_fair(found.shape, summary.points)
+      and melody.is_fair(found.shape, voiced)
   }
 }
 
@@ -221,7 +236,8 @@ pub fn analyze(
 
   claim if succeeds {
     every n, summary in result.summaries {
-      summary.syllable == syllables[n] and is_labeled_well(summary, result.frames, settings)
+      summary.syllable == syllables[n]
+        and is_labeled_well(summary, result.frames, sample_rate, settings)
     }
   }
 
@@ -322,6 +338,7 @@ spec fn is_moved_frame(before: Frame, after: Frame, interval: Int) -> Bool {
 spec fn is_moved_summary(before: Summary, after: Summary, interval: Int) -> Bool {
   after.syllable == before.syllable
     and melody.are_moved(before.points, after.points, interval)
+    and melody.are_moved(before.set_aside, after.set_aside, interval)
     and match before.melody {
       none => after.melody is none
       some(was) => after.melody is some(now) and melody.is_moved_melody(was, now, interval)
@@ -407,27 +424,29 @@ inline fn frame_at(track: Track, n: Size, usual: Cents?) -> Frame {
 fn summarize(syllable: Syllable, track: Track, all_frames: [Frame], settings: Settings) -> Summary {
   proved require is_possible(syllable) and all_frames.size == track.pitches.size
   proved require every n, frame in all_frames { frames.is_exact(frame.position, n, track.rate) }
-  claim result.syllable == syllable and is_labeled_well(result, all_frames, settings)
+  claim result.syllable == syllable and is_labeled_well(result, all_frames, track.rate, settings)
 
   (from, to) = track.frames_between(syllable.start, syllable.end)
   prove every n, frame in all_frames {
     (from <= n < to) == (syllable.start <= frame.position < syllable.end)
   }
 
-  var points = List<Point>()
-  points.reserve_exact(all_frames[from..to].count(frame => frame.pitch is not none))
+  var voiced = List<Point>()
+  voiced.reserve_exact(all_frames[from..to].count(frame => frame.pitch is not none))
   for n in from..to {
-    invariant points == voiced_in(all_frames[..n], syllable)
+    invariant voiced == voiced_in(all_frames[..n], syllable)
 
     frame = all_frames[n]
     if frame.pitch is some(pitch) {
-      points.push(Point { position: frame.position, cents: pitch.cents })
+      voiced.push(Point { position: frame.position, cents: pitch.cents })
     }
   }
 
+  tiers.Split { kept, set_aside } = tiers.split(voiced, track.rate)
   Summary {
     syllable,
-    melody: melody.summarize(points, settings.min_voiced_frames, settings.min_change_cents),
-    points,
+    melody: melody.summarize(kept, settings.min_voiced_frames, settings.min_change_cents),
+    points: kept,
+    set_aside,
   }
 }

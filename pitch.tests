@@ -117,6 +117,109 @@ test "creak in any third of a vowel leaves it the voice's own label and range" {
     <= (cents.from_hz(to) - cents.from_hz(from)).abs() + 100
 }
 
+test "a clear glide of an octave in 100 ms has nothing set aside" {
+  contour = said_alone(Tape.new(16_000), each(Vowel.all), 300ms, [150.0, 150.0, 300.0, 300.0])
+  expect melodies(contour)[0].shape == :rising and contour.summaries[0].set_aside.is_empty()
+}
+
+test "nor has any clear glide that's no faster, up or down, in any voice" {
+  var rng = random.new(each(0..100))
+  tape = Tape.new([8000, 11_025, 16_000][rng.below(3)], rng.below(1000))
+  ratio = min(2.0 * rng.float(), 1.0).exp2()
+  low = 60.0 * (10.0 / ratio).pow(rng.float())
+  (from, to) = if rng.chance(0.5) { (low, low * ratio) } else { (low * ratio, low) }
+  vowel = Vowel.all[rng.below(4)]
+  expect said_alone(tape, vowel, 100ms, [from, to]).summaries[0].set_aside.is_empty()
+  expect said_alone(tape, vowel, 300ms, [from, from, to, to]).summaries[0].set_aside.is_empty()
+}
+
+// The summary of a syllable that was traced with these pitches, one for each frame.
+fn summary_of(pitches: [Interval?], rate: Int = 16_000) -> Summary {
+  size = pitches.size * rate / 100
+  silent = analyze(List.filled(size, 0), rate, [], Settings { floor_hz: 20, ceiling_hz: 21 })
+  traced = List.filled_by(pitches.size, n => Frame {
+    position: silent.frames[n].position,
+    pitch: pitches[n].map(each => Pitch { hz: 0.0, cents: each }),
+  })
+
+  summarize(Syllable { start: 0, end: size }, silent.track, traced, Settings {})
+}
+
+fn held(count: Size, pitch: Interval?) -> List<Interval?> { List.filled(count, pitch) }
+fn cents_of(points: [Point]) -> List<Int> { points.map(point => Int(point.cents)) }
+
+test "an octave slip at the end plays no part in the melody" {
+  summary = summary_of(held(12, 0) + held(6, -1200))
+  expect summary.points.size == 12 and cents_of(summary.set_aside) == [-1200; 6]
+  expect summary.melody is some(found) and found.shape == :level and found.trough.cents == 0
+}
+
+test "600 cents make a break, and of two tiers that tie, the higher is kept" {
+  under = summary_of(held(6, 0) + held(6, 599))
+  expect under.melody?.shape == :rising and under.points.size == 12
+  for pitches in [held(6, 0) + held(6, 600), held(6, 600) + held(6, 0)] {
+    summary = summary_of(pitches)
+    expect cents_of(summary.points) == [600; 6] and cents_of(summary.set_aside) == [0; 6]
+    expect summary.melody is some(found) and found.shape == :level and found.middle == 600
+  }
+}
+
+// At 110 Hz, four samples may be three frames or four.
+test "a break spans two unvoiced frames but not three, at any sample rate" {
+  (rate, before) = (each(110, 16_000, 22_050), held(each(0..10), none) + held(6, 0))
+  near = summary_of(before + held(2, none) + held(6, 600), rate)
+  expect near.melody is some(found) and found.shape == :level and found.middle == 600
+  expect near.set_aside.size == 6
+  far = summary_of(before + held(3, none) + held(6, 600), rate)
+  expect far.melody?.shape == :rising and far.points.size == 12
+}
+
+test "the frames on both sides of a slip are kept" {
+  summary = summary_of([0, 20, 40, 60, -1120, -1100, -1080, -1060, -1040, 180, 200, 220, 240])
+  expect summary.set_aside
+    == List.filled_by(5, n => Point { position: 160 * (4 + n), cents: -1120 + 20 * n })
+  expect summary.melody == Melody {
+    shape: :rising,
+    start: 20,
+    middle: 120,
+    end: 220,
+    peak: Point { position: 1920, cents: 240 },
+    trough: Point { position: 0, cents: 0 },
+  }
+}
+
+test "frames that are set aside don't count toward a label" {
+  summary = summary_of(held(4, 0) + held(4, -1200))
+  expect summary.melody is none
+  expect cents_of(summary.points) == [0; 4] and cents_of(summary.set_aside) == [-1200; 4]
+}
+
+test "a break moves by one tier, whatever its size" {
+  back = summary_of(held(3, 0) + held(4, -2400) + held(2, -1800))
+  expect cents_of(back.points) == [0, 0, 0, -1800, -1800]
+  stairs = summary_of(held(2, 0) + held(2, -600) + held(3, -1200))
+  expect cents_of(stairs.points) == [-1200; 3] and cents_of(stairs.set_aside) == [0, 0, -600, -600]
+}
+
+test "each syllable is judged by itself, and another usual pitch moves what it set aside" {
+  var tape = Tape.new(16_000)
+  (tape.creak, tape.creaky_part) = (0.7, (0.68, 1.0))
+  whole = speak(edit tape, :a, 250ms, [200.0])
+  tape.pause(50ms)
+  tail = Syllable { start: whole.end - 1600, end: whole.end }
+  contour = analyze(tape.samples, 16_000, [whole, tail])
+
+  // The creak has most of the tail's frames, and it still has its own pitch in the contour.
+  slipped = contour.summaries[0].set_aside
+  expect slipped.size >= 5 and contour.summaries[1].points == slipped
+  expect slipped.all(point => contour.frames[point.position / 160].pitch?.cents == point.cents)
+  expect analyze(tape.samples, 16_000, [tail, tail, whole]).usual_hz == contour.usual_hz
+
+  moved = contour.relative_to((contour.usual_hz else panic("it's voiced")) / 2.0)
+  expect moved.summaries[0].set_aside
+    == slipped.map(point => Point { ..point, cents: point.cents + 1200 })
+}
+
 test "a syllable gets a label from its fifth voiced frame" {
   (samples, _) = question(120.0)
   syllables = [640, 641, 0].map(size => Syllable { start: 3200, end: 3200 + size })

@@ -88,6 +88,7 @@ fn Report.add(edit self, contour: Contour) {
 
   for summary in contour.summaries {
     for point in summary.points { @mix([point.position, point.cents]) }
+    for point in summary.set_aside { @mix([point.position, point.cents]) }
     if summary.melody is some(found) {
       @mix([Int(found.shape), found.start, found.middle, found.end])
       @mix([found.peak.position, found.peak.cents, found.trough.position, found.trough.cents])

@@ -9,6 +9,15 @@ proof fn summaries_move_with_frames(before: Contour, after: Contour, n: Int) {
 
   (was, now, interval) = (before.summaries[n], after.summaries[n], before.interval_to(after))
   points_move_with_frames(before.frames, after.frames, was.syllable, interval)
+  tiers.moves_with_points(
+    tiers.Split { kept: was.points, set_aside: was.set_aside },
+    tiers.Split { kept: now.points, set_aside: now.set_aside },
+    voiced_in(before.frames, was.syllable),
+    voiced_in(after.frames, was.syllable),
+    before.track.rate,
+    interval,
+  )
+
   if was.melody is some(a) and now.melody is some(b) {
     melody.moves_with_points(
       a, b, was.points, now.points, before.settings.min_change_cents, interval,

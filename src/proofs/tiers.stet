@@ -1,0 +1,102 @@
+// Lemmas about tiers.
+part of tiers
+
+proof fn one_tier_is_kept(voiced: [Point], tiers: [Int]) {
+  require voiced.size <= tiers.size, every tier in tiers { tier == 0 }
+  claim is_fullest(0, tiers)
+  claim picked(voiced, tiers, 0, true) == voiced and picked(voiced, tiers, 0, false).is_empty()
+
+  if voiced.size > 0 { one_tier_is_kept(voiced[..voiced.size - 1], tiers) }
+}
+
+// Frames that never go down, or never go up, still don't once some are set aside.
+proof fn keeps_fairness(
+  shape: Shape,
+  kept: [Point],
+  set_aside: [Point],
+  voiced: [Point],
+  rate: SampleRate,
+) {
+  require is_split(kept, set_aside, voiced, rate), is_fair(shape, kept)
+  claim is_fair(shape, voiced)
+
+  prove every tier: Int {
+    if is_fair(shape, picked(voiced, tiers_of(voiced, rate), tier, true)) { is_fair(shape, voiced) }
+  } by {
+    picked_in_order(voiced, tiers_of(voiced, rate), tier, 1)
+    picked_in_order(voiced, tiers_of(voiced, rate), tier, -1)
+  }
+}
+
+spec fn is_in_order(points: [Point], sign: Int) -> Bool {
+  every j in 0..points.size {
+    every i in 0..j { sign * points[i].cents <= sign * points[j].cents }
+  }
+}
+
+proof fn picked_in_order(voiced: [Point], tiers: [Int], tier: Int, sign: Int) {
+  require sign == 1 or sign == -1
+  claim every point in picked(voiced, tiers, tier, true) { voiced.has(point) }
+  claim if is_in_order(voiced, sign) { is_in_order(picked(voiced, tiers, tier, true), sign) }
+
+  if voiced.size > 0 {
+    picked_in_order(voiced[..voiced.size - 1], tiers, tier, sign)
+  }
+}
+
+// The same frames are kept, whatever pitch they're measured from.
+pub proof fn moves_with_points(
+  was: Split,
+  now: Split,
+  before: [Point],
+  after: [Point],
+  rate: SampleRate,
+  interval: Int,
+) {
+  require are_moved(before, after, interval)
+  require is_split(was.kept, was.set_aside, before, rate)
+  require is_split(now.kept, now.set_aside, after, rate)
+  claim are_moved(was.kept, now.kept, interval)
+  claim are_moved(was.set_aside, now.set_aside, interval)
+
+  tiers_stay(before, after, rate, interval)
+  tiers = tiers_of(before, rate)
+  prove every a: Int {
+    every b: Int {
+      if is_fullest(a, tiers) and is_fullest(b, tiers) and tiers.size > 0 { a == b }
+    }
+  }
+
+  prove every tier: Int {
+    are_moved(picked(before, tiers, tier, true), picked(after, tiers, tier, true), interval)
+      and are_moved(picked(before, tiers, tier, false), picked(after, tiers, tier, false), interval)
+  } by {
+    picked_move(before, after, tiers, tier, true, interval)
+    picked_move(before, after, tiers, tier, false, interval)
+  }
+}
+
+proof fn tiers_stay(before: [Point], after: [Point], rate: SampleRate, interval: Int) {
+  require are_moved(before, after, interval)
+  claim tiers_of(after, rate) == tiers_of(before, rate)
+
+  last = before.size - 1
+  if last > 0 { tiers_stay(before[..last], after[..last], rate, interval) }
+}
+
+proof fn picked_move(
+  before: [Point],
+  after: [Point],
+  tiers: [Int],
+  tier: Int,
+  is_on: Bool,
+  interval: Int,
+) {
+  require are_moved(before, after, interval)
+  claim are_moved(picked(before, tiers, tier, is_on), picked(after, tiers, tier, is_on), interval)
+
+  last = before.size - 1
+  if last >= 0 {
+    picked_move(before[..last], after[..last], tiers, tier, is_on, interval)
+  }
+}
