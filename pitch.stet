@@ -73,6 +73,7 @@ pub type Contour {
   claim @silence_swing == @track.silence_swing
   claim follows(@frames, @track, @usual)
   claim every summary in @summaries { is_labeled_well(summary, @frames, @track.rate, @settings) }
+  claim every summary in @summaries { lists_each_once(summary, @frames) }
   claim every summary in @summaries { is_possible(summary.syllable) }
 
 pub type Problem =
@@ -131,6 +132,14 @@ spec fn is_labeled_well(
       and melody.is_melody_of(found, summary.points, settings.min_change_cents)
       and melody.is_fair(found.shape, summary.points)
       and melody.is_fair(found.shape, voiced)
+  }
+}
+
+// Each voiced frame in a syllable is either kept or set aside, and never both.
+spec fn lists_each_once(summary: Summary, all_frames: [Frame]) -> Bool {
+  every point: Point {
+    summary.points.count_of(point) + summary.set_aside.count_of(point)
+      == Int(voiced_in(all_frames, summary.syllable).has(point))
   }
 }
 
@@ -425,6 +434,7 @@ fn summarize(syllable: Syllable, track: Track, all_frames: [Frame], settings: Se
   proved require is_possible(syllable) and all_frames.size == track.pitches.size
   proved require every n, frame in all_frames { frames.is_exact(frame.position, n, track.rate) }
   claim result.syllable == syllable and is_labeled_well(result, all_frames, track.rate, settings)
+  claim lists_each_once(result, all_frames)
 
   (from, to) = track.frames_between(syllable.start, syllable.end)
   prove every n, frame in all_frames {
@@ -435,6 +445,8 @@ fn summarize(syllable: Syllable, track: Track, all_frames: [Frame], settings: Se
   voiced.reserve_exact(all_frames[from..to].count(frame => frame.pitch is not none))
   for n in from..to {
     invariant voiced == voiced_in(all_frames[..n], syllable)
+    invariant every point in voiced { point.position * 100 <= (n - 1) * track.rate }
+    invariant every point: Point { voiced.count_of(point) <= 1 }
 
     frame = all_frames[n]
     if frame.pitch is some(pitch) {

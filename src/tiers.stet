@@ -62,9 +62,27 @@ pub spec fn is_split(kept: [Point], set_aside: [Point], voiced: [Point], rate: S
   }
 }
 
+spec fn is_smooth(voiced: [Point]) -> Bool {
+  every n in 1..voiced.size { (voiced[n].cents - voiced[n - 1].cents).abs() < 600 }
+}
+
 // `voiced` has one syllable's voiced frames, in order.
 pub fn split(take voiced: List<Point>, rate: SampleRate) -> Split {
   claim is_split(result.kept, result.set_aside, old voiced, rate)
+
+  // No frame is lost, made up or listed twice.
+  claim every point: Point {
+    result.kept.count_of(point) + result.set_aside.count_of(point) == (old voiced).count_of(point)
+  } by {
+    splits_count(result.kept, result.set_aside, old voiced, rate, point)
+  }
+
+  // A syllable never loses all its frames, and one that moves smoothly loses none.
+  claim result.kept.is_empty() == (old voiced).is_empty() by {
+    keeps_some(result.kept, result.set_aside, old voiced, rate)
+  }
+
+  claim if is_smooth(old voiced) { result.kept == old voiced and result.set_aside.is_empty() }
 
   // Setting frames aside can't make a rise look like a fall, or a fall like a rise.
   claim every shape: Shape {

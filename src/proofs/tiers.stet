@@ -9,6 +9,54 @@ proof fn one_tier_is_kept(voiced: [Point], tiers: [Int]) {
   if voiced.size > 0 { one_tier_is_kept(voiced[..voiced.size - 1], tiers) }
 }
 
+proof fn splits_count(
+  kept: [Point],
+  set_aside: [Point],
+  voiced: [Point],
+  rate: SampleRate,
+  point: Point,
+) {
+  require is_split(kept, set_aside, voiced, rate)
+  claim kept.count_of(point) + set_aside.count_of(point) == voiced.count_of(point)
+
+  tiers = tiers_of(voiced, rate)
+  prove every tier: Int {
+    picked(voiced, tiers, tier, true).count_of(point)
+        + picked(voiced, tiers, tier, false).count_of(point)
+      == voiced.count_of(point)
+  } by {
+    picks_count(voiced, tiers, tier, point)
+  }
+}
+
+proof fn picks_count(voiced: [Point], tiers: [Int], tier: Int, point: Point) {
+  require voiced.size <= tiers.size
+  claim picked(voiced, tiers, tier, true).count_of(point)
+      + picked(voiced, tiers, tier, false).count_of(point)
+    == voiced.count_of(point)
+
+  if voiced.size > 0 { picks_count(voiced[..voiced.size - 1], tiers, tier, point) }
+}
+
+proof fn keeps_some(kept: [Point], set_aside: [Point], voiced: [Point], rate: SampleRate) {
+  require is_split(kept, set_aside, voiced, rate)
+  claim kept.is_empty() == voiced.is_empty()
+
+  tiers = tiers_of(voiced, rate)
+  prove every tier: Int {
+    picked(voiced, tiers, tier, true).size == tiers.count_of(tier)
+  } by {
+    picks_whole_tier(voiced, tiers, tier)
+  }
+}
+
+proof fn picks_whole_tier(voiced: [Point], tiers: [Int], tier: Int) {
+  require voiced.size <= tiers.size
+  claim picked(voiced, tiers, tier, true).size == tiers[..voiced.size].count_of(tier)
+
+  if voiced.size > 0 { picks_whole_tier(voiced[..voiced.size - 1], tiers, tier) }
+}
+
 // Frames that never go down, or never go up, still don't once some are set aside.
 proof fn keeps_fairness(
   shape: Shape,
