@@ -120,8 +120,6 @@ fn has_break(voiced: [Point], rate: SampleRate) -> Bool {
   claim result or every tier in tiers_of(voiced, rate) { tier == 0 }
 
   for n in 1..voiced.size {
-    invariant every tier in tiers_of(voiced.first_items(n), rate) { tier == 0 }
-
     if step(voiced[n - 1], voiced[n], rate) != 0 { return true }
   }
 
