@@ -133,6 +133,18 @@ test "nor has any clear glide that's no faster, up or down, in any voice" {
   expect said_alone(tape, vowel, 300ms, [from, from, to, to]).summaries[0].set_aside.is_empty()
 }
 
+// Its first formant is an octave below its pitch, so a little jitter can make it repeat there.
+test "a clear vowel that's traced an octave down loses just those frames, and keeps its label" {
+  var tape = Tape.new(16_000, 1109)
+  tape.pause(8ms)
+  hz = 588.7566
+  contour = said_alone(tape, :i, 300ms, [hz, hz, hz / 2.0, hz / 2.0])
+  expect melodies(contour)[0].shape == :falling
+  slipped =
+    contour.summaries[0].set_aside.filter_map(point => contour.frames[point.position / 160].pitch)
+  expect slipped.size == 9 and slipped.all(pitch => pitch.hz.is_near(hz / 2.0, 3.0))
+}
+
 // The summary of a syllable that was traced with these pitches, one for each frame.
 fn summary_of(pitches: [Interval?], rate: Int = 16_000) -> Summary {
   size = pitches.size * rate / 100
