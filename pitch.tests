@@ -145,6 +145,17 @@ test "a clear vowel that's traced an octave down loses just those frames, and ke
   expect slipped.size == 9 and slipped.all(pitch => pitch.hz.is_near(hz / 2.0, 3.0))
 }
 
+test "a steep fall is falling in a high voice, and in a low one it gets no other label" {
+  tape = Tape.new(16_000, each(1..=10))
+  (length, from) = each((120ms, 140.0), (100ms, 120.0))
+  expect melodies(said_alone(tape, :a, length, [2.0 * from, 160.0]))[0].shape == :falling
+
+  // README.md lists the missing label as a limit.
+  if said_alone(tape, :a, length, [from, 80.0]).summaries[0].melody is some(found) {
+    expect found.shape == :falling
+  }
+}
+
 // The summary of a syllable that was traced with these pitches, one for each frame.
 fn summary_of(pitches: [Interval?], rate: Int = 16_000) -> Summary {
   size = pitches.size * rate / 100

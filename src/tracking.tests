@@ -125,6 +125,15 @@ test "a whisper has no pitch" (seed: u8) {
   expect_traced(tape)
 }
 
+// A narrower band would find a low voice's steep falls, but it would find this hum too.
+test "nor does a whisper over hum that's below the level of silence" {
+  var tape = quiet_start(16_000, each(1..=10))
+  tape.loudness = 1000.0
+  tape.hiss(1s, 1200.0)
+  tape.mix(time => 30.0 * (tau * 100.0 * time).sin())
+  expect voiced_count(tape.samples) == 0
+}
+
 test "silence has no pitch, even with an offset or a faint tone in it" {
   offset = each(0.0, -32_000.0, 500.0)
   amplitude = each(0.0, 1.0, 32.0)
