@@ -146,7 +146,8 @@ test "a clear vowel that's traced an octave down loses just those frames, and ke
 }
 
 test "a steep fall is falling in a high voice, and in a low one it gets no other label" {
-  tape = Tape.new(16_000, each(1..=10))
+  var tape = Tape.new(16_000)
+  tape.pause(Duration.from_ms(each(0..10)))
   (length, from) = each((120ms, 140.0), (100ms, 120.0))
   expect melodies(said_alone(tape, :a, length, [2.0 * from, 160.0]))[0].shape == :falling
 
