@@ -8,6 +8,9 @@ Add it to your project with `stet add PATH/TO/THIS/FOLDER survey/pitch`. This pr
 channel of raw 16-bit samples, which Audacity exports as "RAW (header-less)". It needs the line
 `may read question.raw` among the limits in your package.stet.
 
+The first build of a program that imports the package can take a minute or more. Later ones are
+quick.
+
 ```stet
 import io
 import survey/pitch { Syllable }
@@ -23,6 +26,8 @@ fn main() {
     } else {
       Console.print("too little voice to label")
     }
+
+    if not summary.set_aside.is_empty() { Console.print("  listen to it: the octave may slip") }
   }
 }
 ```
@@ -34,9 +39,10 @@ the usual pitch: 100 cents are a semitone, and 1200 an octave.
 |-|-|
 | `analyze(samples, sample_rate, syllables, settings)` | Returns a `Contour`, or fails with a `Problem`. The settings can be left out. |
 | `contour.frames` | Each frame's `position`, and if it's voiced, its `pitch` in `hz` and `cents` |
-| `contour.summaries` | Each syllable's voiced frames, as `points`, and its `melody` if they are enough |
-| `melody.start`, `middle`, `end` | The median pitch of each third of those frames. `shape` compares the end with the start. |
-| `melody.peak`, `trough` | The highest and the lowest frame, with their positions |
+| `contour.summaries` | Each syllable's kept frames, as `points`, and its `melody` if they are enough |
+| `summary.set_aside` | The syllable's other voiced frames, in order and in the same form |
+| `melody.start`, `middle`, `end` | The median pitch of each third of the kept frames. `shape` compares the end with the start. |
+| `melody.peak`, `trough` | The highest and the lowest kept frame, with their positions |
 | `contour.usual_hz` | The median pitch in the marked syllables |
 | `usual_hz(contours)` | The same, over several recordings of one speaker |
 | `contour.relative_to(hz)` | The contour, measured from another usual pitch |
@@ -47,7 +53,7 @@ the usual pitch: 100 cents are a semitone, and 1200 an octave.
 | `floor_hz`, `ceiling_hz` | 60, 600 | The range to search |
 | `silence_swing` | 64 | Sound is silence if its lowest and highest samples are no further apart than this |
 | `silence_below_db` | 35 | It's also silence if it's this far below the recording's loudest sustained sound |
-| `min_voiced_frames` | 5 | A syllable with fewer gets no label |
+| `min_voiced_frames` | 5 | A syllable with fewer kept frames gets no label |
 | `min_change_cents` | 100 | How far the end has to be from the start, for a rise or a fall |
 
 Pass them as in `pitch.Settings { ceiling_hz: 900 }`.
@@ -68,19 +74,37 @@ run it with `stet build demo/main.stet -o tmp/demo && tmp/demo`. The question co
       l     no label, with 3 voiced frames
       fas   rising    3.0   7.3   7.0 semitones
 
+## Octave slips
+Creak really does repeat an octave down, so the sound can't always settle the octave. To keep a slip
+from deciding a label, each syllable is judged by itself, even where marks overlap:
+- Two successive voiced frames make a *break* if they're at most three frames apart, and their
+  pitches differ by 600 cents or more.
+- The first voiced frame is on tier 0. Each break upward goes one tier up, and each break downward
+  one tier down, whatever its size.
+- The tier with the most frames is *kept*, or the highest of those that tie. The other voiced frames
+  are *set aside*, and play no part in the melody.
+
+This changes neither `contour.frames` nor the usual pitch. It has limits:
+- It misses a slip across a longer gap, which is three or more unvoiced frames.
+- It keeps the wrong octave where that has most of the frames.
+- A real jump counts as a break too. So one frame that's set aside at the edge of a syllable may
+  just have its neighbor's pitch.
+
 ## How it works
 The recording is filtered to the band that carries the pitch (src/band.stet). Each frame that isn't
 silent is compared with delayed copies of itself, by SIMD in exact integers (src/scores.stet), and
 the dips in those scores are its candidates (src/candidates.stet). The cheapest path through the
-candidates and the gaps is the contour (src/path.stet).
+candidates and the gaps is the contour (src/path.stet). Each syllable's slips are then set aside
+(src/tiers.stet), and the rest is its melody (src/melody.stet).
 
 For speed, only the sound between the pauses is filtered (src/search.stet), sixteen frames are
 scored side by side, and overlapping windows share their products. src/plain.stet is the same
 tracker a frame at a time. Read that first, and change it first if an answer has to change.
 
 The claims have their own definitions of the band (src/triangles.stet), the scores (src/sums.stet),
-the candidates (src/dips.stet) and a path's cost (src/path.stet), which have to change with it. The
-longer lemmas are in src/proofs/. `stet doc FILE --code` prints a file without its proofs.
+the candidates (src/dips.stet), a path's cost (src/path.stet) and the tiers (src/tiers.stet), which
+have to change with it. The longer lemmas are in src/proofs/. `stet doc FILE --code` prints a file
+without its proofs.
 
 ## Speed and memory
 One call uses every core, so there's no need to run recordings side by side. `STET_CORES=1` keeps it
@@ -113,10 +137,12 @@ For every call of `analyze`:
 - **The contour is the cheapest path** through those candidates and the gaps, less its parts above
   `ceiling_hz`. No pitch is outside `floor_hz` and `ceiling_hz`, once those are rounded to whole
   cents.
-- **A syllable has a label exactly when it has enough voiced frames,** and its `points` are just
-  the voiced frames that are in it.
-- **A melody is what the tables above say:** the medians of the thirds, the first highest and lowest
-  frames, and a rise or a fall just when the end is at least `min_change_cents` from the start.
+- **Each voiced frame in a syllable is either kept or set aside,** never both, just as the rule
+  under "Octave slips" says. A syllable with no break keeps them all.
+- **A syllable has a label exactly when enough of its frames are kept.**
+- **A melody is what the tables above say,** of the kept frames alone: the medians of the thirds,
+  the first highest and lowest frames, and a rise or a fall just when the end is at least
+  `min_change_cents` from the start.
 - A syllable whose frames never go down isn't called falling, and one whose frames never go up isn't
   called rising. That's about the frames as they were traced, and not the voice itself.
 - The usual pitch is the median of the marked frames, or of all the voiced frames if no marked one
@@ -127,8 +153,8 @@ For every call of `analyze`:
 `usual_hz` is proved to give the median of the marked frames of all its contours.
 
 `relative_to` is proved to move every frame, median, peak and trough by the same number of cents. It
-keeps the syllables, the positions, each frame's `hz` and every label, and it accepts just the
-pitches from 1 Hz to 1 MHz.
+keeps the syllables, the positions, each frame's `hz`, which frames are set aside and every label,
+and it accepts just the pitches from 1 Hz to 1 MHz.
 
 **All three calls end, and no index, sum or conversion in them can panic,** with one exception: the
 logarithm that turns `floor_hz`, `ceiling_hz` or a new usual pitch into cents is checked at run
@@ -138,8 +164,11 @@ time. The proofs don't cover running out of memory.
 - **That a voice gets a pitch, and the right one.** The proofs show that the code follows its
   definitions, and not that those suit speech. Tests find the pitch to within 40 cents on glides
   from 70 to 560 Hz, and through noise, wind, hum and clipping. Brief octave mistakes are resolved,
-  real leaps are kept, and a melody has the same contour in a low voice and a high one. A clear
-  voice gets no pitch while it's above `ceiling_hz`.
+  real leaps stay in the contour, and a melody that isn't steep has the same contour in a low voice
+  and a high one. A clear voice gets no pitch while it's above `ceiling_hz`.
+- That the tiers suit speech. Creak in a third of a vowel leaves it its label, unless it leaves a
+  longer gap. A clear glide of up to an octave in 100 ms has nothing set aside, with the one
+  exception below.
 - That every frame's pitch is the plain tracker's, on generated recordings and settings. That covers
   what the proofs take from the code or leave open: the sizes of the windows and the filter, and
   which of two equally cheap paths is chosen.
@@ -152,11 +181,15 @@ time. The proofs don't cover running out of memory.
 **All the test speech is synthetic.** Compare some of your own recordings with a tracker that you
 trust before you rely on the defaults. These are known to go wrong:
 - Creak that's more than brief really does repeat an octave down, and may be traced there. So may a
-  hoarse voice above about 450 Hz, or one that's over an octave above `ceiling_hz`. Either can
-  change a syllable's label.
+  hoarse voice above about 450 Hz, or one that's over an octave above `ceiling_hz`, and very rarely
+  a clear "i" near 590 Hz. Those frames stay in the contour, and can still change a label within the
+  limits under "Octave slips".
 - A real jump of about an octave, up and back within 100 ms, may be taken for a mistake.
 - A low voice that glides very fast on an open vowel, as from 140 to 80 Hz in 120 ms, gets no pitch
-  and so no label. A higher voice keeps both at that speed.
+  and so no label. A higher voice keeps both at that speed, so men's steep falls are undercounted.
+  A narrower band, a shorter window or a laxer test of voicing finds them, but gives noise a pitch.
+- A whispered vowel with a sharp first formant below `ceiling_hz` may get that as its pitch, and
+  deep rumble may get one too.
 - Hum that's above the level of silence gets a pitch. Raise `silence_swing` to just above it.
 - With `floor_hz` at 150 or more, a voice below it may get a formant's frequency as its pitch.
 - A vowel of under 100 ms that touches a whistle may lose its pitch, or get a wrong one.

@@ -16,7 +16,7 @@ pub type Shape = rising | falling | level
 // A voiced frame.
 pub data Point { position: Size, cents: Interval }
 
-// `start`, `middle` and `end` are the median pitches of the thirds of the voiced frames. `peak` and
+// `start`, `middle` and `end` are the median pitches of the thirds of the kept frames. `peak` and
 // `trough` are the highest and lowest frames, or the first of them if there's a tie.
 pub data Melody {
   shape: Shape,

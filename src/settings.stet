@@ -11,7 +11,7 @@ pub data Settings {
   silence_swing: u16 = 64,
   // It's also silence if it's this far below the loudest vowel of the recording.
   silence_below_db: u8 = 35,
-  // A syllable with fewer voiced frames than this gets no label.
+  // A syllable with fewer voiced frames than this gets no label. Those set aside don't count.
   min_voiced_frames: FrameCount = 5,
   // A syllable rises or falls if its end is at least this far from its start.
   min_change_cents: Change = 100,
