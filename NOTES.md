@@ -1,10 +1,7 @@
 # Notes
 
 ## Open questions
-- **May a clear glide have frames set aside if they were traced in the wrong octave?** A clear "i"
-  that's held near 590 Hz is, very rarely, traced an octave down. That makes a break, so the rule of
-  tiers and rule 12 can't both hold unless the tracker changes. The tiers win for now, since what
-  they set aside there is wrong.
+None.
 
 ## Rules that must always hold
 1. Silence never receives a pitch.
@@ -15,7 +12,8 @@
 5. The contour is the cheapest path, up to the ceiling, and may still have an octave mistake. Of a
    syllable's voiced frames, just those on its fullest tier are kept, by the rule in README.md.
 6. A syllable whose traced frames never go down isn't called falling, and one whose traced frames
-   never go up isn't called rising. The voice itself may have done otherwise.
+   never go up isn't called rising. Neither is called `rise_fall` or `fall_rise`. The voice itself
+   may have done otherwise.
 7. The same traced melody gives the same summary in a low voice and in a high one. They may not be
    traced alike: a low voice's steep glide can get no pitch.
 8. The answers are those of the plain tracker, on any processor and any number of cores.
@@ -24,7 +22,11 @@
 11. Each voiced frame in a syllable is either kept or set aside, never both, and which it is doesn't
     depend on the usual pitch.
 12. A clear voice that really glides, by up to an octave in 100 ms, has nothing set aside, apart
-    from the rare case in the open question.
+    from frames that were traced in the wrong octave.
+13. A talkative speaker weighs no more than a quiet one: adding a second copy of all of one
+    speaker's recordings, with just that speaker's tags, changes no group's outline.
+14. Every syllable with a group is counted exactly once, under the label that its own summary gives.
+15. The order of the tags changes nothing in a comparison.
 
 ## Other rules
 - A frame within about 21 ms of either end of the recording has no pitch, since its windows don't
@@ -40,8 +42,8 @@
 - The first and last thirds have the same number of frames, which is a third of them, to the nearest
   whole number.
 - With fewer than eight kept frames, a third has at most two, so one frame can decide the label.
-- An even rise and fall is `level`, and so is a rise in the last sixth of the kept frames. A steady
-  glide has to cover about 150 cents to count.
+- A rise in the last sixth of the kept frames is `level`. A steady glide has to cover about 150
+  cents to count, and an even rise and fall about 200 each way.
 - Of frames that tie for the peak or the trough, the first is reported.
 - A sound has to cover eight frames to count as the loudest, which takes 70 to 80 ms. So a click
   doesn't silence the speech around it.
@@ -50,3 +52,9 @@
   octave above the ceiling, and the frames where it's up there get none either.
 - `floor_hz` and `ceiling_hz` are from 20 to 20,000. The sample rate is from 100 to 2^32 - 1, and at
   least five times `ceiling_hz`.
+- A recording whose labels can't be compared is refused even if no tag points to it, or there are no
+  tags at all.
+- A group's name that's empty is refused, like a speaker's. It doesn't mean "no group". A name of
+  only spaces is accepted.
+- Two marks of the same stretch are two syllables, and each may be tagged. A frame in the syllables
+  of two speakers counts toward the usual pitch of both.
