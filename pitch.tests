@@ -97,12 +97,9 @@ test "creak in any third of a vowel leaves it the voice's own label and range" {
   (tape.creak, tape.creaky_part) = (rng.float().sqrt(), (creak_start, creak_start + 1.0 / 3.0))
 
   low = 80.0 * (2.0 * rng.float()).exp2()
-  shape = Shape.all[rng.below(3)]
-  (from, to) = match shape {
-    :rising => (low, low * 1.3)
-    :falling => (low * 1.3, low)
-    :level => (low, low)
-  }
+  high = low * 1.3
+  glides = [(Shape.rising, low, high), (Shape.falling, high, low), (Shape.level, low, low)]
+  (shape, from, to) = glides[rng.below(3)]
 
   length = Duration.from_ms(rng.between(200, 300))
   contour = said_alone(tape, Vowel.all[rng.below(4)], length, [from, to])

@@ -11,7 +11,7 @@ pub type Interval = Int where -24_000 <= it <= 24_000
 pub type FrameCount = Int where it >= 3
 pub type Change = Int where it >= 1
 
-pub type Shape = rising | falling | level
+pub type Shape = rising | falling | level | rise_fall | fall_rise
 
 // A voiced frame.
 pub data Point { position: Size, cents: Interval }
@@ -28,7 +28,7 @@ pub data Melody {
 }
 
 // A pitch that never goes down isn't called falling, and one that never goes up isn't called
-// rising.
+// rising. Neither is said to turn.
 pub spec fn is_fair(shape: Shape, points: [Point]) -> Bool {
   never_down = every j in 0..points.size {
     every i in 0..j { points[i].cents <= points[j].cents }
@@ -38,7 +38,12 @@ pub spec fn is_fair(shape: Shape, points: [Point]) -> Bool {
     every i in 0..j { points[i].cents >= points[j].cents }
   }
 
-  not (never_down and shape is :falling) and not (never_up and shape is :rising)
+  match shape {
+    :rising => not never_up
+    :falling => not never_down
+    :level => true
+    :rise_fall | :fall_rise => not never_up and not never_down
+  }
 }
 
 // Of an even number of values, it's halfway between the middle two, rounded down.
@@ -71,12 +76,15 @@ spec fn is_extreme(found: Point, points: [Point], sign: Int) -> Bool {
 // Says what every field of a melody is.
 pub spec fn is_melody_of(found: Melody, points: [Point], min_change: Int) -> Bool {
   third = (points.size + 1) / 3
+  turns = found.shape is :rise_fall | :fall_rise
   points.size >= 3
     and found.start == median_of(pitches_of(points[..third]))
     and found.middle == median_of(pitches_of(points[third..points.size - third]))
     and found.end == median_of(pitches_of(points[points.size - third..]))
-    and (found.shape is :rising) == (found.end >= found.start + min_change)
-    and (found.shape is :falling) == (found.end <= found.start - min_change)
+    and (found.shape is :rise_fall) == (found.middle >= max(found.start, found.end) + min_change)
+    and (found.shape is :fall_rise) == (found.middle <= min(found.start, found.end) - min_change)
+    and (found.shape is :rising) == (not turns and found.end >= found.start + min_change)
+    and (found.shape is :falling) == (not turns and found.end <= found.start - min_change)
     and is_extreme(found.peak, points, 1)
     and is_extreme(found.trough, points, -1)
 }
@@ -108,6 +116,7 @@ pub fn summarize(points: [Point], min_frames: FrameCount, min_change: Change) ->
 
   third = (points.size + 1) / 3
   start = median_pitch(points[..third])
+  middle = median_pitch(points[third..points.size - third])
   end = median_pitch(points[points.size - third..])
   var peak = points[0], trough = points[0]
   for at, point in points {
@@ -118,17 +127,13 @@ pub fn summarize(points: [Point], min_frames: FrameCount, min_change: Change) ->
     if point.cents < trough.cents { trough = point }
   }
 
-  Melody {
-    shape: shape_of(end - start, min_change),
-    start,
-    middle: median_pitch(points[third..points.size - third]),
-    end,
-    peak,
-    trough,
-  }
+  Melody { shape: shape_of(start, middle, end, min_change), start, middle, end, peak, trough }
 }
 
-fn shape_of(change: Int, min_change: Change) -> Shape {
+fn shape_of(start: Interval, middle: Interval, end: Interval, min_change: Change) -> Shape {
+  if middle - start >= min_change and middle - end >= min_change { return :rise_fall }
+  if start - middle >= min_change and end - middle >= min_change { return :fall_rise }
+  change = end - start
   if change >= min_change { :rising } else if change <= -min_change { :falling } else { :level }
 }
 

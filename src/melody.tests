@@ -17,6 +17,19 @@ test label {
   [900, 0, 0, 0, 0, 0, 0, 0, 0] => some(:level)
 }
 
+test "a middle that's far enough from both ends makes a turn, wherever the end is" {
+  (thirds, shape) = each(
+    ([0, 100, 0], Shape.rise_fall),
+    ([0, 99, 0], Shape.level),
+    ([0, 500, 400], Shape.rise_fall),
+    ([0, 500, 401], Shape.rising),
+    ([300, 0, 100], Shape.fall_rise),
+    ([300, 0, 99], Shape.falling),
+  )
+
+  expect label(List.filled_by(9, n => thirds[n / 3])) == shape
+}
+
 test median {
   [7]              => 7
   [9, -4, 1]       => 1
@@ -24,9 +37,9 @@ test median {
   [-1, 0]          => -1
 }
 
-test "a rise and fall is level, but its middle and its peak show it" {
+test "a rise and fall shows in its label, its middle and its peak" {
   expect summarize(points_of([0, 100, 300, 500, 500, 400, 200, 50, -20]), 5, 100) == Melody {
-    shape: :level,
+    shape: :rise_fall,
     start: 100,
     middle: 500,
     end: 50,
@@ -39,6 +52,7 @@ test "a label ignores the key, and turns over when played backward" (steps: List
   pitches: List<Interval> = steps.map(step => Int(step) * 5)
   expect label(pitches.map(pitch => pitch + Int(key) * 7)) == label(pitches)
   expect (label(pitches.reversed()) == :rising) == (label(pitches) == :falling)
+  expect (label(pitches.map(pitch => -pitch)) == :rise_fall) == (label(pitches) == :fall_rise)
 }
 
 test "medians match those of a sorted list" (values: List<i16>, coarseness: u8) {

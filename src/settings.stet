@@ -13,6 +13,7 @@ pub data Settings {
   silence_below_db: u8 = 35,
   // A syllable with fewer voiced frames than this gets no label. Those set aside don't count.
   min_voiced_frames: FrameCount = 5,
-  // A syllable rises or falls if its end is at least this far from its start.
+  // A syllable rises or falls if its end is at least this far from its start. It does both if its
+  // middle is at least this far above both of them, or below both.
   min_change_cents: Change = 100,
 }

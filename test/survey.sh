@@ -9,14 +9,14 @@ an hour at 16000 Hz, in a voice at 220 Hz: 3bbacac6a12732cb
 an hour at 44100 Hz, in a voice at 110 Hz: 7f4b408f7082524b
 an hour at 44100 Hz, in a voice at 220 Hz: 7b9f92d72b7b6b8d
 an hour at 48000 Hz, in a voice at 110 Hz: b0bb51d0a47f515b
-an hour at 48000 Hz, in a voice at 220 Hz: fbc40e0cce8fa5b5
-3000 questions: 3d4c2247f9ecfb25
+an hour at 48000 Hz, in a voice at 220 Hz: 1e46239f136a8ea8
+3000 questions: ddcc3af644b16146
 10000 empty recordings: e8ac96d33376a7d1
 10000 of 60 ms: 6854920a8d324d0b
 10 minutes of zeros: bfb15ee49f66344b
 a minute of full-scale noise: 8e4dc84036e0d57c
 a clipped minute: 57cfc9a40d93a25d
-a minute from 20 to 5000 Hz: 754dc33812c1fc7e
+a minute from 20 to 5000 Hz: 12bc95cadc14088e
 a minute from 400 to 500 Hz: 607b8ca21e6549c5
 a minute at 8000 Hz: fc735bca7f9a7047
 a minute at 11025 Hz: 0fdf7e20cd352253
