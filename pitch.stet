@@ -366,25 +366,25 @@ fn add_marked_pitches(edit voice: List<i16>, track: Track, syllables: [Syllable]
     == (old voice).map(pitch => Int(pitch)) + marked_pitches(track, syllables, track.pitches.size)
   claim if are_cents(old voice) { are_cents(voice) }
 
-  var is_marked = List.filled(track.pitches.size, false)
-  for done, syllable in syllables {
-    invariant every n, mark in is_marked {
-      mark == is_in_any(syllables[..done], n * track.rate / 100)
-    }
-
+  // Only the marked frames are visited, so that a recording with many speakers isn't read in full
+  // for each of them.
+  var done = 0
+  for syllable in syllables.sorted_by(each => each.start) {
     (from, to) = track.frames_between(syllable.start, syllable.end)
-    is_marked[from..to].fill(true)
+    if to > done {
+      add_voiced(edit voice, track.pitches[max(from, done)..to])
+      done = to
+    }
   }
+}
 
+fn add_voiced(edit voice: List<i16>, pitches: [u16?]) {
   // Every frame is stored, and those that don't count are written over, which needs no branch.
   var size = voice.size
-  voice.grow_by(track.pitches.size, 0)
-  for n, found in track.pitches {
-    invariant voice[..size].map(pitch => Int(pitch))
-      == (old voice).map(pitch => Int(pitch)) + marked_pitches(track, syllables, n)
-
+  voice.grow_by(pitches.size, 0)
+  for found in pitches {
     voice[size] = i16(found else 0)
-    size += Int(is_marked[n] & (found is not none))
+    size += Int(found is not none)
   }
 
   voice.truncate(size)

@@ -284,6 +284,24 @@ test "the usual pitch comes from the marked syllables, each frame counting once"
   expect analyze(tape.samples, 8000, []).usual_hz is some(whole) and whole.is_near(220.0, 3.0)
 }
 
+test "marks that nest, overlap or touch give each of their voiced frames once" (
+  marks: List<(u8, u8)>,
+) {
+  track = tracking.made_up(List.filled_by(150, n => if n % 7 == 0 { none } else { some(n) }), 250)
+  syllables = marks.map(((start, size)) => Syllable { start, end: Int(start) + size % 40 })
+  var voice = List<i16>()
+  add_marked_pitches(edit voice, track, syllables)
+
+  var expected = List<i16>()
+  for n, found in track.pitches {
+    if found is some(pitch) and syllables.any(each => each.start <= n * 5 / 2 < each.end) {
+      expected.push(i16(pitch))
+    }
+  }
+
+  expect voice == expected
+}
+
 fn one_syllable(length: Duration, melody_hz: [F64]) -> Contour {
   var tape = Tape.new(8000)
   syllable = speak(edit tape, :a, length, melody_hz)
