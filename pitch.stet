@@ -7,7 +7,7 @@ pub module
 
 must only panic explicitly
 
-part src/proofs/pitch
+part src/comparison, src/proofs/pitch
 
 import parallel
 import ./src/band
@@ -64,7 +64,7 @@ pub type Contour {
   pub readonly summaries: List<Summary>,
   // The swing at or below which this recording counted as silent.
   pub readonly silence_swing: u16,
-  // These are kept for `relative_to`.
+  // These are kept for `relative_to` and `compare`.
   track: Track,
   settings: Settings,
   usual: Cents?,
@@ -82,6 +82,9 @@ pub type Problem =
   // This holds the syllable's index.
   | bad_syllable(Size)
   | bad_usual_pitch
+  // These hold the index of the recording, and of the tag.
+  | other_label_settings(Size)
+  | bad_tag(Size)
 
 Problem is Shown {
   fn text(self) -> Text {
@@ -92,6 +95,10 @@ Problem is Shown {
       :bad_syllable(index) =>
         "the syllable at index {index} ends before it starts, or isn't inside the recording"
       :bad_usual_pitch => "a usual pitch has to be from 1 Hz to 1 MHz"
+      :other_label_settings(index) => "the recording at index {index} differs from the first in "
+        + "min_voiced_frames or min_change_cents"
+      :bad_tag(index) => "the tag at index {index} has an empty name, or points to a syllable "
+        + "that doesn't exist or is already tagged"
     }
   }
 }

@@ -1,0 +1,66 @@
+// Compares the melodies of groups of syllables, such as the questions of two towns. Each speaker is
+// measured from their own usual pitch.
+part of pitch
+
+// Says who spoke a syllable. Recordings and their syllables are numbered from 0. A syllable with no
+// group only counts toward its speaker's usual pitch.
+pub data Tag { recording: Int, syllable: Int, speaker: Text, group: Text? = none }
+
+// `usual_hz` is the median of the voiced frames in the speaker's syllables, if there are any.
+pub data Speaker { name: Text, usual_hz: F64? }
+
+// Names are in order of code points.
+pub data Comparison { speakers: List<Speaker> }
+
+// The tags may be in any order, and a syllable that has none plays no part.
+pub fn compare(recordings: [Contour], tags: [Tag]) -> Comparison fails Problem {
+  if recordings.find_where(each => not each.is_labeled_like(recordings[0])) is some(index) {
+    fail :other_label_settings(index)
+  }
+
+  if first_bad_tag(recordings, tags) is some(index) { fail :bad_tag(index) }
+
+  usuals = usual_pitches(recordings, tags)
+  Comparison {
+    speakers: usuals.keys().sorted().map(name => {
+      Speaker { name, usual_hz: usuals[name].map(pitch => cents.to_hz(pitch)) }
+    }),
+  }
+}
+
+fn Contour.is_labeled_like(self, other: Contour) -> Bool {
+  @settings.min_voiced_frames == other.settings.min_voiced_frames
+    and @settings.min_change_cents == other.settings.min_change_cents
+}
+
+fn first_bad_tag(recordings: [Contour], tags: [Tag]) -> Size? {
+  var is_tagged = recordings.map(recording => List.filled(recording.summaries.size, false))
+  for index, tag in tags {
+    if tag.speaker == "" or tag.group == "" or not tag.points_into(recordings) { return index }
+    if is_tagged[tag.recording][tag.syllable] { return index }
+    is_tagged[tag.recording][tag.syllable] = true
+  }
+
+  none
+}
+
+fn Tag.points_into(self, recordings: [Contour]) -> Bool {
+  0 <= @recording < recordings.size and 0 <= @syllable < recordings[@recording].summaries.size
+}
+
+fn usual_pitches(recordings: [Contour], tags: [Tag]) -> Map<Text, Cents?> {
+  var usuals = Map<Text, Cents?>()
+  for name, own in tags.group_by(tag => tag.speaker) { usuals[name] = usual_pitch(recordings, own) }
+  usuals
+}
+
+// The tags are one speaker's.
+fn usual_pitch(recordings: [Contour], tags: [Tag]) -> Cents? {
+  var voice = List<i16>()
+  for n, marks in tags.group_by(tag => tag.recording) {
+    syllables = marks.map(tag => recordings[n].summaries[tag.syllable].syllable)
+    add_marked_pitches(edit voice, recordings[n].track, syllables)
+  }
+
+  if voice.is_empty() { none } else { melody.median(voice) }
+}

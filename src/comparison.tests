@@ -1,0 +1,150 @@
+// A recording that was traced with these pitches, in cents above 128 Hz. Each mark gives a
+// syllable's first frame, and the one after its last.
+fn marked(
+  pitches: [Int?],
+  marks: [(Int, Int)],
+  rate: Int = 16_000,
+  settings: Settings = Settings {},
+) -> Contour {
+  syllables = marks.map(((from, to)) => Syllable { start: from * rate / 100, end: to * rate / 100 })
+  describe(tracking.made_up(pitches, rate), syllables, settings, cents.from_hz(150.0))
+}
+
+// A recording of these syllables, one after another.
+fn spoken(
+  syllables: [List<Int?>],
+  rate: Int = 16_000,
+  settings: Settings = Settings {},
+) -> Contour {
+  var pitches = List<Int?>(), marks = List<(Int, Int)>()
+  for syllable in syllables {
+    marks.push((pitches.size, pitches.size + syllable.size))
+    pitches.extend(syllable)
+  }
+
+  marked(pitches, marks, rate, settings)
+}
+
+fn steady(count: Size, pitch: Int?) -> List<Int?> { List.filled(count, pitch) }
+
+fn tagged(recording: Int, syllable: Int, speaker: Str, take group: Text? = none) -> Tag {
+  Tag { recording, syllable, speaker, group }
+}
+
+fn speaker_at(name: Str, usual: Int?) -> Speaker {
+  Speaker { name, usual_hz: usual.map(pitch => cents.to_hz(cents.from_hz(128.0) + pitch)) }
+}
+
+test "each speaker in a recording has their own usual pitch, whatever it was measured from" {
+  own = spoken([
+    steady(40, 0),
+    steady(5, 100),
+    steady(5, 200),
+    steady(5, 900),
+    steady(40, 1200),
+    steady(5, 699),
+    steady(5, none),
+  ])
+
+  found = compare(
+    [each(own, own.relative_to(100.0))],
+    [
+      tagged(0, 0, "A"),
+      tagged(0, 1, "A", "Fes"),
+      tagged(0, 2, "A", "Fes"),
+      tagged(0, 3, "A", "Fes"),
+      tagged(0, 4, "B"),
+      tagged(0, 5, "B", "Fes"),
+      tagged(0, 6, "C", "Fes"),
+    ],
+  )
+
+  expect found.speakers == [speaker_at("A", 0), speaker_at("B", 1200), speaker_at("C", none)]
+}
+
+test "a frame that's marked twice counts once, and a speaker's recordings are pooled" {
+  recordings = [marked(steady(6, 0), [(0, 6), (0, 6)]), spoken([steady(6, 300)], 22_050)]
+  found = compare(recordings, [
+    tagged(0, 0, "A", "Taza"),
+    tagged(0, 1, "A", "Taza"),
+    tagged(1, 0, "A", "Fes"),
+  ])
+  expect found.speakers == [speaker_at("A", 150)]
+}
+
+test "frames that are set aside count toward a usual pitch, and untagged syllables don't" {
+  recording = spoken([steady(4, 0) + steady(4, -1200), steady(50, 500)])
+  expect compare([recording], [tagged(0, 0, "A")]).speakers == [speaker_at("A", -600)]
+}
+
+test "names match exactly, and go in order of code points" {
+  names: List<Text> = [
+    " ",
+    "Z",
+    "Z ",
+    "a",
+    "e\u{301}",
+    "z",
+    "\u{e9}",
+    "فاس",
+    "\u{ff5e}",
+    "\u{10000}",
+  ]
+  recording = spoken(names.map(_ => steady(5, 0)))
+  tags = List.filled_by(names.size, n => tagged(0, n, names[n * 3 % 10], names[n * 7 % 10]))
+  found = compare([recording], tags)
+  expect found.speakers.map(speaker => speaker.name) == names
+}
+
+test "the first tag that has an empty name, or points to no syllable or a tagged one, is refused" {
+  recordings = [spoken([steady(5, 0), steady(5, 0)])]
+  first = tagged(0, 0, "A")
+  expect compare(recordings, [
+    first,
+    tagged(0, 1, "A"),
+    tagged(0, 0, each("A", "B")),
+  ]) fails :bad_tag(2)
+  for (recording, syllable) in [
+    (0, 2),
+    (0, -1),
+    (1, 0),
+    (-1, 0),
+    (Int.max_value(), Int.min_value()),
+  ] {
+    expect compare(recordings, [first, tagged(recording, syllable, "A"), first]) fails :bad_tag(1)
+  }
+
+  for unnamed in [tagged(0, 1, ""), tagged(0, 1, "", "Fes"), tagged(0, 1, "A", "")] {
+    expect compare(recordings, [first, unnamed, first]) fails :bad_tag(1)
+  }
+
+  expect compare([], [first]) fails :bad_tag(0)
+  expect "{Problem.bad_tag(3)}".contains("index 3")
+}
+
+test "the first recording whose labels can't be compared is refused, before any tag" {
+  syllables = [steady(5, 0), steady(5, 0)]
+  usual = spoken(syllables)
+  odd = spoken(
+    syllables,
+    settings: each(Settings { min_change_cents: 150 }, Settings { min_voiced_frames: 4 }),
+  )
+  picks: List<List<Int>> = [[0, 1, 0], [0, 2], [0], []]
+  for picked in picks {
+    expect compare(
+      [usual, odd, odd],
+      picked.map(n => tagged(0, n, "A")),
+    ) fails :other_label_settings(1)
+  }
+
+  expect compare([odd, odd, usual], []) fails :other_label_settings(2)
+  expect "{Problem.other_label_settings(3)}".contains("index 3")
+
+  other = Settings { floor_hz: 80, ceiling_hz: 900, silence_swing: 9, silence_below_db: 20 }
+  expect compare([usual, spoken(syllables, 8000, other)], [tagged(1, 0, "A")]) succeeds
+}
+
+test "with no tags, a comparison is empty" {
+  empty = Comparison { speakers: [] }
+  expect compare([], []) == empty and compare([spoken([steady(5, 0)])], []) == empty
+}
