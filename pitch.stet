@@ -9,10 +9,12 @@ must only panic explicitly
 
 part src/comparison, src/proofs/pitch
 
+import arrays
 import parallel
 import ./src/band
 import ./src/cents { Cents }
 import ./src/frames { SampleRate }
+import ./src/groups { outline_size }
 import ./src/melody
 import ./src/search { Search }
 import ./src/settings as options
@@ -28,6 +30,8 @@ pub type Interval = melody.Interval
 pub type Melody = melody.Melody
 pub type Point = melody.Point
 pub type Shape = melody.Shape
+pub type Outline = groups.Outline
+pub type Row = groups.Row
 
 // The samples from `start` up to `end`, which isn't included.
 pub data Syllable { start: Int, end: Int }

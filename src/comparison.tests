@@ -77,6 +77,44 @@ test "frames that are set aside count toward a usual pitch, and untagged syllabl
   expect compare([recording], [tagged(0, 0, "A")]).speakers == [speaker_at("A", -600)]
 }
 
+test "an outline has the frame in the middle of each tenth, whether or not they're all voiced" {
+  late = steady(4, none) + List.filled_by(21, n => some(10 * n))
+  recording = spoken([[0, 100, 200, 300, 400], late], each(110, 16_000, 22_050))
+  found = compare([recording], [tagged(0, 0, "A", "Fes"), tagged(0, 1, "B", "Fes")])
+  expect found.speakers == [speaker_at("A", 200), speaker_at("B", 100)]
+  expect found.rows[0].outline == [-200, -200, -100, -100, 0, 0, 100, 100, 200, 200]
+  expect found.rows[1].outline == [none, none, -80, -60, -30, -10, 20, 40, 70, 90]
+}
+
+// One syllable has a gap and an octave slip, and the other is too short for a label.
+fn flawed_pair() -> Comparison {
+  recording = spoken([[0, 20, 40, none, none, 100, -1080, -1060, 160, 180], steady(4, 40)])
+  compare([recording], [tagged(0, 1, "A", `Fes, "old"`), tagged(0, 0, "A", `Fes, "old"`)])
+}
+
+test "a point is empty unless its frame is kept, and its syllable has a label" {
+  found = flawed_pair()
+  expect found.speakers == [speaker_at("A", 40)]
+  expect found.rows.map(row => (row.shape, row.kept, row.set_aside))
+    == [(some(Shape.rising), 6, 2), (none, 4, 0)]
+  expect found.rows[0].outline == [-40, -20, 0, none, none, 60, none, none, 120, 140]
+  expect found.rows[1].outline == [none; 10]
+}
+
+test "rows go by group, speaker, recording and syllable" {
+  recording = spoken(List.filled(11, steady(5, 0)))
+  tags = [
+    tagged(1, 5, "A", "Fes"),
+    tagged(0, 2, "B", "Fes"),
+    tagged(0, 10, "B", "Fes"),
+    tagged(1, 1, "B", "Fes"),
+    tagged(0, 0, "A", "Taza"),
+  ]
+
+  rows = compare([recording, recording], tags.reversed() + [tagged(0, 1, "A")]).rows
+  expect rows.map(row => tagged(row.recording, row.syllable, row.speaker, row.group)) == tags
+}
+
 test "names match exactly, and go in order of code points" {
   names: List<Text> = [
     " ",
@@ -94,6 +132,7 @@ test "names match exactly, and go in order of code points" {
   tags = List.filled_by(names.size, n => tagged(0, n, names[n * 3 % 10], names[n * 7 % 10]))
   found = compare([recording], tags)
   expect found.speakers.map(speaker => speaker.name) == names
+  expect found.rows.map(row => row.group) == names
 }
 
 test "the first tag that has an empty name, or points to no syllable or a tagged one, is refused" {
@@ -145,6 +184,6 @@ test "the first recording whose labels can't be compared is refused, before any 
 }
 
 test "with no tags, a comparison is empty" {
-  empty = Comparison { speakers: [] }
+  empty = Comparison { speakers: [], rows: [] }
   expect compare([], []) == empty and compare([spoken([steady(5, 0)])], []) == empty
 }
