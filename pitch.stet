@@ -32,6 +32,9 @@ pub type Point = melody.Point
 pub type Shape = melody.Shape
 pub type Outline = groups.Outline
 pub type Row = groups.Row
+pub type Counts = groups.Counts
+pub type Member = groups.Member
+pub type Group = groups.Group
 
 // The samples from `start` up to `end`, which isn't included.
 pub data Syllable { start: Int, end: Int }

@@ -10,7 +10,7 @@ pub data Tag { recording: Int, syllable: Int, speaker: Text, group: Text? = none
 pub data Speaker { name: Text, usual_hz: F64? }
 
 // Names are in order of code points. The rows go by group, speaker, recording and syllable.
-pub data Comparison { speakers: List<Speaker>, rows: List<Row> }
+pub data Comparison { speakers: List<Speaker>, rows: List<Row>, groups: List<Group> }
 
 // The tags may be in any order, and a syllable that has none plays no part.
 pub fn compare(recordings: [Contour], tags: [Tag]) -> Comparison fails Problem {
@@ -28,6 +28,7 @@ pub fn compare(recordings: [Contour], tags: [Tag]) -> Comparison fails Problem {
     speakers: usuals.keys().sorted().map(name => {
       Speaker { name, usual_hz: usuals[name].map(pitch => cents.to_hz(pitch)) }
     }),
+    groups: groups.summarize(rows),
     rows,
   }
 }

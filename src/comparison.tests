@@ -1,3 +1,5 @@
+import ../demo/voice { Tape, Vowel }
+
 // A recording that was traced with these pitches, in cents above 128 Hz. Each mark gives a
 // syllable's first frame, and the one after its last.
 fn marked(
@@ -60,6 +62,19 @@ test "each speaker in a recording has their own usual pitch, whatever it was mea
   )
 
   expect found.speakers == [speaker_at("A", 0), speaker_at("B", 1200), speaker_at("C", none)]
+  expect found.groups == [
+    Group {
+      name: "Fes",
+      members: [
+        Member { speaker: "A", counts: Counts { level: 3 }, outline: [200; 10] },
+        Member { speaker: "B", counts: Counts { level: 1 }, outline: [-501; 10] },
+        Member { speaker: "C", counts: Counts { unlabeled: 1 }, outline: [none; 10] },
+      ],
+      counts: Counts { level: 4, unlabeled: 1 },
+      outline: [-151; 10],
+      rests_on: [2; 10],
+    },
+  ]
 }
 
 test "a frame that's marked twice counts once, and a speaker's recordings are pooled" {
@@ -70,6 +85,9 @@ test "a frame that's marked twice counts once, and a speaker's recordings are po
     tagged(1, 0, "A", "Fes"),
   ])
   expect found.speakers == [speaker_at("A", 150)]
+  [fes, taza] = found.groups else panic("there are two groups")
+  expect fes.name == "Fes" and fes.counts == Counts { level: 1 } and fes.outline == [150; 10]
+  expect taza.name == "Taza" and taza.counts == Counts { level: 2 } and taza.outline == [-150; 10]
 }
 
 test "frames that are set aside count toward a usual pitch, and untagged syllables don't" {
@@ -84,6 +102,8 @@ test "an outline has the frame in the middle of each tenth, whether or not they'
   expect found.speakers == [speaker_at("A", 200), speaker_at("B", 100)]
   expect found.rows[0].outline == [-200, -200, -100, -100, 0, 0, 100, 100, 200, 200]
   expect found.rows[1].outline == [none, none, -80, -60, -30, -10, 20, 40, 70, 90]
+  expect found.groups[0].outline == [-200, -200, -90, -80, -15, -5, 60, 70, 135, 145]
+  expect found.groups[0].rests_on == [1, 1, 2, 2, 2, 2, 2, 2, 2, 2]
 }
 
 // One syllable has a gap and an octave slip, and the other is too short for a label.
@@ -115,6 +135,42 @@ test "rows go by group, speaker, recording and syllable" {
   expect rows.map(row => tagged(row.recording, row.syllable, row.speaker, row.group)) == tags
 }
 
+// Three level vowels at the melody's first pitch, and then one that follows it.
+fn interview(vowel: Vowel, melody_hz: [F64]) -> Contour {
+  var tape = Tape.new(16_000), syllables = List<Syllable>()
+  for n in 0..4 {
+    tape.pause(100ms)
+    start = tape.samples.size
+    if n < 3 { tape.say(vowel, 130ms, melody_hz[..1]) } else { tape.say(vowel, 250ms, melody_hz) }
+    syllables.push(Syllable { start, end: tape.samples.size })
+  }
+
+  tape.pause(100ms)
+  analyze(tape.samples, 16_000, syllables)
+}
+
+// The number of a group's highest point, from 1, and its pitch.
+fn highest(group: Group) -> (Int, Int) {
+  points = List.filled_by(10, at => (at + 1, Int(group.outline[at] else panic("it's voiced"))))
+  points.max_by(point => point.1) else panic("there are ten")
+}
+
+test "two towns' questions are told apart, in low voices and high ones" {
+  vowel = each(Vowel.all)
+  var recordings = List<Contour>(), tags = List<Tag>()
+  for n, (town, hz) in [("فاس", 110.0), ("فاس", 220.0), ("Oujda", 110.0), ("Oujda", 220.0)] {
+    recordings.push(interview(vowel, [hz, 1.5 * hz, hz][..if town == "Oujda" { 2 } else { 3 }]))
+    for syllable in 0..3 { tags.push(tagged(n, syllable, "{n}")) }
+    tags.push(tagged(n, 3, "{n}", town))
+  }
+
+  [oujda, fes] = compare(recordings, tags).groups else panic("there are two towns")
+  expect oujda.name == "Oujda" and oujda.counts == Counts { rising: 2 }
+  expect highest(oujda) is (10, 550..=720)
+  expect fes.name == "فاس" and fes.counts == Counts { rise_fall: 2 }
+  expect highest(fes) is (5 | 6, 550..=720)
+}
+
 test "names match exactly, and go in order of code points" {
   names: List<Text> = [
     " ",
@@ -133,6 +189,7 @@ test "names match exactly, and go in order of code points" {
   found = compare([recording], tags)
   expect found.speakers.map(speaker => speaker.name) == names
   expect found.rows.map(row => row.group) == names
+  expect found.groups.map(group => group.name) == names
 }
 
 test "the first tag that has an empty name, or points to no syllable or a tagged one, is refused" {
@@ -184,6 +241,6 @@ test "the first recording whose labels can't be compared is refused, before any 
 }
 
 test "with no tags, a comparison is empty" {
-  empty = Comparison { speakers: [], rows: [] }
+  empty = Comparison { speakers: [], rows: [], groups: [] }
   expect compare([], []) == empty and compare([spoken([steady(5, 0)])], []) == empty
 }
