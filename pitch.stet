@@ -13,6 +13,7 @@ import arrays
 import parallel
 import ./src/band
 import ./src/cents { Cents }
+import ./src/csv_text
 import ./src/frames { SampleRate }
 import ./src/groups { outline_size }
 import ./src/melody

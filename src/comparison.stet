@@ -33,6 +33,9 @@ pub fn compare(recordings: [Contour], tags: [Tag]) -> Comparison fails Problem {
   }
 }
 
+// The rows as CSV, under a header. Whatever is missing is an empty field.
+pub fn Comparison.csv(self) -> Text { csv_text.of_rows(@rows) }
+
 fn Contour.is_labeled_like(self, other: Contour) -> Bool {
   @settings.min_voiced_frames == other.settings.min_voiced_frames
     and @settings.min_change_cents == other.settings.min_change_cents

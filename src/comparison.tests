@@ -121,6 +121,14 @@ test "a point is empty unless its frame is kept, and its syllable has a label" {
   expect found.rows[1].outline == [none; 10]
 }
 
+test "the rows come as CSV text" {
+  header = "group,speaker,recording,syllable,shape,kept,set_aside,p1,p2,p3,p4,p5,p6,p7,p8,p9,p10\n"
+  first = `"Fes, ""old""",A,0,0,rising,6,2,-40,-20,0,,,60,,,120,140`
+  second = `"Fes, ""old""",A,0,1,,4,0,,,,,,,,,,`
+  expect flawed_pair().csv() == "{header}{first}\n{second}\n"
+  expect compare([], []).csv() == header
+}
+
 test "rows go by group, speaker, recording and syllable" {
   recording = spoken(List.filled(11, steady(5, 0)))
   tags = [
