@@ -1,3 +1,4 @@
+import random { Rng }
 import ../demo/voice { Tape, Vowel }
 
 // A recording that was traced with these pitches, in cents above 128 Hz. Each mark gives a
@@ -251,4 +252,170 @@ test "the first recording whose labels can't be compared is refused, before any 
 test "with no tags, a comparison is empty" {
   empty = Comparison { speakers: [], rows: [], groups: [] }
   expect compare([], []) == empty and compare([spoken([steady(5, 0)])], []) == empty
+}
+
+const drawn_speakers: List<Text> = ["A", "B", "C"]
+const drawn_groups: List<Text> = ["Fes", "Taza"]
+
+// A few recordings with gaps, octave slips and marks that overlap. Most of their syllables are
+// tagged, in no order.
+fn drawn_survey(edit rng: Rng) -> (List<Contour>, List<Tag>) {
+  var recordings = List<Contour>(), tags = List<Tag>()
+  for n in 0..rng.between(1, 4) {
+    (key, voicing) = (rng.between(-900, 900), rng.float().sqrt())
+    pitches = List.filled_by(100, _ => {
+      slip = if rng.chance(0.1) { 1200 } else { 0 }
+      if rng.chance(voicing) { some(key + rng.below(500) - slip) } else { none }
+    })
+
+    marks = List.filled_by(rng.below(16), _ => {
+      from = rng.below(60)
+      (from, from + rng.below(41))
+    })
+
+    recordings.push(marked(pitches, marks, [110, 16_000, 22_050][rng.below(3)]))
+    for syllable in 0..marks.size {
+      tag = tagged(n, syllable, drawn_speakers[rng.below(3)], drawn_groups.get(rng.below(3)))
+      if rng.chance(0.8) { tags.push(tag) }
+    }
+  }
+
+  rng.shuffle(edit tags)
+  (recordings, tags)
+}
+
+test "a talkative speaker weighs no more than a quiet one" (seed: u32) {
+  var rng = random.new(seed)
+  (recordings, tags) = drawn_survey(edit rng)
+  again = tags
+    .filter(tag => tag.speaker == "B")
+    .map(tag => Tag { ..tag, recording: recordings.size + tag.recording })
+  (before, after) = (compare(recordings, tags), compare(recordings + recordings, tags + again))
+  expect after.rows.size == before.rows.size + again.count(tag => tag.group is not none)
+  expect after.groups.map(group => (group.outline, group.rests_on))
+    == before.groups.map(group => (group.outline, group.rests_on))
+}
+
+test "the order of the tags changes nothing" (seed: u32) {
+  var rng = random.new(seed)
+  (recordings, tags) = drawn_survey(edit rng)
+  var shuffled = copy tags
+  rng.shuffle(edit shuffled)
+  expect compare(recordings, shuffled) == compare(recordings, tags)
+}
+
+test "a comparison matches the plain version" (seed: u32) {
+  var rng = random.new(seed)
+  (recordings, tags) = drawn_survey(edit rng)
+  expect compare(recordings, tags) == plain_comparison(recordings, tags)
+}
+
+// A drawn survey's comparison, worked out by hand from the contours' public fields.
+fn plain_comparison(recordings: [Contour], tags: [Tag]) -> Comparison {
+  var rows = List<Row>(), towns = List<Group>()
+  for group in drawn_groups {
+    each_speaker = drawn_speakers
+      .map(name => plain_rows(recordings, tags, group, name))
+      .filter(own => not own.is_empty())
+    for own in each_speaker { rows.extend(own) }
+    if not each_speaker.is_empty() { towns.push(plain_group(group, each_speaker)) }
+  }
+
+  speakers = drawn_speakers.filter(name => tags.any(tag => tag.speaker == name)).map(name => {
+    Speaker { name, usual_hz: plain_usual(recordings, tags, name).map(pitch => cents.to_hz(pitch)) }
+  })
+
+  Comparison { speakers, rows, groups: towns }
+}
+
+fn plain_usual(recordings: [Contour], tags: [Tag], name: Str) -> Int? {
+  var voice = List<Int>()
+  for n, recording in recordings {
+    own = tags
+      .filter(tag => tag.recording == n and tag.speaker == name)
+      .map(tag => recording.summaries[tag.syllable].syllable)
+    for frame in recording.frames {
+      if frame.pitch is some(pitch) and own.any(each => each.start <= frame.position < each.end) {
+        voice.push(cents.from_hz(pitch.hz))
+      }
+    }
+  }
+
+  plain_median(voice)
+}
+
+fn plain_rows(recordings: [Contour], tags: [Tag], group: Str, speaker: Str) -> List<Row> {
+  usual = plain_usual(recordings, tags, speaker)
+  var rows = List<Row>()
+  for recording, own in recordings {
+    contour = if usual is some(pitch) { own.relative_to(cents.to_hz(pitch)) } else { own }
+    for syllable, summary in contour.summaries {
+      if not tags.has(tagged(recording, syllable, speaker, group)) { continue }
+      rows.push(Row {
+        group,
+        speaker,
+        recording,
+        syllable,
+        shape: own.summaries[syllable].melody?.shape,
+        kept: summary.points.size,
+        set_aside: summary.set_aside.size,
+        outline: plain_outline(contour, summary),
+      })
+    }
+  }
+
+  rows
+}
+
+fn plain_outline(contour: Contour, summary: Summary) -> Outline {
+  var outline: Outline = [none; 10]
+  if summary.melody is none { return outline }
+
+  Syllable { start, end } = summary.syllable
+  inside = contour.frames.filter(frame => start <= frame.position < end)
+  for k in 1..=10 {
+    position = inside[(2 * k - 1) * inside.size / 20].position
+    outline[k - 1] = summary.points.first_where(point => point.position == position)?.cents
+  }
+
+  outline
+}
+
+fn plain_group(name: Str, each_speaker: [List<Row>]) -> Group {
+  members = each_speaker.map(own => Member {
+    speaker: own[0].speaker,
+    counts: plain_counts([own]),
+    outline: arrays.filled_by(at => plain_median(points_at(own.map(row => row.outline), at))),
+  })
+
+  var outline: Outline = [none; 10], rests_on: [Size; 10] = [0; 10]
+  for at in 0..10 {
+    points = points_at(members.map(member => member.outline), at)
+    rests_on[at] = points.size
+    if points.size > 0 { outline[at] = points.sum().floor_div(points.size) }
+  }
+
+  Group { name, members, counts: plain_counts(each_speaker), outline, rests_on }
+}
+
+fn points_at(outlines: [Outline], at: Size) -> List<Int> {
+  outlines.filter_map(outline => outline[at]).map(pitch => Int(pitch))
+}
+
+fn plain_counts(each_speaker: [List<Row>]) -> Counts {
+  labels = each_speaker.flat_map(own => own.map(row => row.shape))
+  Counts {
+    rising: labels.count(label => label == :rising),
+    falling: labels.count(label => label == :falling),
+    level: labels.count(label => label == :level),
+    rise_fall: labels.count(label => label == :rise_fall),
+    fall_rise: labels.count(label => label == :fall_rise),
+    unlabeled: labels.count(label => label is none),
+  }
+}
+
+fn plain_median(values: [Int]) -> Interval? {
+  if values.is_empty() { return none }
+  sorted = values.sorted()
+  (sorted[(sorted.size - 1) / 2] + sorted[sorted.size / 2]).floor_div(2)
 }
