@@ -383,21 +383,47 @@ fn add_marked_pitches(edit voice: List<i16>, track: Track, syllables: [Syllable]
 
   // Only the marked frames are visited, so that a recording with many speakers isn't read in full
   // for each of them.
+  ordered = syllables.sorted_by(each => each.start)
   var done = 0
-  for syllable in syllables.sorted_by(each => each.start) {
+  for at, syllable in ordered {
+    invariant 0 <= done <= track.pitches.size
+    invariant voice.map(pitch => Int(pitch))
+      == (old voice).map(pitch => Int(pitch)) + marked_pitches(track, syllables, done)
+    invariant every n in done..track.pitches.size {
+      not is_in_any(ordered[..at], n * track.rate / 100)
+    }
+
+    invariant if are_cents(old voice) { are_cents(voice) }
+
     (from, to) = track.frames_between(syllable.start, syllable.end)
     if to > done {
+      proof unmarked_add_nothing(track, syllables, done, max(from, done))
+      proof marked_add_their_pitches(track, syllables, max(from, done), to)
       add_voiced(edit voice, track.pitches[max(from, done)..to])
       done = to
     }
   }
+
+  proof unmarked_add_nothing(track, syllables, done, track.pitches.size)
+}
+
+spec fn voiced_pitches(pitches: [u16?]) -> [Int] {
+  pitches.filter_map(found => found.map(pitch => Int(pitch)))
 }
 
 fn add_voiced(edit voice: List<i16>, pitches: [u16?]) {
+  proved require every found in pitches { (found else 0) <= 20 * cents.per_octave }
+  claim voice.map(pitch => Int(pitch))
+    == (old voice).map(pitch => Int(pitch)) + voiced_pitches(pitches)
+  claim if are_cents(old voice) { are_cents(voice) }
+
   // Every frame is stored, and those that don't count are written over, which needs no branch.
   var size = voice.size
   voice.grow_by(pitches.size, 0)
-  for found in pitches {
+  for n, found in pitches {
+    invariant voice[..size].map(pitch => Int(pitch))
+      == (old voice).map(pitch => Int(pitch)) + voiced_pitches(pitches[..n])
+
     voice[size] = i16(found else 0)
     size += Int(found is not none)
   }

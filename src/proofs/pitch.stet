@@ -39,3 +39,20 @@ proof fn points_move_with_frames(
     points_move_with_frames(before[..before.size - 1], after[..after.size - 1], syllable, interval)
   }
 }
+
+proof fn unmarked_add_nothing(track: Track, syllables: [Syllable], from: Int, to: Int) {
+  require 0 <= from <= to <= track.pitches.size
+  require every n in from..to { not is_in_any(syllables, n * track.rate / 100) }
+  claim marked_pitches(track, syllables, to) == marked_pitches(track, syllables, from)
+
+  if from < to { unmarked_add_nothing(track, syllables, from, to - 1) }
+}
+
+proof fn marked_add_their_pitches(track: Track, syllables: [Syllable], from: Int, to: Int) {
+  require 0 <= from <= to <= track.pitches.size
+  require every n in from..to { is_in_any(syllables, n * track.rate / 100) }
+  claim marked_pitches(track, syllables, to)
+    == marked_pitches(track, syllables, from) + voiced_pitches(track.pitches[from..to])
+
+  if from < to { marked_add_their_pitches(track, syllables, from, to - 1) }
+}
