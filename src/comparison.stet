@@ -14,27 +14,64 @@ pub data Comparison { speakers: List<Speaker>, rows: List<Row>, groups: List<Gro
 
 // The tags may be in any order, and a syllable that has none plays no part.
 pub fn compare(recordings: [Contour], tags: [Tag]) -> Comparison fails Problem {
+  claim never panics
+  claim terminates
+
+  // The first odd recording is refused, or else the first bad tag, and nothing else is.
+  spec are_alike = every n in 0..recordings.size { not is_odd_recording(recordings, n) }
+  claim succeeds == (are_alike and every n in 0..tags.size { not is_bad_tag(recordings, tags, n) })
+  claim every n in 0..recordings.size {
+    if is_odd_recording(recordings, n) and every i in 0..n { not is_odd_recording(recordings, i) } {
+      fails :other_label_settings(index) and index == n
+    }
+  }
+
+  claim every n in 0..tags.size {
+    if are_alike
+        and is_bad_tag(recordings, tags, n)
+        and every i in 0..n { not is_bad_tag(recordings, tags, i) } {
+      fails :bad_tag(index) and index == n
+    }
+  }
+
   if recordings.find_where(each => not each.is_labeled_like(recordings[0])) is some(index) {
     fail :other_label_settings(index)
   }
 
   if first_bad_tag(recordings, tags) is some(index) { fail :bad_tag(index) }
-
-  usuals = usual_pitches(recordings, tags)
-  rows = tags
-    .sorted_by(tag => tag.sort_key())
-    .filter_map(tag => recordings[tag.recording].row(tag, usuals[tag.speaker]))
-  Comparison {
-    speakers: usuals.keys().sorted().map(name => {
-      Speaker { name, usual_hz: usuals[name].map(pitch => cents.to_hz(pitch)) }
-    }),
-    groups: groups.summarize(rows),
-    rows,
-  }
+  comparison_of(recordings, tags.sorted_by(tag => tag.sort_key()))
 }
 
 // The rows as CSV, under a header. Whatever is missing is an empty field.
-pub fn Comparison.csv(self) -> Text { csv_text.of_rows(@rows) }
+pub fn Comparison.csv(self) -> Text {
+  claim never panics
+  claim terminates
+
+  csv_text.of_rows(@rows)
+}
+
+spec fn is_odd_recording(recordings: [Contour], n: Int) -> Bool {
+  require 0 <= n < recordings.size
+
+  (own, first) = (recordings[n].settings, recordings[0].settings)
+  own.min_voiced_frames != first.min_voiced_frames or own.min_change_cents != first.min_change_cents
+}
+
+spec fn is_bad_tag(recordings: [Contour], tags: [Tag], n: Int) -> Bool {
+  require 0 <= n < tags.size
+
+  tag = tags[n]
+  tag.speaker.size == 0
+    or (tag.group is some(name) and name.size == 0)
+    or not has_syllable(recordings, tag)
+    or any i in 0..n {
+      tags[i].recording == tag.recording and tags[i].syllable == tag.syllable
+    }
+}
+
+spec fn has_syllable(recordings: [Contour], tag: Tag) -> Bool {
+  recordings.get(tag.recording) is some(recording) and 0 <= tag.syllable < recording.summaries.size
+}
 
 fn Contour.is_labeled_like(self, other: Contour) -> Bool {
   @settings.min_voiced_frames == other.settings.min_voiced_frames
@@ -42,8 +79,20 @@ fn Contour.is_labeled_like(self, other: Contour) -> Bool {
 }
 
 fn first_bad_tag(recordings: [Contour], tags: [Tag]) -> Size? {
+  claim if result is some(n) { n < tags.size and is_bad_tag(recordings, tags, n) }
+  claim every n in 0..(result else tags.size) { not is_bad_tag(recordings, tags, n) }
+
   var is_tagged = recordings.map(recording => List.filled(recording.summaries.size, false))
   for index, tag in tags {
+    invariant every n in 0..index { not is_bad_tag(recordings, tags, n) }
+    invariant is_tagged.size == recordings.size
+    invariant every n, marks in is_tagged { marks.size == recordings[n].summaries.size }
+    invariant every n, marks in is_tagged {
+      every syllable, mark in marks {
+        mark == any i in 0..index { tags[i].recording == n and tags[i].syllable == syllable }
+      }
+    }
+
     if tag.speaker == "" or tag.group == "" or not tag.points_into(recordings) { return index }
     if is_tagged[tag.recording][tag.syllable] { return index }
     is_tagged[tag.recording][tag.syllable] = true
@@ -58,7 +107,71 @@ fn Tag.points_into(self, recordings: [Contour]) -> Bool {
 
 fn Tag.sort_key(self) -> (Str, Str, Int, Int) { (@group else "", @speaker, @recording, @syllable) }
 
+// The tags have been checked and sorted.
+fn comparison_of(recordings: [Contour], tags: [Tag]) -> Comparison {
+  proved require every tag in tags { has_syllable(recordings, tag) }
+
+  usuals = usual_pitches(recordings, tags)
+  rows = tags.filter_map(tag => recordings[tag.recording].row(tag, usuals[tag.speaker]))
+  Comparison {
+    speakers: usuals.keys().sorted().map(name => {
+      Speaker { name, usual_hz: usuals[name].map(pitch => cents.to_hz(pitch)) }
+    }),
+    groups: groups.summarize(rows),
+    rows,
+  }
+}
+
+// The pitches of the voiced frames that the tags cover in recording n, each taken once.
+spec fn tagged_voice(recordings: [Contour], tags: [Tag], n: Int) -> [Int] {
+  recording = recordings.get(n) else return []
+  marks = tags.filter(tag => tag.recording == n)
+  recording.voice_in(marks.filter_map(tag => recording.summaries.get(tag.syllable)?.syllable))
+}
+
+// It's the median over all the recordings that one speaker's tags point to.
+spec fn is_usual(usual: Cents?, recordings: [Contour], tags: [Tag]) -> Bool {
+  any numbers: List<Int> {
+    (every n: Int {
+      numbers.count_of(n) == Int(any tag in tags { tag.recording == n })
+    }) and is_median(usual, numbers.flat_map(n => tagged_voice(recordings, tags, n)))
+  }
+}
+
+spec fn is_median(usual: Cents?, voice: [Int]) -> Bool {
+  match usual {
+    none => voice.is_empty()
+    some(pitch) => 0 < voice.size <= Size.max_items() and pitch == melody.median_of(voice)
+  }
+}
+
+spec fn Contour.is_voiceless(self, syllable: Syllable) -> Bool {
+  every n, found in @track.pitches {
+    found is none or not syllable.start <= n * @track.rate / 100 < syllable.end
+  }
+}
+
+spec fn is_voiceless(recordings: [Contour], tag: Tag) -> Bool {
+  has_syllable(recordings, tag)
+    and recordings[tag.recording].is_voiceless(
+      recordings[tag.recording].summaries[tag.syllable].syllable
+    )
+}
+
 fn usual_pitches(recordings: [Contour], tags: [Tag]) -> Map<Text, Cents?> {
+  proved require every tag in tags { has_syllable(recordings, tag) }
+  claim every name: Text {
+    result.has(name) == any tag in tags { tag.speaker == name }
+  }
+
+  claim every name, usual in result {
+    is_usual(usual, recordings, tags.filter(tag => tag.speaker == name))
+  }
+
+  claim every tag in tags {
+    result.get(tag.speaker) is some(usual) and (usual is not none or is_voiceless(recordings, tag))
+  }
+
   var usuals = Map<Text, Cents?>()
   for name, own in tags.group_by(tag => tag.speaker) { usuals[name] = usual_pitch(recordings, own) }
   usuals
@@ -66,17 +179,49 @@ fn usual_pitches(recordings: [Contour], tags: [Tag]) -> Map<Text, Cents?> {
 
 // The tags are one speaker's.
 fn usual_pitch(recordings: [Contour], tags: [Tag]) -> Cents? {
+  proved require every tag in tags { has_syllable(recordings, tag) }
+  claim is_usual(result, recordings, tags)
+  claim result is not none or every tag in tags { is_voiceless(recordings, tag) }
+
+  marks = tags.group_by(tag => tag.recording)
+  numbers = marks.keys()
   var voice = List<i16>()
-  for n, marks in tags.group_by(tag => tag.recording) {
-    syllables = marks.map(tag => recordings[n].summaries[tag.syllable].syllable)
+  for at, n in numbers {
+    invariant voice.map(pitch => Int(pitch))
+      == numbers[..at].flat_map(each => tagged_voice(recordings, tags, each))
+    invariant are_cents(voice)
+    invariant if voice.is_empty() {
+      every tag in tags {
+        if numbers[..at].has(tag.recording) { is_voiceless(recordings, tag) }
+      }
+    }
+
+    syllables = marks[n].map(tag => recordings[n].summaries[tag.syllable].syllable)
     add_marked_pitches(edit voice, recordings[n].track, syllables)
+    prove every tag in tags {
+      if tag.recording == n {
+        syllables.has(recordings[n].summaries[tag.syllable].syllable)
+      }
+    }
+
+    prove if voice.is_empty() {
+      every each in syllables { recordings[n].is_voiceless(each) }
+    }
   }
 
+  prove every n: Int {
+    numbers.count_of(n) == Int(any tag in tags { tag.recording == n })
+  }
+
+  prove numbers.flat_map(n => tagged_voice(recordings, tags, n)) == voice.map(pitch => Int(pitch))
   if voice.is_empty() { none } else { melody.median(voice) }
 }
 
 // Only a syllable that has a group gets a row.
 fn Contour.row(self, tag: Tag, usual: Cents?) -> Row? {
+  proved require 0 <= tag.recording < 1 << 48 and 0 <= tag.syllable < @summaries.size
+  proved require usual is not none or @is_voiceless(@summaries[tag.syllable].syllable)
+
   summary = @summaries[tag.syllable]
   Row {
     group: try tag.group,
@@ -90,12 +235,55 @@ fn Contour.row(self, tag: Tag, usual: Cents?) -> Row? {
   }
 }
 
+spec fn frames_in(all_frames: [Frame], syllable: Syllable) -> [Frame] {
+  all_frames.filter(frame => syllable.start <= frame.position < syllable.end)
+}
+
+// Point k, from 1 to 10, is at one of the syllable's frames, whether or not they're all voiced.
+spec fn Contour.is_outline_point(
+  self,
+  found: Interval?,
+  summary: Summary,
+  k: Int,
+  usual: Cents?,
+) -> Bool {
+  if summary.melody is none { return found is none }
+  inside = frames_in(@frames, summary.syllable)
+  frame = inside.get((2 * k - 1) * inside.size / 20) else return false
+  match found {
+    none => every point in summary.points { point.position != frame.position }
+    some(pitch) => @usual is some(was) and usual is some(now) and any point in summary.points {
+      point.position == frame.position and pitch + now == point.cents + was
+    }
+  }
+}
+
 fn Contour.outline_point(self, summary: Summary, at: Size, usual: Cents?) -> Interval? {
+  proved require at < outline_size and @summaries.has(summary)
+  proved require usual is not none or @is_voiceless(summary.syllable)
+  claim @is_outline_point(result, summary, at + 1, usual)
+
   if summary.melody is none { return none }
 
   (from, to) = @track.frames_between(summary.syllable.start, summary.syllable.end)
+  prove every i, frame in @frames {
+    (from <= i < to) == (summary.syllable.start <= frame.position < summary.syllable.end)
+  }
+
+  proof frames_are_a_slice(@frames, summary.syllable, from, to)
+  prove every point in summary.points { voiced_in(@frames, summary.syllable).has(point) }
+  prove every point in summary.points {
+    any i in from..to {
+      @frames[i].position == point.position and @frames[i].pitch?.cents == point.cents
+    }
+  }
+
+  prove summary.points.has(summary.points[0]) and from < to
+
   n = from + (2 * at + 1) * (to - from) / (2 * outline_size)
+  prove from <= n < to
   position = frames.position(n, @track.rate)
+  prove every i, frame in @frames { (frame.position == position) == (i == n) }
   if not summary.points.any(point => point.position == position) { return none }
 
   pitch = @track.pitches[n] else panic("a kept frame is voiced")

@@ -56,3 +56,17 @@ proof fn marked_add_their_pitches(track: Track, syllables: [Syllable], from: Int
 
   if from < to { marked_add_their_pitches(track, syllables, from, to - 1) }
 }
+
+proof fn frames_are_a_slice(all_frames: [Frame], syllable: Syllable, from: Int, to: Int) {
+  require 0 <= from <= to <= all_frames.size
+  require every n, frame in all_frames {
+    (from <= n < to) == (syllable.start <= frame.position < syllable.end)
+  }
+
+  claim identical(frames_in(all_frames, syllable), all_frames[from..to])
+
+  last = all_frames.size - 1
+  if last >= 0 {
+    frames_are_a_slice(all_frames[..last], syllable, min(from, last), min(to, last))
+  }
+}
