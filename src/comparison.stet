@@ -34,6 +34,10 @@ pub fn compare(recordings: [Contour], tags: [Tag]) -> Comparison fails Problem {
     }
   }
 
+  claim if succeeds {
+    is_comparison_of(result, recordings, tags.sorted_by(tag => tag.sort_key()))
+  }
+
   if recordings.find_where(each => not each.is_labeled_like(recordings[0])) is some(index) {
     fail :other_label_settings(index)
   }
@@ -107,19 +111,44 @@ fn Tag.points_into(self, recordings: [Contour]) -> Bool {
 
 fn Tag.sort_key(self) -> (Str, Str, Int, Int) { (@group else "", @speaker, @recording, @syllable) }
 
-// The tags have been checked and sorted.
+spec fn are_in_order(tags: [Tag]) -> Bool {
+  every j in 0..tags.size {
+    every i in 0..j { tags[i].sort_key() <= tags[j].sort_key() }
+  }
+}
+
+// Says what every field of a comparison is, if the tags are in the order of its rows.
+spec fn is_comparison_of(found: Comparison, recordings: [Contour], tags: [Tag]) -> Bool {
+  groups.are_groups_of(found.groups, found.rows) and any usuals: Map<Text, Cents?> {
+    are_usuals_of(usuals, recordings, tags)
+      and are_speakers_of(found.speakers, usuals)
+      and are_rows_of(found.rows, recordings, tags.filter(tag => tag.group is not none), usuals)
+  }
+}
+
 fn comparison_of(recordings: [Contour], tags: [Tag]) -> Comparison {
-  proved require every tag in tags { has_syllable(recordings, tag) }
+  proved require are_in_order(tags) and every tag in tags { has_syllable(recordings, tag) }
+  claim is_comparison_of(result, recordings, tags)
 
   usuals = usual_pitches(recordings, tags)
-  rows = tags.filter_map(tag => recordings[tag.recording].row(tag, usuals[tag.speaker]))
-  Comparison {
-    speakers: usuals.keys().sorted().map(name => {
-      Speaker { name, usual_hz: usuals[name].map(pitch => cents.to_hz(pitch)) }
-    }),
-    groups: groups.summarize(rows),
-    rows,
+  rows = rows_of(recordings, tags, usuals)
+  proof rows_are_in_order(rows, recordings, tags, usuals)
+  Comparison { speakers: speakers_of(usuals), groups: groups.summarize(rows), rows }
+}
+
+spec fn are_speakers_of(found: [Speaker], usuals: Map<Text, Cents?>) -> Bool {
+  found.map(speaker => speaker.name) == usuals.keys().sorted() and every speaker in found {
+    usuals.get(speaker.name) is some(usual)
+      and identical(speaker.usual_hz, usual.map(pitch => cents.to_hz(pitch)))
   }
+}
+
+fn speakers_of(usuals: Map<Text, Cents?>) -> List<Speaker> {
+  claim are_speakers_of(result, usuals)
+
+  usuals.keys().sorted().map(name => {
+    Speaker { name, usual_hz: usuals[name].map(pitch => cents.to_hz(pitch)) }
+  })
 }
 
 // The pitches of the voiced frames that the tags cover in recording n, each taken once.
@@ -131,6 +160,8 @@ spec fn tagged_voice(recordings: [Contour], tags: [Tag], n: Int) -> [Int] {
 
 // It's the median over all the recordings that one speaker's tags point to.
 spec fn is_usual(usual: Cents?, recordings: [Contour], tags: [Tag]) -> Bool {
+  opaque
+
   any numbers: List<Int> {
     (every n: Int {
       numbers.count_of(n) == Int(any tag in tags { tag.recording == n })
@@ -158,22 +189,45 @@ spec fn is_voiceless(recordings: [Contour], tag: Tag) -> Bool {
     )
 }
 
+spec fn are_usuals_of(usuals: Map<Text, Cents?>, recordings: [Contour], tags: [Tag]) -> Bool {
+  (every name: Text {
+    usuals.has(name) == any tag in tags { tag.speaker == name }
+  })
+    and every name, usual in usuals {
+      is_usual(usual, recordings, tags.filter(tag => tag.speaker == name))
+    }
+}
+
+spec fn can_measure(usuals: Map<Text, Cents?>, recordings: [Contour], tag: Tag) -> Bool {
+  usuals.get(tag.speaker) is some(usual) and (usual is not none or is_voiceless(recordings, tag))
+}
+
 fn usual_pitches(recordings: [Contour], tags: [Tag]) -> Map<Text, Cents?> {
   proved require every tag in tags { has_syllable(recordings, tag) }
-  claim every name: Text {
-    result.has(name) == any tag in tags { tag.speaker == name }
-  }
+  claim are_usuals_of(result, recordings, tags)
+  claim every tag in tags { can_measure(result, recordings, tag) }
 
-  claim every name, usual in result {
-    is_usual(usual, recordings, tags.filter(tag => tag.speaker == name))
-  }
-
-  claim every tag in tags {
-    result.get(tag.speaker) is some(usual) and (usual is not none or is_voiceless(recordings, tag))
-  }
+  by_speaker = tags.group_by(tag => tag.speaker)
+  prove every name, own in by_speaker { own == tags.filter(tag => tag.speaker == name) }
+  prove every name, own in by_speaker { tags.has(own[0]) and own[0].speaker == name }
 
   var usuals = Map<Text, Cents?>()
-  for name, own in tags.group_by(tag => tag.speaker) { usuals[name] = usual_pitch(recordings, own) }
+  for name, own in by_speaker {
+    invariant every each: Text {
+      usuals.has(each) == (by_speaker.has(each) and not _rest.has(each))
+    }
+
+    invariant every each, usual in usuals {
+      is_usual(usual, recordings, tags.filter(tag => tag.speaker == each))
+    }
+
+    invariant every tag in tags {
+      if usuals.has(tag.speaker) { can_measure(usuals, recordings, tag) }
+    }
+
+    usuals[name] = usual_pitch(recordings, own)
+  }
+
   usuals
 }
 
@@ -217,10 +271,59 @@ fn usual_pitch(recordings: [Contour], tags: [Tag]) -> Cents? {
   if voice.is_empty() { none } else { melody.median(voice) }
 }
 
+spec fn are_rows_of(
+  rows: [Row],
+  recordings: [Contour],
+  tags: [Tag],
+  usuals: Map<Text, Cents?>,
+) -> Bool {
+  rows.size == tags.size and every n, tag in tags {
+    recordings.get(tag.recording) is some(recording)
+      and usuals.get(tag.speaker) is some(usual)
+      and recording.is_row(rows[n], tag, usual)
+  }
+}
+
+spec fn Contour.is_row(self, row: Row, tag: Tag, usual: Cents?) -> Bool {
+  summary = @summaries.get(tag.syllable) else return false
+  tag.group == row.group
+    and tag.speaker == row.speaker
+    and tag.recording == row.recording
+    and tag.syllable == row.syllable
+    and row.shape == summary.melody?.shape
+    and row.kept == summary.points.size
+    and row.set_aside == summary.set_aside.size
+    and every at, point in row.outline { @is_outline_point(point, summary, at + 1, usual) }
+}
+
+fn rows_of(recordings: [Contour], tags: [Tag], usuals: Map<Text, Cents?>) -> List<Row> {
+  proved require every tag in tags {
+    has_syllable(recordings, tag) and can_measure(usuals, recordings, tag)
+  }
+
+  claim are_rows_of(result, recordings, tags.filter(tag => tag.group is not none), usuals)
+
+  var rows = List<Row>()
+  for n, tag in tags {
+    invariant are_rows_of(
+      rows,
+      recordings,
+      tags[..n].filter(each => each.group is not none),
+      usuals,
+    )
+
+    if recordings[tag.recording].row(tag, usuals[tag.speaker]) is some(row) { rows.push(row) }
+  }
+
+  rows
+}
+
 // Only a syllable that has a group gets a row.
 fn Contour.row(self, tag: Tag, usual: Cents?) -> Row? {
   proved require 0 <= tag.recording < 1 << 48 and 0 <= tag.syllable < @summaries.size
   proved require usual is not none or @is_voiceless(@summaries[tag.syllable].syllable)
+  claim (result is none) == (tag.group is none)
+  claim if result is some(row) { @is_row(row, tag, usual) }
 
   summary = @summaries[tag.syllable]
   Row {
@@ -247,6 +350,8 @@ spec fn Contour.is_outline_point(
   k: Int,
   usual: Cents?,
 ) -> Bool {
+  opaque
+
   if summary.melody is none { return found is none }
   inside = frames_in(@frames, summary.syllable)
   frame = inside.get((2 * k - 1) * inside.size / 20) else return false

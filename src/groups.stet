@@ -1,4 +1,6 @@
 // Sums up the syllables of each group, such as one town's questions, speaker by speaker.
+part proofs/groups
+
 import arrays
 import ./melody { Interval, Shape }
 
@@ -43,15 +45,133 @@ pub data Group {
   rests_on: [Size; outline_size],
 }
 
-// The rows are in order of group, and then of speaker.
-pub fn summarize(rows: [Row]) -> List<Group> {
-  rows.chunks_by(row => row.group[..]).map(run => group_of(run))
+pub spec fn are_in_order(rows: [Row]) -> Bool {
+  every j in 0..rows.size {
+    every i in 0..j {
+      rows[i].group < rows[j].group
+        or (rows[i].group == rows[j].group and rows[i].speaker <= rows[j].speaker)
+    }
+  }
 }
+
+spec fn are_one_group(rows: [Row]) -> Bool {
+  are_in_order(rows) and every row in rows { row.group == rows[0].group }
+}
+
+// Each group that has a row is listed once, in order, and sums up just its own rows.
+pub spec fn are_groups_of(found: [Group], rows: [Row]) -> Bool {
+  (every j in 0..found.size {
+    every i in 0..j { found[i].name < found[j].name }
+  })
+    and (every row in rows {
+      any group in found { group.name == row.group }
+    })
+    and every group in found {
+      is_group_of(group, rows.filter(row => row.group == group.name))
+    }
+}
+
+spec fn are_members_of(found: [Member], rows: [Row]) -> Bool {
+  (every j in 0..found.size {
+    every i in 0..j { found[i].speaker < found[j].speaker }
+  })
+    and (every row in rows {
+      any member in found { member.speaker == row.speaker }
+    })
+    and every member in found {
+      is_member_of(member, rows.filter(row => row.speaker == member.speaker))
+    }
+}
+
+spec fn is_group_of(found: Group, rows: [Row]) -> Bool {
+  opaque
+
+  rows.size > 0
+    and are_members_of(found.members, rows)
+    and are_counts_of(found.counts, rows)
+    and every at in 0..outline_size {
+      is_mean(
+        found.outline[at],
+        found.rests_on[at],
+        found.members.filter_map(member => member.outline[at]),
+      )
+    }
+}
+
+spec fn is_member_of(found: Member, rows: [Row]) -> Bool {
+  opaque
+
+  rows.size > 0 and are_counts_of(found.counts, rows) and every at in 0..outline_size {
+    is_median(found.outline[at], rows.filter_map(row => row.outline[at]))
+  }
+}
+
+pub spec fn Counts.of(self, label: Shape?) -> Int {
+  match label {
+    some(:rising) => @rising
+    some(:falling) => @falling
+    some(:level) => @level
+    some(:rise_fall) => @rise_fall
+    some(:fall_rise) => @fall_rise
+    none => @unlabeled
+  }
+}
+
+spec fn are_counts_of(found: Counts, rows: [Row]) -> Bool {
+  every label: Shape? { found.of(label) == rows.count(row => row.shape == label) }
+}
+
+spec fn is_median(found: Interval?, pitches: [Interval]) -> Bool {
+  middle = found else return pitches.size == 0
+  0 < pitches.size <= Size.max_items()
+    and middle == melody.median_of(pitches.map(pitch => Int(pitch)))
+}
+
+spec fn is_mean(found: Interval?, count: Int, pitches: [Interval]) -> Bool {
+  count == pitches.size and match found {
+    none => count == 0
+    some(average) => average * count <= pitches.sum() < (average + 1) * count
+  }
+}
+
+pub fn summarize(rows: [Row]) -> List<Group> {
+  proved require are_in_order(rows)
+  claim are_groups_of(result, rows)
+
+  proof runs_are_groups(rows)
+  runs = rows.chunks_by(group_name)
+  found = runs.map(run => group_of(run))
+  prove found.size == runs.size
+  prove every n, run in runs { found[n].name == run[0].group and is_group_of(found[n], run) }
+  prove every j in 0..found.size {
+    every i in 0..j { found[i].name < found[j].name }
+  }
+
+  prove every row in rows {
+    any group in found { group.name == row.group }
+  }
+
+  prove every n, group in found { runs[n] == rows.filter(row => row.group == group.name) }
+  found
+}
+
+fn group_name(row: Row) -> Str { row.group }
+fn speaker_name(row: Row) -> Str { row.speaker }
 
 fn group_of(rows: [Row]) -> Group {
   require not rows.is_empty()
+  proved require are_one_group(rows)
+  claim result.name == rows[0].group and is_group_of(result, rows)
 
-  members = rows.chunks_by(row => row.speaker[..]).map(run => member_of(run))
+  proof runs_gather_names(rows, speaker_name)
+  members = rows.chunks_by(speaker_name).map(run => member_of(run))
+  prove every at in 0..outline_size {
+    members.count(member => member.outline[at] is not none)
+      == members.filter_map(member => member.outline[at]).size
+  } by {
+    points_are_counted(members, at)
+  }
+
   Group {
     name: rows[0].group,
     counts: counts_of(rows),
@@ -63,6 +183,7 @@ fn group_of(rows: [Row]) -> Group {
 
 fn member_of(rows: [Row]) -> Member {
   require not rows.is_empty()
+  claim result.speaker == rows[0].speaker and is_member_of(result, rows)
 
   Member {
     speaker: rows[0].speaker,
@@ -72,8 +193,12 @@ fn member_of(rows: [Row]) -> Member {
 }
 
 fn counts_of(rows: [Row]) -> Counts {
+  claim are_counts_of(result, rows)
+
   var counts = Counts {}
-  for row in rows {
+  for n, row in rows {
+    invariant are_counts_of(counts, rows[..n])
+
     match row.shape {
       some(:rising) => counts.rising += 1
       some(:falling) => counts.falling += 1
@@ -88,9 +213,13 @@ fn counts_of(rows: [Row]) -> Counts {
 }
 
 fn median(pitches: [Interval]) -> Interval? {
+  claim is_median(result, pitches)
+
   if pitches.is_empty() { none } else { melody.median(pitches.map(pitch => i16(pitch))) }
 }
 
 fn mean(pitches: [Interval]) -> Interval? {
+  claim is_mean(result, pitches.size, pitches)
+
   if pitches.is_empty() { none } else { pitches.sum().floor_div(pitches.size) }
 }
