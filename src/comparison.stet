@@ -34,16 +34,22 @@ pub fn compare(recordings: [Contour], tags: [Tag]) -> Comparison fails Problem {
     }
   }
 
-  claim if succeeds {
-    is_comparison_of(result, recordings, tags.sorted_by(tag => tag.sort_key()))
+  claim if succeeds { is_comparison_of(result, recordings, in_order(tags)) }
+
+  // Every syllable with a group is counted exactly once, under its own summary's label.
+  claim if succeeds { counts_each_once(result.groups, recordings, tags) } by {
+    rows_count_each_once(result, recordings, tags, in_order(tags))
   }
+
+  // The lemma `order_of_tags_is_ignored` rests on this.
+  claim if succeeds { identical(result, comparison_of(recordings, in_order(tags))) }
 
   if recordings.find_where(each => not each.is_labeled_like(recordings[0])) is some(index) {
     fail :other_label_settings(index)
   }
 
   if first_bad_tag(recordings, tags) is some(index) { fail :bad_tag(index) }
-  comparison_of(recordings, tags.sorted_by(tag => tag.sort_key()))
+  comparison_of(recordings, in_order(tags))
 }
 
 // The rows as CSV, under a header. Whatever is missing is an empty field.
@@ -52,6 +58,23 @@ pub fn Comparison.csv(self) -> Text {
   claim terminates
 
   csv_text.of_rows(@rows)
+}
+
+spec fn counts_each_once(found: [Group], recordings: [Contour], tags: [Tag]) -> Bool {
+  (every tag in tags {
+    tag.group is none or found.count(group => tag.group == group.name) == 1
+  })
+    and every group in found {
+      every label: Shape? {
+        group.counts.of(label)
+          == tags.count(tag => tag.group == group.name and label_of(recordings, tag) == label)
+      }
+    }
+}
+
+spec fn label_of(recordings: [Contour], tag: Tag) -> Shape? {
+  recording = try recordings.get(tag.recording)
+  recording.summaries.get(tag.syllable)?.melody?.shape
 }
 
 spec fn is_odd_recording(recordings: [Contour], n: Int) -> Bool {
@@ -109,6 +132,7 @@ fn Tag.points_into(self, recordings: [Contour]) -> Bool {
   0 <= @recording < recordings.size and 0 <= @syllable < recordings[@recording].summaries.size
 }
 
+fn in_order(tags: [Tag]) -> List<Tag> { tags.sorted_by(tag => tag.sort_key()) }
 fn Tag.sort_key(self) -> (Str, Str, Int, Int) { (@group else "", @speaker, @recording, @syllable) }
 
 spec fn are_in_order(tags: [Tag]) -> Bool {

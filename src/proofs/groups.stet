@@ -79,3 +79,8 @@ proof fn points_are_counted(members: [Member], at: Int) {
 
   if members.size > 0 { points_are_counted(members[..members.size - 1], at) }
 }
+
+pub proof fn counts_its_rows(found: [Group], rows: [Row], group: Group, label: Shape?) {
+  require are_groups_of(found, rows), found.has(group)
+  claim group.counts.of(label) == rows.count(row => row.group == group.name and row.shape == label)
+}

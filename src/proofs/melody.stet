@@ -102,3 +102,23 @@ proof fn rank_moves(before: [Int], after: [Int], interval: Int, rank: Int) {
     ranks_count(after, rank, limit + interval)
   }
 }
+
+// Saying everything twice, in any order, leaves a median where it was.
+pub proof fn median_ignores_a_second_copy(once: [Int], twice: [Int]) {
+  require once.size > 0, is_permutation(twice, once + once)
+  claim median_of(twice) == median_of(once)
+
+  rank_doubles(once, twice, once.size - 1)
+  rank_doubles(once, twice, once.size)
+}
+
+proof fn rank_doubles(once: [Int], twice: [Int], rank: Int) {
+  require 0 <= rank < twice.size, is_permutation(twice, once + once)
+  claim ranked(twice, rank) == ranked(once, rank / 2)
+
+  found = ranked(once, rank / 2)
+  prove every limit in found - 1..=found { (ranked(twice, rank) <= limit) == (found <= limit) } by {
+    ranks_count(once, rank / 2, limit)
+    ranks_count(twice, rank, limit)
+  }
+}
