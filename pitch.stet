@@ -393,8 +393,6 @@ fn add_marked_pitches(edit voice: List<i16>, track: Track, syllables: [Syllable]
       not is_in_any(ordered[..at], n * track.rate / 100)
     }
 
-    invariant if are_cents(old voice) { are_cents(voice) }
-
     (from, to) = track.frames_between(syllable.start, syllable.end)
     if to > done {
       proof unmarked_add_nothing(track, syllables, done, max(from, done))
@@ -420,10 +418,7 @@ fn add_voiced(edit voice: List<i16>, pitches: [u16?]) {
   // Every frame is stored, and those that don't count are written over, which needs no branch.
   var size = voice.size
   voice.grow_by(pitches.size, 0)
-  for n, found in pitches {
-    invariant voice[..size].map(pitch => Int(pitch))
-      == (old voice).map(pitch => Int(pitch)) + voiced_pitches(pitches[..n])
-
+  for found in pitches {
     voice[size] = i16(found else 0)
     size += Int(found is not none)
   }

@@ -407,8 +407,6 @@ fn Contour.outline_point(self, summary: Summary, at: Size, usual: Cents?) -> Int
     }
   }
 
-  prove summary.points.has(summary.points[0]) and from < to
-
   n = from + (2 * at + 1) * (to - from) / (2 * outline_size)
   prove from <= n < to
   position = frames.position(n, @track.rate)

@@ -196,9 +196,7 @@ fn counts_of(rows: [Row]) -> Counts {
   claim are_counts_of(result, rows)
 
   var counts = Counts {}
-  for n, row in rows {
-    invariant are_counts_of(counts, rows[..n])
-
+  for row in rows {
     match row.shape {
       some(:rising) => counts.rising += 1
       some(:falling) => counts.falling += 1

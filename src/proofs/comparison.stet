@@ -13,9 +13,6 @@ proof fn rows_are_in_order(
 
   grouped = tags.filter(tag => tag.group is not none)
   prove are_in_order(grouped)
-  prove every n, row in rows {
-    grouped[n].group == row.group and grouped[n].speaker == row.speaker
-  }
 }
 
 proof fn rows_count_each_once(
@@ -97,6 +94,4 @@ proof fn tags_have_one_order(tags: [Tag], shuffled: [Tag]) {
   require is_permutation(tags, shuffled), tags.size <= Size.max_items()
   require every tag in tags { tag.group != "" }
   claim in_order(tags) == in_order(shuffled)
-
-  permutation_sorted(in_order(tags), in_order(shuffled), (a, b) => a.sort_key() < b.sort_key())
 }

@@ -61,7 +61,6 @@ proof fn runs_are_groups(rows: [Row]) {
 
   prove go_by(rows, group_name)
   runs_gather_names(rows, group_name)
-  prove every run in runs { run == rows.filter(row => row.group == run[0].group) }
   prove every run in runs { are_one_group(run) } by { group_is_in_order(rows, run[0].group) }
 }
 

@@ -109,7 +109,6 @@ pub proof fn median_ignores_a_second_copy(once: [Int], twice: [Int]) {
   claim median_of(twice) == median_of(once)
 
   rank_doubles(once, twice, once.size - 1)
-  rank_doubles(once, twice, once.size)
 }
 
 proof fn rank_doubles(once: [Int], twice: [Int], rank: Int) {
