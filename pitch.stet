@@ -7,7 +7,7 @@ pub module
 
 must only panic explicitly
 
-part src/comparison, src/proofs/comparison, src/proofs/pitch
+part src/comparison, src/comparison_terms, src/proofs/comparison, src/proofs/pitch
 
 import arrays
 import parallel

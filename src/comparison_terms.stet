@@ -1,0 +1,165 @@
+// The terms that the claims about comparisons use. They have to change with src/comparison.stet.
+part of pitch
+
+spec fn counts_each_once(found: [Group], recordings: [Contour], tags: [Tag]) -> Bool {
+  (every tag in tags {
+    tag.group is none or found.count(group => tag.group == group.name) == 1
+  })
+    and every group in found {
+      every label: Shape? {
+        group.counts.of(label)
+          == tags.count(tag => tag.group == group.name and label_of(recordings, tag) == label)
+      }
+    }
+}
+
+spec fn label_of(recordings: [Contour], tag: Tag) -> Shape? {
+  recording = try recordings.get(tag.recording)
+  recording.summaries.get(tag.syllable)?.melody?.shape
+}
+
+spec fn is_odd_recording(recordings: [Contour], n: Int) -> Bool {
+  require 0 <= n < recordings.size
+
+  (own, first) = (recordings[n].settings, recordings[0].settings)
+  own.min_voiced_frames != first.min_voiced_frames or own.min_change_cents != first.min_change_cents
+}
+
+spec fn is_bad_tag(recordings: [Contour], tags: [Tag], n: Int) -> Bool {
+  require 0 <= n < tags.size
+
+  tag = tags[n]
+  tag.speaker.size == 0
+    or (tag.group is some(name) and name.size == 0)
+    or not has_syllable(recordings, tag)
+    or any i in 0..n {
+      tags[i].recording == tag.recording and tags[i].syllable == tag.syllable
+    }
+}
+
+spec fn has_syllable(recordings: [Contour], tag: Tag) -> Bool {
+  recordings.get(tag.recording) is some(recording) and 0 <= tag.syllable < recording.summaries.size
+}
+
+spec fn are_in_order(tags: [Tag]) -> Bool {
+  every j in 0..tags.size {
+    every i in 0..j { tags[i].sort_key() <= tags[j].sort_key() }
+  }
+}
+
+// Says what every field of a comparison is, if the tags are in the order of its rows.
+spec fn is_comparison_of(found: Comparison, recordings: [Contour], tags: [Tag]) -> Bool {
+  groups.are_groups_of(found.groups, found.rows) and any usuals: Map<Text, Cents?> {
+    are_usuals_of(usuals, recordings, tags)
+      and are_speakers_of(found.speakers, usuals)
+      and are_rows_of(found.rows, recordings, tags.filter(tag => tag.group is not none), usuals)
+  }
+}
+
+spec fn are_speakers_of(found: [Speaker], usuals: Map<Text, Cents?>) -> Bool {
+  found.map(speaker => speaker.name) == usuals.keys().sorted() and every speaker in found {
+    usuals.get(speaker.name) is some(usual)
+      and identical(speaker.usual_hz, usual.map(pitch => cents.to_hz(pitch)))
+  }
+}
+
+// The pitches of the voiced frames that the tags cover in recording n, each taken once.
+spec fn tagged_voice(recordings: [Contour], tags: [Tag], n: Int) -> [Int] {
+  recording = recordings.get(n) else return []
+  marks = tags.filter(tag => tag.recording == n)
+  recording.voice_in(marks.filter_map(tag => recording.summaries.get(tag.syllable)?.syllable))
+}
+
+// It's the median over all the recordings that one speaker's tags point to.
+spec fn is_usual(usual: Cents?, recordings: [Contour], tags: [Tag]) -> Bool {
+  opaque
+
+  any numbers: List<Int> {
+    (every n: Int {
+      numbers.count_of(n) == Int(any tag in tags { tag.recording == n })
+    }) and is_median(usual, numbers.flat_map(n => tagged_voice(recordings, tags, n)))
+  }
+}
+
+spec fn is_median(usual: Cents?, voice: [Int]) -> Bool {
+  match usual {
+    none => voice.is_empty()
+    some(pitch) => 0 < voice.size <= Size.max_items() and pitch == melody.median_of(voice)
+  }
+}
+
+spec fn Contour.is_voiceless(self, syllable: Syllable) -> Bool {
+  every n, found in @track.pitches {
+    found is none or not syllable.start <= n * @track.rate / 100 < syllable.end
+  }
+}
+
+spec fn is_voiceless(recordings: [Contour], tag: Tag) -> Bool {
+  has_syllable(recordings, tag)
+    and recordings[tag.recording].is_voiceless(
+      recordings[tag.recording].summaries[tag.syllable].syllable
+    )
+}
+
+spec fn are_usuals_of(usuals: Map<Text, Cents?>, recordings: [Contour], tags: [Tag]) -> Bool {
+  (every name: Text {
+    usuals.has(name) == any tag in tags { tag.speaker == name }
+  })
+    and every name, usual in usuals {
+      is_usual(usual, recordings, tags.filter(tag => tag.speaker == name))
+    }
+}
+
+spec fn can_measure(usuals: Map<Text, Cents?>, recordings: [Contour], tag: Tag) -> Bool {
+  usuals.get(tag.speaker) is some(usual) and (usual is not none or is_voiceless(recordings, tag))
+}
+
+spec fn are_rows_of(
+  rows: [Row],
+  recordings: [Contour],
+  tags: [Tag],
+  usuals: Map<Text, Cents?>,
+) -> Bool {
+  rows.size == tags.size and every n, tag in tags {
+    recordings.get(tag.recording) is some(recording)
+      and usuals.get(tag.speaker) is some(usual)
+      and recording.is_row(rows[n], tag, usual)
+  }
+}
+
+spec fn Contour.is_row(self, row: Row, tag: Tag, usual: Cents?) -> Bool {
+  summary = @summaries.get(tag.syllable) else return false
+  tag.group == row.group
+    and tag.speaker == row.speaker
+    and tag.recording == row.recording
+    and tag.syllable == row.syllable
+    and row.shape == summary.melody?.shape
+    and row.kept == summary.points.size
+    and row.set_aside == summary.set_aside.size
+    and every at, point in row.outline { @is_outline_point(point, summary, at + 1, usual) }
+}
+
+spec fn frames_in(all_frames: [Frame], syllable: Syllable) -> [Frame] {
+  all_frames.filter(frame => syllable.start <= frame.position < syllable.end)
+}
+
+// Point k, from 1 to 10, is at one of the syllable's frames, whether or not they're all voiced.
+spec fn Contour.is_outline_point(
+  self,
+  found: Interval?,
+  summary: Summary,
+  k: Int,
+  usual: Cents?,
+) -> Bool {
+  opaque
+
+  if summary.melody is none { return found is none }
+  inside = frames_in(@frames, summary.syllable)
+  frame = inside.get((2 * k - 1) * inside.size / 20) else return false
+  match found {
+    none => every point in summary.points { point.position != frame.position }
+    some(pitch) => @usual is some(was) and usual is some(now) and any point in summary.points {
+      point.position == frame.position and pitch + now == point.cents + was
+    }
+  }
+}
