@@ -71,9 +71,6 @@ fn first_bad_tag(recordings: [Contour], tags: [Tag]) -> Size? {
 
   var is_tagged = recordings.map(recording => List.filled(recording.summaries.size, false))
   for index, tag in tags {
-    invariant every n in 0..index { not is_bad_tag(recordings, tags, n) }
-    invariant is_tagged.size == recordings.size
-    invariant every n, marks in is_tagged { marks.size == recordings[n].summaries.size }
     invariant every n, marks in is_tagged {
       every syllable, mark in marks {
         mark == any i in 0..index { tags[i].recording == n and tags[i].syllable == syllable }
@@ -119,9 +116,6 @@ fn usual_pitches(recordings: [Contour], tags: [Tag]) -> Map<Text, Cents?> {
   claim every tag in tags { can_measure(result, recordings, tag) }
 
   by_speaker = tags.group_by(tag => tag.speaker)
-  prove every name, own in by_speaker { own == tags.filter(tag => tag.speaker == name) }
-  prove every name, own in by_speaker { tags.has(own[0]) and own[0].speaker == name }
-
   var usuals = Map<Text, Cents?>()
   for name, own in by_speaker {
     invariant every each: Text {
@@ -178,7 +172,6 @@ fn usual_pitch(recordings: [Contour], tags: [Tag]) -> Cents? {
     numbers.count_of(n) == Int(any tag in tags { tag.recording == n })
   }
 
-  prove numbers.flat_map(n => tagged_voice(recordings, tags, n)) == voice.map(pitch => Int(pitch))
   if voice.is_empty() { none } else { melody.median(voice) }
 }
 
@@ -232,12 +225,7 @@ fn Contour.outline_point(self, summary: Summary, at: Size, usual: Cents?) -> Int
   if summary.melody is none { return none }
 
   (from, to) = @track.frames_between(summary.syllable.start, summary.syllable.end)
-  prove every i, frame in @frames {
-    (from <= i < to) == (summary.syllable.start <= frame.position < summary.syllable.end)
-  }
-
   proof frames_are_a_slice(@frames, summary.syllable, from, to)
-  prove every point in summary.points { voiced_in(@frames, summary.syllable).has(point) }
   prove every point in summary.points {
     any i in from..to {
       @frames[i].position == point.position and @frames[i].pitch?.cents == point.cents
@@ -245,9 +233,7 @@ fn Contour.outline_point(self, summary: Summary, at: Size, usual: Cents?) -> Int
   }
 
   n = from + (2 * at + 1) * (to - from) / (2 * outline_size)
-  prove from <= n < to
   position = frames.position(n, @track.rate)
-  prove every i, frame in @frames { (frame.position == position) == (i == n) }
   if not summary.points.any(point => point.position == position) { return none }
 
   pitch = @track.pitches[n] else panic("a kept frame is voiced")

@@ -139,20 +139,7 @@ pub fn summarize(rows: [Row]) -> List<Group> {
   claim are_groups_of(result, rows)
 
   proof runs_are_groups(rows)
-  runs = rows.chunks_by(group_name)
-  found = runs.map(run => group_of(run))
-  prove found.size == runs.size
-  prove every n, run in runs { found[n].name == run[0].group and is_group_of(found[n], run) }
-  prove every j in 0..found.size {
-    every i in 0..j { found[i].name < found[j].name }
-  }
-
-  prove every row in rows {
-    any group in found { group.name == row.group }
-  }
-
-  prove every n, group in found { runs[n] == rows.filter(row => row.group == group.name) }
-  found
+  rows.chunks_by(group_name).map(run => group_of(run))
 }
 
 fn group_name(row: Row) -> Str { row.group }
