@@ -35,6 +35,7 @@ pub fn compare(recordings: [Contour], tags: [Tag]) -> Comparison fails Problem {
   }
 
   claim if succeeds { is_comparison_of(result, recordings, in_order(tags)) }
+  claim is_permutation(in_order(tags), tags) and are_in_order(in_order(tags))
 
   // Every syllable with a group is counted exactly once, under its own summary's label.
   claim if succeeds { counts_each_once(result.groups, recordings, tags) } by {

@@ -43,7 +43,11 @@ spec fn has_syllable(recordings: [Contour], tag: Tag) -> Bool {
 
 spec fn are_in_order(tags: [Tag]) -> Bool {
   every j in 0..tags.size {
-    every i in 0..j { tags[i].sort_key() <= tags[j].sort_key() }
+    every i in 0..j {
+      (a, b) = (tags[i], tags[j])
+      (a.group else "", a.speaker, a.recording, a.syllable)
+        <= (b.group else "", b.speaker, b.recording, b.syllable)
+    }
   }
 }
 
