@@ -35,7 +35,6 @@ pub fn compare(recordings: [Contour], tags: [Tag]) -> Comparison fails Problem {
   }
 
   claim if succeeds { is_comparison_of(result, recordings, in_order(tags)) }
-  claim is_permutation(in_order(tags), tags) and are_in_order(in_order(tags))
 
   // Every syllable with a group is counted exactly once, under its own summary's label.
   claim if succeeds { counts_each_once(result.groups, recordings, tags) } by {
@@ -90,7 +89,12 @@ fn Tag.points_into(self, recordings: [Contour]) -> Bool {
   0 <= @recording < recordings.size and 0 <= @syllable < recordings[@recording].summaries.size
 }
 
-fn in_order(tags: [Tag]) -> List<Tag> { tags.sorted_by(tag => tag.sort_key()) }
+fn in_order(tags: [Tag]) -> List<Tag> {
+  claim is_permutation(result, tags) and are_in_order(result)
+
+  tags.sorted_by(tag => tag.sort_key())
+}
+
 fn Tag.sort_key(self) -> (Str, Str, Int, Int) { (@group else "", @speaker, @recording, @syllable) }
 
 fn comparison_of(recordings: [Contour], tags: [Tag]) -> Comparison {
