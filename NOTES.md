@@ -41,7 +41,7 @@ None.
   middle two, rounded down.
 - The first and last thirds have the same number of frames, which is a third of them, to the nearest
   whole number.
-- With fewer than eight kept frames, a third has at most two, so one frame can decide the label.
+- With fewer than nine kept frames, a third has at most two, so one frame can decide the label.
 - A rise in the last sixth of the kept frames is `level`. A steady glide has to cover about 150
   cents to count, and an even rise and fall about 200 each way.
 - Of frames that tie for the peak or the trough, the first is reported.

@@ -1,7 +1,8 @@
 # pitch
 A Stet package that traces the rise and fall of a speaker's voice. Give it a recording and the
 boundaries of its syllables. It returns a pitch for every voiced 10 ms, relative to the speaker's
-usual pitch, and labels each syllable as rising, falling or level.
+usual pitch, and labels each syllable as `rising`, `falling`, `level`, `rise_fall` or `fall_rise`.
+It can then compare the melodies of towns, speaker by speaker.
 
 ## Using it
 Add it to your project with `stet add PATH/TO/THIS/FOLDER survey/pitch`. This program reads one
@@ -41,7 +42,8 @@ the usual pitch: 100 cents are a semitone, and 1200 an octave.
 | `contour.frames` | Each frame's `position`, and if it's voiced, its `pitch` in `hz` and `cents` |
 | `contour.summaries` | Each syllable's kept frames, as `points`, and its `melody` if they are enough |
 | `summary.set_aside` | The syllable's other voiced frames, in order and in the same form |
-| `melody.start`, `middle`, `end` | The median pitch of each third of the kept frames. `shape` compares the end with the start. |
+| `melody.start`, `middle`, `end` | The median pitch of each third of the kept frames. |
+| `melody.shape` | `rise_fall` if the middle is at least `min_change_cents` above both the start and the end, and `fall_rise` if it's that far below both. Otherwise `rising` or `falling` if the end is that far from the start, or else `level`. |
 | `melody.peak`, `trough` | The highest and the lowest kept frame, with their positions |
 | `contour.usual_hz` | The median pitch in the marked syllables |
 | `usual_hz(contours)` | The same, over several recordings of one speaker |
@@ -54,7 +56,7 @@ the usual pitch: 100 cents are a semitone, and 1200 an octave.
 | `silence_swing` | 64 | Sound is silence if its lowest and highest samples are no further apart than this |
 | `silence_below_db` | 35 | It's also silence if it's this far below the recording's loudest sustained sound |
 | `min_voiced_frames` | 5 | A syllable with fewer kept frames gets no label |
-| `min_change_cents` | 100 | How far the end has to be from the start, for a rise or a fall |
+| `min_change_cents` | 100 | How far the pitch has to move, for a rise or a fall |
 
 Pass them as in `pitch.Settings { ceiling_hz: 900 }`.
 
@@ -73,6 +75,71 @@ run it with `stet build demo/main.stet -o tmp/demo && tmp/demo`. The question co
       ti    level    -0.1  -0.3  -0.4 semitones
       l     no label, with 3 voiced frames
       fas   rising    3.0   7.3   7.0 semitones
+
+## Comparing towns
+Tag each syllable with its speaker, and give a group to those that you want to compare. A tag with
+no group only counts toward its speaker's usual pitch. Leave the interviewer's syllables untagged,
+and they play no part. This program needs `may read fes.raw` and `may read oujda.raw`.
+
+```stet
+import io
+import survey/pitch { Contour, Syllable, Tag }
+
+// In each of these recordings, a plain syllable comes before the last one of a question.
+fn analyzed(file: Path) -> Contour {
+  samples = io.read(file).load_le16s(word => i16.wrap(word))
+  syllables = [Syllable { start: 0, end: 7200 }, Syllable { start: 7200, end: 12_000 }]
+  pitch.analyze(samples, 16_000, syllables)
+}
+
+fn main() {
+  comparison = pitch.compare([analyzed("fes.raw"), analyzed("oujda.raw")], [
+    Tag { recording: 0, syllable: 0, speaker: "Amina" },
+    Tag { recording: 0, syllable: 1, speaker: "Amina", group: "Fes" },
+    Tag { recording: 1, syllable: 0, speaker: "Driss" },
+    Tag { recording: 1, syllable: 1, speaker: "Driss", group: "Oujda" },
+  ])
+
+  for town in comparison.groups {
+    outline = town.outline.map(point => if point is some(cents) { "{cents}" } else { "_" })
+    Console.print("{town.name}: {town.counts.rising} rising, {town.counts.rise_fall} rise_fall")
+    Console.print("  {outline.join(" ")}")
+  }
+}
+```
+
+With a synthetic voice at 220 Hz in Fes, and one at 110 Hz in Oujda, it prints:
+
+    Fes: 0 rising, 1 rise_fall
+      _ _ 108 248 441 610 615 454 281 124
+    Oujda: 1 rising, 0 rise_fall
+      _ _ 43 136 218 303 383 478 539 636
+
+| Name | What it is |
+|-|-|
+| `compare(recordings, tags)` | Returns a `Comparison`, or fails with a `Problem`. Recordings and syllables are numbered from 0, and the tags may be in any order. |
+| `comparison.speakers` | Each speaker's `name` and `usual_hz`. That's the median of the voiced frames in all their syllables, kept or set aside, each counted once. With no voiced frame, it's none. |
+| `comparison.rows` | One for each syllable that has a group, in order of `group`, `speaker`, `recording` and `syllable`. It has the `shape`, the numbers of frames `kept` and `set_aside`, and an `outline`. |
+| `row.outline` | Ten points, in cents from the speaker's usual pitch. Of a syllable's n frames, voiced or not and numbered from 0, point k (1 to 10) is frame `(2k - 1) * n / 20`, rounded down. It's none unless that frame is kept and the syllable has a label. |
+| `comparison.groups` | Each group, with its `name` |
+| `group.members` | Each `speaker` in it, with their `counts`, and the median of their rows' outlines as their `outline` |
+| `group.counts` | How many of its syllables are `rising`, `falling`, `level`, `rise_fall`, `fall_rise` and `unlabeled` |
+| `group.outline`, `rests_on` | The mean of its members' outlines, rounded down, and how many speakers each point rests on |
+| `comparison.csv()` | The rows as CSV text |
+
+Names may be in any script, match exactly, and are listed in order of code points. Medians and means
+go point by point, skip empty points, and are empty if all are.
+
+The CSV has an empty field for whatever is missing, and its lines end with a line feed. A name is
+quoted if it has a comma, a double quote, a carriage return or a line feed:
+
+    group,speaker,recording,syllable,shape,kept,set_aside,p1,p2,p3,p4,p5,p6,p7,p8,p9,p10
+    "Fes, ""old""",A,0,0,rising,6,2,-40,-20,0,,,60,,,120,140
+
+`compare` fails with `:other_label_settings(n)` for the first recording whose `min_voiced_frames` or
+`min_change_cents` differs from recording 0's. Sample rates and other settings may differ. Next, it
+fails with `:bad_tag(n)` for the first tag that has an empty name, points to no syllable, or points
+to one that's already tagged.
 
 ## Octave slips
 Creak really does repeat an octave down, so the sound can't always settle the octave. To keep a slip
@@ -95,16 +162,17 @@ The recording is filtered to the band that carries the pitch (src/band.stet). Ea
 silent is compared with delayed copies of itself, by SIMD in exact integers (src/scores.stet), and
 the dips in those scores are its candidates (src/candidates.stet). The cheapest path through the
 candidates and the gaps is the contour (src/path.stet). Each syllable's slips are then set aside
-(src/tiers.stet), and the rest is its melody (src/melody.stet).
+(src/tiers.stet), and the rest is its melody (src/melody.stet). A comparison makes its rows from
+the tags (src/comparison.stet), and its groups from the rows (src/groups.stet).
 
 For speed, only the sound between the pauses is filtered (src/search.stet), sixteen frames are
 scored side by side, and overlapping windows share their products. src/plain.stet is the same
 tracker a frame at a time. Read that first, and change it first if an answer has to change.
 
 The claims have their own definitions of the band (src/triangles.stet), the scores (src/sums.stet),
-the candidates (src/dips.stet), a path's cost (src/path.stet) and the tiers (src/tiers.stet), which
-have to change with it. The longer lemmas are in src/proofs/. `stet doc FILE --code` prints a file
-without its proofs.
+the candidates (src/dips.stet), a path's cost (src/path.stet), the tiers (src/tiers.stet) and a
+comparison (src/comparison_terms.stet), which have to change with it. The longer lemmas are in
+src/proofs/. `stet doc FILE --code` prints a file without its proofs.
 
 ## Speed and memory
 One call uses every core, so there's no need to run recordings side by side. `STET_CORES=1` keeps it
@@ -120,6 +188,10 @@ Those are the best of a few runs, and others took up to a third longer.
 
 An hour takes about 17 MB besides the samples, nearly all of which is the contour that's returned.
 Sound that's heavily clipped takes several times as long, and so do sample rates above 96,000 Hz.
+
+`compare` uses one core. In bench/towns.stet, a hundred hour-long interviews with 12,000 shuffled
+tags each take about 2 s, or 4 s if every tag has its own speaker, and their CSV takes 0.2 s. That
+was on a faster machine than the Xeon. The program peaks at 2.6 GB, most of it the contours.
 
 ## What's proved
 For every call of `analyze`:
@@ -141,10 +213,10 @@ For every call of `analyze`:
   under "Octave slips" says. A syllable with no break keeps them all.
 - **A syllable has a label exactly when enough of its frames are kept.**
 - **A melody is what the tables above say,** of the kept frames alone: the medians of the thirds,
-  the first highest and lowest frames, and a rise or a fall just when the end is at least
-  `min_change_cents` from the start.
+  the first highest and lowest frames, and each of the five labels just when its rule holds.
 - A syllable whose frames never go down isn't called falling, and one whose frames never go up isn't
-  called rising. That's about the frames as they were traced, and not the voice itself.
+  called rising. Neither is called `rise_fall` or `fall_rise`. That's about the frames as they were
+  traced, and not the voice itself.
 - The usual pitch is the median of the marked frames, or of all the voiced frames if no marked one
   is voiced. Each frame's `cents` is its distance from that.
 - It's refused only for an empty range, an unusable sample rate, or a syllable that's backward or
@@ -156,9 +228,15 @@ For every call of `analyze`:
 keeps the syllables, the positions, each frame's `hz`, which frames are set aside and every label,
 and it accepts just the pitches from 1 Hz to 1 MHz.
 
-**All three calls end, and no index, sum or conversion in them can panic,** with one exception: the
-logarithm that turns `floor_hz`, `ceiling_hz` or a new usual pitch into cents is checked at run
-time. The proofs don't cover running out of memory.
+For every call of `compare`:
+- **Every syllable with a group is counted exactly once,** under its own summary's label.
+- **The order of the tags changes nothing** in a comparison that's returned.
+- The usual pitches, rows, members and groups are what the table under "Comparing towns" says.
+- It's refused just as that section says, with the number of the first recording or tag at fault.
+
+**All four calls and `csv` end, and no index, sum or conversion in them can panic,** with one
+exception: the logarithm that turns `floor_hz`, `ceiling_hz` or a new usual pitch into cents is
+checked at run time. The proofs don't cover running out of memory.
 
 ## What's only tested
 - **That a voice gets a pitch, and the right one.** The proofs show that the code follows its
@@ -167,8 +245,12 @@ time. The proofs don't cover running out of memory.
   real leaps stay in the contour, and a melody that isn't steep has the same contour in a low voice
   and a high one. A clear voice gets no pitch while it's above `ceiling_hz`.
 - That the tiers suit speech. Creak in a third of a vowel leaves it its label, unless it leaves a
-  longer gap. A clear glide of up to an octave in 100 ms has nothing set aside, with the one
-  exception below.
+  longer gap. A clear glide of up to an octave in 100 ms has nothing set aside, apart from frames
+  that were traced in the wrong octave.
+- **That a talkative speaker weighs no more than a quiet one.** It's proved that a group's mean
+  takes each speaker once, and that giving every value twice doesn't move a median. That a second
+  copy of a speaker's recordings changes no group's outline is tested, on generated surveys.
+- The text of the CSV.
 - That every frame's pitch is the plain tracker's, on generated recordings and settings. That covers
   what the proofs take from the code or leave open: the sizes of the windows and the filter, and
   which of two equally cheap paths is chosen.

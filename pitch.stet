@@ -1,4 +1,5 @@
 // Traces the rise and fall of a speaker's voice, and summarizes the melody of each marked syllable.
+// `compare` then sets groups of syllables side by side, such as the questions of two towns.
 //
 // Positions are sample numbers. Pitches are in cents, which are hundredths of a semitone, above or
 // below the speaker's usual pitch.

@@ -1,5 +1,5 @@
 // Summarizes the pitches of one syllable. It compares the medians of thirds, so that a frame which
-// a consonant has pushed up or down doesn't decide the label. That takes eight frames or more.
+// a consonant has pushed up or down doesn't decide the label. That takes nine frames or more.
 part proofs/melody
 
 import ./rows { lanes }
