@@ -10,7 +10,6 @@ must only panic explicitly
 
 part src/comparison, src/comparison_terms, src/proofs/comparison, src/proofs/pitch
 
-import arrays
 import parallel
 import ./src/band
 import ./src/cents { Cents }

@@ -209,16 +209,20 @@ fn Contour.row(self, tag: Tag, usual: Cents?) -> Row? {
   claim (result is none) == (tag.group is none)
   claim if result is some(row) { @is_row(row, tag, usual) }
 
+  group = try tag.group
   summary = @summaries[tag.syllable]
+  var outline = groups.empty_outline
+  for at, edit point in outline { point = @outline_point(summary, at, usual) }
+
   Row {
-    group: try tag.group,
+    group,
     speaker: tag.speaker,
     recording: tag.recording,
     syllable: tag.syllable,
     shape: summary.melody?.shape,
     kept: summary.points.size,
     set_aside: summary.set_aside.size,
-    outline: arrays.filled_by(at => @outline_point(summary, at, usual)),
+    outline,
   }
 }
 

@@ -381,13 +381,17 @@ fn plain_outline(contour: Contour, summary: Summary) -> Outline {
   outline
 }
 
-fn plain_group(name: Str, each_speaker: [List<Row>]) -> Group {
-  members = each_speaker.map(own => Member {
-    speaker: own[0].speaker,
-    counts: plain_counts([own]),
-    outline: arrays.filled_by(at => plain_median(points_at(own.map(row => row.outline), at))),
-  })
+fn plain_member(own: List<Row>) -> Member {
+  var outline: Outline = [none; 10]
+  for at in 0..10 {
+    outline[at] = plain_median(points_at(own.map(row => row.outline), at))
+  }
 
+  Member { speaker: own[0].speaker, counts: plain_counts([own]), outline }
+}
+
+fn plain_group(name: Str, each_speaker: [List<Row>]) -> Group {
+  members = each_speaker.map(own => plain_member(own))
   var outline: Outline = [none; 10], rests_on: [Size; 10] = [0; 10]
   for at in 0..10 {
     points = points_at(members.map(member => member.outline), at)

@@ -1,13 +1,14 @@
 // Sums up the syllables of each group, such as one town's questions, speaker by speaker.
 part proofs/groups
 
-import arrays
 import ./melody { Interval, Shape }
 
 pub const outline_size = 10
 
 // The pitch in the middle of each tenth of a syllable, in cents from its speaker's usual pitch.
 pub type Outline = [Interval?; outline_size]
+
+pub const empty_outline: Outline = [none; outline_size]
 
 // A syllable that has a group. `kept` and `set_aside` are numbers of frames. A point of the outline
 // is empty unless its frame is kept, and they're all empty if there's no `shape`.
@@ -152,31 +153,27 @@ fn group_of(rows: [Row]) -> Group {
 
   proof runs_gather_names(rows, speaker_name)
   members = rows.chunks_by(speaker_name).map(run => member_of(run))
-  prove every at in 0..outline_size {
-    members.count(member => member.outline[at] is not none)
-      == members.filter_map(member => member.outline[at]).size
-  } by {
-    points_are_counted(members, at)
+  var outline = empty_outline, rests_on: [Size; outline_size] = [0; outline_size]
+  for at in 0..outline_size {
+    invariant every done in 0..at {
+      is_mean(outline[done], rests_on[done], members.filter_map(member => member.outline[done]))
+    }
+
+    pitches = members.filter_map(member => member.outline[at])
+    outline[at] = mean(pitches)
+    rests_on[at] = pitches.size
   }
 
-  Group {
-    name: rows[0].group,
-    counts: counts_of(rows),
-    outline: arrays.filled_by(at => mean(members.filter_map(member => member.outline[at]))),
-    rests_on: arrays.filled_by(at => members.count(member => member.outline[at] is not none)),
-    members,
-  }
+  Group { name: rows[0].group, members, counts: counts_of(rows), outline, rests_on }
 }
 
 fn member_of(rows: [Row]) -> Member {
   require not rows.is_empty()
   claim result.speaker == rows[0].speaker and is_member_of(result, rows)
 
-  Member {
-    speaker: rows[0].speaker,
-    counts: counts_of(rows),
-    outline: arrays.filled_by(at => median(rows.filter_map(row => row.outline[at]))),
-  }
+  var outline = empty_outline
+  for at, edit point in outline { point = median(rows.filter_map(row => row.outline[at])) }
+  Member { speaker: rows[0].speaker, counts: counts_of(rows), outline }
 }
 
 fn counts_of(rows: [Row]) -> Counts {

@@ -71,14 +71,6 @@ proof fn group_is_in_order(rows: [Row], name: Text) {
   if rows.size > 0 { group_is_in_order(rows[..rows.size - 1], name) }
 }
 
-proof fn points_are_counted(members: [Member], at: Int) {
-  require 0 <= at < outline_size
-  claim members.count(member => member.outline[at] is not none)
-    == members.filter_map(member => member.outline[at]).size
-
-  if members.size > 0 { points_are_counted(members[..members.size - 1], at) }
-}
-
 pub proof fn counts_its_rows(found: [Group], rows: [Row], group: Group, label: Shape?) {
   require are_groups_of(found, rows), found.has(group)
   claim group.counts.of(label) == rows.count(row => row.group == group.name and row.shape == label)
