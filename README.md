@@ -190,7 +190,7 @@ An hour takes about 17 MB besides the samples, nearly all of which is the contou
 Sound that's heavily clipped takes several times as long, and so do sample rates above 96,000 Hz.
 
 `compare` uses one core. In bench/towns.stet, a hundred hour-long interviews with 12,000 shuffled
-tags each take about 2 s, or 4 s if every tag has its own speaker, and their CSV takes 0.2 s. That
+tags each take about 2 s, or 3 s if every tag has its own speaker, and their CSV takes 0.2 s. That
 was on a faster machine than the Xeon. The program peaks at 2.6 GB, most of it the contours.
 
 ## What's proved
