@@ -1,10 +1,13 @@
 # Notes
 
 ## Open questions
-None.
+- Should an outline be joined across a short gap that's silent, such as the closure of a "t"? The
+  ticket on joining outlines makes no exception for one, but SPEC.md says that silence never
+  receives a pitch. That rule stands, so a point on a silent frame stays empty, and some outlines
+  still have a hole.
 
 ## Rules that must always hold
-1. Silence never receives a pitch.
+1. Silence never receives a pitch, in a contour or in an outline.
 2. A syllable has a label exactly when at least `min_voiced_frames` of its frames are kept. Frames
    that are set aside play no part in its melody's medians, peak or trough.
 3. Frame positions are exact sample numbers that never drift, however long the recording is.
@@ -27,6 +30,9 @@ None.
     speaker's recordings, with just that speaker's tags, changes no group's outline.
 14. Every syllable with a group is counted exactly once, under the label that its own summary gives.
 15. The order of the tags changes nothing in a comparison.
+16. An outline's point on a kept frame of a labeled syllable has that frame's pitch. One that's
+    filled in across a short gap is never outside the pitches of the two frames around the gap.
+17. Measuring a recording from another usual pitch beforehand changes no outline.
 
 ## Other rules
 - A frame within about 21 ms of either end of the recording has no pitch, since its windows don't
@@ -58,3 +64,5 @@ None.
   only spaces is accepted.
 - Two marks of the same stretch are two syllables, and each may be tagged. A frame in the syllables
   of two speakers counts toward the usual pitch of both.
+- If a short gap is only partly silent, the points on its other frames are still filled in, on the
+  same straight line.
