@@ -3,6 +3,7 @@
 // batches.
 part proofs/search
 
+import parallel
 import ./band { Band }
 import ./candidates { Finder, Keys, Options, Range }
 import ./cents
@@ -163,31 +164,57 @@ spec fn Search.options_at(self, samples: [i16], silence_swing: u16, frame: Int) 
   }
 }
 
-// Returns the candidates of every frame. Each core takes a part of the recording at a time.
-pub fn Search.find_all(self, samples: [i16], silence_swing: u16) -> List<Options> {
-  claim result == @options_of(samples, silence_swing)
+// Returns the candidates of every frame, and whether it was searched. Each core takes a part of the
+// recording at a time.
+pub fn Search.find_all(self, samples: [i16], silence_swing: u16) -> (List<Options>, List<Bool>) {
+  claim result.0 == @options_of(samples, silence_swing) and result.1.size == result.0.size
+  claim every n, mark in result.1 { mark == @is_searched(samples, silence_swing, n) }
 
   count = frames.count_before(samples.size, @rate)
-  var found = List.filled(count, candidates.no_options)
+  var found = List.filled(count, candidates.no_options), searched = List.filled(count, false)
 
   // A part's hops fill whole batches if none of its frames is silent.
   size = (count / 16).clamp(2 * lanes, 2048).round_up(lanes) - @whole_hops
-  found.parallel_chunks(size, (first, edit part) => {
+  parallel.each_index(count.ceil_div(size), part => {
     invariant found.size == count and every n, options in found {
       options
-        == if n < first { @options_at(samples, silence_swing, n) } else { candidates.no_options }
+        == if n < part * size {
+          @options_at(samples, silence_swing, n)
+        } else {
+          candidates.no_options
+        }
     }
 
-    @find(samples, silence_swing, first, edit part)
+    invariant searched.size == count and every n, mark in searched {
+      mark == (n < part * size and @is_searched(samples, silence_swing, n))
+    }
+
+    @find(
+      samples,
+      silence_swing,
+      part * size,
+      edit found.chunk_up_to(part, size),
+      edit searched.chunk_up_to(part, size),
+    )
   })
 
-  found
+  (found, searched)
 }
 
-// Fills in `out` for the frames that start at number `first`. A silent frame's item is left alone.
-pub fn Search.find(self, samples: [i16], silence_swing: u16, first: Size, edit out: [Options]) {
+// Fills in `out` for the frames that start at number `first`, and marks them in `searched`. A
+// silent frame's items are left alone.
+pub fn Search.find(
+  self,
+  samples: [i16],
+  silence_swing: u16,
+  first: Size,
+  edit out: [Options],
+  edit searched: [Bool],
+) {
+  require searched.size == out.size
   proved require (first + out.size - 1) * @rate < frames.per_second * samples.size
   claim @has_found(samples, silence_swing, first, first + out.size, old out, out)
+  claim @has_marked(samples, silence_swing, first, first + out.size, old searched, searched)
 
   (first_fit, end_fit) = @frames_that_fit(@band.size(samples))
   end = min(first + out.size, end_fit)
@@ -203,11 +230,13 @@ pub fn Search.find(self, samples: [i16], silence_swing: u16, first: Size, edit o
   while frame < end {
     invariant @owns(group) and max(first, first_fit) <= frame <= end
     invariant @has_found(samples, silence_swing, first, frame, old out, out)
+    invariant @has_marked(samples, silence_swing, first, frame, old searched, searched)
     decreases end - frame
 
     spec (from, before) = (frame, out)
     frame = @gather(samples, edit ahead, silence_swing, frame, end, edit group.members)
     proof members_can_be_filtered(self, samples, group.members, from, frame)
+    mark_wanted(group.members, first + @whole_hops, edit searched)
     @filter_runs(samples, edit group)
 
     // Later samples are fetched while this group is scored, far enough ahead to cover a pause.
@@ -297,6 +326,19 @@ inline fn add_members(
   }
 
   for number in from..last + 1 { members.push(Member { number, is_wanted: number == last }) }
+}
+
+// Marks the wanted members, in a list whose first item is for hop number `first`.
+fn mark_wanted(members: [Member], first: Int, edit marks: [Bool]) {
+  proved require every member in members {
+    if member.is_wanted { first <= member.number < first + marks.size }
+  }
+
+  claim every n, mark in marks { mark == ((old marks)[n] or wants(members, first + n)) }
+
+  for member in members {
+    if member.is_wanted { marks[member.number - first] = true }
+  }
 }
 
 // The first frame in `from..end` that isn't silent, or else `end`.

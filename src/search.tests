@@ -29,10 +29,12 @@ test "any range of frames gets the plain version's candidates, in the same order
   (kept, _) = plain.band(samples, rate, floor_hz, ceiling_hz)
   first = each(0, 37)
   var found = List.filled(150 - first, candidates.no_options)
-  search.find(samples, 64, first, edit found)
+  var searched = List.filled(150 - first, false)
+  search.find(samples, 64, first, edit found, edit searched)
   for n, options in found {
     start = search.span_start(first + n)
     is_sound = plain.is_sound(samples, (first + n) * rate / 100, rate.ceil_div(floor_hz), 64)
+    expect searched[n] == (is_sound and 0 <= start <= kept.size - search.span_size())
     expected = if kept.slice(start, start + search.span_size()) is some(span) and is_sound {
       plain.candidates(plain.differences(span, search.window), F64(rate), floor_hz, ceiling_hz)
     } else {

@@ -7,13 +7,16 @@ import ./search { Search, silence_is_not_searched }
 import ./settings { Settings }
 import ./silence { is_in_silence }
 
-// `pitches` has an item for each frame, in cents above 1 Hz. `silence_swing` is the higher of the
-// two levels that the settings gave.
+// `pitches` has an item for each frame, in cents above 1 Hz. `has_sound` is false for a frame
+// that's silent, or too near an end to be searched. `silence_swing` is the higher of the two levels
+// that the settings gave.
 pub type Track {
   pub readonly rate: SampleRate,
   pub readonly pitches: List<u16?>,
+  pub readonly has_sound: List<Bool>,
   pub readonly silence_swing: u16,
 }
+  claim @has_sound.size == @pitches.size
   claim (@pitches.size - 1) * @rate < frames.per_second << 48
   claim every found in @pitches { (found else 0) <= 20 * cents.per_octave }
 
@@ -72,7 +75,7 @@ pub fn track(samples: [i16], rate: SampleRate, settings: Settings) -> Track {
   search = Search.new(rate, settings)
   loudest = silence.loudest(samples, rate, search.reach)
   silence_swing = max(settings.silence_swing, silence.lowered(loudest, settings.silence_below_db))
-  options = search.find_all(samples, silence_swing)
+  (options, has_sound) = search.find_all(samples, silence_swing)
   prove every n, each in options {
     if is_in_silence(samples, n * rate / 100, search.reach, silence_swing) {
       each == candidates.no_options
@@ -83,7 +86,7 @@ pub fn track(samples: [i16], rate: SampleRate, settings: Settings) -> Track {
 
   var pitches = path.smoothest(options)
   cut_off(edit pitches, search.range.highest)
-  Track { rate, pitches, silence_swing }
+  Track { rate, pitches, has_sound, silence_swing }
 }
 
 fn cut_off(edit pitches: [u16?], highest: Cents) {

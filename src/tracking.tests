@@ -38,8 +38,8 @@ fn voiced_count(samples: [i16], settings: Settings = Settings {}) -> Int {
 
 // What a frame would choose by itself.
 fn likeliest_hz(tape: Tape, frame: Size) -> F64 {
-  var found = [candidates.no_options]
-  Search.new(tape.rate, Settings {}).find(tape.samples, 0, frame, edit found)
+  var found = [candidates.no_options], searched = [false]
+  Search.new(tape.rate, Settings {}).find(tape.samples, 0, frame, edit found, edit searched)
   cents.to_hz(candidates.pitch_of(found[0][0]))
 }
 
@@ -163,6 +163,19 @@ test "a short pause has no pitch, if it's too long to be the lull between two pu
   all = traced(samples, 16_000, Settings { floor_hz })
   expect all[24].pitch is not none and all[36].pitch is not none
   expect all[30] == Frame { position: 4800, pitch: none }
+}
+
+test "a track tells a pause from a consonant, though neither has a pitch" {
+  var tape = quiet_start(each(8000, 44_100))
+  tape.say(:a, 255ms, [150.0])
+  tape.pause(30ms)
+  tape.say(:a, 270ms, [150.0])
+  tape.hiss(60ms)
+  tape.say(:a, 100ms, [150.0])
+
+  found = track(tape.samples, tape.rate, Settings {})
+  expect found.pitches[31] is none and found.pitches[62] is none
+  for n in 5..70 { expect found.has_sound[n] == not 30 <= n <= 32 }
 }
 
 test "the settings say how quiet a voice may be" {

@@ -325,6 +325,20 @@ spec fn Search.has_found(
   }
 }
 
+spec fn Search.has_marked(
+  self,
+  samples: [i16],
+  silence_swing: u16,
+  first: Int,
+  end: Int,
+  before: [Bool],
+  after: [Bool],
+) -> Bool {
+  after.size == before.size and every n, mark in after {
+    mark == (before[n] or (first + n < end and @is_searched(samples, silence_swing, first + n)))
+  }
+}
+
 // The plain scores of each wanted lane's span.
 spec fn scores_in(batch: Batch, wanted: u16) -> List<List<Int>> {
   claim result.size == lanes
