@@ -120,7 +120,7 @@ With a synthetic voice at 220 Hz in Fes, and one at 110 Hz in Oujda, it prints:
 | `compare(recordings, tags)` | Returns a `Comparison`, or fails with a `Problem`. Recordings and syllables are numbered from 0, and the tags may be in any order. |
 | `comparison.speakers` | Each speaker's `name` and `usual_hz`. That's the median of the voiced frames in all their syllables, kept or set aside, each counted once. With no voiced frame, it's none. |
 | `comparison.rows` | One for each syllable that has a group, in order of `group`, `speaker`, `recording` and `syllable`. It has the `shape`, the numbers of frames `kept` and `set_aside`, and an `outline`. |
-| `row.outline` | Ten points, in cents from the speaker's usual pitch. Of a syllable's n frames, voiced or not and numbered from 0, point k (1 to 10) is frame `(2k - 1) * n / 20`, rounded down. It's none unless that frame is kept and the syllable has a label. |
+| `row.outline` | Ten points, in cents from the speaker's usual pitch. Of a syllable's n frames, voiced or not and numbered from 0, point k (1 to 10) is frame `(2k - 1) * n / 20`, rounded down. It has that frame's pitch if the frame is kept, and is filled in if it's in a short gap (see below). Otherwise it's none, as all ten are if the syllable has no label. |
 | `comparison.groups` | Each group, with its `name` |
 | `group.members` | Each `speaker` in it, with their `counts`, and the median of their rows' outlines as their `outline` |
 | `group.counts` | How many of its syllables are `rising`, `falling`, `level`, `rise_fall`, `fall_rise` and `unlabeled` |
@@ -134,12 +134,27 @@ The CSV has an empty field for whatever is missing, and its lines end with a lin
 quoted if it has a comma, a double quote, a carriage return or a line feed:
 
     group,speaker,recording,syllable,shape,kept,set_aside,p1,p2,p3,p4,p5,p6,p7,p8,p9,p10
-    "Fes, ""old""",A,0,0,rising,6,2,-40,-20,0,,,60,,,120,140
+    "Fes, ""old""",A,0,0,rising,6,2,-40,-20,0,20,40,60,,,120,140
 
 `compare` fails with `:other_label_settings(n)` for the first recording whose `min_voiced_frames` or
 `min_change_cents` differs from recording 0's. Sample rates and other settings may differ. Next, it
 fails with `:bad_tag(n)` for the first tag that has an empty name, points to no syllable, or points
 to one that's already tagged.
+
+## Short gaps
+A brief consonant, such as a rasped "r", costs the voice a few frames. Outlines are joined up across
+it:
+- A *short gap* is a run of one to four unvoiced frames between two kept frames of the same
+  syllable, whose pitches differ by less than 600 cents.
+- If those are frames a and b, at p and q cents, a point on frame n of the gap is at
+  `p + (q - p) * (n - a) / (b - a)`, rounded down. It counts like any other point in the medians,
+  the means, `rests_on` and the CSV.
+- **A point on a silent frame stays empty,** even in a short gap, since silence never receives a
+  pitch. So the closure of a "t" can still leave a hole. The gap's other frames are filled in.
+
+Points also stay empty in a longer gap, before the first kept frame or after the last, on a frame
+that's set aside, and in a gap beside one. Only outlines are joined: the frames of a gap have no
+pitch in the contour, and play no part in a label, a usual pitch or the number `kept`.
 
 ## Octave slips
 Creak really does repeat an octave down, so the sound can't always settle the octave. To keep a slip
@@ -163,7 +178,8 @@ silent is compared with delayed copies of itself, by SIMD in exact integers (src
 the dips in those scores are its candidates (src/candidates.stet). The cheapest path through the
 candidates and the gaps is the contour (src/path.stet). Each syllable's slips are then set aside
 (src/tiers.stet), and the rest is its melody (src/melody.stet). A comparison makes its rows from
-the tags (src/comparison.stet), and its groups from the rows (src/groups.stet).
+the tags (src/comparison.stet), joining their short gaps (src/gaps.stet), and its groups from the
+rows (src/groups.stet).
 
 For speed, only the sound between the pauses is filtered (src/search.stet), sixteen frames are
 scored side by side, and overlapping windows share their products. src/plain.stet is the same

@@ -15,6 +15,7 @@ import ./src/band
 import ./src/cents { Cents }
 import ./src/csv_text
 import ./src/frames { SampleRate }
+import ./src/gaps
 import ./src/groups { outline_size }
 import ./src/melody
 import ./src/search { Search }

@@ -242,9 +242,28 @@ fn Contour.outline_point(self, summary: Summary, at: Size, usual: Cents?) -> Int
   }
 
   n = from + (2 * at + 1) * (to - from) / (2 * outline_size)
-  position = frames.position(n, @track.rate)
-  if not summary.points.any(point => point.position == position) { return none }
-
-  pitch = @track.pitches[n] else panic("a kept frame is voiced")
+  pitch = try @joined_pitch(summary, n)
   pitch - (usual else panic("a speaker with a voiced frame has a usual pitch"))
+}
+
+// The pitch of frame n, if the syllable keeps it or it's in a short gap between two kept frames.
+fn Contour.joined_pitch(self, summary: Summary, n: Size) -> Int? {
+  proved require n < @track.pitches.size
+
+  if @track.pitches[n] is some(pitch) {
+    return if @keeps(summary, n) { Int(pitch) } else { none }
+  }
+
+  // Silence never receives a pitch, however short it is.
+  if not @track.has_sound[n] { return none }
+
+  join = try gaps.join(@track.pitches, n)
+  if @keeps(summary, join.before) and @keeps(summary, join.after) { join.pitch } else { none }
+}
+
+fn Contour.keeps(self, summary: Summary, n: Size) -> Bool {
+  proved require n < @track.pitches.size
+
+  position = frames.position(n, @track.rate)
+  summary.points.any(point => point.position == position)
 }

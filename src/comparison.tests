@@ -2,15 +2,17 @@ import random { Rng }
 import ../demo/voice { Tape, Vowel }
 
 // A recording that was traced with these pitches, in cents above 128 Hz. Each mark gives a
-// syllable's first frame, and the one after its last.
+// syllable's first frame, and the one after its last. `silent` has the numbers of any silent
+// frames.
 fn marked(
   pitches: [Int?],
   marks: [(Int, Int)],
   rate: Int = 16_000,
   settings: Settings = Settings {},
+  silent: [Int] = [],
 ) -> Contour {
   syllables = marks.map(((from, to)) => Syllable { start: from * rate / 100, end: to * rate / 100 })
-  describe(tracking.made_up(pitches, rate), syllables, settings, cents.from_hz(150.0))
+  describe(tracking.made_up(pitches, rate, silent), syllables, settings, cents.from_hz(150.0))
 }
 
 // A recording of these syllables, one after another.
@@ -113,21 +115,116 @@ fn flawed_pair() -> Comparison {
   compare([recording], [tagged(0, 1, "A", `Fes, "old"`), tagged(0, 0, "A", `Fes, "old"`)])
 }
 
-test "a point is empty unless its frame is kept, and its syllable has a label" {
+test "a point is empty if its frame is set aside, or its syllable has no label" {
   found = flawed_pair()
   expect found.speakers == [speaker_at("A", 40)]
   expect found.rows.map(row => (row.shape, row.kept, row.set_aside))
     == [(some(Shape.rising), 6, 2), (none, 4, 0)]
-  expect found.rows[0].outline == [-40, -20, 0, none, none, 60, none, none, 120, 140]
+  expect found.rows[0].outline == [-40, -20, 0, 20, 40, 60, none, none, 120, 140]
   expect found.rows[1].outline == [none; 10]
 }
 
 test "the rows come as CSV text" {
   header = "group,speaker,recording,syllable,shape,kept,set_aside,p1,p2,p3,p4,p5,p6,p7,p8,p9,p10\n"
-  first = `"Fes, ""old""",A,0,0,rising,6,2,-40,-20,0,,,60,,,120,140`
+  first = `"Fes, ""old""",A,0,0,rising,6,2,-40,-20,0,20,40,60,,,120,140`
   second = `"Fes, ""old""",A,0,1,,4,0,,,,,,,,,,`
   expect flawed_pair().csv() == "{header}{first}\n{second}\n"
   expect compare([], []).csv() == header
+}
+
+// The row of a recording's only tagged syllable.
+fn row_of(recording: Contour, syllable: Int = 0) -> Row {
+  compare([recording], [tagged(0, syllable, "A", "Fes")]).rows[0]
+}
+
+fn outline_of(pitches: List<Int?>) -> Outline { row_of(spoken([pitches])).outline }
+
+test "a point in a short gap is filled in, and counts like any other" {
+  recording = spoken([[0, 20, 40, none, none, 100, 120, 140, 160, 180], steady(10, 0)])
+  found = compare([recording], [tagged(0, 0, "A", "Fes"), tagged(0, 1, "B", "Fes")])
+  expect found.speakers[0] == speaker_at("A", 110)
+  expect found.rows[0].shape == :rising and found.rows[0].kept == 8
+  expect found.rows[0].outline == [-110, -90, -70, -50, -30, -10, 10, 30, 50, 70]
+  expect found.groups[0].outline == [-55, -45, -35, -25, -15, -5, 5, 15, 25, 35]
+  expect found.groups[0].rests_on == [2; 10]
+}
+
+test "a filled point is on the straight line at its own frame, rounded down" {
+  expect outline_of(steady(4, 100) + steady(2, none) + steady(4, 0))
+    == [50, 50, 50, 50, 16, -17, -50, -50, -50, -50]
+  expect outline_of(steady(8, 0) + steady(3, none) + steady(9, 400))
+    == [-400, -400, -400, -400, -200, 0, 0, 0, 0, 0]
+}
+
+test "a gap is short if it has up to four frames, and spans under 600 cents" {
+  expect outline_of(steady(3, 0) + steady(4, none) + steady(3, 500))
+    == [-250, -250, -250, -150, -50, 50, 150, 250, 250, 250]
+  expect outline_of(steady(3, 0) + steady(4, none) + steady(3, 600))
+    == [-300, -300, -300, none, none, none, none, 300, 300, 300]
+  expect outline_of(steady(3, 0) + steady(5, none) + steady(2, 500))
+    == [0, 0, 0, none, none, none, none, none, 500, 500]
+}
+
+test "a gap isn't joined to a neighboring syllable, or in one that has no label" {
+  edged = steady(1, none) + steady(8, 0) + steady(1, none)
+  expect row_of(spoken([steady(5, 0), edged, steady(5, 0)]), 1).outline
+    == [none, 0, 0, 0, 0, 0, 0, 0, 0, none]
+
+  brief = row_of(spoken([[0, 0, none, 0, 0]]))
+  expect brief.kept == 4 and brief.shape is none and brief.outline == [none; 10]
+}
+
+test "a gap beside a frame that's set aside stays empty" {
+  slipped = row_of(spoken([[0, 0, 0, 0, none, -1200, 0, 0, 0, 0]]))
+  expect slipped.kept == 8 and slipped.set_aside == 1
+  expect slipped.outline == [0, 0, 0, 0, none, none, 0, 0, 0, 0]
+
+  // This gap's two sides are close in pitch, but both are on the lower tier.
+  expect outline_of([0, -1200, -1200, none, -1200, 0, 0, 0, 0, 0])
+    == [0, none, none, none, none, 0, 0, 0, 0, 0]
+}
+
+test "a silent frame in a short gap stays empty, and the others are filled in" {
+  pitches = steady(3, 0) + steady(4, none) + steady(3, 500)
+  expect row_of(marked(pitches, [(0, 10)], silent: [3, 4, 5, 6])).outline
+    == [-250, -250, -250, none, none, none, none, 250, 250, 250]
+  expect row_of(marked(pitches, [(0, 10)], silent: [4, 5])).outline
+    == [-250, -250, -250, -150, none, none, 150, 250, 250, 250]
+}
+
+// One syllable, in which a rising vowel is broken by what `between` adds.
+fn broken_vowel(vowel: Vowel, seed: Int, between: fn(edit Tape)) -> Contour {
+  var tape = Tape.new(16_000, seed)
+  tape.pause(100ms)
+  start = tape.samples.size
+  tape.say(vowel, 130ms, [120.0, 138.0])
+  between(edit tape)
+  tape.say(vowel, 130ms, [142.0, 162.0])
+  end = tape.samples.size
+  tape.pause(100ms)
+  analyze(tape.samples, 16_000, [Syllable { start, end }])
+}
+
+fn has_hole(outline: Outline) -> Bool {
+  first = outline.find_where(point => point is not none) else return false
+  last = outline.find_last_where(point => point is not none) else return false
+  outline[first..last].has(none)
+}
+
+test "a rasped consonant leaves no hole in an outline" {
+  row = row_of(broken_vowel(each(Vowel.all), each(1..=5), (edit tape) => {
+    // A hiss is a quarter as loud as the tape's vowels, and this one is a third.
+    tape.loudness = 16_000.0
+    tape.hiss(20ms, each(500.0, 1200.0, 3000.0))
+    tape.loudness = 12_000.0
+  }))
+
+  expect row.shape == :rising and not has_hole(row.outline)
+}
+
+test "a pause of the same length does leave a hole" {
+  row = row_of(broken_vowel(each(Vowel.all), 1, (edit tape) => tape.pause(20ms)))
+  expect row.shape == :rising and has_hole(row.outline)
 }
 
 test "rows go by group, speaker, recording and syllable" {
@@ -257,8 +354,8 @@ test "with no tags, a comparison is empty" {
 const drawn_speakers: List<Text> = ["A", "B", "C"]
 const drawn_groups: List<Text> = ["Fes", "Taza"]
 
-// A few recordings with gaps, octave slips and marks that overlap. Most of their syllables are
-// tagged, in no order.
+// A few recordings with gaps, silent frames, octave slips and marks that overlap. Most of their
+// syllables are tagged, in no order.
 fn drawn_survey(edit rng: Rng) -> (List<Contour>, List<Tag>) {
   var recordings = List<Contour>(), tags = List<Tag>()
   for n in 0..rng.between(1, 4) {
@@ -273,7 +370,8 @@ fn drawn_survey(edit rng: Rng) -> (List<Contour>, List<Tag>) {
       (from, from + rng.below(41))
     })
 
-    recordings.push(marked(pitches, marks, [110, 16_000, 22_050][rng.below(3)]))
+    silent = List.filled_by(100, at => at).filter(at => pitches[at] is none and rng.chance(0.2))
+    recordings.push(marked(pitches, marks, [110, 16_000, 22_050][rng.below(3)], silent: silent))
     for syllable in 0..marks.size {
       tag = tagged(n, syllable, drawn_speakers[rng.below(3)], drawn_groups.get(rng.below(3)))
       if rng.chance(0.8) { tags.push(tag) }
@@ -310,7 +408,8 @@ test "a comparison matches the plain version" (seed: u32) {
   expect compare(recordings, tags) == plain_comparison(recordings, tags)
 }
 
-// A drawn survey's comparison, worked out by hand from the contours' public fields.
+// A drawn survey's comparison, worked out by hand from the contours' public fields, and from which
+// frames have sound.
 fn plain_comparison(recordings: [Contour], tags: [Tag]) -> Comparison {
   var rows = List<Row>(), towns = List<Group>()
   for group in drawn_groups {
@@ -373,11 +472,28 @@ fn plain_outline(contour: Contour, summary: Summary) -> Outline {
 
   Syllable { start, end } = summary.syllable
   inside = contour.frames.filter(frame => start <= frame.position < end)
-  for k in 1..=10 {
-    position = inside[(2 * k - 1) * inside.size / 20].position
-    outline[k - 1] = summary.points.first_where(point => point.position == position)?.cents
+  kept = inside.map(frame => {
+    summary.points.first_where(point => point.position == frame.position)?.cents
+  })
+
+  first = contour.frames.count(frame => frame.position < start)
+  var joined = copy kept
+  for a in 0..inside.size {
+    for b in a + 2..min(a + 6, inside.size) {
+      if kept[a] is some(p)
+          and kept[b] is some(q)
+          and (q - p).abs() < 600
+          and inside[a + 1..b].all(frame => frame.pitch is none) {
+        for n in a + 1..b {
+          if contour.track.has_sound[first + n] {
+            joined[n] = p + ((q - p) * (n - a)).floor_div(b - a)
+          }
+        }
+      }
+    }
   }
 
+  for k in 1..=10 { outline[k - 1] = joined[(2 * k - 1) * inside.size / 20] }
   outline
 }
 

@@ -160,10 +160,40 @@ spec fn Contour.is_outline_point(
   if summary.melody is none { return found is none }
   inside = frames_in(@frames, summary.syllable)
   frame = inside.get((2 * k - 1) * inside.size / 20) else return false
-  match found {
-    none => every point in summary.points { point.position != frame.position }
-    some(pitch) => @usual is some(was) and usual is some(now) and any point in summary.points {
-      point.position == frame.position and pitch + now == point.cents + was
+  any n in 0..@frames.size {
+    @frames[n].position == frame.position and match found {
+      none => every pitch: Int { not @has_pitch_at(summary, n, pitch) }
+      some(pitch) =>
+        @usual is some(was) and usual is some(now) and @has_pitch_at(summary, n, pitch + now - was)
     }
   }
+}
+
+// Frame n is kept at this pitch, or else it has sound and is at this pitch on a short gap's line.
+spec fn Contour.has_pitch_at(self, summary: Summary, n: Int, pitch: Int) -> Bool {
+  @kept_pitch(summary, n) == pitch
+    or (@track.has_sound.get(n) == true and any a: Int {
+      any b: Int {
+        a < n < b
+          and @is_short_gap(summary, a, b)
+          and @kept_pitch(summary, a) is some(p)
+          and @kept_pitch(summary, b) is some(q)
+          and pitch == p + ((q - p) * (n - a)).floor_div(b - a)
+      }
+    })
+}
+
+// There are one to four frames between kept frames a and b, and none of them is voiced.
+spec fn Contour.is_short_gap(self, summary: Summary, a: Int, b: Int) -> Bool {
+  1 <= b - a - 1 <= 4
+    and @kept_pitch(summary, a) is some(p)
+    and @kept_pitch(summary, b) is some(q)
+    and (q - p).abs() < 600
+    and every n in a + 1..b { @frames[n].pitch is none }
+}
+
+spec fn Contour.kept_pitch(self, summary: Summary, n: Int) -> Int? {
+  frame = try @frames.get(n)
+  pitch = try frame.pitch
+  if any point in summary.points { point.position == frame.position } { pitch.cents } else { none }
 }

@@ -11,7 +11,8 @@ pub type Outline = [Interval?; outline_size]
 pub const empty_outline: Outline = [none; outline_size]
 
 // A syllable that has a group. `kept` and `set_aside` are numbers of frames. A point of the outline
-// is empty unless its frame is kept, and they're all empty if there's no `shape`.
+// is empty unless its frame is kept, or is a sound in a short gap between two that are. They're all
+// empty if there's no `shape`.
 pub data Row {
   group: Text,
   speaker: Text,
