@@ -402,6 +402,36 @@ test "the order of the tags changes nothing" (seed: u32) {
   expect compare(recordings, shuffled) == compare(recordings, tags)
 }
 
+test "another usual pitch beforehand changes no outline" (seed: u32) {
+  var rng = random.new(seed)
+  (recordings, tags) = drawn_survey(edit rng)
+  moved = recordings.map(recording => recording.relative_to(F64(rng.between(1, 1000))))
+  expect compare(moved, tags) == compare(recordings, tags)
+}
+
+test "a kept frame keeps its pitch, and a filled point is between its neighbors" (seed: u32) {
+  var rng = random.new(seed)
+  (recordings, tags) = drawn_survey(edit rng)
+  found = compare(recordings, tags)
+  for row in found.rows.filter(each => each.shape is not none) {
+    usual = found.speakers.first_where(speaker => speaker.name == row.speaker)?.usual_hz
+    contour = recordings[row.recording].relative_to(usual else panic("it has a voice"))
+    Summary { syllable, points, .. } = contour.summaries[row.syllable]
+    inside = contour.frames.filter(frame => syllable.start <= frame.position < syllable.end)
+    for at, point in row.outline {
+      position = inside[(2 * at + 1) * inside.size / 20].position
+      before = points.last_where(kept => kept.position <= position)
+      after = points.first_where(kept => kept.position >= position)
+      if before?.position == position { expect point == before?.cents }
+      if point is some(pitch) {
+        expect before is some(p)
+          and after is some(q)
+          and min(p.cents, q.cents) <= pitch <= max(p.cents, q.cents)
+      }
+    }
+  }
+}
+
 test "a comparison matches the plain version" (seed: u32) {
   var rng = random.new(seed)
   (recordings, tags) = drawn_survey(edit rng)
