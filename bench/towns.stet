@@ -9,11 +9,13 @@ const interviews = 100
 const syllables_each = 12_000
 const towns = 10
 
-// Its syllables take turns to rise, and to rise and fall.
+// Its syllables take turns to rise, across a rasp, and to rise and fall.
 fn interview() -> Contour {
   var tape = Tape.new(rate)
   tape.pause(50ms)
-  tape.say(:a, 250ms, [110.0, 165.0])
+  tape.say(:a, 100ms, [110.0, 130.0])
+  tape.hiss(20ms, 1200.0)
+  tape.say(:a, 130ms, [135.0, 165.0])
   tape.pause(50ms)
   tape.say(:a, 250ms, [110.0, 165.0, 110.0])
 
@@ -55,6 +57,7 @@ fn main() {
 
     check(found.speakers.size == speakers and found.groups.size == towns, "every name is listed")
     check(text.count("\n") == tags.size + 1, "every tag has a line")
+    check(found.rows.all(row => row.outline[5] is not none), "every rasp is joined up")
     half = tags.size / towns / 2
     for group in found.groups {
       check(group.counts == Counts { rising: half, rise_fall: half }, "every label is counted")
