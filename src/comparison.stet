@@ -249,6 +249,9 @@ fn Contour.outline_point(self, summary: Summary, at: Size, usual: Cents?) -> Int
 // The pitch of frame n, if the syllable keeps it or it's in a short gap between two kept frames.
 fn Contour.joined_pitch(self, summary: Summary, n: Size) -> Int? {
   proved require n < @track.pitches.size
+  claim every pitch: Int {
+    @has_pitch_at(summary, n, pitch) == (@usual is some(zero) and result == pitch + zero)
+  }
 
   if @track.pitches[n] is some(pitch) {
     return if @keeps(summary, n) { Int(pitch) } else { none }
@@ -263,6 +266,7 @@ fn Contour.joined_pitch(self, summary: Summary, n: Size) -> Int? {
 
 fn Contour.keeps(self, summary: Summary, n: Size) -> Bool {
   proved require n < @track.pitches.size
+  claim result == any point in summary.points { point.position == @frames[n].position }
 
   position = frames.position(n, @track.rate)
   summary.points.any(point => point.position == position)

@@ -381,6 +381,13 @@ proof fn members_can_be_filtered(
   require every member in members { from <= member.number < to + search.whole_hops }
 
   claim search.can_filter(samples, members)
+  claim every at, member in members {
+    if member.is_wanted { member.number >= from + search.whole_hops }
+  } by {
+    if member.is_wanted {
+      prove members[at - search.whole_hops].number == member.number - search.whole_hops
+    }
+  }
 
   prove every at, member in members {
     search.start_of(member.number) >= 0
