@@ -247,7 +247,13 @@ and it accepts just the pitches from 1 Hz to 1 MHz.
 For every call of `compare`:
 - **Every syllable with a group is counted exactly once,** under its own summary's label.
 - **The order of the tags changes nothing** in a comparison that's returned.
-- The usual pitches, rows, members and groups are what the table under "Comparing towns" says.
+- The usual pitches, rows, members and groups are what the table under "Comparing towns" says, and
+  outlines are joined just as "Short gaps" says.
+- **Joining changes no point on a kept frame.** A point that's filled in is never outside the
+  pitches of the nearest kept frames on its two sides.
+- **Silence never receives a pitch in a row's outline.** `analyze` marks the frames that have sound,
+  and only those are filled in. Between two voiced frames, it marks just those that aren't in
+  silence, as that's defined above.
 - It's refused just as that section says, with the number of the first recording or tag at fault.
 
 **All four calls and `csv` end, and no index, sum or conversion in them can panic,** with one
@@ -266,6 +272,9 @@ checked at run time. The proofs don't cover running out of memory.
 - **That a talkative speaker weighs no more than a quiet one.** It's proved that a group's mean
   takes each speaker once, and that giving every value twice doesn't move a median. That a second
   copy of a speaker's recordings changes no group's outline is tested, on generated surveys.
+- That calling `relative_to` on a recording beforehand changes nothing in a comparison, on generated
+  surveys.
+- That a 20 ms rasp in a clear vowel makes a gap that's short enough to be joined.
 - The text of the CSV.
 - That every frame's pitch is the plain tracker's, on generated recordings and settings. That covers
   what the proofs take from the code or leave open: the sizes of the windows and the filter, and

@@ -240,6 +240,15 @@ pub fn analyze(
     }
   }
 
+  // Nor does it in an outline, which is only filled in where the track has sound.
+  claim if succeeds {
+    tracking.has_sound_outside_silence(
+      result.track,
+      samples,
+      sample_rate.ceil_div(settings.floor_hz),
+    )
+  }
+
   // Every other frame is searched, and the contour is the cheapest path through what's found,
   // wherever that's in the range.
   claim if succeeds {

@@ -230,6 +230,7 @@ fn Contour.outline_point(self, summary: Summary, at: Size, usual: Cents?) -> Int
   proved require at < outline_size and @summaries.has(summary)
   proved require usual is not none or @is_voiceless(summary.syllable)
   claim @is_outline_point(result, summary, at + 1, usual)
+  claim @is_faithful_point(result, summary, at + 1, usual)
 
   if summary.melody is none { return none }
 
@@ -251,6 +252,10 @@ fn Contour.joined_pitch(self, summary: Summary, n: Size) -> Int? {
   proved require n < @track.pitches.size
   claim every pitch: Int {
     @has_pitch_at(summary, n, pitch) == (@usual is some(zero) and result == pitch + zero)
+  }
+
+  claim if result is some(pitch) and @kept_pitch(summary, n) is none {
+    @usual is some(zero) and @is_flanked(summary, n, pitch - zero)
   }
 
   if @track.pitches[n] is some(pitch) {

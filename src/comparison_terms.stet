@@ -140,7 +140,8 @@ spec fn Contour.is_row(self, row: Row, tag: Tag, usual: Cents?) -> Bool {
     and row.shape == summary.melody?.shape
     and row.kept == summary.points.size
     and row.set_aside == summary.set_aside.size
-    and every at, point in row.outline { @is_outline_point(point, summary, at + 1, usual) }
+    and (every at, point in row.outline { @is_outline_point(point, summary, at + 1, usual) })
+    and every at, point in row.outline { @is_faithful_point(point, summary, at + 1, usual) }
 }
 
 spec fn frames_in(all_frames: [Frame], syllable: Syllable) -> [Frame] {
@@ -196,4 +197,38 @@ spec fn Contour.kept_pitch(self, summary: Summary, n: Int) -> Int? {
   frame = try @frames.get(n)
   pitch = try frame.pitch
   if any point in summary.points { point.position == frame.position } { pitch.cents } else { none }
+}
+
+// Whatever the rule for gaps is, a labeled syllable's point on a kept frame has that frame's pitch.
+// Any other that has a pitch isn't silent, and is within the pitches of the nearest kept frames.
+spec fn Contour.is_faithful_point(
+  self,
+  found: Interval?,
+  summary: Summary,
+  k: Int,
+  usual: Cents?,
+) -> Bool {
+  opaque
+
+  if summary.melody is none { return found is none }
+  inside = frames_in(@frames, summary.syllable)
+  frame = inside.get((2 * k - 1) * inside.size / 20) else return false
+  pitch = found else return every point in summary.points { point.position != frame.position }
+  @usual is some(was) and usual is some(now) and any n in 0..@frames.size {
+    @frames[n].position == frame.position and match @kept_pitch(summary, n) {
+      some(kept) => pitch + now == kept + was
+      none => @track.has_sound.get(n) == true and @is_flanked(summary, n, pitch + now - was)
+    }
+  }
+}
+
+spec fn Contour.is_flanked(self, summary: Summary, n: Int, pitch: Int) -> Bool {
+  any a in 0..n {
+    any b in n + 1..@frames.size {
+      @kept_pitch(summary, a) is some(p)
+        and @kept_pitch(summary, b) is some(q)
+        and min(p, q) <= pitch <= max(p, q)
+        and every i in a + 1..b { @kept_pitch(summary, i) is none }
+    }
+  }
 }

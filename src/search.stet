@@ -560,3 +560,24 @@ pub proof fn silence_is_not_searched(
     not search.is_searched(samples, silence_swing, frame)
   }
 }
+
+// Any other frame is searched, if it's between two that are.
+pub proof fn sound_is_searched(search: Search, samples: [i16], silence_swing: u16, frame: Size) {
+  spec position = frame * search.rate / frames.per_second
+
+  claim every a in 0..=frame {
+    every b: Int {
+      if b >= frame
+          and search.is_searched(samples, silence_swing, a)
+          and search.is_searched(samples, silence_swing, b)
+          and not silence.is_in_silence(samples, position, search.reach, silence_swing) {
+        search.is_searched(samples, silence_swing, frame)
+      }
+    }
+  } by {
+    if b >= frame {
+      starts_rise(search, a, frame)
+      starts_rise(search, frame, b)
+    }
+  }
+}

@@ -3,7 +3,7 @@ import ./candidates
 import ./cents { Cents }
 import ./frames { SampleRate }
 import ./path
-import ./search { Search, silence_is_not_searched }
+import ./search { Search, silence_is_not_searched, sound_is_searched }
 import ./settings { Settings }
 import ./silence { is_in_silence }
 
@@ -45,6 +45,22 @@ pub spec fn is_traced(found: Track, samples: [i16], search: Search) -> Bool {
   }
 }
 
+// A frame in silence has no sound. Any other has, if there's a voiced frame on each side of it.
+pub spec fn has_sound_outside_silence(found: Track, samples: [i16], reach: Int) -> Bool {
+  every n, has_sound in found.has_sound {
+    if is_in_silence(samples, n * found.rate / 100, reach, found.silence_swing) {
+      not has_sound
+    } else {
+      has_sound or not is_amid_voice(found.pitches, n)
+    }
+  }
+}
+
+spec fn is_amid_voice(pitches: [u16?], n: Int) -> Bool {
+  (any a, found in pitches { a <= n and found is not none })
+    and any b, found in pitches { b >= n and found is not none }
+}
+
 spec fn is_cut_off(pitches: [u16?], whole: [u16?], highest: Int) -> Bool {
   pitches.size == whole.size and every n, found in whole {
     pitches[n] == if found is some(pitch) and pitch <= highest { found } else { none }
@@ -72,6 +88,8 @@ pub fn track(samples: [i16], rate: SampleRate, settings: Settings) -> Track {
     }
   }
 
+  claim has_sound_outside_silence(result, samples, rate.ceil_div(settings.floor_hz))
+
   search = Search.new(rate, settings)
   loudest = silence.loudest(samples, rate, search.reach)
   silence_swing = max(settings.silence_swing, silence.lowered(loudest, settings.silence_below_db))
@@ -86,6 +104,18 @@ pub fn track(samples: [i16], rate: SampleRate, settings: Settings) -> Track {
 
   var pitches = path.smoothest(options)
   cut_off(edit pitches, search.range.highest)
+  prove every n, found in pitches { found is none or has_sound[n] }
+  prove every n, mark in has_sound {
+    if is_in_silence(samples, n * rate / 100, search.reach, silence_swing) {
+      not mark
+    } else {
+      mark or not is_amid_voice(pitches, n)
+    }
+  } by {
+    silence_is_not_searched(search, samples, silence_swing, n)
+    sound_is_searched(search, samples, silence_swing, n)
+  }
+
   Track { rate, pitches, has_sound, silence_swing }
 }
 
