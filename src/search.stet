@@ -185,6 +185,7 @@ pub fn Search.find_all(self, samples: [i16], silence_swing: u16) -> (List<Option
         }
     }
 
+    // The marks keep step with the candidates.
     invariant searched.size == count and every n, mark in searched {
       mark == (n < part * size and @is_searched(samples, silence_swing, n))
     }
@@ -573,11 +574,6 @@ pub proof fn sound_is_searched(search: Search, samples: [i16], silence_swing: u1
           and not silence.is_in_silence(samples, position, search.reach, silence_swing) {
         search.is_searched(samples, silence_swing, frame)
       }
-    }
-  } by {
-    if b >= frame {
-      starts_rise(search, a, frame)
-      starts_rise(search, frame, b)
     }
   }
 }

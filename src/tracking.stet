@@ -112,7 +112,6 @@ pub fn track(samples: [i16], rate: SampleRate, settings: Settings) -> Track {
       mark or not is_amid_voice(pitches, n)
     }
   } by {
-    silence_is_not_searched(search, samples, silence_swing, n)
     sound_is_searched(search, samples, silence_swing, n)
   }
 
