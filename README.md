@@ -210,39 +210,46 @@ tags each take about 2 s, or 3 s if every tag has its own speaker, and their CSV
 was on a faster machine than the Xeon. The program peaks at 2.6 GB, most of it the contours.
 
 ## What's proved
+The proofs show that the code follows the rules below. **They don't show that a pitch is the voice's
+true one, or in the right octave,** and every label and outline rests on those pitches.
+
+*Silence* here is a stretch whose lowest and highest samples are no further apart than
+`contour.silence_swing`. It has to last a period of `floor_hz` (about 17 ms), or reach an end of the
+recording. A pause with louder hum, hiss or wind isn't silence, so it may get a pitch, or be filled
+in as a short gap.
+
 For every call of `analyze`:
-- **Silence never receives a pitch.** A frame has none if it's in a stretch that stays within
-  `contour.silence_swing`, and that either lasts a period of `floor_hz` (about 17 ms) or reaches
-  an end of the recording. That level is the higher of the `silence_swing` setting and the loudest
-  level that lasts eight frames, lowered by `silence_below_db`. Lowering it is only tested.
+- **Silence never receives a pitch.**
+- `contour.silence_swing` is the higher of two levels: the `silence_swing` setting, and
+  `silence_below_db` below the loudest level that lasts eight frames. The step from decibels to a
+  level is only tested.
 - **Positions never drift.** Frame n is at sample `n * sample_rate / 100`, rounded down, and the
   frames cover the recording.
-- **The scores match the plain version** exactly, for every frame that's searched, however loud it
-  is. The filter before them gives exactly the weighted averages that define it.
-- **No sound is skipped.** A frame is searched if it isn't in such a stretch, its windows fit in the
-  recording, and its filtered sound is above half that level. It then gets the candidates that
-  src/dips.stet defines, whatever the frames beside it hold.
+- **The difference scores match the plain version** exactly, for every frame that's searched,
+  however loud it is. So does the filter that comes before them.
+- **No sound is skipped.** Every frame is searched for candidate pitches, as src/dips.stet defines
+  them, unless it's in silence, too near an end of the recording, or no louder than half of
+  `contour.silence_swing` once it's filtered.
 - **The contour is the cheapest path** through those candidates and the gaps, less its parts above
   `ceiling_hz`. No pitch is outside `floor_hz` and `ceiling_hz`, once those are rounded to whole
-  cents.
+  cents. A voice that's outside them may still be given a wrong pitch inside.
 - **Each voiced frame in a syllable is either kept or set aside,** never both, just as the rule
   under "Octave slips" says. A syllable with no break keeps them all.
 - **A syllable has a label exactly when enough of its frames are kept.**
 - **A melody is what the tables above say,** of the kept frames alone: the medians of the thirds,
   the first highest and lowest frames, and each of the five labels just when its rule holds.
-- A syllable whose frames never go down isn't called falling, and one whose frames never go up isn't
-  called rising. Neither is called `rise_fall` or `fall_rise`. That's about the frames as they were
-  traced, and not the voice itself.
+- A syllable whose traced frames never go down isn't called falling, and one whose traced frames
+  never go up isn't called rising. Neither is called `rise_fall` or `fall_rise`.
 - The usual pitch is the median of the marked frames, or of all the voiced frames if no marked one
   is voiced. Each frame's `cents` is its distance from that.
-- It's refused only for an empty range, an unusable sample rate, or a syllable that's backward or
-  outside the recording.
+- The call is refused only if `floor_hz` isn't below `ceiling_hz`, the sample rate is unusable, or a
+  syllable is backward or outside the recording.
 
-`usual_hz` is proved to give the median of the marked frames of all its contours.
+`usual_hz` gives the median of the marked frames of all its contours.
 
-`relative_to` is proved to move every frame, median, peak and trough by the same number of cents. It
-keeps the syllables, the positions, each frame's `hz`, which frames are set aside and every label,
-and it accepts just the pitches from 1 Hz to 1 MHz.
+`relative_to` moves every frame, median, peak and trough by the same number of cents. It keeps the
+syllables, the positions, each frame's `hz`, which frames are set aside and every label. It accepts
+just the pitches from 1 Hz to 1 MHz.
 
 For every call of `compare`:
 - **Every syllable with a group is counted exactly once,** under its own summary's label.
@@ -251,21 +258,20 @@ For every call of `compare`:
   outlines are joined just as "Short gaps" says.
 - **Joining changes no point on a kept frame.** A point that's filled in is never outside the
   pitches of the nearest kept frames on its two sides.
-- **Silence never receives a pitch in a row's outline.** `analyze` marks the frames that have sound,
-  and only those are filled in. Between two voiced frames, it marks just those that aren't in
-  silence, as that's defined above.
-- It's refused just as that section says, with the number of the first recording or tag at fault.
+- **Silence never receives a pitch in a row's outline.** Every other point in a labeled syllable's
+  short gap is filled in.
+- The call is refused just as "Comparing towns" says, with the number of the first recording or tag
+  at fault.
 
-**All four calls and `csv` end, and no index, sum or conversion in them can panic,** with one
-exception: the logarithm that turns `floor_hz`, `ceiling_hz` or a new usual pitch into cents is
-checked at run time. The proofs don't cover running out of memory.
+**`analyze`, `usual_hz`, `relative_to`, `compare` and `csv` always finish, and don't panic.** That
+leaves out running out of memory, and the step that turns `floor_hz`, `ceiling_hz` or a new usual
+pitch into cents, which is only tested.
 
 ## What's only tested
-- **That a voice gets a pitch, and the right one.** The proofs show that the code follows its
-  definitions, and not that those suit speech. Tests find the pitch to within 40 cents on glides
-  from 70 to 560 Hz, and through noise, wind, hum and clipping. Brief octave mistakes are resolved,
-  real leaps stay in the contour, and a melody that isn't steep has the same contour in a low voice
-  and a high one. A clear voice gets no pitch while it's above `ceiling_hz`.
+- **That a voice gets a pitch, and the right one.** Tests find the pitch to within 40 cents on
+  glides from 70 to 560 Hz, and through noise, wind, hum and clipping. Brief octave mistakes are
+  resolved, real leaps stay in the contour, and a melody that isn't steep has the same contour in a
+  low voice and a high one. A clear voice gets no pitch while it's above `ceiling_hz`.
 - That the tiers suit speech. Creak in a third of a vowel leaves it its label, unless it leaves a
   longer gap. A clear glide of up to an octave in 100 ms has nothing set aside, apart from frames
   that were traced in the wrong octave.
