@@ -72,3 +72,107 @@ Each of these follows the written rules, and was seen.
    README.md names this limit, but a rasped "r" can make a gap of just that length.
 5. README.md's other limits are as it says. An "a" that falls from 140 to 80 Hz in 120 ms has no
    label, and hum above the level of silence made a marked pause `level`, with 25 frames kept.
+
+## 2027-01-07, a second review, at 39d33c9
+Three more bugs were found. The first two let a syllable's consonants change its label, at the
+default settings and with no warning. All the speech was synthetic. The code hasn't changed since
+the review above, so its bugs are still open.
+
+### What was tried
+All of it went through an optimized caller, made with `stet add`, that isn't committed.
+- A consonant and faint hum together, 1,080 syllables whose formants move, and about 22,000 steady
+  vowels at 19 combinations of sample rate and range. These found the bugs.
+- 6,000 phrases of four syllables, with leaps between them. No syllable was in the wrong octave or
+  had a plainly wrong label. 34 had no label, and those were all under 100 ms long.
+- 48 vowels, each delayed, inverted, made quiet, rounded to 8 bits and faded out. No label changed.
+  With a trill's flutter in their loudness, two did, which wasn't followed up.
+- Both of README.md's programs, 200 calls of `analyze` shared among the cores, odd numbers for
+  `from_seconds`, and 1,000 marks that each cover all of ten minutes (0.3 s). Nothing was wrong.
+- The limits in README.md and NOTES.md that are listed for the owner below.
+
+### Bugs
+Calls such as `say` are on `Tape.new(16_000, 1)` from demo/voice.stet, unless another rate is given.
+
+**1. Hum that's below the level of silence gives a soft "s" a pitch, and a level syllable then rises
+or falls.** Make `pause(200ms)`, `hiss(120ms, 5000.0)` at a `loudness` of 4000,
+`say(:a, 150ms, [130.0])` at 12,000, and `pause(200ms)`. Then add hum that's 40 dB below the vowel,
+by `mix(time => 120.0 * (tau * 100.0 * time).sin())`. Mark `Syllable { start: 3200, end: 7520 }`.
+The hum's swing is 240 and `contour.silence_swing` is 350, so the pauses rightly get no pitch.
+
+| Input | Right answer, which it gives with no hum | What it gave |
+|-|-|-|
+| That "sa" | `level` | `rising`. Ten frames of the "s" are kept, at 96 to 107 Hz, and nothing is set aside. The outline is -449, -403, -472, -384, 1, -3, 3, 1, 6, 9. |
+| "as", with the hiss after the vowel | `level` | `falling`, with nothing set aside. The outline ends -469, -406, -481, -426. |
+
+Seeds 1 to 10 all give those labels. So did "sa" at 44,100 Hz, and from another synthesizer.
+
+README.md's cure for louder hum, to "raise `silence_swing` to just above it", fails in the same way.
+With the hiss at 12,000 and 300.0 in place of 120.0, the hum's swing is 600. A `silence_swing` of
+610, 700 or 900 leaves "sa" `rising` for all ten seeds.
+
+Why it's wrong: the voice is level, and the "s" has none. README.md warns only of hum that's above
+the level of silence, and src/tracking.tests has the rule that a whisper over fainter hum gets no
+pitch. A town recorded in a room that hums would seem to have other melodies.
+
+**2. A steady pitch is called `falling` or `rising` when the mouth moves, as in "bab".** A vowel's
+first formant rises out of a "b" or a "d", and falls into the next. demo/voice.stet holds its
+formants still, so make 1,920 samples at 16,000 Hz as below, with 1,600 zeros on each side, and mark
+`Syllable { start: 1600, end: 3520 }`.
+
+    x[n] = 1000 if n is a multiple of 80, or else 0
+    f[n] = edge + (middle - edge) * min(n, 1920 - n, 640) / 640
+    y[n] = x[n] + 1.96 * cos(2π * f[n] / 16000) * y[n-1] - 0.9604 * y[n-2]
+
+| `edge`, `middle` | Right answer | What it gave |
+|-|-|-|
+| 700, 700 | `level`, at 200 Hz | That, in all 12 frames |
+| 300, 700 | The same | `falling`, from 208 to 192 Hz. The outline is 52, 65, 43, 31, 3, -3, -5, -49, -56, -72. |
+| 700, 300 | The same | `rising`, from 192 to 207 Hz |
+
+With pulses that speed up from 200 to 235 Hz, a rise of 280 cents, the first row is `rising` and the
+second is `level`. Nothing is set aside in any of these.
+
+A synthesizer with four formants made 1,080 syllables such as "bab", "dad", "lal" and "way", of 100
+to 280 ms at 85 to 250 Hz. Of 360 with a steady pitch, 49 were `falling` and 11 `rising`. Of 720
+that moved by 300 cents, 90 were `level`. None that lasted 280 ms was wrong.
+
+Why it's wrong: the pulses are exactly 80 samples apart, so the voice doesn't rise or fall. A moving
+formant does shift the waveform, so other trackers that match waveforms may share some of this
+error. But the sound holds the answer: once linear prediction had taken the formant out, its period
+measured 80 samples throughout. The error is past the 40 cents that README.md gives for its tests,
+and isn't among its known limits. It follows the consonants, so more speakers won't average it out.
+
+**3. At 8,000 Hz with `ceiling_hz: 900`, a clear, high "i" is traced an octave or more down.** This
+is the least of the three, since it takes a very high voice that's held steady. At 8,000 Hz, make
+`pause(100ms)`, `say(:i, 250ms, [760.0])` and `pause(100ms)`, and mark the vowel.
+
+The right answer is 760 Hz, which it gives at 16,000 Hz. It gave about 380 Hz in all 24 frames, with
+nothing set aside, and seeds 1 to 10 are all too low. So are 32 of the 141 even pitches from 600 to
+880 Hz. Four glides through that range were right. A synthesizer with no aliasing shows it too, and
+there an "i" at 484 or 550 Hz is right at the default ceiling, and halved with the ceiling at 900.
+Where the rate is only five times the ceiling, it reaches everyday pitches: that synthesizer's "i"
+at 208 Hz got 104 Hz with `ceiling_hz: 1600`, and so did its "a" at a rate of 3,000, with the
+default settings.
+
+Why it's wrong: 900 is README.md's own example of a ceiling, the sample rate is accepted, and the
+only clear voice that README.md says may be traced too low is "very rarely" an "i" near 590 Hz.
+
+### For the owner to decide
+Each of these was seen, and follows a written rule or goes a little beyond a known limit.
+1. **A short, high syllable between low ones takes their pitch.** An `:a` of 140 ms at 330 Hz,
+   between two at 110 Hz, is traced at 110 Hz with nothing set aside. So is one of 100 ms at three
+   times its neighbors' pitch, with 20 ms of hiss on each side. A woman's brief answer inside a
+   man's speech could get his pitch. README.md names only "about an octave" and "within 100 ms".
+2. **A lower floor loses ordinary falls.** An `:a` from 170 to 120 Hz in 100 ms is `falling` for ten
+   seeds of ten, and has no label for any with `floor_hz: 40`. `compare` accepts recordings whose
+   floors differ, so that could pass for a difference between towns. High voices can lose a very
+   steep fall at the default floor too: an `:a` from 460 to 230 Hz in 100 ms has no label.
+3. **Cutting a recording at its marks can change a label,** since the frames at its ends have no
+   pitch. An `:a` from 150 to 168 Hz in 100 ms is `rising` between pauses, and `level` by itself.
+4. **A short, quiet syllable can take its label from its neighbors.** A steady `:u` of 70 ms at
+   160 Hz, between vowels at 200 and 130 Hz, is `level` if it's as loud as they are. At a quarter of
+   their loudness it's `falling`, because its first frame has the pitch of the vowel before.
+5. **A mark that's rounded past the end refuses the whole recording.** With 44,090 samples at
+   44,100 Hz, an end that's rounded to the millisecond is 1.000 s, and gives `:bad_syllable`.
+6. **"Fès" can be two towns,** if its accent is typed once as U+00E8 and once as U+0300. They print
+   alike. Names "match exactly", as README.md says.
