@@ -154,6 +154,37 @@ test "a steep fall is falling in a high voice, and in a low one it gets no other
   }
 }
 
+// Pulses whose pitch glides between two frequencies for 120 ms, through one formant. That moves
+// from `edge` to `middle` in the first 40 ms, and back in the last 40 ms.
+fn melody_of_pulses(from_hz: F64, to_hz: F64, edge: F64, middle: F64) -> Melody {
+  var samples = List<i16>.filled(1600, 0), last = 0.0, before_last = 0.0, due = 0.0
+  for n in 0..1920 {
+    var value = 0.0
+    if F64(n) >= due {
+      value = 1000.0
+      due += 16_000.0 / (from_hz * (to_hz / from_hz).pow(F64(n) / 1920.0))
+    }
+
+    formant = edge + (middle - edge) * F64(min(min(n, 1920 - n), 640)) / 640.0
+    value += 1.96 * (tau * formant / 16_000.0).cos() * last - 0.9604 * before_last
+    (last, before_last) = (value, last)
+    samples.push(i16(value.round().to_int_clamped()))
+  }
+
+  samples.grow_by(1600, 0)
+  melodies(analyze(samples, 16_000, [Syllable { start: 1600, end: 3520 }]))[0]
+}
+
+test "evenly spaced pulses are level, however the first formant moves" {
+  (edge, middle) = each((300.0, 700.0), (700.0, 300.0), (700.0, 700.0))
+  found = melody_of_pulses(200.0, 200.0, edge, middle)
+  expect found.shape == :level and (found.end - found.start).abs() <= 30
+}
+
+test "a moving first formant doesn't hide a rise" {
+  expect melody_of_pulses(200.0, 235.0, 300.0, 700.0).shape == :rising
+}
+
 // The summary of a syllable that was traced with these pitches, one for each frame.
 fn summary_of(pitches: [Interval?], rate: Int = 16_000) -> Summary {
   size = pitches.size * rate / 100
