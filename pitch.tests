@@ -185,6 +185,36 @@ test "a moving first formant doesn't hide a rise" {
   expect melody_of_pulses(200.0, 235.0, 300.0, 700.0).shape == :rising
 }
 
+// A vowel that's steady, or that rises or falls evenly by 300 cents.
+data Glide { shape: Shape, hz: [F64; 2] }
+
+fn any_glide(edit rng: random.Rng, lowest: F64, highest: F64) -> Glide {
+  from = lowest * (highest / lowest).pow(rng.float())
+  (shape, octaves) =
+    [(Shape.level, 0.0), (Shape.rising, 0.25), (Shape.falling, -0.25)][rng.below(3)]
+  Glide { shape, hz: [from, from * octaves.exp2()] }
+}
+
+fn shape_of(contour: Contour) -> Shape? { contour.summaries[0].melody?.shape }
+
+test "a clear voice's label follows its pitch, as its mouth opens and closes" {
+  var rng = random.new(each(0..300))
+  var tape = Tape.new(16_000, rng.below(1000))
+  tape.edge_formants = (280.0, none)
+  glide = any_glide(edit rng, 90.0, 250.0)
+  (vowel, length) = ([Vowel.a, Vowel.schwa][rng.below(2)], rng.between(100, 200))
+  expect shape_of(said_alone(tape, vowel, Duration.from_ms(length), glide.hz)) == glide.shape
+}
+
+test "so it does wherever its formants move from, at any sample rate" {
+  var rng = random.new(each(0..100))
+  var tape = Tape.new([8000, 11_025, 22_050, 44_100][rng.below(4)], rng.below(1000))
+  tape.edge_formants = (250.0 + 450.0 * rng.float(), 850.0 + 1000.0 * rng.float())
+  glide = any_glide(edit rng, 90.0, 300.0)
+  (vowel, length) = (Vowel.all[rng.below(4)], rng.between(120, 200))
+  expect shape_of(said_alone(tape, vowel, Duration.from_ms(length), glide.hz)) == glide.shape
+}
+
 // The summary of a syllable that was traced with these pitches, one for each frame.
 fn summary_of(pitches: [Interval?], rate: Int = 16_000) -> Summary {
   size = pitches.size * rate / 100

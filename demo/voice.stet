@@ -25,6 +25,9 @@ pub type Tape {
   pub creak: F64 = 0.0,
   // Where the creak begins and ends, as fractions of the vowel's length.
   pub creaky_part: (F64, F64) = (0.0, 1.0),
+  // Beside a consonant such as "b", the mouth is nearly closed. If these are given, the first two
+  // formants move from them in a vowel's first 40 ms, and back to them in its last 40 ms.
+  pub edge_formants: (F64?, F64?) = (none, none),
 }
 
 pub fn Tape.new(rate: Int, seed: Int = 1) -> Tape {
@@ -39,7 +42,7 @@ pub fn Tape.pause(edit self, length: Duration) {
 // Adds a voiceless consonant, which is noise around a frequency.
 pub fn Tape.hiss(edit self, length: Duration, around: F64 = 3000.0) {
   var wave = List.filled_by(@size_of(length), _ => @rng.normal())
-  resonate(edit wave, around / F64(@rate), around / 2.0 / F64(@rate))
+  resonate(edit wave, around / 2.0 / F64(@rate), _ => around / F64(@rate))
   @record(wave, @loudness / 4.0)
   @truth.grow_to(@samples.size, 0.0)
 }
@@ -70,8 +73,13 @@ pub fn Tape.say(edit self, vowel: Vowel, length: Duration, melody: [F64]) {
     last_flow = flow
   }
 
-  for formant in [vowel.first_formant, vowel.second_formant, 2900.0] {
-    resonate(edit wave, formant / F64(@rate), (60.0 + formant / 25.0) / F64(@rate))
+  edges = [@edge_formants.0, @edge_formants.1, none]
+  for n, formant in [vowel.first_formant, vowel.second_formant, 2900.0] {
+    edge = edges[n] else formant
+    resonate(edit wave, (60.0 + formant / 25.0) / F64(@rate), at => {
+      opening = min(F64(min(at, size - at)) * 25.0 / F64(@rate), 1.0)
+      (edge + (formant - edge) * opening) / F64(@rate)
+    })
   }
 
   @record(wave, @loudness)
@@ -100,12 +108,12 @@ fn glide(melody: [F64], progress: F64) -> F64 {
   melody[at] * (melody[min(at + 1, melody.size - 1)] / melody[at]).pow(place - F64(at))
 }
 
-// The frequency and the bandwidth are in cycles per sample.
-fn resonate(edit wave: [F64], frequency: F64, bandwidth: F64) {
+// The bandwidth, and the frequency at each sample, are in cycles per sample.
+fn resonate(edit wave: [F64], bandwidth: F64, frequency: fn(Int) -> F64) {
   decay = (-pi * bandwidth).exp()
-  feedback = 2.0 * decay * (tau * frequency).cos()
   var last = 0.0, before_last = 0.0
-  for edit value in wave {
+  for at, edit value in wave {
+    feedback = 2.0 * decay * (tau * frequency(at)).cos()
     value += feedback * last - decay * decay * before_last
     (last, before_last) = (value, last)
   }
