@@ -1,6 +1,7 @@
 // The tracker in its plain form, one frame at a time. It says what the fast modules have to return,
 // and only tests call it. It repeats their constants on purpose, so that one slip can't change
 // both.
+import math { tau }
 import ./cents { Cents }
 import ./settings { Settings }
 import ./sums { scores_of, squared_differences }
@@ -90,6 +91,66 @@ fn averaged(samples: [i16], reach: Int, stride: Int) -> List<i16> {
   }
 
   averages
+}
+
+// Returns the samples of the band's pulses, and their stride.
+pub fn pulses(recording: [i16], rate: Int, floor: Int, ceiling: Int) -> (List<i16>, Int) {
+  (kept, stride) = band(recording, rate, floor, ceiling)
+  top = max(ceiling, 600)
+  step = max(rate / (8 * top * stride), 1)
+  thin = List.filled_by(kept.size.ceil_div(step), n => kept[n * step])
+  thin_rate = rate / (stride * step)
+  size = max((thin_rate + 800) / 1600, 1) * 16
+  reach = max((5 * thin_rate).ceil_div(16 * top), 2)
+
+  var found = List<i16>()
+  for start in 0..thin.size by size {
+    around = List.filled_by(2 * size, at => thin.get(start - size / 2 + at) else 0)
+    var taps = List.filled(8 + 2 * reach - 1, 0.0)
+    filter = inverse_filter(around, thin_rate)
+    for offset in 1 - reach..reach {
+      for delay, weight in filter {
+        taps[reach - 1 + offset + delay] += F64(reach - offset.abs()) * weight
+      }
+    }
+
+    for at in start..min(start + size, thin.size) {
+      var sum = F32(0.0)
+      for n, tap in taps {
+        sum += F32(tap / F64(reach * reach)) * F32(thin.get(at + reach - 1 - n) else 0)
+      }
+
+      found.push(i16(sum.to_int_clamped(-32_768, 32_767)))
+    }
+  }
+
+  (found, stride * step)
+}
+
+fn inverse_filter(samples: [i16], rate: Int) -> List<F64> {
+  tapered = List.filled_by(samples.size, at => {
+    from_middle = (F32(at) + 0.5) * (F32(2.0) / F32(samples.size)) - 1.0
+    height = 1.0 - from_middle * from_middle
+    (F32(samples[at]) * height * height).round().to_int() else panic("a sample is finite")
+  })
+
+  matches = List.filled_by(9, delay => {
+    var total = 0
+    for at in delay..tapered.size { total += tapered[at] * tapered[at - delay] }
+    angle = tau * 40.0 * F64(delay) / F64(rate)
+    F64(total) * (-0.5 * angle * angle).exp()
+  })
+
+  var filter: List<F64> = [1.0], error = matches[0] * 1.003 + 1.0
+  for size in 1..=8 {
+    var missed = 0.0
+    for delay, weight in filter { missed += weight * matches[size - delay] }
+    (reflection, shorter) = (-missed / error, filter + [0.0])
+    filter = List.filled_by(size + 1, delay => shorter[delay] + reflection * shorter[size - delay])
+    error *= 1.0 - reflection * reflection
+  }
+
+  filter.map(weight => weight * (matches[0] / error).sqrt())
 }
 
 pub fn differences(span: [i16], window: Size) -> List<Int> {
