@@ -8,6 +8,7 @@ import ./band { Band }
 import ./candidates { Finder, Keys, Options, Range }
 import ./cents
 import ./dips
+import ./flattening { Flattener }
 import ./frames { SampleRate }
 import ./lookahead { Lookahead }
 import ./rows { lanes }
@@ -15,17 +16,19 @@ import ./scores { Batch, Hop, Scorer, zeros }
 import ./settings { Settings }
 import ./silence
 import ./sums
+import ./views { View }
 
 // A group has up to this many hops, so that its part of the band stays in the cache.
 const group_hops = 8 * lanes
 
-// Where to look in a recording's band. The window and the lags count the band's samples.
+// Where to look in a recording's band, or in just its pulses. The window and the lags count the
+// samples of that view.
 pub type Search {
   pub readonly rate: SampleRate,
   pub readonly range: Range,
   // The shortest stretch that counts as silence.
   pub readonly reach: Size,
-  band: Band,
+  band: View,
   window: Size,
   longest_lag: Size,
   whole_hops: Size,
@@ -45,6 +48,19 @@ pub fn Search.new(rate: SampleRate, settings: Settings) -> Search {
   claim identical(result.range.band_rate, F64(rate) / F64(result.band.stride))
 
   band = Band.new(rate, settings.floor_hz, settings.ceiling_hz)
+  Search.of_view(View.whole(band), rate, settings)
+}
+
+// The same search, of the pulses that are left when the formants are taken out.
+pub fn Search.of_pulses(rate: SampleRate, settings: Settings) -> Search {
+  band = Band.new(rate, settings.floor_hz, settings.ceiling_hz)
+  view = View.pulses(band, Flattener.new(rate / band.stride, settings.ceiling_hz))
+  Search.of_view(view, rate, settings)
+}
+
+inline fn Search.of_view(band: View, rate: SampleRate, settings: Settings) -> Search {
+  proved require frames.per_second * band.stride <= rate < 640_000 * band.stride
+
   longest_period = rate.ceil_div(settings.floor_hz * band.stride)
 
   // A period and a half always holds a whole pulse.
@@ -112,7 +128,7 @@ pub spec fn Search.options_in(self, samples: [i16], silence_swing: u16, frame: I
   claim dips.are_valid(result, @range)
 
   span = @span_of(samples, frame)
-  if silence.swing_of(span) <= silence_swing / 2 { return candidates.no_options }
+  if silence.swing_of(span) <= @band.silent_swing(silence_swing) { return candidates.no_options }
   dips.options_of(sums.scores_of(span, @window), @range)
 }
 
@@ -143,7 +159,7 @@ data Group {
   // The band under each run of members, and where each one's hop is in that.
   kept: List<i16> = [],
   hops: List<Hop> = [],
-  scratch: band.Scratch = band.Scratch {},
+  scratch: flattening.Scratch = flattening.Scratch {},
 }
 
 pub spec fn Search.options_of(self, samples: [i16], silence_swing: u16) -> [Options] {
@@ -459,7 +475,7 @@ fn Search.find_in_batch(
         == (j < k
           and members[j].is_wanted
           and silence.swing_of(@span_of(samples, members[j].number - @whole_hops))
-            > silence_swing / 2)
+            > @band.silent_swing(silence_swing))
     }
 
     hops[k] = group.hops[batch + k]
@@ -468,7 +484,7 @@ fn Search.find_in_batch(
     // An "s" is loud, but may leave nothing in the band except the room's hum.
     proof wanted_has_its_span(self, samples, group.members, group.hops, group.kept, batch + k)
     span = group.kept[group.hops[batch + k - @whole_hops].start..][..@span_size()]
-    if silence.is_above(span, silence_swing / 2) { wanted = with_bit(wanted, k) }
+    if silence.is_above(span, @band.silent_swing(silence_swing)) { wanted = with_bit(wanted, k) }
   }
 
   proof hops_can_be_loaded(self, samples, group.members, group.hops, group.kept, hops, batch)

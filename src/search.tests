@@ -25,8 +25,13 @@ test "any range of frames gets the plain version's candidates, in the same order
     if ms % 700 < 90 or 400 <= ms < 430 { 0 } else { i16(at % 7 * 3000 + at % 20 * ms / 3) }
   })
 
-  search = Search.new(rate, settings)
-  (kept, _) = plain.band(samples, rate, floor_hz, ceiling_hz)
+  // At these rates, both views have every sample.
+  (search, (kept, _)) = if each(false, true) {
+    (Search.of_pulses(rate, settings), plain.pulses(samples, rate, floor_hz, ceiling_hz))
+  } else {
+    (Search.new(rate, settings), plain.band(samples, rate, floor_hz, ceiling_hz))
+  }
+
   first = each(0, 37)
   var found = List.filled(150 - first, candidates.no_options)
   var searched = List.filled(150 - first, false)

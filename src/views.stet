@@ -1,0 +1,50 @@
+// The two views of a recording that can be searched: its band, and just the pulses of that band.
+import ./band { Band }
+import ./flattening { Flattener }
+
+// Sample n of a view is at sample `n * stride` of the recording.
+pub type View { pub readonly stride: Size, band: Band, flattener: Flattener? }
+  claim 1 <= @stride < 1 << 21
+  claim @stride == @band.stride * (@flattener?.step else 1)
+
+pub fn View.whole(band: Band) -> View { View { stride: band.stride, band, flattener: none } }
+
+pub fn View.pulses(band: Band, flattener: Flattener) -> View {
+  View { stride: band.stride * flattener.step, band, flattener }
+}
+
+pub fn View.size(self, recording: [i16]) -> Size { recording.size.ceil_div(@stride) }
+
+pub spec fn View.sample(self, recording: [i16], n: Int) -> Int {
+  opaque
+
+  claim -32_768 <= result <= 32_767
+
+  match @flattener {
+    none => @band.sample(recording, n)
+    some(flattener) => flattener.sample(@band, recording, n)
+  }
+}
+
+// Fills `out` with the view's samples, starting at number `from`.
+pub fn View.fill(
+  self,
+  recording: [i16],
+  from: Size,
+  edit out: [i16],
+  edit scratch: flattening.Scratch,
+) {
+  require from < @size(recording)
+  claim every n, sample in out { sample == @sample(recording, from + n) }
+
+  match @flattener {
+    none => @band.fill(recording, from, edit out, edit scratch.band)
+    some(flattener) => flattener.fill(@band, recording, from, edit out, edit scratch)
+  }
+}
+
+// The swing in this view that stands for silence. The band has half of the recording's amplitude,
+// and how loud its pulses are says little about the sound.
+pub fn View.silent_swing(self, silence_swing: u16) -> u16 {
+  if @flattener is none { silence_swing / 2 } else { 0 }
+}
