@@ -252,7 +252,12 @@ pub fn analyze(
   // Every other frame is searched, and the contour is the cheapest path through what's found,
   // wherever that's in the range.
   claim if succeeds {
-    tracking.is_traced(result.track, samples, Search.new(sample_rate, settings))
+    tracking.is_traced(
+      result.track,
+      samples,
+      Search.new(sample_rate, settings),
+      Search.of_pulses(sample_rate, settings),
+    )
   }
 
   // No pitch is outside the range, once both are rounded to whole cents.

@@ -38,7 +38,7 @@ const echo_margin = 80
 
 // A voice that goes above the ceiling is followed this much farther, so that the path can overrule
 // its octave mistakes there too. Anything higher is taken to be a whistle, and not the speaker.
-const headroom = cents.per_octave
+pub const headroom = cents.per_octave
 
 // Any cost above the worst is held as this.
 type Cost = i32 where 0 <= it <= worst_cost + 1

@@ -17,20 +17,35 @@ pub fn track(samples: [i16], rate: Int, settings: Settings) -> (List<Cents?>, u1
   silence_swing = max(settings.silence_swing, below_loudest(levels, settings.silence_below_db))
 
   (kept, stride) = band(samples, rate, floor, ceiling)
-  longest_period = rate.ceil_div(floor * stride)
-  window = (longest_period * 3 / 2).round_up(16)
-  size = window + longest_period + 1
-  options = List.filled_by(positions.size, n => {
-    start = positions[n] / stride - size / 2
-    span = kept.slice(start, start + size) else return []
-    if not is_sound(samples, positions[n], reach, silence_swing) { return [] }
-    if 2 * Int(swing(span)) <= silence_swing { return [] }
-    candidates(differences(span, window), F64(rate) / F64(stride), floor, ceiling)
+  (flat, flat_stride) = pulses(samples, rate, floor, ceiling)
+  options = positions.map(position => {
+    if not is_sound(samples, position, reach, silence_swing) { return [] }
+    heard = candidates_at(kept, stride, position, rate, settings, silence_swing / 2)
+    weighed(heard, candidates_at(flat, flat_stride, position, rate, settings, 0), floor)
   })
 
   highest = cents.from_hz(F64(ceiling))
   pitches = smoothest(options).map(found => if (found else 0) > highest { none } else { found })
   (pitches, silence_swing)
+}
+
+// The candidates in a view that has a sample for every `stride` of the recording's.
+fn candidates_at(
+  view: [i16],
+  stride: Int,
+  position: Int,
+  rate: Int,
+  settings: Settings,
+  silent_swing: u16,
+) -> List<Candidate> {
+  (floor, ceiling) = (settings.floor_hz, settings.ceiling_hz)
+  longest_period = rate.ceil_div(floor * stride)
+  window = (longest_period * 3 / 2).round_up(16)
+  size = window + longest_period + 1
+  start = position / stride - size / 2
+  span = view.slice(start, start + size) else return []
+  if swing(span) <= silent_swing { return [] }
+  candidates(differences(span, window), F64(rate) / F64(stride), floor, ceiling)
 }
 
 fn swing(samples: [i16]) -> u16 {
@@ -209,6 +224,36 @@ fn charge_echoes(edit found: [Candidate]) {
     dip.cost += 160 * max(80 - lead, 0) / 80
   }
 }
+
+pub fn weighed(heard: [Candidate], of_pulses: [Candidate], floor: Int) -> List<Candidate> {
+  if heard.is_empty() or of_pulses.is_empty() { return copy heard }
+
+  (lead, best) = (heard[0], of_pulses[0])
+  var found = heard.map(each => {
+    pulse = of_pulses.first_where(other => are_same(other, each)) else return each
+    price = pulse.cost + if each.pitch == lead.pitch { 40 } else { 0 }
+    is_fair = pulse.cost < 400 and pulse.cost < each.cost + 100
+    Candidate {
+      pitch: if is_fair and (pulse.pitch - each.pitch).abs() > 10 {
+        pulse.pitch
+      } else {
+        each.pitch
+      },
+      cost: if each.pitch >= lead.pitch { min(each.cost, price) } else { each.cost },
+    }
+  })
+
+  if best.cost < 400 and not heard.any(each => are_same(each, best)) {
+    found.push(Candidate { ..best, cost: best.cost + 40 })
+  }
+
+  found.retain(each => each.pitch >= cents.from_hz(F64(floor)))
+  found.sort_by(each => (each.cost, -each.pitch))
+  found.truncate(6)
+  found
+}
+
+fn are_same(a: Candidate, b: Candidate) -> Bool { (a.pitch - b.pitch).abs() <= 150 }
 
 data Node { frame: Size, pitch: Cents, total: Int, previous: Size? }
 

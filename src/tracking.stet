@@ -6,6 +6,7 @@ import ./path
 import ./search { Search, silence_is_not_searched, sound_is_searched }
 import ./settings { Settings }
 import ./silence { is_in_silence }
+import ./weighing
 
 // `pitches` has an item for each frame, in cents above 1 Hz. `has_sound` is false for a frame
 // that's silent, or too near an end to be searched. `silence_swing` is the higher of the two levels
@@ -36,11 +37,13 @@ pub spec fn is_silence_swing(
   }
 }
 
-// The pitches are the cheapest path through the candidates of every frame that isn't silent, less
-// its parts above the ceiling.
-pub spec fn is_traced(found: Track, samples: [i16], search: Search) -> Bool {
-  any whole: List<u16?> {
-    path.is_cheapest(whole, search.options_of(samples, found.silence_swing))
+// Both searches cover every frame that isn't silent. The pitches are the cheapest path through what
+// they find, once that's weighed, less the path's parts above the ceiling.
+pub spec fn is_traced(found: Track, samples: [i16], search: Search, of_pulses: Search) -> Bool {
+  heard = search.options_of(samples, found.silence_swing)
+  pulses = of_pulses.options_of(samples, found.silence_swing)
+  pulses.size == heard.size and any whole: List<u16?> {
+    path.is_cheapest(whole, weighing.all_weighed(heard, pulses, search.range))
       and is_cut_off(found.pitches, whole, search.range.highest)
   }
 }
@@ -70,7 +73,7 @@ spec fn is_cut_off(pitches: [u16?], whole: [u16?], highest: Int) -> Bool {
 pub fn track(samples: [i16], rate: SampleRate, settings: Settings) -> Track {
   claim result.rate == rate and result.pitches.size == frames.count_before(samples.size, rate)
   claim is_silence_swing(result.silence_swing, samples, rate, settings)
-  claim is_traced(result, samples, Search.new(rate, settings))
+  claim is_traced(result, samples, Search.new(rate, settings), Search.of_pulses(rate, settings))
   claim every found in result.pitches {
     if found is some(pitch) {
       cents.from_hz(F64(settings.floor_hz)) <= pitch <= cents.from_hz(F64(settings.ceiling_hz))
@@ -93,7 +96,10 @@ pub fn track(samples: [i16], rate: SampleRate, settings: Settings) -> Track {
   search = Search.new(rate, settings)
   loudest = silence.loudest(samples, rate, search.reach)
   silence_swing = max(settings.silence_swing, silence.lowered(loudest, settings.silence_below_db))
-  (options, has_sound) = search.find_all(samples, silence_swing)
+  (heard, has_sound) = search.find_all(samples, silence_swing)
+  (pulses, _) = Search.of_pulses(rate, settings).find_all(samples, silence_swing)
+  var options = heard
+  weighing.weigh_all(edit options, pulses, search.range)
   prove every n, each in options {
     if is_in_silence(samples, n * rate / 100, search.reach, silence_swing) {
       each == candidates.no_options

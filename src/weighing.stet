@@ -1,0 +1,132 @@
+// Weighs the candidates that were found in the band against those that were found in its pulses.
+// The band holds up better in noise and in a hoarse voice. The pulses aren't misled by the
+// formants.
+import parallel
+import ./candidates { Key, Options, Range, cost_of, key_of, most_candidates, no_key, pitch_of }
+import ./dips { are_valid }
+
+// Two candidates are the same one if they're within this many cents. A formant that moves fast can
+// shift the band's about this far.
+const same_cents = 150
+
+// The pulses give a candidate its pitch if they cost less than `fair_cost`, and less than
+// `noise_margin` more than the band does. Otherwise they're mostly noise.
+const fair_cost = 400
+const noise_margin = 100
+
+// The band's pitch stands if the pulses' is within this many cents, since it evens out their
+// jitter.
+const jitter_cents = 10
+
+// The pulses' favorite pays this, so that it doesn't outbid a higher pitch that the band hears
+// well.
+const surcharge = 40
+
+// Returns a frame's candidates, given the band's as `heard`.
+pub fn weighed(heard: Options, pulses: Options, range: Range) -> Options {
+  claim if are_valid(heard, range) { are_valid(result, range) }
+
+  // No pitch is made up, and it takes both views to change a frame.
+  claim if heard[0] == no_key or pulses[0] == no_key { result == heard }
+  claim every key in result { key == no_key or is_from(heard, key) or is_from(pulses, key) }
+
+  if heard[0] == no_key or pulses[0] == no_key { return heard }
+
+  var options = candidates.no_options
+  best = pulses[0]
+  if match_in(heard, best) == no_key and cost_of(best) < fair_cost {
+    offer(edit options, pitch_of(best), cost_of(best) + surcharge, range)
+  }
+
+  lead = pitch_of(heard[0])
+  for key in heard {
+    if key == no_key { break }
+    var pitch = pitch_of(key), cost = cost_of(key)
+    pulse = match_in(pulses, key)
+    if pulse != no_key {
+      is_fair = cost_of(pulse) < min(Int(cost) + noise_margin, fair_cost)
+      if is_fair and interval(pulse, key) > jitter_cents { pitch = pitch_of(pulse) }
+
+      // The pulses never speak for a lower octave, since they make more of creak than the band
+      // does.
+      if pitch_of(key) >= lead {
+        cost = u16(
+          min(Int(cost), Int(cost_of(pulse)) + if pitch_of(key) == lead { surcharge } else { 0 })
+        )
+      }
+    }
+
+    offer(edit options, pitch, cost, range)
+  }
+
+  options
+}
+
+spec fn is_from(options: Options, key: Key) -> Bool {
+  any other in options { other != no_key and pitch_of(other) == pitch_of(key) }
+}
+
+inline fn interval(a: Key, b: Key) -> u32 { (i32(pitch_of(a)) - i32(pitch_of(b))).abs() }
+
+// The likeliest of the options that's the same candidate as `key`, or else `no_key`.
+inline fn match_in(options: Options, key: Key) -> Key {
+  claim result == no_key or options.has(result)
+
+  var found = no_key
+  for other in options {
+    found = max(found, if interval(other, key) <= same_cents { other } else { no_key })
+  }
+
+  found
+}
+
+// Puts a candidate in its place among the options, if its pitch is one that's followed.
+inline fn offer(edit options: Options, pitch: u16, cost: u16, range: Range) {
+  claim options
+    == if dips.is_followed(pitch, range) {
+      dips.with_key(old options, key_of(pitch, cost))
+    } else {
+      old options
+    }
+
+  if not range.lowest <= pitch <= range.highest + candidates.headroom { return }
+  key = key_of(pitch, cost)
+  for rank in reverse 1..most_candidates {
+    options[rank] = max(options[rank], min(options[rank - 1], key))
+  }
+
+  options[0] = max(options[0], key)
+}
+
+pub spec fn all_weighed(heard: [Options], pulses: [Options], range: Range) -> [Options] {
+  opaque
+
+  require pulses.size == heard.size
+  claim result.size == heard.size
+  claim every n, options in result { options == weighed(heard[n], pulses[n], range) }
+
+  range_list(0, heard.size).map(n => weighed(heard[n], pulses[n], range))
+}
+
+const part_size = 4096
+
+// Weighs every frame's candidates. Each core takes a part of the frames at a time.
+pub fn weigh_all(edit heard: [Options], pulses: [Options], range: Range) {
+  require pulses.size == heard.size
+  claim heard == all_weighed(old heard, pulses, range)
+
+  parallel.each_index(heard.size.ceil_div(part_size), part => {
+    invariant every n, options in heard {
+      options
+        == if n < part * part_size {
+          weighed((old heard)[n], pulses[n], range)
+        } else {
+          (old heard)[n]
+        }
+    }
+
+    for n, edit options in heard.chunk_up_to(part, part_size) {
+      options = weighed(options, pulses[part * part_size + n], range)
+    }
+  })
+}

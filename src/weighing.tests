@@ -1,0 +1,62 @@
+import random
+import ./plain { Candidate }
+
+const range = Range { band_rate: 16_000.0, lowest: 7088, highest: 11_075 }
+
+// Each candidate is a pitch in cents and a cost, and they're in order.
+fn options_of(found: [(u16, u16)]) -> Options {
+  var options = candidates.no_options
+  for n, (pitch, cost) in found { options[n] = key_of(pitch, cost) }
+  options
+}
+
+fn listed(options: Options) -> List<(u16, u16)> {
+  options.filter(key => key != no_key).map(key => (pitch_of(key), cost_of(key)))
+}
+
+fn weighing(heard: [(u16, u16)], pulses: [(u16, u16)]) -> List<(u16, u16)> {
+  listed(weighed(options_of(heard), options_of(pulses), range))
+}
+
+test "clear pulses give a candidate its pitch, and noisy ones don't" {
+  expect weighing([(9000, 200)], [(9060, 20)]) == [(9060, 60)]
+  expect weighing([(9000, 10)], [(9060, 109)]) == [(9060, 10)]
+  expect weighing([(9000, 10)], [(9060, 110)]) == [(9000, 10)]
+  expect weighing([(9000, 390)], [(9060, 400)]) == [(9000, 390)]
+}
+
+test "the band's pitch stands if the pulses agree with it" {
+  expect weighing([(9000, 10)], [(9010, 10)]) == [(9000, 10)]
+  expect weighing([(9000, 10)], [(9011, 10)]) == [(9011, 10)]
+}
+
+test "the pulses add a pitch that the band missed, unless it found none at all" {
+  expect weighing([(9000, 500)], [(9151, 200)]) == [(9151, 240), (9000, 500)]
+  expect weighing([], [(9151, 200)]) == []
+}
+
+test "the pulses can favor a higher octave, but not a lower one" {
+  expect weighing([(8000, 50), (9200, 90)], [(9200, 30), (8000, 190)]) == [(9200, 30), (8000, 50)]
+  expect weighing([(9200, 50), (8000, 90)], [(8000, 5), (9200, 300)]) == [(9200, 50), (8000, 90)]
+}
+
+fn any_candidates(edit rng: random.Rng, lowest: Int) -> List<Candidate> {
+  found = List.filled_by(rng.below(7), _ => Candidate {
+    pitch: lowest + 50 * rng.below(100) + 10 * rng.below(3),
+    cost: 10 * rng.below(1 << rng.between(2, 7)),
+  })
+
+  found.sorted_by(each => (each.cost, -each.pitch))
+}
+
+fn pairs(found: [Candidate]) -> List<(u16, u16)> {
+  found.map(each => (u16(each.pitch), u16(each.cost)))
+}
+
+test "any candidates are weighed as the plain version weighs them" (seed: u32) {
+  var rng = random.new(seed)
+  for _ in 0..20 {
+    (heard, pulses) = (any_candidates(edit rng, 7088), any_candidates(edit rng, 6788))
+    expect weighing(pairs(heard), pairs(pulses)) == pairs(plain.weighed(heard, pulses, 60))
+  }
+}
