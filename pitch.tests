@@ -215,6 +215,61 @@ test "so it does wherever its formants move from, at any sample rate" {
   expect shape_of(said_alone(tape, vowel, Duration.from_ms(length), glide.hz)) == glide.shape
 }
 
+fn hum(edit tape: Tape, hz: F64, amplitude: F64) {
+  tape.mix(time => amplitude * (tau * hz * time).sin())
+}
+
+// Adds a vowel with hiss before it or after it, between two pauses, and returns their marks.
+fn speak_with_hiss(
+  edit tape: Tape,
+  melody_hz: [F64],
+  hiss_hz: F64,
+  hiss_peak: F64,
+  is_hiss_first: Bool,
+) -> Syllable {
+  tape.pause(200ms)
+  start = tape.samples.size
+  for is_hiss in [is_hiss_first, not is_hiss_first] {
+    tape.loudness = if is_hiss { 4.0 * hiss_peak } else { 12_000.0 }
+    if is_hiss { tape.hiss(120ms, hiss_hz) } else { tape.say(:a, 150ms, melody_hz) }
+  }
+
+  end = tape.samples.size
+  tape.pause(200ms)
+  Syllable { start, end }
+}
+
+fn expect_pitch_only_near_voice(contour: Contour, tape: Tape) {
+  for frame in contour.frames {
+    near = tape.truth[max(frame.position - tape.rate / 50, 0)..].first_items(tape.rate / 25 + 1)
+    if frame.pitch is not none { expect near.any(hz => hz > 0.0) }
+  }
+}
+
+test "faint hum gives a soft s no pitch" {
+  var tape = Tape.new(each(16_000, 44_100), each(1..=10))
+  syllable = speak_with_hiss(edit tape, [130.0], 5000.0, 1000.0, each(true, false))
+  hum(edit tape, 100.0, 120.0)
+  contour = analyze(tape.samples, tape.rate, [syllable])
+  expect shape_of(contour) == :level
+  expect_pitch_only_near_voice(contour, tape)
+}
+
+test "nor does louder hum, once silence_swing is raised above it" {
+  var tape = Tape.new(16_000, each(1..=10))
+  syllable = speak_with_hiss(edit tape, [130.0], 5000.0, 3000.0, true)
+  hum(edit tape, 100.0, 300.0)
+  expect shape_of(analyze(tape.samples, 16_000, [syllable], Settings { silence_swing: 900 }))
+    == :level
+}
+
+test "a quiet syllable after a loud one keeps its label" {
+  var tape = Tape.new(16_000, each(1..=10))
+  tape.say(:a, 200ms, [130.0])
+  tape.loudness = 800.0
+  expect shape_of(said_alone(tape, :a, 200ms, [130.0, 170.0])) == :rising
+}
+
 // The summary of a syllable that was traced with these pitches, one for each frame.
 fn summary_of(pitches: [Interval?], rate: Int = 16_000) -> Summary {
   size = pitches.size * rate / 100
