@@ -270,6 +270,33 @@ test "a quiet syllable after a loud one keeps its label" {
   expect shape_of(said_alone(tape, :a, 200ms, [130.0, 170.0])) == :rising
 }
 
+// README.md advises a `silence_swing` of twice the hum's swing.
+test "no voiceless consonant gets a pitch from hum that's half the level of silence" {
+  var rng = random.new(each(0..200))
+  var tape = Tape.new([8000, 16_000, 22_050][rng.below(3)], rng.below(1000))
+  (glide, swing) = (any_glide(edit rng, 90.0, 300.0), 200.0 + 600.0 * rng.float())
+  hiss_hz = F64(tape.rate) * (0.1 + 0.3 * rng.float())
+  hiss_peak = swing * (3.0 * rng.float()).exp2()
+  syllable = speak_with_hiss(edit tape, glide.hz, hiss_hz, hiss_peak, rng.chance(0.5))
+  hum(edit tape, [50.0, 60.0, 100.0, 120.0, 150.0, 180.0][rng.below(6)], swing / 2.0)
+
+  settings = Settings { silence_swing: u16((2.0 * swing).to_int_clamped(0, 65_535)) }
+  contour = analyze(tape.samples, tape.rate, [syllable], settings)
+  expect shape_of(contour) == glide.shape
+  expect_pitch_only_near_voice(contour, tape)
+}
+
+test "any clear vowel that's a little louder than silence keeps its label" {
+  var rng = random.new(each(0..100))
+  var tape = Tape.new([8000, 16_000][rng.below(2)], rng.below(1000))
+  tape.say(:a, 200ms, [130.0])
+
+  // That's from 30 to 24 dB below the first vowel, and silence begins at 35.
+  tape.loudness = 380.0 * rng.float().exp2()
+  glide = any_glide(edit rng, 90.0, 300.0)
+  expect shape_of(said_alone(tape, Vowel.all[rng.below(4)], 200ms, glide.hz)) == glide.shape
+}
+
 // The summary of a syllable that was traced with these pitches, one for each frame.
 fn summary_of(pitches: [Interval?], rate: Int = 16_000) -> Summary {
   size = pitches.size * rate / 100
