@@ -303,6 +303,8 @@ trust before you rely on the defaults. These are known to go wrong:
   A narrower band, a shorter window or a laxer test of voicing finds them, but gives noise a pitch.
 - A whispered vowel with a sharp first formant below `ceiling_hz` may get that as its pitch, and
   deep rumble may get one too.
-- Hum that's above the level of silence gets a pitch. Raise `silence_swing` to just above it.
+- Hum that's above the level of silence gets a pitch, and hum that's just below it may give one to a
+  voiceless consonant. Raise `silence_swing` to **twice the hum's swing,** which is the distance from
+  the lowest sample of a pause to the highest. One and a half times is nearly always enough.
 - With `floor_hz` at 150 or more, a voice below it may get a formant's frequency as its pitch.
 - A vowel of under 100 ms that touches a whistle may lose its pitch, or get a wrong one.

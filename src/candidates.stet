@@ -27,6 +27,9 @@ pub inline fn key_of(pitch: u16, cost: u16) -> Key {
 pub inline fn pitch_of(key: Key) -> u16 { u16(key & 0xffff) }
 pub inline fn cost_of(key: Key) -> u16 { u16(~key >> 16) }
 
+// The same candidate at a higher cost, or `no_key` if that's more than a key can hold.
+pub inline fn dearer(key: Key, extra: u16) -> Key { key.saturating_sub(u32(extra) << 16) }
+
 pub const most_candidates = 6
 const worst_cost = 700
 

@@ -45,7 +45,11 @@ fn candidates_at(
   start = position / stride - size / 2
   span = view.slice(start, start + size) else return []
   if swing(span) <= silent_swing { return [] }
-  candidates(differences(span, window), F64(rate) / F64(stride), floor, ceiling)
+  found = candidates(differences(span, window), F64(rate) / F64(stride), floor, ceiling)
+  likeliest = found.first() else return []
+  middle = span[(size - window) / 2..][..window]
+  is_faint = swing(middle) <= silent_swing * (1000 + 3 * likeliest.cost) / 1000
+  found.map(each => Candidate { ..each, cost: each.cost + if is_faint { 400 } else { 0 } })
 }
 
 fn swing(samples: [i16]) -> u16 {

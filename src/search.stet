@@ -10,6 +10,7 @@ import ./cents
 import ./dips
 import ./flattening { Flattener }
 import ./frames { SampleRate }
+import ./hum
 import ./lookahead { Lookahead }
 import ./rows { lanes }
 import ./scores { Batch, Hop, Scorer, zeros }
@@ -121,7 +122,8 @@ spec fn Search.is_sound(self, samples: [i16], silence_swing: u16, frame: Int) ->
   not silence.is_in_silence(samples, frame * @rate / frames.per_second, @reach, silence_swing)
 }
 
-// The candidates of a frame that's searched are those of the plain scores of its span.
+// The candidates of a frame that's searched are those of the plain scores of its span, at a higher
+// cost if it's faint.
 pub spec fn Search.options_in(self, samples: [i16], silence_swing: u16, frame: Int) -> Options {
   opaque
 
@@ -129,7 +131,13 @@ pub spec fn Search.options_in(self, samples: [i16], silence_swing: u16, frame: I
 
   span = @span_of(samples, frame)
   if silence.swing_of(span) <= @band.silent_swing(silence_swing) { return candidates.no_options }
-  dips.options_of(sums.scores_of(span, @window), @range)
+  @doubted(dips.options_of(sums.scores_of(span, @window), @range), span, silence_swing)
+}
+
+inline fn Search.doubted(self, options: Options, span: [i16], silence_swing: u16) -> Options {
+  require span.size == @span_size()
+
+  hum.doubted(options, span[@longest_lag / 2..][..@window], @band.silent_swing(silence_swing))
 }
 
 // The range of the frames whose spans are inside a band of this size.
@@ -482,8 +490,7 @@ fn Search.find_in_batch(
     if not member.is_wanted { continue }
 
     // An "s" is loud, but may leave nothing in the band except the room's hum.
-    proof wanted_has_its_span(self, samples, group.members, group.hops, group.kept, batch + k)
-    span = group.kept[group.hops[batch + k - @whole_hops].start..][..@span_size()]
+    span = @span_in(group, batch + k, samples)
     if silence.is_above(span, @band.silent_swing(silence_swing)) { wanted = with_bit(wanted, k) }
   }
 
@@ -501,8 +508,11 @@ fn Search.find_in_batch(
   found = candidates_of(edit group.scorer, edit group.finder, wanted, edit ahead)
   prove every k, member in members {
     if member.is_wanted {
-      candidates.column(found, k)
-        == @options_in(samples, silence_swing, member.number - @whole_hops)
+      @doubted(
+        candidates.column(found, k),
+        @span_of(samples, member.number - @whole_hops),
+        silence_swing,
+      ) == @options_in(samples, silence_swing, member.number - @whole_hops)
     }
   } by {
     unfold @options_in(samples, silence_swing, member.number - @whole_hops)
@@ -513,9 +523,22 @@ fn Search.find_in_batch(
     invariant @has_filled(samples, silence_swing, first, members[..k], old out, out)
 
     if member.is_wanted {
-      out[member.number - @whole_hops - first] = candidates.column(found, k)
+      span = @span_in(group, batch + k, samples)
+      out[member.number - @whole_hops - first] =
+        @doubted(candidates.column(found, k), span, silence_swing)
     }
   }
+}
+
+// The span of the frame whose window a wanted member ends.
+inline fn Search.span_in(self, group: Group, at: Size, samples: ProofOnly<List<i16>>) -> [i16] {
+  proved require at < group.hops.size
+    and @are_laid_out(samples, group.members, group.hops, group.kept, group.kept.size)
+    and group.members[at].is_wanted
+  claim result == @span_of(samples, group.members[at].number - @whole_hops)
+
+  proof wanted_has_its_span(self, samples, group.members, group.hops, group.kept, at)
+  group.kept[group.hops[at - @whole_hops].start..][..@span_size()]
 }
 
 inline fn with_bit(mask: u16, k: Size) -> u16 {
