@@ -66,13 +66,18 @@ test "a question that rises past the ceiling isn't called falling" {
   expect melodies(analyze(tape.samples, 8000, [syllable]))[0].shape == :rising
 }
 
-// Adds a vowel between two pauses, and analyzes it as one syllable.
-fn said_alone(take tape: Tape, vowel: Vowel, length: Duration, melody_hz: [F64]) -> Contour {
+// Adds a vowel between two pauses, and returns its marks.
+fn say_alone(edit tape: Tape, vowel: Vowel, length: Duration, melody_hz: [F64]) -> Syllable {
   tape.pause(100ms)
   start = tape.samples.size
   tape.say(vowel, length, melody_hz)
   syllable = Syllable { start, end: tape.samples.size }
   tape.pause(100ms)
+  syllable
+}
+
+fn said_alone(take tape: Tape, vowel: Vowel, length: Duration, melody_hz: [F64]) -> Contour {
+  syllable = say_alone(edit tape, vowel, length, melody_hz)
   analyze(tape.samples, tape.rate, [syllable])
 }
 
@@ -295,6 +300,33 @@ test "any clear vowel that's a little louder than silence keeps its label" {
   tape.loudness = 380.0 * rng.float().exp2()
   glide = any_glide(edit rng, 90.0, 300.0)
   expect shape_of(said_alone(tape, Vowel.all[rng.below(4)], 200ms, glide.hz)) == glide.shape
+}
+
+fn telephoned(take tape: Tape, vowel: Vowel, melody_hz: [F64]) -> Contour {
+  syllable = say_alone(edit tape, vowel, 250ms, melody_hz)
+  tape.telephone()
+  analyze(tape.samples, tape.rate, [syllable])
+}
+
+// Every voiced frame is within 40 cents of the range of these pitches.
+fn expect_pitches_within(contour: Contour, melody_hz: [F64]) {
+  truth = melody_hz.map(hz => cents.from_hz(hz)).sorted()
+  for pitch in contour.frames.filter_map(frame => frame.pitch) {
+    expect truth[0] - 40 <= cents.from_hz(pitch.hz) <= truth[truth.size - 1] + 40
+  }
+}
+
+test "a steady vowel keeps its pitch over a telephone" {
+  (vowel, hz) = each((Vowel.schwa, 250.0), (Vowel.i, 150.0))
+  contour = telephoned(Tape.new(16_000, each(1..=10)), vowel, [hz])
+  expect shape_of(contour) == :level
+  expect_pitches_within(contour, [hz])
+}
+
+test "a vowel keeps its rise or fall over a telephone" {
+  (from, to, shape) = each((220.0, 250.0, Shape.rising), (250.0, 200.0, Shape.falling))
+  contour = telephoned(Tape.new(16_000, each(1..=10)), :schwa, [from, from, to, to])
+  expect shape_of(contour) == shape and contour.summaries[0].set_aside.is_empty()
 }
 
 // The summary of a syllable that was traced with these pitches, one for each frame.

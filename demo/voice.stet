@@ -90,6 +90,24 @@ pub fn Tape.mix(edit self, sound: fn(F64) -> F64) {
   for at, edit sample in @samples { sample = clipped(F64(sample) + sound(F64(at) / F64(@rate))) }
 }
 
+// Cuts what's below 300 Hz from all of the tape so far, by two passes of a Butterworth filter.
+pub fn Tape.telephone(edit self) {
+  slope = (pi * 300.0 / F64(@rate)).tan()
+  (square, damping) = (slope * slope, F64(2).sqrt() * slope)
+  var wave = @samples.map(sample => F64(sample))
+  for _ in 0..2 {
+    var ins = (0.0, 0.0), outs = (0.0, 0.0)
+    for edit value in wave {
+      feedback = 2.0 * (1.0 - square) * outs.0 - (1.0 - damping + square) * outs.1
+      next = (value - 2.0 * ins.0 + ins.1 + feedback) / (1.0 + damping + square)
+      (ins, outs) = ((value, ins.0), (next, outs.0))
+      value = next
+    }
+  }
+
+  @samples = wave.map(clipped)
+}
+
 fn Tape.size_of(self, length: Duration) -> Size { length.ms() * @rate / 1000 }
 
 // Adds a wave at this peak amplitude, with 5 ms of fading at each end.

@@ -12,6 +12,21 @@ test "a steady vowel repeats at its pitch, and the tape says where it is" {
   }
 }
 
+test "a telephone at 16,000 Hz is two passes through this filter" {
+  var tape = Tape.new(16_000)
+  tape.say(:i, 50ms, [150.0])
+  var y = [0.0, 0.0].list() + tape.samples.map(sample => F64(sample))
+  for _ in 0..2 {
+    x = copy y
+    for n in 2..y.size {
+      y[n] = 0.92007 * (x[n] - 2.0 * x[n - 1] + x[n - 2]) + 1.83373 * y[n - 1] - 0.84653 * y[n - 2]
+    }
+  }
+
+  tape.telephone()
+  for n, sample in tape.samples { expect F64(sample).is_near(y[n + 2], 8.0) }
+}
+
 expect glide([100.0], 0.7) == 100.0
 expect glide([100.0, 400.0], 0.5) == 200.0
 expect glide([100.0, 400.0, 100.0], 0.5) == 400.0
