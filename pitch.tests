@@ -329,6 +329,36 @@ test "a vowel keeps its rise or fall over a telephone" {
   expect shape_of(contour) == shape and contour.summaries[0].set_aside.is_empty()
 }
 
+test "a clear voice has its own pitch over a telephone, whichever harmonic a formant favors" {
+  var rng = random.new(each(0..200))
+  var tape = Tape.new([8000, 16_000, 22_050][rng.below(3)], rng.below(1000))
+  vowel = Vowel.all[rng.below(4)]
+  near = vowel.first_formant / F64([2, 2, 3][rng.below(3)])
+  glide = any_glide(edit rng, 0.93 * near, 1.07 * near)
+  if rng.chance(0.3) { tape.edge_formants = (280.0, none) }
+
+  contour = telephoned(tape, vowel, glide.hz)
+  expect shape_of(contour) == glide.shape and contour.summaries[0].set_aside.is_empty()
+  expect_pitches_within(contour, glide.hz.map(hz => hz * 0.97) + glide.hz.map(hz => hz * 1.03))
+}
+
+// Creak is the opposite case: its sound repeats an octave down, but its pitch is the higher one.
+test "creak is traced an octave down in no more frames than the band alone would give" {
+  var rng = random.new(1), low_frames = 0
+  for seed in 0..120 {
+    var tape = Tape.new(8000, seed)
+    tape.creak = 0.1 + 0.4 * rng.float()
+    glide = any_glide(edit rng, 130.0, 320.0)
+    contour = said_alone(tape, Vowel.all[seed % 4], 200ms, glide.hz)
+    low_frames += contour.frames.count(
+      frame => frame.pitch is some(found) and found.hz < 0.7 * glide.hz[0]
+    )
+  }
+
+  // The band alone gives 922, of about 2,300.
+  expect low_frames <= 922
+}
+
 // The summary of a syllable that was traced with these pitches, one for each frame.
 fn summary_of(pitches: [Interval?], rate: Int = 16_000) -> Summary {
   size = pitches.size * rate / 100
