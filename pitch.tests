@@ -211,12 +211,21 @@ test "a clear voice's label follows its pitch, as its mouth opens and closes" {
   expect shape_of(said_alone(tape, vowel, Duration.from_ms(length), glide.hz)) == glide.shape
 }
 
-test "so it does wherever its formants move from, at any sample rate" {
+test "a clear voice's label follows its pitch wherever its formants move from, at any rate" {
   var rng = random.new(each(0..100))
   var tape = Tape.new([8000, 11_025, 22_050, 44_100][rng.below(4)], rng.below(1000))
   tape.edge_formants = (250.0 + 450.0 * rng.float(), 850.0 + 1000.0 * rng.float())
   glide = any_glide(edit rng, 90.0, 300.0)
   (vowel, length) = (Vowel.all[rng.below(4)], rng.between(120, 200))
+  expect shape_of(said_alone(tape, vowel, Duration.from_ms(length), glide.hz)) == glide.shape
+}
+
+test "a high voice's label follows its pitch, though a formant crosses its first harmonic" {
+  var rng = random.new(each(0..100))
+  var tape = Tape.new(16_000, rng.below(1000))
+  tape.edge_formants = (280.0, none)
+  glide = any_glide(edit rng, 250.0, 420.0)
+  (vowel, length) = ([Vowel.a, Vowel.schwa][rng.below(2)], rng.between(100, 200))
   expect shape_of(said_alone(tape, vowel, Duration.from_ms(length), glide.hz)) == glide.shape
 }
 
