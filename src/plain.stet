@@ -236,7 +236,8 @@ pub fn weighed(heard: [Candidate], of_pulses: [Candidate], floor: Int) -> List<C
   var found = heard.map(each => {
     pulse = of_pulses.first_where(other => are_same(other, each)) else return each
     price = pulse.cost + if each.pitch == lead.pitch { 40 } else { 0 }
-    is_fair = pulse.cost < 400 and pulse.cost < each.cost + 100
+    factor = if each.pitch < 9875 { 1 } else { 4 }
+    is_fair = pulse.cost < 400 and pulse.cost < factor * each.cost + 100
     Candidate {
       pitch: if is_fair and (pulse.pitch - each.pitch).abs() > 10 {
         pulse.pitch

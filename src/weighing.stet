@@ -14,6 +14,11 @@ const same_cents = 150
 const fair_cost = 400
 const noise_margin = 100
 
+// From 300 Hz up, a formant may be on the first harmonic. The band then repeats well however it's
+// shifted, so its cost counts this many times over.
+const high_pitch = 9875
+const high_factor = 4
+
 // The band's pitch stands if the pulses' is within this many cents, since it evens out their
 // jitter.
 const jitter_cents = 10
@@ -44,7 +49,8 @@ pub fn weighed(heard: Options, pulses: Options, range: Range) -> Options {
     var pitch = pitch_of(key), cost = cost_of(key)
     pulse = match_in(pulses, key)
     if pulse != no_key {
-      is_fair = cost_of(pulse) < min(Int(cost) + noise_margin, fair_cost)
+      factor = if pitch >= high_pitch { high_factor } else { 1 }
+      is_fair = cost_of(pulse) < min(factor * Int(cost) + noise_margin, fair_cost)
       if is_fair and interval(pulse, key) > jitter_cents { pitch = pitch_of(pulse) }
 
       // The pulses never speak for a lower octave, since they make more of creak than the band

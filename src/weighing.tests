@@ -22,6 +22,8 @@ test "clear pulses give a candidate its pitch, and noisy ones don't" {
   expect weighing([(9000, 200)], [(9060, 20)]) == [(9060, 60)]
   expect weighing([(9000, 10)], [(9060, 109)]) == [(9060, 10)]
   expect weighing([(9000, 10)], [(9060, 110)]) == [(9000, 10)]
+  expect weighing([(9900, 50)], [(9960, 299)]) == [(9960, 50)]
+  expect weighing([(9900, 50)], [(9960, 300)]) == [(9900, 50)]
   expect weighing([(9000, 390)], [(9060, 400)]) == [(9000, 390)]
 }
 

@@ -5,12 +5,12 @@ set -e
 stet build bench/survey.stet --quiet -o tmp/survey
 cat > tmp/survey.expected <<'END'
 an hour at 16000 Hz, in a voice at 110 Hz: 2c2b9582ca597a16
-an hour at 16000 Hz, in a voice at 220 Hz: 0c8024b6f4326b27
+an hour at 16000 Hz, in a voice at 220 Hz: aa2021527b8b2594
 an hour at 44100 Hz, in a voice at 110 Hz: dc2bf3a945f54f91
-an hour at 44100 Hz, in a voice at 220 Hz: e348efa98d0ec07e
+an hour at 44100 Hz, in a voice at 220 Hz: c5c77aeb044ead75
 an hour at 48000 Hz, in a voice at 110 Hz: 1d14657f9090d75d
-an hour at 48000 Hz, in a voice at 220 Hz: e8db94aeb6ad961b
-3000 questions: 011cd0ad69cda359
+an hour at 48000 Hz, in a voice at 220 Hz: 11877b2fb1d693fa
+3000 questions: bd7e179986e96594
 10000 empty recordings: e8ac96d33376a7d1
 10000 of 60 ms: 6854920a8d324d0b
 10 minutes of zeros: bfb15ee49f66344b
