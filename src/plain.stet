@@ -232,8 +232,19 @@ fn charge_echoes(edit found: [Candidate]) {
 pub fn weighed(heard: [Candidate], of_pulses: [Candidate], floor: Int) -> List<Candidate> {
   if heard.is_empty() or of_pulses.is_empty() { return copy heard }
 
-  (lead, best) = (heard[0], of_pulses[0])
+  best = of_pulses[0]
+  overtones = heard.filter(each => {
+    best.cost < 150
+      and each.pitch > best.pitch
+      and not of_pulses.any(other => are_same(other, each))
+  })
+
+  lead = heard.first_where(each => not overtones.has(each)) else best
   var found = heard.map(each => {
+    if overtones.has(each) {
+      return Candidate { ..each, cost: max(each.cost, best.cost + 100) }
+    }
+
     pulse = of_pulses.first_where(other => are_same(other, each)) else return each
     price = pulse.cost + if each.pitch == lead.pitch { 40 } else { 0 }
     factor = if each.pitch < 9875 { 1 } else { 4 }

@@ -27,6 +27,13 @@ const jitter_cents = 10
 // well.
 const surcharge = 40
 
+// Pulses that cost less than this are clear, and show which of the band's candidates are overtones.
+const clear_cost = 150
+
+// An overtone costs at least this much more than the pulses' likeliest pitch. It isn't ruled out,
+// since creak can look the same for a while, and the path should be able to hold its pitch there.
+const overtone_cost = 100
+
 // Returns a frame's candidates, given the band's as `heard`.
 pub fn weighed(heard: Options, pulses: Options, range: Range) -> Options {
   claim if are_valid(heard, range) { are_valid(result, range) }
@@ -43,7 +50,7 @@ pub fn weighed(heard: Options, pulses: Options, range: Range) -> Options {
     offer(edit options, pitch_of(best), cost_of(best) + surcharge, range)
   }
 
-  lead = pitch_of(heard[0])
+  lead = pitch_of(heard.first_where(key => not is_overtone(key, pulses)) else no_key)
   for key in heard {
     if key == no_key { break }
     var pitch = pitch_of(key), cost = cost_of(key)
@@ -60,12 +67,22 @@ pub fn weighed(heard: Options, pulses: Options, range: Range) -> Options {
           min(Int(cost), Int(cost_of(pulse)) + if pitch_of(key) == lead { surcharge } else { 0 })
         )
       }
+    } else if is_overtone(key, pulses) {
+      cost = max(cost, cost_of(best) + overtone_cost)
     }
 
     offer(edit options, pitch, cost, range)
   }
 
   options
+}
+
+// A formant can make one harmonic so loud that the band nearly repeats at that harmonic's period.
+// The pulses don't. In creak they do, since every second pulse is only weaker.
+inline fn is_overtone(key: Key, pulses: Options) -> Bool {
+  cost_of(pulses[0]) < clear_cost
+    and pitch_of(key) > pitch_of(pulses[0])
+    and match_in(pulses, key) == no_key
 }
 
 spec fn is_from(options: Options, key: Key) -> Bool {

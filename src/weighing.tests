@@ -42,6 +42,13 @@ test "the pulses can favor a higher octave, but not a lower one" {
   expect weighing([(9200, 50), (8000, 90)], [(8000, 5), (9200, 300)]) == [(9200, 50), (8000, 90)]
 }
 
+test "a higher pitch that clear pulses don't have is an overtone" {
+  heard = [(u16(10_400), u16(40)), (9200, 80)]
+  expect weighing(heard, [(9200, 5)]) == [(9200, 45), (10_400, 105)]
+  expect weighing(heard, [(9200, 150)]) == heard
+  expect weighing(heard, [(9200, 5), (10_400, 600)]) == heard
+}
+
 fn any_candidates(edit rng: random.Rng, lowest: Int) -> List<Candidate> {
   found = List.filled_by(rng.below(7), _ => Candidate {
     pitch: lowest + 50 * rng.below(100) + 10 * rng.below(3),
