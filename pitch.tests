@@ -76,9 +76,15 @@ fn say_alone(edit tape: Tape, vowel: Vowel, length: Duration, melody_hz: [F64]) 
   syllable
 }
 
-fn said_alone(take tape: Tape, vowel: Vowel, length: Duration, melody_hz: [F64]) -> Contour {
+fn said_alone(
+  take tape: Tape,
+  vowel: Vowel,
+  length: Duration,
+  melody_hz: [F64],
+  settings: Settings = Settings {},
+) -> Contour {
   syllable = say_alone(edit tape, vowel, length, melody_hz)
-  analyze(tape.samples, tape.rate, [syllable])
+  analyze(tape.samples, tape.rate, [syllable], settings)
 }
 
 test "creak in the last 80 ms doesn't turn a level or rising vowel into a fall" {
@@ -366,6 +372,16 @@ test "creak is traced an octave down in no more frames than the band alone would
 
   // The band alone gives 922, of about 2,300.
   expect low_frames <= 922
+}
+
+test "a voice has no pitch while it's just under the floor" {
+  (tape, settings) = (Tape.new(16_000, each(1..=10)), Settings { floor_hz: 120 })
+  under = said_alone(tape, :i, 250ms, [116.0], settings)
+  expect under.frames.all(frame => frame.pitch is none) and shape_of(under) is none
+
+  through = said_alone(tape, :i, 250ms, [140.0, 116.0, 116.0], settings)
+  expect shape_of(through) == :falling
+  expect_pitches_within(through, [120.0, 140.0])
 }
 
 // The summary of a syllable that was traced with these pitches, one for each frame.
