@@ -384,6 +384,30 @@ test "a voice has no pitch while it's just under the floor" {
   expect_pitches_within(through, [120.0, 140.0])
 }
 
+test "no clear voice that's up to an octave under the floor gets a label" {
+  var rng = random.new(each(0..200))
+  tape = Tape.new([8000, 16_000, 22_050][rng.below(3)], rng.below(1000))
+  floor_hz = rng.between(60, 250)
+  lowest = max(F64(floor_hz) / 2.0, 50.0) * 1.03
+  hz = lowest + (0.97 * F64(floor_hz) - lowest) * rng.float()
+  contour = said_alone(tape, Vowel.all[rng.below(4)], 250ms, [hz], Settings { floor_hz })
+  expect shape_of(contour) is none
+}
+
+test "a clear voice that falls through any floor is falling, at its own pitches" {
+  var rng = random.new(each(0..100))
+  tape = Tape.new([8000, 16_000, 22_050][rng.below(3)], rng.below(1000))
+  floor_hz = rng.between(70, 250)
+  (from, to) = (1.25 * F64(floor_hz), (0.85 + 0.12 * rng.float()) * F64(floor_hz))
+  contour = said_alone(tape, Vowel.all[rng.below(4)], 300ms, [from, to, to], Settings { floor_hz })
+  expect shape_of(contour) == :falling
+  for point in contour.summaries[0].points {
+    expect contour.frames.first_where(frame => frame.position == point.position)?.pitch
+        is some(pitch)
+      and pitch.hz < 1.03 * from
+  }
+}
+
 // The summary of a syllable that was traced with these pitches, one for each frame.
 fn summary_of(pitches: [Interval?], rate: Int = 16_000) -> Summary {
   size = pitches.size * rate / 100
