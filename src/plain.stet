@@ -17,11 +17,21 @@ pub fn track(samples: [i16], rate: Int, settings: Settings) -> (List<Cents?>, u1
   silence_swing = max(settings.silence_swing, below_loudest(levels, settings.silence_below_db))
 
   (kept, stride) = band(samples, rate, floor, ceiling)
+  whole = View { samples: kept, stride, floor, quarters: 6, silent_swing: silence_swing / 2 }
   (flat, flat_stride) = pulses(samples, rate, floor, ceiling)
+  under = if floor <= 50 { floor } else { max(floor / 2, 50) }
+  flattened = View {
+    samples: flat,
+    stride: flat_stride,
+    floor: under,
+    quarters: 5,
+    silent_swing: 0,
+  }
+
   options = positions.map(position => {
     if not is_sound(samples, position, reach, silence_swing) { return [] }
-    heard = candidates_at(kept, stride, position, rate, settings, silence_swing / 2)
-    weighed(heard, candidates_at(flat, flat_stride, position, rate, settings, 0), floor)
+    heard = whole.candidates_at(position, rate, ceiling)
+    weighed(heard, flattened.candidates_at(position, rate, ceiling), floor)
   })
 
   highest = cents.from_hz(F64(ceiling))
@@ -29,26 +39,21 @@ pub fn track(samples: [i16], rate: Int, settings: Settings) -> (List<Cents?>, u1
   (pitches, silence_swing)
 }
 
-// The candidates in a view that has a sample for every `stride` of the recording's.
-fn candidates_at(
-  view: [i16],
-  stride: Int,
-  position: Int,
-  rate: Int,
-  settings: Settings,
-  silent_swing: u16,
-) -> List<Candidate> {
-  (floor, ceiling) = (settings.floor_hz, settings.ceiling_hz)
-  longest_period = rate.ceil_div(floor * stride)
-  window = (longest_period * 3 / 2).round_up(16)
+// It has a sample for every `stride` of the recording's. It's searched down to `floor`, in windows
+// of this many quarters of that period.
+data View { samples: [i16], stride: Int, floor: Int, quarters: Int, silent_swing: u16 }
+
+fn View.candidates_at(self, position: Int, rate: Int, ceiling: Int) -> List<Candidate> {
+  longest_period = rate.ceil_div(@floor * @stride)
+  window = (longest_period * @quarters / 4).round_up(16)
   size = window + longest_period + 1
-  start = position / stride - size / 2
-  span = view.slice(start, start + size) else return []
-  if swing(span) <= silent_swing { return [] }
-  found = candidates(differences(span, window), F64(rate) / F64(stride), floor, ceiling)
+  start = position / @stride - size / 2
+  span = @samples.slice(start, start + size) else return []
+  if swing(span) <= @silent_swing { return [] }
+  found = candidates(differences(span, window), F64(rate) / F64(@stride), @floor, ceiling)
   likeliest = found.first() else return []
   middle = span[(size - window) / 2..][..window]
-  is_faint = swing(middle) <= silent_swing * (1000 + 3 * likeliest.cost) / 1000
+  is_faint = swing(middle) <= @silent_swing * (1000 + 3 * likeliest.cost) / 1000
   found.map(each => Candidate { ..each, cost: each.cost + if is_faint { 400 } else { 0 } })
 }
 
@@ -232,15 +237,15 @@ fn charge_echoes(edit found: [Candidate]) {
 pub fn weighed(heard: [Candidate], of_pulses: [Candidate], floor: Int) -> List<Candidate> {
   if heard.is_empty() or of_pulses.is_empty() { return copy heard }
 
-  best = of_pulses[0]
+  (best, lowest) = (of_pulses[0], cents.from_hz(F64(floor)))
   overtones = heard.filter(each => {
-    best.cost < 150
+    best.cost < min(150, 8 * each.cost)
       and each.pitch > best.pitch
       and not of_pulses.any(other => are_same(other, each))
   })
 
   lead = heard.first_where(each => not overtones.has(each)) else best
-  var found = heard.map(each => {
+  var found = heard.filter(each => best.pitch >= lowest or not overtones.has(each)).map(each => {
     if overtones.has(each) {
       return Candidate { ..each, cost: max(each.cost, best.cost + 100) }
     }
@@ -263,7 +268,7 @@ pub fn weighed(heard: [Candidate], of_pulses: [Candidate], floor: Int) -> List<C
     found.push(Candidate { ..best, cost: best.cost + 40 })
   }
 
-  found.retain(each => each.pitch >= cents.from_hz(F64(floor)))
+  found.retain(each => each.pitch >= lowest)
   found.sort_by(each => (each.cost, -each.pitch))
   found.truncate(6)
   found

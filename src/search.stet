@@ -4,7 +4,7 @@
 part proofs/search
 
 import parallel
-import ./band { Band }
+import ./band { Band, Hertz }
 import ./candidates { Finder, Keys, Options, Range }
 import ./cents
 import ./dips
@@ -21,6 +21,8 @@ import ./views { View }
 
 // A group has up to this many hops, so that its part of the band stays in the cache.
 const group_hops = 8 * lanes
+
+const lowest_voice_hz = 50
 
 // Where to look in a recording's band, or in just its pulses. The window and the lags count the
 // samples of that view.
@@ -48,28 +50,37 @@ pub fn Search.new(rate: SampleRate, settings: Settings) -> Search {
   claim result.range.highest == cents.from_hz(F64(settings.ceiling_hz))
   claim identical(result.range.band_rate, F64(rate) / F64(result.band.stride))
 
+  // A period and a half always holds a whole pulse.
   band = Band.new(rate, settings.floor_hz, settings.ceiling_hz)
-  Search.of_view(View.whole(band), rate, settings)
+  Search.of_view(View.whole(band), rate, settings, settings.floor_hz, 6)
 }
 
-// The same search, of the pulses that are left when the formants are taken out.
+// The same search, of the pulses that are left when the formants are taken out. It goes on for an
+// octave below the floor, as far as a voice can go, so that one which is down there is known.
 pub fn Search.of_pulses(rate: SampleRate, settings: Settings) -> Search {
   band = Band.new(rate, settings.floor_hz, settings.ceiling_hz)
   view = View.pulses(band, Flattener.new(rate / band.stride, settings.ceiling_hz))
-  Search.of_view(view, rate, settings)
+  floor = max(settings.floor_hz / 2, min(settings.floor_hz, lowest_voice_hz))
+  Search.of_view(view, rate, settings, floor, 5)
 }
 
-inline fn Search.of_view(band: View, rate: SampleRate, settings: Settings) -> Search {
+// It looks for pitches down to `floor`, in windows of this many quarters of that pitch's period.
+inline fn Search.of_view(
+  band: View,
+  rate: SampleRate,
+  settings: Settings,
+  floor: Hertz,
+  quarters: Size,
+) -> Search {
+  proved require 4 <= quarters <= 6
   proved require frames.per_second * band.stride <= rate < 640_000 * band.stride
 
-  longest_period = rate.ceil_div(settings.floor_hz * band.stride)
-
-  // A period and a half always holds a whole pulse.
-  window = (longest_period * 3 / 2).round_up(16)
+  longest_period = rate.ceil_div(floor * band.stride)
+  window = (longest_period * quarters / 4).round_up(16)
   whole_hops = window * band.stride * frames.per_second / rate
   Search {
     rate,
-    range: Range.new(F64(rate) / F64(band.stride), settings.floor_hz, settings.ceiling_hz),
+    range: Range.new(F64(rate) / F64(band.stride), floor, settings.ceiling_hz),
     // That's a whole period of the lowest pitch, so a voice always has a pulse in it.
     reach: rate.ceil_div(settings.floor_hz),
     band,

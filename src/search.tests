@@ -26,10 +26,11 @@ test "any range of frames gets the plain version's candidates, in the same order
   })
 
   // At these rates, both views have every sample.
-  (search, (kept, _)) = if each(false, true) {
-    (Search.of_pulses(rate, settings), plain.pulses(samples, rate, floor_hz, ceiling_hz))
+  (search, (kept, _), lowest_hz) = if each(false, true) {
+    under = if floor_hz == 350 { 175 } else { min(floor_hz, 50) }
+    (Search.of_pulses(rate, settings), plain.pulses(samples, rate, floor_hz, ceiling_hz), under)
   } else {
-    (Search.new(rate, settings), plain.band(samples, rate, floor_hz, ceiling_hz))
+    (Search.new(rate, settings), plain.band(samples, rate, floor_hz, ceiling_hz), floor_hz)
   }
 
   first = each(0, 37)
@@ -41,7 +42,7 @@ test "any range of frames gets the plain version's candidates, in the same order
     is_sound = plain.is_sound(samples, (first + n) * rate / 100, rate.ceil_div(floor_hz), 64)
     expect searched[n] == (is_sound and 0 <= start <= kept.size - search.span_size())
     expected = if kept.slice(start, start + search.span_size()) is some(span) and is_sound {
-      plain.candidates(plain.differences(span, search.window), F64(rate), floor_hz, ceiling_hz)
+      plain.candidates(plain.differences(span, search.window), F64(rate), lowest_hz, ceiling_hz)
     } else {
       []
     }

@@ -28,7 +28,10 @@ const jitter_cents = 10
 const surcharge = 40
 
 // Pulses that cost less than this are clear, and show which of the band's candidates are overtones.
+// They can't overrule one that's `clear_factor` times clearer, since they may be just a faint
+// whine.
 const clear_cost = 150
+const clear_factor = 8
 
 // An overtone costs at least this much more than the pulses' likeliest pitch. It isn't ruled out,
 // since creak can look the same for a while, and the path should be able to hold its pitch there.
@@ -68,6 +71,8 @@ pub fn weighed(heard: Options, pulses: Options, range: Range) -> Options {
         )
       }
     } else if is_overtone(key, pulses) {
+      // A voice that's under the floor leaves the path nothing better to choose.
+      if pitch_of(best) < range.lowest { continue }
       cost = max(cost, cost_of(best) + overtone_cost)
     }
 
@@ -80,7 +85,7 @@ pub fn weighed(heard: Options, pulses: Options, range: Range) -> Options {
 // A formant can make one harmonic so loud that the band nearly repeats at that harmonic's period.
 // The pulses don't. In creak they do, since every second pulse is only weaker.
 inline fn is_overtone(key: Key, pulses: Options) -> Bool {
-  cost_of(pulses[0]) < clear_cost
+  cost_of(pulses[0]) < min(clear_cost, clear_factor * Int(cost_of(key)))
     and pitch_of(key) > pitch_of(pulses[0])
     and match_in(pulses, key) == no_key
 }

@@ -49,6 +49,15 @@ test "a higher pitch that clear pulses don't have is an overtone" {
   expect weighing(heard, [(9200, 5), (10_400, 600)]) == heard
 }
 
+test "a voice under the floor has no candidates" {
+  expect weighing([(8200, 250)], [(7000, 5)]) == []
+  expect weighing([(7100, 20)], [(7000, 5)]) == []
+}
+
+test "a pitch that the band hears far more clearly isn't an overtone" {
+  expect weighing([(10_900, 10)], [(6900, 80)]) == [(10_900, 10)]
+}
+
 fn any_candidates(edit rng: random.Rng, lowest: Int) -> List<Candidate> {
   found = List.filled_by(rng.below(7), _ => Candidate {
     pitch: lowest + 50 * rng.below(100) + 10 * rng.below(3),
