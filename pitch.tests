@@ -357,6 +357,24 @@ test "a clear voice has its own pitch over a telephone, whichever harmonic a for
   expect_pitches_within(contour, glide.hz.map(hz => hz * 0.97) + glide.hz.map(hz => hz * 1.03))
 }
 
+test "a very sharp formant on the second harmonic isn't taken for the pitch" {
+  period = 4 * each(15..30)
+  var tape = Tape.new(16_000)
+  tape.pause(300ms)
+
+  // Each pulse rings for several periods.
+  hz = 16_000.0 / F64(period)
+  tape.mix(time => {
+    since = time - (hz * time).floor() / hz
+    9000.0 * (-100.0 * since).exp() * (2.0 * tau * hz * since).sin()
+  })
+
+  tape.telephone()
+  contour = analyze(tape.samples, 16_000, [Syllable { start: 0, end: 4800 }])
+  expect shape_of(contour) == :level
+  expect_pitches_within(contour, [hz])
+}
+
 // Creak is the opposite case: its sound repeats an octave down, but its pitch is the higher one.
 test "creak is traced an octave down in no more frames than the band alone would give" {
   var rng = random.new(1), low_frames = 0

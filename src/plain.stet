@@ -241,7 +241,7 @@ pub fn weighed(heard: [Candidate], of_pulses: [Candidate], floor: Int) -> List<C
   overtones = heard.filter(each => {
     best.cost < min(150, 8 * each.cost)
       and each.pitch > best.pitch
-      and not of_pulses.any(other => are_same(other, each))
+      and not of_pulses.any(other => are_same(other, each) and other.cost < 600)
   })
 
   lead = heard.first_where(each => not overtones.has(each)) else best

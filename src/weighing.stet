@@ -23,21 +23,21 @@ const high_factor = 4
 // jitter.
 const jitter_cents = 10
 
-// The pulses' favorite pays this, so that it doesn't outbid a higher pitch that the band hears
-// well.
+// The likeliest pitch pays this on its cost in the pulses, so that it doesn't outbid a higher one.
 const surcharge = 40
 
-// Pulses that cost less than this are clear, and show which of the band's candidates are overtones.
-// They can't overrule one that's `clear_factor` times clearer, since they may be just a faint
-// whine.
+// Pulses that cost less than `clear_cost` show that a higher pitch is an overtone, if it costs at
+// least `unheard_cost` in them. They can't overrule one that's `clear_factor` times clearer.
 const clear_cost = 150
+const unheard_cost = 600
 const clear_factor = 8
 
 // An overtone costs at least this much more than the pulses' likeliest pitch. It isn't ruled out,
 // since creak can look the same for a while, and the path should be able to hold its pitch there.
 const overtone_cost = 100
 
-// Returns a frame's candidates, given the band's as `heard`.
+// Returns a frame's candidates, given the band's as `heard`. The overtones of a voice that's under
+// the floor are left out, since the path would have nothing better to choose.
 pub fn weighed(heard: Options, pulses: Options, range: Range) -> Options {
   claim if are_valid(heard, range) { are_valid(result, range) }
 
@@ -56,27 +56,12 @@ pub fn weighed(heard: Options, pulses: Options, range: Range) -> Options {
   lead = pitch_of(heard.first_where(key => not is_overtone(key, pulses)) else no_key)
   for key in heard {
     if key == no_key { break }
-    var pitch = pitch_of(key), cost = cost_of(key)
-    pulse = match_in(pulses, key)
-    if pulse != no_key {
-      factor = if pitch >= high_pitch { high_factor } else { 1 }
-      is_fair = cost_of(pulse) < min(factor * Int(cost) + noise_margin, fair_cost)
-      if is_fair and interval(pulse, key) > jitter_cents { pitch = pitch_of(pulse) }
-
-      // The pulses never speak for a lower octave, since they make more of creak than the band
-      // does.
-      if pitch_of(key) >= lead {
-        cost = u16(
-          min(Int(cost), Int(cost_of(pulse)) + if pitch_of(key) == lead { surcharge } else { 0 })
-        )
-      }
-    } else if is_overtone(key, pulses) {
-      // A voice that's under the floor leaves the path nothing better to choose.
-      if pitch_of(best) < range.lowest { continue }
-      cost = max(cost, cost_of(best) + overtone_cost)
+    (pitch, cost, pulse) = (pitch_of(key), cost_of(key), match_in(pulses, key))
+    if not is_overtone(key, pulses) {
+      offer(edit options, better_pitch(key, pulse), better_cost(key, pulse, lead), range)
+    } else if pitch_of(best) >= range.lowest {
+      offer(edit options, pitch, max(cost, cost_of(best) + overtone_cost), range)
     }
-
-    offer(edit options, pitch, cost, range)
   }
 
   options
@@ -87,7 +72,22 @@ pub fn weighed(heard: Options, pulses: Options, range: Range) -> Options {
 inline fn is_overtone(key: Key, pulses: Options) -> Bool {
   cost_of(pulses[0]) < min(clear_cost, clear_factor * Int(cost_of(key)))
     and pitch_of(key) > pitch_of(pulses[0])
-    and match_in(pulses, key) == no_key
+    and cost_of(match_in(pulses, key)) >= unheard_cost
+}
+
+// `pulse` is the pulses' match for a key of the band's. If there's none, its cost is the highest.
+inline fn better_pitch(key: Key, pulse: Key) -> u16 {
+  factor = if pitch_of(key) >= high_pitch { high_factor } else { 1 }
+  is_fair = cost_of(pulse) < min(factor * Int(cost_of(key)) + noise_margin, fair_cost)
+  pitch_of(if is_fair and interval(pulse, key) > jitter_cents { pulse } else { key })
+}
+
+// `lead` is the band's likeliest pitch that isn't an overtone. The pulses never speak for a lower
+// one, since they make more of creak than the band does.
+inline fn better_cost(key: Key, pulse: Key, lead: u16) -> u16 {
+  if pitch_of(key) < lead { return cost_of(key) }
+  price = Int(cost_of(pulse)) + if pitch_of(key) == lead { surcharge } else { 0 }
+  u16(min(price, Int(cost_of(key))))
 }
 
 spec fn is_from(options: Options, key: Key) -> Bool {

@@ -46,7 +46,8 @@ test "a higher pitch that clear pulses don't have is an overtone" {
   heard = [(u16(10_400), u16(40)), (9200, 80)]
   expect weighing(heard, [(9200, 5)]) == [(9200, 45), (10_400, 105)]
   expect weighing(heard, [(9200, 150)]) == heard
-  expect weighing(heard, [(9200, 5), (10_400, 600)]) == heard
+  expect weighing(heard, [(9200, 5), (10_400, 599)]) == heard
+  expect weighing(heard, [(9200, 5), (10_400, 600)]) == [(9200, 45), (10_400, 105)]
 }
 
 test "a voice under the floor has no candidates" {
@@ -61,7 +62,7 @@ test "a pitch that the band hears far more clearly isn't an overtone" {
 fn any_candidates(edit rng: random.Rng, lowest: Int) -> List<Candidate> {
   found = List.filled_by(rng.below(7), _ => Candidate {
     pitch: lowest + 50 * rng.below(100) + 10 * rng.below(3),
-    cost: 10 * rng.below(1 << rng.between(2, 7)),
+    cost: 10 * rng.below(10 << rng.below(4)),
   })
 
   found.sorted_by(each => (each.cost, -each.pitch))
