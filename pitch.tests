@@ -426,6 +426,13 @@ test "a clear voice that falls through any floor is falling, at its own pitches"
   }
 }
 
+test "a clear, high i keeps its pitch at 8,000 Hz" {
+  tape = Tape.new(8000, each(1..=10))
+  contour = said_alone(tape, :i, 250ms, [760.0], Settings { ceiling_hz: 900 })
+  expect shape_of(contour) == :level
+  expect_pitches_within(contour, [760.0])
+}
+
 // The summary of a syllable that was traced with these pitches, one for each frame.
 fn summary_of(pitches: [Interval?], rate: Int = 16_000) -> Summary {
   size = pitches.size * rate / 100
