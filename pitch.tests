@@ -433,6 +433,27 @@ test "a clear, high i keeps its pitch at 8,000 Hz" {
   expect_pitches_within(contour, [760.0])
 }
 
+test "any clear, high vowel keeps its pitch at a low sample rate" {
+  var rng = random.new(each(0..200))
+  tape = Tape.new(8000, rng.below(1000))
+  ceiling_hz = rng.between(700, 1000)
+  hz = 620.0 + (0.97 * F64(ceiling_hz) - 620.0) * rng.float()
+  vowel = if rng.chance(0.5) { Vowel.i } else { Vowel.all[rng.below(4)] }
+  contour = said_alone(tape, vowel, 200ms, [hz], Settings { ceiling_hz })
+  expect shape_of(contour) == :level
+  expect_pitches_within(contour, [hz])
+}
+
+test "a raised ceiling doesn't lift an ordinary voice at a low sample rate" {
+  var rng = random.new(each(0..100))
+  var tape = Tape.new(8000, rng.below(1000))
+  tape.roughness = 1.0 + 2.0 * rng.float()
+  glide = any_glide(edit rng, 90.0, 420.0)
+  contour = said_alone(tape, Vowel.all[rng.below(4)], 200ms, glide.hz, Settings { ceiling_hz: 900 })
+  expect shape_of(contour) == glide.shape
+  expect contour.usual_hz is some(hz) and hz.is_near(glide.hz[0], 0.2 * glide.hz[0])
+}
+
 // The summary of a syllable that was traced with these pitches, one for each frame.
 fn summary_of(pitches: [Interval?], rate: Int = 16_000) -> Summary {
   size = pitches.size * rate / 100
