@@ -31,7 +31,11 @@ pub fn track(samples: [i16], rate: Int, settings: Settings) -> (List<Cents?>, u1
   options = positions.map(position => {
     if not is_sound(samples, position, reach, silence_swing) { return [] }
     heard = whole.candidates_at(position, rate, ceiling)
-    weighed(heard, flattened.candidates_at(position, rate, ceiling), floor)
+    weighed(
+      allowing_for_short_periods(heard, F64(rate) / F64(stride), ceiling),
+      flattened.candidates_at(position, rate, ceiling),
+      floor,
+    )
   })
 
   highest = cents.from_hz(F64(ceiling))
@@ -232,6 +236,23 @@ fn charge_echoes(edit found: [Candidate]) {
     deepest = min(deepest, dip.cost)
     dip.cost += 160 * max(80 - lead, 0) / 80
   }
+}
+
+pub fn allowing_for_short_periods(
+  heard: [Candidate],
+  band_rate: F64,
+  ceiling: Int,
+) -> List<Candidate> {
+  if band_rate >= 13.0 * cents.to_hz(cents.from_hz(F64(ceiling))) { return copy heard }
+  short = heard.filter(
+    each => each.pitch > cents.from_hz(band_rate / 17.0) and each.cost < heard[0].cost + 140
+  )
+  found = heard.map(each => {
+    is_longer = short.any(other => other.pitch > each.pitch)
+    Candidate { ..each, cost: each.cost + if is_longer { 140 } else { 0 } }
+  })
+
+  found.sorted_by(each => (each.cost, -each.pitch))
 }
 
 pub fn weighed(heard: [Candidate], of_pulses: [Candidate], floor: Int) -> List<Candidate> {
