@@ -54,7 +54,11 @@ fn Flattener.margin(self) -> Size { @piece_size() / 2 + lanes }
 
 // The band at every `step`th sample, and 0 beyond its ends.
 spec fn Flattener.thinned(self, band: Band, recording: [i16], n: Int) -> Int {
-  if 0 <= n * @step < band.size(recording) { band.sample(recording, n * @step) } else { 0 }
+  if 0 <= n * @step < recording.size.ceil_div(band.stride) {
+    band.sample(recording, n * @step)
+  } else {
+    0
+  }
 }
 
 spec fn Flattener.around(self, band: Band, recording: [i16], piece: Int) -> [i16] {

@@ -58,6 +58,8 @@ pub fn Search.new(rate: SampleRate, settings: Settings) -> Search {
 // The same search, of the pulses that are left when the formants are taken out. It goes on for an
 // octave below the floor, as far as a voice can go, so that one which is down there is known.
 pub fn Search.of_pulses(rate: SampleRate, settings: Settings) -> Search {
+  claim result.rate == rate
+
   band = Band.new(rate, settings.floor_hz, settings.ceiling_hz)
   view = View.pulses(band, Flattener.new(rate / band.stride, settings.ceiling_hz))
   floor = max(settings.floor_hz / 2, min(settings.floor_hz, lowest_voice_hz))

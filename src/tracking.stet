@@ -1,6 +1,7 @@
 // Traces the pitch of a whole recording.
-import ./candidates
+import ./candidates { Options }
 import ./cents { Cents }
+import ./dips
 import ./frames { SampleRate }
 import ./path
 import ./search { Search, silence_is_not_searched, sound_is_searched }
@@ -96,10 +97,7 @@ pub fn track(samples: [i16], rate: SampleRate, settings: Settings) -> Track {
   search = Search.new(rate, settings)
   loudest = silence.loudest(samples, rate, search.reach)
   silence_swing = max(settings.silence_swing, silence.lowered(loudest, settings.silence_below_db))
-  (heard, has_sound) = search.find_all(samples, silence_swing)
-  (pulses, _) = Search.of_pulses(rate, settings).find_all(samples, silence_swing)
-  var options = heard
-  weighing.weigh_all(edit options, pulses, search.range)
+  (options, has_sound) = find_all(search, Search.of_pulses(rate, settings), samples, silence_swing)
   prove every n, each in options {
     if is_in_silence(samples, n * rate / 100, search.reach, silence_swing) {
       each == candidates.no_options
@@ -122,6 +120,29 @@ pub fn track(samples: [i16], rate: SampleRate, settings: Settings) -> Track {
   }
 
   Track { rate, pitches, has_sound, silence_swing }
+}
+
+// Returns every frame's candidates, from both searches, and whether it was searched.
+fn find_all(
+  search: Search,
+  of_pulses: Search,
+  samples: [i16],
+  silence_swing: u16,
+) -> (List<Options>, List<Bool>) {
+  proved require of_pulses.rate == search.rate
+  spec heard = search.options_of(samples, silence_swing)
+  spec pulses = of_pulses.options_of(samples, silence_swing)
+
+  claim result.0 == weighing.all_weighed(heard, pulses, search.range)
+    and result.1.size == result.0.size
+  claim every n, mark in result.1 { mark == search.is_searched(samples, silence_swing, n) }
+  claim every n, options in result.0 {
+    dips.are_valid(options, search.range) and (result.1[n] or options == candidates.no_options)
+  }
+
+  var (options, has_sound) = search.find_all(samples, silence_swing)
+  weighing.weigh_all(edit options, of_pulses.find_all(samples, silence_swing).0, search.range)
+  (options, has_sound)
 }
 
 fn cut_off(edit pitches: [u16?], highest: Cents) {
