@@ -301,8 +301,6 @@ pub fn Search.find(
         proof_only(samples),
       )
     }
-
-    prove members.first_items(members.size.ceil_div(lanes) * lanes) == members
   }
 }
 
@@ -550,7 +548,6 @@ inline fn Search.span_in(self, group: Group, at: Size, samples: ProofOnly<List<i
     and group.members[at].is_wanted
   claim result == @span_of(samples, group.members[at].number - @whole_hops)
 
-  proof wanted_has_its_span(self, samples, group.members, group.hops, group.kept, at)
   group.kept[group.hops[at - @whole_hops].start..][..@span_size()]
 }
 

@@ -189,20 +189,6 @@ proof fn one_more_run(
   }
 }
 
-proof fn wanted_has_its_span(
-  search: Search,
-  samples: [i16],
-  members: [Member],
-  hops: [Hop],
-  kept: [i16],
-  at: Int,
-) {
-  require search.are_laid_out(samples, members, hops, kept, kept.size),
-    0 <= at < hops.size,
-    members[at].is_wanted
-  claim search.has_span(samples, members[at].number, hops, at, kept, kept.size)
-}
-
 proof fn hops_can_be_loaded(
   search: Search,
   samples: [i16],
@@ -258,7 +244,6 @@ proof fn wanted_ends_a_window(
     and loaded.span(k) == search.span_of(samples, members[batch + k].number - search.whole_hops)
 
   (at, number, first) = (batch + k, members[batch + k].number, k - search.whole_hops)
-  prove every j in first..=k { loaded.hop(j) == hops[batch + j] }
   prove every j in first..k {
     loaded.hop(j).start >= loaded.span_start(k)
       and loaded.hop(j).start + loaded.hop(j).size == loaded.hop(j + 1).start <= loaded.hop(k).start
