@@ -2,9 +2,9 @@
 // that moves shifts the band's waveform, and one that's on a harmonic drowns the others, but
 // neither moves the pulses.
 //
-// The band is thinned out and cut into pieces of about 10 ms. Each piece is filtered by the inverse
-// of the resonances around it, which linear prediction finds (Markel, 1972). The pieces are counted
-// from the start of the recording, so a sample doesn't depend on which others are asked for.
+// The band is cut into a piece for each frame. Each is filtered by the inverse of the resonances
+// around it, which linear prediction finds (Markel, 1972). So a sample doesn't depend on which
+// others are asked for, or on how many frames came before.
 import math { tau }
 import ./band { Band, Hertz }
 import ./frames { SampleRate }
@@ -22,118 +22,127 @@ const noise_share = 0.003
 const widest_reach = 5
 const tap_count = order + 2 * widest_reach - 1
 
-// Item n is for a delay of n samples.
+// Item n is for a delay of n steps.
 type Delays = [F64; order + 1]
 
-// Sample n of the pulses is at sample `n * step` of the band.
-pub type Flattener { pub readonly step: Size, piece_rows: Size, reach: Size, blur: Delays }
-  where 1 <= step <= 3, 1 <= piece_rows < 1 << 22, 1 <= reach <= widest_reach
+// The band has more samples than its formants need, so the filter only takes every `step`th one.
+// The formants are measured in `window_rows` rows of those.
+pub type Flattener {
+  pub readonly band: Band,
+  rate: SampleRate,
+  step: Size,
+  piece_rows: Size,
+  window_rows: Size,
+  reach: Size,
+  blur: Delays,
+}
+  where 1 <= step <= 3,
+    1 <= piece_rows < 1 << 22,
+    2 <= window_rows < 1 << 23,
+    1 <= reach <= widest_reach
+  claim @unit() <= @rate <= @piece_size() * @unit()
 
-pub fn Flattener.new(band_rate: SampleRate, ceiling: Hertz) -> Flattener {
+pub fn Flattener.new(band: Band, rate: SampleRate, ceiling: Hertz) -> Flattener {
+  proved require frames.per_second * band.stride <= rate
+  claim result.band == band
+
   top = max(ceiling, 600)
-  step = (band_rate / (8 * top)).clamp(1, 3)
-  rate = band_rate / step
+  step = (rate / (8 * top * band.stride)).clamp(1, 3)
+  step_rate = rate / (step * band.stride)
   var blur = [0.0; order + 1]
   for delay in 0..order + 1 {
-    angle = tau * blur_hz * F64(delay) / F64(rate)
+    angle = tau * blur_hz * F64(delay) / F64(step_rate)
     blur[delay] = (-0.5 * angle * angle).exp()
   }
 
   Flattener {
+    band,
+    rate,
     step,
-    piece_rows: max((rate / 100 + lanes / 2) / lanes, 1),
-    reach: (5 * rate).ceil_div(16 * top).clamp(2, widest_reach),
+    piece_rows: rate.ceil_div(lanes * frames.per_second * band.stride),
+    // That's about two frames.
+    window_rows: 2 * max((step_rate / frames.per_second + lanes / 2) / lanes, 1),
+    reach: (5 * step_rate).ceil_div(16 * top).clamp(2, widest_reach),
     blur,
   }
 }
 
+fn Flattener.unit(self) -> Size { frames.per_second * @band.stride }
+
+// There's room for the longest piece.
 fn Flattener.piece_size(self) -> Size { @piece_rows * lanes }
 
 // A piece is made from the samples under it, and this many more on each side.
-fn Flattener.margin(self) -> Size { @piece_size() / 2 + lanes }
+fn Flattener.margin(self) -> Size { @window_rows * (lanes / 2) * @step }
 
-// The band at every `step`th sample, and 0 beyond its ends.
-spec fn Flattener.thinned(self, band: Band, recording: [i16], n: Int) -> Int {
-  if 0 <= n * @step < recording.size.ceil_div(band.stride) {
-    band.sample(recording, n * @step)
-  } else {
-    0
-  }
+// A piece starts at its frame's sample of the band.
+spec fn Flattener.start_of(self, piece: Int) -> Int { (piece * @rate).floor_div(@unit()) }
+spec fn Flattener.piece_at(self, n: Int) -> Int { ((n + 1) * @unit() - 1).floor_div(@rate) }
+
+// The band, and 0 beyond its ends.
+spec fn Flattener.padded(self, recording: [i16], n: Int) -> Int {
+  if 0 <= n < recording.size.ceil_div(@band.stride) { @band.sample(recording, n) } else { 0 }
 }
 
-spec fn Flattener.around(self, band: Band, recording: [i16], piece: Int) -> [i16] {
+spec fn Flattener.around(self, recording: [i16], piece: Int) -> [i16] {
   opaque
 
-  spec first = piece * @piece_size() - @margin()
+  spec first = @start_of(piece) - @margin()
 
   claim result.size == @piece_size() + 2 * @margin()
-  claim every at, sample in result { sample == @thinned(band, recording, first + at) }
+  claim every at, sample in result { sample == @padded(recording, first + at) }
 
   range_list(0, @piece_size() + 2 * @margin())
-    .map(at => i16(@thinned(band, recording, piece * @piece_size() - @margin() + at)))
+    .map(at => i16(@padded(recording, @start_of(piece) - @margin() + at)))
 }
 
 // Sample n of the pulses.
-pub spec fn Flattener.sample(self, band: Band, recording: [i16], n: Int) -> Int {
+pub spec fn Flattener.sample(self, recording: [i16], n: Int) -> Int {
   opaque
 
   claim -32_768 <= result <= 32_767
 
-  piece = n.floor_div(@piece_size())
-  @flattened(@around(band, recording, piece))[n.floor_mod(@piece_size())]
+  @flattened(@around(recording, @piece_at(n)))[n - @start_of(@piece_at(n))]
 }
 
 // Buffers that one call of `fill` leaves for the next to use again.
-pub data Scratch {
-  band: band.Scratch = band.Scratch {},
-  whole: List<i16> = [],
-  thin: List<i16> = [],
-}
+pub data Scratch { band: band.Scratch = band.Scratch {}, padded: List<i16> = [] }
 
 // Fills `out` with the samples of the pulses, starting at number `from`.
-pub fn Flattener.fill(
-  self,
-  band: Band,
-  recording: [i16],
-  from: Size,
-  edit out: [i16],
-  edit scratch: Scratch,
-) {
-  require from * @step < band.size(recording)
-  claim every n, sample in out { sample == @sample(band, recording, from + n) }
+pub fn Flattener.fill(self, recording: [i16], from: Size, edit out: [i16], edit scratch: Scratch) {
+  require from < @band.size(recording) and from + out.size <= @band.size(recording)
+  claim every n, sample in out { sample == @sample(recording, from + n) }
 
+  // No piece that's needed starts further back than its own size.
   (size, margin) = (@piece_size(), @margin())
-  (first, end) = (from / size, (from + out.size).ceil_div(size))
-  @thin_out(band, recording, first * size - margin, (end - first) * size + 2 * margin, edit scratch)
-  for piece in first..end {
-    found = @flattened(scratch.thin[(piece - first) * size..][..size + 2 * margin])
-    start = piece * size - from
-    (low, high) = (max(start, 0), min(start + size, out.size))
-    out[low..high].copy_from(found[low - start..high - start])
+  first = from - size - margin
+  @pad(recording, first, out.size + 2 * (size + margin), edit scratch)
+
+  var done = 0
+  while done < out.size {
+    invariant 0 <= done <= out.size
+      and every n in 0..done { out[n] == @sample(recording, from + n) }
+    decreases out.size - done
+
+    piece = ((from + done + 1) * @unit() - 1) / @rate
+    start = piece * @rate / @unit()
+    end = min((piece + 1) * @rate / @unit() - from, out.size)
+    found = @flattened(scratch.padded[start - margin - first..][..size + 2 * margin])
+    out[done..end].copy_from(found[from + done - start..from + end - start])
+    done = end
   }
 }
 
-// Leaves `count` samples of the thinned band in `scratch.thin`, starting at number `first`.
-simd fn Flattener.thin_out(
-  self,
-  band: Band,
-  recording: [i16],
-  first: Int,
-  count: Size,
-  edit scratch: Scratch,
-) {
-  proved require -count <= first and max(first, 0) * @step < band.size(recording)
-  claim scratch.thin.size == count
-  claim every n, sample in scratch.thin { sample == @thinned(band, recording, first + n) }
+// Leaves `count` samples of the padded band in `scratch`, starting at number `first`.
+fn Flattener.pad(self, recording: [i16], first: Int, count: Size, edit scratch: Scratch) {
+  proved require -count <= first and max(first, 0) < @band.size(recording)
+  claim scratch.padded.size == count
+  claim every n, sample in scratch.padded { sample == @padded(recording, first + n) }
 
-  (start, end) = (max(first, 0), min(first + count, band.size(recording).ceil_div(@step)))
-  scratch.whole.grow_to((end - start) * @step, 0)
-  edit whole = scratch.whole[..(end - start) * @step]
-  band.fill(recording, start * @step, edit whole, edit scratch.band)
-
-  scratch.thin.clear()
-  scratch.thin.grow_to(count, 0)
-  for n, edit sample in scratch.thin[start - first..end - first] { sample = whole[n * @step] }
+  (start, end) = (max(first, 0), min(first + count, @band.size(recording)))
+  scratch.padded.clear()
+  scratch.padded.grow_to(count, 0)
+  @band.fill(recording, start, edit scratch.padded[start - first..end - first], edit scratch.band)
 }
 
 // Returns the pulses of the piece that's in the middle of `around`.
@@ -142,15 +151,18 @@ simd fn Flattener.flattened(self, around: [i16]) -> List<i16> {
   claim result.size == @piece_size()
 
   var wave = List<F32>.filled(around.size, 0.0)
+  var window = List<F32>.filled(@window_rows * lanes, 0.0)
   for at, edit value in wave { value = F32(around[at]) }
-  taps = @smoothed(inverse_filter(correlations(wave[lanes..wave.size - lanes]), @blur))
+  for at, edit value in window { value = wave[@piece_size() / 2 + at * @step] }
+  taps = @smoothed(inverse_filter(correlations(window), @blur))
 
   var out = List<i16>.filled(@piece_size(), 0)
   for row in 0..@piece_rows {
-    part = wave[@margin() + row * lanes + widest_reach - tap_count..][..tap_count + lanes - 1]
+    latest = @margin() + row * lanes + (widest_reach - 1) * @step
     var sums = [F32(0.0); lanes]
     for delay in 0..tap_count {
-      for k in 0..lanes { sums[k] += taps[delay] * part[tap_count - 1 - delay + k] }
+      part = wave[latest - delay * @step..][..lanes]
+      for k in 0..lanes { sums[k] += taps[delay] * part[k] }
     }
 
     edit pulses = out[row * lanes..][..lanes]
@@ -163,7 +175,7 @@ simd fn Flattener.flattened(self, around: [i16]) -> List<i16> {
 // How well the wave matches itself at each delay, once it's tapered at both ends. The sums are of
 // whole numbers, and so are exact in any order.
 inline fn correlations(wave: [F32]) -> Delays {
-  size = wave.size / lanes * lanes
+  size = wave.size
   var tapered = List<F64>.filled(size + order, 0.0)
   scale = F32(2.0) / F32(size)
   for at, edit value in tapered[..size] {

@@ -3,10 +3,8 @@ import ./plain
 
 fn pulses_of(samples: [i16], rate: Int, ceiling: Int = 600, from: Size = 0) -> List<i16> {
   kept = Band.new(rate, 60, ceiling)
-  flattener = Flattener.new(rate / kept.stride, ceiling)
-  var out = List<i16>.filled(kept.size(samples).ceil_div(flattener.step) - from, 0)
-  var scratch = Scratch {}
-  flattener.fill(kept, samples, from, edit out, edit scratch)
+  var out = List<i16>.filled(kept.size(samples) - from, 0), scratch = Scratch {}
+  Flattener.new(kept, rate, ceiling).fill(samples, from, edit out, edit scratch)
   out
 }
 
@@ -29,14 +27,14 @@ test "a formant that rings from one click to the next is left with just the clic
   expect share_in_peaks(kept) < 0.75 and share_in_peaks(pulses_of(tape.samples, tape.rate)) > 0.85
 }
 
-test "zeros stay zeros" { expect pulses_of([0; 500], 16_000) == List.filled(167, 0) }
+test "zeros stay zeros" { expect pulses_of([0; 500], 16_000) == List.filled(500, 0) }
 
 test "the pulses are the plain version's, wherever they're begun" {
   (rate, ceiling) = each((170, 30), (8000, 600), (16_000, 600), (16_000, 1100), (44_100, 600))
   var tape = Tape.new(rate)
   tape.loudness = each(40.0, 90_000.0)
-  tape.say(:a, Duration.from_ms(max(60, 600_000 / rate)), [130.0])
-  (expected, _) = plain.pulses(tape.samples, rate, 60, ceiling)
-  from = each(0, 47, 48, 200)
+  tape.say(:a, Duration.from_ms(max(60, 1_000_000 / rate)), [130.0])
+  expected = plain.pulses(tape.samples, rate, 60, ceiling)
+  from = each(0, 109, 110, 160)
   expect pulses_of(tape.samples, rate, ceiling, from) == expected[from..]
 }

@@ -18,16 +18,9 @@ pub fn track(samples: [i16], rate: Int, settings: Settings) -> (List<Cents?>, u1
 
   (kept, stride) = band(samples, rate, floor, ceiling)
   whole = View { samples: kept, stride, floor, quarters: 6, silent_swing: silence_swing / 2 }
-  (flat, flat_stride) = pulses(samples, rate, floor, ceiling)
+  flat = pulses(samples, rate, floor, ceiling)
   under = if floor <= 50 { floor } else { max(floor / 2, 50) }
-  flattened = View {
-    samples: flat,
-    stride: flat_stride,
-    floor: under,
-    quarters: 5,
-    silent_swing: 0,
-  }
-
+  flattened = View { samples: flat, stride, floor: under, quarters: 5, silent_swing: 0 }
   options = positions.map(position => {
     if not is_sound(samples, position, reach, silence_swing) { return [] }
     heard = whole.candidates_at(position, rate, ceiling)
@@ -121,38 +114,40 @@ fn averaged(samples: [i16], reach: Int, stride: Int) -> List<i16> {
   averages
 }
 
-// Returns the samples of the band's pulses, and their stride.
-pub fn pulses(recording: [i16], rate: Int, floor: Int, ceiling: Int) -> (List<i16>, Int) {
+// Returns the band's pulses, with a sample for each of the band's.
+pub fn pulses(recording: [i16], rate: Int, floor: Int, ceiling: Int) -> List<i16> {
   (kept, stride) = band(recording, rate, floor, ceiling)
   top = max(ceiling, 600)
   step = max(rate / (8 * top * stride), 1)
-  thin = List.filled_by(kept.size.ceil_div(step), n => kept[n * step])
-  thin_rate = rate / (stride * step)
-  size = max((thin_rate + 800) / 1600, 1) * 16
-  reach = max((5 * thin_rate).ceil_div(16 * top), 2)
+  step_rate = rate / (stride * step)
+  half_window = max((step_rate + 800) / 1600, 1) * 16
+  reach = max((5 * step_rate).ceil_div(16 * top), 2)
 
-  var found = List<i16>()
-  for start in 0..thin.size by size {
-    around = List.filled_by(2 * size, at => thin.get(start - size / 2 + at) else 0)
+  var found = List<i16>(), frame = 0
+  while found.size < kept.size {
+    middle = found.size + rate.ceil_div(100 * stride).round_up(16) / 2
+    window =
+      List.filled_by(2 * half_window, at => kept.get(middle + (at - half_window) * step) else 0)
     var taps = List.filled(8 + 2 * reach - 1, 0.0)
-    filter = inverse_filter(around, thin_rate)
+    filter = inverse_filter(window, step_rate)
     for offset in 1 - reach..reach {
       for delay, weight in filter {
         taps[reach - 1 + offset + delay] += F64(reach - offset.abs()) * weight
       }
     }
 
-    for at in start..min(start + size, thin.size) {
+    frame += 1
+    for at in found.size..min(frame * rate / 100 / stride, kept.size) {
       var sum = F32(0.0)
       for n, tap in taps {
-        sum += F32(tap / F64(reach * reach)) * F32(thin.get(at + reach - 1 - n) else 0)
+        sum += F32(tap / F64(reach * reach)) * F32(kept.get(at + (reach - 1 - n) * step) else 0)
       }
 
       found.push(i16(sum.to_int_clamped(-32_768, 32_767)))
     }
   }
 
-  (found, stride * step)
+  found
 }
 
 fn inverse_filter(samples: [i16], rate: Int) -> List<F64> {

@@ -25,7 +25,7 @@ const group_hops = 8 * lanes
 const lowest_voice_hz = 50
 
 // Where to look in a recording's band, or in just its pulses. The window and the lags count the
-// samples of that view.
+// band's samples.
 pub type Search {
   pub readonly rate: SampleRate,
   pub readonly range: Range,
@@ -61,7 +61,7 @@ pub fn Search.of_pulses(rate: SampleRate, settings: Settings) -> Search {
   claim result.rate == rate
 
   band = Band.new(rate, settings.floor_hz, settings.ceiling_hz)
-  view = View.pulses(band, Flattener.new(rate / band.stride, settings.ceiling_hz))
+  view = View.pulses(Flattener.new(band, rate, settings.ceiling_hz))
   floor = max(settings.floor_hz / 2, min(settings.floor_hz, lowest_voice_hz))
   Search.of_view(view, rate, settings, floor, 5)
 }

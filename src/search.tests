@@ -25,12 +25,11 @@ test "any range of frames gets the plain version's candidates, in the same order
     if ms % 700 < 90 or 400 <= ms < 430 { 0 } else { i16(at % 7 * 3000 + at % 20 * ms / 3) }
   })
 
-  // At these rates, both views have every sample.
-  (search, (kept, _), lowest_hz) = if each(false, true) {
+  (search, kept, lowest_hz) = if each(false, true) {
     under = if floor_hz == 350 { 175 } else { min(floor_hz, 50) }
     (Search.of_pulses(rate, settings), plain.pulses(samples, rate, floor_hz, ceiling_hz), under)
   } else {
-    (Search.new(rate, settings), plain.band(samples, rate, floor_hz, ceiling_hz), floor_hz)
+    (Search.new(rate, settings), plain.band(samples, rate, floor_hz, ceiling_hz).0, floor_hz)
   }
 
   first = each(0, 37)

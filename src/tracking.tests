@@ -53,6 +53,18 @@ test "glides are traced in low and high voices, at the usual sample rates" {
   expect_traced(tape)
 }
 
+// At any of these rates, 40 ms is a whole number of the band's samples.
+test "the same sound gets the same pitches, however late it comes" {
+  var tape = quiet_start(each(8000, 11_025, 16_000, 22_050, 44_100, 48_000))
+  tape.edge_formants = (280.0, none)
+  tape.say(:a, 150ms, [120.0, 150.0])
+  tape.pause(40ms)
+  late_frames = 4 * each(1..=3)
+  later = List<i16>.filled(late_frames * tape.rate / 100, 0) + tape.samples
+  expect track(later, tape.rate, Settings {}).pitches[late_frames..]
+    == track(tape.samples, tape.rate, Settings {}).pitches
+}
+
 test "a question may really rise by an octave, in a vowel or across a consonant" {
   var tape = quiet_start()
   vowel = each(Vowel.all)

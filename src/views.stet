@@ -4,13 +4,13 @@ import ./flattening { Flattener }
 
 // Sample n of a view is at sample `n * stride` of the recording.
 pub type View { pub readonly stride: Size, band: Band, flattener: Flattener? }
-  claim 1 <= @stride < 1 << 21
-  claim @stride == @band.stride * (@flattener?.step else 1)
+  claim @stride == @band.stride
+  claim if @flattener is some(flattener) { flattener.band == @band }
 
 pub fn View.whole(band: Band) -> View { View { stride: band.stride, band, flattener: none } }
 
-pub fn View.pulses(band: Band, flattener: Flattener) -> View {
-  View { stride: band.stride * flattener.step, band, flattener }
+pub fn View.pulses(flattener: Flattener) -> View {
+  View { stride: flattener.band.stride, band: flattener.band, flattener }
 }
 
 pub fn View.size(self, recording: [i16]) -> Size { recording.size.ceil_div(@stride) }
@@ -22,7 +22,7 @@ pub spec fn View.sample(self, recording: [i16], n: Int) -> Int {
 
   match @flattener {
     none => @band.sample(recording, n)
-    some(flattener) => flattener.sample(@band, recording, n)
+    some(flattener) => flattener.sample(recording, n)
   }
 }
 
@@ -34,12 +34,12 @@ pub fn View.fill(
   edit out: [i16],
   edit scratch: flattening.Scratch,
 ) {
-  require from < @size(recording)
+  require from < @size(recording) and from + out.size <= @size(recording)
   claim every n, sample in out { sample == @sample(recording, from + n) }
 
   match @flattener {
     none => @band.fill(recording, from, edit out, edit scratch.band)
-    some(flattener) => flattener.fill(@band, recording, from, edit out, edit scratch)
+    some(flattener) => flattener.fill(recording, from, edit out, edit scratch)
   }
 }
 
