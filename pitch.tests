@@ -454,6 +454,29 @@ test "a raised ceiling doesn't lift an ordinary voice at a low sample rate" {
   expect contour.usual_hz is some(hz) and hz.is_near(glide.hz[0], 0.2 * glide.hz[0])
 }
 
+test "a noisy or hoarse voice's label follows its pitch" {
+  var rng = random.new(each(0..100))
+  var tape = Tape.new([8000, 16_000][rng.below(2)], rng.below(1000))
+  tape.roughness = 1.0 + 3.0 * rng.float()
+  noise = 2500.0 * rng.float()
+  glide = any_glide(edit rng, 90.0, 300.0)
+  syllable = say_alone(edit tape, Vowel.all[rng.below(4)], 200ms, glide.hz)
+  tape.mix(_ => noise * rng.normal())
+  expect shape_of(analyze(tape.samples, tape.rate, [syllable])) == glide.shape
+}
+
+test "a clear voice's label follows its pitch with a moving mouth, a telephone and hum at once" {
+  var rng = random.new(each(0..100))
+  var tape = Tape.new([8000, 16_000][rng.below(2)], rng.below(1000))
+  tape.edge_formants = (280.0, none)
+  glide = any_glide(edit rng, 90.0, 300.0)
+  length = Duration.from_ms(rng.between(120, 200))
+  syllable = say_alone(edit tape, Vowel.all[rng.below(4)], length, glide.hz)
+  tape.telephone()
+  hum(edit tape, 100.0, 16.0)
+  expect shape_of(analyze(tape.samples, tape.rate, [syllable])) == glide.shape
+}
+
 // The summary of a syllable that was traced with these pitches, one for each frame.
 fn summary_of(pitches: [Interval?], rate: Int = 16_000) -> Summary {
   size = pitches.size * rate / 100

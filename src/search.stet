@@ -59,6 +59,7 @@ pub fn Search.new(rate: SampleRate, settings: Settings) -> Search {
 // octave below the floor, as far as a voice can go, so that one which is down there is known.
 pub fn Search.of_pulses(rate: SampleRate, settings: Settings) -> Search {
   claim result.rate == rate
+  claim identical(result.range.band_rate, F64(rate) / F64(result.band.stride))
 
   band = Band.new(rate, settings.floor_hz, settings.ceiling_hz)
   view = View.pulses(Flattener.new(band, rate, settings.ceiling_hz))
