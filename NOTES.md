@@ -1,13 +1,10 @@
 # Notes
 
 ## Open questions
-- Should an outline be joined across a short gap that's silent, such as the closure of a "t"? The
-  ticket on joining outlines makes no exception for one, but SPEC.md says that silence never
-  receives a pitch. That rule stands, so a point on a silent frame stays empty, and some outlines
-  still have a hole.
+None.
 
 ## Rules that must always hold
-1. Silence never receives a pitch, in a contour or in an outline.
+1. Silence never receives a pitch, in a contour or in an outline, even in a short gap.
 2. A syllable has a label exactly when at least `min_voiced_frames` of its frames are kept. Frames
    that are set aside play no part in its melody's medians, peak or trough.
 3. Frame positions are exact sample numbers that never drift, however long the recording is.
@@ -33,10 +30,18 @@
 16. An outline's point on a kept frame of a labeled syllable has that frame's pitch. One that's
     filled in across a short gap is never outside the pitches of the two frames around the gap.
 17. Measuring a recording from another usual pitch beforehand changes no outline.
+18. A clear voice's label follows its pitch, whether its mouth moves or not, over a telephone, and
+    over hum that's well below the level of silence. A voiceless consonant gets no pitch from such
+    hum.
+19. Clean, noisy, hoarse and creaky speech is labeled at least as well as the band's search alone
+    would label it, and a quiet syllable keeps its label.
 
 ## Other rules
 - A frame within about 21 ms of either end of the recording has no pitch, since its windows don't
   fit. That's 1.25 periods of `floor_hz`.
+- The pulses need wider windows, so a frame within about 23 ms of an end isn't corrected by them.
+- A noisy frame has to be further above the level of silence than a clear one, up to about three
+  times. Otherwise it only gets a pitch if its pulses are clear, or to join up its neighbors.
 - A quiet stretch that's shorter than a period of `floor_hz` isn't silence, since a low voice has
   such lulls between its pulses.
 - Syllables may be empty, overlap or come in any order. A frame belongs to each one that holds its

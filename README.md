@@ -63,18 +63,19 @@ Pass them as in `pitch.Settings { ceiling_hz: 900 }`.
 demo/main.stet needs no files. It makes up a statement and a question, and charts them. Build and
 run it with `stet build demo/main.stet -o tmp/demo && tmp/demo`. The question comes out as:
 
-       7 |                                                              **************
+       8 |                                                                ***
+       7 |                                                              **   *********
        6 |                                                            **
-       5 |                                                           *
-       4 |                                                         **
-       3 |                                                       **
+       5 |                                                          **
+       4 |                                                        **
+       3 |                                                       *
        2 |                                                     **
        1 |                                                    *
        0 |     ***************     *************     ***
-      mshi  level    -0.3  -0.4  -0.3 semitones
-      ti    level    -0.1  -0.3  -0.4 semitones
+      mshi  level    -0.3  -0.3  -0.2 semitones
+      ti    level     0.0  -0.2  -0.3 semitones
       l     no label, with 3 voiced frames
-      fas   rising    3.0   7.3   7.0 semitones
+      fas   rising    3.2   7.4   7.1 semitones
 
 ## Comparing towns
 Tag each syllable with its speaker, and give a group to those that you want to compare. A tag with
@@ -111,9 +112,9 @@ fn main() {
 With a synthetic voice at 220 Hz in Fes, and one at 110 Hz in Oujda, it prints:
 
     Fes: 0 rising, 1 rise_fall
-      _ _ 108 248 441 610 615 454 281 124
+      _ _ 75 230 399 577 646 473 289 116
     Oujda: 1 rising, 0 rise_fall
-      _ _ 43 136 218 303 383 478 539 636
+      _ _ 35 99 195 287 380 459 549 641
 
 | Name | What it is |
 |-|-|
@@ -175,11 +176,17 @@ This changes neither `contour.frames` nor the usual pitch. It has limits:
 ## How it works
 The recording is filtered to the band that carries the pitch (src/band.stet). Each frame that isn't
 silent is compared with delayed copies of itself, by SIMD in exact integers (src/scores.stet), and
-the dips in those scores are its candidates (src/candidates.stet). The cheapest path through the
-candidates and the gaps is the contour (src/path.stet). Each syllable's slips are then set aside
-(src/tiers.stet), and the rest is its melody (src/melody.stet). A comparison makes its rows from
-the tags (src/comparison.stet), joining their short gaps (src/gaps.stet), and its groups from the
-rows (src/groups.stet).
+the dips in those scores are its candidates (src/candidates.stet). They cost more in a frame that
+may be just faint hum (src/hum.stet).
+
+Formants can mislead that search, so they're then taken out of the band (src/flattening.stet), and
+the pulses that are left are searched in the same way. Where the pulses are clear, they correct the
+band's pitches and show which are only overtones. In noise, the band's stand (src/weighing.stet).
+
+The cheapest path through the candidates and the gaps is the contour (src/path.stet). Each
+syllable's slips are then set aside (src/tiers.stet), and the rest is its melody (src/melody.stet).
+A comparison makes its rows from the tags (src/comparison.stet), joining their short gaps
+(src/gaps.stet), and its groups from the rows (src/groups.stet).
 
 For speed, only the sound between the pauses is filtered (src/search.stet), sixteen frames are
 scored side by side, and overlapping windows share their products. src/plain.stet is the same
@@ -194,20 +201,20 @@ src/proofs/. `stet doc FILE --code` prints a file without its proofs.
 One call uses every core, so there's no need to run recordings side by side. `STET_CORES=1` keeps it
 to one. bench/survey.stet times six hour-long interviews and 3,000 short questions:
 
-| On a shared 2.1 GHz Xeon | The survey | An hour at 44,100 Hz | A question |
+| On a shared Xeon | The survey | An hour at 44,100 Hz | A question |
 |-|-|-|-|
-| Four cores, AVX-512 | 0.9 s | 75 ms | 0.13 ms |
-| Four cores, AVX2 | 1.5 s | 120 ms | 0.19 ms |
-| One core, AVX-512 | 2.2 s | 270 ms | 0.22 ms |
+| Four cores, AVX-512 | 1.3 s | 130 ms | 0.15 ms |
+| Four cores, AVX2 | 2.0 s | 220 ms | 0.22 ms |
+| One core, AVX-512 | 3.7 s | 410 ms | 0.33 ms |
 
 Those are the best of a few runs, and others took up to a third longer.
 
-An hour takes about 17 MB besides the samples, nearly all of which is the contour that's returned.
+An hour takes about 19 MB besides the samples, most of which is the contour that's returned.
 Sound that's heavily clipped takes several times as long, and so do sample rates above 96,000 Hz.
 
 `compare` uses one core. In bench/towns.stet, a hundred hour-long interviews with 12,000 shuffled
 tags each take about 2 s, or 3 s if every tag has its own speaker, and their CSV takes 0.2 s. That
-was on a faster machine than the Xeon. The program peaks at 2.6 GB, most of it the contours.
+was on another machine. The program peaks at 2.6 GB, most of it the contours.
 
 ## What's proved
 The proofs show that the code follows the rules below. **They don't show that a pitch is the voice's
@@ -226,13 +233,17 @@ For every call of `analyze`:
 - **Positions never drift.** Frame n is at sample `n * sample_rate / 100`, rounded down, and the
   frames cover the recording.
 - **The difference scores match the plain version** exactly, for every frame that's searched,
-  however loud it is. So does the filter that comes before them.
+  however loud it is, in the band and in its pulses. So does the filter that makes the band. The one
+  that leaves the pulses is only tested.
 - **No sound is skipped.** Every frame is searched for candidate pitches, as src/dips.stet defines
   them, unless it's in silence, too near an end of the recording, or no louder than half of
   `contour.silence_swing` once it's filtered.
-- **The contour is the cheapest path** through those candidates and the gaps, less its parts above
-  `ceiling_hz`. No pitch is outside `floor_hz` and `ceiling_hz`, once those are rounded to whole
-  cents. A voice that's outside them may still be given a wrong pitch inside.
+- Weighing the two searches makes up no pitch, and gives none to a frame that had no candidate in
+  the band. Which candidates it keeps, what they cost, and the charge for a faint frame are only
+  tested.
+- **The contour is the cheapest path** through the weighed candidates and the gaps, less its parts
+  above `ceiling_hz`. No pitch is outside `floor_hz` and `ceiling_hz`, once those are rounded to
+  whole cents. A voice that's outside them may still be given a wrong pitch inside.
 - **Each voiced frame in a syllable is either kept or set aside,** never both, just as the rule
   under "Octave slips" says. A syllable with no break keeps them all.
 - **A syllable has a label exactly when enough of its frames are kept.**
@@ -272,6 +283,12 @@ pitch into cents, which is only tested.
   glides from 70 to 560 Hz, and through noise, wind, hum and clipping. Brief octave mistakes are
   resolved, real leaps stay in the contour, and a melody that isn't steep has the same contour in a
   low voice and a high one. A clear voice gets no pitch while it's above `ceiling_hz`.
+- **That a clear voice's label follows its pitch,** whether its mouth moves or not, over a
+  telephone, and over hum that's half the level of silence, where a voiceless consonant gets no
+  pitch. Noisy, hoarse and quiet voices keep their labels too. All of those are drawn at random.
+- That a clear voice gets no label while it's under the floor, by up to an octave and down to 50 Hz.
+  That a high one keeps its pitch at 8,000 Hz, with a ceiling of up to 1,000.
+- That the same sound gets the same pitches when it comes 40, 80 or 120 ms later, or an hour later.
 - That the tiers suit speech. Creak in a third of a vowel leaves it its label, unless it leaves a
   longer gap. A clear glide of up to an octave in 100 ms has nothing set aside, apart from frames
   that were traced in the wrong octave.
@@ -283,8 +300,8 @@ pitch into cents, which is only tested.
 - That a 20 ms rasp in a clear vowel makes a gap that's short enough to be joined.
 - The text of the CSV.
 - That every frame's pitch is the plain tracker's, on generated recordings and settings. That covers
-  what the proofs take from the code or leave open: the sizes of the windows and the filter, and
-  which of two equally cheap paths is chosen.
+  what the proofs take from the code or leave open: the sizes of the windows and the filter, the
+  pulses, the weighing, and which of two equally cheap paths is chosen.
 - Converting between hertz and cents, on every whole cent and on every floor and ceiling. Also
   converting decibels to a ratio, and seconds to samples.
 - The optimized build, since the proofs are about the source. It matches the plain version with
@@ -297,14 +314,26 @@ trust before you rely on the defaults. These are known to go wrong:
   hoarse voice above about 450 Hz, or one that's over an octave above `ceiling_hz`, and very rarely
   a clear "i" near 590 Hz. Those frames stay in the contour, and can still change a label within the
   limits under "Octave slips".
+- With fewer than 13 samples to the ceiling's period, a clear, high "i" is still traced an octave
+  down now and then: under one in a hundred at 8,000 or 11,025 Hz with a ceiling of 900, and more
+  often above 1,000 Hz. A noisy voice is also a little likelier to be traced an octave up. Record at
+  16,000 Hz or more, or keep the default ceiling.
+- Over a telephone, a vowel that's noisy or creaky may still be traced an octave up. A sound of just
+  two pure tones, the lower one faint, may get either.
+- In noise, or in a voice above 250 Hz, a fast movement of the mouth can still shift the two or
+  three frames at a vowel's edge by about a semitone. That rarely changes a label.
+- A quiet voice over hum that's nearly as loud may be traced at a pitch that they share, an octave
+  or more down.
 - A real jump of about an octave, up and back within 100 ms, may be taken for a mistake.
-- A low voice that glides very fast on an open vowel, as from 140 to 80 Hz in 120 ms, gets no pitch
-  and so no label. A higher voice keeps both at that speed, so men's steep falls are undercounted.
-  A narrower band, a shorter window or a laxer test of voicing finds them, but gives noise a pitch.
+- A low voice that glides very fast on an open vowel, as from 140 to 80 Hz in 120 ms, usually gets
+  no pitch and so no label. A higher voice keeps both at that speed, so men's steep falls are
+  undercounted. A narrower band, a shorter window or a laxer test of voicing finds them, but gives
+  noise a pitch.
 - A whispered vowel with a sharp first formant below `ceiling_hz` may get that as its pitch, and
   deep rumble may get one too.
 - Hum that's above the level of silence gets a pitch, and hum that's just below it may give one to a
-  voiceless consonant. Raise `silence_swing` to **twice the hum's swing,** which is the distance from
-  the lowest sample of a pause to the highest. One and a half times is nearly always enough.
-- With `floor_hz` at 150 or more, a voice below it may get a formant's frequency as its pitch.
+  voiceless consonant. Raise `silence_swing` to **twice the hum's swing,** which is the distance
+  from the lowest sample of a pause to the highest. One and a half times is nearly always enough.
+- A voice that's under the floor may get an overtone or a formant's frequency as its pitch if it's
+  noisy, below 50 Hz, or over an octave under.
 - A vowel of under 100 ms that touches a whistle may lose its pitch, or get a wrong one.
