@@ -127,7 +127,14 @@ pub fn Flattener.fill(self, recording: [i16], from: Size, edit out: [i16], edit 
     piece = ((from + done + 1) * @unit() - 1) / @rate
     start = piece * @rate / @unit()
     end = min((piece + 1) * @rate / @unit() - from, out.size)
-    found = @flattened(scratch.padded[start - margin - first..][..size + 2 * margin])
+    around = scratch.padded[start - margin - first..][..size + 2 * margin]
+    found = @flattened(around)
+
+    // Every sample up to `end` is in this piece, whose surroundings are the ones that `sample`
+    // uses.
+    prove around == @around(recording, piece)
+    prove every n in done..end { @piece_at(from + n) == piece }
+    prove every n in done..end { found[from + n - start] == @sample(recording, from + n) }
     out[done..end].copy_from(found[from + done - start..from + end - start])
     done = end
   }
