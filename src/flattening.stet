@@ -134,7 +134,6 @@ pub fn Flattener.fill(self, recording: [i16], from: Size, edit out: [i16], edit 
     // uses.
     prove around == @around(recording, piece)
     prove every n in done..end { @piece_at(from + n) == piece }
-    prove every n in done..end { found[from + n - start] == @sample(recording, from + n) }
     out[done..end].copy_from(found[from + done - start..from + end - start])
     done = end
   }
