@@ -2,34 +2,31 @@ import math { tau }
 import random
 import ./demo/voice { Tape, Vowel }
 import ./src/plain
+import ./tests/speech { analyzed, melodies, syllables_of }
 
-// Adds a consonant and a vowel, and returns their marks.
-fn speak(edit tape: Tape, vowel: Vowel, length: Duration, melody_hz: [F64]) -> Syllable {
-  start = tape.samples.size
-  tape.hiss(60ms)
-  tape.say(vowel, length, melody_hz)
-  Syllable { start, end: tape.samples.size }
+// Adds a consonant and a vowel, as one syllable.
+fn speak(edit tape: Tape, vowel: Vowel, length: Duration, melody_hz: [F64]) {
+  tape.mark((edit part) => {
+    part.hiss(60ms)
+    part.say(vowel, length, melody_hz)
+  })
 }
 
 // A level syllable, a rise of 7 semitones and a fall of 7.
-fn question(base: F64, rate: Int = 16_000) -> (List<i16>, List<Syllable>) {
-  var tape = Tape.new(rate), syllables = List<Syllable>()
-  syllables.push(speak(edit tape, :a, 350ms, [base]))
-  syllables.push(speak(edit tape, :i, 150ms, [base, base * 1.5]))
-  syllables.push(speak(edit tape, :u, 150ms, [base * 1.5, base]))
+fn question(base: F64, rate: Int = 16_000) -> Tape {
+  var tape = Tape.new(rate)
+  speak(edit tape, :a, 350ms, [base])
+  speak(edit tape, :i, 150ms, [base, base * 1.5])
+  speak(edit tape, :u, 150ms, [base * 1.5, base])
   tape.pause(50ms)
-  (tape.samples, syllables)
-}
-
-fn melodies(contour: Contour) -> List<Melody> {
-  contour.summaries.map(summary => summary.melody else panic("a syllable has no melody"))
+  tape
 }
 
 test "the same melody gives the same contour in any voice, at any sample rate" {
   base = each(85.0, 140.0, 260.0)
   rate = each(8000, 22_050, 48_000)
-  (samples, syllables) = question(base, rate)
-  contour = analyze(samples, rate, syllables)
+  tape = question(base, rate)
+  (contour, syllables) = (analyzed(tape), syllables_of(tape))
   expect contour.usual_hz is some(hz) and hz.is_near(base, base * 0.01)
 
   found = melodies(contour)
@@ -61,9 +58,9 @@ test "the same melody gives the same contour in any voice, at any sample rate" {
 
 test "a question that rises past the ceiling isn't called falling" {
   var tape = Tape.new(8000)
-  syllable = speak(edit tape, :i, 300ms, [400.0, 800.0, 800.0])
+  speak(edit tape, :i, 300ms, [400.0, 800.0, 800.0])
   tape.pause(50ms)
-  expect melodies(analyze(tape.samples, 8000, [syllable]))[0].shape == :rising
+  expect melodies(analyzed(tape))[0].shape == :rising
 }
 
 // Adds a vowel between two pauses, and returns its marks.
@@ -478,18 +475,12 @@ test "a clear voice's label follows its pitch with a moving mouth, a telephone a
 }
 
 // The summary of a syllable that was traced with these pitches, one for each frame.
-fn summary_of(pitches: [Interval?], rate: Int = 16_000) -> Summary {
-  size = pitches.size * rate / 100
-  silent = analyze(List.filled(size, 0), rate, [], Settings { floor_hz: 20, ceiling_hz: 21 })
-  traced = List.filled_by(pitches.size, n => Frame {
-    position: silent.frames[n].position,
-    pitch: pitches[n].map(each => Pitch { hz: 0.0, cents: each }),
-  })
-
-  summarize(Syllable { start: 0, end: size }, silent.track, traced, Settings {})
+fn summary_of(pitches: [Int?], rate: Int = 16_000) -> Summary {
+  whole = Syllable { start: 0, end: pitches.size * rate / 100 }
+  describe(tracking.made_up(pitches, rate), [whole], Settings {}, cents.from_hz(128.0)).summaries[0]
 }
 
-fn held(count: Size, pitch: Interval?) -> List<Interval?> { List.filled(count, pitch) }
+fn held(count: Size, pitch: Int?) -> List<Int?> { List.filled(count, pitch) }
 fn cents_of(points: [Point]) -> List<Int> { points.map(point => Int(point.cents)) }
 
 test "an octave slip at the end plays no part in the melody" {
@@ -548,8 +539,9 @@ test "a break moves by one tier, whatever its size" {
 test "each syllable is judged by itself, and another usual pitch moves what it set aside" {
   var tape = Tape.new(16_000)
   (tape.creak, tape.creaky_part) = (0.7, (0.68, 1.0))
-  whole = speak(edit tape, :a, 250ms, [200.0])
+  speak(edit tape, :a, 250ms, [200.0])
   tape.pause(50ms)
+  whole = syllables_of(tape)[0]
   tail = Syllable { start: whole.end - 1600, end: whole.end }
   contour = analyze(tape.samples, 16_000, [whole, tail])
 
@@ -565,37 +557,38 @@ test "each syllable is judged by itself, and another usual pitch moves what it s
 }
 
 test "a syllable gets a label from its fifth voiced frame" {
-  (samples, _) = question(120.0)
   syllables = [640, 641, 0].map(size => Syllable { start: 3200, end: 3200 + size })
-  summaries = analyze(samples, 16_000, syllables).summaries
+  summaries = analyze(question(120.0).samples, 16_000, syllables).summaries
   expect summaries.map(summary => summary.points.size) == [4, 5, 0]
   expect summaries.map(summary => summary.melody?.shape) == [none, some(Shape.level), none]
   expect summaries[0].points.map(point => point.position) == [3200, 3360, 3520, 3680]
 }
 
 test "the settings say how many frames and how much change a label needs" {
-  (samples, syllables) = question(120.0)
-  strict = analyze(samples, 16_000, syllables, Settings { min_voiced_frames: 20 })
+  tape = question(120.0)
+  strict = analyzed(tape, Settings { min_voiced_frames: 20 })
   expect strict.summaries.map(summary => summary.melody is none) == [false, true, true]
-  coarse = analyze(samples, 16_000, syllables, Settings { min_change_cents: 600 })
+  coarse = analyzed(tape, Settings { min_change_cents: 600 })
   expect melodies(coarse).all(each => each.shape == :level)
 }
 
 test "a syllable with no vowel has no label" {
   var tape = Tape.new(16_000)
-  tape.hiss(200ms)
-  contour = analyze(tape.samples, 16_000, [Syllable { start: 0, end: 3200 }])
+  tape.mark((edit part) => part.hiss(200ms))
+  contour = analyzed(tape)
   expect contour.usual_hz is none and contour.summaries[0].melody is none
 }
 
 test "the usual pitch comes from the marked syllables, each frame counting once" {
   var tape = Tape.new(8000)
-  _ = speak(edit tape, :a, 700ms, [220.0])  // The interviewer isn't marked.
+  speak(edit tape, :a, 700ms, [220.0])
   tape.pause(300ms)
-  long = speak(edit tape, :a, 300ms, [110.0])
-  short = speak(edit tape, :i, 150ms, [140.0])
+  speak(edit tape, :a, 300ms, [110.0])
+  speak(edit tape, :i, 150ms, [140.0])
   tape.pause(50ms)
 
+  // The interviewer's syllable comes first, and is left out.
+  [_, long, short] = syllables_of(tape) else panic("there are three syllables")
   contour = analyze(tape.samples, 8000, [short, short, long, short])
   expect contour.usual_hz is some(hz) and hz.is_near(110.0, 1.5)
   expect contour.summaries.map(summary => summary.syllable) == [short, short, long, short]
@@ -625,16 +618,17 @@ test "marks that nest, overlap or touch give each of their voiced frames once" (
   expect voice == expected
 }
 
-fn one_syllable(length: Duration, melody_hz: [F64]) -> Contour {
+// A recording of just one syllable.
+fn word(length: Duration, melody_hz: [F64]) -> Contour {
   var tape = Tape.new(8000)
-  syllable = speak(edit tape, :a, length, melody_hz)
+  speak(edit tape, :a, length, melody_hz)
   tape.pause(50ms)
-  analyze(tape.samples, 8000, [syllable])
+  analyzed(tape)
 }
 
 test "a speaker's recordings can share one usual pitch" {
-  statement = one_syllable(600ms, [110.0])
-  high_question = one_syllable(200ms, [150.0, 180.0])
+  statement = word(600ms, [110.0])
+  high_question = word(200ms, [150.0, 180.0])
   expect melodies(high_question)[0].middle.abs() <= 20
 
   hz = usual_hz([statement, high_question]) else panic("both are voiced")
@@ -648,13 +642,13 @@ test "a speaker's recordings can share one usual pitch" {
 }
 
 test "every recording counts toward a shared usual pitch, in any order" {
-  contours = [110.0, 150.0, 200.0].map(hz => one_syllable(200ms, [hz]))
+  contours = [110.0, 150.0, 200.0].map(hz => word(200ms, [hz]))
   first = each(0..3)
   expect usual_hz(contours[first..] + contours[..first]) is some(hz) and hz.is_near(150.0, 1.5)
 }
 
 test "another usual pitch moves every pitch by the same interval, and changes no label" {
-  contour = one_syllable(200ms, [150.0, 120.0])
+  contour = word(200ms, [150.0, 120.0])
   own = contour.usual_hz else panic("it's voiced")
   expect contour.relative_to(own) == contour
 
@@ -672,9 +666,8 @@ test "another usual pitch moves every pitch by the same interval, and changes no
 }
 
 test "another usual pitch keeps the settings that the labels came from" {
-  (samples, syllables) = question(120.0)
   settings = each(Settings { min_change_cents: 600 }, Settings { min_voiced_frames: 20 })
-  contour = analyze(samples, 16_000, syllables, settings)
+  contour = analyzed(question(120.0), settings)
   moved = contour.relative_to(200.0).relative_to(90.0)
   expect moved.summaries.map(summary => (summary.syllable, summary.melody?.shape))
     == contour.summaries.map(summary => (summary.syllable, summary.melody?.shape))

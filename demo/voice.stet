@@ -15,6 +15,8 @@ pub type Tape {
   pub readonly samples: List<i16>,
   // The pitch in Hz at each sample, or 0 where there's no voice.
   pub readonly truth: List<F64>,
+  // Each syllable's first sample, and the one after its last.
+  pub readonly marks: List<(Size, Size)> = [],
   rng: random.Rng,
   // The peak amplitude of what's added next.
   pub loudness: F64 = 12_000.0,
@@ -83,6 +85,20 @@ pub fn Tape.say(edit self, vowel: Vowel, length: Duration, melody: [F64]) {
   }
 
   @record(wave, @loudness)
+}
+
+// Marks whatever `add` adds as one syllable.
+pub fn Tape.mark(edit self, add: fn(edit Tape)) {
+  start = @samples.size
+  add(edit self)
+  @marks.push((start, @samples.size))
+}
+
+// Adds a vowel between two pauses, and marks it.
+pub fn Tape.say_alone(edit self, vowel: Vowel, length: Duration, melody: [F64]) {
+  @pause(100ms)
+  @mark((edit tape) => tape.say(vowel, length, melody))
+  @pause(100ms)
 }
 
 // Mixes a sound into all of the tape so far. `sound` is given the time in seconds.

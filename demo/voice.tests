@@ -12,6 +12,13 @@ test "a steady vowel repeats at its pitch, and the tape says where it is" {
   }
 }
 
+test "a mark covers just what was added for it" {
+  var tape = Tape.new(8000)
+  tape.say_alone(:a, 50ms, [125.0])
+  tape.mark((edit part) => part.hiss(10ms))
+  expect tape.marks == [(800, 1200), (2000, 2080)] and tape.samples.size == 2080
+}
+
 test "a telephone at 16,000 Hz is two passes through this filter" {
   var tape = Tape.new(16_000)
   tape.say(:i, 50ms, [150.0])

@@ -1,5 +1,6 @@
 import random { Rng }
 import ../demo/voice { Tape, Vowel }
+import ../tests/speech { analyzed }
 
 // A recording that was traced with these pitches, in cents above 128 Hz. Each mark gives a
 // syllable's first frame, and the one after its last. `silent` has the numbers of any silent
@@ -192,17 +193,18 @@ test "a silent frame in a short gap stays empty, and the others are filled in" {
     == [-250, -250, -250, -150, none, none, 150, 250, 250, 250]
 }
 
-// One syllable, in which a rising vowel is broken by what `between` adds.
-fn broken_vowel(vowel: Vowel, seed: Int, between: fn(edit Tape)) -> Contour {
+// The row of one syllable, in which a rising vowel is broken by what `between` adds.
+fn row_across(vowel: Vowel, seed: Int, between: fn(edit Tape)) -> Row {
   var tape = Tape.new(16_000, seed)
   tape.pause(100ms)
-  start = tape.samples.size
-  tape.say(vowel, 130ms, [120.0, 138.0])
-  between(edit tape)
-  tape.say(vowel, 130ms, [142.0, 162.0])
-  end = tape.samples.size
+  tape.mark((edit part) => {
+    part.say(vowel, 130ms, [120.0, 138.0])
+    between(edit part)
+    part.say(vowel, 130ms, [142.0, 162.0])
+  })
+
   tape.pause(100ms)
-  analyze(tape.samples, 16_000, [Syllable { start, end }])
+  row_of(analyzed(tape))
 }
 
 fn has_hole(outline: Outline) -> Bool {
@@ -212,18 +214,18 @@ fn has_hole(outline: Outline) -> Bool {
 }
 
 test "a rasped consonant leaves no hole in an outline" {
-  row = row_of(broken_vowel(each(Vowel.all), each(1..=5), (edit tape) => {
+  row = row_across(each(Vowel.all), each(1..=5), (edit tape) => {
     // A hiss is a quarter as loud as the tape's vowels, and this one is a third.
     tape.loudness = 16_000.0
     tape.hiss(20ms, each(500.0, 1200.0, 3000.0))
     tape.loudness = 12_000.0
-  }))
+  })
 
   expect row.shape == :rising and not has_hole(row.outline)
 }
 
 test "a pause of the same length does leave a hole" {
-  row = row_of(broken_vowel(each(Vowel.all), 1, (edit tape) => tape.pause(20ms)))
+  row = row_across(each(Vowel.all), 1, (edit tape) => tape.pause(20ms))
   expect row.shape == :rising and has_hole(row.outline)
 }
 
@@ -241,20 +243,6 @@ test "rows go by group, speaker, recording and syllable" {
   expect rows.map(row => tagged(row.recording, row.syllable, row.speaker, row.group)) == tags
 }
 
-// Three level vowels at the melody's first pitch, and then one that follows it.
-fn interview(vowel: Vowel, melody_hz: [F64]) -> Contour {
-  var tape = Tape.new(16_000), syllables = List<Syllable>()
-  for n in 0..4 {
-    tape.pause(100ms)
-    start = tape.samples.size
-    if n < 3 { tape.say(vowel, 130ms, melody_hz[..1]) } else { tape.say(vowel, 250ms, melody_hz) }
-    syllables.push(Syllable { start, end: tape.samples.size })
-  }
-
-  tape.pause(100ms)
-  analyze(tape.samples, 16_000, syllables)
-}
-
 // The number of a group's highest point, from 1, and its pitch.
 fn highest(group: Group) -> (Int, Int) {
   points = List.filled_by(10, at => (at + 1, Int(group.outline[at] else panic("it's voiced"))))
@@ -265,9 +253,17 @@ test "two towns' questions are told apart, in low voices and high ones" {
   vowel = each(Vowel.all)
   var recordings = List<Contour>(), tags = List<Tag>()
   for n, (town, hz) in [("فاس", 110.0), ("فاس", 220.0), ("Oujda", 110.0), ("Oujda", 220.0)] {
-    recordings.push(interview(vowel, [hz, 1.5 * hz, hz][..if town == "Oujda" { 2 } else { 3 }]))
-    for syllable in 0..3 { tags.push(tagged(n, syllable, "{n}")) }
+    // Three level vowels give the speaker's usual pitch, and the fourth ends a question.
+    var tape = Tape.new(16_000)
+    for syllable in 0..3 {
+      tape.pause(100ms)
+      tape.mark((edit part) => part.say(vowel, 130ms, [hz]))
+      tags.push(tagged(n, syllable, "{n}"))
+    }
+
+    tape.say_alone(vowel, 250ms, [hz, 1.5 * hz, hz][..if town == "Oujda" { 2 } else { 3 }])
     tags.push(tagged(n, 3, "{n}", town))
+    recordings.push(analyzed(tape))
   }
 
   [oujda, fes] = compare(recordings, tags).groups else panic("there are two towns")
