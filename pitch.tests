@@ -2,7 +2,9 @@ import math { tau }
 import random
 import ./demo/voice { Tape, Vowel }
 import ./src/plain
-import ./tests/speech { analyzed, melodies, syllables_of }
+import ./tests/speech {
+  analyzed, any_glide, expect_pitch_only_near_voice, melodies, said_alone, shape_of, syllables_of,
+}
 
 // Adds a consonant and a vowel, as one syllable.
 fn speak(edit tape: Tape, vowel: Vowel, length: Duration, melody_hz: [F64]) {
@@ -63,27 +65,6 @@ test "a question that rises past the ceiling isn't called falling" {
   expect melodies(analyzed(tape))[0].shape == :rising
 }
 
-// Adds a vowel between two pauses, and returns its marks.
-fn say_alone(edit tape: Tape, vowel: Vowel, length: Duration, melody_hz: [F64]) -> Syllable {
-  tape.pause(100ms)
-  start = tape.samples.size
-  tape.say(vowel, length, melody_hz)
-  syllable = Syllable { start, end: tape.samples.size }
-  tape.pause(100ms)
-  syllable
-}
-
-fn said_alone(
-  take tape: Tape,
-  vowel: Vowel,
-  length: Duration,
-  melody_hz: [F64],
-  settings: Settings = Settings {},
-) -> Contour {
-  syllable = say_alone(edit tape, vowel, length, melody_hz)
-  analyze(tape.samples, tape.rate, [syllable], settings)
-}
-
 test "creak in the last 80 ms doesn't turn a level or rising vowel into a fall" {
   var tape = Tape.new(16_000, each(1..=10))
   (tape.creak, tape.creaky_part) = (0.7, (170.0 / 250.0, 1.0))
@@ -122,22 +103,6 @@ test "creak in any third of a vowel leaves it the voice's own label and range" {
     <= (cents.from_hz(to) - cents.from_hz(from)).abs() + 100
 }
 
-test "a clear glide of an octave in 100 ms has nothing set aside" {
-  contour = said_alone(Tape.new(16_000), each(Vowel.all), 300ms, [150.0, 150.0, 300.0, 300.0])
-  expect melodies(contour)[0].shape == :rising and contour.summaries[0].set_aside.is_empty()
-}
-
-test "nor has any clear glide that's no faster, up or down, in any voice" {
-  var rng = random.new(each(0..100))
-  tape = Tape.new([8000, 11_025, 16_000][rng.below(3)], rng.below(1000))
-  ratio = min(2.0 * rng.float(), 1.0).exp2()
-  low = 60.0 * (10.0 / ratio).pow(rng.float())
-  (from, to) = if rng.chance(0.5) { (low, low * ratio) } else { (low * ratio, low) }
-  vowel = Vowel.all[rng.below(4)]
-  expect said_alone(tape, vowel, 100ms, [from, to]).summaries[0].set_aside.is_empty()
-  expect said_alone(tape, vowel, 300ms, [from, from, to, to]).summaries[0].set_aside.is_empty()
-}
-
 // Its first formant is an octave below its pitch, so a little jitter can make it repeat there.
 test "a clear vowel that's traced an octave down loses just those frames, and keeps its label" {
   var tape = Tape.new(16_000, 1109)
@@ -148,88 +113,6 @@ test "a clear vowel that's traced an octave down loses just those frames, and ke
   slipped =
     contour.summaries[0].set_aside.filter_map(point => contour.frames[point.position / 160].pitch)
   expect slipped.size == 9 and slipped.all(pitch => pitch.hz.is_near(hz / 2.0, 3.0))
-}
-
-test "a steep fall is falling in a high voice, and in a low one it gets no other label" {
-  var tape = Tape.new(16_000)
-  tape.pause(Duration.from_ms(each(0..10)))
-  (length, from) = each((120ms, 140.0), (100ms, 120.0))
-  expect melodies(said_alone(tape, :a, length, [2.0 * from, 160.0]))[0].shape == :falling
-
-  // README.md lists the missing label as a limit.
-  if said_alone(tape, :a, length, [from, 80.0]).summaries[0].melody is some(found) {
-    expect found.shape == :falling
-  }
-}
-
-// Pulses whose pitch glides between two frequencies for 120 ms, through one formant. That moves
-// from `edge` to `middle` in the first 40 ms, and back in the last 40 ms.
-fn melody_of_pulses(from_hz: F64, to_hz: F64, edge: F64, middle: F64) -> Melody {
-  var samples = List<i16>.filled(1600, 0), last = 0.0, before_last = 0.0, due = 0.0
-  for n in 0..1920 {
-    var value = 0.0
-    if F64(n) >= due {
-      value = 1000.0
-      due += 16_000.0 / (from_hz * (to_hz / from_hz).pow(F64(n) / 1920.0))
-    }
-
-    formant = edge + (middle - edge) * F64(min(min(n, 1920 - n), 640)) / 640.0
-    value += 1.96 * (tau * formant / 16_000.0).cos() * last - 0.9604 * before_last
-    (last, before_last) = (value, last)
-    samples.push(i16(value.round().to_int_clamped()))
-  }
-
-  samples.grow_by(1600, 0)
-  melodies(analyze(samples, 16_000, [Syllable { start: 1600, end: 3520 }]))[0]
-}
-
-test "evenly spaced pulses are level, however the first formant moves" {
-  (edge, middle) = each((300.0, 700.0), (700.0, 300.0), (700.0, 700.0))
-  found = melody_of_pulses(200.0, 200.0, edge, middle)
-  expect found.shape == :level and (found.end - found.start).abs() <= 30
-}
-
-test "a moving first formant doesn't hide a rise" {
-  expect melody_of_pulses(200.0, 235.0, 300.0, 700.0).shape == :rising
-}
-
-// A vowel that's steady, or that rises or falls evenly by 300 cents.
-data Glide { shape: Shape, hz: [F64; 2] }
-
-fn any_glide(edit rng: random.Rng, lowest: F64, highest: F64) -> Glide {
-  from = lowest * (highest / lowest).pow(rng.float())
-  (shape, octaves) =
-    [(Shape.level, 0.0), (Shape.rising, 0.25), (Shape.falling, -0.25)][rng.below(3)]
-  Glide { shape, hz: [from, from * octaves.exp2()] }
-}
-
-fn shape_of(contour: Contour) -> Shape? { contour.summaries[0].melody?.shape }
-
-test "a clear voice's label follows its pitch, as its mouth opens and closes" {
-  var rng = random.new(each(0..300))
-  var tape = Tape.new(16_000, rng.below(1000))
-  tape.edge_formants = (280.0, none)
-  glide = any_glide(edit rng, 90.0, 250.0)
-  (vowel, length) = ([Vowel.a, Vowel.schwa][rng.below(2)], rng.between(100, 200))
-  expect shape_of(said_alone(tape, vowel, Duration.from_ms(length), glide.hz)) == glide.shape
-}
-
-test "a clear voice's label follows its pitch wherever its formants move from, at any rate" {
-  var rng = random.new(each(0..100))
-  var tape = Tape.new([8000, 11_025, 22_050, 44_100][rng.below(4)], rng.below(1000))
-  tape.edge_formants = (250.0 + 450.0 * rng.float(), 850.0 + 1000.0 * rng.float())
-  glide = any_glide(edit rng, 90.0, 300.0)
-  (vowel, length) = (Vowel.all[rng.below(4)], rng.between(120, 200))
-  expect shape_of(said_alone(tape, vowel, Duration.from_ms(length), glide.hz)) == glide.shape
-}
-
-test "a high voice's label follows its pitch, though a formant crosses its first harmonic" {
-  var rng = random.new(each(0..100))
-  var tape = Tape.new(16_000, rng.below(1000))
-  tape.edge_formants = (280.0, none)
-  glide = any_glide(edit rng, 250.0, 420.0)
-  (vowel, length) = ([Vowel.a, Vowel.schwa][rng.below(2)], rng.between(100, 200))
-  expect shape_of(said_alone(tape, vowel, Duration.from_ms(length), glide.hz)) == glide.shape
 }
 
 fn hum(edit tape: Tape, hz: F64, amplitude: F64) {
@@ -254,13 +137,6 @@ fn speak_with_hiss(
   end = tape.samples.size
   tape.pause(200ms)
   Syllable { start, end }
-}
-
-fn expect_pitch_only_near_voice(contour: Contour, tape: Tape) {
-  for frame in contour.frames {
-    near = tape.truth[max(frame.position - tape.rate / 50, 0)..].first_items(tape.rate / 25 + 1)
-    if frame.pitch is not none { expect near.any(hz => hz > 0.0) }
-  }
 }
 
 test "faint hum gives a soft s no pitch" {
@@ -315,9 +191,9 @@ test "any clear vowel that's a little louder than silence keeps its label" {
 }
 
 fn telephoned(take tape: Tape, vowel: Vowel, melody_hz: [F64]) -> Contour {
-  syllable = say_alone(edit tape, vowel, 250ms, melody_hz)
+  tape.say_alone(vowel, 250ms, melody_hz)
   tape.telephone()
-  analyze(tape.samples, tape.rate, [syllable])
+  analyzed(tape)
 }
 
 // Every voiced frame is within 40 cents of the range of these pitches.
@@ -457,9 +333,9 @@ test "a noisy or hoarse voice's label follows its pitch" {
   tape.roughness = 1.0 + 3.0 * rng.float()
   noise = 2500.0 * rng.float()
   glide = any_glide(edit rng, 90.0, 300.0)
-  syllable = say_alone(edit tape, Vowel.all[rng.below(4)], 200ms, glide.hz)
+  tape.say_alone(Vowel.all[rng.below(4)], 200ms, glide.hz)
   tape.mix(_ => noise * rng.normal())
-  expect shape_of(analyze(tape.samples, tape.rate, [syllable])) == glide.shape
+  expect shape_of(analyzed(tape)) == glide.shape
 }
 
 test "a clear voice's label follows its pitch with a moving mouth, a telephone and hum at once" {
@@ -468,10 +344,10 @@ test "a clear voice's label follows its pitch with a moving mouth, a telephone a
   tape.edge_formants = (280.0, none)
   glide = any_glide(edit rng, 90.0, 300.0)
   length = Duration.from_ms(rng.between(120, 200))
-  syllable = say_alone(edit tape, Vowel.all[rng.below(4)], length, glide.hz)
+  tape.say_alone(Vowel.all[rng.below(4)], length, glide.hz)
   tape.telephone()
   hum(edit tape, 100.0, 16.0)
-  expect shape_of(analyze(tape.samples, tape.rate, [syllable])) == glide.shape
+  expect shape_of(analyzed(tape)) == glide.shape
 }
 
 // The summary of a syllable that was traced with these pitches, one for each frame.

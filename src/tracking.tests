@@ -1,6 +1,7 @@
 import math { tau }
 import random
 import ../demo/voice { Tape, Vowel }
+import ../tests/speech { expect_traced, quiet_start }
 
 data Frame { position: Size, pitch: Cents? }
 
@@ -10,26 +11,6 @@ fn traced(samples: [i16], rate: SampleRate, settings: Settings) -> List<Frame> {
     position: n * rate / 100,
     pitch: pitches[n].map(pitch => Int(pitch)),
   })
-}
-
-fn quiet_start(rate: Int = 16_000, seed: Int = 1) -> Tape {
-  var tape = Tape.new(rate, seed)
-  tape.pause(40ms)
-  tape
-}
-
-// Checks each frame that's at least 20 ms from the edge of a vowel against the tape's true pitch.
-fn expect_traced(tape: Tape, settings: Settings = Settings {}) {
-  margin = tape.rate / 50
-  for frame in traced(tape.samples, tape.rate, settings) {
-    around =
-      tape.truth[max(frame.position - margin, 0)..min(frame.position + margin, tape.truth.size)]
-    if around.all(hz => hz == 0.0) { expect frame.pitch is none }
-    if around.all(hz => hz > 0.0) {
-      truth = cents.from_hz(tape.truth[frame.position])
-      expect frame.pitch is some(pitch) and (pitch - truth).abs() <= 40
-    }
-  }
 }
 
 fn voiced_count(samples: [i16], settings: Settings = Settings {}) -> Int {
@@ -43,16 +24,6 @@ fn likeliest_hz(tape: Tape, frame: Size) -> F64 {
   cents.to_hz(candidates.pitch_of(found[0][0]))
 }
 
-test "glides are traced in low and high voices, at the usual sample rates" {
-  var tape = quiet_start(each(8000, 11_025, 44_100, 96_000))
-  base = each(70.0, 190.0, 400.0)
-  tape.say(:a, 150ms, [base, base * 1.3])
-  tape.hiss(60ms)
-  tape.say(:i, 150ms, [base * 1.4, base])
-  tape.pause(40ms)
-  expect_traced(tape)
-}
-
 // At any of these rates, 40 ms is a whole number of the band's samples.
 test "the same sound gets the same pitches, however late it comes" {
   var tape = quiet_start(each(8000, 11_025, 16_000, 22_050, 44_100, 48_000))
@@ -63,18 +34,6 @@ test "the same sound gets the same pitches, however late it comes" {
   later = List<i16>.filled(late_frames * tape.rate / 100, 0) + tape.samples
   expect track(later, tape.rate, Settings {}).pitches[late_frames..]
     == track(tape.samples, tape.rate, Settings {}).pitches
-}
-
-test "a question may really rise by an octave, in a vowel or across a consonant" {
-  var tape = quiet_start()
-  vowel = each(Vowel.all)
-  tape.say(vowel, 150ms, [110.0])
-  tape.hiss(50ms)
-  tape.say(vowel, 120ms, [220.0])
-  tape.hiss(50ms)
-  tape.say(vowel, 250ms, [110.0, 220.0])
-  tape.pause(40ms)
-  expect_traced(tape)
 }
 
 test "a stretch of creak doesn't drop the contour by an octave" {
