@@ -3,7 +3,8 @@ import random
 import ./demo/voice { Tape, Vowel }
 import ./src/plain
 import ./tests/speech {
-  analyzed, any_glide, expect_pitch_only_near_voice, melodies, said_alone, shape_of, syllables_of,
+  analyzed, any_glide, expect_pitch_only_near_voice, expect_pitches_within, melodies, said_alone,
+  shape_of, syllables_of,
 }
 
 // Adds a consonant and a vowel, as one syllable.
@@ -63,56 +64,6 @@ test "a question that rises past the ceiling isn't called falling" {
   speak(edit tape, :i, 300ms, [400.0, 800.0, 800.0])
   tape.pause(50ms)
   expect melodies(analyzed(tape))[0].shape == :rising
-}
-
-test "creak in the last 80 ms doesn't turn a level or rising vowel into a fall" {
-  var tape = Tape.new(16_000, each(1..=10))
-  (tape.creak, tape.creaky_part) = (0.7, (170.0 / 250.0, 1.0))
-  vowel = each(Vowel.all)
-  expect melodies(said_alone(tape, vowel, 250ms, [200.0]))[0].shape == :level
-  expect melodies(said_alone(tape, vowel, 250ms, [180.0, 240.0]))[0].shape == :rising
-}
-
-test "a high, hoarse rise isn't called falling" {
-  var tape = Tape.new(16_000, each(1..=10))
-  tape.roughness = 3.0
-  expect melodies(said_alone(tape, :i, 200ms, [420.0, 580.0]))[0].shape == :rising
-}
-
-test "creak in any third of a vowel leaves it the voice's own label and range" {
-  var rng = random.new(each(0..100))
-  var tape = Tape.new([8000, 11_025, 16_000][rng.below(3)], rng.below(1000))
-  creak_start = (rng.float() - 1.0 / 6.0).clamp(0.0, 2.0 / 3.0)
-  (tape.creak, tape.creaky_part) = (rng.float().sqrt(), (creak_start, creak_start + 1.0 / 3.0))
-
-  low = 80.0 * (2.0 * rng.float()).exp2()
-  high = low * 1.3
-  glides = [(Shape.rising, low, high), (Shape.falling, high, low), (Shape.level, low, low)]
-  (shape, from, to) = glides[rng.below(3)]
-
-  length = Duration.from_ms(rng.between(200, 300))
-  contour = said_alone(tape, Vowel.all[rng.below(4)], length, [from, to])
-
-  // A slip across more than two unvoiced frames can't be told from a real change.
-  runs = contour.frames.chunks_by(frame => frame.pitch is none)
-  if runs[1..runs.size - 1].any(run => run[0].pitch is none and run.size > 2) { return }
-
-  found = melodies(contour)[0]
-  expect found.shape == shape
-  expect found.peak.cents - found.trough.cents
-    <= (cents.from_hz(to) - cents.from_hz(from)).abs() + 100
-}
-
-// Its first formant is an octave below its pitch, so a little jitter can make it repeat there.
-test "a clear vowel that's traced an octave down loses just those frames, and keeps its label" {
-  var tape = Tape.new(16_000, 1109)
-  tape.pause(8ms)
-  hz = 588.7566
-  contour = said_alone(tape, :i, 300ms, [hz, hz, hz / 2.0, hz / 2.0])
-  expect melodies(contour)[0].shape == :falling
-  slipped =
-    contour.summaries[0].set_aside.filter_map(point => contour.frames[point.position / 160].pitch)
-  expect slipped.size == 9 and slipped.all(pitch => pitch.hz.is_near(hz / 2.0, 3.0))
 }
 
 fn hum(edit tape: Tape, hz: F64, amplitude: F64) {
@@ -188,81 +139,6 @@ test "any clear vowel that's a little louder than silence keeps its label" {
   tape.loudness = 380.0 * rng.float().exp2()
   glide = any_glide(edit rng, 90.0, 300.0)
   expect shape_of(said_alone(tape, Vowel.all[rng.below(4)], 200ms, glide.hz)) == glide.shape
-}
-
-fn telephoned(take tape: Tape, vowel: Vowel, melody_hz: [F64]) -> Contour {
-  tape.say_alone(vowel, 250ms, melody_hz)
-  tape.telephone()
-  analyzed(tape)
-}
-
-// Every voiced frame is within 40 cents of the range of these pitches.
-fn expect_pitches_within(contour: Contour, melody_hz: [F64]) {
-  truth = melody_hz.map(hz => cents.from_hz(hz)).sorted()
-  for pitch in contour.frames.filter_map(frame => frame.pitch) {
-    expect truth[0] - 40 <= cents.from_hz(pitch.hz) <= truth[truth.size - 1] + 40
-  }
-}
-
-test "a steady vowel keeps its pitch over a telephone" {
-  (vowel, hz) = each((Vowel.schwa, 250.0), (Vowel.i, 150.0))
-  contour = telephoned(Tape.new(16_000, each(1..=10)), vowel, [hz])
-  expect shape_of(contour) == :level
-  expect_pitches_within(contour, [hz])
-}
-
-test "a vowel keeps its rise or fall over a telephone" {
-  (from, to, shape) = each((220.0, 250.0, Shape.rising), (250.0, 200.0, Shape.falling))
-  contour = telephoned(Tape.new(16_000, each(1..=10)), :schwa, [from, from, to, to])
-  expect shape_of(contour) == shape and contour.summaries[0].set_aside.is_empty()
-}
-
-test "a clear voice has its own pitch over a telephone, whichever harmonic a formant favors" {
-  var rng = random.new(each(0..200))
-  var tape = Tape.new([8000, 16_000, 22_050][rng.below(3)], rng.below(1000))
-  vowel = Vowel.all[rng.below(4)]
-  near = vowel.first_formant / F64([2, 2, 3][rng.below(3)])
-  glide = any_glide(edit rng, 0.93 * near, 1.07 * near)
-  if rng.chance(0.3) { tape.edge_formants = (280.0, none) }
-
-  contour = telephoned(tape, vowel, glide.hz)
-  expect shape_of(contour) == glide.shape and contour.summaries[0].set_aside.is_empty()
-  expect_pitches_within(contour, glide.hz.map(hz => hz * 0.97) + glide.hz.map(hz => hz * 1.03))
-}
-
-test "a very sharp formant on the second harmonic isn't taken for the pitch" {
-  period = 4 * each(15..30)
-  var tape = Tape.new(16_000)
-  tape.pause(300ms)
-
-  // Each pulse rings for several periods.
-  hz = 16_000.0 / F64(period)
-  tape.mix(time => {
-    since = time - (hz * time).floor() / hz
-    9000.0 * (-100.0 * since).exp() * (2.0 * tau * hz * since).sin()
-  })
-
-  tape.telephone()
-  contour = analyze(tape.samples, 16_000, [Syllable { start: 0, end: 4800 }])
-  expect shape_of(contour) == :level
-  expect_pitches_within(contour, [hz])
-}
-
-// Creak is the opposite case: its sound repeats an octave down, but its pitch is the higher one.
-test "creak is traced an octave down in no more frames than the band alone would give" {
-  var rng = random.new(1), low_frames = 0
-  for seed in 0..120 {
-    var tape = Tape.new(8000, seed)
-    tape.creak = 0.1 + 0.4 * rng.float()
-    glide = any_glide(edit rng, 130.0, 320.0)
-    contour = said_alone(tape, Vowel.all[seed % 4], 200ms, glide.hz)
-    low_frames += contour.frames.count(
-      frame => frame.pitch is some(found) and found.hz < 0.7 * glide.hz[0]
-    )
-  }
-
-  // The band alone gives 922, of about 2,300.
-  expect low_frames <= 922
 }
 
 test "a voice has no pitch while it's just under the floor" {

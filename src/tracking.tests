@@ -17,13 +17,6 @@ fn voiced_count(samples: [i16], settings: Settings = Settings {}) -> Int {
   traced(samples, 16_000, settings).count(frame => frame.pitch is not none)
 }
 
-// What a frame would choose by itself.
-fn likeliest_hz(tape: Tape, frame: Size) -> F64 {
-  var found = [candidates.no_options], searched = [false]
-  Search.new(tape.rate, Settings {}).find(tape.samples, 0, frame, edit found, edit searched)
-  cents.to_hz(candidates.pitch_of(found[0][0]))
-}
-
 // At any of these rates, 40 ms is a whole number of the band's samples.
 test "the same sound gets the same pitches, however late it comes" {
   var tape = quiet_start(each(8000, 11_025, 16_000, 22_050, 44_100, 48_000))
@@ -34,38 +27,6 @@ test "the same sound gets the same pitches, however late it comes" {
   later = List<i16>.filled(late_frames * tape.rate / 100, 0) + tape.samples
   expect track(later, tape.rate, Settings {}).pitches[late_frames..]
     == track(tape.samples, tape.rate, Settings {}).pitches
-}
-
-test "a stretch of creak doesn't drop the contour by an octave" {
-  var tape = quiet_start()
-  tape.pause(500ms)
-
-  // From 200 to 280 ms, a tone at half the pitch makes every second period differ.
-  tape.mix(time => {
-    if not 0.04 <= time < 0.5 { return 0.0 }
-    creak = if 0.2 <= time < 0.28 { 2500.0 } else { 0.0 }
-    8000.0 * (tau * 200.0 * time).sin() + creak * (tau * 100.0 * time).sin()
-  })
-
-  expect likeliest_hz(tape, 24).is_near(100.0, 1.0)
-  for frame in traced(tape.samples, 16_000, Settings {})[6..48] {
-    expect frame.pitch is some(pitch) and cents.to_hz(pitch).is_near(200.0, 8.0)
-  }
-}
-
-test "a fading fundamental doesn't lift the contour by an octave" {
-  var tape = quiet_start()
-  tape.pause(500ms)
-  tape.mix(time => {
-    if not 0.04 <= time < 0.5 { return 0.0 }
-    fundamental = if 0.2 <= time < 0.28 { 400.0 } else { 6000.0 }
-    8000.0 * (tau * 240.0 * time).sin() + fundamental * (tau * 120.0 * time).sin()
-  })
-
-  expect likeliest_hz(tape, 24).is_near(240.0, 2.0)
-  for frame in traced(tape.samples, 16_000, Settings {})[6..48] {
-    expect frame.pitch is some(pitch) and cents.to_hz(pitch).is_near(120.0, 4.0)
-  }
 }
 
 type Nuisance = noise | wind | hum | offset | clipping

@@ -81,3 +81,11 @@ fn truth_around(tape: Tape, position: Size) -> [F64] {
   margin = tape.rate / 50
   tape.truth[max(position - margin, 0)..min(position + margin, tape.truth.size)]
 }
+
+// Every voiced frame is within 40 cents of the range of these pitches.
+pub fn expect_pitches_within(contour: Contour, melody_hz: [F64]) {
+  truth = melody_hz.map(hz => cents.from_hz(hz)).sorted()
+  for found in contour.frames.filter_map(frame => frame.pitch) {
+    expect truth[0] - 40 <= cents.from_hz(found.hz) <= truth[truth.size - 1] + 40
+  }
+}
