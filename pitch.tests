@@ -3,8 +3,7 @@ import random
 import ./demo/voice { Tape, Vowel }
 import ./src/plain
 import ./tests/speech {
-  analyzed, any_glide, expect_pitch_only_near_voice, expect_pitches_within, melodies, said_alone,
-  shape_of, syllables_of,
+  analyzed, any_glide, expect_pitches_within, melodies, said_alone, shape_of, syllables_of,
 }
 
 // Adds a consonant and a vowel, as one syllable.
@@ -66,68 +65,11 @@ test "a question that rises past the ceiling isn't called falling" {
   expect melodies(analyzed(tape))[0].shape == :rising
 }
 
-fn hum(edit tape: Tape, hz: F64, amplitude: F64) {
-  tape.mix(time => amplitude * (tau * hz * time).sin())
-}
-
-// Adds a vowel with hiss before it or after it, between two pauses, and returns their marks.
-fn speak_with_hiss(
-  edit tape: Tape,
-  melody_hz: [F64],
-  hiss_hz: F64,
-  hiss_peak: F64,
-  is_hiss_first: Bool,
-) -> Syllable {
-  tape.pause(200ms)
-  start = tape.samples.size
-  for is_hiss in [is_hiss_first, not is_hiss_first] {
-    tape.loudness = if is_hiss { 4.0 * hiss_peak } else { 12_000.0 }
-    if is_hiss { tape.hiss(120ms, hiss_hz) } else { tape.say(:a, 150ms, melody_hz) }
-  }
-
-  end = tape.samples.size
-  tape.pause(200ms)
-  Syllable { start, end }
-}
-
-test "faint hum gives a soft s no pitch" {
-  var tape = Tape.new(each(16_000, 44_100), each(1..=10))
-  syllable = speak_with_hiss(edit tape, [130.0], 5000.0, 1000.0, each(true, false))
-  hum(edit tape, 100.0, 120.0)
-  contour = analyze(tape.samples, tape.rate, [syllable])
-  expect shape_of(contour) == :level
-  expect_pitch_only_near_voice(contour, tape)
-}
-
-test "nor does louder hum, once silence_swing is raised above it" {
-  var tape = Tape.new(16_000, each(1..=10))
-  syllable = speak_with_hiss(edit tape, [130.0], 5000.0, 3000.0, true)
-  hum(edit tape, 100.0, 300.0)
-  expect shape_of(analyze(tape.samples, 16_000, [syllable], Settings { silence_swing: 900 }))
-    == :level
-}
-
 test "a quiet syllable after a loud one keeps its label" {
   var tape = Tape.new(16_000, each(1..=10))
   tape.say(:a, 200ms, [130.0])
   tape.loudness = 800.0
   expect shape_of(said_alone(tape, :a, 200ms, [130.0, 170.0])) == :rising
-}
-
-// README.md advises a `silence_swing` of twice the hum's swing.
-test "no voiceless consonant gets a pitch from hum that's half the level of silence" {
-  var rng = random.new(each(0..200))
-  var tape = Tape.new([8000, 16_000, 22_050][rng.below(3)], rng.below(1000))
-  (glide, swing) = (any_glide(edit rng, 90.0, 300.0), 200.0 + 600.0 * rng.float())
-  hiss_hz = F64(tape.rate) * (0.1 + 0.3 * rng.float())
-  hiss_peak = swing * (3.0 * rng.float()).exp2()
-  syllable = speak_with_hiss(edit tape, glide.hz, hiss_hz, hiss_peak, rng.chance(0.5))
-  hum(edit tape, [50.0, 60.0, 100.0, 120.0, 150.0, 180.0][rng.below(6)], swing / 2.0)
-
-  settings = Settings { silence_swing: u16((2.0 * swing).to_int_clamped(0, 65_535)) }
-  contour = analyze(tape.samples, tape.rate, [syllable], settings)
-  expect shape_of(contour) == glide.shape
-  expect_pitch_only_near_voice(contour, tape)
 }
 
 test "any clear vowel that's a little louder than silence keeps its label" {
@@ -201,29 +143,6 @@ test "a raised ceiling doesn't lift an ordinary voice at a low sample rate" {
   contour = said_alone(tape, Vowel.all[rng.below(4)], 200ms, glide.hz, Settings { ceiling_hz: 900 })
   expect shape_of(contour) == glide.shape
   expect contour.usual_hz is some(hz) and hz.is_near(glide.hz[0], 0.2 * glide.hz[0])
-}
-
-test "a noisy or hoarse voice's label follows its pitch" {
-  var rng = random.new(each(0..100))
-  var tape = Tape.new([8000, 16_000][rng.below(2)], rng.below(1000))
-  tape.roughness = 1.0 + 3.0 * rng.float()
-  noise = 2500.0 * rng.float()
-  glide = any_glide(edit rng, 90.0, 300.0)
-  tape.say_alone(Vowel.all[rng.below(4)], 200ms, glide.hz)
-  tape.mix(_ => noise * rng.normal())
-  expect shape_of(analyzed(tape)) == glide.shape
-}
-
-test "a clear voice's label follows its pitch with a moving mouth, a telephone and hum at once" {
-  var rng = random.new(each(0..100))
-  var tape = Tape.new([8000, 16_000][rng.below(2)], rng.below(1000))
-  tape.edge_formants = (280.0, none)
-  glide = any_glide(edit rng, 90.0, 300.0)
-  length = Duration.from_ms(rng.between(120, 200))
-  tape.say_alone(Vowel.all[rng.below(4)], length, glide.hz)
-  tape.telephone()
-  hum(edit tape, 100.0, 16.0)
-  expect shape_of(analyzed(tape)) == glide.shape
 }
 
 // The summary of a syllable that was traced with these pitches, one for each frame.

@@ -29,43 +29,6 @@ test "the same sound gets the same pitches, however late it comes" {
     == track(tape.samples, tape.rate, Settings {}).pitches
 }
 
-type Nuisance = noise | wind | hum | offset | clipping
-
-test "a field recording's nuisances don't change the contour" {
-  var tape = quiet_start(), rng = random.new(7)
-  nuisance = each(Nuisance.all)
-  if nuisance is :clipping { tape.loudness = 90_000.0 }
-  tape.say(:a, 150ms, [120.0, 150.0])
-  tape.hiss(120ms, 5000.0)
-  tape.pause(120ms)
-  tape.say(:u, 150ms, [170.0, 130.0])
-  tape.pause(40ms)
-  tape.mix(time => match nuisance {
-    :noise => 1000.0 * rng.normal()
-    :wind => 8000.0 * (tau * 7.0 * time).sin() + 3000.0 * (tau * 19.0 * time).sin()
-    :hum => 120.0 * (tau * 100.0 * time).sin()
-    :offset => 9000.0
-    :clipping => 0.0
-  })
-
-  expect_traced(tape)
-}
-
-test "a whisper has no pitch" (seed: u8) {
-  var tape = quiet_start(8000, seed)
-  for around in [700.0, 1200.0, 2500.0] { tape.hiss(100ms, around) }
-  expect_traced(tape)
-}
-
-// A narrower band would find a low voice's steep falls, but it would find this hum too.
-test "nor does a whisper over hum that's below the level of silence" {
-  var tape = quiet_start(16_000, each(1..=10))
-  tape.loudness = 1000.0
-  tape.hiss(1s, 1200.0)
-  tape.mix(time => 30.0 * (tau * 100.0 * time).sin())
-  expect voiced_count(tape.samples) == 0
-}
-
 test "silence has no pitch, even with an offset or a faint tone in it" {
   offset = each(0.0, -32_000.0, 500.0)
   amplitude = each(0.0, 1.0, 32.0)

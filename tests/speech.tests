@@ -54,6 +54,10 @@ pub fn said_alone(
 // The first syllable's label.
 pub fn shape_of(contour: Contour) -> Shape? { contour.summaries[0].melody?.shape }
 
+pub fn voiced_count(contour: Contour) -> Size {
+  contour.frames.count(frame => frame.pitch is not none)
+}
+
 pub fn melodies(contour: Contour) -> List<Melody> {
   contour.summaries.map(summary => summary.melody else panic("a syllable has no melody"))
 }
