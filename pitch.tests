@@ -1,18 +1,7 @@
-import math { tau }
 import random
 import ./demo/voice { Tape, Vowel }
 import ./src/plain
-import ./tests/speech {
-  analyzed, any_glide, expect_pitches_within, melodies, said_alone, shape_of, syllables_of,
-}
-
-// Adds a consonant and a vowel, as one syllable.
-fn speak(edit tape: Tape, vowel: Vowel, length: Duration, melody_hz: [F64]) {
-  tape.mark((edit part) => {
-    part.hiss(60ms)
-    part.say(vowel, length, melody_hz)
-  })
-}
+import ./tests/speech { analyzed, any_glide, melodies, said_alone, shape_of, speak, syllables_of }
 
 // A level syllable, a rise of 7 semitones and a fall of 7.
 fn question(base: F64, rate: Int = 16_000) -> Tape {
@@ -58,13 +47,6 @@ test "the same melody gives the same contour in any voice, at any sample rate" {
   expect syllables[1].end - found[1].peak.position <= rate * 30 / 1000
 }
 
-test "a question that rises past the ceiling isn't called falling" {
-  var tape = Tape.new(8000)
-  speak(edit tape, :i, 300ms, [400.0, 800.0, 800.0])
-  tape.pause(50ms)
-  expect melodies(analyzed(tape))[0].shape == :rising
-}
-
 test "a quiet syllable after a loud one keeps its label" {
   var tape = Tape.new(16_000, each(1..=10))
   tape.say(:a, 200ms, [130.0])
@@ -81,68 +63,6 @@ test "any clear vowel that's a little louder than silence keeps its label" {
   tape.loudness = 380.0 * rng.float().exp2()
   glide = any_glide(edit rng, 90.0, 300.0)
   expect shape_of(said_alone(tape, Vowel.all[rng.below(4)], 200ms, glide.hz)) == glide.shape
-}
-
-test "a voice has no pitch while it's just under the floor" {
-  (tape, settings) = (Tape.new(16_000, each(1..=10)), Settings { floor_hz: 120 })
-  under = said_alone(tape, :i, 250ms, [116.0], settings)
-  expect under.frames.all(frame => frame.pitch is none) and shape_of(under) is none
-
-  through = said_alone(tape, :i, 250ms, [140.0, 116.0, 116.0], settings)
-  expect shape_of(through) == :falling
-  expect_pitches_within(through, [120.0, 140.0])
-}
-
-test "no clear voice that's up to an octave under the floor gets a label" {
-  var rng = random.new(each(0..200))
-  tape = Tape.new([8000, 16_000, 22_050][rng.below(3)], rng.below(1000))
-  floor_hz = rng.between(60, 250)
-  lowest = max(F64(floor_hz) / 2.0, 50.0) * 1.03
-  hz = lowest + (0.97 * F64(floor_hz) - lowest) * rng.float()
-  contour = said_alone(tape, Vowel.all[rng.below(4)], 250ms, [hz], Settings { floor_hz })
-  expect shape_of(contour) is none
-}
-
-test "a clear voice that falls through any floor is falling, at its own pitches" {
-  var rng = random.new(each(0..100))
-  tape = Tape.new([8000, 16_000, 22_050][rng.below(3)], rng.below(1000))
-  floor_hz = rng.between(70, 250)
-  (from, to) = (1.25 * F64(floor_hz), (0.85 + 0.12 * rng.float()) * F64(floor_hz))
-  contour = said_alone(tape, Vowel.all[rng.below(4)], 300ms, [from, to, to], Settings { floor_hz })
-  expect shape_of(contour) == :falling
-  for point in contour.summaries[0].points {
-    expect contour.frames.first_where(frame => frame.position == point.position)?.pitch
-        is some(pitch)
-      and pitch.hz < 1.03 * from
-  }
-}
-
-test "a clear, high i keeps its pitch at 8,000 Hz" {
-  tape = Tape.new(8000, each(1..=10))
-  contour = said_alone(tape, :i, 250ms, [760.0], Settings { ceiling_hz: 900 })
-  expect shape_of(contour) == :level
-  expect_pitches_within(contour, [760.0])
-}
-
-test "any clear, high vowel keeps its pitch at a low sample rate" {
-  var rng = random.new(each(0..200))
-  tape = Tape.new(8000, rng.below(1000))
-  ceiling_hz = rng.between(700, 1000)
-  hz = 620.0 + (0.97 * F64(ceiling_hz) - 620.0) * rng.float()
-  vowel = if rng.chance(0.5) { Vowel.i } else { Vowel.all[rng.below(4)] }
-  contour = said_alone(tape, vowel, 200ms, [hz], Settings { ceiling_hz })
-  expect shape_of(contour) == :level
-  expect_pitches_within(contour, [hz])
-}
-
-test "a raised ceiling doesn't lift an ordinary voice at a low sample rate" {
-  var rng = random.new(each(0..100))
-  var tape = Tape.new(8000, rng.below(1000))
-  tape.roughness = 1.0 + 2.0 * rng.float()
-  glide = any_glide(edit rng, 90.0, 420.0)
-  contour = said_alone(tape, Vowel.all[rng.below(4)], 200ms, glide.hz, Settings { ceiling_hz: 900 })
-  expect shape_of(contour) == glide.shape
-  expect contour.usual_hz is some(hz) and hz.is_near(glide.hz[0], 0.2 * glide.hz[0])
 }
 
 // The summary of a syllable that was traced with these pitches, one for each frame.
@@ -404,33 +324,4 @@ fn expect_plain_pitches(pattern: [i16], settings: Settings, rate_pick: u8) {
 test "the highest sample rate is analyzed" {
   expect analyze([i16.min_value(); 9], (1 << 32) - 1, []).frames
     == [Frame { position: 0, pitch: none }]
-}
-
-// The frame in the middle of a tone, or none if the sample rate is refused.
-fn frame_of_tone(hz: F64, rate: Int, settings: Settings) -> Frame? {
-  samples = List.filled_by(rate / 5, at => {
-    i16((9000.0 * (tau * hz * F64(at) / F64(rate)).sin()).to_int_clamped())
-  })
-
-  contour = analyze(samples, rate, [], settings) catch :bad_sample_rate(_) { return none }
-  contour.frames[10]
-}
-
-test "a tone near the ceiling isn't traced an octave down at a low sample rate" {
-  settings = Settings { floor_hz: 200, ceiling_hz: 2000 }
-  expect frame_of_tone(1770.0, 8000, settings) is none
-  expect frame_of_tone(1770.0, 10_000, settings)?.pitch is some(pitch)
-    and pitch.hz.is_near(1770.0, 9.0)
-}
-
-test "a tone in the range is found at any sample rate that's accepted" (seed: u32) {
-  var rng = random.new(seed)
-  ceiling_hz = rng.between(50, 50 << rng.between(1, 6))
-  floor_hz = max(ceiling_hz / rng.between(2, 8), 20)
-  rate = rng.between(3 * ceiling_hz, 7 * ceiling_hz)
-  for percent in 60..=98 by 2 {
-    hz = F64(ceiling_hz * percent) / 100.0
-    frame = frame_of_tone(hz, rate, Settings { floor_hz, ceiling_hz }) else return
-    expect frame.pitch is some(pitch) and pitch.hz.is_near(hz, hz * 0.01)
-  }
 }

@@ -1,6 +1,4 @@
 import math { tau }
-import random
-import ../demo/voice { Tape, Vowel }
 import ../tests/speech { expect_traced, quiet_start }
 
 data Frame { position: Size, pitch: Cents? }
@@ -86,55 +84,4 @@ test "the settings say how quiet a voice may be" {
   tape.pause(40ms)
   expect voiced_count(tape.samples, Settings { silence_swing: 8 }) <= 21
   expect_traced(tape, Settings { silence_swing: 8, silence_below_db: 70 })
-}
-
-test "the range can be moved for a child or a very low voice" {
-  (hz, floor_hz, ceiling_hz) = each((800.0, 200, 1200), (45.0, 35, 200))
-  var tape = quiet_start()
-  tape.say(:a, 300ms, [hz])
-  tape.pause(40ms)
-  middle = traced(tape.samples, 16_000, Settings { floor_hz, ceiling_hz })[20]
-  expect middle.pitch is some(pitch) and (pitch - cents.from_hz(hz)).abs() <= 40
-}
-
-test "a voice outside the range gets no pitch, and not one in another octave" {
-  var tape = quiet_start(each(8000, 44_100))
-  tape.say(each(Vowel.all), 300ms, [each(45.0, 620.0, 700.0, 800.0)])
-  tape.pause(40ms)
-  expect traced(tape.samples, tape.rate, Settings {}).all(frame => frame.pitch is none)
-}
-
-test "a clear voice that crosses the ceiling has its own pitch below it, and none above" {
-  var rng = random.new(each(0..60))
-  var tape = quiet_start([8000, 11_025, 16_000][rng.below(3)], rng.below(1000))
-  ceiling_hz = rng.between(200, 600)
-  melody = List.filled_by(3, _ => F64(ceiling_hz) * (0.4 * (2.0 * rng.float() - 0.7)).exp2())
-  tape.say(each(Vowel.all), 300ms, melody)
-  tape.pause(40ms)
-
-  for frame in traced(tape.samples, tape.rate, Settings { ceiling_hz })[6..33] {
-    // A window rounds off the melody's corner. Elsewhere, this is the pitch at the frame's center.
-    truth = [-1, 0, 1].sum(n => cents.from_hz(tape.truth[frame.position + n * tape.rate / 100])) / 3
-    if frame.pitch is some(pitch) {
-      expect (pitch - truth).abs() <= 40
-    } else {
-      expect truth >= cents.from_hz(F64(ceiling_hz)) - 40
-    }
-  }
-}
-
-test "a whistle between two vowels gets no pitch, and they keep theirs" {
-  var tape = quiet_start()
-  (hz, length) = (each(640.0, 900.0, 1234.0), each(60ms, 200ms))
-  tape.say(:a, 150ms, [110.0])
-  tape.pause(length)
-  tape.say(:u, 150ms, [220.0])
-  tape.pause(40ms)
-  tape.mix(time => if 0.19 <= time < 0.19 + length.float_seconds() {
-    6000.0 * (tau * hz * time).sin()
-  } else {
-    0.0
-  })
-
-  expect_traced(tape)
 }

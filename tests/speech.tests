@@ -31,6 +31,14 @@ pub fn quiet_start(rate: Int = 16_000, seed: Int = 1) -> Tape {
   tape
 }
 
+// Adds a consonant and a vowel, as one syllable.
+pub fn speak(edit tape: Tape, vowel: Vowel, length: Duration, melody_hz: [F64]) {
+  tape.mark((edit part) => {
+    part.hiss(60ms)
+    part.say(vowel, length, melody_hz)
+  })
+}
+
 pub fn syllables_of(tape: Tape) -> List<Syllable> {
   tape.marks.map(((start, end)) => Syllable { start, end })
 }
