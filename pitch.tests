@@ -1,7 +1,7 @@
-import random
-import ./demo/voice { Tape, Vowel }
+// Tests of the interface. Those of how well speech is traced are in tests/.
+import ./demo/voice { Tape }
 import ./src/plain
-import ./tests/speech { analyzed, any_glide, melodies, said_alone, shape_of, speak, syllables_of }
+import ./tests/speech { analyzed, melodies, speak, syllables_of }
 
 // A level syllable, a rise of 7 semitones and a fall of 7.
 fn question(base: F64, rate: Int = 16_000) -> Tape {
@@ -45,24 +45,6 @@ test "the same melody gives the same contour in any voice, at any sample rate" {
   }
 
   expect syllables[1].end - found[1].peak.position <= rate * 30 / 1000
-}
-
-test "a quiet syllable after a loud one keeps its label" {
-  var tape = Tape.new(16_000, each(1..=10))
-  tape.say(:a, 200ms, [130.0])
-  tape.loudness = 800.0
-  expect shape_of(said_alone(tape, :a, 200ms, [130.0, 170.0])) == :rising
-}
-
-test "any clear vowel that's a little louder than silence keeps its label" {
-  var rng = random.new(each(0..100))
-  var tape = Tape.new([8000, 16_000][rng.below(2)], rng.below(1000))
-  tape.say(:a, 200ms, [130.0])
-
-  // That's from 30 to 24 dB below the first vowel, and silence begins at 35.
-  tape.loudness = 380.0 * rng.float().exp2()
-  glide = any_glide(edit rng, 90.0, 300.0)
-  expect shape_of(said_alone(tape, Vowel.all[rng.below(4)], 200ms, glide.hz)) == glide.shape
 }
 
 // The summary of a syllable that was traced with these pitches, one for each frame.
