@@ -255,7 +255,7 @@ pub fn analyze(
     tracking.is_traced(
       result.track,
       samples,
-      Search.new(sample_rate, settings),
+      Search.of_band(sample_rate, settings),
       Search.of_pulses(sample_rate, settings),
     )
   }

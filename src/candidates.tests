@@ -7,7 +7,7 @@ import ./settings { Settings }
 
 fn candidates_in_middle(tape: Tape) -> List<Candidate> {
   var found = [no_options], searched = [false]
-  Search.new(tape.rate, Settings {})
+  Search.of_band(tape.rate, Settings {})
     .find(tape.samples, 0, tape.samples.size * 50 / tape.rate, edit found, edit searched)
   found[0]
     .filter(key => key != no_key)

@@ -1,6 +1,6 @@
-// Finds the candidates of a range of frames. The frames that aren't silent are gathered into
-// groups. Just the parts of the band under a group are filtered, and its hops are packed into
-// batches.
+// Finds the candidates of a range of frames in one view of a recording, which is either its band or
+// its pulses. The frames that aren't silent are gathered into groups. Just the parts of the view
+// under a group are filtered, and its hops are packed into batches.
 part proofs/search
 
 import parallel
@@ -19,74 +19,78 @@ import ./silence
 import ./sums
 import ./views { View }
 
-// A group has up to this many hops, so that its part of the band stays in the cache.
+// A group has up to this many hops, so that its part of the view stays in the cache.
 const group_hops = 8 * lanes
 
 const lowest_voice_hz = 50
 
-// Where to look in a recording's band, or in just its pulses. The window and the lags count the
-// band's samples.
+// A window lasts this many quarters of the longest period that's searched. In the band that's a
+// period and a half, which always holds a whole pulse. The pulses are searched further down, so
+// fewer quarters give them as long a window: at the default floor, both last 25 ms.
+const band_quarters = 6
+const pulses_quarters = 5
+
+// Where to look in a view. The window and the lags count the view's samples.
 pub type Search {
   pub readonly rate: SampleRate,
   pub readonly range: Range,
   // The shortest stretch that counts as silence.
   pub readonly reach: Size,
-  band: View,
+  view: View,
   window: Size,
   longest_lag: Size,
   whole_hops: Size,
 }
   claim 1 <= @window < 1 << 16 and @longest_lag < 1 << 15 and @reach < 1 << 32
-  claim @whole_hops <= scores.most_hops and @rate >= frames.per_second * @band.stride
+  claim @whole_hops <= scores.most_hops and @rate >= frames.per_second * @view.stride
   claim @whole_hops == 0
-    or @whole_hops * @rate <= @window * @band.stride * frames.per_second < (@whole_hops + 1) * @rate
+    or @whole_hops * @rate <= @window * @view.stride * frames.per_second < (@whole_hops + 1) * @rate
 
-pub fn Search.new(rate: SampleRate, settings: Settings) -> Search {
+pub fn Search.of_band(rate: SampleRate, settings: Settings) -> Search {
   // The lags go past the period of the lowest pitch, and a window holds a whole one.
-  claim min(result.longest_lag - 1, result.window) * result.band.stride * settings.floor_hz >= rate
+  claim min(result.longest_lag - 1, result.window) * result.view.stride * settings.floor_hz >= rate
 
   // The other claims take the range from here, and the rate that turns a lag into a pitch.
   claim result.range.lowest == cents.from_hz(F64(settings.floor_hz))
   claim result.range.highest == cents.from_hz(F64(settings.ceiling_hz))
-  claim identical(result.range.band_rate, F64(rate) / F64(result.band.stride))
+  claim identical(result.range.band_rate, F64(rate) / F64(result.view.stride))
 
-  // A period and a half always holds a whole pulse.
   band = Band.new(rate, settings.floor_hz, settings.ceiling_hz)
-  Search.of_view(View.whole(band), rate, settings, settings.floor_hz, 6)
+  Search.of_view(View.of_band(band), rate, settings, settings.floor_hz, band_quarters)
 }
 
 // The same search, of the pulses that are left when the formants are taken out. It goes on for an
 // octave below the floor, as far as a voice can go, so that one which is down there is known.
 pub fn Search.of_pulses(rate: SampleRate, settings: Settings) -> Search {
   claim result.rate == rate
-  claim identical(result.range.band_rate, F64(rate) / F64(result.band.stride))
+  claim identical(result.range.band_rate, F64(rate) / F64(result.view.stride))
 
   band = Band.new(rate, settings.floor_hz, settings.ceiling_hz)
-  view = View.pulses(Flattener.new(band, rate, settings.ceiling_hz))
+  view = View.of_pulses(Flattener.new(band, rate, settings.ceiling_hz))
   floor = max(settings.floor_hz / 2, min(settings.floor_hz, lowest_voice_hz))
-  Search.of_view(view, rate, settings, floor, 5)
+  Search.of_view(view, rate, settings, floor, pulses_quarters)
 }
 
 // It looks for pitches down to `floor`, in windows of this many quarters of that pitch's period.
 inline fn Search.of_view(
-  band: View,
+  view: View,
   rate: SampleRate,
   settings: Settings,
   floor: Hertz,
   quarters: Size,
 ) -> Search {
   proved require 4 <= quarters <= 6
-  proved require frames.per_second * band.stride <= rate < 640_000 * band.stride
+  proved require frames.per_second * view.stride <= rate < 640_000 * view.stride
 
-  longest_period = rate.ceil_div(floor * band.stride)
+  longest_period = rate.ceil_div(floor * view.stride)
   window = (longest_period * quarters / 4).round_up(16)
-  whole_hops = window * band.stride * frames.per_second / rate
+  whole_hops = window * view.stride * frames.per_second / rate
   Search {
     rate,
-    range: Range.new(F64(rate) / F64(band.stride), floor, settings.ceiling_hz),
+    range: Range.new(F64(rate) / F64(view.stride), floor, settings.ceiling_hz),
     // That's a whole period of the lowest pitch, so a voice always has a pulse in it.
     reach: rate.ceil_div(settings.floor_hz),
-    band,
+    view,
     window,
     // A dip needs a score on each side of it.
     longest_lag: longest_period + 1,
@@ -95,20 +99,20 @@ inline fn Search.of_view(
   }
 }
 
-// A frame's span is the samples of the band that are compared for it.
+// A frame's span is the samples of the view that are compared for it.
 fn Search.span_size(self) -> Size { @window + @longest_lag }
 
 fn Search.span_start(self, frame: Int) -> Int {
   proved require -scores.most_hops <= frame <= @last_frame()
   claim result == @start_of(frame)
 
-  frames.position(frame, @rate).floor_div(@band.stride) - @span_size() / 2
+  frames.position(frame, @rate).floor_div(@view.stride) - @span_size() / 2
 }
 
 spec fn Search.start_of(self, frame: Int) -> Int {
   opaque
 
-  (frame * @rate).floor_div(frames.per_second).floor_div(@band.stride)
+  (frame * @rate).floor_div(frames.per_second).floor_div(@view.stride)
     - (@window + @longest_lag) / 2
 }
 
@@ -116,18 +120,18 @@ spec fn Search.span_of(self, samples: [i16], frame: Int) -> [i16] {
   opaque
 
   claim result.size == @window + @longest_lag
-  claim every at, sample in result { sample == @band.sample(samples, @start_of(frame) + at) }
+  claim every at, sample in result { sample == @view.sample(samples, @start_of(frame) + at) }
 
-  range_list(0, @window + @longest_lag).map(at => i16(@band.sample(samples, @start_of(frame) + at)))
+  range_list(0, @window + @longest_lag).map(at => i16(@view.sample(samples, @start_of(frame) + at)))
 }
 
-spec fn Search.fits(self, band_size: Int, frame: Int) -> Bool {
-  0 <= @start_of(frame) <= band_size - @window - @longest_lag
+spec fn Search.fits(self, view_size: Int, frame: Int) -> Bool {
+  0 <= @start_of(frame) <= view_size - @window - @longest_lag
 }
 
-// A frame is searched if its span is inside the band, and it isn't in silence.
+// A frame is searched if its span is inside the view, and it isn't in silence.
 pub spec fn Search.is_searched(self, samples: [i16], silence_swing: u16, frame: Int) -> Bool {
-  @fits(samples.size.ceil_div(@band.stride), frame) and @is_sound(samples, silence_swing, frame)
+  @fits(samples.size.ceil_div(@view.stride), frame) and @is_sound(samples, silence_swing, frame)
 }
 
 spec fn Search.is_sound(self, samples: [i16], silence_swing: u16, frame: Int) -> Bool {
@@ -144,28 +148,28 @@ pub spec fn Search.options_in(self, samples: [i16], silence_swing: u16, frame: I
   claim dips.are_valid(result, @range)
 
   span = @span_of(samples, frame)
-  if silence.swing_of(span) <= @band.silent_swing(silence_swing) { return candidates.no_options }
+  if silence.swing_of(span) <= @view.silent_swing(silence_swing) { return candidates.no_options }
   @doubted(dips.options_of(sums.scores_of(span, @window), @range), span, silence_swing)
 }
 
 inline fn Search.doubted(self, options: Options, span: [i16], silence_swing: u16) -> Options {
   require span.size == @span_size()
 
-  hum.doubted(options, span[@longest_lag / 2..][..@window], @band.silent_swing(silence_swing))
+  hum.doubted(options, span[@longest_lag / 2..][..@window], @view.silent_swing(silence_swing))
 }
 
-// The range of the frames whose spans are inside a band of this size.
-fn Search.frames_that_fit(self, band_size: Size) -> (Size, Size) {
-  proved require band_size * @band.stride < (1 << 48) + @band.stride
-  claim every frame: Size { (result.0 <= frame < result.1) == @fits(band_size, frame) } by {
+// The range of the frames whose spans are inside a view of this size.
+fn Search.frames_that_fit(self, view_size: Size) -> (Size, Size) {
+  proved require view_size * @view.stride < (1 << 48) + @view.stride
+  claim every frame: Size { (result.0 <= frame < result.1) == @fits(view_size, frame) } by {
     compare_start(self, frame, 0)
   }
 
   first_center = @span_size() / 2
-  end_center = max(band_size - @span_size() + first_center + 1, 0)
+  end_center = max(view_size - @span_size() + first_center + 1, 0)
   (
-    frames.count_before(first_center * @band.stride, @rate),
-    frames.count_before(end_center * @band.stride, @rate),
+    frames.count_before(first_center * @view.stride, @rate),
+    frames.count_before(end_center * @view.stride, @rate),
   )
 }
 
@@ -178,7 +182,7 @@ data Group {
   scorer: Scorer,
   finder: Finder,
   members: List<Member> = [],
-  // The band under each run of members, and where each one's hop is in that.
+  // The view's samples under each run of members, and where each one's hop is in those.
   kept: List<i16> = [],
   hops: List<Hop> = [],
   scratch: flattening.Scratch = flattening.Scratch {},
@@ -255,7 +259,7 @@ pub fn Search.find(
   claim @has_found(samples, silence_swing, first, first + out.size, old out, out)
   claim @has_marked(samples, silence_swing, first, first + out.size, old searched, searched)
 
-  (first_fit, end_fit) = @frames_that_fit(@band.size(samples))
+  (first_fit, end_fit) = @frames_that_fit(@view.size(samples))
   end = min(first + out.size, end_fit)
   var ahead = Lookahead { samples, at: frames.position(first, @rate) - @reach }
   var frame = @next_sound(samples, edit ahead, silence_swing, max(first, first_fit), end)
@@ -401,7 +405,7 @@ fn Search.next_sound(
   end
 }
 
-// Filters the band under each run of consecutive members, and works out their hops.
+// Filters the view under each run of consecutive members, and works out their hops.
 fn Search.filter_runs(self, samples: [i16], edit group: Group) {
   proved require @can_filter(samples, group.members)
   claim group.hops.size == group.members.size
@@ -423,7 +427,7 @@ fn Search.filter_runs(self, samples: [i16], edit group: Group) {
     proof run_has_a_frame(self, samples, group.members, hops_before.size, group.hops.size)
     size = @span_start(last - @whole_hops) + @span_size() - from
     group.kept.grow_to(used + size + @window + scores.overrun, 0)
-    @band.fill(samples, from, edit group.kept[used..used + size], edit group.scratch)
+    @view.fill(samples, from, edit group.kept[used..used + size], edit group.scratch)
     proof one_more_run(
       self, samples, group.members, hops_before, group.hops, kept_before, group.kept, used,
     )
@@ -495,7 +499,7 @@ fn Search.find_in_batch(
         == (j < k
           and members[j].is_wanted
           and silence.swing_of(@span_of(samples, members[j].number - @whole_hops))
-            > @band.silent_swing(silence_swing))
+            > @view.silent_swing(silence_swing))
     }
 
     hops[k] = group.hops[batch + k]
@@ -503,7 +507,7 @@ fn Search.find_in_batch(
 
     // An "s" is loud, but may leave nothing in the band except the room's hum.
     span = @span_in(group, batch + k, samples)
-    if silence.is_above(span, @band.silent_swing(silence_swing)) { wanted = with_bit(wanted, k) }
+    if silence.is_above(span, @view.silent_swing(silence_swing)) { wanted = with_bit(wanted, k) }
   }
 
   proof hops_can_be_loaded(self, samples, group.members, group.hops, group.kept, hops, batch)

@@ -1,15 +1,15 @@
 import ./plain
 
 test "a span is centered on its frame, and has to fit" {
-  search = Search.new(48_000, Settings {})
-  expect search.band.stride == 5 and search.span_size() == 401
+  search = Search.of_band(48_000, Settings {})
+  expect search.view.stride == 5 and search.span_size() == 401
   expect search.span_start(5) + 200 == 5 * 480 / 5
 
   // Frame 2 is at sample 192 of the band, and frame 8 is at 768.
   expect search.frames_that_fit(969) == (3, 9) and search.frames_that_fit(968) == (3, 8)
 
   // Here a span has 400 samples, so those of frames 2 and 8 just reach the ends.
-  snug = Search.new(50_000, Settings { floor_hz: 63 })
+  snug = Search.of_band(50_000, Settings { floor_hz: 63 })
   expect snug.frames_that_fit(1000) == (2, 9) and snug.frames_that_fit(999) == (2, 8)
 }
 
@@ -29,7 +29,7 @@ test "any range of frames gets the plain version's candidates, in the same order
     under = if floor_hz == 350 { 175 } else { min(floor_hz, 50) }
     (Search.of_pulses(rate, settings), plain.pulses(samples, rate, floor_hz, ceiling_hz), under)
   } else {
-    (Search.new(rate, settings), plain.band(samples, rate, floor_hz, ceiling_hz).0, floor_hz)
+    (Search.of_band(rate, settings), plain.band(samples, rate, floor_hz, ceiling_hz).0, floor_hz)
   }
 
   first = each(0, 37)

@@ -40,12 +40,12 @@ pub spec fn is_silence_swing(
 
 // Both searches cover every frame that isn't silent. The pitches are the cheapest path through what
 // they find, once that's weighed, less the path's parts above the ceiling.
-pub spec fn is_traced(found: Track, samples: [i16], search: Search, of_pulses: Search) -> Bool {
-  heard = search.options_of(samples, found.silence_swing)
+pub spec fn is_traced(found: Track, samples: [i16], of_band: Search, of_pulses: Search) -> Bool {
+  heard = of_band.options_of(samples, found.silence_swing)
   pulses = of_pulses.options_of(samples, found.silence_swing)
   pulses.size == heard.size and any whole: List<u16?> {
-    path.is_cheapest(whole, weighing.all_weighed(heard, pulses, search.range))
-      and is_cut_off(found.pitches, whole, search.range.highest)
+    path.is_cheapest(whole, weighing.all_weighed(heard, pulses, of_band.range))
+      and is_cut_off(found.pitches, whole, of_band.range.highest)
   }
 }
 
@@ -74,7 +74,7 @@ spec fn is_cut_off(pitches: [u16?], whole: [u16?], highest: Int) -> Bool {
 pub fn track(samples: [i16], rate: SampleRate, settings: Settings) -> Track {
   claim result.rate == rate and result.pitches.size == frames.count_before(samples.size, rate)
   claim is_silence_swing(result.silence_swing, samples, rate, settings)
-  claim is_traced(result, samples, Search.new(rate, settings), Search.of_pulses(rate, settings))
+  claim is_traced(result, samples, Search.of_band(rate, settings), Search.of_pulses(rate, settings))
   claim every found in result.pitches {
     if found is some(pitch) {
       cents.from_hz(F64(settings.floor_hz)) <= pitch <= cents.from_hz(F64(settings.ceiling_hz))
@@ -94,54 +94,55 @@ pub fn track(samples: [i16], rate: SampleRate, settings: Settings) -> Track {
 
   claim has_sound_outside_silence(result, samples, rate.ceil_div(settings.floor_hz))
 
-  search = Search.new(rate, settings)
-  loudest = silence.loudest(samples, rate, search.reach)
+  of_band = Search.of_band(rate, settings)
+  loudest = silence.loudest(samples, rate, of_band.reach)
   silence_swing = max(settings.silence_swing, silence.lowered(loudest, settings.silence_below_db))
-  (options, has_sound) = find_all(search, Search.of_pulses(rate, settings), samples, silence_swing)
+  (options, has_sound) =
+    weighed_candidates(of_band, Search.of_pulses(rate, settings), samples, silence_swing)
   prove every n, each in options {
-    if is_in_silence(samples, n * rate / 100, search.reach, silence_swing) {
+    if is_in_silence(samples, n * rate / 100, of_band.reach, silence_swing) {
       each == candidates.no_options
     }
   } by {
-    silence_is_not_searched(search, samples, silence_swing, n)
+    silence_is_not_searched(of_band, samples, silence_swing, n)
   }
 
   var pitches = path.smoothest(options)
-  cut_off(edit pitches, search.range.highest)
+  cut_off(edit pitches, of_band.range.highest)
   prove every n, found in pitches { found is none or has_sound[n] }
   prove every n, mark in has_sound {
-    if is_in_silence(samples, n * rate / 100, search.reach, silence_swing) {
+    if is_in_silence(samples, n * rate / 100, of_band.reach, silence_swing) {
       not mark
     } else {
       mark or not is_amid_voice(pitches, n)
     }
   } by {
-    sound_is_searched(search, samples, silence_swing, n)
+    sound_is_searched(of_band, samples, silence_swing, n)
   }
 
   Track { rate, pitches, has_sound, silence_swing }
 }
 
-// Returns every frame's candidates, from both searches, and whether it was searched.
-fn find_all(
-  search: Search,
+// Runs both searches. Returns every frame's weighed candidates, and whether its band was searched.
+fn weighed_candidates(
+  of_band: Search,
   of_pulses: Search,
   samples: [i16],
   silence_swing: u16,
 ) -> (List<Options>, List<Bool>) {
-  proved require of_pulses.rate == search.rate
-  spec heard = search.options_of(samples, silence_swing)
+  proved require of_pulses.rate == of_band.rate
+  spec heard = of_band.options_of(samples, silence_swing)
   spec pulses = of_pulses.options_of(samples, silence_swing)
 
-  claim result.0 == weighing.all_weighed(heard, pulses, search.range)
+  claim result.0 == weighing.all_weighed(heard, pulses, of_band.range)
     and result.1.size == result.0.size
-  claim every n, mark in result.1 { mark == search.is_searched(samples, silence_swing, n) }
+  claim every n, mark in result.1 { mark == of_band.is_searched(samples, silence_swing, n) }
   claim every n, options in result.0 {
-    dips.are_valid(options, search.range) and (result.1[n] or options == candidates.no_options)
+    dips.are_valid(options, of_band.range) and (result.1[n] or options == candidates.no_options)
   }
 
-  var (options, has_sound) = search.find_all(samples, silence_swing)
-  weighing.weigh_all(edit options, of_pulses.find_all(samples, silence_swing).0, search.range)
+  var (options, has_sound) = of_band.find_all(samples, silence_swing)
+  weighing.weigh_all(edit options, of_pulses.find_all(samples, silence_swing).0, of_band.range)
   (options, has_sound)
 }
 

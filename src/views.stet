@@ -2,14 +2,15 @@
 import ./band { Band }
 import ./flattening { Flattener }
 
-// Sample n of a view is at sample `n * stride` of the recording.
+// Sample n of a view is at sample `n * stride` of the recording. The pulses are made from the band,
+// so both views have one, and only the pulses have a flattener.
 pub type View { pub readonly stride: Size, band: Band, flattener: Flattener? }
   claim @stride == @band.stride
   claim if @flattener is some(flattener) { flattener.band == @band }
 
-pub fn View.whole(band: Band) -> View { View { stride: band.stride, band, flattener: none } }
+pub fn View.of_band(band: Band) -> View { View { stride: band.stride, band, flattener: none } }
 
-pub fn View.pulses(flattener: Flattener) -> View {
+pub fn View.of_pulses(flattener: Flattener) -> View {
   View { stride: flattener.band.stride, band: flattener.band, flattener }
 }
 

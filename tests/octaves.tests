@@ -15,7 +15,7 @@ import ./speech {
 // What a frame would choose by itself.
 fn likeliest_hz(tape: Tape, frame: Size) -> F64 {
   var found = [candidates.no_options], searched = [false]
-  Search.new(tape.rate, Settings {}).find(tape.samples, 0, frame, edit found, edit searched)
+  Search.of_band(tape.rate, Settings {}).find(tape.samples, 0, frame, edit found, edit searched)
   cents.to_hz(candidates.pitch_of(found[0][0]))
 }
 

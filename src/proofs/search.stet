@@ -4,7 +4,7 @@ part of search
 // No recording has a frame past this one, and nor does a hop that ends one's window.
 spec fn Search.last_frame(self) -> Int { (frames.per_second << 48) / @rate + 2 * scores.most_hops }
 
-spec fn Search.hop_unit(self) -> Int { frames.per_second * @band.stride }
+spec fn Search.hop_unit(self) -> Int { frames.per_second * @view.stride }
 
 proof fn compare_start(search: Search, frame: Int, start: Int) {
   claim (search.start_of(frame) >= start)
@@ -79,7 +79,7 @@ spec fn Search.can_filter(self, samples: [i16], members: [Member]) -> Bool {
     member.number < @last_frame()
       and @start_of(member.number) >= 0
       and (not member.is_wanted
-        or @fits(samples.size.ceil_div(@band.stride), member.number - @whole_hops))
+        or @fits(samples.size.ceil_div(@view.stride), member.number - @whole_hops))
   }
 }
 
@@ -140,7 +140,7 @@ proof fn run_has_a_frame(search: Search, samples: [i16], members: [Member], from
   spec frame = members[to - 1].number - search.whole_hops
 
   claim members[from].number <= frame
-    and search.fits(samples.size.ceil_div(search.band.stride), frame)
+    and search.fits(samples.size.ceil_div(search.view.stride), frame)
   claim 0 <= search.start_of(members[from].number) <= search.start_of(frame)
 }
 
@@ -167,7 +167,7 @@ proof fn one_more_run(
     used + size + search.window + scores.overrun <= kept.size
   require every at in 0..used { kept[at] == kept_before[at] }
   require every at in used..used + size {
-    kept[at] == search.band.sample(samples, from + at - used)
+    kept[at] == search.view.sample(samples, from + at - used)
   }
 
   claim search.are_laid_out(samples, members, hops, kept, used + size)
@@ -359,10 +359,10 @@ proof fn members_can_be_filtered(
   from: Int,
   to: Int,
 ) {
-  spec band_size = samples.size.ceil_div(search.band.stride)
+  spec view_size = samples.size.ceil_div(search.view.stride)
 
   require are_runs(members, search.whole_hops), to + search.whole_hops <= search.last_frame()
-  require search.fits(band_size, from), search.fits(band_size, to - 1)
+  require search.fits(view_size, from), search.fits(view_size, to - 1)
   require every member in members { from <= member.number < to + search.whole_hops }
 
   claim search.can_filter(samples, members)
@@ -376,7 +376,7 @@ proof fn members_can_be_filtered(
 
   prove every at, member in members {
     search.start_of(member.number) >= 0
-      and (not member.is_wanted or search.fits(band_size, member.number - search.whole_hops))
+      and (not member.is_wanted or search.fits(view_size, member.number - search.whole_hops))
   } by {
     if member.is_wanted {
       prove members[at - search.whole_hops].number == member.number - search.whole_hops
