@@ -9,7 +9,7 @@ import ./dips { is_in_order }
 
 // These are in the candidates' units. A frame with no pitch costs `unvoiced_cost`, and each run of
 // voiced frames costs `run_cost`, which keeps a lucky frame of noise from counting as a voice.
-const unvoiced_cost = 400
+pub const unvoiced_cost = 400
 const run_cost = 300
 const leap_cost_per_octave = 840
 

@@ -140,22 +140,27 @@ spec fn Search.is_sound(self, samples: [i16], silence_swing: u16, frame: Int) ->
   not silence.is_in_silence(samples, frame * @rate / frames.per_second, @reach, silence_swing)
 }
 
-// The candidates of a frame that's searched are those of the plain scores of its span, at a higher
-// cost if it's faint.
+// The candidates of a frame that's searched are those of the plain scores of its span. In the band,
+// a faint span has none, or has them at a higher cost.
 pub spec fn Search.options_in(self, samples: [i16], silence_swing: u16, frame: Int) -> Options {
   opaque
 
   claim dips.are_valid(result, @range)
 
   span = @span_of(samples, frame)
-  if silence.swing_of(span) <= @view.silent_swing(silence_swing) { return candidates.no_options }
+  if @is_too_faint(span, silence_swing) { return candidates.no_options }
   @doubted(dips.options_of(sums.scores_of(span, @window), @range), span, silence_swing)
+}
+
+spec fn Search.is_too_faint(self, span: [i16], silence_swing: u16) -> Bool {
+  @view.is_band() and silence.swing_of(span) <= silence_swing / 2
 }
 
 inline fn Search.doubted(self, options: Options, span: [i16], silence_swing: u16) -> Options {
   require span.size == @span_size()
 
-  hum.doubted(options, span[@longest_lag / 2..][..@window], @view.silent_swing(silence_swing))
+  if not @view.is_band() { return options }
+  hum.doubted(options, span[@longest_lag / 2..][..@window], silence_swing)
 }
 
 // The range of the frames whose spans are inside a view of this size.
@@ -498,16 +503,14 @@ fn Search.find_in_batch(
       has_bit(wanted, j)
         == (j < k
           and members[j].is_wanted
-          and silence.swing_of(@span_of(samples, members[j].number - @whole_hops))
-            > @view.silent_swing(silence_swing))
+          and not @is_too_faint(@span_of(samples, members[j].number - @whole_hops), silence_swing))
     }
 
     hops[k] = group.hops[batch + k]
     if not member.is_wanted { continue }
 
-    // An "s" is loud, but may leave nothing in the band except the room's hum.
     span = @span_in(group, batch + k, samples)
-    if silence.is_above(span, @view.silent_swing(silence_swing)) { wanted = with_bit(wanted, k) }
+    if not @view.is_band() or hum.is_audible(span, silence_swing) { wanted = with_bit(wanted, k) }
   }
 
   proof hops_can_be_loaded(self, samples, group.members, group.hops, group.kept, hops, batch)

@@ -14,6 +14,8 @@ pub fn View.of_pulses(flattener: Flattener) -> View {
   View { stride: flattener.band.stride, band: flattener.band, flattener }
 }
 
+pub fn View.is_band(self) -> Bool { @flattener is none }
+
 pub fn View.size(self, recording: [i16]) -> Size { recording.size.ceil_div(@stride) }
 
 pub spec fn View.sample(self, recording: [i16], n: Int) -> Int {
@@ -42,10 +44,4 @@ pub fn View.fill(
     none => @band.fill(recording, from, edit out, edit scratch.band)
     some(flattener) => flattener.fill(recording, from, edit out, edit scratch)
   }
-}
-
-// The swing in this view that stands for silence. The band has half of the recording's amplitude,
-// and how loud its pulses are says little about the sound.
-pub fn View.silent_swing(self, silence_swing: u16) -> u16 {
-  if @flattener is none { silence_swing / 2 } else { 0 }
 }
