@@ -478,10 +478,7 @@ fn Search.find_in_batch(
   edit out: [Options],
   samples: ProofOnly<List<i16>>,
 ) {
-  proved require @owns(group) and batch < group.members.size == group.hops.size
-  proved require batch == 0 or (batch >= lanes and group.has_scored(batch - lanes))
-  proved require are_runs(group.members, @whole_hops)
-  proved require @are_laid_out(samples, group.members, group.hops, group.kept, group.kept.size)
+  proved require @can_score(samples, group, batch)
   proved require every member in group.members {
     if member.is_wanted { 0 <= member.number - @whole_hops - first < out.size }
   }
@@ -496,35 +493,9 @@ fn Search.find_in_batch(
     out,
   )
 
+  audible = @audible_lanes(group, batch, silence_swing, samples)
+  found = @score_batch(edit group, batch, audible, edit ahead, samples)
   members = group.members[batch..].first_items(lanes)
-  var hops = [group.hops[batch]; lanes], wanted: u16 = 0
-  for k, member in members {
-    invariant every j in 0..lanes {
-      has_bit(wanted, j)
-        == (j < k
-          and members[j].is_wanted
-          and not @is_too_faint(@span_of(samples, members[j].number - @whole_hops), silence_swing))
-    }
-
-    hops[k] = group.hops[batch + k]
-    if not member.is_wanted { continue }
-
-    span = @span_in(group, batch + k, samples)
-    if not @view.is_band() or hum.is_audible(span, silence_swing) { wanted = with_bit(wanted, k) }
-  }
-
-  proof hops_can_be_loaded(self, samples, group.members, group.hops, group.kept, hops, batch)
-  group.scorer.load(group.kept, hops)
-  spec loaded = group.scorer.batch
-  prove every k, member in members {
-    if member.is_wanted {
-      loaded.ends_window(k) and loaded.span(k) == @span_of(samples, member.number - @whole_hops)
-    }
-  } by {
-    wanted_ends_a_window(self, samples, group.members, group.hops, loaded, batch, k)
-  }
-
-  found = candidates_of(edit group.scorer, edit group.finder, wanted, edit ahead)
   prove every k, member in members {
     if member.is_wanted {
       @doubted(
@@ -535,7 +506,6 @@ fn Search.find_in_batch(
     }
   } by {
     unfold @options_in(samples, silence_swing, member.number - @whole_hops)
-    no_scores_offer_nothing(@range)
   }
 
   for k, member in members {
@@ -547,6 +517,84 @@ fn Search.find_in_batch(
         @doubted(candidates.column(found, k), span, silence_swing)
     }
   }
+}
+
+// Returns a bit for each of the batch's wanted members, unless its span is too faint to search.
+inline fn Search.audible_lanes(
+  self,
+  group: Group,
+  batch: Size,
+  silence_swing: u16,
+  samples: ProofOnly<List<i16>>,
+) -> u16 {
+  proved require batch < group.members.size == group.hops.size
+  proved require @are_laid_out(samples, group.members, group.hops, group.kept, group.kept.size)
+  claim every k in 0..lanes {
+    has_bit(result, k) == @is_audible(samples, silence_swing, group.members, batch + k)
+  }
+
+  var audible: u16 = 0
+  for k, member in group.members[batch..].first_items(lanes) {
+    invariant every j in 0..lanes {
+      has_bit(audible, j)
+        == (j < k and @is_audible(samples, silence_swing, group.members, batch + j))
+    }
+
+    if not member.is_wanted { continue }
+    if not @view.is_band() or hum.is_audible(@span_in(group, batch + k, samples), silence_swing) {
+      audible = with_bit(audible, k)
+    }
+  }
+
+  audible
+}
+
+// Scores the sixteen members from number `batch` on, and returns the candidates of those that have
+// a bit in `audible`.
+inline fn Search.score_batch(
+  self,
+  edit group: Group,
+  batch: Size,
+  audible: u16,
+  edit ahead: Lookahead,
+  samples: ProofOnly<List<i16>>,
+) -> [Keys; candidates.most_candidates] {
+  proved require @can_score(samples, group, batch)
+  proved require every k in 0..lanes {
+    if has_bit(audible, k) {
+      batch + k < group.members.size and group.members[batch + k].is_wanted
+    }
+  }
+
+  claim @owns(group) and group.has_scored(batch)
+  claim every k in 0..lanes {
+    candidates.column(result, k)
+      == if has_bit(audible, k) {
+        span = @span_of(samples, group.members[batch + k].number - @whole_hops)
+        dips.options_of(sums.scores_of(span, @window), @range)
+      } else {
+        candidates.no_options
+      }
+  }
+
+  // Any lanes past the group's last hop repeat the batch's first.
+  var hops = [group.hops[batch]; lanes]
+  for k in 0..min(lanes, group.hops.size - batch) { hops[k] = group.hops[batch + k] }
+  proof hops_can_be_loaded(self, samples, group.members, group.hops, group.kept, hops, batch)
+  group.scorer.load(group.kept, hops)
+
+  spec loaded = group.scorer.batch
+  prove every k in 0..lanes {
+    if has_bit(audible, k) {
+      loaded.ends_window(k)
+        and loaded.span(k) == @span_of(samples, group.members[batch + k].number - @whole_hops)
+    }
+  } by {
+    wanted_ends_a_window(self, samples, group.members, group.hops, loaded, batch, k)
+  }
+
+  proof no_scores_offer_nothing(@range)
+  candidates_of(edit group.scorer, edit group.finder, audible, edit ahead)
 }
 
 // The span of the frame whose window a wanted member ends.

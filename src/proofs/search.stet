@@ -270,6 +270,28 @@ spec fn Group.has_scored(self, batch: Int) -> Bool {
     and every k in 0..min(lanes, @hops.size - batch) { @scorer.batch.hops[k] == @hops[batch + k] }
 }
 
+// The group is filtered, and its batches before the one at number `batch` have been scored.
+spec fn Search.can_score(self, samples: [i16], group: Group, batch: Int) -> Bool {
+  @owns(group)
+    and batch < group.members.size == group.hops.size
+    and (batch == 0 or (batch >= lanes and group.has_scored(batch - lanes)))
+    and are_runs(group.members, @whole_hops)
+    and @are_laid_out(samples, group.members, group.hops, group.kept, group.kept.size)
+}
+
+// There's a wanted member at number `at`, and its frame's span isn't too faint.
+spec fn Search.is_audible(
+  self,
+  samples: [i16],
+  silence_swing: u16,
+  members: [Member],
+  at: Int,
+) -> Bool {
+  0 <= at < members.size
+    and members[at].is_wanted
+    and not @is_too_faint(@span_of(samples, members[at].number - @whole_hops), silence_swing)
+}
+
 // The frames of the wanted members have their candidates, and the others are as they were.
 spec fn Search.has_filled(
   self,
