@@ -41,7 +41,7 @@ const echo_margin = 80
 
 // A voice that goes above the ceiling is followed this much farther, so that the path can overrule
 // its octave mistakes there too. Anything higher is taken to be a whistle, and not the speaker.
-pub const headroom = cents.per_octave
+const headroom = cents.per_octave
 
 // Any cost above the worst is held as this.
 type Cost = i32 where 0 <= it <= worst_cost + 1
@@ -65,6 +65,33 @@ pub data Range { band_rate: F64, lowest: Cents, highest: Cents }
 
 pub fn Range.new(band_rate: F64, floor: Hertz, ceiling: Hertz) -> Range {
   Range { band_rate, lowest: cents.from_hz(F64(floor)), highest: cents.from_hz(F64(ceiling)) }
+}
+
+// Whether a candidate at this pitch is kept for the path. It has no branch, for vector code.
+inline fn Range.follows(self, pitch: i32) -> Bool {
+  (i32(@lowest) <= pitch) & (pitch <= i32(@highest + headroom))
+}
+
+// What a rank of some options holds once `key` is put in its place, given what it and the rank
+// above held before.
+inline fn after_insertion(here: Key, above: Key, key: Key) -> Key { max(here, min(above, key)) }
+
+// Puts a candidate in its place among one frame's options, if its pitch is one that's followed.
+pub inline fn offer(edit options: Options, pitch: u16, cost: u16, range: Range) {
+  claim options
+    == if dips.is_followed(pitch, range) {
+      dips.with_key(old options, key_of(pitch, cost))
+    } else {
+      old options
+    }
+
+  if not range.follows(pitch) { return }
+  key = key_of(pitch, cost)
+  for rank in reverse 1..most_candidates {
+    options[rank] = after_insertion(options[rank], options[rank - 1], key)
+  }
+
+  options[0] = max(options[0], key)
 }
 
 pub type Keys = [Key; lanes]
@@ -404,8 +431,7 @@ inline fn choose(
     key = if is_dip { key_of(u16(pitches[k]), u16(charged(costs[k], deepest[k]))) } else { no_key }
     deepest[k] = if is_dip { min(deepest[k], costs[k]) } else { deepest[k] }
     likeliest[k] = max(likeliest[k], key)
-    is_followed = (i32(range.lowest) <= pitches[k]) & (pitches[k] <= i32(range.highest + headroom))
-    keys[k] = if is_followed { key } else { no_key }
+    keys[k] = if range.follows(pitches[k]) { key } else { no_key }
   }
 
   insert(edit best, keys)
@@ -425,7 +451,7 @@ inline fn insert(edit best: [Keys; most_candidates], keys: Keys) {
     }
 
     for k in 0..lanes {
-      best[rank][k] = max(best[rank][k], min(best[rank - 1][k], keys[k]))
+      best[rank][k] = after_insertion(best[rank][k], best[rank - 1][k], keys[k])
     }
   }
 

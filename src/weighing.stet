@@ -2,7 +2,7 @@
 // The band holds up better in noise and in a hoarse voice. The pulses aren't misled by the
 // formants.
 import parallel
-import ./candidates { Key, Options, Range, cost_of, key_of, most_candidates, no_key, pitch_of }
+import ./candidates { Key, Options, Range, cost_of, no_key, offer, pitch_of }
 import ./cents
 import ./dips { are_valid }
 
@@ -142,24 +142,6 @@ inline fn match_in(options: Options, key: Key) -> Key {
   }
 
   found
-}
-
-// Puts a candidate in its place among the options, if its pitch is one that's followed.
-inline fn offer(edit options: Options, pitch: u16, cost: u16, range: Range) {
-  claim options
-    == if dips.is_followed(pitch, range) {
-      dips.with_key(old options, key_of(pitch, cost))
-    } else {
-      old options
-    }
-
-  if not range.lowest <= pitch <= range.highest + candidates.headroom { return }
-  key = key_of(pitch, cost)
-  for rank in reverse 1..most_candidates {
-    options[rank] = max(options[rank], min(options[rank - 1], key))
-  }
-
-  options[0] = max(options[0], key)
 }
 
 pub spec fn all_weighed(heard: [Options], pulses: [Options], range: Range) -> [Options] {

@@ -1,4 +1,5 @@
 import random
+import ./candidates { key_of }
 import ./plain { Candidate }
 
 const range = Range { band_rate: 16_000.0, lowest: 7088, highest: 11_075 }
