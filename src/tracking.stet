@@ -1,13 +1,13 @@
 // Traces the pitch of a whole recording.
 import ./candidates { Options }
 import ./cents { Cents }
+import ./combining
 import ./dips
 import ./frames { SampleRate }
 import ./path
 import ./search { Search, silence_is_not_searched, sound_is_searched }
 import ./settings { Settings }
 import ./silence { is_in_silence }
-import ./weighing
 
 // `pitches` has an item for each frame, in cents above 1 Hz. `has_sound` is false for a frame
 // that's silent, or too near an end to be searched. `silence_swing` is the higher of the two levels
@@ -44,7 +44,7 @@ pub spec fn is_traced(found: Track, samples: [i16], of_band: Search, of_pulses: 
   heard = of_band.options_of(samples, found.silence_swing)
   pulses = of_pulses.options_of(samples, found.silence_swing)
   pulses.size == heard.size and any whole: List<u16?> {
-    path.is_cheapest(whole, weighing.all_weighed(heard, pulses, of_band.range))
+    path.is_cheapest(whole, combining.all_combined(heard, pulses, of_band.range))
       and is_cut_off(found.pitches, whole, of_band.range.highest)
   }
 }
@@ -134,7 +134,7 @@ fn weighed_candidates(
   spec heard = of_band.options_of(samples, silence_swing)
   spec pulses = of_pulses.options_of(samples, silence_swing)
 
-  claim result.0 == weighing.all_weighed(heard, pulses, of_band.range)
+  claim result.0 == combining.all_combined(heard, pulses, of_band.range)
     and result.1.size == result.0.size
   claim every n, mark in result.1 { mark == of_band.is_searched(samples, silence_swing, n) }
   claim every n, options in result.0 {
@@ -142,7 +142,7 @@ fn weighed_candidates(
   }
 
   var (options, has_sound) = of_band.find_all(samples, silence_swing)
-  weighing.weigh_all(edit options, of_pulses.find_all(samples, silence_swing).0, of_band.range)
+  combining.combine_all(edit options, of_pulses.find_all(samples, silence_swing).0, of_band.range)
   (options, has_sound)
 }
 

@@ -1,10 +1,7 @@
 // Weighs the candidates that were found in the band against those that were found in its pulses.
 // The band holds up better in noise and in a hoarse voice. The pulses aren't misled by the
 // formants.
-import parallel
 import ./candidates { Key, Options, Range, cost_of, no_key, offer, pitch_of }
-import ./cents
-import ./dips { are_valid }
 
 // Two candidates are the same one if they're within this many cents. A formant that moves fast can
 // shift the band's about this far.
@@ -37,52 +34,11 @@ const clear_factor = 8
 // since creak can look the same for a while, and the path should be able to hold its pitch there.
 const overtone_cost = 100
 
-// With fewer than `ample_rate` samples to the ceiling's period, a period of under `short_period`
-// samples is too coarsely sampled to match as well as its echoes do. It's allowed this much for
-// that.
-const ample_rate = 13.0
-const short_period = 17.0
-const short_allowance = 140
+// Returns a frame's candidates, given the band's as `heard`. The overtones of a voice that's under
+// the floor are left out, since the path would have nothing better to choose.
+pub inline fn weighed(heard: Options, pulses: Options, range: Range) -> Options {
+  if heard[0] == no_key or pulses[0] == no_key { return heard }
 
-// Returns a frame's candidates, given the band's as `heard`.
-pub fn weighed(heard: Options, pulses: Options, range: Range) -> Options {
-  claim if are_valid(heard, range) { are_valid(result, range) }
-
-  // No pitch is made up, and the pulses alone never give a frame one.
-  claim if heard[0] == no_key { result == heard }
-  claim every key in result { key == no_key or is_from(heard, key) or is_from(pulses, key) }
-
-  if heard[0] == no_key { return heard }
-  allowed = allowing_for_short_periods(heard, range)
-  if pulses[0] == no_key { allowed } else { merged(allowed, pulses, range) }
-}
-
-// If a short period is within the allowance of the likeliest, the longer ones cost that much more.
-inline fn allowing_for_short_periods(heard: Options, range: Range) -> Options {
-  if range.band_rate >= ample_rate * cents.to_hz(range.highest) { return heard }
-
-  var highest: u16 = 0
-  for key in heard {
-    if cost_of(key) < Int(cost_of(heard[0])) + short_allowance {
-      highest = max(highest, pitch_of(key))
-    }
-  }
-
-  if highest <= cents.nearest(range.band_rate / short_period) { return heard }
-  var options = candidates.no_options
-  for key in heard {
-    charged = if pitch_of(key) < highest { candidates.dearer(key, short_allowance) } else { key }
-    if charged != no_key {
-      offer(edit options, pitch_of(charged), cost_of(charged), range)
-    }
-  }
-
-  options
-}
-
-// The overtones of a voice that's under the floor are left out, since the path would have nothing
-// better to choose.
-inline fn merged(heard: Options, pulses: Options, range: Range) -> Options {
   var options = candidates.no_options
   best = pulses[0]
   if match_in(heard, best) == no_key and cost_of(best) < fair_cost {
@@ -126,10 +82,6 @@ inline fn better_cost(key: Key, pulse: Key, lead: u16) -> u16 {
   u16(min(price, Int(cost_of(key))))
 }
 
-spec fn is_from(options: Options, key: Key) -> Bool {
-  any other in options { other != no_key and pitch_of(other) == pitch_of(key) }
-}
-
 inline fn interval(a: Key, b: Key) -> u32 { (i32(pitch_of(a)) - i32(pitch_of(b))).abs() }
 
 // The likeliest of the options that's the same candidate as `key`, or else `no_key`.
@@ -142,37 +94,4 @@ inline fn match_in(options: Options, key: Key) -> Key {
   }
 
   found
-}
-
-pub spec fn all_weighed(heard: [Options], pulses: [Options], range: Range) -> [Options] {
-  opaque
-
-  require pulses.size == heard.size
-  claim result.size == heard.size
-  claim every n, options in result { options == weighed(heard[n], pulses[n], range) }
-
-  range_list(0, heard.size).map(n => weighed(heard[n], pulses[n], range))
-}
-
-const part_size = 4096
-
-// Weighs every frame's candidates. Each core takes a part of the frames at a time.
-pub fn weigh_all(edit heard: [Options], pulses: [Options], range: Range) {
-  require pulses.size == heard.size
-  claim heard == all_weighed(old heard, pulses, range)
-
-  parallel.each_index(heard.size.ceil_div(part_size), part => {
-    invariant every n, options in heard {
-      options
-        == if n < part * part_size {
-          weighed((old heard)[n], pulses[n], range)
-        } else {
-          (old heard)[n]
-        }
-    }
-
-    for n, edit options in heard.chunk_up_to(part, part_size) {
-      options = weighed(options, pulses[part * part_size + n], range)
-    }
-  })
 }

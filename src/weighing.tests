@@ -1,26 +1,20 @@
-import random
 import ./candidates { key_of }
-import ./plain { Candidate }
 
-const range = Range { band_rate: 16_000.0, lowest: 7088, highest: 11_075 }
+pub const range = Range { band_rate: 16_000.0, lowest: 7088, highest: 11_075 }
 
 // Each candidate is a pitch in cents and a cost, and they're in order.
-fn options_of(found: [(u16, u16)]) -> Options {
+pub fn options_of(found: [(u16, u16)]) -> Options {
   var options = candidates.no_options
   for n, (pitch, cost) in found { options[n] = key_of(pitch, cost) }
   options
 }
 
-fn listed(options: Options) -> List<(u16, u16)> {
+pub fn listed(options: Options) -> List<(u16, u16)> {
   options.filter(key => key != no_key).map(key => (pitch_of(key), cost_of(key)))
 }
 
-fn weighing(
-  heard: [(u16, u16)],
-  pulses: [(u16, u16)],
-  band_rate: F64 = 16_000.0,
-) -> List<(u16, u16)> {
-  listed(weighed(options_of(heard), options_of(pulses), Range { ..range, band_rate }))
+fn weighing(heard: [(u16, u16)], pulses: [(u16, u16)]) -> List<(u16, u16)> {
+  listed(weighed(options_of(heard), options_of(pulses), range))
 }
 
 test "clear pulses give a candidate its pitch, and noisy ones don't" {
@@ -62,35 +56,4 @@ test "a voice under the floor has no candidates" {
 
 test "a pitch that the band hears far more clearly isn't an overtone" {
   expect weighing([(10_900, 10)], [(6900, 80)]) == [(10_900, 10)]
-}
-
-// At 7,000 Hz, a period is short from about 10,420 cents up.
-test "a short period gets an allowance, where the sample rate is low for the ceiling" {
-  expect weighing([(9700, 30), (10_900, 169)], [], 7000.0) == [(10_900, 169), (9700, 170)]
-  expect weighing([(9700, 30), (10_900, 170)], [], 7000.0) == [(9700, 30), (10_900, 170)]
-  expect weighing([(9700, 30), (10_900, 169)], [], 8000.0) == [(9700, 30), (10_900, 169)]
-}
-
-fn any_candidates(edit rng: random.Rng, lowest: Int) -> List<Candidate> {
-  found = List.filled_by(rng.below(7), _ => Candidate {
-    pitch: lowest + 50 * rng.below(100) + 10 * rng.below(3),
-    cost: 10 * rng.below(10 << rng.below(4)),
-  })
-
-  found.sorted_by(each => (each.cost, -each.pitch))
-}
-
-fn pairs(found: [Candidate]) -> List<(u16, u16)> {
-  found.map(each => (u16(each.pitch), u16(each.cost)))
-}
-
-test "any candidates are weighed as the plain version weighs them" (seed: u32) {
-  var rng = random.new(seed)
-  for _ in 0..20 {
-    (heard, pulses) = (any_candidates(edit rng, 7088), any_candidates(edit rng, 6788))
-    band_rate = [4000.0, 7000.0, 16_000.0][rng.below(3)]
-    allowed = plain.allowing_for_short_periods(heard, band_rate, 600)
-    expect weighing(pairs(heard), pairs(pulses), band_rate)
-      == pairs(plain.weighed(allowed, pulses, 60))
-  }
 }
