@@ -15,7 +15,11 @@ import ./scores { Row, Tile, tile_lags, zeros }
 // if the sound repeats exactly, and 1000 for noise.
 pub type Key = u32
 
+// It stands for no candidate. It reads as a pitch below any other, at a cost above any other, so it
+// loses every comparison.
 pub const no_key: Key = 0
+
+claim pitch_of(no_key) == 0 and cost_of(no_key) == 65_535
 
 pub inline fn key_of(pitch: u16, cost: u16) -> Key {
   claim result == (65_535 - cost) * 65_536 + pitch

@@ -1,6 +1,9 @@
 // Weighs the candidates that were found in the band against those that were found in its pulses.
 // The band holds up better in noise and in a hoarse voice. The pulses aren't misled by the
 // formants.
+//
+// A candidate with no match in the other search is matched with `no_key`, whose cost is above every
+// limit here.
 import ./candidates { Key, Options, Range, cost_of, no_key, offer, pitch_of }
 
 // Two candidates are the same one if they're within this many cents. A formant that moves fast can
@@ -45,6 +48,7 @@ pub inline fn weighed(heard: Options, pulses: Options, range: Range) -> Options 
     offer(edit options, pitch_of(best), cost_of(best) + surcharge, range)
   }
 
+  // If every candidate is an overtone, this is the pitch of `no_key`, and nothing uses it.
   lead = pitch_of(heard.first_where(key => not is_overtone(key, pulses)) else no_key)
   for key in heard {
     if key == no_key { break }
@@ -60,14 +64,15 @@ pub inline fn weighed(heard: Options, pulses: Options, range: Range) -> Options 
 }
 
 // A formant can make one harmonic so loud that the band nearly repeats at that harmonic's period.
-// The pulses don't. In creak they do, since every second pulse is only weaker.
+// The pulses don't. In creak they do, since every second pulse is only weaker. A pitch with no
+// match in the pulses counts as unheard, by the cost of `no_key`.
 inline fn is_overtone(key: Key, pulses: Options) -> Bool {
   cost_of(pulses[0]) < min(clear_cost, clear_factor * Int(cost_of(key)))
     and pitch_of(key) > pitch_of(pulses[0])
     and cost_of(match_in(pulses, key)) >= unheard_cost
 }
 
-// `pulse` is the pulses' match for a key of the band's. If there's none, its cost is the highest.
+// `pulse` is the pulses' match for a key of the band's. If it's `no_key`, it's too dear to be fair.
 inline fn better_pitch(key: Key, pulse: Key) -> u16 {
   factor = if pitch_of(key) >= high_pitch { high_factor } else { 1 }
   is_fair = cost_of(pulse) < min(factor * Int(cost_of(key)) + noise_margin, fair_cost)
@@ -75,7 +80,8 @@ inline fn better_pitch(key: Key, pulse: Key) -> u16 {
 }
 
 // `lead` is the band's likeliest pitch that isn't an overtone. The pulses never speak for a lower
-// one, since they make more of creak than the band does.
+// one, since they make more of creak than the band does. If `pulse` is `no_key`, its price is too
+// high to matter, and the band's cost stands.
 inline fn better_cost(key: Key, pulse: Key, lead: u16) -> u16 {
   if pitch_of(key) < lead { return cost_of(key) }
   price = Int(cost_of(pulse)) + if pitch_of(key) == lead { surcharge } else { 0 }
