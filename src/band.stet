@@ -13,9 +13,14 @@ import ./triangles { average_around, nearest, slope_at, total_around, weighted }
 pub type Hertz = Int where 20 <= it <= 20_000
 
 // Sample n of the band is centered on sample `n * stride` of the recording. The band has half of
-// the recording's amplitude, which leaves room for the filter to overshoot without clipping.
-pub type Band { pub readonly stride: Size, hiss_reach: Size, rumble_reach: Size }
-  where 1 <= stride < 1 << 19, 1 <= hiss_reach < 1 << 21, 1 <= rumble_reach < 1 << 14
+// the recording's amplitude, which leaves room for the filter to overshoot without clipping. `top`
+// is the highest pitch that it's made for.
+pub type Band {
+  pub readonly top: Hertz,
+  pub readonly stride: Size,
+  hiss_reach: Size,
+  rumble_reach: Size,
+} where 1 <= stride < 1 << 19, 1 <= hiss_reach < 1 << 21, 1 <= rumble_reach < 1 << 14
 
 // Buffers that one call of `fill` leaves for the next to use again.
 pub data Scratch { smooth: List<i16> = [], sums: List<i32> = [] }
@@ -27,6 +32,7 @@ pub fn Band.new(rate: SampleRate, floor: Hertz, ceiling: Hertz) -> Band {
 
   // A triangle's response falls from 1, at 0 Hz, to 0 at the sample rate divided by its reach.
   Band {
+    top,
     stride,
     hiss_reach: rate.ceil_div(5 * top),
     rumble_reach: rate.ceil_div(2 * floor * stride),

@@ -6,7 +6,7 @@
 // around it, which linear prediction finds (Markel, 1972). So a sample doesn't depend on which
 // others are asked for, or on how many frames came before.
 import math { tau }
-import ./band { Band, Hertz }
+import ./band { Band }
 import ./frames { SampleRate }
 import ./rows { lanes }
 
@@ -18,7 +18,16 @@ const order = 8
 const blur_hz = 40.0
 const noise_share = 0.003
 
-// What's left is smoothed by a triangle, so that pulses which are a little uneven still match.
+// The band has little above four times its top pitch, so this many steps to that pitch's period are
+// enough to hold its formants. With many more, the prediction would spend part of its order on the
+// empty frequencies above them.
+const steps_per_period = 8
+
+// What's left is smoothed by a triangle, so that pulses which are a little uneven still match. It
+// reaches this many sixteenths of the top pitch's period to each side, which is usually half a
+// millisecond. So its response falls to 0 at about three times that pitch, which leaves even the
+// highest voice some of its second harmonic.
+const reach_sixteenths = 5
 const widest_reach = 5
 const tap_count = order + 2 * widest_reach - 1
 
@@ -40,14 +49,13 @@ pub type Flattener {
     1 <= piece_rows < 1 << 22,
     2 <= window_rows < 1 << 23,
     1 <= reach <= widest_reach
-  claim @unit() <= @rate <= @piece_size() * @unit()
+  claim @rate_divisor() <= @rate <= @piece_size() * @rate_divisor()
 
-pub fn Flattener.new(band: Band, rate: SampleRate, ceiling: Hertz) -> Flattener {
+pub fn Flattener.new(band: Band, rate: SampleRate) -> Flattener {
   proved require frames.per_second * band.stride <= rate
   claim result.band == band
 
-  top = max(ceiling, 600)
-  step = (rate / (8 * top * band.stride)).clamp(1, 3)
+  step = (rate / (steps_per_period * band.top * band.stride)).clamp(1, 3)
   step_rate = rate / (step * band.stride)
   var blur = [0.0; order + 1]
   for delay in 0..order + 1 {
@@ -62,12 +70,14 @@ pub fn Flattener.new(band: Band, rate: SampleRate, ceiling: Hertz) -> Flattener 
     piece_rows: rate.ceil_div(lanes * frames.per_second * band.stride),
     // That's about two frames.
     window_rows: 2 * max((step_rate / frames.per_second + lanes / 2) / lanes, 1),
-    reach: (5 * step_rate).ceil_div(16 * top).clamp(2, widest_reach),
+    reach: (reach_sixteenths * step_rate).ceil_div(16 * band.top).clamp(2, widest_reach),
     blur,
   }
 }
 
-fn Flattener.unit(self) -> Size { frames.per_second * @band.stride }
+// A piece lasts one frame, which is `rate` divided by this many of the band's samples. That's
+// seldom a whole number, so a position is multiplied by `rate` first, and never drifts.
+fn Flattener.rate_divisor(self) -> Size { frames.per_second * @band.stride }
 
 // There's room for the longest piece.
 fn Flattener.piece_size(self) -> Size { @piece_rows * lanes }
@@ -76,8 +86,8 @@ fn Flattener.piece_size(self) -> Size { @piece_rows * lanes }
 fn Flattener.margin(self) -> Size { @window_rows * (lanes / 2) * @step }
 
 // A piece starts at its frame's sample of the band.
-spec fn Flattener.start_of(self, piece: Int) -> Int { (piece * @rate).floor_div(@unit()) }
-spec fn Flattener.piece_at(self, n: Int) -> Int { ((n + 1) * @unit() - 1).floor_div(@rate) }
+spec fn Flattener.start_of(self, piece: Int) -> Int { (piece * @rate).floor_div(@rate_divisor()) }
+spec fn Flattener.piece_at(self, n: Int) -> Int { ((n + 1) * @rate_divisor() - 1).floor_div(@rate) }
 
 // The band, and 0 beyond its ends.
 spec fn Flattener.padded(self, recording: [i16], n: Int) -> Int {
@@ -124,9 +134,9 @@ pub fn Flattener.fill(self, recording: [i16], from: Size, edit out: [i16], edit 
       and every n in 0..done { out[n] == @sample(recording, from + n) }
     decreases out.size - done
 
-    piece = ((from + done + 1) * @unit() - 1) / @rate
-    start = piece * @rate / @unit()
-    end = min((piece + 1) * @rate / @unit() - from, out.size)
+    piece = ((from + done + 1) * @rate_divisor() - 1) / @rate
+    start = piece * @rate / @rate_divisor()
+    end = min((piece + 1) * @rate / @rate_divisor() - from, out.size)
     around = scratch.padded[start - margin - first..][..size + 2 * margin]
     found = @flattened(around)
 

@@ -4,7 +4,7 @@ import ./plain
 fn pulses_of(samples: [i16], rate: Int, ceiling: Int = 600, from: Size = 0) -> List<i16> {
   kept = Band.new(rate, 60, ceiling)
   var out = List<i16>.filled(kept.size(samples) - from, 0), scratch = Scratch {}
-  Flattener.new(kept, rate, ceiling).fill(samples, from, edit out, edit scratch)
+  Flattener.new(kept, rate).fill(samples, from, edit out, edit scratch)
   out
 }
 

@@ -66,7 +66,7 @@ pub fn Search.of_pulses(rate: SampleRate, settings: Settings) -> Search {
   claim identical(result.range.band_rate, F64(rate) / F64(result.view.stride))
 
   band = Band.new(rate, settings.floor_hz, settings.ceiling_hz)
-  view = View.of_pulses(Flattener.new(band, rate, settings.ceiling_hz))
+  view = View.of_pulses(Flattener.new(band, rate))
   floor = max(settings.floor_hz / 2, min(settings.floor_hz, lowest_voice_hz))
   Search.of_view(view, rate, settings, floor, pulses_quarters)
 }
