@@ -1,6 +1,6 @@
 // Finds the candidates of a range of frames in one view of a recording, which is either its band or
-// its pulses. The frames that aren't silent are gathered into groups. Just the parts of the view
-// under a group are filtered, and its hops are packed into batches.
+// its pulses. The frames that aren't silent are gathered into bundles. Just the parts of the view
+// under a bundle are filtered, and its hops are packed into batches.
 part proofs/search
 
 import parallel
@@ -19,8 +19,8 @@ import ./silence
 import ./sums
 import ./views { View }
 
-// A group has up to this many hops, so that its part of the view stays in the cache.
-const group_hops = 8 * lanes
+// A bundle has up to this many hops, so that its part of the view stays in the cache.
+const bundle_hops = 8 * lanes
 
 const lowest_voice_hz = 50
 
@@ -178,16 +178,16 @@ fn Search.frames_that_fit(self, view_size: Size) -> (Size, Size) {
   )
 }
 
-// Hop n starts at frame n's span. It's wanted if it ends the window of a frame that isn't silent,
-// and otherwise it only leads up to one that does.
-data Member { number: Size, is_wanted: Bool }
+// A hop's place in a bundle. Hop n starts at frame n's span. It's wanted if it ends the window of a
+// frame that isn't silent, and otherwise it only leads up to one that does.
+data Slot { number: Size, is_wanted: Bool }
 
-// A group, and the buffers that it leaves for the next to use again.
-data Group {
+// A bundle, and the buffers that it leaves for the next to use again.
+data Bundle {
   scorer: Scorer,
   finder: Finder,
-  members: List<Member> = [],
-  // The view's samples under each run of members, and where each one's hop is in those.
+  slots: List<Slot> = [],
+  // The view's samples under each run of slots, and where each one's hop is in those.
   kept: List<i16> = [],
   hops: List<Hop> = [],
   scratch: flattening.Scratch = flattening.Scratch {},
@@ -270,39 +270,39 @@ pub fn Search.find(
   var frame = @next_sound(samples, edit ahead, silence_swing, max(first, first_fit), end)
   if frame >= end { return }
 
-  var group = Group {
+  var bundle = Bundle {
     scorer: Scorer.new(@window, @longest_lag, @whole_hops),
     finder: Finder.new(@range),
   }
 
   while frame < end {
-    invariant @owns(group) and max(first, first_fit) <= frame <= end
+    invariant @owns(bundle) and max(first, first_fit) <= frame <= end
     invariant @has_found(samples, silence_swing, first, frame, old out, out)
     invariant @has_marked(samples, silence_swing, first, frame, old searched, searched)
     decreases end - frame
 
     spec (from, before) = (frame, out)
-    frame = @gather(samples, edit ahead, silence_swing, frame, end, edit group.members)
-    proof members_can_be_filtered(self, samples, group.members, from, frame)
-    mark_wanted(group.members, first + @whole_hops, edit searched)
-    @filter_runs(samples, edit group)
+    frame = @gather(samples, edit ahead, silence_swing, frame, end, edit bundle.slots)
+    proof slots_can_be_filtered(self, samples, bundle.slots, from, frame)
+    mark_wanted(bundle.slots, first + @whole_hops, edit searched)
+    @filter_runs(samples, edit bundle)
 
-    // Later samples are fetched while this group is scored, far enough ahead to cover a pause.
-    spec (members, kept, hops) = (group.members, group.kept, group.hops)
-    for number in 0..group.members.size.ceil_div(lanes) {
+    // Later samples are fetched while this bundle is scored, far enough ahead to cover a pause.
+    spec (slots, kept, hops) = (bundle.slots, bundle.kept, bundle.hops)
+    for number in 0..bundle.slots.size.ceil_div(lanes) {
       invariant @has_filled(
         samples,
         silence_swing,
         first,
-        members.first_items(number * lanes),
+        slots.first_items(number * lanes),
         before,
         out,
       )
 
       batch = number * lanes
-      ahead.end = frames.position(min(frame + 2 * group_hops + batch, end), @rate)
+      ahead.end = frames.position(min(frame + 2 * bundle_hops + batch, end), @rate)
       @find_in_batch(
-        edit group,
+        edit bundle,
         batch,
         edit ahead,
         silence_swing,
@@ -314,7 +314,7 @@ pub fn Search.find(
   }
 }
 
-// Makes a group of the frames from number `start` on that aren't silent. Returns the first that
+// Makes a bundle of the frames from number `start` on that aren't silent. Returns the first that
 // there wasn't room for, or else `end`.
 fn Search.gather(
   self,
@@ -323,19 +323,19 @@ fn Search.gather(
   silence_swing: u16,
   start: Size,
   end: Size,
-  edit members: List<Member>,
+  edit slots: List<Slot>,
 ) -> Size {
   proved require start < end and (end - 1) * @rate < frames.per_second * samples.size
   proved require @is_sound(samples, silence_swing, start)
   claim start < result <= end and (result == end or @is_sound(samples, silence_swing, result))
-  claim are_runs(members, @whole_hops)
-  claim every member in members { start <= member.number < result + @whole_hops }
+  claim are_runs(slots, @whole_hops)
+  claim every slot in slots { start <= slot.number < result + @whole_hops }
   claim every frame in start..result {
-    @is_sound(samples, silence_swing, frame) == wants(members, frame + @whole_hops)
+    @is_sound(samples, silence_swing, frame) == wants(slots, frame + @whole_hops)
   }
 
   // A frame needs the hops of its window, apart from those that the frame before has added.
-  members.clear()
+  slots.clear()
   var frame = start, next_hop = start
   while frame < end {
     invariant start <= frame <= end and (frame == end or @is_sound(samples, silence_swing, frame))
@@ -343,8 +343,8 @@ fn Search.gather(
     decreases end - frame
 
     (from, last) = (max(next_hop, frame), frame + @whole_hops)
-    if members.size + last - from >= group_hops { break }
-    add_members(edit members, from, last, proof_only(@whole_hops))
+    if slots.size + last - from >= bundle_hops { break }
+    add_slots(edit slots, from, last, proof_only(@whole_hops))
     (next_hop, frame) = (last + 1, @next_sound(samples, edit ahead, silence_swing, frame + 1, end))
   }
 
@@ -352,38 +352,33 @@ fn Search.gather(
 }
 
 // Adds the hops in `from..=last`, of which the last is wanted.
-inline fn add_members(
-  edit members: List<Member>,
-  from: Size,
-  last: Size,
-  whole_hops: ProofOnly<Int>,
-) {
-  proved require are_runs(members, whole_hops) and last - whole_hops <= from <= last < 1 << 50
+inline fn add_slots(edit slots: List<Slot>, from: Size, last: Size, whole_hops: ProofOnly<Int>) {
+  proved require are_runs(slots, whole_hops) and last - whole_hops <= from <= last < 1 << 50
   proved require from == last - whole_hops
-    or (members.size > 0 and members[members.size - 1].number == from - 1)
-  claim members.size == (old members).size + last + 1 - from and (old members).is_prefix_of(members)
-  claim every at in (old members).size..members.size {
-    members[at].number == from + at - (old members).size
+    or (slots.size > 0 and slots[slots.size - 1].number == from - 1)
+  claim slots.size == (old slots).size + last + 1 - from and (old slots).is_prefix_of(slots)
+  claim every at in (old slots).size..slots.size {
+    slots[at].number == from + at - (old slots).size
   }
 
-  claim are_runs(members, whole_hops)
+  claim are_runs(slots, whole_hops)
   claim every number: Size {
-    wants(members, number) == (number == last or wants(old members, number))
+    wants(slots, number) == (number == last or wants(old slots, number))
   }
 
-  for number in from..last + 1 { members.push(Member { number, is_wanted: number == last }) }
+  for number in from..last + 1 { slots.push(Slot { number, is_wanted: number == last }) }
 }
 
-// Marks the wanted members, in a list whose first item is for hop number `first`.
-fn mark_wanted(members: [Member], first: Int, edit marks: [Bool]) {
-  proved require every member in members {
-    if member.is_wanted { first <= member.number < first + marks.size }
+// Marks the wanted slots, in a list whose first item is for hop number `first`.
+fn mark_wanted(slots: [Slot], first: Int, edit marks: [Bool]) {
+  proved require every slot in slots {
+    if slot.is_wanted { first <= slot.number < first + marks.size }
   }
 
-  claim every n, mark in marks { mark == ((old marks)[n] or wants(members, first + n)) }
+  claim every n, mark in marks { mark == ((old marks)[n] or wants(slots, first + n)) }
 
-  for member in members {
-    if member.is_wanted { marks[member.number - first] = true }
+  for slot in slots {
+    if slot.is_wanted { marks[slot.number - first] = true }
   }
 }
 
@@ -410,50 +405,49 @@ fn Search.next_sound(
   end
 }
 
-// Filters the view under each run of consecutive members, and works out their hops.
-fn Search.filter_runs(self, samples: [i16], edit group: Group) {
-  proved require @can_filter(samples, group.members)
-  claim group.hops.size == group.members.size
-  claim @are_laid_out(samples, group.members, group.hops, group.kept, group.kept.size)
+// Filters the view under each run of consecutive slots, and works out their hops.
+fn Search.filter_runs(self, samples: [i16], edit bundle: Bundle) {
+  proved require @can_filter(samples, bundle.slots)
+  claim bundle.hops.size == bundle.slots.size
+  claim @are_laid_out(samples, bundle.slots, bundle.hops, bundle.kept, bundle.kept.size)
 
-  group.hops.clear()
+  bundle.hops.clear()
   var used: Size = 0
-  while group.hops.size < group.members.size {
-    invariant used <= group.kept.size
-      and @are_laid_out(samples, group.members, group.hops, group.kept, used)
-    decreases group.members.size - group.hops.size
+  while bundle.hops.size < bundle.slots.size {
+    invariant used <= bundle.kept.size
+      and @are_laid_out(samples, bundle.slots, bundle.hops, bundle.kept, used)
+    decreases bundle.slots.size - bundle.hops.size
 
-    spec (hops_before, kept_before) = (group.hops, group.kept)
-    from = @span_start(group.members[group.hops.size].number)
-    last = @add_run(group.members, used - from, edit group.hops)
+    spec (hops_before, kept_before) = (bundle.hops, bundle.kept)
+    from = @span_start(bundle.slots[bundle.hops.size].number)
+    last = @add_run(bundle.slots, used - from, edit bundle.hops)
 
     // A run's last hop is wanted, so the run ends with that frame's span. No hop is longer than a
     // window, which bounds how far past it the scorer reads.
-    proof run_has_a_frame(self, samples, group.members, hops_before.size, group.hops.size)
+    proof run_has_a_frame(self, samples, bundle.slots, hops_before.size, bundle.hops.size)
     size = @span_start(last - @whole_hops) + @span_size() - from
-    group.kept.grow_to(used + size + @window + scores.overrun, 0)
-    @view.fill(samples, from, edit group.kept[used..used + size], edit group.scratch)
+    bundle.kept.grow_to(used + size + @window + scores.overrun, 0)
+    @view.fill(samples, from, edit bundle.kept[used..used + size], edit bundle.scratch)
     proof one_more_run(
-      self, samples, group.members, hops_before, group.hops, kept_before, group.kept, used,
+      self, samples, bundle.slots, hops_before, bundle.hops, kept_before, bundle.kept, used,
     )
     used += size
   }
 }
 
 // Adds the hops of the next run, moved along by `shift`. Returns the number of its last.
-inline fn Search.add_run(self, members: [Member], shift: Int, edit hops: List<Hop>) -> Size {
-  proved require hops.size < members.size
-    and every member in members { member.number < @last_frame() }
-  proved require 0 <= shift + @start_of(members[hops.size].number) <= 1 << 48
-  claim (old hops).is_prefix_of(hops) and (old hops).size < hops.size <= members.size
-  claim result == members[hops.size - 1].number and starts_run(members, hops.size)
-  claim @is_run(members, hops, (old hops).size, shift)
+inline fn Search.add_run(self, slots: [Slot], shift: Int, edit hops: List<Hop>) -> Size {
+  proved require hops.size < slots.size and every slot in slots { slot.number < @last_frame() }
+  proved require 0 <= shift + @start_of(slots[hops.size].number) <= 1 << 48
+  claim (old hops).is_prefix_of(hops) and (old hops).size < hops.size <= slots.size
+  claim result == slots[hops.size - 1].number and starts_run(slots, hops.size)
+  claim @is_run(slots, hops, (old hops).size, shift)
 
-  spec first = members[hops.size].number
-  var number = members[hops.size].number, start = @span_start(number)
-  while hops.size < members.size and members[hops.size].number == number {
+  spec first = slots[hops.size].number
+  var number = slots[hops.size].number, start = @span_start(number)
+  while hops.size < slots.size and slots[hops.size].number == number {
     invariant number == first + hops.size - (old hops).size and start == @start_of(number)
-    decreases members.size - hops.size
+    decreases slots.size - hops.size
 
     proof { hop_is_sound(self, number) }
 
@@ -467,10 +461,10 @@ inline fn Search.add_run(self, members: [Member], shift: Int, edit hops: List<Ho
   number - 1
 }
 
-// Fills in `out` for the wanted members among the sixteen from number `batch` on.
+// Fills in `out` for the wanted slots among the sixteen from number `batch` on.
 fn Search.find_in_batch(
   self,
-  edit group: Group,
+  edit bundle: Bundle,
   batch: Size,
   edit ahead: Lookahead,
   silence_swing: u16,
@@ -478,70 +472,70 @@ fn Search.find_in_batch(
   edit out: [Options],
   samples: ProofOnly<List<i16>>,
 ) {
-  proved require @can_score(samples, group, batch)
-  proved require every member in group.members {
-    if member.is_wanted { 0 <= member.number - @whole_hops - first < out.size }
+  proved require @can_score(samples, bundle, batch)
+  proved require every slot in bundle.slots {
+    if slot.is_wanted { 0 <= slot.number - @whole_hops - first < out.size }
   }
 
-  claim @owns(group) and group.has_scored(batch)
+  claim @owns(bundle) and bundle.has_scored(batch)
   claim @has_filled(
     samples,
     silence_swing,
     first,
-    group.members[batch..].first_items(lanes),
+    bundle.slots[batch..].first_items(lanes),
     old out,
     out,
   )
 
-  audible = @audible_lanes(group, batch, silence_swing, samples)
-  found = @score_batch(edit group, batch, audible, edit ahead, samples)
-  members = group.members[batch..].first_items(lanes)
-  prove every k, member in members {
-    if member.is_wanted {
+  audible = @audible_lanes(bundle, batch, silence_swing, samples)
+  found = @score_batch(edit bundle, batch, audible, edit ahead, samples)
+  slots = bundle.slots[batch..].first_items(lanes)
+  prove every k, slot in slots {
+    if slot.is_wanted {
       @doubted(
         candidates.column(found, k),
-        @span_of(samples, member.number - @whole_hops),
+        @span_of(samples, slot.number - @whole_hops),
         silence_swing,
-      ) == @options_in(samples, silence_swing, member.number - @whole_hops)
+      ) == @options_in(samples, silence_swing, slot.number - @whole_hops)
     }
   } by {
-    unfold @options_in(samples, silence_swing, member.number - @whole_hops)
+    unfold @options_in(samples, silence_swing, slot.number - @whole_hops)
   }
 
-  for k, member in members {
-    invariant @has_filled(samples, silence_swing, first, members[..k], old out, out)
+  for k, slot in slots {
+    invariant @has_filled(samples, silence_swing, first, slots[..k], old out, out)
 
-    if member.is_wanted {
-      span = @span_in(group, batch + k, samples)
-      out[member.number - @whole_hops - first] =
+    if slot.is_wanted {
+      span = @span_in(bundle, batch + k, samples)
+      out[slot.number - @whole_hops - first] =
         @doubted(candidates.column(found, k), span, silence_swing)
     }
   }
 }
 
-// Returns a bit for each of the batch's wanted members, unless its span is too faint to search.
+// Returns a bit for each of the batch's wanted slots, unless its span is too faint to search.
 inline fn Search.audible_lanes(
   self,
-  group: Group,
+  bundle: Bundle,
   batch: Size,
   silence_swing: u16,
   samples: ProofOnly<List<i16>>,
 ) -> u16 {
-  proved require batch < group.members.size == group.hops.size
-  proved require @are_laid_out(samples, group.members, group.hops, group.kept, group.kept.size)
+  proved require batch < bundle.slots.size == bundle.hops.size
+  proved require @are_laid_out(samples, bundle.slots, bundle.hops, bundle.kept, bundle.kept.size)
   claim every k in 0..lanes {
-    has_bit(result, k) == @is_audible(samples, silence_swing, group.members, batch + k)
+    has_bit(result, k) == @is_audible(samples, silence_swing, bundle.slots, batch + k)
   }
 
   var audible: u16 = 0
-  for k, member in group.members[batch..].first_items(lanes) {
+  for k, slot in bundle.slots[batch..].first_items(lanes) {
     invariant every j in 0..lanes {
       has_bit(audible, j)
-        == (j < k and @is_audible(samples, silence_swing, group.members, batch + j))
+        == (j < k and @is_audible(samples, silence_swing, bundle.slots, batch + j))
     }
 
-    if not member.is_wanted { continue }
-    if not @view.is_band() or hum.is_audible(@span_in(group, batch + k, samples), silence_swing) {
+    if not slot.is_wanted { continue }
+    if not @view.is_band() or hum.is_audible(@span_in(bundle, batch + k, samples), silence_swing) {
       audible = with_bit(audible, k)
     }
   }
@@ -549,62 +543,62 @@ inline fn Search.audible_lanes(
   audible
 }
 
-// Scores the sixteen members from number `batch` on, and returns the candidates of those that have
+// Scores the sixteen slots from number `batch` on, and returns the candidates of those that have
 // a bit in `audible`.
 inline fn Search.score_batch(
   self,
-  edit group: Group,
+  edit bundle: Bundle,
   batch: Size,
   audible: u16,
   edit ahead: Lookahead,
   samples: ProofOnly<List<i16>>,
 ) -> [Keys; candidates.most_candidates] {
-  proved require @can_score(samples, group, batch)
+  proved require @can_score(samples, bundle, batch)
   proved require every k in 0..lanes {
     if has_bit(audible, k) {
-      batch + k < group.members.size and group.members[batch + k].is_wanted
+      batch + k < bundle.slots.size and bundle.slots[batch + k].is_wanted
     }
   }
 
-  claim @owns(group) and group.has_scored(batch)
+  claim @owns(bundle) and bundle.has_scored(batch)
   claim every k in 0..lanes {
     candidates.column(result, k)
       == if has_bit(audible, k) {
-        span = @span_of(samples, group.members[batch + k].number - @whole_hops)
+        span = @span_of(samples, bundle.slots[batch + k].number - @whole_hops)
         dips.options_of(sums.scores_of(span, @window), @range)
       } else {
         candidates.no_options
       }
   }
 
-  // Any lanes past the group's last hop repeat the batch's first.
-  var hops = [group.hops[batch]; lanes]
-  for k in 0..min(lanes, group.hops.size - batch) { hops[k] = group.hops[batch + k] }
-  proof hops_can_be_loaded(self, samples, group.members, group.hops, group.kept, hops, batch)
-  group.scorer.load(group.kept, hops)
+  // Any lanes past the bundle's last hop repeat the batch's first.
+  var hops = [bundle.hops[batch]; lanes]
+  for k in 0..min(lanes, bundle.hops.size - batch) { hops[k] = bundle.hops[batch + k] }
+  proof hops_can_be_loaded(self, samples, bundle.slots, bundle.hops, bundle.kept, hops, batch)
+  bundle.scorer.load(bundle.kept, hops)
 
-  spec loaded = group.scorer.batch
+  spec loaded = bundle.scorer.batch
   prove every k in 0..lanes {
     if has_bit(audible, k) {
       loaded.ends_window(k)
-        and loaded.span(k) == @span_of(samples, group.members[batch + k].number - @whole_hops)
+        and loaded.span(k) == @span_of(samples, bundle.slots[batch + k].number - @whole_hops)
     }
   } by {
-    wanted_ends_a_window(self, samples, group.members, group.hops, loaded, batch, k)
+    wanted_ends_a_window(self, samples, bundle.slots, bundle.hops, loaded, batch, k)
   }
 
   proof no_scores_offer_nothing(@range)
-  candidates_of(edit group.scorer, edit group.finder, audible, edit ahead)
+  candidates_of(edit bundle.scorer, edit bundle.finder, audible, edit ahead)
 }
 
-// The span of the frame whose window a wanted member ends.
-inline fn Search.span_in(self, group: Group, at: Size, samples: ProofOnly<List<i16>>) -> [i16] {
-  proved require at < group.hops.size
-    and @are_laid_out(samples, group.members, group.hops, group.kept, group.kept.size)
-    and group.members[at].is_wanted
-  claim result == @span_of(samples, group.members[at].number - @whole_hops)
+// The span of the frame whose window a wanted slot ends.
+inline fn Search.span_in(self, bundle: Bundle, at: Size, samples: ProofOnly<List<i16>>) -> [i16] {
+  proved require at < bundle.hops.size
+    and @are_laid_out(samples, bundle.slots, bundle.hops, bundle.kept, bundle.kept.size)
+    and bundle.slots[at].is_wanted
+  claim result == @span_of(samples, bundle.slots[at].number - @whole_hops)
 
-  group.kept[group.hops[at - @whole_hops].start..][..@span_size()]
+  bundle.kept[bundle.hops[at - @whole_hops].start..][..@span_size()]
 }
 
 inline fn with_bit(mask: u16, k: Size) -> u16 {

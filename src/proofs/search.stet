@@ -49,52 +49,52 @@ proof fn heads_are_close(search: Search, a: Int, b: Int) {
   spans_are_apart(search, a - search.whole_hops, a)
 }
 
-spec fn wants(members: [Member], number: Int) -> Bool {
-  any member in members { member.is_wanted and member.number == number }
+spec fn wants(slots: [Slot], number: Int) -> Bool {
+  any slot in slots { slot.is_wanted and slot.number == number }
 }
 
-// Whether the members from number `from` up to and including `to` are consecutive hops.
-spec fn are_in_a_row(members: [Member], from: Int, to: Int) -> Bool {
-  0 <= from <= to < members.size
-    and every at in from..to { members[at].number == members[to].number - (to - at) }
+// Whether the slots from number `from` up to and including `to` are consecutive hops.
+spec fn are_in_a_row(slots: [Slot], from: Int, to: Int) -> Bool {
+  0 <= from <= to < slots.size
+    and every at in from..to { slots[at].number == slots[to].number - (to - at) }
 }
 
-// A wanted member follows the hops of its window, and any other leads up to one that's wanted.
-spec fn are_runs(members: [Member], whole_hops: Int) -> Bool {
-  whole_hops >= 0 and every at, member in members {
-    if member.is_wanted {
-      are_in_a_row(members, at - whole_hops, at)
+// A wanted slot follows the hops of its window, and any other leads up to one that's wanted.
+spec fn are_runs(slots: [Slot], whole_hops: Int) -> Bool {
+  whole_hops >= 0 and every at, slot in slots {
+    if slot.is_wanted {
+      are_in_a_row(slots, at - whole_hops, at)
     } else {
-      not starts_run(members, at + 1)
+      not starts_run(slots, at + 1)
     }
   }
 }
 
-spec fn starts_run(members: [Member], at: Int) -> Bool {
-  not (0 < at < members.size and members[at].number == members[at - 1].number + 1)
+spec fn starts_run(slots: [Slot], at: Int) -> Bool {
+  not (0 < at < slots.size and slots[at].number == slots[at - 1].number + 1)
 }
 
-spec fn Search.can_filter(self, samples: [i16], members: [Member]) -> Bool {
-  are_runs(members, @whole_hops) and every member in members {
-    member.number < @last_frame()
-      and @start_of(member.number) >= 0
-      and (not member.is_wanted
-        or @fits(samples.size.ceil_div(@view.stride), member.number - @whole_hops))
+spec fn Search.can_filter(self, samples: [i16], slots: [Slot]) -> Bool {
+  are_runs(slots, @whole_hops) and every slot in slots {
+    slot.number < @last_frame()
+      and @start_of(slot.number) >= 0
+      and (not slot.is_wanted
+        or @fits(samples.size.ceil_div(@view.stride), slot.number - @whole_hops))
   }
 }
 
-// The hops from number `from` on are those of consecutive members.
-spec fn Search.is_run(self, members: [Member], hops: [Hop], from: Int, shift: Int) -> Bool {
-  0 <= from <= hops.size <= members.size and every at in from..hops.size {
-    number = members[at].number
-    number == members[from].number + at - from
+// The hops from number `from` on are those of consecutive slots.
+spec fn Search.is_run(self, slots: [Slot], hops: [Hop], from: Int, shift: Int) -> Bool {
+  0 <= from <= hops.size <= slots.size and every at in from..hops.size {
+    number = slots[at].number
+    number == slots[from].number + at - from
       and hops[at].start == @start_of(number) + shift
       and hops[at].head == @head_of(number)
       and hops[at].size == @size_of(number)
   }
 }
 
-// The member's frame has its span in the first `used` samples, and its hops are in that span.
+// The slot's frame has its span in the first `used` samples, and its hops are in that span.
 spec fn Search.has_span(
   self,
   samples: [i16],
@@ -118,51 +118,50 @@ spec fn Search.has_span(
 spec fn Search.are_laid_out(
   self,
   samples: [i16],
-  members: [Member],
+  slots: [Slot],
   hops: [Hop],
   kept: [i16],
   used: Int,
 ) -> Bool {
-  hops.size <= members.size and every at, hop in hops {
-    number = members[at].number
+  hops.size <= slots.size and every at, hop in hops {
+    number = slots[at].number
     hop.head == @head_of(number)
       and hop.size == @size_of(number)
       and hop.start + @window + @longest_lag + scores.overrun <= kept.size
-      and (not members[at].is_wanted or @has_span(samples, number, hops, at, kept, used))
+      and (not slots[at].is_wanted or @has_span(samples, number, hops, at, kept, used))
   }
 }
 
-proof fn run_has_a_frame(search: Search, samples: [i16], members: [Member], from: Int, to: Int) {
-  require search.can_filter(samples, members), 0 <= from < to <= members.size
-  require starts_run(members, from), starts_run(members, to)
-  require members[to - 1].number == members[from].number + to - 1 - from
+proof fn run_has_a_frame(search: Search, samples: [i16], slots: [Slot], from: Int, to: Int) {
+  require search.can_filter(samples, slots), 0 <= from < to <= slots.size
+  require starts_run(slots, from), starts_run(slots, to)
+  require slots[to - 1].number == slots[from].number + to - 1 - from
 
-  spec frame = members[to - 1].number - search.whole_hops
+  spec frame = slots[to - 1].number - search.whole_hops
 
-  claim members[from].number <= frame
+  claim slots[from].number <= frame
     and search.fits(samples.size.ceil_div(search.view.stride), frame)
-  claim 0 <= search.start_of(members[from].number) <= search.start_of(frame)
+  claim 0 <= search.start_of(slots[from].number) <= search.start_of(frame)
 }
 
 proof fn one_more_run(
   search: Search,
   samples: [i16],
-  members: [Member],
+  slots: [Slot],
   hops_before: [Hop],
   hops: [Hop],
   kept_before: [i16],
   kept: [i16],
   used: Int,
 ) {
-  require hops_before.size < hops.size <= members.size, hops_before.is_prefix_of(hops)
+  require hops_before.size < hops.size <= slots.size, hops_before.is_prefix_of(hops)
 
-  spec (from, last) =
-    (search.start_of(members[hops_before.size].number), members[hops.size - 1].number)
+  spec (from, last) = (search.start_of(slots[hops_before.size].number), slots[hops.size - 1].number)
   spec size = search.start_of(last - search.whole_hops) + search.window + search.longest_lag - from
 
-  require are_runs(members, search.whole_hops), starts_run(members, hops_before.size), size >= 0
-  require search.are_laid_out(samples, members, hops_before, kept_before, used)
-  require search.is_run(members, hops, hops_before.size, used - from)
+  require are_runs(slots, search.whole_hops), starts_run(slots, hops_before.size), size >= 0
+  require search.are_laid_out(samples, slots, hops_before, kept_before, used)
+  require search.is_run(slots, hops, hops_before.size, used - from)
   require 0 <= used <= kept_before.size <= kept.size,
     used + size + search.window + scores.overrun <= kept.size
   require every at in 0..used { kept[at] == kept_before[at] }
@@ -170,21 +169,21 @@ proof fn one_more_run(
     kept[at] == search.view.sample(samples, from + at - used)
   }
 
-  claim search.are_laid_out(samples, members, hops, kept, used + size)
+  claim search.are_laid_out(samples, slots, hops, kept, used + size)
 
   prove every at in hops_before.size..hops.size {
     hops[at].start + search.window + search.longest_lag + scores.overrun <= kept.size
   } by {
-    starts_rise(search, members[at].number, last)
+    starts_rise(search, slots[at].number, last)
   }
 
   prove every at in 0..hops.size {
-    if members[at].is_wanted {
-      search.has_span(samples, members[at].number, hops, at, kept, used + size)
+    if slots[at].is_wanted {
+      search.has_span(samples, slots[at].number, hops, at, kept, used + size)
     }
   } by {
     if at < hops_before.size {} else {
-      starts_rise(search, members[hops_before.size].number, members[at].number - search.whole_hops)
+      starts_rise(search, slots[hops_before.size].number, slots[at].number - search.whole_hops)
     }
   }
 }
@@ -192,13 +191,13 @@ proof fn one_more_run(
 proof fn hops_can_be_loaded(
   search: Search,
   samples: [i16],
-  members: [Member],
+  slots: [Slot],
   hops: [Hop],
   kept: [i16],
   chosen: [Hop; lanes],
   batch: Int,
 ) {
-  require search.are_laid_out(samples, members, hops, kept, kept.size), 0 <= batch < hops.size
+  require search.are_laid_out(samples, slots, hops, kept, kept.size), 0 <= batch < hops.size
   require every k in 0..lanes {
     chosen[k] == hops[if batch + k < hops.size { batch + k } else { batch }]
   }
@@ -210,28 +209,28 @@ proof fn hops_can_be_loaded(
   }
 
   prove every at, hop in hops { hop.head <= hop.size <= search.window } by {
-    hop_is_sound(search, members[at].number)
+    hop_is_sound(search, slots[at].number)
   }
 
   prove every a in 0..hops.size {
     every b in 0..hops.size { hops[a].head <= hops[b].head + 1 }
   } by {
-    heads_are_close(search, members[a].number, members[b].number)
+    heads_are_close(search, slots[a].number, slots[b].number)
   }
 }
 
 proof fn wanted_ends_a_window(
   search: Search,
   samples: [i16],
-  members: [Member],
+  slots: [Slot],
   hops: [Hop],
   loaded: Batch,
   batch: Int,
   k: Int,
 ) {
-  require search.are_laid_out(samples, members, hops, loaded.band, loaded.band.size),
-    are_runs(members, search.whole_hops)
-  require 0 <= k < lanes, batch >= 0, batch + k < hops.size, members[batch + k].is_wanted
+  require search.are_laid_out(samples, slots, hops, loaded.band, loaded.band.size),
+    are_runs(slots, search.whole_hops)
+  require 0 <= k < lanes, batch >= 0, batch + k < hops.size, slots[batch + k].is_wanted
   require loaded.window == search.window,
     loaded.longest_lag == search.longest_lag,
     loaded.whole_hops == search.whole_hops
@@ -241,9 +240,9 @@ proof fn wanted_ends_a_window(
       and loaded.earlier is some(earlier)
       and every j in 0..lanes { earlier[j] == hops[batch - lanes + j] })
   claim loaded.ends_window(k)
-    and loaded.span(k) == search.span_of(samples, members[batch + k].number - search.whole_hops)
+    and loaded.span(k) == search.span_of(samples, slots[batch + k].number - search.whole_hops)
 
-  (at, number, first) = (batch + k, members[batch + k].number, k - search.whole_hops)
+  (at, number, first) = (batch + k, slots[batch + k].number, k - search.whole_hops)
   prove every j in first..k {
     loaded.hop(j).start >= loaded.span_start(k)
       and loaded.hop(j).start + loaded.hop(j).size == loaded.hop(j + 1).start <= loaded.hop(k).start
@@ -253,58 +252,58 @@ proof fn wanted_ends_a_window(
   }
 }
 
-// The group's scorer and finder are this search's, and the finder is ready for a batch.
-spec fn Search.owns(self, group: Group) -> Bool {
-  group.scorer.window == @window
-    and group.scorer.longest_lag == @longest_lag
-    and group.scorer.whole_hops == @whole_hops
-    and identical(group.finder.range, @range)
-    and group.finder.is_fresh()
+// The bundle's scorer and finder are this search's, and the finder is ready for a batch.
+spec fn Search.owns(self, bundle: Bundle) -> Bool {
+  bundle.scorer.window == @window
+    and bundle.scorer.longest_lag == @longest_lag
+    and bundle.scorer.whole_hops == @whole_hops
+    and identical(bundle.finder.range, @range)
+    and bundle.finder.is_fresh()
 }
 
 // The last hops that the scorer finished were those from number `batch` on.
-spec fn Group.has_scored(self, batch: Int) -> Bool {
+spec fn Bundle.has_scored(self, batch: Int) -> Bool {
   batch >= 0
     and @scorer.is_finished()
     and @scorer.batch.band == @kept
     and every k in 0..min(lanes, @hops.size - batch) { @scorer.batch.hops[k] == @hops[batch + k] }
 }
 
-// The group is filtered, and its batches before the one at number `batch` have been scored.
-spec fn Search.can_score(self, samples: [i16], group: Group, batch: Int) -> Bool {
-  @owns(group)
-    and batch < group.members.size == group.hops.size
-    and (batch == 0 or (batch >= lanes and group.has_scored(batch - lanes)))
-    and are_runs(group.members, @whole_hops)
-    and @are_laid_out(samples, group.members, group.hops, group.kept, group.kept.size)
+// The bundle is filtered, and its batches before the one at number `batch` have been scored.
+spec fn Search.can_score(self, samples: [i16], bundle: Bundle, batch: Int) -> Bool {
+  @owns(bundle)
+    and batch < bundle.slots.size == bundle.hops.size
+    and (batch == 0 or (batch >= lanes and bundle.has_scored(batch - lanes)))
+    and are_runs(bundle.slots, @whole_hops)
+    and @are_laid_out(samples, bundle.slots, bundle.hops, bundle.kept, bundle.kept.size)
 }
 
-// There's a wanted member at number `at`, and its frame's span isn't too faint.
+// There's a wanted slot at number `at`, and its frame's span isn't too faint.
 spec fn Search.is_audible(
   self,
   samples: [i16],
   silence_swing: u16,
-  members: [Member],
+  slots: [Slot],
   at: Int,
 ) -> Bool {
-  0 <= at < members.size
-    and members[at].is_wanted
-    and not @is_too_faint(@span_of(samples, members[at].number - @whole_hops), silence_swing)
+  0 <= at < slots.size
+    and slots[at].is_wanted
+    and not @is_too_faint(@span_of(samples, slots[at].number - @whole_hops), silence_swing)
 }
 
-// The frames of the wanted members have their candidates, and the others are as they were.
+// The frames of the wanted slots have their candidates, and the others are as they were.
 spec fn Search.has_filled(
   self,
   samples: [i16],
   silence_swing: u16,
   first: Int,
-  members: [Member],
+  slots: [Slot],
   before: [Options],
   after: [Options],
 ) -> Bool {
   after.size == before.size and every n, options in after {
     options
-      == if wants(members, first + n + @whole_hops) {
+      == if wants(slots, first + n + @whole_hops) {
         @options_in(samples, silence_swing, first + n)
       } else {
         before[n]
@@ -374,35 +373,29 @@ proof fn tile_has_plain_scores(batch: Batch, wanted: u16, first_lag: Int, tile: 
   claim candidates.is_tile_of(scores_in(batch, wanted), wanted, first_lag, tile)
 }
 
-proof fn members_can_be_filtered(
-  search: Search,
-  samples: [i16],
-  members: [Member],
-  from: Int,
-  to: Int,
-) {
+proof fn slots_can_be_filtered(search: Search, samples: [i16], slots: [Slot], from: Int, to: Int) {
   spec view_size = samples.size.ceil_div(search.view.stride)
 
-  require are_runs(members, search.whole_hops), to + search.whole_hops <= search.last_frame()
+  require are_runs(slots, search.whole_hops), to + search.whole_hops <= search.last_frame()
   require search.fits(view_size, from), search.fits(view_size, to - 1)
-  require every member in members { from <= member.number < to + search.whole_hops }
+  require every slot in slots { from <= slot.number < to + search.whole_hops }
 
-  claim search.can_filter(samples, members)
-  claim every at, member in members {
-    if member.is_wanted { member.number >= from + search.whole_hops }
+  claim search.can_filter(samples, slots)
+  claim every at, slot in slots {
+    if slot.is_wanted { slot.number >= from + search.whole_hops }
   } by {
-    if member.is_wanted {
-      prove members[at - search.whole_hops].number == member.number - search.whole_hops
+    if slot.is_wanted {
+      prove slots[at - search.whole_hops].number == slot.number - search.whole_hops
     }
   }
 
-  prove every at, member in members {
-    search.start_of(member.number) >= 0
-      and (not member.is_wanted or search.fits(view_size, member.number - search.whole_hops))
+  prove every at, slot in slots {
+    search.start_of(slot.number) >= 0
+      and (not slot.is_wanted or search.fits(view_size, slot.number - search.whole_hops))
   } by {
-    if member.is_wanted {
-      prove members[at - search.whole_hops].number == member.number - search.whole_hops
-      starts_rise(search, member.number - search.whole_hops, to - 1)
+    if slot.is_wanted {
+      prove slots[at - search.whole_hops].number == slot.number - search.whole_hops
+      starts_rise(search, slot.number - search.whole_hops, to - 1)
     }
   }
 }
