@@ -8,7 +8,7 @@ import ./band { Hertz }
 import ./cents { Cents }
 import ./dips { Dip }
 import ./rows { lanes }
-import ./scores { Row, Tile, tile_lags, zeros }
+import ./scores { Floats, Tile, tile_lags, zeros }
 
 // A key holds a candidate: the complement of its cost, above its pitch in cents above 1 Hz. So a
 // larger key is likelier, or is as likely and higher. Costs are in thousandths. A dip's is about 0
@@ -57,11 +57,11 @@ pub const no_options: Options = [no_key; most_candidates]
 
 // A dip in each lane, with the scores around it and the total of those up to it.
 data Dips {
-  lag: Row = zeros,
-  before: Row = zeros,
-  here: Row = zeros,
-  after: Row = zeros,
-  total: Row = zeros,
+  lag: Floats = zeros,
+  before: Floats = zeros,
+  here: Floats = zeros,
+  after: Floats = zeros,
+  total: Floats = zeros,
 }
 
 // The band's sample rate, and the pitches to search.
@@ -99,8 +99,8 @@ pub inline fn offer(edit options: Options, pitch: u16, cost: u16, range: Range) 
 }
 
 pub type Keys = [Key; lanes]
-type Recent = [Row; 2 + tile_lags]
-type Totals = [Row; 1 + tile_lags]
+type Recent = [Floats; 2 + tile_lags]
+type Totals = [Floats; 1 + tile_lags]
 type Found = [u64; tile_lags / 4]
 
 pub type Finder {
@@ -231,7 +231,7 @@ inline fn screened(
 }
 
 // A parabola's bottom is at most an eighth of its bend below its lowest score.
-inline fn least_bottoms(here: Row, rise: Row, next_rise: Row, scale: F64) -> Row {
+inline fn least_bottoms(here: Floats, rise: Floats, next_rise: Floats, scale: F64) -> Floats {
   claim every k in 0..lanes {
     identical(result[k], (rise[k] - next_rise[k]).mul_add(0.125, here[k]) * scale)
   }
@@ -244,13 +244,13 @@ inline fn least_bottoms(here: Row, rise: Row, next_rise: Row, scale: F64) -> Row
   least
 }
 
-inline fn store(edit out: Row, row: Row) {
+inline fn store(edit out: Floats, row: Floats) {
   claim identical(out, row)
 
   for k in 0..lanes { out[k] = row[k] }
 }
 
-inline fn below(a: Row, b: Row) -> u16 {
+inline fn below(a: Floats, b: Floats) -> u16 {
   claim every k in 0..lanes { has_bit(result, k) == (a[k] < b[k]) }
 
   masks.bitmask_x16(k => a[k] < b[k])

@@ -2,16 +2,16 @@
 import ./lookahead { Lookahead }
 import ./plain
 import ./rows { lanes }
-import ./scores { Hop, Row, Scorer, overrun, tile_lags, zeros }
+import ./scores { Hop, Floats, Scorer, overrun, tile_lags, zeros }
 import ./sums
 
 // Returns a row of scores for each lag, from 0 up.
-pub simd fn all_scores(edit scorer: Scorer, edit ahead: Lookahead) -> List<Row> {
+pub simd fn all_scores(edit scorer: Scorer, edit ahead: Lookahead) -> List<Floats> {
   proved require scorer.is_ready()
   claim result.size == scorer.longest_lag + 1
   claim every lag, row in result { (old scorer).batch.has_scores(row, lag) }
 
-  var found = List<Row>(), squares = zeros, tile_scores = [zeros; tile_lags]
+  var found = List<Floats>(), squares = zeros, tile_scores = [zeros; tile_lags]
   for tile in 0..scorer.tile_count() {
     invariant found.size == max(scorer.first_lag(tile), 0)
 

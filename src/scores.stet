@@ -8,6 +8,8 @@
 // to the next, which leaves a dot product. A window is a few whole hops from frame to frame, and
 // then the head of one more. So each hop's products are worked out once, and shared by the windows
 // that overlap there. A batch of sixteen hops is done side by side, one in each lane.
+//
+// The samples are called the band here, and those of its pulses are scored in just the same way.
 part proofs/scores
 
 import ./lookahead { Lookahead }
@@ -32,10 +34,10 @@ const margin = tile_lags / 2
 pub data Hop { start: Size, head: Size, size: Size }
 
 // Every score is a whole number below 2^52, so an F64 holds it exactly.
-pub type Row = [F64; lanes]
-pub type Tile = [Row; tile_lags]
+pub type Floats = [F64; lanes]
+pub type Tile = [Floats; tile_lags]
 
-pub const zeros: Row = [0.0; lanes]
+pub const zeros: Floats = [0.0; lanes]
 
 // Half a row can be widened as it's loaded, where a whole one takes three more instructions.
 type Halves = [[i32; lanes / 2]; 2]
@@ -126,7 +128,7 @@ pub spec fn Batch.span(self, k: Int) -> [i16] {
 }
 
 // Each lane that ends a window has the plain version's score for this lag.
-pub spec fn Batch.has_scores(self, row: Row, lag: Int) -> Bool {
+pub spec fn Batch.has_scores(self, row: Floats, lag: Int) -> Bool {
   every k in 0..lanes {
     if @ends_window(k) { is_exactly(row[k], sums.score_of(@span(k), @window, lag)) }
   }
@@ -489,7 +491,7 @@ pub inline fn Scorer.first_lag(self, tile: Size) -> Int {
 pub inline fn Scorer.score_tile(
   edit self,
   tile: Size,
-  edit squares: Row,
+  edit squares: Floats,
   edit scores: Tile,
   edit ahead: Lookahead,
 ) {
@@ -510,19 +512,19 @@ pub inline fn Scorer.score_tile(
     @add_up(
       tile,
       inset,
-      Shape { head_pieces: 1, pieces: 2, whole_hops: 2, lag_zero: -1 },
+      Makeup { head_pieces: 1, pieces: 2, whole_hops: 2, lag_zero: -1 },
       edit squares,
       edit scores,
     )
   } else {
-    shape = Shape {
+    makeup = Makeup {
       head_pieces: @head_pieces,
       pieces: @pieces.size,
       whole_hops: @whole_hops,
       lag_zero: -first_lag,
     }
 
-    @add_up(tile, inset, shape, edit squares, edit scores)
+    @add_up(tile, inset, makeup, edit squares, edit scores)
   }
 }
 
@@ -662,7 +664,7 @@ inline fn add_edge(
 }
 
 // What a tile's scores are made of. `lag_zero` is where lag 0 is in the tile, or is negative.
-data Shape { head_pieces: Size, pieces: Size, whole_hops: Size, lag_zero: Int }
+data Makeup { head_pieces: Size, pieces: Size, whole_hops: Size, lag_zero: Int }
 
 // Turns a tile's products into its scores. `squares` has the energy of both windows at the last
 // lag.
@@ -670,16 +672,17 @@ inline fn Scorer.add_up(
   edit self,
   tile: Size,
   inset: Size,
-  shape: Shape,
-  edit squares: Row,
+  makeup: Makeup,
+  edit squares: Floats,
   edit scores: Tile,
 ) {
   spec first_lag = (old self).first_lag(tile)
 
   proved require tile < @tile_count() and @has_reached(tile, squares)
   proved require 2 * inset == (@tile_count() - 1 - tile) * tile_lags
-  proved require shape.head_pieces == @head_pieces and shape.pieces == @pieces.size
-  proved require shape.whole_hops == @whole_hops and max(shape.lag_zero, -1) == max(-first_lag, -1)
+  proved require makeup.head_pieces == @head_pieces and makeup.pieces == @pieces.size
+  proved require makeup.whole_hops == @whole_hops
+    and max(makeup.lag_zero, -1) == max(-first_lag, -1)
   proved require every n in max(-first_lag, 0)..tile_lags {
     have_totals(@sums[..@head_pieces], @sums[@head_pieces..@pieces.size], @batch, n, first_lag + n)
   }
@@ -694,9 +697,9 @@ inline fn Scorer.add_up(
   }
 
   spec (batch, layout) = (@batch, @layout)
-  (heads, rests) = (@sums[..shape.head_pieces], @sums[shape.head_pieces..shape.pieces])
+  (heads, rests) = (@sums[..makeup.head_pieces], @sums[makeup.head_pieces..makeup.pieces])
   edit carried = @carried[tile * tile_lags..][..tile_lags]
-  for n in max(shape.lag_zero, 0)..tile_lags {
+  for n in max(makeup.lag_zero, 0)..tile_lags {
     invariant first_lag + n == 0 or batch.has_squares(squares, first_lag + n - 1)
     invariant every i in 0..tile_lags { batch.carries(carried[i], first_lag + i, i < n) }
 
@@ -705,7 +708,7 @@ inline fn Scorer.add_up(
       heads,
       rests,
       n,
-      shape.whole_hops,
+      makeup.whole_hops,
       edit carried[n],
       proof_only(batch),
       proof_only(lag),
@@ -713,7 +716,7 @@ inline fn Scorer.add_up(
     doubled = plus(dot, dot)
 
     // At lag 0 the windows are the same. Then the earlier and the later take turns to move out.
-    if n == shape.lag_zero {
+    if n == makeup.lag_zero {
       squares = doubled
       proof squares_begin(batch, dot, squares)
     } else if n % 2 == 0 {
@@ -730,7 +733,7 @@ inline fn Scorer.add_up(
 }
 
 // Adds up the pieces' products for lag n of the tile. There's usually just one piece.
-inline fn total_of(pieces: [Sums], n: Size) -> Row {
+inline fn total_of(pieces: [Sums], n: Size) -> Floats {
   proved require 1 <= pieces.size <= 1 << 20 and n < tile_lags
   claim every k in 0..lanes { is_exactly(result[k], total(pieces, pieces.size, n, k)) }
 
@@ -759,7 +762,7 @@ inline fn join_hops(
   edit carried: [F64; most_hops],
   batch: ProofOnly<Batch>,
   lag: ProofOnly<Int>,
-) -> Row {
+) -> Floats {
   proved require 1 <= heads.size <= 1 << 20 and 1 <= rests.size <= 1 << 20 and n < tile_lags
   proved require batch.is_small() and count == batch.whole_hops and 0 <= lag <= batch.longest_lag
   proved require have_totals(heads, rests, batch, n, lag) and batch.carries(carried, lag, false)
@@ -787,7 +790,7 @@ inline fn join_hops(
   dot
 }
 
-pub inline fn plus(a: Row, b: Row) -> Row {
+pub inline fn plus(a: Floats, b: Floats) -> Floats {
   claim every k in 0..lanes { identical(result[k], a[k] + b[k]) }
 
   var row = [0.0; lanes]
@@ -795,7 +798,7 @@ pub inline fn plus(a: Row, b: Row) -> Row {
   row
 }
 
-pub inline fn minus(a: Row, b: Row) -> Row {
+pub inline fn minus(a: Floats, b: Floats) -> Floats {
   claim every k in 0..lanes { identical(result[k], a[k] - b[k]) }
 
   var row = [0.0; lanes]
@@ -809,7 +812,7 @@ inline fn store_halves(edit out: Halves, row: [i32; lanes]) {
   for k in 0..lanes { out[k / 8][k % 8] = row[k] }
 }
 
-inline fn widened(halves: Halves) -> Row {
+inline fn widened(halves: Halves) -> Floats {
   claim every k in 0..lanes { identical(result[k], F64(lane_of(halves, k))) }
   claim every k in 0..lanes { is_exactly(result[k], lane_of(halves, k)) }
 

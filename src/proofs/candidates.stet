@@ -2,13 +2,13 @@
 part of candidates
 
 // In each wanted lane, the row has the score for this lag.
-pub spec fn is_row_of(all: Lists, lag: Int, row: Row) -> Bool {
+pub spec fn is_row_of(all: Lists, lag: Int, row: Floats) -> Bool {
   all.size == lanes and every k in 0..lanes {
     if all[k].size > 0 { identical(row[k], F64(dips.score_at(all[k], lag))) }
   }
 }
 
-spec fn is_total_of(all: Lists, lag: Int, row: Row) -> Bool {
+spec fn is_total_of(all: Lists, lag: Int, row: Floats) -> Bool {
   all.size == lanes and every k in 0..lanes {
     if all[k].size > 0 { identical(row[k], dips.total_to(all[k], lag)) }
   }
@@ -36,7 +36,7 @@ spec fn cover(recent: Recent, totals: Totals, all: Lists, first_lag: Int, count:
     and every n in 1..count + 1 { is_total_of(all, first_lag - 2 + n, totals[n]) }
 }
 
-spec fn are_at(here: Row, rise: Row, total: Row, all: Lists, lag: Int) -> Bool {
+spec fn are_at(here: Floats, rise: Floats, total: Floats, all: Lists, lag: Int) -> Bool {
   is_row_of(all, lag, here) and is_total_of(all, lag - 1, total) and every k in 0..lanes {
     if all[k].size > 0 {
       identical(rise[k], here[k] - F64(dips.score_at(all[k], lag - 1)))

@@ -677,7 +677,7 @@ spec fn Scorer.has_done(self, tiles: Int) -> Bool {
 pub spec fn Scorer.is_ready(self) -> Bool { @is_loaded() and @has_done(0) }
 pub spec fn Scorer.is_finished(self) -> Bool { @has_done(@tile_count()) }
 
-pub spec fn Scorer.has_reached(self, tile: Size, squares: Row) -> Bool {
+pub spec fn Scorer.has_reached(self, tile: Size, squares: Floats) -> Bool {
   @is_loaded()
     and @has_done(tile)
     and (tile == 0
@@ -697,7 +697,7 @@ spec fn Batch.dot_of(self, k: Int, back: Int, lag: Int) -> Int {
   @up_to(@hop(k).start + @hop(k).head, lag) - @up_to(@hop(k - back).start, lag)
 }
 
-spec fn Batch.has_dots(self, row: Row, back: Int, lag: Int) -> Bool {
+spec fn Batch.has_dots(self, row: Floats, back: Int, lag: Int) -> Bool {
   every k in 0..lanes {
     if @ends_window(k) { is_exactly(row[k], @dot_of(k, back, lag)) }
   }
@@ -709,9 +709,9 @@ proof fn hops_are_whole(
   rests: [Sums],
   n: Int,
   lag: Int,
-  head: Row,
-  rest: Row,
-  whole: Row,
+  head: Floats,
+  rest: Floats,
+  whole: Floats,
 ) {
   require batch.is_small(), 0 <= lag <= batch.longest_lag, have_totals(heads, rests, batch, n, lag)
   require every k in 0..lanes {
@@ -744,8 +744,8 @@ proof fn one_hop_back(
   wholes: [F64; most_hops + lanes],
   back: Int,
   lag: Int,
-  before: Row,
-  after: Row,
+  before: Floats,
+  after: Floats,
 ) {
   require batch.is_small(), 0 <= lag <= batch.longest_lag, 0 <= back < batch.whole_hops
   require batch.has_wholes(wholes, lag), batch.has_dots(before, back, lag)
@@ -784,7 +784,7 @@ spec fn Batch.squares_of(self, k: Int, lag: Int) -> Int {
   @energy_at(k, (@longest_lag - lag) / 2) + @energy_at(k, (@longest_lag - lag) / 2 + lag)
 }
 
-spec fn Batch.has_squares(self, row: Row, lag: Int) -> Bool {
+spec fn Batch.has_squares(self, row: Floats, lag: Int) -> Bool {
   opaque
 
   every k in 0..lanes {
@@ -807,7 +807,7 @@ proof fn window_is_bounded(batch: Batch, k: Int, lag: Int) {
   sums.is_bounded(batch.band, start + lag, start + lag + batch.window, 0)
 }
 
-proof fn squares_begin(batch: Batch, dot: Row, squares: Row) {
+proof fn squares_begin(batch: Batch, dot: Floats, squares: Floats) {
   require batch.is_small(), batch.has_dots(dot, batch.whole_hops, 0)
   require every k in 0..lanes { identical(squares[k], dot[k] + dot[k]) }
   claim batch.has_squares(squares, 0)
@@ -826,8 +826,8 @@ proof fn earlier_moves(
   gains: [Halves],
   offset: Int,
   lag: Int,
-  before: Row,
-  after: Row,
+  before: Floats,
+  after: Floats,
 ) {
   require batch.is_small(), has_gains(gains, batch), 1 <= lag <= batch.longest_lag <= gains.size
   require batch.longest_lag - lag == 2 * offset + 1, batch.has_squares(before, lag - 1)
@@ -851,8 +851,8 @@ proof fn later_moves(
   gains: [Halves],
   offset: Int,
   lag: Int,
-  before: Row,
-  after: Row,
+  before: Floats,
+  after: Floats,
 ) {
   require batch.is_small(), has_gains(gains, batch), 1 <= lag <= batch.longest_lag <= gains.size
   require batch.longest_lag + lag == 2 * offset + 2, batch.has_squares(before, lag - 1)
@@ -875,9 +875,9 @@ proof fn scores_are_plain(
   batch: Batch,
   layout: Layout,
   lag: Int,
-  dot: Row,
-  squares: Row,
-  scores: Row,
+  dot: Floats,
+  squares: Floats,
+  scores: Floats,
 ) {
   require batch.is_small(), layout.suits(batch), 0 <= lag <= batch.longest_lag
   require batch.has_dots(dot, batch.whole_hops, lag), batch.has_squares(squares, lag)
