@@ -240,9 +240,9 @@ pub fn analyze(
     }
   }
 
-  // Nor does it in an outline, which is only filled in where the track has sound.
+  // Nor does it in an outline, which is only filled in on frames that were searched.
   claim if succeeds {
-    tracking.has_sound_outside_silence(
+    tracking.is_searched_outside_silence(
       result.track,
       samples,
       sample_rate.ceil_div(settings.floor_hz),

@@ -199,11 +199,11 @@ inline fn screened(
     least = least_bottoms(here, rise, next_rise, scale)
     was_falling = falling
     falling = below(next_rise, zeros)
-    marks = marks_of(was_falling, falling, below(least, next_total), wanted)
+    dip_bits = dip_bits_of(was_falling, falling, below(least, next_total), wanted)
     prove every k in 0..lanes {
       if all[k].size > 0 {
         identical(next_total[k], dips.total_to(all[k], first_lag - 1 + n))
-          and is_marked_well(has_bit(marks, k), all[k], first_lag - 1 + n)
+          and is_marked_well(has_bit(dip_bits, k), all[k], first_lag - 1 + n)
       }
     } by {
       lane_is_screened(
@@ -221,7 +221,7 @@ inline fn screened(
 
     proof scale_grows(scale, first_lag - 1 + n, n)
 
-    found[n / 4] |= u64(marks) << (lanes * (n % 4))
+    found[n / 4] |= u64(dip_bits) << (lanes * (n % 4))
     (here, rise, total, scale) = (tile[n], next_rise, next_total, scale + screen)
     store(edit recent[n + 2], here)
     store(edit totals[n + 1], total)
@@ -256,7 +256,7 @@ inline fn below(a: Floats, b: Floats) -> u16 {
   masks.bitmask_x16(k => a[k] < b[k])
 }
 
-inline fn marks_of(was_falling: u16, falling: u16, deep: u16, wanted: u16) -> u16 {
+inline fn dip_bits_of(was_falling: u16, falling: u16, deep: u16, wanted: u16) -> u16 {
   claim every k in 0..lanes {
     has_bit(result, k)
       == (has_bit(was_falling, k)

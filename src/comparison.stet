@@ -71,9 +71,9 @@ fn first_bad_tag(recordings: [Contour], tags: [Tag]) -> Size? {
 
   var is_tagged = recordings.map(recording => List.filled(recording.summaries.size, false))
   for index, tag in tags {
-    invariant every n, marks in is_tagged {
-      every syllable, mark in marks {
-        mark == any i in 0..index { tags[i].recording == n and tags[i].syllable == syllable }
+    invariant every n, flags in is_tagged {
+      every syllable, flag in flags {
+        flag == any i in 0..index { tags[i].recording == n and tags[i].syllable == syllable }
       }
     }
 
@@ -262,8 +262,8 @@ fn Contour.joined_pitch(self, summary: Summary, n: Size) -> Int? {
     return if @keeps(summary, n) { Int(pitch) } else { none }
   }
 
-  // Silence never receives a pitch, however short it is.
-  if not @track.has_sound[n] { return none }
+  // Silence isn't searched, and never receives a pitch, however short it is.
+  if not @track.searched[n] { return none }
 
   join = try gaps.join(@track.pitches, n)
   if @keeps(summary, join.before) and @keeps(summary, join.after) { join.pitch } else { none }

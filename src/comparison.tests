@@ -435,7 +435,7 @@ test "a comparison matches the plain version" (seed: u32) {
 }
 
 // A drawn survey's comparison, worked out by hand from the contours' public fields, and from which
-// frames have sound.
+// frames were searched.
 fn plain_comparison(recordings: [Contour], tags: [Tag]) -> Comparison {
   var rows = List<Row>(), towns = List<Group>()
   for group in drawn_groups {
@@ -511,7 +511,7 @@ fn plain_outline(contour: Contour, summary: Summary) -> Outline {
           and (q - p).abs() < 600
           and inside[a + 1..b].all(frame => frame.pitch is none) {
         for n in a + 1..b {
-          if contour.track.has_sound[first + n] {
+          if contour.track.searched[first + n] {
             joined[n] = p + ((q - p) * (n - a)).floor_div(b - a)
           }
         }

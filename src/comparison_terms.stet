@@ -173,7 +173,7 @@ spec fn Contour.is_outline_point(
 // Frame n is kept at this pitch, or else it has sound and is at this pitch on a short gap's line.
 spec fn Contour.has_pitch_at(self, summary: Summary, n: Int, pitch: Int) -> Bool {
   @kept_pitch(summary, n) == pitch
-    or (@track.has_sound.get(n) == true and any a: Int {
+    or (@track.searched.get(n) == true and any a: Int {
       any b: Int {
         a < n < b
           and @is_short_gap(summary, a, b)
@@ -217,7 +217,7 @@ spec fn Contour.is_faithful_point(
   @usual is some(was) and usual is some(now) and any n in 0..@frames.size {
     @frames[n].position == frame.position and match @kept_pitch(summary, n) {
       some(kept) => pitch + now == kept + was
-      none => @track.has_sound.get(n) == true and @is_flanked(summary, n, pitch + now - was)
+      none => @track.searched.get(n) == true and @is_flanked(summary, n, pitch + now - was)
     }
   }
 }

@@ -226,15 +226,15 @@ simd fn gather_pairs(
     square = rows.pairs_across(band, starts, step * 2 * lanes)
 
     edit out = pairs[step * 2 * lanes..][..2 * lanes]
-    edit marks = energies[4 * step + 1..][..4]
+    edit so_far = energies[4 * step + 1..][..4]
     for n in 0..lanes {
-      invariant every i in 0..n / 4 { is_energy(marks[i], band, hops, 4 * (4 * step + 1 + i)) }
+      invariant every i in 0..n / 4 { is_energy(so_far[i], band, hops, 4 * (4 * step + 1 + i)) }
 
       out[2 * n] = square[n]
       spec before = energy
       add_energy(edit energy, square[n])
       proof energy_grows(before, energy, square[n], band, hops, step * lanes + n)
-      if n % 4 == 3 { marks[n / 4] = energy }
+      if n % 4 == 3 { so_far[n / 4] = energy }
     }
   }
 

@@ -215,7 +215,7 @@ spec fn Search.options_at(self, samples: [i16], silence_swing: u16, frame: Int) 
 // recording at a time.
 pub fn Search.find_all(self, samples: [i16], silence_swing: u16) -> (List<Options>, List<Bool>) {
   claim result.0 == @options_of(samples, silence_swing) and result.1.size == result.0.size
-  claim every n, mark in result.1 { mark == @is_searched(samples, silence_swing, n) }
+  claim every n, flag in result.1 { flag == @is_searched(samples, silence_swing, n) }
 
   count = frames.count_before(samples.size, @rate)
   var found = List.filled(count, candidates.no_options), searched = List.filled(count, false)
@@ -232,9 +232,9 @@ pub fn Search.find_all(self, samples: [i16], silence_swing: u16) -> (List<Option
         }
     }
 
-    // The marks keep step with the candidates.
-    invariant searched.size == count and every n, mark in searched {
-      mark == (n < part * size and @is_searched(samples, silence_swing, n))
+    // The flags keep step with the candidates.
+    invariant searched.size == count and every n, flag in searched {
+      flag == (n < part * size and @is_searched(samples, silence_swing, n))
     }
 
     @find(
@@ -249,7 +249,7 @@ pub fn Search.find_all(self, samples: [i16], silence_swing: u16) -> (List<Option
   (found, searched)
 }
 
-// Fills in `out` for the frames that start at number `first`, and marks them in `searched`. A
+// Fills in `out` for the frames that start at number `first`, and flags them in `searched`. A
 // silent frame's items are left alone.
 pub fn Search.find(
   self,
@@ -262,7 +262,7 @@ pub fn Search.find(
   require searched.size == out.size
   proved require (first + out.size - 1) * @rate < frames.per_second * samples.size
   claim @has_found(samples, silence_swing, first, first + out.size, old out, out)
-  claim @has_marked(samples, silence_swing, first, first + out.size, old searched, searched)
+  claim @has_flagged(samples, silence_swing, first, first + out.size, old searched, searched)
 
   (first_fit, end_fit) = @frames_that_fit(@view.size(samples))
   end = min(first + out.size, end_fit)
@@ -278,13 +278,13 @@ pub fn Search.find(
   while frame < end {
     invariant @owns(bundle) and max(first, first_fit) <= frame <= end
     invariant @has_found(samples, silence_swing, first, frame, old out, out)
-    invariant @has_marked(samples, silence_swing, first, frame, old searched, searched)
+    invariant @has_flagged(samples, silence_swing, first, frame, old searched, searched)
     decreases end - frame
 
     spec (from, before) = (frame, out)
     frame = @gather(samples, edit ahead, silence_swing, frame, end, edit bundle.slots)
     proof slots_can_be_filtered(self, samples, bundle.slots, from, frame)
-    mark_wanted(bundle.slots, first + @whole_hops, edit searched)
+    flag_wanted(bundle.slots, first + @whole_hops, edit searched)
     @filter_runs(samples, edit bundle)
 
     // Later samples are fetched while this bundle is scored, far enough ahead to cover a pause.
@@ -369,16 +369,16 @@ inline fn add_slots(edit slots: List<Slot>, from: Size, last: Size, whole_hops: 
   for number in from..last + 1 { slots.push(Slot { number, is_wanted: number == last }) }
 }
 
-// Marks the wanted slots, in a list whose first item is for hop number `first`.
-fn mark_wanted(slots: [Slot], first: Int, edit marks: [Bool]) {
+// Flags the wanted slots, in a list whose first item is for hop number `first`.
+fn flag_wanted(slots: [Slot], first: Int, edit searched: [Bool]) {
   proved require every slot in slots {
-    if slot.is_wanted { first <= slot.number < first + marks.size }
+    if slot.is_wanted { first <= slot.number < first + searched.size }
   }
 
-  claim every n, mark in marks { mark == ((old marks)[n] or wants(slots, first + n)) }
+  claim every n, flag in searched { flag == ((old searched)[n] or wants(slots, first + n)) }
 
   for slot in slots {
-    if slot.is_wanted { marks[slot.number - first] = true }
+    if slot.is_wanted { searched[slot.number - first] = true }
   }
 }
 

@@ -9,7 +9,7 @@ pub data Settings {
   // Sound is silence if its swing, from the lowest sample to the highest, is no more than this.
   // The default is 60 dB below full scale.
   silence_swing: u16 = 64,
-  // It's also silence if it's this far below the loudest vowel of the recording.
+  // It's also silence if it's this far below the recording's loudest sustained sound.
   silence_below_db: u8 = 35,
   // A syllable with fewer voiced frames than this gets no label. Those set aside don't count.
   min_voiced_frames: FrameCount = 5,

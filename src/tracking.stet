@@ -9,16 +9,16 @@ import ./search { Search, silence_is_not_searched, sound_is_searched }
 import ./settings { Settings }
 import ./silence { is_in_silence }
 
-// `pitches` has an item for each frame, in cents above 1 Hz. `has_sound` is false for a frame
+// `pitches` has an item for each frame, in cents above 1 Hz. `searched` is false for a frame
 // that's silent, or too near an end to be searched. `silence_swing` is the higher of the two levels
 // that the settings gave.
 pub type Track {
   pub readonly rate: SampleRate,
   pub readonly pitches: List<u16?>,
-  pub readonly has_sound: List<Bool>,
+  pub readonly searched: List<Bool>,
   pub readonly silence_swing: u16,
 }
-  claim @has_sound.size == @pitches.size
+  claim @searched.size == @pitches.size
   claim (@pitches.size - 1) * @rate < frames.per_second << 48
   claim every found in @pitches { (found else 0) <= 20 * cents.per_octave }
 
@@ -49,13 +49,13 @@ pub spec fn is_traced(found: Track, samples: [i16], of_band: Search, of_pulses: 
   }
 }
 
-// A frame in silence has no sound. Any other has, if there's a voiced frame on each side of it.
-pub spec fn has_sound_outside_silence(found: Track, samples: [i16], reach: Int) -> Bool {
-  every n, has_sound in found.has_sound {
+// A frame in silence isn't searched. Any other is, if there's a voiced frame on each side of it.
+pub spec fn is_searched_outside_silence(found: Track, samples: [i16], reach: Int) -> Bool {
+  every n, flag in found.searched {
     if is_in_silence(samples, n * found.rate / 100, reach, found.silence_swing) {
-      not has_sound
+      not flag
     } else {
-      has_sound or not is_amid_voice(found.pitches, n)
+      flag or not is_amid_voice(found.pitches, n)
     }
   }
 }
@@ -92,12 +92,12 @@ pub fn track(samples: [i16], rate: SampleRate, settings: Settings) -> Track {
     }
   }
 
-  claim has_sound_outside_silence(result, samples, rate.ceil_div(settings.floor_hz))
+  claim is_searched_outside_silence(result, samples, rate.ceil_div(settings.floor_hz))
 
   of_band = Search.of_band(rate, settings)
   loudest = silence.loudest(samples, rate, of_band.reach)
   silence_swing = max(settings.silence_swing, silence.lowered(loudest, settings.silence_below_db))
-  (options, has_sound) =
+  (options, searched) =
     weighed_candidates(of_band, Search.of_pulses(rate, settings), samples, silence_swing)
   prove every n, each in options {
     if is_in_silence(samples, n * rate / 100, of_band.reach, silence_swing) {
@@ -109,18 +109,18 @@ pub fn track(samples: [i16], rate: SampleRate, settings: Settings) -> Track {
 
   var pitches = path.smoothest(options)
   cut_off(edit pitches, of_band.range.highest)
-  prove every n, found in pitches { found is none or has_sound[n] }
-  prove every n, mark in has_sound {
+  prove every n, found in pitches { found is none or searched[n] }
+  prove every n, flag in searched {
     if is_in_silence(samples, n * rate / 100, of_band.reach, silence_swing) {
-      not mark
+      not flag
     } else {
-      mark or not is_amid_voice(pitches, n)
+      flag or not is_amid_voice(pitches, n)
     }
   } by {
     sound_is_searched(of_band, samples, silence_swing, n)
   }
 
-  Track { rate, pitches, has_sound, silence_swing }
+  Track { rate, pitches, searched, silence_swing }
 }
 
 // Runs both searches. Returns every frame's weighed candidates, and whether its band was searched.
@@ -136,14 +136,14 @@ fn weighed_candidates(
 
   claim result.0 == combining.all_combined(heard, pulses, of_band.range)
     and result.1.size == result.0.size
-  claim every n, mark in result.1 { mark == of_band.is_searched(samples, silence_swing, n) }
+  claim every n, flag in result.1 { flag == of_band.is_searched(samples, silence_swing, n) }
   claim every n, options in result.0 {
     dips.are_valid(options, of_band.range) and (result.1[n] or options == candidates.no_options)
   }
 
-  var (options, has_sound) = of_band.find_all(samples, silence_swing)
+  var (options, searched) = of_band.find_all(samples, silence_swing)
   combining.combine_all(edit options, of_pulses.find_all(samples, silence_swing).0, of_band.range)
-  (options, has_sound)
+  (options, searched)
 }
 
 fn cut_off(edit pitches: [u16?], highest: Cents) {

@@ -22,5 +22,5 @@ test "a track tells a pause from a consonant, though neither has a pitch" {
 
   found = track(tape.samples, tape.rate, Settings {})
   expect found.pitches[31] is none and found.pitches[62] is none
-  for n in 5..70 { expect found.has_sound[n] == not 30 <= n <= 32 }
+  for n in 5..70 { expect found.searched[n] == not 30 <= n <= 32 }
 }

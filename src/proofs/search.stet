@@ -331,7 +331,7 @@ spec fn Search.has_found(
   }
 }
 
-spec fn Search.has_marked(
+spec fn Search.has_flagged(
   self,
   samples: [i16],
   silence_swing: u16,
@@ -340,8 +340,8 @@ spec fn Search.has_marked(
   before: [Bool],
   after: [Bool],
 ) -> Bool {
-  after.size == before.size and every n, mark in after {
-    mark == (before[n] or (first + n < end and @is_searched(samples, silence_swing, first + n)))
+  after.size == before.size and every n, flag in after {
+    flag == (before[n] or (first + n < end and @is_searched(samples, silence_swing, first + n)))
   }
 }
 
