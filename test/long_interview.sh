@@ -1,5 +1,5 @@
 #!/bin/sh
 # Only an optimized build uses vector instructions, or is quick enough for an hour of speech.
 set -e
-stet build bench/main.stet --quiet -o tmp/bench
-tmp/bench
+stet build bench/drift.stet --quiet -o tmp/drift
+tmp/drift

@@ -116,8 +116,23 @@ fn scores_agree(seed: Int, longest_window: Size) -> Bool {
   true
 }
 
+// Scores one window of each size, of full-scale noise and of the extreme samples.
+fn loud_scores_agree() -> Bool {
+  var rng = random.new(1)
+  for window in 0..1100 {
+    noise = List.filled_by(window + 40, _ => i16.wrap(rng.next()))
+    extremes = noise.map(sample => if sample < 30_000 { i16(-32_513) } else { i16.max_value() })
+    for span in [noise, extremes] {
+      if listed.differences(span, window) != plain.differences(span, window) { return false }
+    }
+  }
+
+  true
+}
+
 fn main() {
   count = Env.args().first()?.to_int() else panic("say how many recordings to try")
+  if not loud_scores_agree() { panic("loud scores differ from the plain version") }
   for seed in 0..count {
     sounds = if seed % 100 == 99 { 300 } else { seed % 12 }
     if not agrees(seed, sounds, 500) { panic("recording {seed} differs from the plain version") }

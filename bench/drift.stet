@@ -1,11 +1,7 @@
-// Analyzes an hour of speech with the processor's real vector instructions, and prints how long
-// that took. The hour is one phrase over and over, so any drift shows as a difference between
-// repeats.
+// Checks an hour of speech for drift, and prints how long it took to analyze. The hour is one
+// phrase over and over, so any drift shows as a difference between repeats.
 import pitch { Syllable }
-import random
 import ../demo/voice { Tape }
-import ../src/listed
-import ../src/plain
 
 const rate = 44_100
 const seconds = 3600
@@ -25,21 +21,7 @@ fn check(holds: Bool, rule: Str) {
   if not holds { panic("broken: {rule}") }
 }
 
-fn check_scores() {
-  var rng = random.new(1)
-  for window in 0..1100 {
-    noise = List.filled_by(window + 40, _ => i16.wrap(rng.next()))
-    clipped = noise.map(sample => if sample < 30_000 { i16(-32_513) } else { i16.max_value() })
-    for span in [noise, clipped] {
-      same = listed.differences(span, window) == plain.differences(span, window)
-      check(same, "scores match the plain version")
-    }
-  }
-}
-
 fn main() {
-  check_scores()
-
   one_second = phrase()
   var samples = List<i16>(), syllables = List<Syllable>()
   samples.reserve(seconds * rate)
