@@ -1,7 +1,7 @@
 // Combines what the two searches found into the candidates that the path chooses from.
 import parallel
-import ./candidates { Key, Options, Range, no_key, pitch_of }
-import ./dips { are_valid }
+import ./candidates { Options, Range, no_key }
+import ./dips { are_valid, is_from }
 import ./short_periods
 import ./weighing
 
@@ -14,10 +14,6 @@ pub fn combined(heard: Options, pulses: Options, range: Range) -> Options {
   claim every key in result { key == no_key or is_from(heard, key) or is_from(pulses, key) }
 
   weighing.weighed(short_periods.allowed_for(heard, range), pulses, range)
-}
-
-spec fn is_from(options: Options, key: Key) -> Bool {
-  any other in options { other != no_key and pitch_of(other) == pitch_of(key) }
 }
 
 pub spec fn all_combined(heard: [Options], pulses: [Options], range: Range) -> [Options] {

@@ -117,6 +117,11 @@ pub spec fn are_valid(options: Options, range: Range) -> Bool {
     and every key in options { key == no_key or is_followed(pitch_of(key), range) }
 }
 
+// One of the options has this key's pitch.
+pub spec fn is_from(options: Options, key: Key) -> Bool {
+  any other in options { other != no_key and pitch_of(other) == pitch_of(key) }
+}
+
 pub spec fn choice_before(scores: [Int], end: Int, range: Range) -> Choice {
   opaque
 

@@ -2,6 +2,7 @@
 // coarsely sampled to match as well as its echoes do, and would be traced an octave down.
 import ./candidates { Options, Range, cost_of, no_key, offer, pitch_of }
 import ./cents
+import ./dips { is_from }
 
 // The allowance is only made if the ceiling's period has fewer samples than this.
 const ample_period = 13.0
@@ -12,6 +13,8 @@ const allowance = 140
 
 // If a short period is within the allowance of the likeliest, the longer ones cost that much more.
 pub inline fn allowed_for(heard: Options, range: Range) -> Options {
+  claim every key in result { key == no_key or is_from(heard, key) }
+
   if heard[0] == no_key or range.band_rate >= ample_period * cents.to_hz(range.highest) {
     return heard
   }

@@ -5,6 +5,7 @@
 // A candidate with no match in the other search is matched with `no_key`, whose cost is above every
 // limit here.
 import ./candidates { Key, Options, Range, cost_of, no_key, offer, pitch_of }
+import ./dips { is_from }
 
 // Two candidates are the same one if they're within this many cents. A formant that moves fast can
 // shift the band's about this far.
@@ -40,6 +41,8 @@ const overtone_cost = 100
 // Returns a frame's candidates, given the band's as `heard`. The overtones of a voice that's under
 // the floor are left out, since the path would have nothing better to choose.
 pub inline fn weighed(heard: Options, pulses: Options, range: Range) -> Options {
+  claim every key in result { key == no_key or is_from(heard, key) or is_from(pulses, key) }
+
   if heard[0] == no_key or pulses[0] == no_key { return heard }
 
   var options = candidates.no_options
