@@ -188,14 +188,13 @@ fn trace_path(frames: [Options], edit path: [u16?]) {
 
     // What came before a long gap can't change what comes after it.
     if trail.recent == trail.nodes.size {
-      spec (ended, unmarked, total) = (trail, path, trail.nodes[trail.cheapest_old].total)
+      spec (unmarked, total) = (path, trail.nodes[trail.cheapest_old].total)
       mark(trail.nodes, trail.cheapest_old, edit path)
       proof marking_settles(
         trail.nodes, trail.cheapest_old, unmarked, path, frames, start, base, frame,
       )
       trail.nodes.truncate(1)
       (trail.recent, trail.cheapest_old) = (1, 0)
-      proof still_covered(ended, trail, frames, frame, base, total)
       spec start = frame
       spec base += total
     }

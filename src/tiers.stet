@@ -87,8 +87,6 @@ pub fn split(take voiced: List<Point>, rate: SampleRate) -> Split {
   // Setting frames aside can't make a rise look like a fall, or a fall like a rise.
   claim every shape: Shape {
     if is_fair(shape, result.kept) { is_fair(shape, old voiced) }
-  } by {
-    keeps_fairness(shape, result.kept, result.set_aside, old voiced, rate)
   }
 
   // Most syllables have no break, and need no more lists.

@@ -104,6 +104,7 @@ pub fn track(samples: [i16], rate: SampleRate, settings: Settings) -> Track {
       each == candidates.no_options
     }
   } by {
+    // This is why silence gets no pitch: the path can only choose from a frame's candidates.
     silence_is_not_searched(of_band, samples, silence_swing, n)
   }
 

@@ -205,23 +205,6 @@ spec fn Trail.covers_all(self, frames: [Options], frame: Int, base: Int) -> Bool
   }
 }
 
-// The totals of `after` are counted from `shift`.
-proof fn still_covered(
-  before: Trail,
-  after: Trail,
-  frames: [Options],
-  frame: Int,
-  base: Int,
-  shift: Int,
-) {
-  require before.covers_all(frames, frame, base), shift <= 0
-  require every end: End {
-    if before.covers(end, frame) { after.covers(End { ..end, total: end.total - shift }, frame) }
-  }
-
-  claim after.covers_all(frames, frame, base + shift)
-}
-
 proof fn gap_is_free(path: [u16?], frames: [Options], from: Int, to: Int) {
   require 0 <= from <= to <= min(path.size, frames.size), every n in from..to { path[n] is none }
   decreases to - from

@@ -57,41 +57,6 @@ proof fn picks_whole_tier(voiced: [Point], tiers: [Int], tier: Int) {
   if voiced.size > 0 { picks_whole_tier(voiced[..voiced.size - 1], tiers, tier) }
 }
 
-// Frames that never go down, or never go up, still don't once some are set aside.
-proof fn keeps_fairness(
-  shape: Shape,
-  kept: [Point],
-  set_aside: [Point],
-  voiced: [Point],
-  rate: SampleRate,
-) {
-  require is_split(kept, set_aside, voiced, rate), is_fair(shape, kept)
-  claim is_fair(shape, voiced)
-
-  prove every tier: Int {
-    if is_fair(shape, picked(voiced, tiers_of(voiced, rate), tier, true)) { is_fair(shape, voiced) }
-  } by {
-    picked_in_order(voiced, tiers_of(voiced, rate), tier, 1)
-    picked_in_order(voiced, tiers_of(voiced, rate), tier, -1)
-  }
-}
-
-spec fn is_in_order(points: [Point], sign: Int) -> Bool {
-  every j in 0..points.size {
-    every i in 0..j { sign * points[i].cents <= sign * points[j].cents }
-  }
-}
-
-proof fn picked_in_order(voiced: [Point], tiers: [Int], tier: Int, sign: Int) {
-  require sign == 1 or sign == -1
-  claim every point in picked(voiced, tiers, tier, true) { voiced.has(point) }
-  claim if is_in_order(voiced, sign) { is_in_order(picked(voiced, tiers, tier, true), sign) }
-
-  if voiced.size > 0 {
-    picked_in_order(voiced[..voiced.size - 1], tiers, tier, sign)
-  }
-}
-
 // The same frames are kept, whatever pitch they're measured from.
 pub proof fn moves_with_points(
   was: Split,
