@@ -1,26 +1,50 @@
 # pitch
-A Stet package that traces the rise and fall of a speaker's voice. Give it a recording and the
-boundaries of its syllables. It returns a pitch for every voiced 10 ms, relative to the speaker's
-usual pitch, and labels each syllable as `rising`, `falling`, `level`, `rise_fall` or `fall_rise`.
-It can then compare the melodies of towns, speaker by speaker.
+This is a Stet package for linguists who want to compare the melody of speech, such as how questions
+rise and fall in different towns. You give it a recording and the boundaries of its syllables. It
+returns a pitch for every voiced 10 ms, relative to the speaker's usual pitch, and labels each
+syllable as `rising`, `falling`, `level`, `rise_fall` or `fall_rise`. It can then compare the
+melodies of towns, speaker by speaker.
 
-## Using it
-Add it to your project with `stet add PATH/TO/THIS/FOLDER survey/pitch`. This program reads one
-channel of raw 16-bit samples, which Audacity exports as "RAW (header-less)". It needs the line
-`may read question.raw` among the limits in your package.stet.
+It's proved that silence never receives a pitch, that positions never drift, and that each label
+follows from the pitches that were traced. Whether those pitches are the voice's true ones is only
+tested, and only on synthetic speech. So read [Limits](#limits) before you rely on a result.
 
-The first build of a program that imports the package can take a minute or more. Later ones are
-quick.
+## Tracing a recording
+Make a project, and add this package to it:
+
+    stet new melodies tool empty
+    cd melodies
+    stet add PATH/TO/THIS/FOLDER survey/pitch
+
+Put this program in src/main.stet, and run it with `stet run`. It makes up its own sound, so it
+needs no files.
 
 ```stet
-import io
+import math { tau }
 import survey/pitch { Syllable }
 
-fn main() {
-  samples = io.read("question.raw").load_le16s(word => i16.wrap(word))
-  syllables = [Syllable { start: 0, end: 4800 }, Syllable { start: 4800, end: 11_200 }]
-  contour = pitch.analyze(samples, 16_000, syllables)
+const rate = 16_000
 
+// Makes 250 ms of a tone that glides between two pitches, with a pause of 50 ms on each side.
+fn tone(from_hz: F64, to_hz: F64) -> List<i16> {
+  glide = List.filled_by(4000, at => {
+    mean_hz = from_hz + (to_hz - from_hz) * F64(at) / 8000.0
+    i16((8000.0 * (tau * mean_hz * F64(at) / F64(rate)).sin()).to_int_clamped())
+  })
+
+  pause = List<i16>.filled(800, 0)
+  pause + glide + pause
+}
+
+fn main() {
+  samples = tone(120.0, 120.0) + tone(120.0, 180.0) + tone(150.0, 100.0)
+  syllables = [
+    Syllable { start: 800, end: 4800 },
+    Syllable { start: 6400, end: 10_400 },
+    Syllable { start: 12_000, end: 16_000 },
+  ]
+
+  contour = pitch.analyze(samples, rate, syllables)
   for summary in contour.summaries {
     if summary.melody is some(melody) {
       Console.print("{melody.shape.name}, from {melody.start} to {melody.end} cents")
@@ -33,8 +57,22 @@ fn main() {
 }
 ```
 
+It prints:
+
+```text
+level, from -43 to -43 cents
+rising, from 106 to 552 cents
+falling, from 236 to -209 cents
+```
+
 Positions are sample numbers, and a syllable doesn't include its `end`. Pitches are in cents above
-the usual pitch: 100 cents are a semitone, and 1200 an octave.
+the usual pitch: 100 cents are a semitone, and 1200 are an octave.
+
+To trace a recording of your own, save one channel of it as raw 16-bit samples, which Audacity
+exports as "RAW (header-less)". Set `rate` to its sample rate, add `import io`, and read it with
+`samples = io.read("question.raw").load_le16s(word => i16.wrap(word))`. Your package.stet then needs
+the line `may read question.raw` among its limits. For long recordings, use `stet build`, which
+makes a much faster program. Its first build can take a minute or more, and later ones are quick.
 
 | Name | What it is |
 |-|-|
@@ -60,8 +98,8 @@ the usual pitch: 100 cents are a semitone, and 1200 an octave.
 
 Pass them as in `pitch.Settings { ceiling_hz: 900 }`.
 
-demo/main.stet needs no files. It makes up a statement and a question, and charts them. Build and
-run it with `stet build demo/main.stet -o tmp/demo && tmp/demo`. The question comes out as:
+To see a whole contour, run `stet run demo/main.stet` in this folder. It makes up a statement and a
+question, and charts them. The question comes out as:
 
        8 |                                                                ***
        7 |                                                              **   *********
@@ -80,21 +118,34 @@ run it with `stet build demo/main.stet -o tmp/demo && tmp/demo`. The question co
 ## Comparing towns
 Tag each syllable with its speaker, and give a group to those that you want to compare. A tag with
 no group only counts toward its speaker's usual pitch. Leave the interviewer's syllables untagged,
-and they play no part. This program needs `may read fes.raw` and `may read oujda.raw`.
+and they play no part. This program runs in the same way as the first.
 
 ```stet
-import io
+import math { tau }
 import survey/pitch { Contour, Syllable, Tag }
 
-// In each of these recordings, a plain syllable comes before the last one of a question.
-fn analyzed(file: Path) -> Contour {
-  samples = io.read(file).load_le16s(word => i16.wrap(word))
-  syllables = [Syllable { start: 0, end: 7200 }, Syllable { start: 7200, end: 12_000 }]
-  pitch.analyze(samples, 16_000, syllables)
+const rate = 16_000
+
+// Makes 250 ms of a tone that glides between two pitches, with a pause of 50 ms on each side.
+fn tone(from_hz: F64, to_hz: F64) -> List<i16> {
+  glide = List.filled_by(4000, at => {
+    mean_hz = from_hz + (to_hz - from_hz) * F64(at) / 8000.0
+    i16((8000.0 * (tau * mean_hz * F64(at) / F64(rate)).sin()).to_int_clamped())
+  })
+
+  pause = List<i16>.filled(800, 0)
+  pause + glide + pause
+}
+
+// A plain syllable, and then the last one of a question.
+fn question(usual_hz: F64, last_hz: F64) -> Contour {
+  samples = tone(usual_hz, usual_hz) + tone(usual_hz, last_hz)
+  syllables = [Syllable { start: 800, end: 4800 }, Syllable { start: 6400, end: 10_400 }]
+  pitch.analyze(samples, rate, syllables)
 }
 
 fn main() {
-  comparison = pitch.compare([analyzed("fes.raw"), analyzed("oujda.raw")], [
+  comparison = pitch.compare([question(220.0, 165.0), question(110.0, 165.0)], [
     Tag { recording: 0, syllable: 0, speaker: "Amina" },
     Tag { recording: 0, syllable: 1, speaker: "Amina", group: "Fes" },
     Tag { recording: 1, syllable: 0, speaker: "Driss" },
@@ -103,18 +154,20 @@ fn main() {
 
   for town in comparison.groups {
     outline = town.outline.map(point => if point is some(cents) { "{cents}" } else { "_" })
-    Console.print("{town.name}: {town.counts.rising} rising, {town.counts.rise_fall} rise_fall")
+    Console.print("{town.name}: {town.counts.rising} rising, {town.counts.falling} falling")
     Console.print("  {outline.join(" ")}")
   }
 }
 ```
 
-With a synthetic voice at 220 Hz in Fes, and one at 110 Hz in Oujda, it prints:
+It prints each town's counts, and the outline of its melody in cents:
 
-    Fes: 0 rising, 1 rise_fall
-      _ _ 75 230 399 577 646 473 289 116
-    Oujda: 1 rising, 0 rise_fall
-      _ _ 35 99 195 287 380 459 549 641
+```text
+Fes: 0 rising, 1 falling
+  -10 -42 -96 -133 -190 -230 -292 -333 -398 -441
+Oujda: 1 rising, 0 falling
+  11 88 185 246 334 387 470 521 595 645
+```
 
 | Name | What it is |
 |-|-|
