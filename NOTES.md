@@ -31,9 +31,8 @@ None.
 12. Every call returns an answer or a `Problem`, whatever it's given.
 
 ## Other rules
-- A frame within about 21 ms of either end of the recording has no pitch, since its windows don't
-  fit. That's 1.25 periods of `floor_hz`.
-- The pulses need wider windows, so a frame within about 23 ms of an end isn't corrected by them.
+- A frame within about 23 ms of either end of the recording isn't corrected by the pulses, whose
+  search needs a longer stretch than the band's.
 - A noisy frame has to be further above the level of silence than a clear one, up to about three
   times. Otherwise it only gets a pitch if its pulses are clear, or to join up its neighbors.
 - Syllables may be empty, overlap or come in any order, and two marks of the same stretch are two

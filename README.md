@@ -220,54 +220,74 @@ from deciding a label, each syllable is judged by itself, even where marks overl
 - The tier with the most frames is *kept*, or the highest of those that tie. The other voiced frames
   are *set aside*, and play no part in the melody.
 
-This changes neither `contour.frames` nor the usual pitch. It has limits:
-- It misses a slip across a longer gap, which is three or more unvoiced frames.
-- It keeps the wrong octave where that has most of the frames.
+This changes neither `contour.frames` nor the usual pitch.
+
+## Limits
+**All the test speech is synthetic.** Compare some of your own recordings with a tracker that you
+trust before you rely on the defaults. The things below are known to go wrong, and most of them give
+no warning.
+
+### Loudness and noise
+- **A loud bump or laugh anywhere can silence a quiet recording,** since silence is measured from
+  the loudest sound that lasts 70 to 80 ms. A click is too brief to count. If
+  `contour.silence_swing` is surprisingly high, raise `silence_below_db`, to 60 for instance.
+- Hum that's above the level of silence gets a pitch, and hum that's just below it may give one to a
+  voiceless consonant. Raise `silence_swing` to **twice the hum's swing,** which is the distance
+  from the lowest sample of a pause to the highest. One and a half times is nearly always enough.
+- A quiet voice over hum that's nearly as loud may be traced at a pitch that they share, an octave
+  or more down.
+- Whether a closure, such as that of a "t", leaves a hole in an outline depends on the room's noise.
+  It's silence in a quiet room, and may be joined up as a short gap in a noisy one. To treat rooms
+  alike, raise `silence_swing` above the noise of each.
+- A whispered vowel with a sharp first formant below `ceiling_hz` may get that as its pitch, and
+  deep rumble may get one too.
+- A vowel of under 100 ms that touches a whistle may lose its pitch, or get a wrong one.
+
+### The range of pitches
+- **A syllable that leaves the range is labeled from the part inside it,** and nothing is set aside.
+  So a rise through the ceiling may be `level`. Set `floor_hz` and `ceiling_hz` to hold all of the
+  speaker's voice.
+- A voice that's under the floor may get an overtone or a formant's frequency as its pitch if it's
+  noisy, below 50 Hz, or over an octave under. Lower `floor_hz` for such a voice.
+- With fewer than 13 samples to the ceiling's period, a clear, high "i" is traced an octave down now
+  and then. That's under one in a hundred at 8,000 or 11,025 Hz with a ceiling of 900, and more
+  often above 1,000 Hz. A noisy voice is also a little likelier to be traced an octave up. Record at
+  16,000 Hz or more, or keep the default ceiling.
+
+### Octaves
+- Creak that's more than brief really does repeat an octave down, and may be traced there. So may a
+  hoarse voice above about 450 Hz, or one that's over an octave above `ceiling_hz`, and very rarely
+  a clear "i" near 590 Hz. Those frames stay in the contour. Listen to any syllable that has frames
+  set aside.
+- The rule under "Octave slips" misses a slip across three or more unvoiced frames, as after a
+  rasped "r". It also keeps the wrong octave where that has most of the frames. Either can change a
+  label.
 - A real jump counts as a break too. So one frame that's set aside at the edge of a syllable may
   just have its neighbor's pitch.
+- Over a telephone, creak may be traced an octave down as well as up, and a noisy vowel may be
+  traced an octave up. A sound of just two pure tones, the lower one faint, may get either's pitch.
 
-## How it works
-The recording is filtered to the band that carries the pitch (src/band.stet). Each frame that isn't
-silent is compared with delayed copies of itself, by SIMD in exact integers (src/scores.stet), and
-the dips in those scores are its candidates (src/candidates.stet). They cost more in a frame that
-may be just faint hum (src/hum.stet).
+### Short and fast syllables
+- **A high syllable of about 100 ms between low ones can take their pitch,** even if its own is an
+  octave higher, or three times theirs. To check one, analyze it again with `floor_hz` above its
+  neighbors' pitch.
+- A short, quiet syllable can take its label from a neighbor's frame. Move its marks in by 10 ms, or
+  raise `min_voiced_frames` to 9, so that such a short one gets no label.
+- A low voice that glides very fast on an open vowel, as from 140 to 80 Hz in 120 ms, usually gets
+  no pitch and so no label. A higher voice keeps both at that speed, so men's steep falls are
+  undercounted. A narrower band, a shorter window or a laxer test of voicing finds them, but gives
+  noise a pitch.
+- In noise, or in a voice above 250 Hz, a fast movement of the mouth can shift the two or three
+  frames at a vowel's edge by about a semitone. That rarely changes a label.
 
-Formants can mislead that search, so they're then taken out of the band (src/flattening.stet), and
-the pulses that are left are searched in the same way. Where the pulses are clear, they correct the
-band's pitches and show which are only overtones. In noise, the band's stand (src/weighing.stet).
-
-The cheapest path through the candidates and the gaps is the contour (src/path.stet). Each
-syllable's slips are then set aside (src/tiers.stet), and the rest is its melody (src/melody.stet).
-A comparison makes its rows from the tags (src/comparison.stet), joining their short gaps
-(src/gaps.stet), and its groups from the rows (src/groups.stet).
-
-For speed, only the sound between the pauses is filtered (src/search.stet), sixteen frames are
-scored side by side, and overlapping windows share their products. src/plain.stet is the same
-tracker a frame at a time. Read that first, and change it first if an answer has to change.
-
-The claims have their own definitions of the band (src/triangles.stet), the scores (src/sums.stet),
-the candidates (src/dips.stet), a path's cost (src/path.stet), the tiers (src/tiers.stet) and a
-comparison (src/comparison_terms.stet), which have to change with it. The longer lemmas are in
-src/proofs/. `stet doc FILE --code` prints a file without its proofs.
-
-## Speed and memory
-One call uses every core, so there's no need to run recordings side by side. `STET_CORES=1` keeps it
-to one. bench/survey.stet times six hour-long interviews and 3,000 short questions:
-
-| On a shared Xeon | The survey | An hour at 44,100 Hz | A question |
-|-|-|-|-|
-| Four cores, AVX-512 | 1.3 s | 130 ms | 0.15 ms |
-| Four cores, AVX2 | 2.0 s | 220 ms | 0.22 ms |
-| One core, AVX-512 | 3.7 s | 410 ms | 0.33 ms |
-
-Those are the best of a few runs, and others took up to a third longer.
-
-An hour takes about 19 MB besides the samples, most of which is the contour that's returned.
-Sound that's heavily clipped takes several times as long, and so do sample rates above 96,000 Hz.
-
-`compare` uses one core. In bench/towns.stet, a hundred hour-long interviews with 12,000 shuffled
-tags each take about 2 s, or 3 s if every tag has its own speaker, and their CSV takes 0.2 s. That
-was on another machine. The program peaks at 2.6 GB, most of it the contours.
+### Marks and names
+- **Cutting a recording at its marks can change a label.** A frame has no pitch within 1.25 periods
+  of `floor_hz` of either end, which is about 21 ms. Analyze the whole recording, or leave 50 ms on
+  each side of the marks.
+- A mark that's rounded past the end refuses the whole recording, with `:bad_syllable`. Lower its
+  `end` to the number of samples.
+- "Fès" is two towns if its accent is typed once as part of the letter and once as a character of
+  its own. Type each name in one way.
 
 ## What's proved
 The proofs show that the code follows the rules below. **They don't show that a pitch is the voice's
@@ -277,6 +297,10 @@ true one, or in the right octave,** and every label and outline rests on those p
 `contour.silence_swing`. It has to last a period of `floor_hz` (about 17 ms), or reach an end of the
 recording. A pause with louder hum, hiss or wind isn't silence, so it may get a pitch, or be filled
 in as a short gap.
+
+The *band* is the recording without its hiss and rumble, and its *pulses* are what's left once the
+formants are taken out of that. Both are searched for *candidates*, which are the pitches that a
+frame might have. "How it works" says more.
 
 For every call of `analyze`:
 - **Silence never receives a pitch.**
@@ -289,11 +313,11 @@ For every call of `analyze`:
   however loud it is, in the band and in its pulses. So does the filter that makes the band. The one
   that leaves the pulses is only tested.
 - **No sound is skipped.** Every frame is searched for candidate pitches, as src/dips.stet defines
-  them, unless it's in silence, too near an end of the recording, or no louder than half of
-  `contour.silence_swing` once it's filtered.
+  them, unless it's in silence, too near an end of the recording, or its band is no louder than
+  half of `contour.silence_swing`.
 - Weighing the two searches makes up no pitch, and gives none to a frame that had no candidate in
-  the band. Which candidates it keeps, what they cost, and the charge for a faint frame are only
-  tested.
+  the band. Which candidates it keeps, what they cost, the allowance for a short period and the
+  charge for a faint frame are only tested.
 - **The contour is the cheapest path** through the weighed candidates and the gaps, less its parts
   above `ceiling_hz`. No pitch is outside `floor_hz` and `ceiling_hz`, once those are rounded to
   whole cents. A voice that's outside them may still be given a wrong pitch inside.
@@ -332,61 +356,82 @@ leaves out running out of memory, and the step that turns `floor_hz`, `ceiling_h
 pitch into cents, which is only tested.
 
 ## What's only tested
-- **That a voice gets a pitch, and the right one.** Tests find the pitch to within 40 cents on
+Tests try each of these on many inputs, but no proof covers them.
+- **A voice gets a pitch, and the right one.** Tests find the pitch to within 40 cents on
   glides from 70 to 560 Hz, and through noise, wind, hum and clipping. Brief octave mistakes are
   resolved, real leaps stay in the contour, and a melody that isn't steep has the same contour in a
   low voice and a high one. A clear voice gets no pitch while it's above `ceiling_hz`.
-- **That a clear voice's label follows its pitch,** whether its mouth moves or not, over a
+- **A clear voice's label follows its pitch,** whether its mouth moves or not, over a
   telephone, and over hum that's half the level of silence, where a voiceless consonant gets no
   pitch. Noisy, hoarse and quiet voices keep their labels too. All of those are drawn at random.
-- That a clear voice gets no label while it's under the floor, by up to an octave and down to 50 Hz.
-  That a high one keeps its pitch at 8,000 Hz, with a ceiling of up to 1,000.
-- That the same sound gets the same pitches when it comes 40, 80 or 120 ms later, or an hour later.
-- That the tiers suit speech. Creak in a third of a vowel leaves it its label, unless it leaves a
+- A clear voice gets no label while it's under the floor, by up to an octave and down to 50 Hz.
+  A high one keeps its pitch at 8,000 Hz, with a ceiling of up to 1,000.
+- The same sound gets the same pitches when it comes 40, 80 or 120 ms later, or an hour later.
+- The tiers suit speech. Creak in a third of a vowel leaves it its label, unless it leaves a
   longer gap. A clear glide of up to an octave in 100 ms has nothing set aside, apart from frames
   that were traced in the wrong octave.
-- **That a talkative speaker weighs no more than a quiet one.** It's proved that a group's mean
+- **A talkative speaker weighs no more than a quiet one.** It's proved that a group's mean
   takes each speaker once, and that giving every value twice doesn't move a median. That a second
   copy of a speaker's recordings changes no group's outline is tested, on generated surveys.
-- That calling `relative_to` on a recording beforehand changes nothing in a comparison, on generated
+- Calling `relative_to` on a recording beforehand changes nothing in a comparison, on generated
   surveys.
-- That a 20 ms rasp in a clear vowel makes a gap that's short enough to be joined.
-- The text of the CSV.
-- That every frame's pitch is the plain tracker's, on generated recordings and settings. That covers
+- A 20 ms rasp in a clear vowel makes a gap that's short enough to be joined.
+- The CSV has the text that's shown above, and a CSV reader gets any names back from it.
+- Every frame's pitch is the plain tracker's, on generated recordings and settings. That covers
   what the proofs take from the code or leave open: the sizes of the windows and the filter, the
   pulses, the weighing, and which of two equally cheap paths is chosen.
-- Converting between hertz and cents, on every whole cent and on every floor and ceiling. Also
-  converting decibels to a ratio, and seconds to samples.
-- The optimized build, since the proofs are about the source. It matches the plain version with
-  AVX-512 (on a machine that has it) and without, and the survey's answers are the same on one core
-  as on several.
+- Hertz and cents are converted correctly, for every whole cent and every floor and ceiling. So are
+  the decibels and the seconds that the tests try.
+- The optimized build matches the plain version, with AVX-512 (on a machine that has it) and
+  without, and the survey's answers are the same on one core as on several. The proofs are only
+  about the source.
 
-**All the test speech is synthetic.** Compare some of your own recordings with a tracker that you
-trust before you rely on the defaults. These are known to go wrong:
-- Creak that's more than brief really does repeat an octave down, and may be traced there. So may a
-  hoarse voice above about 450 Hz, or one that's over an octave above `ceiling_hz`, and very rarely
-  a clear "i" near 590 Hz. Those frames stay in the contour, and can still change a label within the
-  limits under "Octave slips".
-- With fewer than 13 samples to the ceiling's period, a clear, high "i" is still traced an octave
-  down now and then: under one in a hundred at 8,000 or 11,025 Hz with a ceiling of 900, and more
-  often above 1,000 Hz. A noisy voice is also a little likelier to be traced an octave up. Record at
-  16,000 Hz or more, or keep the default ceiling.
-- Over a telephone, a vowel that's noisy or creaky may still be traced an octave up. A sound of just
-  two pure tones, the lower one faint, may get either.
-- In noise, or in a voice above 250 Hz, a fast movement of the mouth can still shift the two or
-  three frames at a vowel's edge by about a semitone. That rarely changes a label.
-- A quiet voice over hum that's nearly as loud may be traced at a pitch that they share, an octave
-  or more down.
-- A real jump of about an octave, up and back within 100 ms, may be taken for a mistake.
-- A low voice that glides very fast on an open vowel, as from 140 to 80 Hz in 120 ms, usually gets
-  no pitch and so no label. A higher voice keeps both at that speed, so men's steep falls are
-  undercounted. A narrower band, a shorter window or a laxer test of voicing finds them, but gives
-  noise a pitch.
-- A whispered vowel with a sharp first formant below `ceiling_hz` may get that as its pitch, and
-  deep rumble may get one too.
-- Hum that's above the level of silence gets a pitch, and hum that's just below it may give one to a
-  voiceless consonant. Raise `silence_swing` to **twice the hum's swing,** which is the distance
-  from the lowest sample of a pause to the highest. One and a half times is nearly always enough.
-- A voice that's under the floor may get an overtone or a formant's frequency as its pitch if it's
-  noisy, below 50 Hz, or over an octave under.
-- A vowel of under 100 ms that touches a whistle may lose its pitch, or get a wrong one.
+## Speed and memory
+One call uses every core, so there's no need to run recordings side by side. `STET_CORES=1` keeps it
+to one. bench/survey.stet times six hour-long interviews and 3,000 short questions:
+
+| On a shared Xeon | The survey | An hour at 44,100 Hz | A question |
+|-|-|-|-|
+| Four cores, AVX-512 | 1.3 s | 130 ms | 0.15 ms |
+| Four cores, AVX2 | 2.0 s | 220 ms | 0.22 ms |
+| One core, AVX-512 | 3.7 s | 410 ms | 0.33 ms |
+
+Those are the best of a few runs, and others took up to a third longer.
+
+An hour takes about 19 MB besides the samples, most of which is the contour that's returned.
+Sound that's heavily clipped takes several times as long, and so do sample rates above 96,000 Hz.
+
+`compare` uses one core. In bench/towns.stet, a hundred hour-long interviews with 12,000 shuffled
+tags each take about 2 s, or 3 s if every tag has its own speaker, and their CSV takes 0.2 s. That
+was on another machine. The program peaks at 2.6 GB, most of it the contours.
+
+## How it works
+The recording is filtered to the band that carries the pitch (src/band.stet). Each frame that isn't
+silent is compared with delayed copies of itself, by SIMD in exact integers (src/scores.stet), and
+the dips in those scores are its candidates (src/candidates.stet). They cost more in a frame that
+may be just faint hum (src/hum.stet).
+
+Formants can mislead that search, so they're then taken out of the band (src/flattening.stet), and
+the pulses that are left are searched in the same way. Where the pulses are clear, they correct the
+band's pitches and show which are only overtones. In noise, the band's stand (src/weighing.stet).
+At a low sample rate, a short period first gets an allowance (src/short_periods.stet), and
+src/combining.stet takes each frame through both steps.
+
+The cheapest path through the candidates and the gaps is the contour (src/path.stet). Each
+syllable's slips are then set aside (src/tiers.stet), and the rest is its melody (src/melody.stet).
+A comparison makes its rows from the tags (src/comparison.stet), joining their short gaps
+(src/gaps.stet), and its groups from the rows (src/groups.stet).
+
+For speed, only the sound between the pauses is filtered (src/search.stet), sixteen frames are
+scored side by side, and overlapping windows share their products. src/plain.stet is the same
+tracker a frame at a time. Read that first, and change it first if an answer has to change.
+
+The claims have their own definitions of the band (src/triangles.stet), the scores (src/sums.stet),
+the candidates (src/dips.stet), a path's cost (src/path.stet), the tiers (src/tiers.stet), a contour
+(src/contour_terms.stet) and a comparison (src/comparison_terms.stet), which have to change with it.
+The longer lemmas are in src/proofs/. `stet doc FILE --code` prints a file without its proofs.
+
+The tests of the interface are in pitch.tests, and a module's own are beside it. Those that trace
+made-up speech are in tests/, by subject, and share the helpers in tests/speech.tests. The scripts
+in test/ run the programs in bench/, and the two on this page. Before you commit a change, run
+`stet prove --thorough` and `stet test --thorough --scripts`.
