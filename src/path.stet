@@ -177,6 +177,9 @@ fn trace_path(frames: [Options], edit path: [u16?]) {
   trail.nodes.reserve(min(frames.size, 512))
   for frame, options in frames {
     invariant 0 <= start <= frame and is_settled(path, frames, start, base)
+
+    // The nodes are in order, and each is one of its frame's candidates, reached from an earlier
+    // node.
     invariant trail.is_sound(frame) and are_linked(trail.nodes, frames, start)
 
     // Wherever any other path has got to, the trail has a node that does at least as well.
